@@ -1,0 +1,24 @@
+// Something that a product leaves out, and that its code depends on.
+import ./names { Name }
+
+pub type Need =
+  | materials
+  | shares
+  | functions
+  | components
+  | flag(Name)
+  | number(Name)
+  | choice(fact: Name, options: List<Name>)
+
+// A step from a product to another that's described inside it.
+pub type Hop = component(Int) | part_of
+
+// `path` leads from the product that's being classified to the one that lacks the information,
+// whose name is `subject`.
+pub data Missing { need: Need, subject: Text, path: List<Hop> = [] }
+
+// Returns the same gap, as it's seen from the product that holds this one.
+pub fn Missing.behind(take self, hop: Hop) -> Missing {
+  @path.insert(0, hop)
+  self
+}

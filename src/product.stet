@@ -1,0 +1,56 @@
+// What the marketplace knows about a product. Whatever it leaves out is unknown, and not absent.
+import json { Json }
+import ./input
+import ./names { Name }
+
+pub type Number = Decimal(6)
+pub type Percent = Number where 0 < it <= 100
+
+// Each material with its share of the weight, if that's known. No other material is present.
+pub type Materials = Map<Name, Percent?>
+  where shares_add_up(it), "must have shares that add up to 100"
+
+pub type Fact = flag(Bool) | number(Number) | choice(Name)
+pub Fact is Json { tag = :untagged }
+
+pub data Product {
+  name: Text,
+  materials: Materials?,
+  functions: List<Name>?,
+  facts: Map<Name, Fact> = Map(),
+  components: List<Product>?,
+  part_of: Box<Product>?,  // This is what the product is a part of. It's none if it isn't a part.
+}
+
+pub Product is Json
+
+pub fn read_product(source: [u8]) -> Product { input.decode<Product>(source) }
+
+// The shares that are given have to leave something for those that aren't, and otherwise nothing.
+fn shares_add_up(materials: Map<Name, Percent?>) -> Bool {
+  var rest: Number = 100, has_unknown = false
+  for _, share in materials {
+    match share {
+      some(percent) if percent > rest => return false
+      some(percent) => rest -= percent
+      none => has_unknown = true
+    }
+  }
+
+  if has_unknown { rest > 0 } else { rest == 0 }
+}
+
+// Returns the combined share of the named materials, or none if the shares given don't settle it.
+pub fn share_of(materials: Materials, names: [Name]) -> Number? {
+  if known_total(materials, name => names.has(name)) is some(share) { return share }
+  100 - try known_total(materials, name => not names.has(name))
+}
+
+fn known_total(materials: Materials, is_counted: fn(Name) -> Bool) -> Number? {
+  var total: Number = 0
+  for name, share in materials {
+    if is_counted(name) { total += try share }
+  }
+
+  total
+}

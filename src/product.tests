@@ -1,0 +1,47 @@
+fn refusal(source: Str) -> Text {
+  _ = read_product(source) catch e { return "{e}" }
+  "accepted"
+}
+
+fn share(materials: Str, names: [Str]) -> Number? {
+  product = read_product(`{"name": "shirt", "materials": ` + materials + "}")
+  share_of(product.materials else panic("it has materials"), names.map(name => Name(name)))
+}
+
+test "a product is read with its facts, and with what it's a part of" {
+  product = read_product(`
+    {"name": "Rotor", "functions": ["Spinning"], "part_of": {"name": "Pump"},
+     "facts": {"forged": true, "rpm": 1200.5, "finish": "Matt"}}
+    `)
+
+  expect product.functions == [Name("spinning")]
+  expect product.facts.values() == [:flag(true), :number(1200.5), :choice(Name("matt"))]
+  expect product.part_of?.name == "Pump"
+  expect product.materials is none and product.components is none
+}
+
+test "a mistake in a product is refused, with its place" {
+  expect refusal(`{"name": "a", "material": {}}`)
+    == "material: material isn't allowed here. Did you mean materials?"
+  expect refusal(`{"name": "a", "functions": [" "]}`) == "functions[0]: can't be blank"
+  expect refusal(`{"name": "a", "materials": {"wool": 0}}`)
+    == "materials.wool: must be more than 0 and at most 100"
+  expect refusal(`{"name": "a", "facts": {"Knitted": true, "knitted": false}}`)
+    == "facts.knitted: appears twice"
+}
+
+test "shares have to add up" {
+  materials =
+    each(`{}`, `{"wool": 99.9}`, `{"wool": 60, "silk": 60}`, `{"wool": 100, "silk": null}`)
+  expect refusal(`{"name": "a", "materials": ` + materials + "}")
+    == "materials: must have shares that add up to 100"
+}
+
+test "a share is known when its own materials' shares are, or when all the others' are" {
+  blend = `{"wool": 60, "silk": null, "flax": null}`
+  expect share(blend, ["wool", "nylon"]) == 60
+  expect share(blend, ["silk", "flax"]) == 40
+  expect share(blend, ["nylon"]) == 0
+  expect share(blend, ["wool", "silk"]) is none
+  expect share(`{"wool": null}`, ["wool", "wool"]) == 100
+}
