@@ -1,0 +1,52 @@
+fn with_headings(headings: Str) -> Tariff {
+  read_tariff(`{"country": "XA", "headings": [` + headings + "]}")
+}
+
+fn refusal(headings: Str) -> Text {
+  _ = with_headings(headings) catch e { return "{e}" }
+  "accepted"
+}
+
+// Writes a level as in "a(b c) d", and checks each heading's parent on the way.
+fn outline(tree: Tariff, parent: HeadingId?) -> Text {
+  tree.level(parent)
+    .map(id => {
+      expect tree.headings[id].parent == parent
+      below = outline(tree, id)
+      if below.is_empty() { tree.terms(id).code } else { "{tree.terms(id).code}({below})" }
+    })
+    .join(" ")
+}
+
+test "headings keep their nesting and their order" {
+  tree = with_headings(`
+    {"code": "82", "title": "Tools", "when": {"function": ["cutting"]}, "children": [
+      {"code": "8211", "title": "Knives", "when": {"is": "blade"}, "children": [
+        {"code": "8211.91", "title": "Table knives", "other": true}]},
+      {"code": "8205", "title": "Other", "other": true}]},
+    {"code": "39", "title": "Plastics", "when": {"material": ["plastic"]}}
+    `)
+
+  expect outline(tree, none) == "82(8211(8211.91) 8205) 39"
+}
+
+test "a code names one heading" {
+  expect refusal(`
+    {"code": "1", "title": "", "other": true, "children": [
+      {"code": "1", "title": "", "other": true}]}
+    `)
+    == "heading 1: another heading has the same code"
+}
+
+test "a heading says which goods it takes, in one way" {
+  expect refusal(`{"code": "1", "title": ""}`) == `heading 1: it needs "when" or "other"`
+  expect refusal(`{"code": "1", "title": "", "other": true, "when": {"is": "x"}}`)
+    == `heading 1: it can't have both "when" and "other"`
+}
+
+test "an empty tariff, a blank code and a misspelled field are refused" {
+  expect refusal("") == "headings: needs at least one heading"
+  expect refusal(`{"code": " ", "title": "", "other": true}`) == "headings[0].code: can't be blank"
+  expect refusal(`{"code": "1", "title": "", "other": true, "childs": []}`)
+    .starts_with("headings[0].childs: ")
+}
