@@ -38,7 +38,7 @@ pub Condition is Json {
 
 pub type Truth = yes | no | unknown(Missing)
 
-fn Truth.of(is_true: Bool) -> Truth {
+pub fn Truth.of(is_true: Bool) -> Truth {
   if is_true { :yes } else { :no }
 }
 

@@ -20,11 +20,16 @@ pub data Product {
   facts: Map<Name, Fact> = Map(),
   components: List<Product>?,
   part_of: Box<Product>?,  // This is what the product is a part of. It's none if it isn't a part.
+  rulings: Map<Name, List<Text>> = Map(),  // For each country, the codes that win a tie.
 }
 
 pub Product is Json
 
 pub fn read_product(source: [u8]) -> Product { input.decode<Product>(source) }
+
+pub fn Product.has_ruling(self, country: Name, code: Str) -> Bool {
+  @rulings.get(country) is some(codes) and codes.any(ruled => ruled == code)
+}
 
 // The shares that are given have to leave something for those that aren't, and otherwise nothing.
 fn shares_add_up(materials: Map<Name, Percent?>) -> Bool {

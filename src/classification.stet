@@ -1,0 +1,20 @@
+// What the library answers: where a product ended up, and the steps that took it there.
+import ./missing { Missing }
+import ./tariff { HeadingId }
+
+// `candidates` are the headings that are still in the running. They're all on one level.
+pub data Question { missing: Missing, candidates: List<HeadingId> }
+
+pub type Outcome =
+  | code(HeadingId)
+  | question(Question)
+  | no_match(under: HeadingId?)  // No heading on that level takes the goods.
+
+// Why a heading takes the goods.
+pub type Basis = described | other
+
+pub type Step =
+  | entered(HeadingId, Basis)
+  | ruled(HeadingId)  // The product's ruling chose this heading out of a tie.
+
+pub data Classification { outcome: Outcome, steps: List<Step> }

@@ -1,0 +1,28 @@
+// Short ways to write a case and its answer, for the tests of classifying.
+import ./classification { Outcome }
+import ./classify { classify }
+import ./product { read_product }
+import ./tariff { Tariff }
+import ./tariff_file { read_tariff }
+
+pub fn tariff_of(headings: Str) -> Tariff {
+  read_tariff(`{"country": "XA", "headings": [` + headings + "]}")
+}
+
+// Classifies a product with these JSON fields.
+pub fn answer(tree: Tariff, fields: Str) -> Text {
+  goods = read_product(`{"name": "it", ` + fields + "}")
+  in_short(tree, classify(tree, goods).outcome)
+}
+
+fn in_short(tree: Tariff, outcome: Outcome) -> Text {
+  match outcome {
+    :code(leaf) => tree.terms(leaf).code
+    :question(question) => {
+      codes = question.candidates.map(id => tree.terms(id).code).join(" ")
+      "{question.missing.need}? {codes}"
+    }
+    :no_match(some(heading)) => "no match under {tree.terms(heading).code}"
+    :no_match(none) => "no match"
+  }
+}
