@@ -1,6 +1,7 @@
 // What the library answers: where a product ended up, and the steps that took it there.
 import ./missing { Missing }
-import ./tariff { HeadingId }
+import ./product { Number }
+import ./tariff { HeadingId, TieBreaker }
 
 // `candidates` are the headings that are still in the running. They're all on one level.
 pub data Question { missing: Missing, candidates: List<HeadingId> }
@@ -13,8 +14,14 @@ pub type Outcome =
 // Why a heading takes the goods.
 pub type Basis = described | other
 
+pub data Score { heading: HeadingId, points: Number }
+
+// One use of a tie-breaker.
+pub data Round { rule: TieBreaker, kept: List<Score>, dropped: List<Score> }
+
 pub type Step =
   | entered(HeadingId, Basis)
+  | tie_break(Round)
   | ruled(HeadingId)  // The product's ruling chose this heading out of a tie.
 
 pub data Classification { outcome: Outcome, steps: List<Step> }

@@ -120,3 +120,42 @@ pub fn Condition.judge(self, goods: Product) -> Truth {
     }
   }
 }
+
+pub type Ground = materials | functions
+
+// Returns those of the product's materials or functions that count toward meeting the condition.
+// One that's named only under a `not`, an upper limit or a false alternative doesn't count. Fails
+// with `Missing` if that isn't known.
+pub fn Condition.grounds(self, goods: Product, kind: Ground) -> Set<Name> {
+  match self {
+    :all_of(parts) | :any_of(parts) => {
+      var found = Set<Name>()
+      for part in parts {
+        truth = if self is :any_of(_) { part.judge(goods) } else { Truth.yes }
+        if truth is :no { continue }
+
+        names = part.grounds(goods, kind)
+        if truth is :unknown(gap) and not names.is_empty() { fail gap }
+        found.add_all(names)
+      }
+
+      found
+    }
+    :material(wanted) if kind == :materials => materials_among(goods, wanted)
+    :share(test) if kind == :materials and test.range.value.has_minimum() => {
+      materials_among(goods, test.of)
+    }
+    :function(wanted) if kind == :functions => {
+      functions = goods.functions else fail Missing { need: :functions, subject: goods.name }
+      Set.of(wanted.filter(name => functions.has(name)))
+    }
+    else => Set()
+  }
+}
+
+fn Range.has_minimum(self) -> Bool { @at_least is not none or @more_than is not none }
+
+fn materials_among(goods: Product, wanted: [Name]) -> Set<Name> {
+  materials = goods.materials else fail Missing { need: :materials, subject: goods.name }
+  Set.of(wanted.filter(name => materials.has(name)))
+}

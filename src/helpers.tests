@@ -2,11 +2,12 @@
 import ./classification { Outcome }
 import ./classify { classify }
 import ./product { read_product }
-import ./tariff { Tariff }
+import ./tariff { Tariff, TieBreaker }
 import ./tariff_file { read_tariff }
 
-pub fn tariff_of(headings: Str) -> Tariff {
-  read_tariff(`{"country": "XA", "headings": [` + headings + "]}")
+pub fn tariff_of(headings: Str, order: [TieBreaker] = []) -> Tariff {
+  names = order.map(rule => "\"{rule.name}\"").join(", ")
+  read_tariff(`{"country": "XA", "tie_breakers": [` + names + `], "headings": [` + headings + "]}")
 }
 
 // Classifies a product with these JSON fields.

@@ -1,38 +1,30 @@
 // Decides where goods go from one level of a tariff. No heading on another level has a say.
 import ./classification { Basis, Question, Step }
 import ./condition { Truth }
-import ./missing { Missing }
+import ./contest { Contender }
 import ./product { Product }
 import ./tariff { HeadingId, Tariff, Terms }
 
 pub type Move = enter(HeadingId) | ask(Question) | stuck
-
-// A heading that takes the goods, or that may once `doubt` is settled.
-data Contender { heading: HeadingId, basis: Basis, doubt: Missing? }
 
 pub fn decide(tree: Tariff, goods: Product, level: [HeadingId], edit steps: List<Step>) -> Move {
   var contenders = survey(tree, goods, level, :described)
   if contenders.is_empty() { contenders = survey(tree, goods, level, :other) }
   if contenders.is_empty() { return :stuck }
 
-  var left = copy contenders
-  ruled = left.filter(each => goods.has_ruling(tree.country, tree.terms(each.heading).code))
-  is_ruled = left.size > 1 and ruled.size == 1
-  if is_ruled { left = ruled }
-
-  for contender in left {
+  contested = contest.hold(tree, goods, contenders)
+  for contender in contested.left {
     if contender.doubt is some(missing) {
       return :ask(Question { missing, candidates: still_open(tree, level, contenders) })
     }
   }
 
-  if left.size > 1 {
-    missing = Missing { need: :ruling, subject: goods.name }
-    return :ask(Question { missing, candidates: left.map(each => each.heading) })
+  steps.extend(contested.steps)
+  if contested.missing is some(missing) {
+    return :ask(Question { missing, candidates: contested.left.map(each => each.heading) })
   }
 
-  winner = left[0]
-  if is_ruled { steps.push(:ruled(winner.heading)) }
+  winner = contested.left[0]
   steps.push(:entered(winner.heading, winner.basis))
   :enter(winner.heading)
 }

@@ -9,6 +9,7 @@ pub type Need =
   | flag(Name)
   | number(Name)
   | choice(fact: Name, options: List<Name>)
+  | essential(options: List<Name>)
   | ruling  // The tariff leaves a tie, which a person has to settle.
 
 // A step from a product to another that's described inside it.

@@ -5,6 +5,7 @@ import ./names { Name }
 
 pub type Number = Decimal(6)
 pub type Percent = Number where 0 < it <= 100
+pub type Amount = Number where it >= 0
 
 // Each material with its share of the weight, if that's known. No other material is present.
 pub type Materials = Map<Name, Percent?>
@@ -21,7 +22,10 @@ pub data Product {
   components: List<Product>?,
   part_of: Box<Product>?,  // This is what the product is a part of. It's none if it isn't a part.
   rulings: Map<Name, List<Text>> = Map(),  // For each country, the codes that win a tie.
+  essential: List<Name>?,  // These give it its essential character. It's empty if nothing does.
 }
+  where names_its_own(essential, materials, functions),
+    `"essential" has to name its own materials or functions`
 
 pub Product is Json
 
@@ -29,6 +33,12 @@ pub fn read_product(source: [u8]) -> Product { input.decode<Product>(source) }
 
 pub fn Product.has_ruling(self, country: Name, code: Str) -> Bool {
   @rulings.get(country) is some(codes) and codes.any(ruled => ruled == code)
+}
+
+// A misspelled name would match no heading, and hand the decision to the next tie-breaker.
+fn names_its_own(essential: List<Name>?, materials: Materials?, functions: List<Name>?) -> Bool {
+  (some(names), some(made_of), some(does)) = (essential, materials, functions) else return true
+  names.all(name => made_of.has(name) or does.has(name))
 }
 
 // The shares that are given have to leave something for those that aren't, and otherwise nothing.

@@ -30,6 +30,12 @@ test "a mistake in a product is refused, with its place" {
     == "facts.knitted: appears twice"
 }
 
+test "the essential character comes from something that the product has" {
+  goods = `{"name": "a", "materials": {"wool": 100}, "functions": ["wear"], "essential": `
+  expect refusal(goods + `["wool", "wear"]}`) == "accepted"
+  expect refusal(goods + `["wol"]}`) == `"essential" has to name its own materials or functions`
+}
+
 test "shares have to add up" {
   materials =
     each(`{}`, `{"wool": 99.9}`, `{"wool": 60, "silk": 60}`, `{"wool": 100, "silk": null}`)

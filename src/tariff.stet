@@ -1,8 +1,16 @@
 // One country's tree of headings.
 import ./condition { Condition }
 import ./names { Name }
+import ./product { Amount }
 
 pub type HeadingId = index of Tariff.headings
+
+pub type TieBreaker =
+  | most_specific
+  | essential_character
+  | greatest_weight
+  | first_in_order
+  | last_in_order
 
 // What a heading says, apart from its place in the tree.
 pub data Terms {
@@ -10,17 +18,21 @@ pub data Terms {
   title: Text,
   when: Condition? = none,
   is_other: Bool = false,  // It takes what no heading beside it does.
+  specificity: Amount = 0,
 }
 
 pub data Heading { terms: Terms, parent: HeadingId?, children: List<HeadingId> }
 
 pub type Tariff {
   pub readonly country: Name,
+  pub readonly tie_breakers: List<TieBreaker>,
   pub readonly headings: List<Heading> = [],
   top: List<HeadingId> = [],
 }
 
-pub fn Tariff.new(take country: Name) -> Tariff { Tariff { country } }
+pub fn Tariff.new(take country: Name, take tie_breakers: List<TieBreaker>) -> Tariff {
+  Tariff { country, tie_breakers }
+}
 
 // Adds a heading as the last of its level.
 pub fn Tariff.add(edit self, take terms: Terms, parent: HeadingId?) -> HeadingId {

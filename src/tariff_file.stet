@@ -3,18 +3,20 @@ import json { Json }
 import ./condition { Condition }
 import ./input { Invalid }
 import ./names { Name }
-import ./tariff { HeadingId, Tariff, Terms }
+import ./product { Amount }
+import ./tariff { HeadingId, Tariff, Terms, TieBreaker }
 
 type Code = Text where not it.is_blank(), "can't be blank"
 type TopLevel = List<Entry> where not it.is_empty(), "needs at least one heading"
 
-data Document is Json { country: Name, headings: TopLevel }
+data Document is Json { country: Name, tie_breakers: List<TieBreaker>, headings: TopLevel }
 
 data Entry {
   code: Code,
   title: Text,
   when: Condition?,
   other: Bool = false,
+  specificity: Amount = 0,
   children: List<Entry> = [],
 }
 
@@ -24,7 +26,7 @@ pub fn read_tariff(source: [u8]) -> Tariff {
   var codes = Set<Text>()
   collect_codes(document.headings, edit codes)
 
-  var tree = Tariff(document.country)
+  var tree = Tariff(document.country, document.tie_breakers)
   add_level(edit tree, document.headings, none)
   tree
 }
@@ -49,7 +51,7 @@ fn Entry.terms(self) -> Terms {
   // Such a heading would match nothing, and its goods would quietly get another code.
   if not @other and @when is none { fail @invalid(`it needs "when" or "other"`) }
 
-  Terms { code: @code, title: @title, when: @when, is_other: @other }
+  Terms { code: @code, title: @title, when: @when, is_other: @other, specificity: @specificity }
 }
 
 fn Entry.invalid(self, reason: Str) -> Invalid { Invalid { place: "heading {@code}", reason } }

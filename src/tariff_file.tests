@@ -1,5 +1,5 @@
 fn with_headings(headings: Str) -> Tariff {
-  read_tariff(`{"country": "XA", "headings": [` + headings + "]}")
+  read_tariff(`{"country": "XA", "tie_breakers": [], "headings": [` + headings + "]}")
 }
 
 fn refusal(headings: Str) -> Text {
