@@ -21,7 +21,16 @@ pub data Terms {
   specificity: Amount = 0,
 }
 
-pub data Heading { terms: Terms, parent: HeadingId?, children: List<HeadingId> }
+// Excludes goods from a heading and from everything below it, and may say where they go instead.
+pub data Note { label: Text, text: Text, when: Condition, send_to: HeadingId? }
+pub data NoteId { heading: HeadingId, position: Size }
+
+pub data Heading {
+  terms: Terms,
+  parent: HeadingId?,
+  children: List<HeadingId> = [],
+  notes: List<Note> = [],
+}
 
 pub type Tariff {
   pub readonly country: Name,
@@ -36,11 +45,17 @@ pub fn Tariff.new(take country: Name, take tie_breakers: List<TieBreaker>) -> Ta
 
 // Adds a heading as the last of its level.
 pub fn Tariff.add(edit self, take terms: Terms, parent: HeadingId?) -> HeadingId {
-  @headings.push(Heading { terms, parent, children: [] })
+  @headings.push(Heading { terms, parent })
   id = HeadingId.at(@headings, @headings.size - 1)
   if parent is some(above) { @headings[above].children.push(id) } else { @top.push(id) }
   id
 }
+
+pub fn Tariff.add_note(edit self, heading: HeadingId, take note: Note) {
+  @headings[heading].notes.push(note)
+}
+
+pub fn Tariff.note(self, id: NoteId) -> read Note { @headings[id.heading].notes[id.position] }
 
 pub fn Tariff.terms(self, id: HeadingId) -> read Terms { @headings[id].terms }
 

@@ -4,7 +4,7 @@ import ./condition { Condition }
 import ./input { Invalid }
 import ./names { Name }
 import ./product { Amount }
-import ./tariff { HeadingId, Tariff, Terms, TieBreaker }
+import ./tariff { HeadingId, Note, Tariff, Terms, TieBreaker }
 
 type Code = Text where not it.is_blank(), "can't be blank"
 type TopLevel = List<Entry> where not it.is_empty(), "needs at least one heading"
@@ -17,32 +17,51 @@ data Entry {
   when: Condition?,
   other: Bool = false,
   specificity: Amount = 0,
+  notes: List<NoteEntry> = [],
   children: List<Entry> = [],
 }
+
+data NoteEntry { label: Text, text: Text = "", when: Condition, send_to: Code? }
+
+type Codes = Map<Text, HeadingId>
 
 // Fails with `Invalid` unless the whole tariff makes sense.
 pub fn read_tariff(source: [u8]) -> Tariff {
   document = input.decode<Document>(source)
-  var codes = Set<Text>()
-  collect_codes(document.headings, edit codes)
+  var tree = Tariff(document.country, document.tie_breakers), codes = Codes()
+  add_headings(edit tree, edit codes, document.headings, none)
 
-  var tree = Tariff(document.country, document.tie_breakers)
-  add_level(edit tree, document.headings, none)
+  // A note may name a later heading, so the notes wait until every heading is there.
+  add_notes(edit tree, codes, document.headings)
   tree
 }
 
-fn collect_codes(entries: [Entry], edit codes: Set<Text>) {
+fn add_headings(edit tree: Tariff, edit codes: Codes, entries: [Entry], parent: HeadingId?) {
   for entry in entries {
-    if not codes.add(entry.code) { fail entry.invalid("another heading has the same code") }
-    collect_codes(entry.children, edit codes)
+    if codes.has(entry.code) { fail entry.invalid("another heading has the same code") }
+
+    id = tree.add(entry.terms(), parent)
+    codes[entry.code] = id
+    add_headings(edit tree, edit codes, entry.children, id)
   }
 }
 
-fn add_level(edit tree: Tariff, entries: [Entry], parent: HeadingId?) {
+fn add_notes(edit tree: Tariff, codes: Codes, entries: [Entry]) {
   for entry in entries {
-    id = tree.add(entry.terms(), parent)
-    add_level(edit tree, entry.children, id)
+    id = codes.get(entry.code) else panic("every heading has been added")
+    for note in entry.notes { tree.add_note(id, entry.resolve(note, codes)) }
+    add_notes(edit tree, codes, entry.children)
   }
+}
+
+fn Entry.resolve(self, note: NoteEntry, codes: Codes) -> Note {
+  var send_to: HeadingId? = none
+  if note.send_to is some(code) {
+    send_to = codes.get(code)
+      else fail @invalid("note {note.label} sends goods to {code}, which isn't in the tariff")
+  }
+
+  Note { label: note.label, text: note.text, when: note.when, send_to }
 }
 
 fn Entry.terms(self) -> Terms {

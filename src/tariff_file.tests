@@ -50,3 +50,14 @@ test "an empty tariff, a blank code and a misspelled field are refused" {
   expect refusal(`{"code": "1", "title": "", "other": true, "childs": []}`)
     .starts_with("headings[0].childs: ")
 }
+
+test "a note can name a later heading, but not one that isn't there" {
+  first = `
+    {"code": "1", "title": "", "other": true,
+     "notes": [{"label": "1a", "when": {"is": "toy"}, "send_to": "2"}]}
+    `
+
+  tree = with_headings(first + `, {"code": "2", "title": "", "other": true}`)
+  expect tree.headings[0].notes[0].send_to == tree.level(none)[1]
+  expect refusal(first) == "heading 1: note 1a sends goods to 2, which isn't in the tariff"
+}

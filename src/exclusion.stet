@@ -1,0 +1,28 @@
+// Finds which of a heading's notes excludes some goods. If several do, the first one counts.
+import ./missing { Missing }
+import ./product { Product }
+import ./tariff { HeadingId, NoteId, Tariff }
+
+pub data OpenNote { note: NoteId, missing: Missing }
+
+// `applies` is the first note that surely excludes the goods, and `open` are those before it that
+// may.
+pub data Exclusion { applies: NoteId?, open: List<OpenNote> }
+
+pub fn find(tree: Tariff, goods: Product, heading: HeadingId) -> Exclusion {
+  var open = List<OpenNote>()
+  for position, note in tree.headings[heading].notes {
+    id = NoteId { heading, position }
+    match note.when.judge(goods) {
+      :no => {}
+      :unknown(missing) => open.push(OpenNote { note: id, missing })
+      :yes => {
+        // Earlier notes don't matter if they would all do what this one does.
+        if open.all(each => tree.note(each.note).send_to == note.send_to) { open.clear() }
+        return Exclusion { applies: id, open }
+      }
+    }
+  }
+
+  Exclusion { applies: none, open }
+}
