@@ -1,18 +1,20 @@
 // What the library answers: where a product ended up, and the steps that took it there.
 import ./missing { Missing }
 import ./product { Number }
-import ./tariff { HeadingId, TieBreaker }
+import ./tariff { HeadingId, NoteId, TieBreaker }
 
-// `candidates` are the headings that are still in the running. They're all on one level.
-pub data Question { missing: Missing, candidates: List<HeadingId> }
+// `candidates` are the headings that are still in the running. They're all on one level. `note` is
+// the note that needs the answer, if it's a note that does.
+pub data Question { missing: Missing, note: NoteId?, candidates: List<HeadingId> }
 
 pub type Outcome =
   | code(HeadingId)
   | question(Question)
+  | circular(List<NoteId>)  // Each of these leads to the next, and the last leads to the first.
   | no_match(under: HeadingId?)  // No heading on that level takes the goods.
 
 // Why a heading takes the goods.
-pub type Basis = described | other
+pub type Basis = described | other | sent
 
 pub data Score { heading: HeadingId, points: Number }
 
@@ -21,6 +23,9 @@ pub data Round { rule: TieBreaker, kept: List<Score>, dropped: List<Score> }
 
 pub type Step =
   | entered(HeadingId, Basis)
+  | excluded(NoteId)
+  | overruled(HeadingId)  // It matches, but the note of a heading beside it is followed.
+  | sent(NoteId)
   | tie_break(Round)
   | ruled(HeadingId)  // The product's ruling chose this heading out of a tie.
 

@@ -52,3 +52,45 @@ test "a tie is a question, which a ruling for that country answers" {
   useless = each(`{"XB": ["6120"]}`, `{"XA": ["6190"]}`, `{"XA": ["6110", "6120"]}`)
   expect answer(tree, blend + `, "rulings": ` + useless) == "ruling? 6110 6120"
 }
+
+// Goods start in A. Each pair is a heading and where its note sends goods that are "odd".
+fn maze(notes: [(Str, Str)], is_odd: Bool = true) -> Text {
+  tree = tariff_of(
+    [
+      heading("A", notes, `"when": {"all": []}`),
+      heading(
+        "B",
+        notes,
+        `"other": true, "children": [` + heading("B1", notes, `"other": true`) + "]",
+      ),
+      heading("C", notes, `"other": true`),
+    ].join(", ")
+  )
+
+  answer(tree, "\"facts\": \{\"odd\": {is_odd}}")
+}
+
+fn heading(code: Str, notes: [(Str, Str)], rest: Str) -> Text {
+  own = notes.filter(((from, _)) => from == code).map(((_, to)) => {
+    "\{\"label\": \"{code}>{to}\", \"send_to\": \"{to}\", \"when\": \{\"is\": \"odd\"}}"
+  })
+
+  "\{\"code\": \"{code}\", \"title\": \"\", \"notes\": [{own.join(", ")}], {rest}}"
+}
+
+test "a chain of notes is followed to its end" { expect maze([("A", "B"), ("B1", "C")]) == "C" }
+
+test "circular notes are reported, without the notes that only led to them" {
+  expect maze([("A", "A")]) == "circular A>A"
+  expect maze([("A", "C"), ("C", "A")]) == "circular C>A A>C"
+  expect maze([("A", "C"), ("C", "B"), ("B1", "C")]) == "circular C>B B1>C"
+}
+
+test "a note that points into its own heading, or at the one above, is circular" {
+  expect maze([("A", "B"), ("B", "B1")]) == "circular B>B1"
+  expect maze([("A", "B1"), ("B1", "B")]) == "circular B1>B"
+}
+
+test "notes that point at each other don't harm the goods that they don't cover" {
+  expect maze([("A", "C"), ("C", "A")], is_odd: false) == "A"
+}

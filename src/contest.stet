@@ -3,11 +3,20 @@ import ./classification { Basis, Round, Score, Step }
 import ./missing { Missing }
 import ./product { Product }
 import ./scoring
-import ./tariff { HeadingId, Tariff }
+import ./tariff { HeadingId, NoteId, Tariff }
+
+// What isn't known about a heading's description, or about one of its notes.
+pub data Doubt { missing: Missing, note: NoteId? }
 
 // A heading that takes the goods, or that may once `doubt` is settled. One that's in doubt competes
 // like the rest, so that nobody is asked about a heading that would lose anyway.
-pub data Contender { heading: HeadingId, basis: Basis, doubt: Missing? }
+pub data Contender {
+  heading: HeadingId,
+  basis: Basis,
+  doubt: Doubt?,
+  destination: HeadingId,  // This is the heading itself, unless `sent_by` sends the goods on.
+  sent_by: NoteId?,
+}
 
 // `missing` is what stopped the contest, and is none if it was decided.
 pub data Contest { left: List<Contender>, steps: List<Step>, missing: Missing? }
@@ -48,4 +57,7 @@ pub fn hold(tree: Tariff, goods: Product, contenders: [Contender]) -> Contest {
   Contest { left: ruled, steps, missing: none }
 }
 
-fn is_decided(left: [Contender]) -> Bool { left.size <= 1 }
+// Headings whose notes all send the goods to one place have nothing to compete for.
+fn is_decided(left: [Contender]) -> Bool {
+  left.all(each => each.destination == left[0].destination)
+}

@@ -23,6 +23,7 @@ fn in_short(tree: Tariff, outcome: Outcome) -> Text {
       codes = question.candidates.map(id => tree.terms(id).code).join(" ")
       "{question.missing.need}? {codes}"
     }
+    :circular(notes) => "circular " + notes.map(id => tree.note(id).label).join(" ")
     :no_match(some(heading)) => "no match under {tree.terms(heading).code}"
     :no_match(none) => "no match"
   }

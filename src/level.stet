@@ -1,58 +1,87 @@
 // Decides where goods go from one level of a tariff. No heading on another level has a say.
-import ./classification { Basis, Question, Step }
-import ./condition { Truth }
-import ./contest { Contender }
+import ./classification { Question, Step }
+import ./contest { Doubt }
+import ./exclusion
 import ./product { Product }
-import ./tariff { HeadingId, Tariff, Terms }
+import ./survey { Survey }
+import ./tariff { HeadingId, NoteId, Tariff }
 
-pub type Move = enter(HeadingId) | ask(Question) | stuck
+pub type Move =
+  | enter(HeadingId)
+  | send(note: NoteId, destination: HeadingId)
+  | ask(Question)
+  | stuck
 
 pub fn decide(tree: Tariff, goods: Product, level: [HeadingId], edit steps: List<Step>) -> Move {
-  var contenders = survey(tree, goods, level, :described)
-  if contenders.is_empty() { contenders = survey(tree, goods, level, :other) }
-  if contenders.is_empty() { return :stuck }
+  found = survey.of_level(tree, goods, level)
 
-  contested = contest.hold(tree, goods, contenders)
+  // A note that sends the goods elsewhere beats every description on the level.
+  contested =
+    contest.hold(tree, goods, if found.senders.is_empty() { found.takers } else { found.senders })
+  winner = if contested.missing is none { contested.left.first() } else { none }
+
   for contender in contested.left {
-    if contender.doubt is some(missing) {
-      return :ask(Question { missing, candidates: still_open(tree, level, contenders) })
+    if contender.doubt is some(doubt) { return ask_about(tree, level, found, doubt) }
+  }
+
+  // A note that's in doubt matters unless the goods are going to its destination anyway.
+  for detour in found.detours {
+    if winner?.destination != detour.destination {
+      return ask_about(tree, level, found, detour.doubt)
     }
   }
 
+  steps.extend(explain_notes(found))
   steps.extend(contested.steps)
   if contested.missing is some(missing) {
-    return :ask(Question { missing, candidates: contested.left.map(each => each.heading) })
+    return :ask(Question {
+      missing,
+      note: none,
+      candidates: contested.left.map(each => each.heading),
+    })
   }
 
-  winner = contested.left[0]
-  steps.push(:entered(winner.heading, winner.basis))
-  :enter(winner.heading)
+  chosen = winner else return :stuck
+  if chosen.sent_by is some(note) { return :send(note, chosen.destination) }
+
+  steps.push(:entered(chosen.heading, chosen.basis))
+  :enter(chosen.heading)
 }
 
-fn survey(tree: Tariff, goods: Product, level: [HeadingId], basis: Basis) -> List<Contender> {
-  var contenders = List<Contender>()
-  for heading in level {
-    match takes(tree.terms(heading), goods, basis) {
-      :yes => contenders.push(Contender { heading, basis, doubt: none })
-      :unknown(missing) => contenders.push(Contender { heading, basis, doubt: missing })
-      :no => {}
+// Takes goods into a heading because a note sent them to it, or to one below it. Its description
+// has no say, but its own notes do.
+pub fn direct(tree: Tariff, goods: Product, heading: HeadingId, edit steps: List<Step>) -> Move {
+  excluded = exclusion.find(tree, goods, heading)
+  if excluded.open.first() is some(open) {
+    return :ask(Question { missing: open.missing, note: open.note, candidates: [heading] })
+  }
+
+  if excluded.applies is some(note) {
+    steps.push(:excluded(note))
+    return :send(note, tree.note(note).send_to else return :stuck)
+  }
+
+  steps.push(:entered(heading, :sent))
+  :enter(heading)
+}
+
+fn explain_notes(found: Survey) -> List<Step> {
+  var steps = found.exclusions.map(note => Step.excluded(note))
+  if not found.senders.is_empty() {
+    for taker in found.takers {
+      if taker.doubt is none { steps.push(:overruled(taker.heading)) }
     }
   }
 
-  contenders
+  steps
 }
 
-fn takes(terms: Terms, goods: Product, basis: Basis) -> Truth {
-  match basis {
-    :described => (terms.when else return :no).judge(goods)
-    :other => Truth.of(terms.is_other)
-  }
-}
+fn ask_about(tree: Tariff, level: [HeadingId], found: Survey, doubt: Doubt) -> Move {
+  rivals = if found.senders.is_empty() { found.takers } else { found.senders }
+  in_play = Set.of(rivals.map(each => each.heading) + found.detours.map(each => each.heading))
 
-// If no contender is sure, the goods may yet fall to an "other" heading.
-fn still_open(tree: Tariff, level: [HeadingId], contenders: [Contender]) -> List<HeadingId> {
-  may_fall_through = contenders.all(each => each.doubt is not none)
-  level.filter(id => {
-    contenders.any(each => each.heading == id) or (may_fall_through and tree.terms(id).is_other)
-  })
+  // If no rival is sure, the goods may yet fall to an "other" heading.
+  may_fall_through = rivals.all(each => each.doubt is not none)
+  candidates = level.filter(id => in_play.has(id) or (may_fall_through and tree.terms(id).is_other))
+  :ask(Question { missing: doubt.missing, note: doubt.note, candidates })
 }

@@ -63,3 +63,14 @@ pub fn Tariff.terms(self, id: HeadingId) -> read Terms { @headings[id].terms }
 pub fn Tariff.level(self, parent: HeadingId?) -> [HeadingId] {
   if parent is some(above) { @headings[above].children } else { @top }
 }
+
+// Returns the heading and those above it, from the heading up to the top.
+pub fn Tariff.lineage(self, heading: HeadingId?) -> List<HeadingId> {
+  var found = List<HeadingId>(), at = heading
+  while at is some(id) {
+    found.push(id)
+    at = @headings[id].parent
+  }
+
+  found
+}

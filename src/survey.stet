@@ -1,0 +1,76 @@
+// Sorts the headings of one level by what their descriptions and notes say about some goods.
+import ./classification { Basis }
+import ./condition { Truth }
+import ./contest { Contender, Doubt }
+import ./exclusion
+import ./product { Product }
+import ./tariff { HeadingId, NoteId, Tariff, Terms }
+
+// A note of `heading` that may send the goods to `destination`, once `doubt` is settled.
+pub data Detour { heading: HeadingId, destination: HeadingId, doubt: Doubt }
+
+pub data Survey {
+  takers: List<Contender> = [],   // These take the goods, or may.
+  senders: List<Contender> = [],  // These describe the goods, and surely send them elsewhere.
+  detours: List<Detour> = [],
+  exclusions: List<NoteId> = [],  // These notes beat their own heading's description.
+}
+
+pub fn of_level(tree: Tariff, goods: Product, level: [HeadingId]) -> Survey {
+  var found = Survey {}
+  for heading in level {
+    found.add(tree, goods, heading, :described, describes(tree.terms(heading), goods))
+  }
+
+  if found.takers.is_empty() and found.senders.is_empty() {
+    for heading in level {
+      found.add(tree, goods, heading, :other, Truth.of(tree.terms(heading).is_other))
+    }
+  }
+
+  found
+}
+
+fn describes(terms: Terms, goods: Product) -> Truth { (terms.when else return :no).judge(goods) }
+
+fn Survey.add(
+  edit self,
+  tree: Tariff,
+  goods: Product,
+  heading: HeadingId,
+  basis: Basis,
+  matches: Truth,
+) {
+  // The goods would never get to this heading, so its notes have no say.
+  if matches is :no { return }
+
+  excluded = exclusion.find(tree, goods, heading)
+  var doubt: Doubt? = none
+  if matches is :unknown(missing) {
+    doubt = Doubt { missing, note: none }
+  } else if excluded.open.first() is some(open) {
+    doubt = Doubt { missing: open.missing, note: open.note }
+  }
+
+  if doubt is some(unsettled) {
+    for open in excluded.open { @add_detour(tree, open.note, unsettled) }
+    if excluded.applies is some(note) { @add_detour(tree, note, unsettled) }
+  }
+
+  note = excluded.applies else {
+    @takers.push(Contender { heading, basis, doubt, destination: heading, sent_by: none })
+    return
+  }
+
+  if doubt is none {
+    @exclusions.push(note)
+    if tree.note(note).send_to is some(destination) {
+      @senders.push(Contender { heading, basis, doubt, destination, sent_by: note })
+    }
+  }
+}
+
+fn Survey.add_detour(edit self, tree: Tariff, note: NoteId, doubt: Doubt) {
+  destination = tree.note(note).send_to else return
+  @detours.push(Detour { heading: note.heading, destination, doubt })
+}
