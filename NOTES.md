@@ -10,7 +10,8 @@ SPEC.md is a brief, so these were decided here. The owner may want them otherwis
   decides. That heading's own notes, and those of every heading above it, still apply.
 - **When are notes circular?** Here, when following them for the product at hand leads back to a
   heading that it was already sent to. Two chapters that point at each other for different goods are
-  normal in a tariff, so such a tariff isn't refused.
+  normal in a tariff, so such a tariff isn't refused. A circle among the matching headings of one
+  level is reported even if a tie-breaker would have picked a heading outside it.
 - **Does a note about an item move the whole box?** Here it moves only that item. A boxed set is
   moved only by a note that speaks of sets.
 

@@ -14,7 +14,7 @@ pub data Contender {
   heading: HeadingId,
   basis: Basis,
   doubt: Doubt?,
-  destination: HeadingId,  // This is the heading itself, unless `sent_by` sends the goods on.
+  destination: HeadingId,  // This is the heading itself, or where `sent_by` leads on this level.
   sent_by: NoteId?,
 }
 

@@ -42,7 +42,7 @@ pub fn decide(tree: Tariff, goods: Product, level: [HeadingId], edit steps: List
   }
 
   chosen = winner else return :stuck
-  if chosen.sent_by is some(note) { return :send(note, chosen.destination) }
+  if chosen.sent_by is some(note) { return follow(tree, note) }
 
   steps.push(:entered(chosen.heading, chosen.basis))
   :enter(chosen.heading)
@@ -58,11 +58,15 @@ pub fn direct(tree: Tariff, goods: Product, heading: HeadingId, edit steps: List
 
   if excluded.applies is some(note) {
     steps.push(:excluded(note))
-    return :send(note, tree.note(note).send_to else return :stuck)
+    return follow(tree, note)
   }
 
   steps.push(:entered(heading, :sent))
   :enter(heading)
+}
+
+fn follow(tree: Tariff, note: NoteId) -> Move {
+  if tree.note(note).send_to is some(destination) { :send(note, destination) } else { :stuck }
 }
 
 fn explain_notes(found: Survey) -> List<Step> {

@@ -1,4 +1,5 @@
 import ./helpers { answer, tariff_of }
+import ./tariff { TieBreaker }
 
 const toys = `
   {"code": "39", "title": "Plastics", "specificity": 9, "when": {"material": ["plastic"]}, "notes": [
@@ -100,4 +101,28 @@ test "a part goes with its machine, unless it's of general use" {
   part = `"materials": {"steel": 100}, "part_of": {"name": "pump", "functions": ["pump"]}`
   expect answer(tree, part + `, "functions": ["spin"]`) == "84"
   expect answer(tree, part + `, "functions": ["fasten"]`) == "73"
+}
+
+// Every product matches A, B and C, and the note of each sends it to the code that's given.
+fn all_sending(a: Str, b: Str, c: Str, order: [TieBreaker] = []) -> Text {
+  senders = [("A", a), ("B", b), ("C", c)].map(((code, to)) => {
+    `{"code": "CODE", "title": "", "when": {"all": []}, "notes": [NOTE]}`
+      .replace("NOTE", `{"label": "CODE", "when": {"all": []}, "send_to": "TO"}`)
+      .replace("CODE", code)
+      .replace("TO", to)
+  })
+
+  ends = `{"code": "X", "title": "", "other": true}, {"code": "Y", "title": "", "other": true}`
+  answer(tariff_of(senders.join(", ") + ", " + ends, order), `"functions": []`)
+}
+
+test "notes that lead to one place by way of each other need no tie-breaker" {
+  expect all_sending("B", "C", "X") == "X"
+  expect all_sending("B", "X", "Y") == "ruling? A B C"
+  expect all_sending("B", "X", "Y", [:first_in_order]) == "X"
+}
+
+test "a circle between matching headings is reported, whichever heading would win" {
+  expect all_sending("B", "A", "X") == "circular B A"
+  expect all_sending("B", "A", "X", [:last_in_order]) == "circular B A"
 }

@@ -28,7 +28,32 @@ pub fn of_level(tree: Tariff, goods: Product, level: [HeadingId]) -> Survey {
     }
   }
 
+  found.senders = with_chains_resolved(tree, found.senders)
   found
+}
+
+// One sender's note may lead into another sender, whose own note then passes the goods on, so each
+// is given the end of its chain. A chain with no end is the only one kept: following it reports the
+// circle, which no tie-breaker may hide.
+fn with_chains_resolved(tree: Tariff, senders: [Contender]) -> List<Contender> {
+  onward = Map.of(senders, each => (each.heading, each.destination))
+  var resolved = List<Contender>()
+  for sender in senders {
+    destination = chain_end(tree, onward, sender.destination) else return [sender]
+    resolved.push(Contender { ..sender, destination })
+  }
+
+  resolved
+}
+
+fn chain_end(tree: Tariff, onward: Map<HeadingId, HeadingId>, start: HeadingId) -> HeadingId? {
+  var at = start
+  for _ in 0..onward.size {
+    next = tree.lineage(at).filter_map(id => onward.get(id))
+    at = next.first() else return at
+  }
+
+  none
 }
 
 fn describes(terms: Terms, goods: Product) -> Truth { (terms.when else return :no).judge(goods) }
