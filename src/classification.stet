@@ -14,7 +14,11 @@ pub type Outcome =
   | no_match(under: HeadingId?)  // No heading on that level takes the goods.
 
 // Why a heading takes the goods.
-pub type Basis = described | other | sent
+pub type Basis =
+  | described
+  | holds(items: List<Int>)  // These items of a set have their own codes under it.
+  | other
+  | sent
 
 pub data Score { heading: HeadingId, points: Number }
 
@@ -22,6 +26,7 @@ pub data Score { heading: HeadingId, points: Number }
 pub data Round { rule: TieBreaker, kept: List<Score>, dropped: List<Score> }
 
 pub type Step =
+  | item(position: Int, Classification)  // An item of a set was classified by itself.
   | entered(HeadingId, Basis)
   | excluded(NoteId)
   | overruled(HeadingId)  // It matches, but the note of a heading beside it is followed.

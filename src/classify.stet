@@ -1,24 +1,67 @@
 // The library's main call, which finds a product's code in one tariff.
-import ./classification { Classification, Outcome, Step }
+import ./classification { Classification, Outcome, Question, Step }
 import ./level
+import ./missing { Missing }
 import ./product { Product }
+import ./survey { Contents }
 import ./tariff { HeadingId, NoteId, Tariff }
 
 // One trip down the tree either settles the matter, or meets a note that sends the goods elsewhere.
 type Trip = ended(Outcome) | sent(note: NoteId, destination: HeadingId)
 
 pub fn classify(tree: Tariff, goods: Product) -> Classification {
-  var steps = List<Step>()
-  outcome = follow_notes(tree, goods, edit steps)
+  var steps = List<Step>(), contents = Contents()
+  if goods.is_set and place_items(tree, goods, edit contents, edit steps) is some(obstacle) {
+    return Classification { outcome: obstacle, steps }
+  }
+
+  outcome = follow_notes(tree, goods, contents, edit steps)
   Classification { outcome, steps }
+}
+
+// Classifies each item of a set by itself. If some item has no code, neither has the set, and this
+// returns why. A question comes last, since its answer wouldn't mend a circle or a dead end.
+fn place_items(
+  tree: Tariff,
+  set: Product,
+  edit contents: Contents,
+  edit steps: List<Step>,
+) -> Outcome? {
+  items = set.components else {
+    missing = Missing { need: :components, subject: set.name }
+    return :question(Question { missing, note: none, candidates: [] })
+  }
+
+  var circle: Outcome? = none, dead_end: Outcome? = none, asked: Outcome? = none
+  for position, item in items {
+    placed = classify(tree, item)
+    match placed.outcome {
+      :code(leaf) => for id in tree.lineage(leaf) { contents.get_or_insert(id, []).push(position) }
+      :circular(_) => if circle is none { circle = placed.outcome }
+      :no_match(_) => if dead_end is none { dead_end = placed.outcome }
+      :question(question) => if asked is none {
+        missing = question.missing.behind(:component(position))
+        asked = :question(Question { ..question, missing })
+      }
+    }
+
+    steps.push(:item(position, placed))
+  }
+
+  circle else dead_end else asked
 }
 
 // A trip depends only on where the goods were sent, so a second trip to one place would repeat for
 // ever.
-fn follow_notes(tree: Tariff, goods: Product, edit steps: List<Step>) -> Outcome {
+fn follow_notes(
+  tree: Tariff,
+  goods: Product,
+  contents: Contents,
+  edit steps: List<Step>,
+) -> Outcome {
   var destinations = List<HeadingId>(), notes = List<NoteId>()
   loop {
-    match descend(tree, goods, destinations.last(), edit steps) {
+    match descend(tree, goods, contents, destinations.last(), edit steps) {
       :ended(outcome) => return outcome
       :sent(note, destination) => {
         steps.push(:sent(note))
@@ -33,7 +76,13 @@ fn follow_notes(tree: Tariff, goods: Product, edit steps: List<Step>) -> Outcome
 // Goes down from the top, by way of `sent_to` if there is one, so that the notes of the headings
 // above it are heard too. A choice is final: goods that match nothing below a heading don't go back
 // to try its rivals.
-fn descend(tree: Tariff, goods: Product, sent_to: HeadingId?, edit steps: List<Step>) -> Trip {
+fn descend(
+  tree: Tariff,
+  goods: Product,
+  contents: Contents,
+  sent_to: HeadingId?,
+  edit steps: List<Step>,
+) -> Trip {
   var at: HeadingId? = none, route = tree.lineage(sent_to)
   loop {
     below = tree.level(at)
@@ -42,7 +91,7 @@ fn descend(tree: Tariff, goods: Product, sent_to: HeadingId?, edit steps: List<S
     move = if route.pop() is some(next) {
       level.direct(tree, goods, next, edit steps)
     } else {
-      level.decide(tree, goods, below, edit steps)
+      level.decide(tree, goods, contents, below, edit steps)
     }
 
     match move {

@@ -1,22 +1,10 @@
 // Narrows the headings that compete for some goods, by the tariff's tie-breakers in their order.
-import ./classification { Basis, Round, Score, Step }
+import ./classification { Round, Score, Step }
+import ./contender { Contender }
 import ./missing { Missing }
 import ./product { Product }
 import ./scoring
-import ./tariff { HeadingId, NoteId, Tariff }
-
-// What isn't known about a heading's description, or about one of its notes.
-pub data Doubt { missing: Missing, note: NoteId? }
-
-// A heading that takes the goods, or that may once `doubt` is settled. One that's in doubt competes
-// like the rest, so that nobody is asked about a heading that would lose anyway.
-pub data Contender {
-  heading: HeadingId,
-  basis: Basis,
-  doubt: Doubt?,
-  destination: HeadingId,  // This is the heading itself, or where `sent_by` leads on this level.
-  sent_by: NoteId?,
-}
+import ./tariff { Tariff }
 
 // `missing` is what stopped the contest, and is none if it was decided.
 pub data Contest { left: List<Contender>, steps: List<Step>, missing: Missing? }
@@ -26,7 +14,7 @@ pub fn hold(tree: Tariff, goods: Product, contenders: [Contender]) -> Contest {
   for rule in tree.tie_breakers {
     if is_decided(left) { break }
 
-    points = scoring.points(rule, tree, goods, left.map(each => each.heading)) catch missing {
+    points = scoring.points(rule, tree, goods, left) catch missing {
       return Contest { left, steps, missing }
     }
 

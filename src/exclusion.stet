@@ -13,7 +13,7 @@ pub fn find(tree: Tariff, goods: Product, heading: HeadingId) -> Exclusion {
   var open = List<OpenNote>()
   for position, note in tree.headings[heading].notes {
     id = NoteId { heading, position }
-    match note.when.judge(goods) {
+    match note.scope.covers(goods) {
       :no => {}
       :unknown(missing) => open.push(OpenNote { note: id, missing })
       :yes => {

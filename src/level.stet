@@ -1,9 +1,10 @@
 // Decides where goods go from one level of a tariff. No heading on another level has a say.
 import ./classification { Question, Step }
-import ./contest { Doubt }
+import ./contender { Doubt }
+import ./contest
 import ./exclusion
 import ./product { Product }
-import ./survey { Survey }
+import ./survey { Contents, Survey }
 import ./tariff { HeadingId, NoteId, Tariff }
 
 pub type Move =
@@ -12,8 +13,14 @@ pub type Move =
   | ask(Question)
   | stuck
 
-pub fn decide(tree: Tariff, goods: Product, level: [HeadingId], edit steps: List<Step>) -> Move {
-  found = survey.of_level(tree, goods, level)
+pub fn decide(
+  tree: Tariff,
+  goods: Product,
+  contents: Contents,
+  level: [HeadingId],
+  edit steps: List<Step>,
+) -> Move {
+  found = survey.of_level(tree, goods, contents, level)
 
   // A note that sends the goods elsewhere beats every description on the level.
   contested =

@@ -9,6 +9,8 @@ pub type Need =
   | flag(Name)
   | number(Name)
   | choice(fact: Name, options: List<Name>)
+  | weight
+  | value
   | essential(options: List<Name>)
   | ruling  // The tariff leaves a tie, which a person has to settle.
 

@@ -19,15 +19,22 @@ pub data Product {
   materials: Materials?,
   functions: List<Name>?,
   facts: Map<Name, Fact> = Map(),
+  is_set: Bool = false,  // Its components are separate items that are boxed together.
   components: List<Product>?,
   part_of: Box<Product>?,  // This is what the product is a part of. It's none if it isn't a part.
   rulings: Map<Name, List<Text>> = Map(),  // For each country, the codes that win a tie.
   essential: List<Name>?,  // These give it its essential character. It's empty if nothing does.
+  weight: Amount?,  // The weight and the value compare the items of a set, in any one unit.
+  value: Amount?,
 }
-  where names_its_own(essential, materials, functions),
-    `"essential" has to name its own materials or functions`
+  where names_its_own(essential, materials, functions) or is_set,
+    `"essential" has to name its own materials or functions`,
+    names_its_items(essential, components) or not is_set,
+    `"essential" has to name items of the set`,
+    not (is_set and components is some([])), "a set needs at least one item",
+    has_totals(components), "its components' weights or values are too large to add up"
 
-pub Product is Json
+pub Product is Json { is_set as "set" }
 
 pub fn read_product(source: [u8]) -> Product { input.decode<Product>(source) }
 
@@ -39,6 +46,22 @@ pub fn Product.has_ruling(self, country: Name, code: Str) -> Bool {
 fn names_its_own(essential: List<Name>?, materials: Materials?, functions: List<Name>?) -> Bool {
   (some(names), some(made_of), some(does)) = (essential, materials, functions) else return true
   names.all(name => made_of.has(name) or does.has(name))
+}
+
+fn names_its_items(essential: List<Name>?, components: List<Product>?) -> Bool {
+  (some(names), some(items)) = (essential, components) else return true
+  Set.of(items.map(item => Name(item.name))).has_all(Set.of(names))
+}
+
+fn has_totals(components: List<Product>?) -> Bool {
+  items = components else return true
+  can_add(items.filter_map(item => item.weight)) and can_add(items.filter_map(item => item.value))
+}
+
+fn can_add(amounts: [Amount]) -> Bool {
+  var total: Number = 0
+  for amount in amounts { total = total.checked_add(amount) else return false }
+  true
 }
 
 // The shares that are given have to leave something for those that aren't, and otherwise nothing.

@@ -36,6 +36,17 @@ test "the essential character comes from something that the product has" {
   expect refusal(goods + `["wol"]}`) == `"essential" has to name its own materials or functions`
 }
 
+test "a set has items, which give it its character and can be added up" {
+  set = `{"name": "a", "set": true, `
+  huge = `{"name": "b", "value": 9000000000000}`
+  expect refusal(set + `"components": [{"name": "Pen"}], "essential": ["pen"]}`) == "accepted"
+  expect refusal(set + `"components": [{"name": "Pen"}], "essential": ["ink"]}`)
+    == `"essential" has to name items of the set`
+  expect refusal(set + `"components": []}`) == "a set needs at least one item"
+  expect refusal(set + `"components": [` + huge + ", " + huge + "]}")
+    == "its components' weights or values are too large to add up"
+}
+
 test "shares have to add up" {
   materials =
     each(`{}`, `{"wool": 99.9}`, `{"wool": 60, "silk": 60}`, `{"wool": 100, "silk": null}`)

@@ -1,28 +1,41 @@
 // What each tie-breaker measures. Every one gives a heading points, and the most points win.
 import ./condition { Ground }
-import ./missing { Missing }
+import ./contender { Contender }
+import ./missing { Missing, Need }
 import ./names { Name }
-import ./product { Number, Product, share_of }
-import ./tariff { HeadingId, Tariff, TieBreaker }
+import ./product { Amount, Number, Product, share_of }
+import ./tariff { Tariff, TieBreaker }
 
-// Returns each heading's points, in order. Fails with `Missing` if they depend on something
-// unknown.
-pub fn points(rule: TieBreaker, tree: Tariff, goods: Product, rivals: [HeadingId]) -> List<Number> {
+// Returns the points of each rival, in order. Fails with `Missing` if they aren't known.
+pub fn points(rule: TieBreaker, tree: Tariff, goods: Product, rivals: [Contender]) -> List<Number> {
   match rule {
-    :most_specific => rivals.map(id => Number(tree.terms(id).specificity))
+    :most_specific => rivals.map(rival => specificity(tree, rival))
     :essential_character => essential_points(tree, goods, rivals)
-    :greatest_weight => weight_points(tree, goods, rivals)
-    :first_in_order => rivals.map(id => Number(-Int(id)))
-    :last_in_order => rivals.map(id => Number(Int(id)))
+    :greatest_weight if goods.is_set => item_points(goods, rivals, :weight, item => item.weight)
+    :greatest_weight => material_points(tree, goods, rivals)
+    :greatest_value if goods.is_set => item_points(goods, rivals, :value, item => item.value)
+    :greatest_value => tie(rivals)
+    :first_in_order => rivals.map(rival => Number(-Int(rival.heading)))
+    :last_in_order => rivals.map(rival => Number(Int(rival.heading)))
   }
 }
 
-fn essential_points(tree: Tariff, goods: Product, rivals: [HeadingId]) -> List<Number> {
-  grounds = rivals.map(id => {
-    grounds_of(tree, goods, id, :materials).union(grounds_of(tree, goods, id, :functions))
+// Headings that only hold items of a set are equally specific, and less so than any that describes
+// the whole set.
+fn specificity(tree: Tariff, rival: Contender) -> Number {
+  if rival.basis is :holds(_) { -1 } else { tree.terms(rival.heading).specificity }
+}
+
+fn essential_points(tree: Tariff, goods: Product, rivals: [Contender]) -> List<Number> {
+  grounds = rivals.map(rival => {
+    if goods.is_set {
+      return Set.of(held_by(rival, goods).map(at => Name(items_of(goods)[at].name)))
+    }
+
+    grounds_of(tree, goods, rival, :materials).union(grounds_of(tree, goods, rival, :functions))
   })
 
-  if are_alike(grounds) { return List.filled(rivals.size, Number(0)) }
+  if are_alike(grounds) { return tie(rivals) }
 
   essential = goods.essential else {
     options = Set.of(grounds.flat_map(names => names.keys())).keys()
@@ -32,9 +45,9 @@ fn essential_points(tree: Tariff, goods: Product, rivals: [HeadingId]) -> List<N
   grounds.map(names => Number(if essential.any(name => names.has(name)) { 1 } else { 0 }))
 }
 
-fn weight_points(tree: Tariff, goods: Product, rivals: [HeadingId]) -> List<Number> {
-  grounds = rivals.map(id => grounds_of(tree, goods, id, :materials))
-  if are_alike(grounds) { return List.filled(rivals.size, Number(0)) }
+fn material_points(tree: Tariff, goods: Product, rivals: [Contender]) -> List<Number> {
+  grounds = rivals.map(rival => grounds_of(tree, goods, rival, :materials))
+  if are_alike(grounds) { return tie(rivals) }
 
   materials = goods.materials else panic("a heading rests only on materials that are known")
   grounds.map(names => {
@@ -42,9 +55,42 @@ fn weight_points(tree: Tariff, goods: Product, rivals: [HeadingId]) -> List<Numb
   })
 }
 
-fn grounds_of(tree: Tariff, goods: Product, id: HeadingId, kind: Ground) -> Set<Name> {
-  if tree.terms(id).when is some(when) { when.grounds(goods, kind) } else { Set() }
+fn item_points(
+  set: Product,
+  rivals: [Contender],
+  need: Need,
+  measure: fn(Product) -> Amount?,
+) -> List<Number> {
+  holdings = rivals.map(rival => held_by(rival, set))
+  if are_alike(holdings) { return tie(rivals) }
+
+  holdings.map(positions => {
+    var total: Number = 0
+    for at in positions {
+      item = items_of(set)[at]
+      total += measure(item) else fail Missing { need, subject: item.name, path: [:component(at)] }
+    }
+
+    total
+  })
+}
+
+fn grounds_of(tree: Tariff, goods: Product, rival: Contender, kind: Ground) -> Set<Name> {
+  description = tree.terms(rival.heading).scope.articles else return Set()
+  description.grounds(goods, kind)
+}
+
+// A heading that takes the set as a whole holds all of its items.
+fn held_by(rival: Contender, set: Product) -> List<Int> {
+  if rival.basis is :holds(positions) { return positions }
+  List.filled_by(items_of(set).size, at => at)
+}
+
+fn items_of(set: Product) -> [Product] {
+  set.components else panic("a set's items are placed before the set is")
 }
 
 // Headings that rest on the same things tie whatever those weigh, so there's nothing to ask.
 fn are_alike<T: Equal>(grounds: [T]) -> Bool { grounds.all(each => each == grounds[0]) }
+
+fn tie(rivals: [Contender]) -> List<Number> { List.filled(rivals.size, Number(0)) }

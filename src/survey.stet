@@ -1,10 +1,13 @@
 // Sorts the headings of one level by what their descriptions and notes say about some goods.
 import ./classification { Basis }
 import ./condition { Truth }
-import ./contest { Contender, Doubt }
+import ./contender { Contender, Doubt }
 import ./exclusion
 import ./product { Product }
-import ./tariff { HeadingId, NoteId, Tariff, Terms }
+import ./tariff { HeadingId, NoteId, Tariff }
+
+// For each heading, the positions of a set's items whose own codes are at or under it.
+pub type Contents = Map<HeadingId, List<Int>>
 
 // A note of `heading` that may send the goods to `destination`, once `doubt` is settled.
 pub data Detour { heading: HeadingId, destination: HeadingId, doubt: Doubt }
@@ -16,16 +19,22 @@ pub data Survey {
   exclusions: List<NoteId> = [],  // These notes beat their own heading's description.
 }
 
-pub fn of_level(tree: Tariff, goods: Product, level: [HeadingId]) -> Survey {
-  var found = Survey {}
+pub fn of_level(tree: Tariff, goods: Product, contents: Contents, level: [HeadingId]) -> Survey {
+  var found = Survey {}, others = List<HeadingId>()
   for heading in level {
-    found.add(tree, goods, heading, :described, describes(tree.terms(heading), goods))
+    terms = tree.terms(heading)
+    matches = terms.scope.covers(goods)
+    if matches is not :no {
+      found.add(tree, goods, heading, :described, matches)
+    } else if contents.get(heading) is some(items) {
+      found.add(tree, goods, heading, :holds(items), :yes)
+    } else if terms.is_other {
+      others.push(heading)
+    }
   }
 
   if found.takers.is_empty() and found.senders.is_empty() {
-    for heading in level {
-      found.add(tree, goods, heading, :other, Truth.of(tree.terms(heading).is_other))
-    }
+    for heading in others { found.add(tree, goods, heading, :other, :yes) }
   }
 
   found.senders = with_chains_resolved(tree, found.senders)
@@ -56,8 +65,8 @@ fn chain_end(tree: Tariff, onward: Map<HeadingId, HeadingId>, start: HeadingId) 
   none
 }
 
-fn describes(terms: Terms, goods: Product) -> Truth { (terms.when else return :no).judge(goods) }
-
+// Only a heading that may match is added. The goods would never get to another, so its notes have
+// no say.
 fn Survey.add(
   edit self,
   tree: Tariff,
@@ -66,9 +75,6 @@ fn Survey.add(
   basis: Basis,
   matches: Truth,
 ) {
-  // The goods would never get to this heading, so its notes have no say.
-  if matches is :no { return }
-
   excluded = exclusion.find(tree, goods, heading)
   var doubt: Doubt? = none
   if matches is :unknown(missing) {

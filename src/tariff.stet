@@ -1,7 +1,7 @@
 // One country's tree of headings.
-import ./condition { Condition }
+import ./condition { Condition, Truth }
 import ./names { Name }
-import ./product { Amount }
+import ./product { Amount, Product }
 
 pub type HeadingId = index of Tariff.headings
 
@@ -9,20 +9,35 @@ pub type TieBreaker =
   | most_specific
   | essential_character
   | greatest_weight
+  | greatest_value
   | first_in_order
   | last_in_order
+
+// The goods that a heading or a note speaks of. A boxed set has a condition of its own, since
+// what's said of an article's material or function doesn't fit a box of several.
+pub data Scope { articles: Condition?, sets: Condition? }
+
+pub fn Scope.condition_for(self, goods: Product) -> read Condition? {
+  from self
+
+  if goods.is_set { @sets } else { @articles }
+}
+
+pub fn Scope.covers(self, goods: Product) -> Truth {
+  (@condition_for(goods) else return :no).judge(goods)
+}
 
 // What a heading says, apart from its place in the tree.
 pub data Terms {
   code: Text,
   title: Text,
-  when: Condition? = none,
+  scope: Scope,
   is_other: Bool = false,  // It takes what no heading beside it does.
   specificity: Amount = 0,
 }
 
 // Excludes goods from a heading and from everything below it, and may say where they go instead.
-pub data Note { label: Text, text: Text, when: Condition, send_to: HeadingId? }
+pub data Note { label: Text, text: Text, scope: Scope, send_to: HeadingId? }
 pub data NoteId { heading: HeadingId, position: Size }
 
 pub data Heading {

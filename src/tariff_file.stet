@@ -4,7 +4,7 @@ import ./condition { Condition }
 import ./input { Invalid }
 import ./names { Name }
 import ./product { Amount }
-import ./tariff { HeadingId, Note, Tariff, Terms, TieBreaker }
+import ./tariff { HeadingId, Note, Scope, Tariff, Terms, TieBreaker }
 
 type Code = Text where not it.is_blank(), "can't be blank"
 type TopLevel = List<Entry> where not it.is_empty(), "needs at least one heading"
@@ -15,13 +15,14 @@ data Entry {
   code: Code,
   title: Text,
   when: Condition?,
+  sets: Condition?,
   other: Bool = false,
   specificity: Amount = 0,
   notes: List<NoteEntry> = [],
   children: List<Entry> = [],
 }
 
-data NoteEntry { label: Text, text: Text = "", when: Condition, send_to: Code? }
+data NoteEntry { label: Text, text: Text = "", when: Condition?, sets: Condition?, send_to: Code? }
 
 type Codes = Map<Text, HeadingId>
 
@@ -55,22 +56,34 @@ fn add_notes(edit tree: Tariff, codes: Codes, entries: [Entry]) {
 }
 
 fn Entry.resolve(self, note: NoteEntry, codes: Codes) -> Note {
+  if note.when is none and note.sets is none {
+    fail @invalid("note {note.label} needs \"when\" or \"sets\"")
+  }
+
   var send_to: HeadingId? = none
   if note.send_to is some(code) {
     send_to = codes.get(code)
       else fail @invalid("note {note.label} sends goods to {code}, which isn't in the tariff")
   }
 
-  Note { label: note.label, text: note.text, when: note.when, send_to }
+  Note {
+    label: note.label,
+    text: note.text,
+    scope: Scope { articles: note.when, sets: note.sets },
+    send_to,
+  }
 }
 
 fn Entry.terms(self) -> Terms {
   if @other and @when is not none { fail @invalid(`it can't have both "when" and "other"`) }
 
   // Such a heading would match nothing, and its goods would quietly get another code.
-  if not @other and @when is none { fail @invalid(`it needs "when" or "other"`) }
+  if not @other and @when is none and @sets is none {
+    fail @invalid(`it needs "when", "sets" or "other"`)
+  }
 
-  Terms { code: @code, title: @title, when: @when, is_other: @other, specificity: @specificity }
+  scope = Scope { articles: @when, sets: @sets }
+  Terms { code: @code, title: @title, scope, is_other: @other, specificity: @specificity }
 }
 
 fn Entry.invalid(self, reason: Str) -> Invalid { Invalid { place: "heading {@code}", reason } }

@@ -39,7 +39,7 @@ test "a code names one heading" {
 }
 
 test "a heading says which goods it takes, in one way" {
-  expect refusal(`{"code": "1", "title": ""}`) == `heading 1: it needs "when" or "other"`
+  expect refusal(`{"code": "1", "title": ""}`) == `heading 1: it needs "when", "sets" or "other"`
   expect refusal(`{"code": "1", "title": "", "other": true, "when": {"is": "x"}}`)
     == `heading 1: it can't have both "when" and "other"`
 }
@@ -60,4 +60,9 @@ test "a note can name a later heading, but not one that isn't there" {
   tree = with_headings(first + `, {"code": "2", "title": "", "other": true}`)
   expect tree.headings[0].notes[0].send_to == tree.level(none)[1]
   expect refusal(first) == "heading 1: note 1a sends goods to 2, which isn't in the tariff"
+}
+
+test "a note says which goods it excludes" {
+  expect refusal(`{"code": "1", "title": "", "other": true, "notes": [{"label": "1a"}]}`)
+    == `heading 1: note 1a needs "when" or "sets"`
 }
