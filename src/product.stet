@@ -38,8 +38,8 @@ pub Product is Json { is_set as "set" }
 
 pub fn read_product(source: [u8]) -> Product { input.decode<Product>(source) }
 
-pub fn Product.has_ruling(self, country: Name, code: Str) -> Bool {
-  @rulings.get(country) is some(codes) and codes.any(ruled => ruled == code)
+pub fn Product.has_ruling(self, country: Str, code: Str) -> Bool {
+  @rulings.get(Name(country)) is some(codes) and codes.any(ruled => ruled == code)
 }
 
 // A misspelled name would match no heading, and hand the decision to the next tie-breaker.

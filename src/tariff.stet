@@ -1,6 +1,5 @@
 // One country's tree of headings.
 import ./condition { Condition, Truth }
-import ./names { Name }
 import ./product { Amount, Product }
 
 pub type HeadingId = index of Tariff.headings
@@ -48,13 +47,13 @@ pub data Heading {
 }
 
 pub type Tariff {
-  pub readonly country: Name,
+  pub readonly country: Text,
   pub readonly tie_breakers: List<TieBreaker>,
   pub readonly headings: List<Heading> = [],
   top: List<HeadingId> = [],
 }
 
-pub fn Tariff.new(take country: Name, take tie_breakers: List<TieBreaker>) -> Tariff {
+pub fn Tariff.new(take country: Text, take tie_breakers: List<TieBreaker>) -> Tariff {
   Tariff { country, tie_breakers }
 }
 

@@ -2,14 +2,13 @@
 import json { Json }
 import ./condition { Condition }
 import ./input { Invalid }
-import ./names { Name }
 import ./product { Amount }
 import ./tariff { HeadingId, Note, Scope, Tariff, Terms, TieBreaker }
 
 type Code = Text where not it.is_blank(), "can't be blank"
 type TopLevel = List<Entry> where not it.is_empty(), "needs at least one heading"
 
-data Document is Json { country: Name, tie_breakers: List<TieBreaker>, headings: TopLevel }
+data Document is Json { country: Code, tie_breakers: List<TieBreaker>, headings: TopLevel }
 
 data Entry {
   code: Code,
