@@ -38,6 +38,11 @@ pub Product is Json { is_set as "set" }
 
 pub fn read_product(source: [u8]) -> Product { input.decode<Product>(source) }
 
+// Returns the items of a set, once they're known.
+pub fn Product.items(self) -> [Product] {
+  @components else panic("a set's items are asked for before they're used")
+}
+
 pub fn Product.has_ruling(self, country: Str, code: Str) -> Bool {
   @rulings.get(Name(country)) is some(codes) and codes.any(ruled => ruled == code)
 }

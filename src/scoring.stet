@@ -29,7 +29,7 @@ fn specificity(tree: Tariff, rival: Contender) -> Number {
 fn essential_points(tree: Tariff, goods: Product, rivals: [Contender]) -> List<Number> {
   grounds = rivals.map(rival => {
     if goods.is_set {
-      return Set.of(held_by(rival, goods).map(at => Name(items_of(goods)[at].name)))
+      return Set.of(held_by(rival, goods).map(at => Name(goods.items()[at].name)))
     }
 
     grounds_of(tree, goods, rival, :materials).union(grounds_of(tree, goods, rival, :functions))
@@ -67,7 +67,7 @@ fn item_points(
   holdings.map(positions => {
     var total: Number = 0
     for at in positions {
-      item = items_of(set)[at]
+      item = set.items()[at]
       total += measure(item) else fail Missing { need, subject: item.name, path: [:component(at)] }
     }
 
@@ -83,11 +83,7 @@ fn grounds_of(tree: Tariff, goods: Product, rival: Contender, kind: Ground) -> S
 // A heading that takes the set as a whole holds all of its items.
 fn held_by(rival: Contender, set: Product) -> List<Int> {
   if rival.basis is :holds(positions) { return positions }
-  List.filled_by(items_of(set).size, at => at)
-}
-
-fn items_of(set: Product) -> [Product] {
-  set.components else panic("a set's items are placed before the set is")
+  List.filled_by(set.items().size, at => at)
 }
 
 // Headings that rest on the same things tie whatever those weigh, so there's nothing to ask.

@@ -1,0 +1,147 @@
+// A classification in words and codes, for a person to read or a program to store as JSON.
+import json { Json }
+import printf
+import ./classification { Basis, Classification, Question, Round, Score, Step }
+import ./product { Product }
+import ./tariff { HeadingId, NoteId, Scope, Tariff }
+import ./wording { listed }
+
+pub type Status = classified | question | circular | no_match
+
+pub data Entry { code: Text, title: Text }
+
+// `field` is where the answer goes in the product's JSON.
+pub data Query { field: Text, candidates: List<Entry>, note: Text? }
+
+pub data Report {
+  product: Text,
+  country: Text,
+  status: Status,
+  summary: Text,
+  code: Text? = none,
+  question: Query? = none,
+  circle: List<Text>? = none,  // These are the labels of the circular notes.
+  reasoning: List<Text> = [],
+}
+
+pub Report is Json
+
+// `found` has to come from classifying these goods in this tariff.
+pub fn of(tree: Tariff, goods: Product, found: Classification) -> Report {
+  var report = Report { product: goods.name, country: tree.country, status: :no_match, summary: "" }
+  match found.outcome {
+    :code(leaf) => {
+      report.status = :classified
+      report.code = tree.terms(leaf).code
+      report.summary = titled(tree, leaf)
+    }
+    :question(question) => {
+      report.status = :question
+      report.question = query(tree, question)
+      report.summary = wording.question(question.missing)
+    }
+    :circular(notes) => {
+      report.status = :circular
+      report.circle = notes.map(id => tree.note(id).label)
+      report.summary = "circular notes: " + notes.map(id => referral(tree, id)).join(", and ")
+    }
+    :no_match(some(above)) => report.summary = "no heading under {titled(tree, above)} takes it"
+    :no_match(none) => report.summary = "no heading takes it"
+  }
+
+  for step in found.steps { report.add(tree, goods, step) }
+  report
+}
+
+fn query(tree: Tariff, question: Question) -> Query {
+  Query {
+    field: wording.field(question.missing, tree.country),
+    candidates: question.candidates.map(id => {
+      Entry { code: tree.terms(id).code, title: tree.terms(id).title }
+    }),
+    note: question.note.map(id => tree.note(id).label),
+  }
+}
+
+fn Report.add(edit self, tree: Tariff, goods: Product, step: Step) {
+  @reasoning.push(match step {
+    :item(position, placed) => return @add_item(of(tree, goods.items()[position], placed))
+    :entered(heading, basis) => titled(tree, heading) + why_entered(tree, goods, heading, basis)
+    :excluded(id) => {
+      note = tree.note(id)
+      quoted = if note.text.is_empty() { "" } else { " (\"{note.text}\")" }
+      "Note {note.label}{quoted} excludes it from {titled(tree, id.heading)}{because(note.scope, goods)}"
+    }
+    :overruled(heading) => "{titled(tree, heading)} matches too, but a note beats a description"
+    :sent(id) => "Note {tree.note(id).label} sends it to {titled(tree, destination(tree, id))}"
+    :tie_break(round) => round_text(tree, round)
+    :ruled(heading) => "A ruling settles the tie for {tree.terms(heading).code}"
+  })
+}
+
+fn Report.add_item(edit self, item: Report) {
+  for line in item.reasoning { @reasoning.push("Item {item.product}: {line}") }
+  @reasoning.push("Item {item.product} by itself: {item.summary}")
+
+  // Otherwise the summary would seem to be about the set. A question already names its subject.
+  if item.status is :circular | :no_match and item.summary.ends_with(@summary) {
+    @summary = "item {item.product}: {item.summary}"
+  }
+}
+
+fn why_entered(tree: Tariff, goods: Product, heading: HeadingId, basis: Basis) -> Text {
+  match basis {
+    :described => " describes it{because(tree.terms(heading).scope, goods)}"
+    :holds(positions) => " holds {listed(positions.map(at => goods.items()[at].name), "and")}"
+    :other => " takes it, as no heading beside it does"
+    :sent => " takes it by that note"
+  }
+}
+
+fn because(scope: Scope, goods: Product) -> Text {
+  facts = wording.evidence(scope.condition_for(goods) else panic("it covers the goods"), goods)
+  if facts.is_empty() { "" } else { ": " + facts.join("; ") }
+}
+
+fn round_text(tree: Tariff, round: Round) -> Text {
+  if round.dropped.is_empty() {
+    codes = round.kept.map(score => tree.terms(score.heading).code)
+    return "Tie-breaker {round.rule} doesn't separate {listed(codes, "and")}"
+  }
+
+  kept = listed(round.kept.map(score => score_text(tree, round, score)), "and")
+  dropped = listed(round.dropped.map(score => score_text(tree, round, score)), "and")
+  "Tie-breaker {round.rule} prefers {kept} to {dropped}"
+}
+
+fn score_text(tree: Tariff, round: Round, score: Score) -> Text {
+  code = tree.terms(score.heading).code
+  is_measured = round.rule is :greatest_weight | :greatest_value
+  if is_measured { "{code} ({wording.number(score.points)})" } else { code }
+}
+
+fn titled(tree: Tariff, id: HeadingId) -> Text {
+  "{tree.terms(id).code} \"{tree.terms(id).title}\""
+}
+
+fn destination(tree: Tariff, id: NoteId) -> HeadingId {
+  tree.note(id).send_to else panic("a note that was followed has a destination")
+}
+
+fn referral(tree: Tariff, id: NoteId) -> Text {
+  (from, to) = (tree.terms(id.heading).code, tree.terms(destination(tree, id)).code)
+  "{tree.note(id).label} sends it from {from} to {to}"
+}
+
+// Returns the report as lines that are safe to show in a terminal.
+pub fn Report.text(self) -> Text {
+  var lines = ["{@product} in {@country}: {@summary}"].map(line => Text(line))
+  if @question is some(asked) {
+    if asked.note is some(label) { lines.push("  Needed for note {label}") }
+    for each in asked.candidates { lines.push("  Candidate: {each.code} \"{each.title}\"") }
+    lines.push("  Answer in: {asked.field}")
+  }
+
+  for line in @reasoning { lines.push("  - {line}") }
+  lines.map(line => printf.replace_control_chars(line) + "\n").join("")
+}

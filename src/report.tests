@@ -1,0 +1,88 @@
+import ./classify { classify }
+import ./helpers { tariff_of }
+import ./product { read_product }
+
+const headings = `
+  {"code": "39", "title": "Plastics", "when": {"material": ["plastic"]}, "notes": [
+    {"label": "39.2", "text": "No toys.", "when": {"is": "toy"}, "send_to": "9503"}]},
+  {"code": "44", "title": "Wood", "when": {"material": ["wood"]}},
+  {"code": "95", "title": "Toys", "when": {"function": ["play"]},
+   "notes": [{"label": "95.1", "when": {"function": ["pets"]}, "send_to": "39"}],
+   "children": [{"code": "9503", "title": "Other", "other": true}]}
+  `
+
+fn reported(source: Str) -> Report {
+  (tree, goods) = (tariff_of(headings, [:most_specific, :greatest_weight]), read_product(source))
+  of(tree, goods, classify(tree, goods))
+}
+
+fn duck(functions: Str, facts: Str) -> Report {
+  reported(
+    `{"name": "duck", "materials": {"plastic": 40, "wood": 60}, "functions": USES, "facts": FACTS}`
+      .replace("USES", functions)
+      .replace("FACTS", facts)
+  )
+}
+
+test "a code comes with the tie-breakers that chose it" {
+  expect duck("[]", `{"toy": false}`).text().lines() == [
+    `duck in XA: 44 "Wood"`,
+    `  - Tie-breaker most_specific doesn't separate 39 and 44`,
+    `  - Tie-breaker greatest_weight prefers 44 (60) to 39 (40)`,
+    `  - 44 "Wood" describes it: it contains wood`,
+  ]
+}
+
+test "a code comes with the notes that were followed" {
+  expect duck("[]", `{"toy": true}`).text().lines() == [
+    `duck in XA: 9503 "Other"`,
+    `  - Note 39.2 ("No toys.") excludes it from 39 "Plastics": toy is true`,
+    `  - 44 "Wood" matches too, but a note beats a description`,
+    `  - Note 39.2 sends it to 9503 "Other"`,
+    `  - 95 "Toys" takes it by that note`,
+    `  - 9503 "Other" takes it by that note`,
+  ]
+}
+
+test "a question comes with its candidates, and with no code" {
+  expect json.encode(duck("[]", "\{}"))
+    == `{"product":"duck","country":"XA","status":"question",`
+      + `"summary":"Is \"toy\" true or false of duck?","question":{"field":"facts.toy","candidates":`
+      + `[{"code":"39","title":"Plastics"},{"code":"44","title":"Wood"}],"note":"39.2"},`
+      + `"reasoning":[]}`
+}
+
+test "a circle is named, and has no code" {
+  report = duck(`["pets"]`, `{"toy": true}`)
+  expect report.status == :circular and report.code is none and report.circle == ["95.1", "39.2"]
+  expect report.summary
+    == "circular notes: 95.1 sends it from 95 to 39, and 39.2 sends it from 39 to 9503"
+}
+
+test "a set's items have their own reasoning" {
+  box = `
+    {"name": "box", "set": true, "components": [
+      {"name": "top", "functions": ["play"], "materials": {"tin": 100}}]}
+    `
+
+  expect reported(box).text().lines() == [
+    `box in XA: 9503 "Other"`,
+    `  - Item top: 95 "Toys" describes it: it's for play`,
+    `  - Item top: 9503 "Other" takes it, as no heading beside it does`,
+    `  - Item top by itself: 9503 "Other"`,
+    `  - 95 "Toys" holds top`,
+    `  - 9503 "Other" holds top`,
+  ]
+}
+
+test "a set that has no code names the item at fault" {
+  can = `{"name": "can", "functions": [], "materials": {"tin": 100}}`
+  bag = `{"name": "bag", "set": true, "components": [` + can + "]}"
+  expect reported(`{"name": "box", "set": true, "components": [` + bag + "]}").summary
+    == "item bag: item can: no heading takes it"
+}
+
+test "a product's name can't forge a line of the report" {
+  forged = `{"name": "a\nb in XA: 44", "functions": [], "materials": {"tin": 100}}`
+  expect reported(forged).text() == "a\u{fffd}b in XA: 44 in XA: no heading takes it\n"
+}
