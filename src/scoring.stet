@@ -68,7 +68,8 @@ fn item_points(
     var total: Number = 0
     for at in positions {
       item = set.items()[at]
-      total += measure(item) else fail Missing { need, subject: item.name, path: [:component(at)] }
+      total += measure(item)
+        else fail Missing { need: copy need, subject: item.name, path: [:component(at)] }
     }
 
     total

@@ -22,7 +22,8 @@ pub fn evidence(rule: Condition, goods: Product) -> List<Text> {
       if holds == (rule is :all_of(_)) { return parts.flat_map(part => evidence(part, goods)) }
 
       deciding = parts.first_where(part => part.judge(goods) == Truth.of(holds))
-      evidence(deciding else panic("one part settles it"), goods)
+        else panic("one part settles it")
+      evidence(deciding, goods)
     }
     :negated(inner) => evidence(inner, goods)
     :material(wanted) => {
