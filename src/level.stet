@@ -22,9 +22,7 @@ pub fn decide(
 ) -> Move {
   found = survey.of_level(tree, goods, contents, level)
 
-  // A note that sends the goods elsewhere beats every description on the level.
-  contested =
-    contest.hold(tree, goods, if found.senders.is_empty() { found.takers } else { found.senders })
+  contested = contest.hold(tree, goods, found.rivals())
   winner = if contested.missing is none { contested.left.first() } else { none }
 
   for contender in contested.left {
@@ -38,7 +36,7 @@ pub fn decide(
     }
   }
 
-  steps.extend(explain_notes(found))
+  steps.extend(explain_notes(found, tree.lineage(winner?.destination)))
   steps.extend(contested.steps)
   if contested.missing is some(missing) {
     return :ask(Question {
@@ -76,11 +74,14 @@ fn follow(tree: Tariff, note: NoteId) -> Move {
   if tree.note(note).send_to is some(destination) { :send(note, destination) } else { :stuck }
 }
 
-fn explain_notes(found: Survey) -> List<Step> {
+// A heading on the goods' `route` isn't overruled, since they go there after all.
+fn explain_notes(found: Survey, route: [HeadingId]) -> List<Step> {
   var steps = found.exclusions.map(note => Step.excluded(note))
   if not found.senders.is_empty() {
     for taker in found.takers {
-      if taker.doubt is none { steps.push(:overruled(taker.heading)) }
+      if taker.doubt is none and not route.has(taker.heading) {
+        steps.push(:overruled(taker.heading))
+      }
     }
   }
 
@@ -88,7 +89,7 @@ fn explain_notes(found: Survey) -> List<Step> {
 }
 
 fn ask_about(tree: Tariff, level: [HeadingId], found: Survey, doubt: Doubt) -> Move {
-  rivals = if found.senders.is_empty() { found.takers } else { found.senders }
+  rivals = found.rivals()
   in_play = Set.of(rivals.map(each => each.heading) + found.detours.map(each => each.heading))
 
   // If no rival is sure, the goods may yet fall to an "other" heading.

@@ -44,6 +44,11 @@ test "a code comes with the notes that were followed" {
   ]
 }
 
+test "a heading isn't called beaten by a note that sends the goods to it" {
+  beaten = duck(`["play"]`, `{"toy": true}`).reasoning.filter(line => line.contains("beats"))
+  expect beaten == [`44 "Wood" matches too, but a note beats a description`]
+}
+
 test "a question comes with its candidates, and with no code" {
   expect json.encode(duck("[]", "\{}"))
     == `{"product":"duck","country":"XA","status":"question",`

@@ -19,6 +19,12 @@ pub data Survey {
   exclusions: List<NoteId> = [],  // These notes beat their own heading's description.
 }
 
+// Returns the headings that compete. A note that sends the goods elsewhere beats every description
+// on the level.
+pub fn Survey.rivals(self) -> [Contender] {
+  if @senders.is_empty() { @takers } else { @senders }
+}
+
 pub fn of_level(tree: Tariff, goods: Product, contents: Contents, level: [HeadingId]) -> Survey {
   var found = Survey {}, others = List<HeadingId>()
   for heading in level {
