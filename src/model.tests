@@ -1,0 +1,169 @@
+// A slow, plain classifier for products about which everything is known. It follows README.md and
+// NOTES.md, and shares no code with the library.
+import random
+import ./classification { Outcome }
+import ./classify { classify }
+import ./product { read_product }
+import ./tariff { Tariff }
+import ./tariff_file { read_tariff }
+import ./worlds { Clause, Rule, Thing, World, new_thing, new_world }
+
+type Verdict = code(Int) | circle | dead_end | tie
+
+fn holds(rule: Rule, thing: Thing) -> Bool {
+  match rule {
+    :both(a, b) => holds(a, thing) and holds(b, thing)
+    :either(a, b) => holds(a, thing) or holds(b, thing)
+    :opposite(a) => not holds(a, thing)
+    :contains(n) => thing.shares[n] > 0
+    :at_least_half(n) => thing.shares[n] >= 50
+    :does(n) => thing.functions[n]
+    :flag(n) => thing.flags[n]
+    :part_of_one_that_does(n) => thing.host_function == n
+  }
+}
+
+// Whether the material or function is a reason why the rule holds.
+fn rests_on(rule: Rule, thing: Thing, name: Str) -> Bool {
+  holds(rule, thing) and match rule {
+    :both(a, b) | :either(a, b) => rests_on(a, thing, name) or rests_on(b, thing, name)
+    :contains(n) | :at_least_half(n) => name == "m{n}"
+    :does(n) => name == "f{n}"
+    else => false
+  }
+}
+
+fn is_under(world: World, node: Int, above: Int) -> Bool {
+  node == above or (world.nodes[node].parent is some(parent) and is_under(world, parent, above))
+}
+
+fn note_for(world: World, thing: Thing, node: Int) -> Clause? {
+  world.nodes[node].notes.first_where(note => {
+    note.is_for_sets == not thing.items.is_empty() and holds(note.rule, thing)
+  })
+}
+
+fn is_described(world: World, thing: Thing, node: Int) -> Bool {
+  rule = if thing.items.is_empty() { world.nodes[node].when } else { world.nodes[node].sets }
+  rule is some(it) and holds(it, thing)
+}
+
+fn items_under(world: World, thing: Thing, node: Int) -> List<Thing> {
+  thing.items.filter(item => verdict(world, item) is :code(leaf) and is_under(world, leaf, node))
+}
+
+fn points(world: World, thing: Thing, node: Int, rule: Str) -> Int {
+  when = world.nodes[node].when
+  under = items_under(world, thing, node)
+  is_whole = is_described(world, thing, node) or under.is_empty()
+  held = if is_whole { thing.items } else { under }
+  var grounds = held.map(item => item.name), weight = held.sum(item => item.weight)
+  if thing.items.is_empty() and when is some(it) {
+    for n in 0..3 {
+      if rests_on(it, thing, "m{n}") {
+        grounds.push("m{n}")
+        weight += thing.shares[n]
+      }
+
+      if rests_on(it, thing, "f{n}") { grounds.push("f{n}") }
+    }
+  }
+
+  match rule {
+    "most_specific" => if is_whole { world.nodes[node].specificity } else { -1 }
+    "essential_character" => if grounds.any(name => thing.essential.has(name)) { 1 } else { 0 }
+    "greatest_weight" => weight
+    "greatest_value" => held.sum(item => item.value)
+    "first_in_order" => -node
+    else => node
+  }
+}
+
+// Where the goods end up from a rival, after the notes of the other rivals. It's none for a circle.
+fn end_of(world: World, thing: Thing, rivals: [Int], rival: Int, fuel: Int = 9) -> Int? {
+  to = note_for(world, thing, rival)?.to else return rival
+  next = rivals.first_where(each => is_under(world, to, each)) else return to
+  if fuel == 0 { none } else { end_of(world, thing, rivals, next, fuel - 1) }
+}
+
+fn choose(world: World, thing: Thing, parent: Int?, fuel: Int) -> Verdict {
+  level = List.filled_by(world.nodes.size, n => n).filter(n => world.nodes[n].parent == parent)
+  if parent is some(leaf) and level.is_empty() { return :code(leaf) }
+
+  open = level.filter(n => not (note_for(world, thing, n) is some(note) and note.to is none))
+  var rivals =
+    open.filter(n => is_described(world, thing, n) or not items_under(world, thing, n).is_empty())
+  if rivals.is_empty() { rivals = open.filter(n => world.nodes[n].when is none) }
+  if rivals.any(n => note_for(world, thing, n) is not none) {
+    rivals.retain(n => note_for(world, thing, n) is not none)
+  }
+
+  if rivals.is_empty() { return :dead_end }
+  if rivals.any(n => end_of(world, thing, rivals, n) is none) { return :circle }
+
+  // Lists compare item by item, which is what ordered tie-breakers do.
+  ranks = rivals.map(n => {
+    world.order.map(rule => points(world, thing, n, rule)) + [if thing.ruling == n { 1 } else { 0 }]
+  })
+
+  var ends = Set<Int>()
+  for at, rival in rivals {
+    if ranks.all(rank => rank <= ranks[at]) {
+      ends.add(end_of(world, thing, rivals, rival) else panic("no circle"))
+    }
+  }
+
+  [end] = ends.keys() else return :tie
+  arrive(world, thing, end, fuel)
+}
+
+// Nodes above another come before it, so this meets their notes from the top down.
+fn arrive(world: World, thing: Thing, node: Int, fuel: Int) -> Verdict {
+  if fuel == 0 { return :circle }
+
+  for above in 0..=node {
+    if is_under(world, node, above) and note_for(world, thing, above) is some(note) {
+      return arrive(world, thing, note.to else return :dead_end, fuel - 1)
+    }
+  }
+
+  choose(world, thing, node, fuel - 1)
+}
+
+fn verdict(world: World, thing: Thing) -> Verdict {
+  of_items = thing.items.map(item => verdict(world, item))
+  for obstacle in [Verdict.circle, :dead_end, :tie] {
+    if of_items.has(obstacle) { return obstacle }
+  }
+
+  choose(world, thing, none, 4 * world.nodes.size)
+}
+
+fn as_verdict(tree: Tariff, outcome: Outcome) -> Verdict {
+  match outcome {
+    :code(leaf) => :code(tree.terms(leaf).code.to_int() else panic("a code is a position"))
+    :circular(_) => :circle
+    :no_match(_) => :dead_end
+    :question(question) => {
+      expect question.missing.need == :ruling
+      :tie
+    }
+  }
+}
+
+test "the library agrees with the model, for every kind of outcome" {
+  var rng = random.new(1), seen = Map<Text, Int>()
+  for _ in 0..500 {
+    world = new_world(edit rng)
+    tree = read_tariff(world.json())
+    for _ in 0..10 {
+      thing = new_thing(edit rng, world)
+      expected = verdict(world, thing)
+      found = as_verdict(tree, classify(tree, read_product(thing.json())).outcome)
+      expect (found, world.json(), thing.json()) == (expected, world.json(), thing.json())
+      seen.increment(if expected is :code(_) { "code" } else { "{expected}" })
+    }
+  }
+
+  expect seen.size == 4 and seen.all((_, count) => count >= 100)
+}
