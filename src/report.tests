@@ -1,6 +1,9 @@
+import random
 import ./classify { classify }
 import ./helpers { tariff_of }
 import ./product { read_product }
+import ./tariff_file { read_tariff }
+import ./worlds
 
 const headings = `
   {"code": "39", "title": "Plastics", "when": {"material": ["plastic"]}, "notes": [
@@ -90,4 +93,17 @@ test "a set that has no code names the item at fault" {
 test "a product's name can't forge a line of the report" {
   forged = `{"name": "a\nb in XA: 44", "functions": [], "materials": {"tin": 100}}`
   expect reported(forged).text() == "a\u{fffd}b in XA: 44 in XA: no heading takes it\n"
+}
+
+test "every classification can be put into words" (seed: u64) {
+  var rng = random.new(seed), hidden = Set<Text>()
+  world = worlds.new_world(edit rng)
+  thing = worlds.new_thing(edit rng, world)
+  thing.hide(edit rng, 0.2, edit hidden)
+
+  (tree, goods) = (read_tariff(world.json()), read_product(thing.json(hidden)))
+  found = classify(tree, goods)
+  report = of(tree, goods, found)
+  expect report.code == if found.outcome is :code(leaf) { some("{Int(leaf)}") } else { none }
+  expect report.text().starts_with("it in XA: ")
 }
