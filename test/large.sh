@@ -1,0 +1,56 @@
+#!/bin/sh
+# Runs the built program at the size of a real tariff and catalogue, and on a very long circle.
+set -eu
+
+# 100 chapters of 20 headings of 10 leaves. Each odd chapter sends fragile goods to the one before.
+awk 'BEGIN {
+  printf "{\"country\": \"XA\", \"tie_breakers\": [\"greatest_weight\"], \"headings\": ["
+  for (c = 0; c < 100; c++) {
+    printf "%s{\"code\": \"%d\", \"title\": \"\", \"when\": {\"function\": [\"f%d\"]}, ", c ? "," : "", c, c
+    if (c % 2) printf "\"notes\": [{\"label\": \"n\", \"when\": {\"is\": \"fragile\"}, \"send_to\": \"%d\"}], ", c - 1
+    printf "\"children\": ["
+    for (h = 0; h < 20; h++) {
+      printf "%s{\"code\": \"%d.%d\", \"title\": \"\", \"when\": {\"material\": [\"m%d\"]}, \"children\": [", h ? "," : "", c, h, h
+      for (l = 0; l < 10; l++)
+        printf "%s{\"code\": \"%d.%d.%d\", \"title\": \"\", \"when\": {\"number\": {\"of\": \"size\", \"at_least\": %d, \"less_than\": %d}}}", l ? "," : "", c, h, l, l, l + 1
+      printf "]}"
+    }
+    printf "]}"
+  }
+  print "]}"
+}' > tariff
+
+awk 'BEGIN {
+  for (p = 0; p < 100000; p++) {
+    c = p % 100; h = p % 19; l = p % 7; fragile = p % 3 == 0
+    printf "{\"name\": \"p%d\", \"functions\": [\"f%d\"], \"materials\": {\"m%d\": 60, \"m19\": 40}, ", p, c, h
+    printf "\"facts\": {\"size\": %d, \"fragile\": %s}}\n", l, fragile ? "true" : "false"
+    printf "%d.%d.%d\n", fragile ? c - c % 2 : c, h, l > "expected"
+  }
+}' > products
+
+"$PROGRAM" products tariff > out
+awk '/^p/ { print $4 }' out | cmp - expected
+
+# 20,000 headings on one level all match, and each one's note points at the next. The last points
+# at $1.
+chain() {
+  awk -v last="$1" 'BEGIN {
+    printf "{\"country\": \"XA\", \"tie_breakers\": [], \"headings\": ["
+    for (h = 0; h < 20000; h++) {
+      printf "{\"code\": \"%d\", \"title\": \"\", \"when\": {\"all\": []}, ", h
+      printf "\"notes\": [{\"label\": \"n\", \"when\": {\"all\": []}, \"send_to\": \"%s\"}]},", h < 19999 ? h + 1 : last
+    }
+    print "{\"code\": \"end\", \"title\": \"\", \"other\": true}]}"
+  }' > chain
+  code=0
+  echo '{"name": "p"}' | "$PROGRAM" - chain --json > out || code=$?
+}
+
+chain end
+[ "$code" = 0 ]
+grep -qF '"code":"end"' out
+
+chain 0
+[ "$code" = 1 ]
+grep -qF '"status":"circular"' out
