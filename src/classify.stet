@@ -1,5 +1,6 @@
 // The library's main call, which finds a product's code in one tariff.
 import ./classification { Classification, Outcome, Question, Step }
+import ./exclusion { is_clear }
 import ./level
 import ./missing { Missing }
 import ./product { Product }
@@ -9,7 +10,16 @@ import ./tariff { HeadingId, NoteId, Tariff }
 // One trip down the tree either settles the matter, or meets a note that sends the goods elsewhere.
 type Trip = ended(Outcome) | sent(note: NoteId, destination: HeadingId)
 
+// No note of the heading, or of any heading above it, covers the goods or might cover them.
+pub spec fn is_allowed(tree: Tariff, goods: Product, heading: HeadingId) -> Bool {
+  every above: HeadingId {
+    if tree.is_within(heading, above) { is_clear(tree, goods, above) }
+  }
+}
+
 pub fn classify(tree: Tariff, goods: Product) -> Classification {
+  claim if result.outcome is :code(id) { tree.is_leaf(id) and is_allowed(tree, goods, id) }
+
   var steps = List<Step>(), contents = Contents()
   if goods.is_set and place_items(tree, goods, edit contents, edit steps) is some(obstacle) {
     return Classification { outcome: obstacle, steps }
@@ -27,6 +37,8 @@ fn place_items(
   edit contents: Contents,
   edit steps: List<Step>,
 ) -> Outcome? {
+  claim result is not some(:code(_))
+
   items = set.components else {
     missing = Missing { need: :components, subject: set.name }
     return :question(Question { missing, note: none, candidates: [] })
@@ -59,6 +71,8 @@ fn follow_notes(
   contents: Contents,
   edit steps: List<Step>,
 ) -> Outcome {
+  claim if result is :code(id) { tree.is_leaf(id) and is_allowed(tree, goods, id) }
+
   var destinations = List<HeadingId>(), notes = List<NoteId>()
   loop {
     match descend(tree, goods, contents, destinations.last(), edit steps) {
@@ -83,15 +97,19 @@ fn descend(
   sent_to: HeadingId?,
   edit steps: List<Step>,
 ) -> Trip {
+  claim if result is :ended(:code(id)) { tree.is_leaf(id) and is_allowed(tree, goods, id) }
+
   var at: HeadingId? = none, route = tree.lineage(sent_to)
   loop {
-    below = tree.level(at)
-    if at is some(leaf) and below.is_empty() { return :ended(:code(leaf)) }
+    invariant if at is some(id) { Int(id) < tree.headings.size and is_allowed(tree, goods, id) }
+    invariant every i, id in route { tree.is_child(id, route.get(i + 1) else at) }
+
+    if at is some(leaf) and tree.level(leaf).is_empty() { return :ended(:code(leaf)) }
 
     move = if route.pop() is some(next) {
       level.direct(tree, goods, next, edit steps)
     } else {
-      level.decide(tree, goods, contents, below, edit steps)
+      level.decide(tree, goods, contents, at, edit steps)
     }
 
     match move {

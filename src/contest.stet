@@ -10,6 +10,14 @@ import ./tariff { Tariff }
 pub data Contest { left: List<Contender>, steps: List<Step>, missing: Missing? }
 
 pub fn hold(tree: Tariff, goods: Product, contenders: [Contender]) -> Contest {
+  // Only headings at the same level compete with each other.
+  proved require every rival in contenders {
+    Int(contenders[0].heading) < tree.headings.size
+      and tree.is_child(rival.heading, tree.headings[contenders[0].heading].parent)
+  }
+
+  claim every rival in result.left { contenders.has(rival) }
+
   var left = copy contenders, steps = List<Step>()
   for rule in tree.tie_breakers {
     if is_decided(left) { break }

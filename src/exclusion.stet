@@ -9,7 +9,15 @@ pub data OpenNote { note: NoteId, missing: Missing }
 // may.
 pub data Exclusion { applies: NoteId?, open: List<OpenNote> }
 
+// Every note of the heading is known not to cover the goods.
+pub spec fn is_clear(tree: Tariff, goods: Product, heading: HeadingId) -> Bool {
+  Int(heading) < tree.headings.size
+    and every note in tree.headings[heading].notes { note.scope.covers(goods) is :no }
+}
+
 pub fn find(tree: Tariff, goods: Product, heading: HeadingId) -> Exclusion {
+  claim (result.applies is none and result.open.is_empty()) == is_clear(tree, goods, heading)
+
   var open = List<OpenNote>()
   for position, note in tree.headings[heading].notes {
     id = NoteId { heading, position }

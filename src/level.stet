@@ -2,7 +2,7 @@
 import ./classification { Question, Step }
 import ./contender { Doubt }
 import ./contest
-import ./exclusion
+import ./exclusion { is_clear }
 import ./product { Product }
 import ./survey { Contents, Survey }
 import ./tariff { HeadingId, NoteId, Tariff }
@@ -17,9 +17,12 @@ pub fn decide(
   tree: Tariff,
   goods: Product,
   contents: Contents,
-  level: [HeadingId],
+  parent: HeadingId?,
   edit steps: List<Step>,
 ) -> Move {
+  claim if result is :enter(id) { tree.is_child(id, parent) and is_clear(tree, goods, id) }
+
+  level = tree.level(parent)
   found = survey.of_level(tree, goods, contents, level)
 
   contested = contest.hold(tree, goods, found.rivals())
@@ -56,6 +59,8 @@ pub fn decide(
 // Takes goods into a heading because a note sent them to it, or to one below it. Its description
 // has no say, but its own notes do.
 pub fn direct(tree: Tariff, goods: Product, heading: HeadingId, edit steps: List<Step>) -> Move {
+  claim if result is :enter(id) { id == heading and is_clear(tree, goods, id) }
+
   excluded = exclusion.find(tree, goods, heading)
   if excluded.open.first() is some(open) {
     return :ask(Question { missing: open.missing, note: open.note, candidates: [heading] })

@@ -2,7 +2,7 @@
 import ./classification { Basis }
 import ./condition { Truth }
 import ./contender { Contender, Doubt }
-import ./exclusion
+import ./exclusion { is_clear }
 import ./product { Product }
 import ./tariff { HeadingId, NoteId, Tariff }
 
@@ -25,9 +25,26 @@ pub fn Survey.rivals(self) -> [Contender] {
   if @senders.is_empty() { @takers } else { @senders }
 }
 
+// Unless it's in doubt or sends the goods on, no note of its heading covers them.
+pub spec fn is_sound(tree: Tariff, goods: Product, rival: Contender) -> Bool {
+  rival.doubt is not none or rival.sent_by is not none or is_clear(tree, goods, rival.heading)
+}
+
 pub fn of_level(tree: Tariff, goods: Product, contents: Contents, level: [HeadingId]) -> Survey {
+  claim every rival in result.rivals() { level.has(rival.heading) and is_sound(tree, goods, rival) }
+
   var found = Survey {}, others = List<HeadingId>()
   for heading in level {
+    invariant every rival in found.takers {
+      level.has(rival.heading) and is_sound(tree, goods, rival)
+    }
+
+    invariant every rival in found.senders {
+      level.has(rival.heading) and rival.sent_by is not none
+    }
+
+    invariant every other in others { level.has(other) }
+
     terms = tree.terms(heading)
     matches = terms.scope.covers(goods)
     if matches is not :no {
@@ -40,7 +57,17 @@ pub fn of_level(tree: Tariff, goods: Product, contents: Contents, level: [Headin
   }
 
   if found.takers.is_empty() and found.senders.is_empty() {
-    for heading in others { found.add(tree, goods, heading, :other, :yes) }
+    for heading in others {
+      invariant every rival in found.takers {
+        level.has(rival.heading) and is_sound(tree, goods, rival)
+      }
+
+      invariant every rival in found.senders {
+        level.has(rival.heading) and rival.sent_by is not none
+      }
+
+      found.add(tree, goods, heading, :other, :yes)
+    }
   }
 
   found.senders = with_chains_resolved(tree, found.senders)
@@ -51,6 +78,12 @@ pub fn of_level(tree: Tariff, goods: Product, contents: Contents, level: [Headin
 // is given the end of its chain. A chain with no end is the only one kept: following it reports the
 // circle, which no tie-breaker may hide.
 fn with_chains_resolved(tree: Tariff, senders: [Contender]) -> List<Contender> {
+  claim every each in result {
+    any sender in senders {
+      each.heading == sender.heading and each.sent_by == sender.sent_by
+    }
+  }
+
   onward = Map.of(senders, each => (each.heading, each.destination))
   var resolved = List<Contender>()
   for sender in senders {
@@ -81,6 +114,14 @@ fn Survey.add(
   basis: Basis,
   matches: Truth,
 ) {
+  claim every rival in @takers {
+    (old @takers).has(rival) or (rival.heading == heading and is_sound(tree, goods, rival))
+  }
+
+  claim every rival in @senders {
+    (old @senders).has(rival) or (rival.heading == heading and rival.sent_by is not none)
+  }
+
   excluded = exclusion.find(tree, goods, heading)
   var doubt: Doubt? = none
   if matches is :unknown(missing) {

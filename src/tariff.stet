@@ -52,6 +52,35 @@ pub type Tariff {
   pub readonly headings: List<Heading> = [],
   top: List<HeadingId> = [],
 }
+  // The links up and down agree, and a heading comes after its parent, so there's no loop.
+  claim every id in @top { Int(id) < @headings.size and @headings[id].parent is none }
+  claim every at, heading in @headings {
+    every child in heading.children {
+      Int(child) < @headings.size and @headings[child].parent is some(parent) and Int(parent) == at
+    }
+  }
+  claim every at, heading in @headings {
+    if heading.parent is some(parent) {
+      Int(parent) < at and any child in @headings[parent].children { Int(child) == at }
+    }
+  }
+
+// It's a heading of this tariff, and no heading is below it.
+pub spec fn Tariff.is_leaf(self, id: HeadingId) -> Bool {
+  Int(id) < @headings.size and every heading in @headings { heading.parent != id }
+}
+
+pub spec fn Tariff.is_child(self, id: HeadingId, parent: HeadingId?) -> Bool {
+  Int(id) < @headings.size and @headings[id].parent == parent
+}
+
+// It's `above` itself, or somewhere below it.
+pub spec fn Tariff.is_within(self, id: HeadingId, above: HeadingId) -> Bool {
+  decreases Int(id)
+
+  if Int(id) >= @headings.size { return false }
+  id == above or (@headings[id].parent is some(parent) and @is_within(parent, above))
+}
 
 pub fn Tariff.new(take country: Text, take tie_breakers: List<TieBreaker>) -> Tariff {
   Tariff { country, tie_breakers }
@@ -59,6 +88,8 @@ pub fn Tariff.new(take country: Text, take tie_breakers: List<TieBreaker>) -> Ta
 
 // Adds a heading as the last of its level.
 pub fn Tariff.add(edit self, take terms: Terms, parent: HeadingId?) -> HeadingId {
+  require if parent is some(above) { Int(above) < @headings.size }
+
   @headings.push(Heading { terms, parent })
   id = HeadingId.at(@headings, @headings.size - 1)
   if parent is some(above) { @headings[above].children.push(id) } else { @top.push(id) }
@@ -75,13 +106,21 @@ pub fn Tariff.terms(self, id: HeadingId) -> read Terms { @headings[id].terms }
 
 // Returns the headings directly under `parent`, or the top ones if it's none.
 pub fn Tariff.level(self, parent: HeadingId?) -> [HeadingId] {
+  claim every id in result { @is_child(id, parent) }
+
   if parent is some(above) { @headings[above].children } else { @top }
 }
 
 // Returns the heading and those above it, from the heading up to the top.
 pub fn Tariff.lineage(self, heading: HeadingId?) -> List<HeadingId> {
+  claim result.first() == heading
+  claim every at, id in result { @is_child(id, result.get(at + 1)) }
+
   var found = List<HeadingId>(), at = heading
   while at is some(id) {
+    invariant (found.first() else at) == heading
+    invariant every i, below in found { @is_child(below, found.get(i + 1) else at) }
+
     found.push(id)
     at = @headings[id].parent
   }
