@@ -2,12 +2,29 @@
 import ./classification { Round, Score, Step }
 import ./contender { Contender }
 import ./missing { Missing }
-import ./product { Product }
+import ./product { Number, Product }
 import ./scoring
-import ./tariff { Tariff }
+import ./tariff { HeadingId, Tariff, TieBreaker }
 
 // `missing` is what stopped the contest, and is none if it was decided.
-pub data Contest { left: List<Contender>, steps: List<Step>, missing: Missing? }
+pub data Contest {
+  left: List<Contender>,
+  rounds: List<Round>,
+  is_ruled: Bool = false,  // The product's ruling decided it.
+  missing: Missing? = none,
+}
+
+spec fn has_score(scores: [Score], heading: HeadingId) -> Bool {
+  any score in scores { score.heading == heading }
+}
+
+// Those that are kept tie with each other, and beat all of those that are dropped.
+spec fn keeps_the_best(round: Round) -> Bool {
+  every best in round.kept {
+    (every other in round.kept { other.points == best.points })
+      and every other in round.dropped { other.points < best.points }
+  }
+}
 
 pub fn hold(tree: Tariff, goods: Product, contenders: [Contender]) -> Contest {
   // Only headings at the same level compete with each other.
@@ -17,40 +34,86 @@ pub fn hold(tree: Tariff, goods: Product, contenders: [Contender]) -> Contest {
   }
 
   claim every rival in result.left { contenders.has(rival) }
+  claim result.left.is_empty() == contenders.is_empty()
 
-  var left = copy contenders, steps = List<Step>()
-  for rule in tree.tie_breakers {
-    if is_decided(left) { break }
+  // The tie-breakers are used in the tariff's order with none skipped, and whoever is left was
+  // among the best under every one.
+  claim result.rounds.size <= tree.tie_breakers.size
+  claim every at, round in result.rounds {
+    round.rule == tree.tie_breakers[at] and keeps_the_best(round)
+  }
+
+  claim every round in result.rounds {
+    every rival in result.left { has_score(round.kept, rival.heading) }
+  }
+
+  claim if result.is_ruled { result.rounds.size == tree.tie_breakers.size }
+
+  var left = copy contenders, rounds = List<Round>()
+  for at, rule in tree.tie_breakers {
+    invariant rounds.size == at
+
+    if is_decided(left) { return Contest { left, rounds } }
 
     points = scoring.points(rule, tree, goods, left) catch missing {
-      return Contest { left, steps, missing }
+      return Contest { left, rounds, missing }
     }
 
-    best = points.max() else panic("an undecided contest has contenders")
-    var round = Round { rule, kept: [], dropped: [] }, kept = List<Contender>()
-    for at, contender in left {
-      score = Score { heading: contender.heading, points: points[at] }
-      if score.points == best {
-        round.kept.push(score)
-        kept.push(contender)
-      } else {
-        round.dropped.push(score)
-      }
-    }
-
-    steps.push(:tie_break(round))
+    (round, kept) = play(rule, left, points)
+    rounds.push(round)
     left = kept
   }
 
-  if is_decided(left) { return Contest { left, steps, missing: none } }
+  if is_decided(left) { return Contest { left, rounds } }
 
   ruled = left.filter(each => goods.has_ruling(tree.country, tree.terms(each.heading).code))
   if ruled.is_empty() or not is_decided(ruled) {
-    return Contest { left, steps, missing: Missing { need: :ruling, subject: goods.name } }
+    return Contest { left, rounds, missing: Missing { need: :ruling, subject: goods.name } }
   }
 
-  steps.push(:ruled(ruled[0].heading))
-  Contest { left: ruled, steps, missing: none }
+  Contest { left: ruled, rounds, is_ruled: true }
+}
+
+// Returns the record of one tie-breaker, and the rivals with the most points.
+fn play(rule: TieBreaker, rivals: [Contender], points: [Number]) -> (Round, List<Contender>) {
+  require not rivals.is_empty(), points.size == rivals.size
+  claim result.0.rule == rule and keeps_the_best(result.0) and not result.1.is_empty()
+  claim every rival in result.1 {
+    rivals.has(rival) and has_score(result.0.kept, rival.heading)
+  }
+
+  // The rivals that are kept are exactly those with the most points.
+  claim every at, rival in rivals {
+    if points.all(other => other <= points[at]) { result.1.has(rival) }
+  }
+
+  claim every winner in result.1 {
+    any at, rival in rivals { rival == winner and points.all(other => other <= points[at]) }
+  }
+
+  best = points.max() else panic("there are rivals")
+  var round = Round { rule, kept: [], dropped: [] }, kept = List<Contender>()
+  for at, rival in rivals {
+    invariant if points[..at].has(best) { not kept.is_empty() }
+    invariant every each in round.kept { each.points == best }
+    invariant every each in round.dropped { each.points < best }
+
+    score = Score { heading: rival.heading, points: points[at] }
+    if score.points == best {
+      round.kept.push(score)
+      kept.push(rival)
+    } else {
+      round.dropped.push(score)
+    }
+  }
+
+  (round, kept)
+}
+
+pub fn Contest.steps(self) -> List<Step> {
+  var steps = @rounds.map(round => Step.tie_break(round))
+  if @is_ruled { steps.push(:ruled(@left[0].heading)) }
+  steps
 }
 
 // Headings whose notes all send the goods to one place have nothing to compete for.

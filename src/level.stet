@@ -40,7 +40,7 @@ pub fn decide(
   }
 
   steps.extend(explain_notes(found, tree.lineage(winner?.destination)))
-  steps.extend(contested.steps)
+  steps.append(contested.steps())
   if contested.missing is some(missing) {
     return :ask(Question {
       missing,
