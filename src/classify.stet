@@ -18,6 +18,7 @@ pub spec fn is_allowed(tree: Tariff, goods: Product, heading: HeadingId) -> Bool
 }
 
 pub fn classify(tree: Tariff, goods: Product) -> Classification {
+  claim terminates
   claim if result.outcome is :code(id) { tree.is_leaf(id) and is_allowed(tree, goods, id) }
 
   var steps = List<Step>(), contents = Contents()
@@ -75,6 +76,11 @@ fn follow_notes(
 
   var destinations = List<HeadingId>(), notes = List<NoteId>()
   loop {
+    invariant destinations.all_distinct(id => Int(id))
+    invariant every id in destinations { Int(id) < tree.headings.size }
+    invariant destinations.size <= tree.headings.size
+    decreases tree.headings.size - destinations.size
+
     match descend(tree, goods, contents, destinations.last(), edit steps) {
       :ended(outcome) => return outcome
       :sent(note, destination) => {
@@ -82,6 +88,7 @@ fn follow_notes(
         notes.push(note)
         if destinations.find(destination) is some(first) { return :circular(notes[first + 1..]) }
         destinations.push(destination)
+        proof pigeonhole_in_range(destinations, id => Int(id), 0, tree.headings.size)
       }
     }
   }
@@ -97,12 +104,14 @@ fn descend(
   sent_to: HeadingId?,
   edit steps: List<Step>,
 ) -> Trip {
+  claim if result is :sent(_, destination) { Int(destination) < tree.headings.size }
   claim if result is :ended(:code(id)) { tree.is_leaf(id) and is_allowed(tree, goods, id) }
 
   var at: HeadingId? = none, route = tree.lineage(sent_to)
   loop {
     invariant if at is some(id) { Int(id) < tree.headings.size and is_allowed(tree, goods, id) }
     invariant every i, id in route { tree.is_child(id, route.get(i + 1) else at) }
+    decreases tree.headings.size - if at is some(id) { Int(id) + 1 } else { 0 }
 
     if at is some(leaf) and tree.level(leaf).is_empty() { return :ended(:code(leaf)) }
 

@@ -65,6 +65,13 @@ pub type Tariff {
     }
   }
 
+  // A note never sends goods out of the tariff.
+  claim every heading in @headings {
+    every note in heading.notes {
+      if note.send_to is some(id) { Int(id) < @headings.size }
+    }
+  }
+
 // It's a heading of this tariff, and no heading is below it.
 pub spec fn Tariff.is_leaf(self, id: HeadingId) -> Bool {
   Int(id) < @headings.size and every heading in @headings { heading.parent != id }
@@ -97,6 +104,8 @@ pub fn Tariff.add(edit self, take terms: Terms, parent: HeadingId?) -> HeadingId
 }
 
 pub fn Tariff.add_note(edit self, heading: HeadingId, take note: Note) {
+  require if note.send_to is some(id) { Int(id) < @headings.size }
+
   @headings[heading].notes.push(note)
 }
 
@@ -120,6 +129,7 @@ pub fn Tariff.lineage(self, heading: HeadingId?) -> List<HeadingId> {
   while at is some(id) {
     invariant (found.first() else at) == heading
     invariant every i, below in found { @is_child(below, found.get(i + 1) else at) }
+    decreases if at is some(next) { Int(next) + 1 } else { 0 }
 
     found.push(id)
     at = @headings[id].parent
