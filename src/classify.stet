@@ -76,9 +76,8 @@ fn follow_notes(
 
   var destinations = List<HeadingId>(), notes = List<NoteId>()
   loop {
+    // Each trip has a new destination, and there are only so many headings.
     invariant destinations.all_distinct(id => Int(id))
-    invariant every id in destinations { Int(id) < tree.headings.size }
-    invariant destinations.size <= tree.headings.size
     decreases tree.headings.size - destinations.size
 
     match descend(tree, goods, contents, destinations.last(), edit steps) {

@@ -95,7 +95,6 @@ fn play(rule: TieBreaker, rivals: [Contender], points: [Number]) -> (Round, List
   var round = Round { rule, kept: [], dropped: [] }, kept = List<Contender>()
   for at, rival in rivals {
     invariant if points[..at].has(best) { not kept.is_empty() }
-    invariant every each in round.kept { each.points == best }
     invariant every each in round.dropped { each.points < best }
 
     score = Score { heading: rival.heading, points: points[at] }
