@@ -23,5 +23,30 @@ SPEC.md is a brief, so these were decided here. The owner may want them otherwis
 4. Tie-breakers are applied in the order that the tariff gives, and a heading that lost to an
    earlier one never comes back.
 5. Circular notes are reported and never produce a code, and they never hang the program.
-6. A code is never a guess: however the facts that I left out turn out, it stays the same.
+6. A code is never a guess: however the facts that are unknown turn out, it stays the same.
 7. A question asks for something that I haven't said, and answering it moves the product on.
+
+## Other rules
+- Names of materials, functions, facts and words are compared without regard to case or outer
+  spaces. There are no synonyms or families: a heading for textiles lists the fibres. Codes are
+  compared exactly.
+- Numbers are exact, with up to six decimal places. A material's share is more than 0, and the
+  shares add up to exactly 100.
+- A fact of the wrong kind, such as a word where a number is needed, is asked for again.
+- A choice of heading is final. Goods that match nothing below it are reported as `no_match`, and
+  don't go back to the headings that lost. So are goods that are sent to a heading which then
+  excludes them with no destination.
+- A note has a say only if its heading matches the goods, or if they were sent to it or below it. Of
+  a heading's notes, the first that covers the goods counts.
+- A heading gets credit in a tie-breaker only for the materials and functions by which it matches.
+  It gets none for those under a `not`, a `part_of`, a `component`, an upper limit alone or a false
+  alternative.
+- A tie-breaker that lacks a fact asks for it, and never passes to the next. `greatest_value`
+  doesn't separate headings for anything but a set.
+- One question is asked at a time. A heading in doubt isn't asked about if the tie-breakers already
+  put it behind a sure one, unless its note might send the goods elsewhere. But nothing looks
+  further ahead, so two answers may turn out to give the same code.
+- A set has no code until each of its items has one, even an item that couldn't decide it. A circle
+  in any item is reported first, then an item that no heading takes, and then a question.
+- A bad line of products is reported on standard error and the rest are classified. A bad tariff
+  stops the run before any answer. Unknown fields are refused in both.
