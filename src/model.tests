@@ -6,31 +6,51 @@ import ./classify { classify }
 import ./product { read_product }
 import ./tariff { Tariff }
 import ./tariff_file { read_tariff }
-import ./worlds { Clause, Rule, Thing, World, new_thing, new_world }
+import ./worlds { Clause, Limit, Rule, Thing, World, material_count, new_thing, new_world }
 
 type Verdict = code(Int) | circle | dead_end | tie
 
+fn is_within(value: Int, limits: [Limit]) -> Bool {
+  limits.all(limit => match limit.comparison {
+    :at_least => value >= limit.value
+    :more_than => value > limit.value
+    :at_most => value <= limit.value
+    :less_than => value < limit.value
+  })
+}
+
 fn holds(rule: Rule, thing: Thing) -> Bool {
   match rule {
-    :both(a, b) => holds(a, thing) and holds(b, thing)
-    :either(a, b) => holds(a, thing) or holds(b, thing)
-    :opposite(a) => not holds(a, thing)
-    :contains(n) => thing.shares[n] > 0
-    :at_least_half(n) => thing.shares[n] >= 50
-    :does(n) => thing.functions[n]
+    :all_of(parts) => parts.all(part => holds(part, thing))
+    :any_of(parts) => parts.any(part => holds(part, thing))
+    :opposite(inner) => not holds(inner, thing)
+    :contains(names) => names.any(n => thing.shares[n] > 0)
+    :share(names, limits) => is_within(Set.of(names).keys().sum(n => thing.shares[n]), limits)
+    :does(names) => names.any(n => thing.functions[n])
     :flag(n) => thing.flags[n]
-    :part_of_one_that_does(n) => thing.host_function == n
+    :size(limits) => is_within(thing.size, limits)
+    :colour(names) => names.has(thing.colour)
+    :includes(inner) => thing.components.any(component => holds(inner, component))
+    :part_of(inner) => thing.host is some(host) and holds(inner, host)
   }
 }
 
 // Whether the material or function is a reason why the rule holds.
 fn rests_on(rule: Rule, thing: Thing, name: Str) -> Bool {
   holds(rule, thing) and match rule {
-    :both(a, b) | :either(a, b) => rests_on(a, thing, name) or rests_on(b, thing, name)
-    :contains(n) | :at_least_half(n) => name == "m{n}"
-    :does(n) => name == "f{n}"
+    :all_of(parts) | :any_of(parts) => parts.any(part => rests_on(part, thing, name))
+    :contains(names) => names.any(n => name == "m{n}" and thing.shares[n] > 0)
+    :share(names, limits) => {
+      limits.any(limit => limit.comparison is :at_least | :more_than)
+        and rests_on(:contains(names), thing, name)
+    }
+    :does(names) => names.any(n => name == "f{n}" and thing.functions[n])
     else => false
   }
+}
+
+fn items(thing: Thing) -> List<Thing> {
+  if thing.is_set { thing.components } else { [] }
 }
 
 fn is_under(world: World, node: Int, above: Int) -> Bool {
@@ -39,27 +59,28 @@ fn is_under(world: World, node: Int, above: Int) -> Bool {
 
 fn note_for(world: World, thing: Thing, node: Int) -> Clause? {
   world.nodes[node].notes.first_where(note => {
-    note.is_for_sets == not thing.items.is_empty() and holds(note.rule, thing)
+    rule = if thing.is_set { note.sets } else { note.when }
+    rule is some(it) and holds(it, thing)
   })
 }
 
 fn is_described(world: World, thing: Thing, node: Int) -> Bool {
-  rule = if thing.items.is_empty() { world.nodes[node].when } else { world.nodes[node].sets }
+  rule = if thing.is_set { world.nodes[node].sets } else { world.nodes[node].when }
   rule is some(it) and holds(it, thing)
 }
 
 fn items_under(world: World, thing: Thing, node: Int) -> List<Thing> {
-  thing.items.filter(item => verdict(world, item) is :code(leaf) and is_under(world, leaf, node))
+  items(thing).filter(item => verdict(world, item) is :code(leaf) and is_under(world, leaf, node))
 }
 
 fn points(world: World, thing: Thing, node: Int, rule: Str) -> Int {
   when = world.nodes[node].when
   under = items_under(world, thing, node)
   is_whole = is_described(world, thing, node) or under.is_empty()
-  held = if is_whole { thing.items } else { under }
+  held = if is_whole { items(thing) } else { under }
   var grounds = held.map(item => item.name), weight = held.sum(item => item.weight)
-  if thing.items.is_empty() and when is some(it) {
-    for n in 0..3 {
+  if not thing.is_set and when is some(it) {
+    for n in 0..material_count {
       if rests_on(it, thing, "m{n}") {
         grounds.push("m{n}")
         weight += thing.shares[n]
@@ -103,7 +124,8 @@ fn choose(world: World, thing: Thing, parent: Int?, fuel: Int) -> Verdict {
 
   // Lists compare item by item, which is what ordered tie-breakers do.
   ranks = rivals.map(n => {
-    world.order.map(rule => points(world, thing, n, rule)) + [if thing.ruling == n { 1 } else { 0 }]
+    world.order.map(rule => points(world, thing, n, rule))
+      + [if thing.rulings.has(n) { 1 } else { 0 }]
   })
 
   var ends = Set<Int>()
@@ -131,7 +153,7 @@ fn arrive(world: World, thing: Thing, node: Int, fuel: Int) -> Verdict {
 }
 
 fn verdict(world: World, thing: Thing) -> Verdict {
-  of_items = thing.items.map(item => verdict(world, item))
+  of_items = items(thing).map(item => verdict(world, item))
   for obstacle in [Verdict.circle, :dead_end, :tie] {
     if of_items.has(obstacle) { return obstacle }
   }

@@ -8,11 +8,15 @@ import ./tariff_file { read_tariff }
 import ./wording
 import ./worlds { Thing, new_thing, new_world }
 
-// Returns the path that `Thing.json` would hide the answer by.
-fn path_of(question: Question) -> Text {
+// Returns a path in `hidden` that hides the answer, or a part of it.
+fn path_of(question: Question, hidden: Set<Text>) -> Text? {
   field = wording.field(question.missing, "XA")
-  if question.missing.need is :shares { return field.replace("materials", "shares") }
-  field.trim_suffix(".XA")
+  if question.missing.need is :shares {
+    return hidden.keys().first_where(path => path.starts_with(field.replace("materials", "shares")))
+  }
+
+  path = field.trim_suffix(".XA")
+  if hidden.has(path) { path } else { none }
 }
 
 fn code_of(outcome: Outcome) -> Int? {
@@ -29,8 +33,8 @@ fn interview(tree: Tariff, thing: Thing, take hidden: Set<Text>) -> Int {
       parents = question.candidates.map(id => tree.headings[id].parent)
       expect parents.all(parent => parent == parents[0])
 
-      if hidden.has(path_of(question)) {
-        _ = hidden.swap_remove(path_of(question))
+      if path_of(question, hidden) is some(path) {
+        _ = hidden.swap_remove(path)
         answered += 1
         continue
       }

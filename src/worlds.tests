@@ -1,18 +1,29 @@
-// Small random tariffs and products, in types of their own, and their JSON. There are only three
-// materials, functions and flags, so that headings often compete and notes often apply.
+// Small random tariffs and products, in types of their own, and their JSON. There are only a few
+// materials, functions and facts, so that headings often compete and notes often apply.
 import random { Rng }
 
-pub type Rule =
-  | both(Rule, Rule)
-  | either(Rule, Rule)
-  | opposite(Rule)
-  | contains(Int)
-  | at_least_half(Int)
-  | does(Int)
-  | flag(Int)
-  | part_of_one_that_does(Int)
+pub const material_count = 4
 
-pub data Clause { rule: Rule, is_for_sets: Bool, to: Int? }
+// Shares, numbers and limits are all multiples of this, so a value often falls right on a limit.
+const notch = 20
+
+pub type Comparison = at_least | more_than | at_most | less_than
+pub data Limit { comparison: Comparison, value: Int }
+
+pub type Rule =
+  | all_of(List<Rule>)
+  | any_of(List<Rule>)
+  | opposite(Rule)
+  | contains(List<Int>)
+  | share(List<Int>, List<Limit>)
+  | does(List<Int>)
+  | flag(Int)
+  | size(List<Limit>)
+  | colour(List<Int>)
+  | includes(Rule)
+  | part_of(Rule)
+
+pub data Clause { when: Rule?, sets: Rule?, to: Int? }
 
 // A node's code is its position in the file.
 pub data Node {
@@ -25,30 +36,61 @@ pub data Node {
 
 pub data World { nodes: List<Node>, order: List<Text> }
 
-// A product about which everything is known. It's a set if it has items.
+// A product about which everything is known.
 pub data Thing {
   name: Text,
   shares: List<Int>,
   functions: List<Bool>,
   flags: List<Bool>,
-  host_function: Int?,
+  size: Int,
+  colour: Int,
+  host: Box<Thing>?,
   essential: List<Text>,
-  ruling: Int,
+  rulings: List<Int>,
   weight: Int,
   value: Int,
-  items: List<Thing>,
+  is_set: Bool,
+  components: List<Thing>,
 }
 
-fn new_rule(edit rng: Rng, depth: Int = 2) -> Rule {
-  match rng.below(if depth == 0 { 6 } else { 10 }) {
-    0 | 1 => :contains(rng.below(3))
-    2 => :at_least_half(rng.below(3))
-    3 => :does(rng.below(3))
-    4 => :flag(rng.below(3))
-    5 => :part_of_one_that_does(rng.below(3))
-    6 => :both(new_rule(edit rng, depth - 1), new_rule(edit rng, depth - 1))
-    7 => :opposite(new_rule(edit rng, depth - 1))
-    else => :either(new_rule(edit rng, depth - 1), new_rule(edit rng, depth - 1))
+// Usually one name, and sometimes several, which may repeat.
+fn new_names(edit rng: Rng, count: Int) -> List<Int> {
+  var names: List<Int> = [rng.below(count)]
+  while rng.chance(0.3) { names.push(rng.below(count)) }
+  names
+}
+
+fn new_limits(edit rng: Rng) -> List<Limit> {
+  var limits = List<Limit>()
+  for comparison in rng.sample(Comparison.all, if rng.chance(0.25) { 2 } else { 1 }) {
+    limits.push(Limit { comparison, value: notch * rng.below(5) })
+  }
+
+  limits
+}
+
+fn new_rules(edit rng: Rng, depth: Int) -> List<Rule> {
+  var rules = List<Rule>()
+  for _ in 0..if rng.chance(0.7) { 2 } else { rng.below(4) } {
+    rules.push(new_rule(edit rng, depth))
+  }
+
+  rules
+}
+
+pub fn new_rule(edit rng: Rng, depth: Int = 2) -> Rule {
+  match rng.below(if depth == 0 { 8 } else { 15 }) {
+    0 | 1 => :contains(new_names(edit rng, material_count))
+    2 | 3 => :share(new_names(edit rng, material_count), new_limits(edit rng))
+    4 => :does(new_names(edit rng, 3))
+    5 => :flag(rng.below(3))
+    6 => :size(new_limits(edit rng))
+    7 => :colour(new_names(edit rng, 3))
+    8 => :includes(new_rule(edit rng, depth - 1))
+    9 => :part_of(new_rule(edit rng, depth - 1))
+    10 => :opposite(new_rule(edit rng, depth - 1))
+    11 | 12 => :all_of(new_rules(edit rng, depth - 1))
+    else => :any_of(new_rules(edit rng, depth - 1))
   }
 }
 
@@ -68,7 +110,9 @@ pub fn new_world(edit rng: Rng) -> World {
   grow(edit rng, edit nodes, none, 3)
   for _ in 0..rng.below(nodes.size + 1) {
     to: Int? = if rng.chance(0.75) { rng.below(nodes.size) } else { none }
-    note = Clause { rule: new_rule(edit rng), is_for_sets: rng.chance(0.25), to }
+    var note = Clause { when: none, sets: none, to }
+    if rng.chance(0.8) { note.when = new_rule(edit rng) }
+    if note.when is none or rng.chance(0.25) { note.sets = new_rule(edit rng) }
     nodes[rng.below(nodes.size)].notes.push(note)
   }
 
@@ -81,20 +125,32 @@ pub fn new_world(edit rng: Rng) -> World {
   World { nodes, order }
 }
 
-pub fn new_thing(edit rng: Rng, world: World, name: Str = "it", set_chance: F64 = 0.3) -> Thing {
-  var shares = [0, 0, 0].map(share => share), items = List<Thing>(), names = List<Text>()
-  for _ in 0..4 { shares[rng.below(3)] += 25 }
+pub fn new_thing(edit rng: Rng, world: World, name: Str = "it", nesting: F64 = 0.3) -> Thing {
+  var shares = List.filled(material_count, 0), components = List<Thing>(), names = List<Text>()
+  for _ in 0..100 / notch { shares[rng.below(material_count)] += notch }
   functions = [rng.chance(0.4), rng.chance(0.4), rng.chance(0.4)].map(does => does)
-  if rng.chance(set_chance) {
+  is_set = rng.chance(nesting)
+  if is_set or rng.chance(nesting) {
     for at in 0..rng.between(1, 3) {
-      items.push(new_thing(edit rng, world, "{name}.{at}", set_chance / 4))
-      names.push("{name}.{at}")
+      components.push(new_thing(edit rng, world, "{name}.{at}", nesting / 3))
     }
+  }
+
+  if is_set {
+    names = components.map(item => item.name)
   } else {
-    for at in 0..3 {
-      if shares[at] > 0 { names.push("m{at}") }
-      if functions[at] { names.push("f{at}") }
+    for at, share in shares {
+      if share > 0 { names.push("m{at}") }
     }
+
+    for at, does in functions {
+      if does { names.push("f{at}") }
+    }
+  }
+
+  var host: Box<Thing>? = none
+  if rng.chance(nesting + 0.1) {
+    host = Box.of(new_thing(edit rng, world, "host", nesting / 2))
   }
 
   Thing {
@@ -102,29 +158,49 @@ pub fn new_thing(edit rng: Rng, world: World, name: Str = "it", set_chance: F64 
     shares,
     functions,
     flags: [rng.chance(0.5), rng.chance(0.5), rng.chance(0.5)],
-    host_function: if rng.chance(0.4) { rng.below(3) } else { none },
+    size: notch * rng.below(5),
+    colour: rng.below(3),
+    host,
     essential: rng.sample(names, min(rng.below(3), names.size)),
-    ruling: rng.below(world.nodes.size),
+    rulings: new_names(edit rng, world.nodes.size),
     weight: rng.below(3),
     value: rng.below(3),
-    items,
+    is_set,
+    components,
   }
 }
 
 // The JSON is written with < > and ' so that it needs no escapes.
 fn as_json(text: Str) -> Text { text.replace("<", "\{").replace(">", "}").replace("'", "\"") }
 
+fn named(prefix: Str, numbers: [Int]) -> Text { quoted(numbers.map(n => "{prefix}{n}")) }
+
+fn range(limits: [Limit]) -> Text {
+  limits.map(limit => "'{limit.comparison}': {limit.value}").join(", ")
+}
+
 fn Rule.source(self) -> Text {
   match self {
-    :both(a, b) => "<'all': [{a.source()}, {b.source()}]>"
-    :either(a, b) => "<'any': [{a.source()}, {b.source()}]>"
-    :opposite(a) => "<'not': {a.source()}>"
-    :contains(n) => "<'material': ['m{n}']>"
-    :at_least_half(n) => "<'share': <'of': ['m{n}'], 'at_least': 50>>"
-    :does(n) => "<'function': ['f{n}']>"
+    :all_of(parts) => "<'all': [{parts.map(part => part.source()).join(", ")}]>"
+    :any_of(parts) => "<'any': [{parts.map(part => part.source()).join(", ")}]>"
+    :opposite(inner) => "<'not': {inner.source()}>"
+    :contains(names) => "<'material': {named("m", names)}>"
+    :share(names, limits) => "<'share': <'of': {named("m", names)}, {range(limits)}>>"
+    :does(names) => "<'function': {named("f", names)}>"
     :flag(n) => "<'is': 'g{n}'>"
-    :part_of_one_that_does(n) => "<'part_of': <'function': ['f{n}']>>"
+    :size(limits) => "<'number': <'of': 'size', {range(limits)}>>"
+    :colour(names) => "<'choice': <'of': 'colour', 'among': {named("c", names)}>>"
+    :includes(inner) => "<'component': {inner.source()}>"
+    :part_of(inner) => "<'part_of': {inner.source()}>"
   }
+}
+
+fn Clause.source(self) -> Text {
+  var fields = "'label': 'n'"
+  if @when is some(rule) { fields += ", 'when': {rule.source()}" }
+  if @sets is some(rule) { fields += ", 'sets': {rule.source()}" }
+  if @to is some(code) { fields += ", 'send_to': '{code}'" }
+  "<{fields}>"
 }
 
 fn World.level_source(self, parent: Int?) -> Text {
@@ -135,11 +211,7 @@ fn World.level_source(self, parent: Int?) -> Text {
     var fields = "'code': '{at}', 'title': '', 'specificity': {node.specificity}, "
     fields += if node.when is some(rule) { "'when': {rule.source()}, " } else { "'other': true, " }
     if node.sets is some(rule) { fields += "'sets': {rule.source()}, " }
-    notes = node.notes.map(note => {
-      to = if note.to is some(code) { ", 'send_to': '{code}'" } else { "" }
-      "<'label': 'n', '{if note.is_for_sets { "sets" } else { "when" }}': {note.rule.source()}{to}>"
-    })
-
+    notes = node.notes.map(note => note.source())
     entries.push("<{fields}'notes': [{notes.join(", ")}], 'children': {@level_source(at)}>")
   }
 
@@ -152,37 +224,53 @@ pub fn World.json(self) -> Text {
 
 fn quoted(names: [Text]) -> Text { "[{names.map(name => "'{name}'").join(", ")}]" }
 
-// Leaves out each field whose path is in `hidden`. The path "shares" hides the percentages.
+// Leaves out each field whose path is in `hidden`. A path such as "shares.m1" makes that share
+// null, and one such as "garbled.g0" gives a fact of the wrong kind in place of one that's left
+// out.
 pub fn Thing.json(self, hidden: Set<Text> = Set()) -> Text { as_json(@source(hidden, "")) }
+
+fn Thing.facts(self) -> List<(Text, Text)> {
+  flags = List.filled_by(3, at => ("g{at}", "{@flags[at]}"))
+  flags + [("size", "{@size}"), ("colour", "'c{@colour}'")]
+}
 
 fn Thing.source(self, hidden: Set<Text>, path: Str) -> Text {
   var materials = List<Text>(), functions = List<Text>(), facts = List<Text>()
-  for at in 0..3 {
-    share = if hidden.has("{path}shares") { "null" } else { "{@shares[at]}" }
-    if @shares[at] > 0 { materials.push("'m{at}': {share}") }
-    if @functions[at] { functions.push("f{at}") }
-    if not hidden.has("{path}facts.g{at}") { facts.push("'g{at}': {@flags[at]}") }
+  for at, share in @shares {
+    given = if hidden.has("{path}shares.m{at}") { "null" } else { "{share}" }
+    if share > 0 { materials.push("'m{at}': {given}") }
   }
+
+  for at, does in @functions {
+    if does { functions.push("f{at}") }
+  }
+
+  for (key, text) in @facts() {
+    if not hidden.has("{path}facts.{key}") {
+      facts.push("'{key}': {text}")
+    } else if hidden.has("{path}garbled.{key}") {
+      facts.push("'{key}': {if key == "colour" { "1" } else { "'yes'" }}")
+    }
+  }
+
+  components = List.filled_by(@components.size, at => {
+    @components[at].source(hidden, "{path}components[{at}].")
+  })
 
   var fields: List<(Text, Text)> = [
     ("materials", "<{materials.join(", ")}>"),
     ("functions", quoted(functions)),
     ("facts", "<{facts.join(", ")}>"),
     ("essential", quoted(@essential)),
-    ("rulings", "<'XA': ['{@ruling}']>"),
+    ("rulings", "<'XA': {named("", @rulings)}>"),
     ("weight", "{@weight}"),
     ("value", "{@value}"),
+    ("set", "{@is_set}"),
+    ("components", "[{components.join(", ")}]"),
   ]
 
-  if @host_function is some(n) {
-    does = if hidden.has("{path}part_of.functions") { "" } else { ", 'functions': ['f{n}']" }
-    fields.push(("part_of", "<'name': 'host'{does}>"))
-  }
-
-  if not @items.is_empty() {
-    items = List.filled_by(@items.size, at => @items[at].source(hidden, "{path}components[{at}]."))
-    fields.push(("set", "true"))
-    fields.push(("components", "[{items.join(", ")}]"))
+  if @host is some(host) {
+    fields.push(("part_of", host.source(hidden, "{path}part_of.")))
   }
 
   shown = fields.filter(((key, _)) => not hidden.has("{path}{key}"))
@@ -191,12 +279,21 @@ fn Thing.source(self, hidden: Set<Text>, path: Str) -> Text {
 
 // Chooses some of the paths that `json` can hide.
 pub fn Thing.hide(self, edit rng: Rng, chance: F64, edit hidden: Set<Text>, path: Str = "") {
-  own = "materials shares functions essential rulings weight value components part_of.functions"
-  for key in "{own} facts.g0 facts.g1 facts.g2".words() {
+  for key in "materials functions essential rulings weight value components".words() {
     if rng.chance(chance) { hidden.add("{path}{key}") }
   }
 
-  for at, item in @items {
+  for at, share in @shares {
+    if share > 0 and rng.chance(chance.sqrt()) { hidden.add("{path}shares.m{at}") }
+  }
+
+  for (key, _) in @facts() {
+    if rng.chance(chance) { hidden.add("{path}facts.{key}") }
+    if rng.chance(0.2) { hidden.add("{path}garbled.{key}") }
+  }
+
+  if @host is some(host) { host.hide(edit rng, chance, edit hidden, "{path}part_of.") }
+  for at, item in @components {
     item.hide(edit rng, chance, edit hidden, "{path}components[{at}].")
   }
 }
