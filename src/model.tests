@@ -1,6 +1,6 @@
 // A slow, plain classifier for products about which everything is known. It follows README.md and
 // NOTES.md, and shares no code with the library.
-import random
+import random { Rng }
 import ./classification { Outcome }
 import ./classify { classify }
 import ./product { read_product }
@@ -173,19 +173,28 @@ fn as_verdict(tree: Tariff, outcome: Outcome) -> Verdict {
   }
 }
 
-test "the library agrees with the model, for every kind of outcome" {
-  var rng = random.new(1), seen = Map<Text, Int>()
-  for _ in 0..500 {
-    world = new_world(edit rng)
-    tree = read_tariff(world.json())
-    for _ in 0..10 {
-      thing = new_thing(edit rng, world)
-      expected = verdict(world, thing)
-      found = as_verdict(tree, classify(tree, read_product(thing.json())).outcome)
-      expect (found, world.json(), thing.json()) == (expected, world.json(), thing.json())
-      seen.increment(if expected is :code(_) { "code" } else { "{expected}" })
-    }
+// Counts the outcomes in `seen`, by their kind.
+fn compare_ten(edit rng: Rng, edit seen: Map<Text, Int>) {
+  world = new_world(edit rng)
+  tree = read_tariff(world.json())
+  for _ in 0..10 {
+    thing = new_thing(edit rng, world)
+    expected = verdict(world, thing)
+    found = as_verdict(tree, classify(tree, read_product(thing.json())).outcome)
+    expect (found, world.json(), thing.json()) == (expected, world.json(), thing.json())
+    seen.increment(if expected is :code(_) { "code" } else { "{expected}" })
   }
+}
 
+test "the library agrees with the model, for every kind of outcome" {
+  set_time_limit(120s)
+
+  var rng = random.new(1), seen = Map<Text, Int>()
+  for _ in 0..500 { compare_ten(edit rng, edit seen) }
   expect seen.size == 4 and seen.all((_, count) => count >= 100)
+}
+
+test "the library agrees with the model for any seed" (seed: u64) {
+  var rng = random.new(seed), seen = Map<Text, Int>()
+  compare_ten(edit rng, edit seen)
 }

@@ -23,19 +23,29 @@ fn code_of(outcome: Outcome) -> Int? {
   if outcome is :code(leaf) { Int(leaf) } else { none }
 }
 
-// Returns the number of questions that were answered.
-fn interview(tree: Tariff, thing: Thing, take hidden: Set<Text>) -> Int {
-  truth = code_of(classify(tree, read_product(thing.json())).outcome)
-  var answered = 0
+// The notes of a circle are left out, since goods may be caught in more than one.
+fn in_short(outcome: Outcome) -> Text {
+  match outcome {
+    :code(leaf) => "code {Int(leaf)}"
+    :question(question) => "{question.missing.need}?"
+    :circular(_) => "circular"
+    :no_match(under) => "no match under {under.map(id => Int(id)) else -1}"
+  }
+}
+
+// Counts the questions that were answered in `asked`, by their kind.
+fn interview(tree: Tariff, thing: Thing, take hidden: Set<Text>, edit asked: Map<Text, Int>) {
+  truth = classify(tree, read_product(thing.json())).outcome
   loop {
-    outcome = classify(tree, read_product(thing.json(hidden))).outcome
+    goods = thing.json(hidden)
+    outcome = classify(tree, read_product(goods)).outcome
     if outcome is :question(question) {
       parents = question.candidates.map(id => tree.headings[id].parent)
       expect parents.all(parent => parent == parents[0])
 
       if path_of(question, hidden) is some(path) {
         _ = hidden.swap_remove(path)
-        answered += 1
+        asked.increment("{question.missing.need}".cut('(').0)
         continue
       }
 
@@ -43,27 +53,40 @@ fn interview(tree: Tariff, thing: Thing, take hidden: Set<Text>) -> Int {
       expect question.missing.need == :ruling
     }
 
-    expect (code_of(outcome), thing.json(hidden)) == (truth, thing.json(hidden))
-    return answered
+    expect (code_of(outcome), goods) == (code_of(truth), goods)
+
+    // A set reports one item's trouble, and the full facts may show worse trouble in another.
+    if not thing.is_set or outcome is :circular(_) {
+      expect (in_short(outcome), goods) == (in_short(truth), goods)
+    }
+
+    return
   }
 }
 
-fn interview_ten(edit rng: Rng) -> Int {
+fn interview_ten(edit rng: Rng, edit asked: Map<Text, Int>) {
   world = new_world(edit rng)
   tree = read_tariff(world.json())
-  var answered = 0
   for round in 0..10 {
     thing = new_thing(edit rng, world)
     var hidden = Set<Text>()
     thing.hide(edit rng, F64(round + 1) / 10, edit hidden)
-    answered += interview(tree, thing, hidden)
+    interview(tree, thing, hidden, edit asked)
   }
-
-  answered
 }
 
 test "each question is for something left out, and the code is the one that the full facts give" {
-  var rng = random.new(2), answered = 0
-  for _ in 0..1000 { answered += interview_ten(edit rng) }
-  expect answered > 10_000
+  set_time_limit(120s)
+
+  var rng = random.new(2), asked = Map<Text, Int>()
+  for _ in 0..1000 { interview_ten(edit rng, edit asked) }
+  expect asked.values().sum() > 10_000
+
+  // Every kind of question came up.
+  expect asked.size == 11 and asked.all((_, count) => count >= 20)
+}
+
+test "the same holds for any seed" (seed: u64) {
+  var rng = random.new(seed), asked = Map<Text, Int>()
+  interview_ten(edit rng, edit asked)
 }
