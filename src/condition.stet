@@ -2,9 +2,10 @@
 // is true, false or unknown, and an unknown one says what would help to settle it.
 import format
 import json { Json }
+import ./actual { fills_in, is_left_out }
 import ./missing { Hop, Missing, Need }
 import ./names { Name }
-import ./product { Number, Product, share_of }
+import ./product { Number, Product, share_of, total_share }
 
 pub type Names = List<Name> where not it.is_empty(), "needs at least one name"
 
@@ -36,6 +37,65 @@ pub Condition is Json {
   flag as "is"
 }
 
+// What a condition means for goods about which everything is known, as README.md's table gives it.
+// The claims judge the code by this, so it mustn't call any of that code.
+pub spec fn meets(actual: Product, condition: Condition) -> Bool {
+  match condition {
+    :all_of(parts) => every part in parts { meets(actual, part) }
+    :any_of(parts) => any part in parts { meets(actual, part) }
+    :negated(inner) => not meets(actual, inner)
+    :material(wanted) => actual.materials is some(all) and any name in wanted { all.has(name) }
+    :share(test) => {
+      actual.materials is some(all) and is_in_range(total_share(all, test.of), test.range.value)
+    }
+    :function(wanted) => actual.functions is some(all) and any name in wanted { all.has(name) }
+    :flag(fact) => actual.facts.get(fact) is some(:flag(true))
+    :number(test) => {
+      actual.facts.get(test.of) is some(:number(value))
+        and is_in_range(value.units, test.range.value)
+    }
+    :choice(test) => actual.facts.get(test.of) is some(:choice(value)) and test.among.has(value)
+    :component(inner) => actual.components is some(all) and any each in all { meets(each, inner) }
+    :part_of(inner) => actual.part_of is some(host) and meets(host, inner)
+  }
+}
+
+// Whether the goods meet the condition is `verdict`, however their unknown facts turn out.
+pub spec fn is_sure(goods: Product, condition: Condition, verdict: Bool) -> Bool {
+  opaque
+
+  every actual: Product {
+    if fills_in(actual, goods) { meets(actual, condition) == verdict }
+  }
+}
+
+// The parts of a condition settle it in the usual ways.
+proof fn settled_by_parts(goods: Product, condition: Condition) {
+  claim if condition is :all_of(parts) {
+    (if every part in parts { is_sure(goods, part, true) } { is_sure(goods, condition, true) })
+      and if any part in parts { is_sure(goods, part, false) } { is_sure(goods, condition, false) }
+  }
+
+  claim if condition is :any_of(parts) {
+    (if any part in parts { is_sure(goods, part, true) } { is_sure(goods, condition, true) })
+      and if every part in parts { is_sure(goods, part, false) } {
+        is_sure(goods, condition, false)
+      }
+  }
+
+  claim if condition is :component(inner) and goods.components is some(said) {
+    (if any each in said { is_sure(each, inner, true) } { is_sure(goods, condition, true) })
+      and if every each in said { is_sure(each, inner, false) } { is_sure(goods, condition, false) }
+  }
+}
+
+spec fn is_in_range(units: Int, range: Range) -> Bool {
+  (if range.at_least is some(limit) { units >= limit.units })
+    and (if range.more_than is some(limit) { units > limit.units })
+    and (if range.at_most is some(limit) { units <= limit.units })
+    and (if range.less_than is some(limit) { units < limit.units })
+}
+
 pub type Truth = yes | no | unknown(Missing)
 
 pub fn Truth.of(is_true: Bool) -> Truth {
@@ -54,11 +114,49 @@ fn Truth.behind(take self, hop: Hop) -> Truth {
   if self is :unknown(gap) { :unknown(gap.behind(hop)) } else { self }
 }
 
-// One yes settles it, even after an unknown, so that nobody is asked what doesn't matter.
-fn is_any(count: Int, truth_at: fn(Int) -> Truth) -> Truth {
+// One part whose truth is `deciding` settles it, even after an unknown, so that nobody is asked
+// what doesn't matter.
+fn judge_parts(parts: [Condition], goods: Product, deciding: Bool) -> Truth {
+  claim if result == Truth.of(deciding) {
+    any part in parts { is_sure(goods, part, deciding) }
+  }
+
+  claim if result == Truth.of(not deciding) {
+    every part in parts { is_sure(goods, part, not deciding) }
+  }
+
+  claim if result is :unknown(gap) { is_left_out(goods, gap) }
+
+  var verdict = Truth.of(not deciding)
+  for at, part in parts {
+    invariant if verdict is not :unknown(_) {
+      verdict == Truth.of(not deciding)
+        and every each in parts[..at] { is_sure(goods, each, not deciding) }
+    }
+
+    truth = part.judge(goods)
+    if truth == Truth.of(deciding) { return truth }
+    if verdict is not :unknown(_) { verdict = truth }
+  }
+
+  verdict
+}
+
+// In the same way, one component that meets the condition settles it.
+fn judge_components(inner: Condition, goods: Product) -> Truth {
+  claim if result is :yes { is_sure(goods, :component(inner), true) }
+  claim if result is :no { is_sure(goods, :component(inner), false) }
+  claim if result is :unknown(gap) { is_left_out(goods, gap) }
+
+  proof settled_by_parts(goods, :component(inner))
+  components = goods.components else return lacks(goods, :components)
   var verdict = Truth.no
-  for at in 0..count {
-    truth = truth_at(at)
+  for at, component in components {
+    invariant if verdict is :no {
+      every each in components[..at] { is_sure(each, inner, false) }
+    }
+
+    truth = inner.judge(component).behind(:component(at))
     if truth is :yes { return :yes }
     if verdict is :no { verdict = truth }
   }
@@ -80,9 +178,15 @@ fn Range.has(self, value: Number) -> Bool {
 
 // A fact of the wrong kind, such as "yes" for a flag, is asked for again and never taken as false.
 pub fn Condition.judge(self, goods: Product) -> Truth {
+  // A yes or a no stands however the unknown facts turn out.
+  claim if result is :yes { is_sure(goods, self, true) }
+  claim if result is :no { is_sure(goods, self, false) }
+  claim if result is :unknown(gap) { is_left_out(goods, gap) }
+
+  proof settled_by_parts(goods, self)
   match self {
-    :all_of(parts) => is_any(parts.size, at => parts[at].judge(goods).opposite()).opposite()
-    :any_of(parts) => is_any(parts.size, at => parts[at].judge(goods))
+    :all_of(parts) => judge_parts(parts, goods, deciding: false)
+    :any_of(parts) => judge_parts(parts, goods, deciding: true)
     :negated(inner) => inner.judge(goods).opposite()
     :material(wanted) => {
       materials = goods.materials else return lacks(goods, :materials)
@@ -110,10 +214,7 @@ pub fn Condition.judge(self, goods: Product) -> Truth {
         goods.facts.get(test.of) else return lacks(goods, :choice(test.of, test.among))
       Truth.of(test.among.has(value))
     }
-    :component(inner) => {
-      components = goods.components else return lacks(goods, :components)
-      is_any(components.size, at => inner.judge(components[at]).behind(:component(at)))
-    }
+    :component(inner) => judge_components(inner, goods)
     :part_of(inner) => {
       host = goods.part_of else return :no
       inner.judge(host).behind(:part_of)

@@ -1,5 +1,6 @@
 // What the marketplace knows about a product. Whatever it leaves out is unknown, and not absent.
 import json { Json }
+import ./actual { fills_in_shares }
 import ./input
 import ./names { Name }
 
@@ -71,8 +72,18 @@ fn can_add(amounts: [Amount]) -> Bool {
 
 // The shares that are given have to leave something for those that aren't, and otherwise nothing.
 fn shares_add_up(materials: Map<Name, Percent?>) -> Bool {
+  claim if result and every _, share in materials { share is not none } {
+    sum_of(materials.entry_list()) == Number(100).units
+  }
+
   var rest: Number = 100, has_unknown = false
   for _, share in materials {
+    invariant rest.units + sum_of(materials.entry_list())
+      == Number(100).units + sum_of(_rest.entry_list())
+    invariant if has_unknown {
+      any _, each in materials { each is none }
+    }
+
     match share {
       some(percent) if percent > rest => return false
       some(percent) => rest -= percent
@@ -83,16 +94,66 @@ fn shares_add_up(materials: Map<Name, Percent?>) -> Bool {
   if has_unknown { rest > 0 } else { rest == 0 }
 }
 
-// Returns the combined share of the named materials, or none if the shares given don't settle it.
-pub fn share_of(materials: Materials, names: [Name]) -> Number? {
-  if known_total(materials, name => names.has(name)) is some(share) { return share }
-  100 - try known_total(materials, name => not names.has(name))
+// A claim adds up millionths, and counts an amount that isn't given as nothing.
+pub spec fn units(amount: Number?) -> Int {
+  if amount is some(given) { given.units } else { 0 }
 }
 
-fn known_total(materials: Materials, is_counted: fn(Name) -> Bool) -> Number? {
+spec fn sum_of(shares: [MapEntry<Name, Percent?>]) -> Int {
+  shares.sum(entry => units(entry.value))
+}
+
+// The total of the shares that `names` has, or of those that it hasn't.
+spec fn sum_where(shares: [MapEntry<Name, Percent?>], names: [Name], is_named: Bool) -> Int {
+  shares.sum(entry => if names.has(entry.key) == is_named { units(entry.value) } else { 0 })
+}
+
+pub spec fn total_share(materials: Materials, names: [Name]) -> Int {
+  sum_where(materials.entry_list(), names, true)
+}
+
+// Returns the combined share of the named materials, or none if the shares given don't settle it.
+pub fn share_of(materials: Materials, names: [Name]) -> Number? {
+  claim if result is some(share) {
+    every all: Materials {
+      if fills_in_shares(all, materials) { total_share(all, names) == share.units }
+    }
+  }
+
+  claim if result is none {
+    any _, share in materials { share is none }
+  }
+
+  if known_total(materials, names, is_named: true) is some(share) { return share }
+  prove every all: Materials {
+    total_share(all, names) + sum_where(all.entry_list(), names, false) == sum_of(all.entry_list())
+  }
+
+  100 - try known_total(materials, names, is_named: false)
+}
+
+fn known_total(materials: Materials, names: [Name], is_named: Bool) -> Number? {
+  claim if result is none {
+    any _, share in materials { share is none }
+  }
+
+  claim if result is some(total) {
+    every all: Materials {
+      if fills_in_shares(all, materials) {
+        sum_where(all.entry_list(), names, is_named) == total.units
+      }
+    }
+  }
+
   var total: Number = 0
   for name, share in materials {
-    if is_counted(name) { total += try share }
+    invariant total.units + sum_where(_rest.entry_list(), names, is_named)
+      == sum_where(materials.entry_list(), names, is_named)
+    invariant every key, each in materials {
+      if not _rest.has(key) and names.has(key) == is_named { each is not none }
+    }
+
+    if names.has(name) == is_named { total += try share }
   }
 
   total

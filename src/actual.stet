@@ -1,0 +1,100 @@
+// What goods may actually be, given what's been said of them. Only claims use this module.
+import ./missing { Hop, Missing, Need }
+import ./product { Materials, Product }
+
+// `actual` is one way that the facts which `goods` leaves out could turn out.
+pub spec fn fills_in(actual: Product, goods: Product) -> Bool {
+  fills_in_own(actual, goods)
+    and (if goods.components is some(said) {
+      actual.components is some(all)
+        and all.size == said.size
+        and every at in 0..said.size { fills_in(all[at], said[at]) }
+    })
+    and match goods.part_of {
+      some(said) => actual.part_of is some(host) and fills_in(host, said)
+      none => actual.part_of is none
+    }
+}
+
+// The same, leaving aside the products that are described inside it.
+pub spec fn fills_in_own(actual: Product, goods: Product) -> Bool {
+  actual.name == goods.name
+    and actual.is_set == goods.is_set
+    and (if goods.materials is some(said) {
+      actual.materials is some(all) and fills_in_shares(all, said)
+    })
+    and (goods.functions is none or actual.functions == goods.functions)
+    and (goods.essential is none or actual.essential == goods.essential)
+    and (goods.weight is none or actual.weight == goods.weight)
+    and (goods.value is none or actual.value == goods.value)
+    and (every name, fact in goods.facts { actual.facts.get(name) == fact })
+    and (every country, codes in goods.rulings { actual.rulings.get(country) == codes })
+}
+
+// It lists the same materials, each with a share, and keeps the shares that were given.
+pub spec fn fills_in_shares(all: Materials, said: Materials) -> Bool {
+  all.size == said.size and every at, entry in said.entry_list() {
+    all.entry_list()[at].key == entry.key
+      and all.entry_list()[at].value is not none
+      and (entry.value is none or all.entry_list()[at].value == entry.value)
+  }
+}
+
+spec fn has_every_share(goods: Product) -> Bool {
+  (if goods.materials is some(said) {
+    every _, share in said { share is not none }
+  })
+    and (if goods.components is some(all) {
+      every each in all { has_every_share(each) }
+    })
+    and if goods.part_of is some(host) { has_every_share(host) }
+}
+
+// So a claim about every way that the facts could turn out is never a claim about nothing here.
+pub proof fn fills_in_itself(goods: Product) {
+  claim if has_every_share(goods) { fills_in(goods, goods) }
+
+  if goods.part_of is some(host) { fills_in_itself(host) }
+  if goods.components is some(all) {
+    prove every each in all {
+      if has_every_share(each) { fills_in(each, each) }
+    } by {
+      fills_in_itself(each)
+    }
+  }
+}
+
+// The gap names a product inside `goods`, and something that really isn't said of that product.
+pub spec fn is_left_out(goods: Product, gap: Missing) -> Bool {
+  is_left_out_at(goods, gap.path, gap.need)
+}
+
+spec fn is_left_out_at(goods: Product, path: [Hop], need: Need) -> Bool {
+  decreases path.size
+
+  match path.first() {
+    some(:component(at)) => {
+      goods.components is some(all)
+        and 0 <= at < all.size
+        and is_left_out_at(all[at], path[1..], need)
+    }
+    some(:part_of) => goods.part_of is some(host) and is_left_out_at(host, path[1..], need)
+    none => lacks(goods, need)
+  }
+}
+
+spec fn lacks(goods: Product, need: Need) -> Bool {
+  match need {
+    :materials => goods.materials is none
+    :shares => goods.materials is some(said) and any _, share in said { share is none }
+    :functions => goods.functions is none
+    :components => goods.components is none
+    :flag(fact) => goods.facts.get(fact) is not some(:flag(_))
+    :number(fact) => goods.facts.get(fact) is not some(:number(_))
+    :choice(fact, _) => goods.facts.get(fact) is not some(:choice(_))
+    :weight => goods.weight is none
+    :value => goods.value is none
+    :essential(_) => goods.essential is none
+    :ruling => true  // Its rulings may be for other ties.
+  }
+}
