@@ -1,6 +1,7 @@
 // The library's main call, which finds a product's code in one tariff.
+import ./actual { fills_in }
 import ./classification { Classification, Outcome, Question, Step }
-import ./exclusion { is_clear }
+import ./exclusion { is_clear, is_excluded }
 import ./level
 import ./missing { Missing }
 import ./product { Product }
@@ -20,6 +21,17 @@ pub spec fn is_allowed(tree: Tariff, goods: Product, heading: HeadingId) -> Bool
 pub fn classify(tree: Tariff, goods: Product) -> Classification {
   claim terminates
   claim if result.outcome is :code(id) { tree.is_leaf(id) and is_allowed(tree, goods, id) }
+
+  // The same, by what the notes mean and not by how the code judges them.
+  claim if result.outcome is :code(id) {
+    every actual: Product {
+      every above: HeadingId {
+        if fills_in(actual, goods) and tree.is_within(id, above) {
+          not is_excluded(tree, actual, above)
+        }
+      }
+    }
+  }
 
   var steps = List<Step>(), contents = Contents()
   if goods.is_set and place_items(tree, goods, edit contents, edit steps) is some(obstacle) {

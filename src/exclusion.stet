@@ -1,4 +1,5 @@
 // Finds which of a heading's notes excludes some goods. If several do, the first one counts.
+import ./actual { fills_in, is_left_out }
 import ./missing { Missing }
 import ./product { Product }
 import ./tariff { HeadingId, NoteId, Tariff }
@@ -15,8 +16,57 @@ pub spec fn is_clear(tree: Tariff, goods: Product, heading: HeadingId) -> Bool {
     and every note in tree.headings[heading].notes { note.scope.covers(goods) is :no }
 }
 
+pub spec fn is_excluded(tree: Tariff, actual: Product, heading: HeadingId) -> Bool {
+  Int(heading) < tree.headings.size
+    and any note in tree.headings[heading].notes { note.scope.includes(actual) }
+}
+
+// Where the first of the heading's notes that covers the goods sends them.
+pub spec fn sends_to(tree: Tariff, actual: Product, heading: HeadingId) -> HeadingId? {
+  claim if result is some(id) {
+    is_excluded(tree, actual, heading) and Int(id) < tree.headings.size
+  }
+
+  if Int(heading) >= tree.headings.size { return none }
+  tree.headings[heading].notes.first_where(note => note.scope.includes(actual))?.send_to
+}
+
+// The note covers the goods however their unknown facts turn out, and no earlier note of its
+// heading could send them anywhere else.
+pub spec fn is_binding(tree: Tariff, goods: Product, id: NoteId) -> Bool {
+  tree.has_note(id) and every actual: Product {
+    if fills_in(actual, goods) {
+      tree.note(id).scope.includes(actual)
+        and sends_to(tree, actual, id.heading) == tree.note(id).send_to
+    }
+  }
+}
+
 pub fn find(tree: Tariff, goods: Product, heading: HeadingId) -> Exclusion {
   claim (result.applies is none and result.open.is_empty()) == is_clear(tree, goods, heading)
+  claim every each in result.open {
+    each.note.heading == heading and tree.has_note(each.note) and is_left_out(goods, each.missing)
+  }
+
+  claim if result.applies is some(id) {
+    id.heading == heading
+      and tree.has_note(id)
+      and if result.open.is_empty() { is_binding(tree, goods, id) }
+  }
+
+  // Whichever note turns out to count, one that does the same is in the result.
+  claim every actual: Product {
+    if fills_in(actual, goods) {
+      if is_excluded(tree, actual, heading) {
+        (result.applies is some(id) and tree.note(id).send_to == sends_to(tree, actual, heading))
+          or any each in result.open {
+            tree.note(each.note).send_to == sends_to(tree, actual, heading)
+          }
+      } else {
+        result.applies is none
+      }
+    }
+  }
 
   var open = List<OpenNote>()
   for position, note in tree.headings[heading].notes {

@@ -1,5 +1,6 @@
 // One country's tree of headings.
-import ./condition { Condition, Truth }
+import ./actual { fills_in, is_left_out }
+import ./condition { Condition, Truth, meets }
 import ./product { Amount, Product }
 
 pub type HeadingId = index of Tariff.headings
@@ -22,7 +23,22 @@ pub fn Scope.condition_for(self, goods: Product) -> read Condition? {
   if goods.is_set { @sets } else { @articles }
 }
 
+pub spec fn Scope.includes(self, actual: Product) -> Bool {
+  if actual.is_set {
+    @sets is some(condition) and meets(actual, condition)
+  } else {
+    @articles is some(condition) and meets(actual, condition)
+  }
+}
+
 pub fn Scope.covers(self, goods: Product) -> Truth {
+  claim if result is :unknown(gap) { is_left_out(goods, gap) }
+  claim every actual: Product {
+    if fills_in(actual, goods) and result is not :unknown(_) {
+      @includes(actual) == (result is :yes)
+    }
+  }
+
   (@condition_for(goods) else return :no).judge(goods)
 }
 
@@ -79,6 +95,10 @@ pub spec fn Tariff.is_leaf(self, id: HeadingId) -> Bool {
 
 pub spec fn Tariff.is_child(self, id: HeadingId, parent: HeadingId?) -> Bool {
   Int(id) < @headings.size and @headings[id].parent == parent
+}
+
+pub spec fn Tariff.has_note(self, id: NoteId) -> Bool {
+  Int(id.heading) < @headings.size and id.position < @headings[id.heading].notes.size
 }
 
 // It's `above` itself, or somewhere below it.
