@@ -1,8 +1,8 @@
 // The library's main call, which finds a product's code in one tariff.
 import ./actual { fills_in }
 import ./classification { Classification, Outcome, Question, Step }
-import ./exclusion { is_clear, is_excluded }
-import ./level
+import ./exclusion { is_binding, is_clear, is_excluded }
+import ./level { sends }
 import ./missing { Missing }
 import ./product { Product }
 import ./survey { Contents }
@@ -16,6 +16,31 @@ pub spec fn is_allowed(tree: Tariff, goods: Product, heading: HeadingId) -> Bool
   every above: HeadingId {
     if tree.is_within(heading, above) { is_clear(tree, goods, above) }
   }
+}
+
+// Goods that are sent to `destination` pass the headings above it, and go on to those below it.
+spec fn is_on_the_way(tree: Tariff, destination: HeadingId?, heading: HeadingId) -> Bool {
+  destination is some(id) and (tree.is_within(id, heading) or tree.is_within(heading, id))
+}
+
+spec fn leads_to(tree: Tariff, note: NoteId, next: NoteId) -> Bool {
+  tree.has_note(note) and is_on_the_way(tree, tree.note(note).send_to, next.heading)
+}
+
+// Each note covers the goods and leads to the next.
+spec fn is_chain(tree: Tariff, goods: Product, notes: [NoteId]) -> Bool {
+  (every note in notes { is_binding(tree, goods, note) })
+    and every at in 1..notes.size { leads_to(tree, notes[at - 1], notes[at]) }
+}
+
+// The notes are a chain whose last leads to its first, for the goods or for one of a set's items.
+pub spec fn is_circle(tree: Tariff, goods: Product, notes: [NoteId]) -> Bool {
+  (notes.size > 0
+      and is_chain(tree, goods, notes)
+      and leads_to(tree, notes[notes.size - 1], notes[0]))
+    or (goods.is_set
+      and goods.components is some(items)
+      and any item in items { is_circle(tree, item, notes) })
 }
 
 pub fn classify(tree: Tariff, goods: Product) -> Classification {
@@ -32,6 +57,8 @@ pub fn classify(tree: Tariff, goods: Product) -> Classification {
       }
     }
   }
+
+  claim if result.outcome is :circular(notes) { is_circle(tree, goods, notes) }
 
   var steps = List<Step>(), contents = Contents()
   if goods.is_set and place_items(tree, goods, edit contents, edit steps) is some(obstacle) {
@@ -51,6 +78,7 @@ fn place_items(
   edit steps: List<Step>,
 ) -> Outcome? {
   claim result is not some(:code(_))
+  claim if result is some(:circular(notes)) and set.is_set { is_circle(tree, set, notes) }
 
   items = set.components else {
     missing = Missing { need: :components, subject: set.name }
@@ -85,11 +113,14 @@ fn follow_notes(
   edit steps: List<Step>,
 ) -> Outcome {
   claim if result is :code(id) { tree.is_leaf(id) and is_allowed(tree, goods, id) }
+  claim if result is :circular(notes) { is_circle(tree, goods, notes) }
 
   var destinations = List<HeadingId>(), notes = List<NoteId>()
   loop {
     // Each trip has a new destination, and there are only so many headings.
     invariant destinations.all_distinct(id => Int(id))
+    invariant notes.size == destinations.size and is_chain(tree, goods, notes)
+    invariant every at, note in notes { tree.note(note).send_to == destinations[at] }
     decreases tree.headings.size - destinations.size
 
     match descend(tree, goods, contents, destinations.last(), edit steps) {
@@ -116,12 +147,27 @@ fn descend(
   edit steps: List<Step>,
 ) -> Trip {
   claim if result is :sent(_, destination) { Int(destination) < tree.headings.size }
+  claim if result is :sent(note, destination) {
+    sends(tree, goods, note, destination)
+      and (sent_to is none or is_on_the_way(tree, sent_to, note.heading))
+  }
+
+  claim result is not :ended(:circular(_))
   claim if result is :ended(:code(id)) { tree.is_leaf(id) and is_allowed(tree, goods, id) }
 
   var at: HeadingId? = none, route = tree.lineage(sent_to)
   loop {
     invariant if at is some(id) { Int(id) < tree.headings.size and is_allowed(tree, goods, id) }
     invariant every i, id in route { tree.is_child(id, route.get(i + 1) else at) }
+    invariant if sent_to is some(goal) {
+      (every id in route { tree.is_within(goal, id) })
+        and if route.is_empty() {
+          at is some(id) and tree.is_within(id, goal)
+        } else {
+          route[0] == goal
+        }
+    }
+
     decreases tree.headings.size - if at is some(id) { Int(id) + 1 } else { 0 }
 
     if at is some(leaf) and tree.level(leaf).is_empty() { return :ended(:code(leaf)) }

@@ -2,7 +2,7 @@
 import ./classification { Question, Step }
 import ./contender { Doubt }
 import ./contest
-import ./exclusion { is_clear }
+import ./exclusion { is_binding, is_clear }
 import ./product { Product }
 import ./survey { Contents, Survey }
 import ./tariff { HeadingId, NoteId, Tariff }
@@ -13,6 +13,10 @@ pub type Move =
   | ask(Question)
   | stuck
 
+pub spec fn sends(tree: Tariff, goods: Product, note: NoteId, destination: HeadingId) -> Bool {
+  is_binding(tree, goods, note) and tree.note(note).send_to == destination
+}
+
 pub fn decide(
   tree: Tariff,
   goods: Product,
@@ -21,6 +25,9 @@ pub fn decide(
   edit steps: List<Step>,
 ) -> Move {
   claim if result is :enter(id) { tree.is_child(id, parent) and is_clear(tree, goods, id) }
+  claim if result is :send(note, destination) {
+    tree.is_child(note.heading, parent) and sends(tree, goods, note, destination)
+  }
 
   level = tree.level(parent)
   found = survey.of_level(tree, goods, contents, level)
@@ -60,6 +67,9 @@ pub fn decide(
 // has no say, but its own notes do.
 pub fn direct(tree: Tariff, goods: Product, heading: HeadingId, edit steps: List<Step>) -> Move {
   claim if result is :enter(id) { id == heading and is_clear(tree, goods, id) }
+  claim if result is :send(note, destination) {
+    note.heading == heading and sends(tree, goods, note, destination)
+  }
 
   excluded = exclusion.find(tree, goods, heading)
   if excluded.open.first() is some(open) {

@@ -2,7 +2,7 @@
 import ./classification { Basis }
 import ./condition { Truth }
 import ./contender { Contender, Doubt }
-import ./exclusion { is_clear }
+import ./exclusion { is_binding, is_clear }
 import ./product { Product }
 import ./tariff { HeadingId, NoteId, Tariff }
 
@@ -25,9 +25,16 @@ pub fn Survey.rivals(self) -> [Contender] {
   if @senders.is_empty() { @takers } else { @senders }
 }
 
-// Unless it's in doubt or sends the goods on, no note of its heading covers them.
+// If it sends the goods on, that's by a note of its own that covers them. Otherwise, unless it's in
+// doubt, no note of its heading covers them.
 pub spec fn is_sound(tree: Tariff, goods: Product, rival: Contender) -> Bool {
-  rival.doubt is not none or rival.sent_by is not none or is_clear(tree, goods, rival.heading)
+  if rival.sent_by is some(note) {
+    note.heading == rival.heading
+      and is_binding(tree, goods, note)
+      and tree.note(note).send_to is not none
+  } else {
+    rival.doubt is not none or is_clear(tree, goods, rival.heading)
+  }
 }
 
 pub fn of_level(tree: Tariff, goods: Product, contents: Contents, level: [HeadingId]) -> Survey {
@@ -40,7 +47,7 @@ pub fn of_level(tree: Tariff, goods: Product, contents: Contents, level: [Headin
     }
 
     invariant every rival in found.senders {
-      level.has(rival.heading) and rival.sent_by is not none
+      level.has(rival.heading) and rival.sent_by is not none and is_sound(tree, goods, rival)
     }
 
     invariant every other in others { level.has(other) }
@@ -63,7 +70,7 @@ pub fn of_level(tree: Tariff, goods: Product, contents: Contents, level: [Headin
       }
 
       invariant every rival in found.senders {
-        level.has(rival.heading) and rival.sent_by is not none
+        level.has(rival.heading) and rival.sent_by is not none and is_sound(tree, goods, rival)
       }
 
       found.add(tree, goods, heading, :other, :yes)
@@ -119,7 +126,8 @@ fn Survey.add(
   }
 
   claim every rival in @senders {
-    (old @senders).has(rival) or (rival.heading == heading and rival.sent_by is not none)
+    (old @senders).has(rival)
+      or (rival.heading == heading and rival.sent_by is not none and is_sound(tree, goods, rival))
   }
 
   excluded = exclusion.find(tree, goods, heading)

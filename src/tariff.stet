@@ -144,11 +144,20 @@ pub fn Tariff.level(self, parent: HeadingId?) -> [HeadingId] {
 pub fn Tariff.lineage(self, heading: HeadingId?) -> List<HeadingId> {
   claim result.first() == heading
   claim every at, id in result { @is_child(id, result.get(at + 1)) }
+  claim if heading is some(low) {
+    every id: HeadingId { result.has(id) == @is_within(low, id) }
+  }
 
   var found = List<HeadingId>(), at = heading
   while at is some(id) {
     invariant (found.first() else at) == heading
     invariant every i, below in found { @is_child(below, found.get(i + 1) else at) }
+    invariant if heading is some(low) {
+      every each: HeadingId {
+        @is_within(low, each) == (found.has(each) or (at is some(next) and @is_within(next, each)))
+      }
+    }
+
     decreases if at is some(next) { Int(next) + 1 } else { 0 }
 
     found.push(id)
