@@ -1,5 +1,5 @@
 // The library's main call, which finds a product's code in one tariff.
-import ./actual { fills_in }
+import ./actual { fills_in, is_left_out }
 import ./classification { Classification, Outcome, Question, Step }
 import ./exclusion { is_binding, is_clear, is_excluded }
 import ./level { sends }
@@ -59,6 +59,7 @@ pub fn classify(tree: Tariff, goods: Product) -> Classification {
   }
 
   claim if result.outcome is :circular(notes) { is_circle(tree, goods, notes) }
+  claim if result.outcome is :question(question) { is_left_out(goods, question.missing) }
 
   var steps = List<Step>(), contents = Contents()
   if goods.is_set and place_items(tree, goods, edit contents, edit steps) is some(obstacle) {
@@ -79,6 +80,7 @@ fn place_items(
 ) -> Outcome? {
   claim result is not some(:code(_))
   claim if result is some(:circular(notes)) and set.is_set { is_circle(tree, set, notes) }
+  claim if result is some(:question(question)) { is_left_out(set, question.missing) }
 
   items = set.components else {
     missing = Missing { need: :components, subject: set.name }
@@ -114,6 +116,7 @@ fn follow_notes(
 ) -> Outcome {
   claim if result is :code(id) { tree.is_leaf(id) and is_allowed(tree, goods, id) }
   claim if result is :circular(notes) { is_circle(tree, goods, notes) }
+  claim if result is :question(question) { is_left_out(goods, question.missing) }
 
   var destinations = List<HeadingId>(), notes = List<NoteId>()
   loop {
@@ -153,6 +156,7 @@ fn descend(
   }
 
   claim result is not :ended(:circular(_))
+  claim if result is :ended(:question(question)) { is_left_out(goods, question.missing) }
   claim if result is :ended(:code(id)) { tree.is_leaf(id) and is_allowed(tree, goods, id) }
 
   var at: HeadingId? = none, route = tree.lineage(sent_to)

@@ -228,6 +228,8 @@ pub type Ground = materials | functions
 // One that's named only under a `not`, an upper limit or a false alternative doesn't count. Fails
 // with `Missing` if that isn't known.
 pub fn Condition.grounds(self, goods: Product, kind: Ground) -> Set<Name> {
+  claim if fails gap { is_left_out(goods, gap) }
+
   match self {
     :all_of(parts) | :any_of(parts) => {
       var found = Set<Name>()

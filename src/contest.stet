@@ -1,4 +1,5 @@
 // Narrows the headings that compete for some goods, by the tariff's tie-breakers in their order.
+import ./actual { is_left_out }
 import ./classification { Round, Score, Step }
 import ./contender { Contender }
 import ./missing { Missing }
@@ -35,6 +36,7 @@ pub fn hold(tree: Tariff, goods: Product, contenders: [Contender]) -> Contest {
 
   claim every rival in result.left { contenders.has(rival) }
   claim result.left.is_empty() == contenders.is_empty()
+  claim if result.missing is some(gap) { is_left_out(goods, gap) }
 
   // The tie-breakers are used in the tariff's order with none skipped, and whoever is left was
   // among the best under every one.

@@ -1,4 +1,5 @@
 // Decides where goods go from one level of a tariff. No heading on another level has a say.
+import ./actual { is_left_out }
 import ./classification { Question, Step }
 import ./contender { Doubt }
 import ./contest
@@ -25,6 +26,7 @@ pub fn decide(
   edit steps: List<Step>,
 ) -> Move {
   claim if result is :enter(id) { tree.is_child(id, parent) and is_clear(tree, goods, id) }
+  claim if result is :ask(question) { is_left_out(goods, question.missing) }
   claim if result is :send(note, destination) {
     tree.is_child(note.heading, parent) and sends(tree, goods, note, destination)
   }
@@ -67,6 +69,7 @@ pub fn decide(
 // has no say, but its own notes do.
 pub fn direct(tree: Tariff, goods: Product, heading: HeadingId, edit steps: List<Step>) -> Move {
   claim if result is :enter(id) { id == heading and is_clear(tree, goods, id) }
+  claim if result is :ask(question) { is_left_out(goods, question.missing) }
   claim if result is :send(note, destination) {
     note.heading == heading and sends(tree, goods, note, destination)
   }

@@ -1,4 +1,5 @@
 // What each tie-breaker measures. Every one gives a heading points, and the most points win.
+import ./actual { is_left_out }
 import ./condition { Ground }
 import ./contender { Contender }
 import ./missing { Missing, Need }
@@ -8,6 +9,8 @@ import ./tariff { Tariff, TieBreaker }
 
 // Returns the points of each rival, in order. Fails with `Missing` if they aren't known.
 pub fn points(rule: TieBreaker, tree: Tariff, goods: Product, rivals: [Contender]) -> List<Number> {
+  claim if fails gap { is_left_out(goods, gap) }
+
   match rule {
     :most_specific => rivals.map(rival => specificity(tree, rival))
     :essential_character => essential_points(tree, goods, rivals)

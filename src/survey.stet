@@ -1,4 +1,5 @@
 // Sorts the headings of one level by what their descriptions and notes say about some goods.
+import ./actual { is_left_out }
 import ./classification { Basis }
 import ./condition { Truth }
 import ./contender { Contender, Doubt }
@@ -25,20 +26,23 @@ pub fn Survey.rivals(self) -> [Contender] {
   if @senders.is_empty() { @takers } else { @senders }
 }
 
-// If it sends the goods on, that's by a note of its own that covers them. Otherwise, unless it's in
-// doubt, no note of its heading covers them.
+// A doubt is about something that's really left out. Without one, the heading either sends the
+// goods on by a note of its own that covers them, or has no note that covers them.
 pub spec fn is_sound(tree: Tariff, goods: Product, rival: Contender) -> Bool {
-  if rival.sent_by is some(note) {
-    note.heading == rival.heading
-      and is_binding(tree, goods, note)
-      and tree.note(note).send_to is not none
-  } else {
-    rival.doubt is not none or is_clear(tree, goods, rival.heading)
+  match (rival.doubt, rival.sent_by) {
+    (some(doubt), note) => note is none and is_left_out(goods, doubt.missing)
+    (none, some(note)) => {
+      note.heading == rival.heading
+        and is_binding(tree, goods, note)
+        and tree.note(note).send_to is not none
+    }
+    (none, none) => is_clear(tree, goods, rival.heading)
   }
 }
 
 pub fn of_level(tree: Tariff, goods: Product, contents: Contents, level: [HeadingId]) -> Survey {
   claim every rival in result.rivals() { level.has(rival.heading) and is_sound(tree, goods, rival) }
+  claim every detour in result.detours { is_left_out(goods, detour.doubt.missing) }
 
   var found = Survey {}, others = List<HeadingId>()
   for heading in level {
@@ -87,7 +91,9 @@ pub fn of_level(tree: Tariff, goods: Product, contents: Contents, level: [Headin
 fn with_chains_resolved(tree: Tariff, senders: [Contender]) -> List<Contender> {
   claim every each in result {
     any sender in senders {
-      each.heading == sender.heading and each.sent_by == sender.sent_by
+      each.heading == sender.heading
+        and each.sent_by == sender.sent_by
+        and each.doubt == sender.doubt
     }
   }
 
@@ -121,6 +127,8 @@ fn Survey.add(
   basis: Basis,
   matches: Truth,
 ) {
+  proved require if matches is :unknown(gap) { is_left_out(goods, gap) }
+
   claim every rival in @takers {
     (old @takers).has(rival) or (rival.heading == heading and is_sound(tree, goods, rival))
   }
@@ -128,6 +136,10 @@ fn Survey.add(
   claim every rival in @senders {
     (old @senders).has(rival)
       or (rival.heading == heading and rival.sent_by is not none and is_sound(tree, goods, rival))
+  }
+
+  claim every detour in @detours {
+    (old @detours).has(detour) or is_left_out(goods, detour.doubt.missing)
   }
 
   excluded = exclusion.find(tree, goods, heading)
