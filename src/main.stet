@@ -5,12 +5,14 @@ import cli
 import io
 import json
 import system
-import ./classify { classify }
 import ./input { Invalid }
 import ./product { read_product }
 import ./report
 import ./tariff { Tariff }
 import ./tariff_file { read_tariff }
+
+// Every report that the command makes has the claims of `report.answer`.
+claim never uses report.of except [report.answer]
 
 // Finds each product's customs code in each country's tariff. PRODUCTS has a JSON object on each
 // line, and may be - for standard input.
@@ -55,7 +57,7 @@ fn run(options: Options) -> u8 {
       }
 
       for tree in tariffs {
-        answer = report.of(tree, goods, classify(tree, goods))
+        answer = report.answer(tree, goods)
         print(if options.as_json { json.encode(answer) + "\n" } else { answer.text() })
         if answer.code is none { exit_code = max(exit_code, some_without_code) }
       }

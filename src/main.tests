@@ -81,6 +81,6 @@ test "damaged input doesn't crash the library" (position: u16, new_byte: u8, is_
   tree = read_tariff(tariff_source) catch Invalid(_) { return }
   for line in catalogue.split('\n') {
     goods = read_product(line) catch Invalid(_) { continue }
-    expect not report.of(tree, goods, classify(tree, goods)).text().is_empty()
+    expect not report.answer(tree, goods).text().is_empty()
   }
 }

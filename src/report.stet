@@ -1,7 +1,8 @@
 // A classification in words and codes, for a person to read or a program to store as JSON.
 import json { Json }
 import printf
-import ./classification { Basis, Classification, Question, Round, Score, Step }
+import ./classification { Basis, Classification, Outcome, Question, Round, Score, Step }
+import ./classify { classify }
 import ./product { Product }
 import ./tariff { HeadingId, NoteId, Scope, Tariff }
 import ./wording { listed }
@@ -26,8 +27,46 @@ pub data Report {
 
 pub Report is Json
 
+// Classifies the goods, and reports what was found.
+pub fn answer(tree: Tariff, goods: Product) -> Report {
+  claim tells(tree, result, classify(tree, goods).outcome)
+
+  // A user is only ever given the code of a leaf.
+  claim if result.code is some(code) {
+    any leaf: HeadingId {
+      tree.is_leaf(leaf) and tree.headings[leaf].terms.code == code
+    }
+  }
+
+  of(tree, goods, classify(tree, goods))
+}
+
+// The report has the outcome's status. It has a code only if the outcome has, and then that's the
+// heading's own code, which the summary begins with too.
+pub spec fn tells(tree: Tariff, report: Report, outcome: Outcome) -> Bool {
+  report.country == tree.country and match outcome {
+    :code(leaf) => {
+      report.status is :classified
+        and Int(leaf) < tree.headings.size
+        and report.code == tree.headings[leaf].terms.code
+        and (tree.headings[leaf].terms.code.bytes + [' ']).is_prefix_of(report.summary.bytes)
+    }
+    :question(_) => report.status is :question and report.code is none
+    :circular(notes) => {
+      report.status is :circular
+        and report.code is none
+        and report.circle is some(labels)
+        and labels.size == notes.size
+        and every at, id in notes { tree.has_note(id) and labels[at] == tree.note(id).label }
+    }
+    :no_match(_) => report.status is :no_match and report.code is none
+  }
+}
+
 // `found` has to come from classifying these goods in this tariff.
 pub fn of(tree: Tariff, goods: Product, found: Classification) -> Report {
+  claim tells(tree, result, found.outcome)
+
   var report = Report { product: goods.name, country: tree.country, status: :no_match, summary: "" }
   match found.outcome {
     :code(leaf) => {
@@ -49,7 +88,12 @@ pub fn of(tree: Tariff, goods: Product, found: Classification) -> Report {
     :no_match(none) => report.summary = "no heading takes it"
   }
 
-  for step in found.steps { report.add(tree, goods, step) }
+  for step in found.steps {
+    invariant tells(tree, report, found.outcome)
+
+    report.add(tree, goods, step)
+  }
+
   report
 }
 
@@ -64,6 +108,9 @@ fn query(tree: Tariff, question: Question) -> Query {
 }
 
 fn Report.add(edit self, tree: Tariff, goods: Product, step: Step) {
+  claim self == Report { ..old self, reasoning: @reasoning, summary: @summary }
+  claim if @status is :classified { @summary == old @summary }
+
   @reasoning.push(match step {
     :item(position, placed) => return @add_item(of(tree, goods.items()[position], placed))
     :entered(heading, basis) => titled(tree, heading) + why_entered(tree, goods, heading, basis)
@@ -84,7 +131,9 @@ fn Report.add_item(edit self, item: Report) {
   @reasoning.push("Item {item.product} by itself: {item.summary}")
 
   // Otherwise the summary would seem to be about the set. A question already names its subject.
-  if item.status is :circular | :no_match and item.summary.ends_with(@summary) {
+  if @status is :circular | :no_match
+      and item.status == @status
+      and item.summary.ends_with(@summary) {
     @summary = "item {item.product}: {item.summary}"
   }
 }

@@ -1,5 +1,4 @@
 import random
-import ./classify { classify }
 import ./helpers { tariff_of }
 import ./product { read_product }
 import ./tariff_file { read_tariff }
@@ -16,7 +15,7 @@ const headings = `
 
 fn reported(source: Str) -> Report {
   (tree, goods) = (tariff_of(headings, [:most_specific, :greatest_weight]), read_product(source))
-  of(tree, goods, classify(tree, goods))
+  answer(tree, goods)
 }
 
 fn duck(functions: Str, facts: Str) -> Report {
@@ -60,6 +59,35 @@ test "a question comes with its candidates, and with no code" {
       + `"reasoning":[]}`
 }
 
+test "a question's text names the note that needs it" {
+  expect duck("[]", "\{}").text().lines() == [
+    `duck in XA: Is "toy" true or false of duck?`,
+    `  Needed for note 39.2`,
+    `  Candidate: 39 "Plastics"`,
+    `  Candidate: 44 "Wood"`,
+    `  Answer in: facts.toy`,
+  ]
+}
+
+test "a code comes with the ruling that chose it" {
+  report = reported(`
+    {"name": "peg", "materials": {"plastic": 50, "wood": 50}, "functions": [],
+     "facts": {"toy": false}, "rulings": {"XA": ["44"]}}
+    `)
+
+  expect report.code == "44" and report.reasoning[2] == "A ruling settles the tie for 44"
+}
+
+test "a dead end names the heading above it, and doesn't give that as the code" {
+  tree = tariff_of(`
+    {"code": "95", "title": "Toys", "other": true,
+     "children": [{"code": "9503", "title": "", "when": {"function": ["play"]}}]}
+    `)
+
+  report = answer(tree, read_product(`{"name": "it", "functions": []}`))
+  expect report.code is none and report.summary == `no heading under 95 "Toys" takes it`
+}
+
 test "a circle is named, and has no code" {
   report = duck(`["pets"]`, `{"toy": true}`)
   expect report.status == :circular and report.code is none and report.circle == ["95.1", "39.2"]
@@ -95,6 +123,8 @@ test "a product's name can't forge a line of the report" {
   expect reported(forged).text() == "a\u{fffd}b in XA: 44 in XA: no heading takes it\n"
 }
 
+data Printed is Json { status: Text, code: Text? }
+
 test "every classification can be put into words" (seed: u64) {
   var rng = random.new(seed), hidden = Set<Text>()
   world = worlds.new_world(edit rng)
@@ -103,7 +133,16 @@ test "every classification can be put into words" (seed: u64) {
 
   (tree, goods) = (read_tariff(world.json()), read_product(thing.json(hidden)))
   found = classify(tree, goods)
-  report = of(tree, goods, found)
+  report = answer(tree, goods)
   expect report.code == if found.outcome is :code(leaf) { some("{Int(leaf)}") } else { none }
   expect report.text().starts_with("it in XA: ")
+
+  // What's printed has the same code, and the file gives that heading no children.
+  printed = json.decode<Printed>(json.encode(report))
+  expect printed.code == report.code
+    and (printed.status == "classified") == (report.code is not none)
+  if report.code is some(code) {
+    expect report.text().lines()[0] == "it in XA: {code} \"\""
+    expect world.nodes.all(node => node.parent != code.to_int())
+  }
 }

@@ -1,4 +1,5 @@
 import ./input
+import ./missing { Need }
 import ./product { read_product }
 
 const blade = `
@@ -40,4 +41,25 @@ test "a question says whom it's about, and where its answer goes" {
   expect question(gap) == `Is "cordless" true or false of drill?`
   expect field(gap, "XA") == "components[2].part_of.facts.cordless"
   expect field(Missing { need: :ruling, subject: "drill" }, "XA") == "rulings.XA"
+}
+
+fn asked(take need: Need) -> (Text, Text) {
+  gap = Missing { need, subject: "it" }
+  (field(gap, "XA"), question(gap))
+}
+
+test "each kind of question has its own words and field" {
+  names = [Name("a"), Name("b")].map(name => name)
+  expect asked(:materials) == ("materials", "What is it made of?")
+  expect asked(:shares)
+    == ("materials", "What percentage of the weight of it is each of its materials?")
+  expect asked(:functions) == ("functions", "What is it for?")
+  expect asked(:components) == ("components", "What components does it have?")
+  expect asked(:number(Name("mm"))) == ("facts.mm", `What number is "mm" for it?`)
+  expect asked(:choice(Name("cut"), names))
+    == ("facts.cut", `Is "cut" a or b for it, or what else?`)
+  expect asked(:weight) == ("weight", "What does it weigh?")
+  expect asked(:value) == ("value", "What is it worth?")
+  expect asked(:essential(names))
+    == ("essential", "Does a or b give it its essential character, or does nothing?")
 }
