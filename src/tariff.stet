@@ -97,6 +97,10 @@ pub spec fn Tariff.is_child(self, id: HeadingId, parent: HeadingId?) -> Bool {
   Int(id) < @headings.size and @headings[id].parent == parent
 }
 
+pub spec fn Tariff.has_unique_codes(self) -> Bool {
+  @headings.all_distinct(heading => heading.terms.code)
+}
+
 pub spec fn Tariff.has_note(self, id: NoteId) -> Bool {
   Int(id.heading) < @headings.size and id.position < @headings[id.heading].notes.size
 }

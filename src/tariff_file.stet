@@ -25,8 +25,35 @@ data NoteEntry { label: Text, text: Text = "", when: Condition?, sets: Condition
 
 type Codes = Map<Text, HeadingId>
 
+// Somewhere in the file, an entry with no children has this code.
+spec fn has_leaf(entries: [Entry], code: Text) -> Bool {
+  any entry in entries {
+    if entry.children.is_empty() { entry.code == code } else { has_leaf(entry.children, code) }
+  }
+}
+
+// Each leaf of the tree, from the position `first` on, is a leaf of the file.
+spec fn has_leaves_of(tree: Tariff, first: Int, entries: [Entry]) -> Bool {
+  every at, heading in tree.headings {
+    if at >= first and heading.children.is_empty() { has_leaf(entries, heading.terms.code) }
+  }
+}
+
+spec fn is_indexed(tree: Tariff, codes: Codes) -> Bool {
+  every at, heading in tree.headings { codes.get(heading.terms.code) is some(id) and Int(id) == at }
+}
+
 // Fails with `Invalid` unless the whole tariff makes sense.
 pub fn read_tariff(source: [u8]) -> Tariff {
+  // So a leaf's code is a leaf's in the file too, and never a branch's as well.
+  claim if succeeds {
+    result.has_unique_codes()
+      and input.decode<Document>(source) returns document
+      and every id: HeadingId {
+        if result.is_leaf(id) { has_leaf(document.headings, result.headings[id].terms.code) }
+      }
+  }
+
   document = input.decode<Document>(source)
   var tree = Tariff(document.country, document.tie_breakers), codes = Codes()
   add_headings(edit tree, edit codes, document.headings, none)
@@ -36,8 +63,32 @@ pub fn read_tariff(source: [u8]) -> Tariff {
   tree
 }
 
+// The headings that were there keep their codes, and one that had children still has.
+spec fn is_grown_from(tree: Tariff, before: Tariff) -> Bool {
+  tree.headings.size >= before.headings.size and every at, heading in before.headings {
+    tree.headings[at].terms.code == heading.terms.code
+      and tree.headings[at].children.size >= heading.children.size
+  }
+}
+
 fn add_headings(edit tree: Tariff, edit codes: Codes, entries: [Entry], parent: HeadingId?) {
-  for entry in entries {
+  claim if succeeds and is_indexed(old tree, old codes) { is_indexed(tree, codes) }
+  claim if succeeds {
+    is_grown_from(tree, old tree) and has_leaves_of(tree, (old tree).headings.size, entries)
+  }
+
+  claim if succeeds and parent is some(above) and not entries.is_empty() {
+    Int(above) < tree.headings.size and not tree.headings[above].children.is_empty()
+  }
+
+  for at, entry in entries {
+    invariant if is_indexed(old tree, old codes) { is_indexed(tree, codes) }
+    invariant is_grown_from(tree, old tree)
+      and has_leaves_of(tree, (old tree).headings.size, entries)
+    invariant if parent is some(above) and at > 0 {
+      Int(above) < tree.headings.size and not tree.headings[above].children.is_empty()
+    }
+
     if codes.has(entry.code) { fail entry.invalid("another heading has the same code") }
 
     id = tree.add(entry.terms(), parent)
@@ -47,6 +98,8 @@ fn add_headings(edit tree: Tariff, edit codes: Codes, entries: [Entry], parent: 
 }
 
 fn add_notes(edit tree: Tariff, codes: Codes, entries: [Entry]) {
+  claim is_grown_from(tree, old tree) and tree.headings.size == (old tree).headings.size
+
   for entry in entries {
     id = codes.get(entry.code) else panic("every heading has been added")
     for note in entry.notes { tree.add_note(id, entry.resolve(note, codes)) }
