@@ -224,16 +224,57 @@ pub fn Condition.judge(self, goods: Product) -> Truth {
 
 pub type Ground = materials | functions
 
+// The goods meet the condition, and this material or function of theirs is a reason why.
+pub spec fn rests_on(actual: Product, condition: Condition, kind: Ground, name: Name) -> Bool {
+  claim if result { meets(actual, condition) }
+
+  is_material = kind == :materials and actual.materials is some(all) and all.has(name)
+  is_function = kind == :functions and actual.functions is some(all) and all.has(name)
+  meets(actual, condition) and match condition {
+    :all_of(parts) | :any_of(parts) => any part in parts { rests_on(actual, part, kind, name) }
+    :material(wanted) => is_material and wanted.has(name)
+    :share(test) => {
+      range = test.range.value
+      is_material and test.of.has(name) and (range.at_least else range.more_than) is not none
+    }
+    :function(wanted) => is_function and wanted.has(name)
+    else => false
+  }
+}
+
+// If the goods turn out to meet the condition, it rests on just these names.
+pub spec fn are_grounds(
+  goods: Product,
+  condition: Condition,
+  kind: Ground,
+  names: Set<Name>,
+) -> Bool {
+  every actual: Product {
+    if fills_in(actual, goods) and meets(actual, condition) {
+      every name: Name { names.has(name) == rests_on(actual, condition, kind, name) }
+    }
+  }
+}
+
 // Returns those of the product's materials or functions that count toward meeting the condition.
 // One that's named only under a `not`, an upper limit or a false alternative doesn't count. Fails
 // with `Missing` if that isn't known.
 pub fn Condition.grounds(self, goods: Product, kind: Ground) -> Set<Name> {
   claim if fails gap { is_left_out(goods, gap) }
+  claim if succeeds { are_grounds(goods, self, kind, result) }
 
   match self {
     :all_of(parts) | :any_of(parts) => {
       var found = Set<Name>()
-      for part in parts {
+      for at, part in parts {
+        invariant every actual: Product {
+          if fills_in(actual, goods) and meets(actual, self) {
+            every name: Name {
+              found.has(name) == any each in parts[..at] { rests_on(actual, each, kind, name) }
+            }
+          }
+        }
+
         truth = if self is :any_of(_) { part.judge(goods) } else { Truth.yes }
         if truth is :no { continue }
 

@@ -1,7 +1,8 @@
 // A heading that's in the running for some goods.
 import ./classification { Basis }
 import ./missing { Missing }
-import ./tariff { HeadingId, NoteId }
+import ./rules { Case, is_described, items_under }
+import ./tariff { HeadingId, NoteId, Tariff }
 
 // What isn't known about a heading's description, or about one of its notes.
 pub data Doubt { missing: Missing, note: NoteId? }
@@ -14,4 +15,16 @@ pub data Contender {
   doubt: Doubt?,
   destination: HeadingId,  // This is the heading itself, or where `sent_by` leads on this level.
   sent_by: NoteId?,
+}
+
+// Its basis is the one that the actual goods give it, unless that's a description in doubt.
+pub spec fn Contender.fits(self, tree: Tariff, case: Case) -> Bool {
+  described = is_described(tree, case, @heading)
+  under = items_under(tree, case.codes, @heading)
+  match @basis {
+    :described => described or @doubt is not none
+    :holds(items) => not described and not under.is_empty() and items == under
+    :other => not described and under.is_empty()
+    :sent => false
+  }
 }

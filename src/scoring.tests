@@ -1,5 +1,8 @@
 // Boxed sets, which compete by the items that each heading holds.
+import json
+import ./condition { Condition }
 import ./helpers { answer, tariff_of }
+import ./tariff { Scope, Terms }
 
 const shop = `
   {"code": "39", "title": "Plastics", "when": {"material": ["plastic"]},
@@ -88,4 +91,18 @@ test "a set has no code until each item has one, and a circle is never hidden" {
 
   items.push(item("loop", "plastic"))
   expect answer(tree, set_of(items)) == "circular 39b"
+}
+
+// A tariff's file can't say this, but a caller who builds the tree can.
+test "an other heading gets no credit from a description that's false" {
+  wool_hats = json.decode<Condition>(`{"all": [{"material": ["wool"]}, {"is": "hat"}]}`)
+  var tree = Tariff("XA", [:greatest_weight, :last_in_order])
+  for (code, articles) in [("A", some(wool_hats)), ("B", none)] {
+    _ = tree.add(
+      Terms { code, title: "", scope: Scope { articles, sets: none }, is_other: true },
+      none,
+    )
+  }
+
+  expect answer(tree, `"materials": {"wool": 100}, "facts": {"hat": false}`) == "B"
 }

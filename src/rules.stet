@@ -1,0 +1,96 @@
+// The rules of classifying, for goods about which everything is known. The claims judge the code by
+// these, so they follow README.md and NOTES.md, and mustn't call any of that code.
+import ./actual { fills_in }
+import ./condition { Ground, rests_on }
+import ./names { Name }
+import ./product { Product, units }
+import ./tariff { HeadingId, Tariff, TieBreaker }
+
+// The actual goods. If they're a set, `codes` has the leaf that each item gets by itself.
+pub spec data Case { goods: Product, codes: List<HeadingId> }
+
+pub spec fn Case.items(self) -> [Product] {
+  if @goods.is_set and @goods.components is some(items) { items } else { [] }
+}
+
+// It's one way that `goods` could turn out.
+pub spec fn Case.is_of(self, goods: Product) -> Bool {
+  fills_in(@goods, goods) and @codes.size == @items().size
+}
+
+pub spec fn is_described(tree: Tariff, case: Case, id: HeadingId) -> Bool {
+  Int(id) < tree.headings.size and tree.headings[id].terms.scope.includes(case.goods)
+}
+
+// The positions of the items whose own codes are at or under the heading.
+pub spec fn items_under(tree: Tariff, codes: [HeadingId], id: HeadingId) -> [Int] {
+  range_list(0, codes.size).filter(at => 0 <= at < codes.size and tree.is_within(codes[at], id))
+}
+
+// It takes a set only for the items that it holds, and not as a whole.
+pub spec fn only_holds_items(tree: Tariff, case: Case, id: HeadingId) -> Bool {
+  not is_described(tree, case, id) and not items_under(tree, case.codes, id).is_empty()
+}
+
+// The positions of the items that count for a heading in a tie-breaker.
+pub spec fn held(tree: Tariff, case: Case, id: HeadingId) -> [Int] {
+  if only_holds_items(tree, case, id) {
+    items_under(tree, case.codes, id)
+  } else {
+    range_list(0, case.codes.size)
+  }
+}
+
+// This material or function is a reason why the heading describes an article.
+pub spec fn is_ground(tree: Tariff, case: Case, id: HeadingId, kind: Ground, name: Name) -> Bool {
+  Int(id) < tree.headings.size
+    and tree.headings[id].terms.scope.articles is some(condition)
+    and rests_on(case.goods, condition, kind, name)
+}
+
+pub spec fn matches_by(tree: Tariff, case: Case, id: HeadingId, name: Name) -> Bool {
+  if case.goods.is_set {
+    any at in held(tree, case, id) {
+      case.items().get(at) is some(item) and Name(item.name) == name
+    }
+  } else {
+    is_ground(tree, case, id, :materials, name) or is_ground(tree, case, id, :functions, name)
+  }
+}
+
+pub spec fn material_weight(tree: Tariff, case: Case, id: HeadingId) -> Int {
+  materials = case.goods.materials else return 0
+  materials.entry_list().sum(entry => {
+    if is_ground(tree, case, id, :materials, entry.key) { units(entry.value) } else { 0 }
+  })
+}
+
+pub spec fn item_total(items: [Product], positions: [Int], is_by_weight: Bool) -> Int {
+  positions.sum(at => {
+    if items.get(at) is some(item) {
+      units(if is_by_weight { item.weight } else { item.value })
+    } else {
+      0
+    }
+  })
+}
+
+// What a tie-breaker gives a heading. Only the order of these numbers matters.
+pub spec fn merit(tree: Tariff, case: Case, rule: TieBreaker, id: HeadingId) -> Int {
+  match rule {
+    :most_specific => {
+      if only_holds_items(tree, case, id) or Int(id) >= tree.headings.size { return -1 }
+      units(tree.headings[id].terms.specificity)
+    }
+    :essential_character => {
+      names = case.goods.essential else return 0
+      if any name in names { matches_by(tree, case, id, name) } { 1 } else { 0 }
+    }
+    :greatest_weight if not case.goods.is_set => material_weight(tree, case, id)
+    :greatest_weight | :greatest_value => {
+      item_total(case.items(), held(tree, case, id), rule == :greatest_weight)
+    }
+    :first_in_order => -Int(id)
+    :last_in_order => Int(id)
+  }
+}
