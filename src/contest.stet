@@ -3,9 +3,13 @@ import ./actual { is_left_out }
 import ./classification { Round, Score, Step }
 import ./contender { Contender }
 import ./missing { Missing }
+import ./names { Name }
 import ./product { Number, Product }
-import ./scoring
+import ./rules { Case, keeps_up, outranks, rank }
+import ./scoring { is_fair }
 import ./tariff { HeadingId, Tariff, TieBreaker }
+
+part proofs/contest
 
 // `missing` is what stopped the contest, and is none if it was decided.
 pub data Contest {
@@ -27,6 +31,26 @@ spec fn keeps_the_best(round: Round) -> Bool {
   }
 }
 
+// Each sure rival that's left outranks all those that aren't, however the unknown facts turn out.
+pub spec fn beat_the_rest(
+  tree: Tariff,
+  goods: Product,
+  left: [Contender],
+  contenders: [Contender],
+) -> Bool {
+  every case: Case {
+    if case.is_of(goods) and every rival in contenders { rival.fits(tree, case) } {
+      every winner in left {
+        every loser in contenders {
+          if winner.doubt is none and not left.has(loser) {
+            outranks(tree, case, winner.heading, loser.heading)
+          }
+        }
+      }
+    }
+  }
+}
+
 pub fn hold(tree: Tariff, goods: Product, contenders: [Contender]) -> Contest {
   // Only headings at the same level compete with each other.
   proved require every rival in contenders {
@@ -36,6 +60,11 @@ pub fn hold(tree: Tariff, goods: Product, contenders: [Contender]) -> Contest {
 
   claim every rival in result.left { contenders.has(rival) }
   claim result.left.is_empty() == contenders.is_empty()
+  claim beat_the_rest(tree, goods, result.left, contenders)
+  claim if result.missing is none {
+    every rival in result.left { rival.destination == result.left[0].destination }
+  }
+
   claim if result.missing is some(gap) { is_left_out(goods, gap) }
 
   // The tie-breakers are used in the tariff's order with none skipped, and whoever is left was
@@ -54,6 +83,7 @@ pub fn hold(tree: Tariff, goods: Product, contenders: [Contender]) -> Contest {
   var left = copy contenders, rounds = List<Round>()
   for at, rule in tree.tie_breakers {
     invariant rounds.size == at
+    invariant is_standing(tree, goods, left, contenders, at)
 
     if is_decided(left) { return Contest { left, rounds } }
 
@@ -62,6 +92,7 @@ pub fn hold(tree: Tariff, goods: Product, contenders: [Contender]) -> Contest {
     }
 
     (round, kept) = play(rule, left, points)
+    proof round_is_fair(tree, goods, contenders, at, left, points, kept)
     rounds.push(round)
     left = kept
   }
@@ -73,6 +104,7 @@ pub fn hold(tree: Tariff, goods: Product, contenders: [Contender]) -> Contest {
     return Contest { left, rounds, missing: Missing { need: :ruling, subject: goods.name } }
   }
 
+  proof ruling_is_fair(tree, goods, contenders, left, ruled)
   Contest { left: ruled, rounds, is_ruled: true }
 }
 

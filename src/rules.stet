@@ -77,6 +77,8 @@ pub spec fn item_total(items: [Product], positions: [Int], is_by_weight: Bool) -
 
 // What a tie-breaker gives a heading. Only the order of these numbers matters.
 pub spec fn merit(tree: Tariff, case: Case, rule: TieBreaker, id: HeadingId) -> Int {
+  opaque
+
   match rule {
     :most_specific => {
       if only_holds_items(tree, case, id) or Int(id) >= tree.headings.size { return -1 }
@@ -92,5 +94,35 @@ pub spec fn merit(tree: Tariff, case: Case, rule: TieBreaker, id: HeadingId) -> 
     }
     :first_in_order => -Int(id)
     :last_in_order => Int(id)
+  }
+}
+
+// What the heading gets from the tie-breaker at this position, or after them all from a ruling.
+pub spec fn rank(tree: Tariff, case: Case, position: Int, id: HeadingId) -> Int {
+  opaque
+
+  if tree.tie_breakers.get(position) is some(rule) { return merit(tree, case, rule, id) }
+
+  codes = case.goods.rulings.get(Name(tree.country)) else return 0
+  if Int(id) < tree.headings.size and codes.has(tree.headings[id].terms.code) { 1 } else { 0 }
+}
+
+pub spec fn keeps_up(
+  tree: Tariff,
+  case: Case,
+  id: HeadingId,
+  other: HeadingId,
+  count: Int,
+) -> Bool {
+  every position in 0..count {
+    rank(tree, case, position, id) >= rank(tree, case, position, other)
+  }
+}
+
+// The first tie-breaker that separates them, or else a ruling, prefers `winner`.
+pub spec fn outranks(tree: Tariff, case: Case, winner: HeadingId, loser: HeadingId) -> Bool {
+  any position in 0..=tree.tie_breakers.size {
+    keeps_up(tree, case, winner, loser, position)
+      and rank(tree, case, position, winner) > rank(tree, case, position, loser)
   }
 }
