@@ -32,7 +32,7 @@ pub fn decide(
   }
 
   level = tree.level(parent)
-  found = survey.of_level(tree, goods, contents, level)
+  found = survey.of_level(tree, goods, contents, parent)
 
   contested = contest.hold(tree, goods, found.rivals())
   winner = if contested.missing is none { contested.left.first() } else { none }

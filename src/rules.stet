@@ -2,6 +2,7 @@
 // these, so they follow README.md and NOTES.md, and mustn't call any of that code.
 import ./actual { fills_in }
 import ./condition { Ground, rests_on }
+import ./exclusion { is_excluded, sends_to }
 import ./names { Name }
 import ./product { Product, units }
 import ./tariff { HeadingId, Tariff, TieBreaker }
@@ -125,4 +126,34 @@ pub spec fn outranks(tree: Tariff, case: Case, winner: HeadingId, loser: Heading
     keeps_up(tree, case, winner, loser, position)
       and rank(tree, case, position, winner) > rank(tree, case, position, loser)
   }
+}
+
+pub spec fn matches(tree: Tariff, case: Case, id: HeadingId) -> Bool {
+  is_described(tree, case, id) or not items_under(tree, case.codes, id).is_empty()
+}
+
+// A note excludes the goods from it, and names no other place.
+pub spec fn is_barred(tree: Tariff, case: Case, id: HeadingId) -> Bool {
+  is_excluded(tree, case.goods, id) and sends_to(tree, case.goods, id) is none
+}
+
+// It's on the level under `parent`, and takes the goods, if only to send them on.
+pub spec fn takes(tree: Tariff, case: Case, parent: HeadingId?, id: HeadingId) -> Bool {
+  is_left_over = every other: HeadingId {
+    if tree.is_child(other, parent) and matches(tree, case, other) { is_barred(tree, case, other) }
+  }
+
+  tree.is_child(id, parent)
+    and not is_barred(tree, case, id)
+    and (matches(tree, case, id) or (tree.headings[id].terms.is_other and is_left_over))
+}
+
+// It competes for the goods. A note that sends them on beats every description on the level.
+pub spec fn is_rival(tree: Tariff, case: Case, parent: HeadingId?, id: HeadingId) -> Bool {
+  opaque
+
+  takes(tree, case, parent, id)
+    and (is_excluded(tree, case.goods, id) or every other: HeadingId {
+      if takes(tree, case, parent, other) { not is_excluded(tree, case.goods, other) }
+    })
 }

@@ -1,11 +1,14 @@
 // Sorts the headings of one level by what their descriptions and notes say about some goods.
-import ./actual { is_left_out }
+import ./actual { fills_in, is_left_out }
 import ./classification { Basis }
 import ./condition { Truth }
 import ./contender { Contender, Doubt }
-import ./exclusion { is_binding, is_clear }
+import ./exclusion { is_binding, is_clear, is_excluded, sends_to }
 import ./product { Product }
+import ./rules { Case, is_barred, is_rival, items_under, matches, takes }
 import ./tariff { HeadingId, NoteId, Tariff }
+
+part proofs/survey
 
 // For each heading, the positions of a set's items whose own codes are at or under it.
 pub type Contents = Map<HeadingId, List<Int>>
@@ -40,26 +43,95 @@ pub spec fn is_sound(tree: Tariff, goods: Product, rival: Contender) -> Bool {
   }
 }
 
-pub fn of_level(tree: Tariff, goods: Product, contents: Contents, level: [HeadingId]) -> Survey {
-  claim every rival in result.rivals() { level.has(rival.heading) and is_sound(tree, goods, rival) }
+// `case` is one way that the goods could turn out, and its items have the codes that were found.
+pub spec fn is_possible(tree: Tariff, goods: Product, contents: Contents, case: Case) -> Bool {
+  case.is_of(goods) and every id: HeadingId {
+    under = items_under(tree, case.codes, id)
+    if contents.get(id) is some(items) {
+      items == under and not under.is_empty()
+    } else {
+      under.is_empty()
+    }
+  }
+}
+
+// The heading sends the actual goods to where one of the detours leads.
+pub spec fn Survey.has_detour(self, tree: Tariff, case: Case, id: HeadingId) -> Bool {
+  any detour in @detours { sends_to(tree, case.goods, id) == detour.destination }
+}
+
+// If every rival is in doubt, the "other" headings haven't been looked at.
+spec fn Survey.is_firm(self) -> Bool {
+  @rivals().is_empty() or any rival in @rivals() { rival.doubt is none }
+}
+
+// Every heading that competes for the actual goods is one of its rivals, or on a detour. And each
+// sure rival does compete, unless detours take the goods from them all.
+spec fn Survey.has_the_rivals(self, tree: Tariff, case: Case, parent: HeadingId?) -> Bool {
+  misses_none = every id: HeadingId {
+    if is_rival(tree, case, parent, id) and not @has_detour(tree, case, id) {
+      any rival in @rivals() {
+        rival.heading == id and (rival.sent_by is not none) == is_excluded(tree, case.goods, id)
+      }
+    }
+  }
+
+  all_compete = every rival in @rivals() {
+    if rival.doubt is none { is_rival(tree, case, parent, rival.heading) }
+  }
+
+  only_detours_compete = (any id: HeadingId { is_rival(tree, case, parent, id) })
+    and every id: HeadingId {
+      if is_rival(tree, case, parent, id) { @has_detour(tree, case, id) }
+    }
+
+  (every rival in @rivals() { is_true(tree, case, rival) })
+    and if @is_firm() { misses_none and (all_compete or only_detours_compete) }
+}
+
+pub fn of_level(tree: Tariff, goods: Product, contents: Contents, parent: HeadingId?) -> Survey {
+  claim every rival in result.rivals() {
+    tree.is_child(rival.heading, parent) and is_sound(tree, goods, rival)
+  }
+
   claim every detour in result.detours { is_left_out(goods, detour.doubt.missing) }
 
+  var found = sort_out(tree, goods, contents, parent)
+  found.senders = with_chains_resolved(tree, found.senders)
+  found
+}
+
+// Here a sender's destination is still the heading that its own note names.
+fn sort_out(tree: Tariff, goods: Product, contents: Contents, parent: HeadingId?) -> Survey {
+  claim result.is_sound(tree, goods, parent)
+  claim every case: Case {
+    if is_possible(tree, goods, contents, case) { result.has_the_rivals(tree, case, parent) }
+  }
+
+  level = tree.level(parent)
   var found = Survey {}, others = List<HeadingId>()
-  for heading in level {
-    invariant every rival in found.takers {
-      level.has(rival.heading) and is_sound(tree, goods, rival)
+  for at, heading in level {
+    invariant found.is_sound(tree, goods, parent)
+    invariant every id in others {
+      tree.is_child(id, parent) and tree.headings[id].terms.is_other
     }
 
-    invariant every rival in found.senders {
-      level.has(rival.heading) and rival.sent_by is not none and is_sound(tree, goods, rival)
+    invariant every case: Case {
+      if is_possible(tree, goods, contents, case) {
+        found.is_true(tree, case, false)
+          and (every id in others { not matches(tree, case, id) })
+          and every id in level[..at] {
+            found.allows_for(tree, case, id)
+              or others.has(id)
+              or not (matches(tree, case, id) or tree.headings[id].terms.is_other)
+          }
+      }
     }
-
-    invariant every other in others { level.has(other) }
 
     terms = tree.terms(heading)
-    matches = terms.scope.covers(goods)
-    if matches is not :no {
-      found.add(tree, goods, heading, :described, matches)
+    described = terms.scope.covers(goods)
+    if described is not :no {
+      found.add(tree, goods, heading, :described, described)
     } else if contents.get(heading) is some(items) {
       found.add(tree, goods, heading, :holds(items), :yes)
     } else if terms.is_other {
@@ -67,21 +139,30 @@ pub fn of_level(tree: Tariff, goods: Product, contents: Contents, level: [Headin
     }
   }
 
-  if found.takers.is_empty() and found.senders.is_empty() {
-    for heading in others {
-      invariant every rival in found.takers {
-        level.has(rival.heading) and is_sound(tree, goods, rival)
-      }
-
-      invariant every rival in found.senders {
-        level.has(rival.heading) and rival.sent_by is not none and is_sound(tree, goods, rival)
+  is_left_over = found.takers.is_empty() and found.senders.is_empty()
+  if is_left_over {
+    for at, heading in others {
+      invariant found.is_sound(tree, goods, parent)
+      invariant every case: Case {
+        if is_possible(tree, goods, contents, case) {
+          found.is_true(tree, case, true) and every id in level {
+            found.allows_for(tree, case, id)
+              or others[at..].has(id)
+              or not (matches(tree, case, id) or tree.headings[id].terms.is_other)
+          }
+        }
       }
 
       found.add(tree, goods, heading, :other, :yes)
     }
   }
 
-  found.senders = with_chains_resolved(tree, found.senders)
+  prove every case: Case {
+    if is_possible(tree, goods, contents, case) { found.has_the_rivals(tree, case, parent) }
+  } by {
+    rivals_are_found(tree, goods, case, parent, found, is_left_over)
+  }
+
   found
 }
 
@@ -125,33 +206,54 @@ fn Survey.add(
   goods: Product,
   heading: HeadingId,
   basis: Basis,
-  matches: Truth,
+  described: Truth,
 ) {
-  proved require if matches is :unknown(gap) { is_left_out(goods, gap) }
+  proved require if described is :unknown(gap) { is_left_out(goods, gap) }
 
   claim every rival in @takers {
-    (old @takers).has(rival) or (rival.heading == heading and is_sound(tree, goods, rival))
+    (old @takers).has(rival)
+      or (rival.sent_by is none and is_made_from(tree, goods, rival, heading, basis, described))
   }
 
   claim every rival in @senders {
     (old @senders).has(rival)
-      or (rival.heading == heading and rival.sent_by is not none and is_sound(tree, goods, rival))
+      or (rival.sent_by is not none and is_made_from(tree, goods, rival, heading, basis, described))
   }
 
   claim every detour in @detours {
     (old @detours).has(detour) or is_left_out(goods, detour.doubt.missing)
   }
 
+  claim every case: Case {
+    every id: HeadingId {
+      if case.is_of(goods) and (id == heading or (old self).allows_for(tree, case, id)) {
+        @allows_for(tree, case, id)
+      }
+    }
+  }
+
   excluded = exclusion.find(tree, goods, heading)
   var doubt: Doubt? = none
-  if matches is :unknown(missing) {
+  if described is :unknown(missing) {
     doubt = Doubt { missing, note: none }
   } else if excluded.open.first() is some(open) {
     doubt = Doubt { missing: open.missing, note: open.note }
   }
 
   if doubt is some(unsettled) {
-    for open in excluded.open { @add_detour(tree, open.note, unsettled) }
+    for at, open in excluded.open {
+      invariant @takers == old @takers and @senders == old @senders
+      invariant every detour in old @detours { @detours.has(detour) }
+      invariant every detour in @detours { (old @detours).has(detour) or detour.doubt == unsettled }
+      invariant every each in excluded.open[..at] {
+        if tree.note(each.note).send_to is some(to) {
+          any detour in @detours { detour.destination == to }
+        }
+      }
+
+      @add_detour(tree, open.note, unsettled)
+    }
+
     if excluded.applies is some(note) { @add_detour(tree, note, unsettled) }
   }
 

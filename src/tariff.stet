@@ -78,6 +78,8 @@ pub type Tariff {
   claim every at, heading in @headings {
     if heading.parent is some(parent) {
       Int(parent) < at and any child in @headings[parent].children { Int(child) == at }
+    } else {
+      any id in @top { Int(id) == at }
     }
   }
 
@@ -140,6 +142,9 @@ pub fn Tariff.terms(self, id: HeadingId) -> read Terms { @headings[id].terms }
 // Returns the headings directly under `parent`, or the top ones if it's none.
 pub fn Tariff.level(self, parent: HeadingId?) -> [HeadingId] {
   claim every id in result { @is_child(id, parent) }
+  claim every id: HeadingId {
+    if @is_child(id, parent) { result.has(id) }
+  }
 
   if parent is some(above) { @headings[above].children } else { @top }
 }
