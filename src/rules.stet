@@ -152,6 +152,8 @@ pub spec fn takes(tree: Tariff, case: Case, parent: HeadingId?, id: HeadingId) -
 pub spec fn is_rival(tree: Tariff, case: Case, parent: HeadingId?, id: HeadingId) -> Bool {
   opaque
 
+  claim if result { tree.is_child(id, parent) }
+
   takes(tree, case, parent, id)
     and (is_excluded(tree, case.goods, id) or every other: HeadingId {
       if takes(tree, case, parent, other) { not is_excluded(tree, case.goods, other) }

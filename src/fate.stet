@@ -1,0 +1,88 @@
+// Where the rules lead goods about which everything is known. Only claims use this module.
+//
+// Goods are always at a heading, or at none before they start. They get to one by winning its
+// level, or by a note that names it.
+import ./exclusion { is_excluded, sends_to }
+import ./rules { Case, is_rival, keeps_up, outranks, rank }
+import ./tariff { HeadingId, Tariff }
+
+part proofs/fate
+
+pub spec type Ending = code(HeadingId) | dead_end(under: HeadingId?)
+
+// These let a claim speak of any number of moves, and any group of headings.
+spec data Moves { count: Int }
+pub spec data Group { headings: List<HeadingId> }
+
+// The highest heading, at or above where the goods are, that has a note which covers them.
+pub spec fn obstacle(tree: Tariff, case: Case, at: HeadingId?) -> HeadingId? {
+  decreases if at is some(id) { Int(id) + 1 } else { 0 }
+
+  id = at else return none
+  if Int(id) >= tree.headings.size { return none }
+  if obstacle(tree, case, tree.headings[id].parent) is some(above) { return above }
+  if is_excluded(tree, case.goods, id) { id } else { none }
+}
+
+pub spec fn is_best(tree: Tariff, case: Case, parent: HeadingId?, id: HeadingId) -> Bool {
+  is_rival(tree, case, parent, id) and every other: HeadingId {
+    if is_rival(tree, case, parent, other) { not outranks(tree, case, other, id) }
+  }
+}
+
+pub spec fn Group.holds(self, tree: Tariff, id: HeadingId) -> Bool {
+  any heading in @headings { tree.is_within(id, heading) }
+}
+
+// They're rivals on one level, and each one's note sends the goods back into one of them.
+pub spec fn is_trap(tree: Tariff, case: Case, parent: HeadingId?, group: Group) -> Bool {
+  not group.headings.is_empty() and every id in group.headings {
+    is_rival(tree, case, parent, id)
+      and sends_to(tree, case.goods, id) is some(to)
+      and group.holds(tree, to)
+  }
+}
+
+// A note comes first. Otherwise the goods go down to the best rival, or to any of them in a tie.
+// But no tie-breaker gets them past a circle among the rivals.
+spec fn may_move(tree: Tariff, case: Case, at: HeadingId?, next: HeadingId) -> Bool {
+  if obstacle(tree, case, at) is some(id) { return sends_to(tree, case.goods, id) == next }
+  is_best(tree, case, at, next) and every group: Group { not is_trap(tree, case, at, group) }
+}
+
+pub spec fn stops(tree: Tariff, case: Case, at: HeadingId?, ending: Ending) -> Bool {
+  if obstacle(tree, case, at) is some(id) {
+    return sends_to(tree, case.goods, id) is none
+      and ending is :dead_end(under)
+      and tree.is_child(id, under)
+  }
+
+  if at is some(id) and tree.is_leaf(id) { return ending == :code(id) }
+  ending == :dead_end(at) and every id: HeadingId { not is_rival(tree, case, at, id) }
+}
+
+spec fn ends_within(tree: Tariff, case: Case, at: HeadingId?, ending: Ending, moves: Int) -> Bool {
+  decreases moves
+
+  stops(tree, case, at, ending)
+    or (moves > 0 and any next: HeadingId {
+      may_move(tree, case, at, next) and ends_within(tree, case, next, ending, moves - 1)
+    })
+}
+
+// Goods that are caught in a circle have no ending at all.
+pub spec fn can_end(tree: Tariff, case: Case, at: HeadingId?, ending: Ending) -> Bool {
+  opaque
+
+  any moves: Moves { ends_within(tree, case, at, ending, moves.count) }
+}
+
+pub spec fn must_end(tree: Tariff, case: Case, at: HeadingId?, ending: Ending) -> Bool {
+  every each: Ending { can_end(tree, case, at, each) == (each == ending) }
+}
+
+pub spec fn same_fate(tree: Tariff, case: Case, a: HeadingId?, b: HeadingId?) -> Bool {
+  every ending: Ending {
+    can_end(tree, case, a, ending) == can_end(tree, case, b, ending)
+  }
+}

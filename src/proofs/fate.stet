@@ -1,0 +1,235 @@
+// What each kind of move does to the goods' fate.
+part of fate
+
+proof fn one_move(tree: Tariff, case: Case, at: HeadingId?, ending: Ending) {
+  claim can_end(tree, case, at, ending)
+    == (stops(tree, case, at, ending) or any next: HeadingId {
+      may_move(tree, case, at, next) and can_end(tree, case, next, ending)
+    })
+
+  if stops(tree, case, at, ending) { ends_after(tree, case, at, ending, Moves { count: 0 }) }
+  prove every next: HeadingId {
+    every moves: Moves {
+      if may_move(tree, case, at, next) and ends_within(tree, case, next, ending, moves.count) {
+        can_end(tree, case, at, ending)
+      }
+    }
+  } by {
+    ends_after(tree, case, at, ending, Moves { count: max(moves.count, 0) + 1 })
+  }
+
+  prove every next: HeadingId {
+    every moves: Moves {
+      if ends_within(tree, case, next, ending, moves.count - 1) {
+        can_end(tree, case, next, ending)
+      }
+    }
+  } by {
+    ends_after(tree, case, next, ending, Moves { count: moves.count - 1 })
+  }
+}
+
+proof fn ends_after(tree: Tariff, case: Case, at: HeadingId?, ending: Ending, moves: Moves) {
+  claim if ends_within(tree, case, at, ending, moves.count) { can_end(tree, case, at, ending) }
+}
+
+// The goods have got to the level under `parent`, and this heading on it excludes them.
+pub spec fn blocks(tree: Tariff, case: Case, parent: HeadingId?, id: HeadingId) -> Bool {
+  obstacle(tree, case, parent) is none
+    and tree.is_child(id, parent)
+    and is_excluded(tree, case.goods, id)
+}
+
+pub proof fn note_is_met(
+  tree: Tariff,
+  case: Case,
+  parent: HeadingId?,
+  id: HeadingId,
+  at: HeadingId,
+) {
+  decreases Int(at)
+  claim if blocks(tree, case, parent, id) and tree.is_within(at, id) {
+    obstacle(tree, case, at) == id
+  }
+
+  if Int(at) < tree.headings.size and tree.headings[at].parent is some(above) {
+    note_is_met(tree, case, parent, id, above)
+  }
+}
+
+pub proof fn note_is_followed(
+  tree: Tariff,
+  case: Case,
+  parent: HeadingId?,
+  id: HeadingId,
+  at: HeadingId,
+) {
+  claim if blocks(tree, case, parent, id) and tree.is_within(at, id) {
+    match sends_to(tree, case.goods, id) {
+      some(to) => same_fate(tree, case, at, to)
+      none => must_end(tree, case, at, :dead_end(parent))
+    }
+  }
+
+  note_is_met(tree, case, parent, id, at)
+  prove every ending: Ending {
+    if obstacle(tree, case, at) == id and tree.is_child(id, parent) {
+      can_end(tree, case, at, ending) == match sends_to(tree, case.goods, id) {
+        some(to) => can_end(tree, case, to, ending)
+        none => ending == :dead_end(parent)
+      }
+    }
+  } by {
+    one_move(tree, case, at, ending)
+  }
+}
+
+// With no rival below them, the goods stay where they are.
+pub proof fn nothing_is_below(tree: Tariff, case: Case, at: HeadingId?, end: Ending) {
+  require obstacle(tree, case, at) is none, every id: HeadingId { not is_rival(tree, case, at, id) }
+  require if at is some(id) and tree.is_leaf(id) { end == :code(id) } else { end == :dead_end(at) }
+  claim must_end(tree, case, at, end)
+
+  prove every ending: Ending { can_end(tree, case, at, ending) == (ending == end) } by {
+    one_move(tree, case, at, ending)
+  }
+}
+
+proof fn stays_trapped(
+  tree: Tariff,
+  case: Case,
+  parent: HeadingId?,
+  group: Group,
+  at: HeadingId,
+  ending: Ending,
+  moves: Int,
+) {
+  require obstacle(tree, case, parent) is none,
+    is_trap(tree, case, parent, group),
+    group.holds(tree, at)
+  decreases max(moves, 0)
+  claim not ends_within(tree, case, at, ending, moves)
+
+  if group.headings.first_where(id => tree.is_within(at, id)) is some(id) {
+    note_is_met(tree, case, parent, id, at)
+    if moves > 0 and sends_to(tree, case.goods, id) is some(to) {
+      stays_trapped(tree, case, parent, group, to, ending, moves - 1)
+    }
+  }
+}
+
+// Goods have no ending at a level with a trap, or inside the trap.
+pub proof fn trap_has_no_end(
+  tree: Tariff,
+  case: Case,
+  parent: HeadingId?,
+  group: Group,
+  at: HeadingId,
+) {
+  require obstacle(tree, case, parent) is none,
+    is_trap(tree, case, parent, group),
+    group.holds(tree, at)
+  claim every ending: Ending {
+    not can_end(tree, case, parent, ending) and not can_end(tree, case, at, ending)
+  }
+
+  prove every ending: Ending {
+    every moves: Moves { not ends_within(tree, case, at, ending, moves.count) }
+  } by {
+    stays_trapped(tree, case, parent, group, at, ending, moves.count)
+  }
+
+  prove is_rival(tree, case, parent, group.headings[0])
+  prove every ending: Ending { not can_end(tree, case, parent, ending) } by {
+    one_move(tree, case, parent, ending)
+  }
+}
+
+// Finds a rival that none of `ids` outranks, given any rival to start from.
+spec fn best_of(
+  tree: Tariff,
+  case: Case,
+  parent: HeadingId?,
+  ids: [HeadingId],
+  start: HeadingId,
+) -> HeadingId {
+  last = ids.last() else return start
+  best = best_of(tree, case, parent, ids[..ids.size - 1], start)
+  if is_rival(tree, case, parent, last) and outranks(tree, case, last, best) { last } else { best }
+}
+
+proof fn outranking_is_transitive(
+  tree: Tariff,
+  case: Case,
+  a: HeadingId,
+  b: HeadingId,
+  c: HeadingId,
+) {
+  claim if outranks(tree, case, a, b) and outranks(tree, case, b, c) { outranks(tree, case, a, c) }
+}
+
+proof fn best_is_found(
+  tree: Tariff,
+  case: Case,
+  parent: HeadingId?,
+  ids: [HeadingId],
+  start: HeadingId,
+) {
+  require is_rival(tree, case, parent, start)
+
+  spec best = best_of(tree, case, parent, ids, start)
+
+  claim is_rival(tree, case, parent, best)
+  claim every id in ids {
+    if is_rival(tree, case, parent, id) { not outranks(tree, case, id, best) }
+  }
+
+  if ids.last() is some(last) {
+    best_is_found(tree, case, parent, ids[..ids.size - 1], start)
+    spec before = best_of(tree, case, parent, ids[..ids.size - 1], start)
+    prove every id in ids {
+      if outranks(tree, case, id, last) and outranks(tree, case, last, before) {
+        outranks(tree, case, id, before)
+      }
+    } by {
+      outranking_is_transitive(tree, case, id, last, before)
+    }
+  }
+}
+
+// If every best rival leads where `to` does, and any trap holds `to`, then so does the level.
+pub proof fn level_is_decided(
+  tree: Tariff,
+  case: Case,
+  parent: HeadingId?,
+  rival: HeadingId,
+  to: HeadingId,
+) {
+  require obstacle(tree, case, parent) is none, is_rival(tree, case, parent, rival)
+  require every id: HeadingId {
+    if is_best(tree, case, parent, id) { same_fate(tree, case, id, to) }
+  }
+
+  require every group: Group {
+    if is_trap(tree, case, parent, group) { group.holds(tree, to) }
+  }
+
+  claim same_fate(tree, case, parent, to)
+
+  prove every group: Group {
+    if is_trap(tree, case, parent, group) { same_fate(tree, case, parent, to) }
+  } by {
+    trap_has_no_end(tree, case, parent, group, to)
+  }
+
+  spec level = tree.level(parent)
+  best_is_found(tree, case, parent, level, rival)
+  prove is_best(tree, case, parent, best_of(tree, case, parent, level, rival))
+  prove every ending: Ending {
+    if every group: Group { not is_trap(tree, case, parent, group) } {
+      can_end(tree, case, parent, ending) == can_end(tree, case, to, ending)
+    }
+  } by {
+    one_move(tree, case, parent, ending)
+  }
+}
