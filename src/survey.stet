@@ -4,8 +4,12 @@ import ./classification { Basis }
 import ./condition { Truth }
 import ./contender { Contender, Doubt }
 import ./exclusion { is_binding, is_clear, is_excluded, sends_to }
+import ./fate {
+  Group, blocks, is_best, is_trap, level_is_decided, note_is_followed, obstacle, same_fate,
+  trap_has_no_end,
+}
 import ./product { Product }
-import ./rules { Case, is_barred, is_rival, items_under, matches, takes }
+import ./rules { Case, is_barred, is_rival, items_under, matches, outranks, takes }
 import ./tariff { HeadingId, NoteId, Tariff }
 
 part proofs/survey
@@ -89,6 +93,35 @@ spec fn Survey.has_the_rivals(self, tree: Tariff, case: Case, parent: HeadingId?
     and if @is_firm() { misses_none and (all_compete or only_detours_compete) }
 }
 
+// It's sure, it outranks every rival that leads somewhere else, and no detour does.
+pub spec fn is_ahead(
+  tree: Tariff,
+  case: Case,
+  rivals: [Contender],
+  detours: [Detour],
+  winner: Contender,
+) -> Bool {
+  winner.doubt is none
+    and (every detour in detours { detour.destination == winner.destination })
+    and every rival in rivals {
+      rival.destination == winner.destination or outranks(tree, case, winner.heading, rival.heading)
+    }
+}
+
+// The rules take the actual goods wherever a rival that's ahead does. If it found nothing, there's
+// nothing to find.
+pub spec fn Survey.is_right(self, tree: Tariff, case: Case, parent: HeadingId?) -> Bool {
+  (every rival in @rivals() {
+    rival.fits(tree, case)
+      and if is_ahead(tree, case, @rivals(), @detours, rival) {
+        same_fate(tree, case, parent, rival.heading)
+      }
+  })
+    and if @rivals().is_empty() and @detours.is_empty() {
+      every id: HeadingId { not is_rival(tree, case, parent, id) }
+    }
+}
+
 pub fn of_level(tree: Tariff, goods: Product, contents: Contents, parent: HeadingId?) -> Survey {
   claim every rival in result.rivals() {
     tree.is_child(rival.heading, parent) and is_sound(tree, goods, rival)
@@ -96,8 +129,23 @@ pub fn of_level(tree: Tariff, goods: Product, contents: Contents, parent: Headin
 
   claim every detour in result.detours { is_left_out(goods, detour.doubt.missing) }
 
+  claim every case: Case {
+    if is_possible(tree, goods, contents, case) and obstacle(tree, case, parent) is none {
+      result.is_right(tree, case, parent)
+    }
+  }
+
   var found = sort_out(tree, goods, contents, parent)
+  spec sorted = found
   found.senders = with_chains_resolved(tree, found.senders)
+  prove every case: Case {
+    if is_possible(tree, goods, contents, case) and obstacle(tree, case, parent) is none {
+      found.is_right(tree, case, parent)
+    }
+  } by {
+    survey_is_right(tree, goods, case, parent, sorted, found)
+  }
+
   found
 }
 
@@ -178,21 +226,82 @@ fn with_chains_resolved(tree: Tariff, senders: [Contender]) -> List<Contender> {
     }
   }
 
+  claim are_resolved(tree, senders, result)
+
   onward = Map.of(senders, each => (each.heading, each.destination))
+  prove every each in senders { onward.has(each.heading) }
+  prove every id, to in onward {
+    any each in senders { each.heading == id and each.destination == to }
+  }
+
+  prove every case: Case {
+    every parent: HeadingId? {
+      if are_sending(tree, case, parent, senders) { is_onward(tree, case, parent, onward) }
+    }
+  }
+
   var resolved = List<Contender>()
-  for sender in senders {
-    destination = chain_end(tree, onward, sender.destination) else return [sender]
+  for at, sender in senders {
+    invariant resolved.size == at
+      and every i, each in resolved { is_ended(tree, senders, senders[i], each) }
+
+    destination = chain_end(tree, onward, sender.heading) else return [sender]
     resolved.push(Contender { ..sender, destination })
   }
 
   resolved
 }
 
+// A chain that passes more senders than there are has passed one twice, and has no end.
 fn chain_end(tree: Tariff, onward: Map<HeadingId, HeadingId>, start: HeadingId) -> HeadingId? {
+  claim if result is some(end) {
+    (every id, _ in onward { not tree.is_within(end, id) }) and every case: Case {
+      every parent: HeadingId? {
+        if is_onward(tree, case, parent, onward) { passes_on(tree, case, parent, start, end) }
+      }
+    }
+  }
+
+  claim if result is none {
+    any group: Group { group.holds(tree, start) and is_closed(tree, onward, group) }
+  }
+
   var at = start
-  for _ in 0..onward.size {
-    next = tree.lineage(at).filter_map(id => onward.get(id))
-    at = next.first() else return at
+  spec var passed = Group { headings: [] }
+  for count in 0..onward.size + 1 {
+    invariant every case: Case {
+      every parent: HeadingId? {
+        if is_onward(tree, case, parent, onward) { passes_on(tree, case, parent, start, at) }
+      }
+    }
+
+    invariant passed.headings.size == count
+      and (at == start or passed.holds(tree, start))
+      and (count == 0 or passed.holds(tree, start))
+    invariant every id in passed.headings {
+      onward.get(id) is some(to) and (to == at or passed.holds(tree, to))
+    }
+
+    invariant passed.headings.all_distinct(id => id)
+      or any group: Group { group.holds(tree, start) and is_closed(tree, onward, group) }
+
+    sender = tree.lineage(at).first_where(id => onward.has(id)) else return at
+    next = onward.get(sender) else panic("it was just found")
+    prove every case: Case {
+      every parent: HeadingId? {
+        if is_onward(tree, case, parent, onward) { passes_on(tree, case, parent, at, next) }
+      }
+    } by {
+      sender_passes_on(tree, case, parent, sender, at, next)
+    }
+
+    prove if passed.headings.has(sender) { is_closed(tree, onward, passed) }
+    spec passed = Group { headings: passed.headings + [sender] }
+    at = next
+  }
+
+  prove if passed.headings.all_distinct(id => id) { passed.headings.size <= onward.size } by {
+    pigeonhole(passed.headings, id => id, onward.keys())
   }
 
   none

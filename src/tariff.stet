@@ -110,6 +110,7 @@ pub spec fn Tariff.has_note(self, id: NoteId) -> Bool {
 // It's `above` itself, or somewhere below it.
 pub spec fn Tariff.is_within(self, id: HeadingId, above: HeadingId) -> Bool {
   decreases Int(id)
+  claim if result { Int(above) <= Int(id) }
 
   if Int(id) >= @headings.size { return false }
   id == above or (@headings[id].parent is some(parent) and @is_within(parent, above))
