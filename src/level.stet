@@ -1,11 +1,13 @@
 // Decides where goods go from one level of a tariff. No heading on another level has a say.
-import ./actual { is_left_out }
+import ./actual { fills_in, is_left_out }
 import ./classification { Question, Step }
 import ./contender { Doubt }
 import ./contest
-import ./exclusion { is_binding, is_clear }
+import ./exclusion { is_binding, is_clear, is_excluded, sends_to }
+import ./fate { note_is_followed, obstacle, same_fate }
 import ./product { Product }
-import ./survey { Contents, Survey }
+import ./rules { Case, is_rival }
+import ./survey { Contents, Survey, is_ahead, is_possible }
 import ./tariff { HeadingId, NoteId, Tariff }
 
 pub type Move =
@@ -29,6 +31,17 @@ pub fn decide(
   claim if result is :ask(question) { is_left_out(goods, question.missing) }
   claim if result is :send(note, destination) {
     tree.is_child(note.heading, parent) and sends(tree, goods, note, destination)
+  }
+
+  // However the unknown facts turn out, the move leads where the rules do.
+  claim every case: Case {
+    if is_possible(tree, goods, contents, case) and obstacle(tree, case, parent) is none {
+      match result {
+        :enter(id) | :send(_, id) => same_fate(tree, case, parent, id)
+        :stuck => every id: HeadingId { not is_rival(tree, case, parent, id) }
+        :ask(_) => true
+      }
+    }
   }
 
   level = tree.level(parent)
@@ -59,6 +72,18 @@ pub fn decide(
   }
 
   chosen = winner else return :stuck
+  prove every case: Case {
+    if is_possible(tree, goods, contents, case) and obstacle(tree, case, parent) is none {
+      same_fate(tree, case, parent, chosen.heading)
+        and if sends_to(tree, case.goods, chosen.heading) is some(to) {
+          same_fate(tree, case, parent, to)
+        }
+    }
+  } by {
+    prove is_ahead(tree, case, found.rivals(), found.detours, chosen)
+    note_is_followed(tree, case, parent, chosen.heading, chosen.heading)
+  }
+
   if chosen.sent_by is some(note) { return follow(tree, note) }
 
   steps.push(:entered(chosen.heading, chosen.basis))
@@ -72,6 +97,14 @@ pub fn direct(tree: Tariff, goods: Product, heading: HeadingId, edit steps: List
   claim if result is :ask(question) { is_left_out(goods, question.missing) }
   claim if result is :send(note, destination) {
     note.heading == heading and sends(tree, goods, note, destination)
+  }
+
+  claim if result is :stuck {
+    every actual: Product {
+      if fills_in(actual, goods) {
+        is_excluded(tree, actual, heading) and sends_to(tree, actual, heading) is none
+      }
+    }
   }
 
   excluded = exclusion.find(tree, goods, heading)
