@@ -1,12 +1,19 @@
 // The library's main call, which finds a product's code in one tariff.
 import ./actual { fills_in, is_left_out }
 import ./classification { Classification, Outcome, Question, Step }
-import ./exclusion { is_binding, is_clear, is_excluded }
+import ./exclusion { is_binding, is_clear, is_excluded, sends_to }
+import ./fate {
+  Ending, Group, case_is_complete, code_of, is_dead_end, must_end, note_is_followed,
+  nothing_is_below, obstacle, same_fate,
+}
 import ./level { sends }
 import ./missing { Missing }
 import ./product { Product }
-import ./survey { Contents }
+import ./rules { Case, is_rival, items_under }
+import ./survey { Contents, is_possible, lists_items }
 import ./tariff { HeadingId, NoteId, Tariff }
+
+part proofs/classify
 
 // One trip down the tree either settles the matter, or meets a note that sends the goods elsewhere.
 type Trip = ended(Outcome) | sent(note: NoteId, destination: HeadingId)
@@ -43,8 +50,19 @@ pub spec fn is_circle(tree: Tariff, goods: Product, notes: [NoteId]) -> Bool {
       and any item in items { is_circle(tree, item, notes) })
 }
 
+// A code or a dead end is the one that the rules give, however the unknown facts turn out.
+pub spec fn is_right(tree: Tariff, goods: Product, outcome: Outcome) -> Bool {
+  every actual: Product {
+    if fills_in(actual, goods) {
+      (if outcome is :code(leaf) { code_of(tree, actual) == leaf })
+        and if outcome is :no_match(under) { is_dead_end(tree, actual, under) }
+    }
+  }
+}
+
 pub fn classify(tree: Tariff, goods: Product) -> Classification {
   claim terminates
+  claim is_right(tree, goods, result.outcome)
   claim if result.outcome is :code(id) { tree.is_leaf(id) and is_allowed(tree, goods, id) }
 
   // The same, by what the notes mean and not by how the code judges them.
@@ -62,11 +80,12 @@ pub fn classify(tree: Tariff, goods: Product) -> Classification {
   claim if result.outcome is :question(question) { is_left_out(goods, question.missing) }
 
   var steps = List<Step>(), contents = Contents()
-  if goods.is_set and place_items(tree, goods, edit contents, edit steps) is some(obstacle) {
-    return Classification { outcome: obstacle, steps }
+  if goods.is_set and place_items(tree, goods, edit contents, edit steps) is some(trouble) {
+    return Classification { outcome: trouble, steps }
   }
 
   outcome = follow_notes(tree, goods, contents, edit steps)
+  proof items_come_first(tree, goods, contents, outcome)
   Classification { outcome, steps }
 }
 
@@ -78,8 +97,16 @@ fn place_items(
   edit contents: Contents,
   edit steps: List<Step>,
 ) -> Outcome? {
+  proved require set.is_set and contents.is_empty()
+
+  claim if result is some(outcome) {
+    is_right(tree, set, outcome)
+  } else {
+    are_placed(tree, set, contents)
+  }
+
   claim result is not some(:code(_))
-  claim if result is some(:circular(notes)) and set.is_set { is_circle(tree, set, notes) }
+  claim if result is some(:circular(notes)) { is_circle(tree, set, notes) }
   claim if result is some(:question(question)) { is_left_out(set, question.missing) }
 
   items = set.components else {
@@ -88,10 +115,24 @@ fn place_items(
   }
 
   var circle: Outcome? = none, dead_end: Outcome? = none, asked: Outcome? = none
+  spec var codes = Group { headings: [] }
   for position, item in items {
+    invariant if dead_end is some(outcome) {
+      outcome is :no_match(_) and any each in items { is_right(tree, each, outcome) }
+    }
+
+    invariant if circle is none and dead_end is none and asked is none {
+      have_codes(tree, items[..position], codes) and lists_items(tree, contents, codes.headings)
+    }
+
     placed = classify(tree, item)
     match placed.outcome {
-      :code(leaf) => for id in tree.lineage(leaf) { contents.get_or_insert(id, []).push(position) }
+      :code(leaf) => {
+        spec before = contents
+        add_item(tree, edit contents, position, leaf)
+        proof one_more_item(tree, before, contents, codes.headings, position, leaf)
+        spec codes = Group { headings: codes.headings + [leaf] }
+      }
       :circular(_) => if circle is none { circle = placed.outcome }
       :no_match(_) => if dead_end is none { dead_end = placed.outcome }
       :question(question) => if asked is none {
@@ -103,7 +144,27 @@ fn place_items(
     steps.push(:item(position, placed))
   }
 
+  proof dead_item_stops_the_set(tree, set, dead_end)
   circle else dead_end else asked
+}
+
+// Lists an item under its own code, and under each heading above that.
+fn add_item(tree: Tariff, edit contents: Contents, position: Int, leaf: HeadingId) {
+  claim is_added(tree, old contents, contents, position, leaf)
+
+  lineage = tree.lineage(leaf)
+  for at, id in lineage {
+    invariant every each: HeadingId {
+      if lineage[..at].has(each) {
+        contents.get(each) is some(items)
+          and items == ((old contents).get(each) else []) + [position]
+      } else {
+        contents.get(each) == (old contents).get(each)
+      }
+    }
+
+    contents.get_or_insert(id, []).push(position)
+  }
 }
 
 // A trip depends only on where the goods were sent, so a second trip to one place would repeat for
@@ -118,10 +179,13 @@ fn follow_notes(
   claim if result is :circular(notes) { is_circle(tree, goods, notes) }
   claim if result is :question(question) { is_left_out(goods, question.missing) }
 
+  claim is_right_from(tree, goods, contents, none, result)
+
   var destinations = List<HeadingId>(), notes = List<NoteId>()
   loop {
     // Each trip has a new destination, and there are only so many headings.
     invariant destinations.all_distinct(id => Int(id))
+    invariant leads_alike(tree, goods, contents, none, destinations.last())
     invariant notes.size == destinations.size and is_chain(tree, goods, notes)
     invariant every at, note in notes { tree.note(note).send_to == destinations[at] }
     decreases tree.headings.size - destinations.size
@@ -159,6 +223,11 @@ fn descend(
   claim if result is :ended(:question(question)) { is_left_out(goods, question.missing) }
   claim if result is :ended(:code(id)) { tree.is_leaf(id) and is_allowed(tree, goods, id) }
 
+  claim match result {
+    :ended(outcome) => is_right_from(tree, goods, contents, sent_to, outcome)
+    :sent(_, destination) => leads_alike(tree, goods, contents, sent_to, destination)
+  }
+
   var at: HeadingId? = none, route = tree.lineage(sent_to)
   loop {
     invariant if at is some(id) { Int(id) < tree.headings.size and is_allowed(tree, goods, id) }
@@ -172,13 +241,20 @@ fn descend(
         }
     }
 
+    invariant is_passed(tree, goods, at)
+    invariant if route.is_empty() { leads_alike(tree, goods, contents, sent_to, at) }
     decreases tree.headings.size - if at is some(id) { Int(id) + 1 } else { 0 }
 
-    if at is some(leaf) and tree.level(leaf).is_empty() { return :ended(:code(leaf)) }
+    if at is some(leaf) and tree.level(leaf).is_empty() {
+      proof leaf_is_the_code(tree, goods, contents, leaf)
+      return :ended(:code(leaf))
+    }
 
     move = if route.pop() is some(next) {
+      proof notes_above_are_heard(tree, goods, at, next, sent_to)
       level.direct(tree, goods, next, edit steps)
     } else {
+      proof no_rival_is_a_dead_end(tree, goods, at)
       level.decide(tree, goods, contents, at, edit steps)
     }
 

@@ -3,6 +3,7 @@
 // Goods are always at a heading, or at none before they start. They get to one by winning its
 // level, or by a note that names it.
 import ./exclusion { is_excluded, sends_to }
+import ./product { Product }
 import ./rules { Case, is_rival, keeps_up, outranks, rank }
 import ./tariff { HeadingId, Tariff }
 
@@ -85,4 +86,38 @@ pub spec fn same_fate(tree: Tariff, case: Case, a: HeadingId?, b: HeadingId?) ->
   every ending: Ending {
     can_end(tree, case, a, ending) == can_end(tree, case, b, ending)
   }
+}
+
+// The code that the rules give the goods, if they give one. Each item of a set needs one first.
+pub spec fn code_of(tree: Tariff, actual: Product) -> HeadingId? {
+  if actual.is_set and actual.components is some(items) {
+    return code_given(tree, actual, items.map(item => code_of(tree, item)))
+  }
+
+  code_given(tree, actual, [])
+}
+
+spec fn code_given(tree: Tariff, actual: Product, of_items: [HeadingId?]) -> HeadingId? {
+  if of_items.has(none) { return none }
+
+  case = Case { goods: actual, codes: of_items.filter_map(code => code) }
+  all = range_list(0, tree.headings.size).map(at => HeadingId.at(tree.headings, at))
+  all.first_where(id => must_end(tree, case, none, :code(id)))
+}
+
+// The rules leave the goods, or one of a set's items, with no heading under this one to take them.
+pub spec fn is_dead_end(tree: Tariff, actual: Product, under: HeadingId?) -> Bool {
+  if actual.is_set and actual.components is some(items) {
+    of_items = items.map(item => code_of(tree, item))
+    return (any item in items { is_dead_end(tree, item, under) })
+      or (not of_items.has(none)
+        and must_end(
+          tree,
+          Case { goods: actual, codes: of_items.filter_map(code => code) },
+          none,
+          :dead_end(under),
+        ))
+  }
+
+  must_end(tree, Case { goods: actual, codes: [] }, none, :dead_end(under))
 }

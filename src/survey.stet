@@ -47,16 +47,21 @@ pub spec fn is_sound(tree: Tariff, goods: Product, rival: Contender) -> Bool {
   }
 }
 
-// `case` is one way that the goods could turn out, and its items have the codes that were found.
-pub spec fn is_possible(tree: Tariff, goods: Product, contents: Contents, case: Case) -> Bool {
-  case.is_of(goods) and every id: HeadingId {
-    under = items_under(tree, case.codes, id)
+// These are the contents of a set whose items have these codes.
+pub spec fn lists_items(tree: Tariff, contents: Contents, codes: [HeadingId]) -> Bool {
+  every id: HeadingId {
+    under = items_under(tree, codes, id)
     if contents.get(id) is some(items) {
       items == under and not under.is_empty()
     } else {
       under.is_empty()
     }
   }
+}
+
+// `case` is one way that the goods could turn out, and its items have the codes that were found.
+pub spec fn is_possible(tree: Tariff, goods: Product, contents: Contents, case: Case) -> Bool {
+  case.is_of(goods) and lists_items(tree, contents, case.codes)
 }
 
 // The heading sends the actual goods to where one of the detours leads.

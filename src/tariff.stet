@@ -154,6 +154,7 @@ pub fn Tariff.level(self, parent: HeadingId?) -> [HeadingId] {
 pub fn Tariff.lineage(self, heading: HeadingId?) -> List<HeadingId> {
   claim result.first() == heading
   claim every at, id in result { @is_child(id, result.get(at + 1)) }
+  claim result.all_distinct(id => id)
   claim if heading is some(low) {
     every id: HeadingId { result.has(id) == @is_within(low, id) }
   }
@@ -162,6 +163,11 @@ pub fn Tariff.lineage(self, heading: HeadingId?) -> List<HeadingId> {
   while at is some(id) {
     invariant (found.first() else at) == heading
     invariant every i, below in found { @is_child(below, found.get(i + 1) else at) }
+    invariant found.all_distinct(each => each)
+      and if at is some(next) {
+        every each in found { Int(next) < Int(each) }
+      }
+
     invariant if heading is some(low) {
       every each: HeadingId {
         @is_within(low, each) == (found.has(each) or (at is some(next) and @is_within(next, each)))

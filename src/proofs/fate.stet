@@ -233,3 +233,36 @@ pub proof fn level_is_decided(
     one_move(tree, case, parent, ending)
   }
 }
+
+proof fn all_are_kept(of_items: [HeadingId?], codes: [HeadingId]) {
+  require of_items.size == codes.size, every at, code in codes { of_items[at] == code }
+  claim not of_items.has(none) and of_items.filter_map(code => code) == codes
+
+  if codes.size > 0 {
+    all_are_kept(of_items[..codes.size - 1], codes[..codes.size - 1])
+    prove of_items == of_items[..codes.size - 1] + [of_items[codes.size - 1]]
+  }
+}
+
+// If a case has its items' own codes, its ending is the goods' ending.
+pub proof fn case_is_complete(tree: Tariff, case: Case, ending: Ending) {
+  require case.codes.size == case.items().size,
+    every at, item in case.items() { code_of(tree, item) == case.codes[at] }
+  require must_end(tree, case, none, ending)
+  claim match ending {
+    :code(leaf) => if Int(leaf) < tree.headings.size { code_of(tree, case.goods) == leaf }
+    :dead_end(under) => is_dead_end(tree, case.goods, under)
+  }
+
+  spec of_items = case.items().map(item => code_of(tree, item))
+  all_are_kept(of_items, case.codes)
+  prove identical(case, Case { goods: case.goods, codes: of_items.filter_map(code => code) })
+  if ending is :code(leaf) and Int(leaf) < tree.headings.size {
+    spec all = range_list(0, tree.headings.size).map(at => HeadingId.at(tree.headings, at))
+    prove all[Int(leaf)] == leaf
+    prove can_end(tree, case, none, :code(leaf))
+    prove every id: HeadingId { must_end(tree, case, none, :code(id)) == (id == leaf) }
+    prove all.first_where(id => must_end(tree, case, none, :code(id))) == leaf
+    prove code_given(tree, case.goods, of_items) == leaf
+  }
+}

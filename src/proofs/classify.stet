@@ -1,0 +1,217 @@
+// Why the outcome is the one that the rules give.
+part of classify
+
+spec fn ending_of(outcome: Outcome) -> Ending? {
+  match outcome {
+    :code(leaf) => :code(leaf)
+    :no_match(under) => :dead_end(under)
+    :circular(_) | :question(_) => none
+  }
+}
+
+// The rules give the outcome to goods that start from `at`, once a set's items have their codes.
+spec fn is_right_from(
+  tree: Tariff,
+  goods: Product,
+  contents: Contents,
+  at: HeadingId?,
+  outcome: Outcome,
+) -> Bool {
+  ending = ending_of(outcome) else return true
+  every case: Case {
+    if is_possible(tree, goods, contents, case) { must_end(tree, case, at, ending) }
+  }
+}
+
+spec fn leads_alike(
+  tree: Tariff,
+  goods: Product,
+  contents: Contents,
+  a: HeadingId?,
+  b: HeadingId?,
+) -> Bool {
+  every case: Case {
+    if is_possible(tree, goods, contents, case) { same_fate(tree, case, a, b) }
+  }
+}
+
+// No note at or above `at` covers the goods.
+spec fn is_passed(tree: Tariff, goods: Product, at: HeadingId?) -> Bool {
+  every case: Case {
+    if case.is_of(goods) { obstacle(tree, case, at) is none }
+  }
+}
+
+proof fn leaf_is_the_code(tree: Tariff, goods: Product, contents: Contents, leaf: HeadingId) {
+  require tree.is_leaf(leaf), is_passed(tree, goods, leaf)
+  claim is_right_from(tree, goods, contents, leaf, :code(leaf))
+
+  prove every case: Case {
+    if case.is_of(goods) { must_end(tree, case, leaf, :code(leaf)) }
+  } by {
+    nothing_is_below(tree, case, leaf, :code(leaf))
+  }
+}
+
+proof fn no_rival_is_a_dead_end(tree: Tariff, goods: Product, at: HeadingId?) {
+  require is_passed(tree, goods, at), if at is some(id) { not tree.is_leaf(id) }
+  claim every case: Case {
+    if case.is_of(goods) and every id: HeadingId { not is_rival(tree, case, at, id) } {
+      must_end(tree, case, at, :dead_end(at))
+    }
+  } by {
+    nothing_is_below(tree, case, at, :dead_end(at))
+  }
+}
+
+proof fn notes_above_are_heard(
+  tree: Tariff,
+  goods: Product,
+  at: HeadingId?,
+  next: HeadingId,
+  sent_to: HeadingId?,
+) {
+  require is_passed(tree, goods, at),
+    tree.is_child(next, at),
+    sent_to is some(goal) and tree.is_within(goal, next)
+  claim every case: Case {
+    if case.is_of(goods) and is_excluded(tree, case.goods, next) {
+      match sends_to(tree, case.goods, next) {
+        some(to) => same_fate(tree, case, sent_to, to)
+        none => must_end(tree, case, sent_to, :dead_end(at))
+      }
+    }
+  } by {
+    note_is_followed(tree, case, at, next, sent_to else next)
+  }
+}
+
+spec fn have_codes(tree: Tariff, items: [Product], codes: Group) -> Bool {
+  codes.headings.size == items.size
+    and every at, item in items { is_right(tree, item, :code(codes.headings[at])) }
+}
+
+// Each item of the set has the right code, and is listed under it.
+spec fn are_placed(tree: Tariff, set: Product, contents: Contents) -> Bool {
+  set.components is some(items) and any codes: Group {
+    have_codes(tree, items, codes) and lists_items(tree, contents, codes.headings)
+  }
+}
+
+spec fn is_added(
+  tree: Tariff,
+  before: Contents,
+  after: Contents,
+  position: Int,
+  leaf: HeadingId,
+) -> Bool {
+  every id: HeadingId {
+    if tree.is_within(leaf, id) {
+      after.get(id) is some(items) and items == (before.get(id) else []) + [position]
+    } else {
+      after.get(id) == before.get(id)
+    }
+  }
+}
+
+proof fn one_more_code(tree: Tariff, codes: [HeadingId], leaf: HeadingId, id: HeadingId) {
+  claim items_under(tree, codes + [leaf], id)
+    == if tree.is_within(leaf, id) {
+      items_under(tree, codes, id) + [codes.size]
+    } else {
+      items_under(tree, codes, id)
+    }
+
+  spec more = codes + [leaf]
+  prove range_list(0, more.size) == range_list(0, codes.size) + [codes.size]
+  filter_same(
+    range_list(0, codes.size),
+    at => 0 <= at < more.size and tree.is_within(more[at], id),
+    at => 0 <= at < codes.size and tree.is_within(codes[at], id),
+  )
+}
+
+proof fn one_more_item(
+  tree: Tariff,
+  before: Contents,
+  after: Contents,
+  codes: [HeadingId],
+  position: Int,
+  leaf: HeadingId,
+) {
+  require is_added(tree, before, after, position, leaf)
+  claim if lists_items(tree, before, codes) and position == codes.size {
+    lists_items(tree, after, codes + [leaf])
+  }
+
+  prove every id: HeadingId {
+    items_under(tree, codes + [leaf], id)
+      == if tree.is_within(leaf, id) {
+        items_under(tree, codes, id) + [codes.size]
+      } else {
+        items_under(tree, codes, id)
+      }
+  } by {
+    one_more_code(tree, codes, leaf, id)
+  }
+}
+
+proof fn dead_item_stops_the_set(tree: Tariff, set: Product, dead_end: Outcome?) {
+  require set.is_set
+  claim if dead_end is some(:no_match(under)) and set.components is some(items) {
+    if any item in items { is_right(tree, item, :no_match(under)) } {
+      is_right(tree, set, :no_match(under))
+    }
+  }
+}
+
+proof fn is_right_with(
+  tree: Tariff,
+  goods: Product,
+  contents: Contents,
+  outcome: Outcome,
+  codes: Group,
+) {
+  require if goods.is_set {
+    goods.components is some(items) and have_codes(tree, items, codes)
+  } else {
+    codes.headings.is_empty()
+  }
+
+  require lists_items(tree, contents, codes.headings),
+    is_right_from(tree, goods, contents, none, outcome)
+  require if outcome is :code(leaf) { tree.is_leaf(leaf) }
+  claim is_right(tree, goods, outcome)
+
+  if ending_of(outcome) is some(ending) {
+    prove every actual: Product {
+      if fills_in(actual, goods) {
+        (if outcome is :code(leaf) { code_of(tree, actual) == leaf })
+          and if outcome is :no_match(under) { is_dead_end(tree, actual, under) }
+      }
+    } by {
+      spec case = Case { goods: actual, codes: codes.headings }
+      prove is_possible(tree, goods, contents, case)
+      case_is_complete(tree, case, ending)
+    }
+  }
+}
+
+proof fn items_come_first(tree: Tariff, goods: Product, contents: Contents, outcome: Outcome) {
+  require if goods.is_set { are_placed(tree, goods, contents) } else { contents.is_empty() }
+  require is_right_from(tree, goods, contents, none, outcome),
+    if outcome is :code(leaf) { tree.is_leaf(leaf) }
+  claim is_right(tree, goods, outcome)
+
+  if goods.is_set and goods.components is some(items) {
+    prove every codes: Group {
+      if have_codes(tree, items, codes) and lists_items(tree, contents, codes.headings) {
+        is_right(tree, goods, outcome)
+      }
+    } by {
+      is_right_with(tree, goods, contents, outcome, codes)
+    }
+  } else {
+    is_right_with(tree, goods, contents, outcome, Group { headings: [] })
+  }
+}
