@@ -3,8 +3,8 @@ import ./actual { fills_in, is_left_out }
 import ./classification { Classification, Outcome, Question, Step }
 import ./exclusion { is_binding, is_clear, is_excluded, sends_to }
 import ./fate {
-  Ending, Group, case_is_complete, code_of, is_dead_end, must_end, note_is_followed,
-  nothing_is_below, obstacle, same_fate,
+  Ending, Group, case_is_complete, circling_has_no_end, code_of, has_own_codes, is_circling,
+  is_dead_end, must_end, note_is_followed, nothing_is_below, obstacle, same_fate,
 }
 import ./level { sends }
 import ./missing { Missing }
@@ -87,6 +87,17 @@ pub fn classify(tree: Tariff, goods: Product) -> Classification {
   outcome = follow_notes(tree, goods, contents, edit steps)
   proof items_come_first(tree, goods, contents, outcome)
   Classification { outcome, steps }
+}
+
+// Circular notes never produce a code, nor do notes that would be circular if the unknown facts
+// turned out a certain way. The circle is reported, or else a question comes first.
+pub proof fn circles_give_no_code(tree: Tariff, goods: Product, case: Case, among: Group) {
+  require case.is_of(goods), has_own_codes(tree, case), is_circling(tree, case, among)
+  claim if classify(tree, goods) returns found {
+    found.outcome is not :code(_) and (goods.is_set or found.outcome is :circular(_) | :question(_))
+  }
+
+  circling_has_no_end(tree, case, among)
 }
 
 // Classifies each item of a set by itself. If some item has no code, neither has the set, and this

@@ -88,6 +88,22 @@ pub spec fn same_fate(tree: Tariff, case: Case, a: HeadingId?, b: HeadingId?) ->
   }
 }
 
+// The goods never stop, and wherever they move they stay among the same headings.
+pub spec fn is_circling(tree: Tariff, case: Case, among: Group) -> Bool {
+  goes_on(tree, case, among, none) and every id in among.headings { goes_on(tree, case, among, id) }
+}
+
+spec fn goes_on(tree: Tariff, case: Case, among: Group, at: HeadingId?) -> Bool {
+  (every ending: Ending { not stops(tree, case, at, ending) }) and every next: HeadingId {
+    if may_move(tree, case, at, next) { among.headings.has(next) }
+  }
+}
+
+pub spec fn has_own_codes(tree: Tariff, case: Case) -> Bool {
+  case.codes.size == case.items().size
+    and every at, item in case.items() { code_of(tree, item) == case.codes[at] }
+}
+
 // The code that the rules give the goods, if they give one. Each item of a set needs one first.
 pub spec fn code_of(tree: Tariff, actual: Product) -> HeadingId? {
   if actual.is_set and actual.components is some(items) {

@@ -246,9 +246,7 @@ proof fn all_are_kept(of_items: [HeadingId?], codes: [HeadingId]) {
 
 // If a case has its items' own codes, its ending is the goods' ending.
 pub proof fn case_is_complete(tree: Tariff, case: Case, ending: Ending) {
-  require case.codes.size == case.items().size,
-    every at, item in case.items() { code_of(tree, item) == case.codes[at] }
-  require must_end(tree, case, none, ending)
+  require has_own_codes(tree, case), must_end(tree, case, none, ending)
   claim match ending {
     :code(leaf) => if Int(leaf) < tree.headings.size { code_of(tree, case.goods) == leaf }
     :dead_end(under) => is_dead_end(tree, case.goods, under)
@@ -265,4 +263,43 @@ pub proof fn case_is_complete(tree: Tariff, case: Case, ending: Ending) {
     prove all.first_where(id => must_end(tree, case, none, :code(id))) == leaf
     prove code_given(tree, case.goods, of_items) == leaf
   }
+}
+
+proof fn keeps_circling(
+  tree: Tariff,
+  case: Case,
+  among: Group,
+  at: HeadingId?,
+  ending: Ending,
+  moves: Int,
+) {
+  require is_circling(tree, case, among), if at is some(id) { among.headings.has(id) }
+  decreases max(moves, 0)
+  claim not ends_within(tree, case, at, ending, moves)
+
+  if moves > 0 {
+    prove every next in among.headings { not ends_within(tree, case, next, ending, moves - 1) } by {
+      keeps_circling(tree, case, among, next, ending, moves - 1)
+    }
+  }
+}
+
+pub proof fn circling_has_no_end(tree: Tariff, case: Case, among: Group) {
+  require has_own_codes(tree, case), is_circling(tree, case, among)
+  claim code_of(tree, case.goods) is none
+  claim case.goods.is_set or every under: HeadingId? { not is_dead_end(tree, case.goods, under) }
+
+  prove every ending: Ending {
+    every moves: Moves { not ends_within(tree, case, none, ending, moves.count) }
+  } by {
+    keeps_circling(tree, case, among, none, ending, moves.count)
+  }
+
+  prove every ending: Ending {
+    not can_end(tree, case, none, ending) and not must_end(tree, case, none, ending)
+  }
+
+  spec of_items = case.items().map(item => code_of(tree, item))
+  all_are_kept(of_items, case.codes)
+  prove identical(case, Case { goods: case.goods, codes: of_items.filter_map(code => code) })
 }
