@@ -1,0 +1,102 @@
+// What the claims leave to tests: that the steps, the candidates and a circle's notes tell what
+// really happened, on random tariffs and products.
+import random { Rng }
+import ./classification { Classification, Question, Step }
+import ./classify { classify }
+import ./product { read_product }
+import ./tariff { Tariff }
+import ./tariff_file { read_tariff }
+import ./worlds { Thing, new_thing, new_world }
+
+fn classified(tree: Tariff, thing: Thing, hidden: Set<Text> = Set()) -> Classification {
+  classify(tree, read_product(thing.json(hidden)))
+}
+
+// The headings that were entered since the last note was followed are the code and those above it.
+fn check_code(tree: Tariff, found: Classification) -> Bool {
+  :code(leaf) = found.outcome else return false
+  last_trip = found.steps[found.steps.find_last_where(step => step is :sent(_)) else 0..]
+  entered = last_trip.filter_map(step => if step is :entered(id, _) { some(id) } else { none })
+  expect entered.reversed() == tree.lineage(leaf)
+  true
+}
+
+// The goods followed just the circle's notes, and came back to where they had first been sent.
+fn check_circle(tree: Tariff, found: Classification) -> Bool {
+  :circular(notes) = found.outcome else return false
+  followed = found.steps.filter_map(step => if step is :sent(id) { some(id) } else { none })
+  if followed.is_empty() {
+    expect found.steps.any(step => step is :item(_, placed) and placed.outcome == found.outcome)
+    return false
+  }
+
+  places = followed.map(id => tree.note(id).send_to)
+  expect followed.last_items(notes.size) == notes
+  expect places[places.size - 1 - notes.size] == places[places.size - 1]
+  true
+}
+
+// A ruling for any one candidate settles the tie that was asked about.
+fn check_tie(tree: Tariff, thing: Thing, found: Classification) -> Bool {
+  :question(tie) = found.outcome else return false
+  if not tie.missing.path.is_empty() { return false }
+
+  codes = tie.candidates.map(id => Int(id))
+  expect tie.missing.need == :ruling and codes.size >= 2
+  for code in codes {
+    rulings = thing.rulings.filter(each => not codes.has(each)) + [code]
+    ruled = classified(tree, Thing { ..thing, rulings })
+    expect ruled.outcome != found.outcome
+    expect ruled.steps.any(step => step is :ruled(id) and Int(id) == code)
+  }
+
+  true
+}
+
+// The heading that the full facts choose on a question's level was one of its candidates.
+fn check_candidates(tree: Tariff, found: Classification, question: Question) -> Bool {
+  // An item has steps of its own, and goods that were sent to a heading have no choice to make.
+  if question.candidates.size < 2 or found.steps.any(step => step is :item(..)) { return false }
+
+  parent = tree.headings[question.candidates[0]].parent
+  for step in found.steps {
+    if step is :entered(id, :described | :other) and tree.headings[id].parent == parent {
+      expect question.candidates.has(id)
+      return true
+    }
+  }
+
+  false
+}
+
+// Counts the checks that applied in `made`.
+fn check_ten(edit rng: Rng, edit made: Map<Text, Int>) {
+  world = new_world(edit rng)
+  tree = read_tariff(world.json())
+  for _ in 0..10 {
+    thing = new_thing(edit rng, world)
+    found = classified(tree, thing)
+    if check_code(tree, found) { made.increment("code") }
+    if check_circle(tree, found) { made.increment("circle") }
+    if check_tie(tree, thing, found) { made.increment("tie") }
+
+    var hidden = Set<Text>()
+    thing.hide(edit rng, 0.3, edit hidden)
+    if classified(tree, thing, hidden).outcome is :question(question) {
+      if check_candidates(tree, found, question) { made.increment("candidates") }
+    }
+  }
+}
+
+test "the steps, a circle's notes and a question's candidates tell what happened" {
+  set_time_limit(120s)
+
+  var rng = random.new(3), made = Map<Text, Int>()
+  for _ in 0..500 { check_ten(edit rng, edit made) }
+  expect made.size == 4 and made.all((_, count) => count >= 100)
+}
+
+test "they do for any seed" (seed: u64) {
+  var rng = random.new(seed), made = Map<Text, Int>()
+  check_ten(edit rng, edit made)
+}
