@@ -4,7 +4,7 @@ import ./classification { Classification, Outcome, Question, Step }
 import ./exclusion { is_binding, is_clear, is_excluded, sends_to }
 import ./fate {
   Ending, Group, case_is_complete, circling_has_no_end, code_of, has_own_codes, is_circling,
-  is_dead_end, must_end, note_is_followed, nothing_is_below, obstacle, same_fate,
+  is_dead_end, must_end, note_is_followed, obstacle, same_fate,
 }
 import ./level { sends }
 import ./missing { Missing }
@@ -155,7 +155,6 @@ fn place_items(
     steps.push(:item(position, placed))
   }
 
-  proof dead_item_stops_the_set(tree, set, dead_end)
   circle else dead_end else asked
 }
 

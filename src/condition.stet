@@ -69,26 +69,6 @@ pub spec fn is_sure(goods: Product, condition: Condition, verdict: Bool) -> Bool
   }
 }
 
-// The parts of a condition settle it in the usual ways.
-proof fn settled_by_parts(goods: Product, condition: Condition) {
-  claim if condition is :all_of(parts) {
-    (if every part in parts { is_sure(goods, part, true) } { is_sure(goods, condition, true) })
-      and if any part in parts { is_sure(goods, part, false) } { is_sure(goods, condition, false) }
-  }
-
-  claim if condition is :any_of(parts) {
-    (if any part in parts { is_sure(goods, part, true) } { is_sure(goods, condition, true) })
-      and if every part in parts { is_sure(goods, part, false) } {
-        is_sure(goods, condition, false)
-      }
-  }
-
-  claim if condition is :component(inner) and goods.components is some(said) {
-    (if any each in said { is_sure(each, inner, true) } { is_sure(goods, condition, true) })
-      and if every each in said { is_sure(each, inner, false) } { is_sure(goods, condition, false) }
-  }
-}
-
 spec fn is_in_range(units: Int, range: Range) -> Bool {
   (if range.at_least is some(limit) { units >= limit.units })
     and (if range.more_than is some(limit) { units > limit.units })
@@ -148,7 +128,6 @@ fn judge_components(inner: Condition, goods: Product) -> Truth {
   claim if result is :no { is_sure(goods, :component(inner), false) }
   claim if result is :unknown(gap) { is_left_out(goods, gap) }
 
-  proof settled_by_parts(goods, :component(inner))
   components = goods.components else return lacks(goods, :components)
   var verdict = Truth.no
   for at, component in components {
@@ -183,7 +162,6 @@ pub fn Condition.judge(self, goods: Product) -> Truth {
   claim if result is :no { is_sure(goods, self, false) }
   claim if result is :unknown(gap) { is_left_out(goods, gap) }
 
-  proof settled_by_parts(goods, self)
   match self {
     :all_of(parts) => judge_parts(parts, goods, deciding: false)
     :any_of(parts) => judge_parts(parts, goods, deciding: true)

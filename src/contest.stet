@@ -83,6 +83,8 @@ pub fn hold(tree: Tariff, goods: Product, contenders: [Contender]) -> Contest {
   var left = copy contenders, rounds = List<Round>()
   for at, rule in tree.tie_breakers {
     invariant rounds.size == at
+
+    // Those that are left are level so far, and ahead of all that were dropped.
     invariant is_standing(tree, goods, left, contenders, at)
 
     if is_decided(left) { return Contest { left, rounds } }

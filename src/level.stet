@@ -80,6 +80,7 @@ pub fn decide(
         }
     }
   } by {
+    // This is where the contest's claims meet the survey's.
     prove is_ahead(tree, case, found.rivals(), found.detours, chosen)
     note_is_followed(tree, case, parent, chosen.heading, chosen.heading)
   }

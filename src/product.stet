@@ -80,9 +80,6 @@ fn shares_add_up(materials: Map<Name, Percent?>) -> Bool {
   for _, share in materials {
     invariant rest.units + sum_of(materials.entry_list())
       == Number(100).units + sum_of(_rest.entry_list())
-    invariant if has_unknown {
-      any _, each in materials { each is none }
-    }
 
     match share {
       some(percent) if percent > rest => return false
@@ -149,9 +146,6 @@ fn known_total(materials: Materials, names: [Name], is_named: Bool) -> Number? {
   for name, share in materials {
     invariant total.units + sum_where(_rest.entry_list(), names, is_named)
       == sum_where(materials.entry_list(), names, is_named)
-    invariant every key, each in materials {
-      if not _rest.has(key) and names.has(key) == is_named { each is not none }
-    }
 
     if names.has(name) == is_named { total += try share }
   }

@@ -88,11 +88,7 @@ pub fn of(tree: Tariff, goods: Product, found: Classification) -> Report {
     :no_match(none) => report.summary = "no heading takes it"
   }
 
-  for step in found.steps {
-    invariant tells(tree, report, found.outcome)
-
-    report.add(tree, goods, step)
-  }
+  for step in found.steps { report.add(tree, goods, step) }
 
   report
 }

@@ -234,7 +234,6 @@ fn with_chains_resolved(tree: Tariff, senders: [Contender]) -> List<Contender> {
   claim are_resolved(tree, senders, result)
 
   onward = Map.of(senders, each => (each.heading, each.destination))
-  prove every each in senders { onward.has(each.heading) }
   prove every id, to in onward {
     any each in senders { each.heading == id and each.destination == to }
   }
@@ -281,12 +280,12 @@ fn chain_end(tree: Tariff, onward: Map<HeadingId, HeadingId>, start: HeadingId) 
     }
 
     invariant passed.headings.size == count
-      and (at == start or passed.holds(tree, start))
-      and (count == 0 or passed.holds(tree, start))
+      and if count == 0 { at == start } else { passed.holds(tree, start) }
     invariant every id in passed.headings {
       onward.get(id) is some(to) and (to == at or passed.holds(tree, to))
     }
 
+    // Once a sender is passed twice, those passed so far lead only to each other.
     invariant passed.headings.all_distinct(id => id)
       or any group: Group { group.holds(tree, start) and is_closed(tree, onward, group) }
 
@@ -356,9 +355,7 @@ fn Survey.add(
 
   if doubt is some(unsettled) {
     for at, open in excluded.open {
-      invariant @takers == old @takers and @senders == old @senders
       invariant every detour in old @detours { @detours.has(detour) }
-      invariant every detour in @detours { (old @detours).has(detour) or detour.doubt == unsettled }
       invariant every each in excluded.open[..at] {
         if tree.note(each.note).send_to is some(to) {
           any detour in @detours { detour.destination == to }

@@ -45,12 +45,6 @@ spec fn is_passed(tree: Tariff, goods: Product, at: HeadingId?) -> Bool {
 proof fn leaf_is_the_code(tree: Tariff, goods: Product, contents: Contents, leaf: HeadingId) {
   require tree.is_leaf(leaf), is_passed(tree, goods, leaf)
   claim is_right_from(tree, goods, contents, leaf, :code(leaf))
-
-  prove every case: Case {
-    if case.is_of(goods) { must_end(tree, case, leaf, :code(leaf)) }
-  } by {
-    nothing_is_below(tree, case, leaf, :code(leaf))
-  }
 }
 
 proof fn no_rival_is_a_dead_end(tree: Tariff, goods: Product, at: HeadingId?) {
@@ -59,8 +53,6 @@ proof fn no_rival_is_a_dead_end(tree: Tariff, goods: Product, at: HeadingId?) {
     if case.is_of(goods) and every id: HeadingId { not is_rival(tree, case, at, id) } {
       must_end(tree, case, at, :dead_end(at))
     }
-  } by {
-    nothing_is_below(tree, case, at, :dead_end(at))
   }
 }
 
@@ -123,7 +115,6 @@ proof fn one_more_code(tree: Tariff, codes: [HeadingId], leaf: HeadingId, id: He
     }
 
   spec more = codes + [leaf]
-  prove range_list(0, more.size) == range_list(0, codes.size) + [codes.size]
   filter_same(
     range_list(0, codes.size),
     at => 0 <= at < more.size and tree.is_within(more[at], id),
@@ -156,15 +147,6 @@ proof fn one_more_item(
   }
 }
 
-proof fn dead_item_stops_the_set(tree: Tariff, set: Product, dead_end: Outcome?) {
-  require set.is_set
-  claim if dead_end is some(:no_match(under)) and set.components is some(items) {
-    if any item in items { is_right(tree, item, :no_match(under)) } {
-      is_right(tree, set, :no_match(under))
-    }
-  }
-}
-
 proof fn is_right_with(
   tree: Tariff,
   goods: Product,
@@ -191,7 +173,6 @@ proof fn is_right_with(
       }
     } by {
       spec case = Case { goods: actual, codes: codes.headings }
-      prove is_possible(tree, goods, contents, case)
       case_is_complete(tree, case, ending)
     }
   }
@@ -203,9 +184,12 @@ proof fn items_come_first(tree: Tariff, goods: Product, contents: Contents, outc
     if outcome is :code(leaf) { tree.is_leaf(leaf) }
   claim is_right(tree, goods, outcome)
 
-  if goods.is_set and goods.components is some(items) {
+  if goods.is_set {
+    // The codes are those that `are_placed` says there are.
     prove every codes: Group {
-      if have_codes(tree, items, codes) and lists_items(tree, contents, codes.headings) {
+      if goods.components is some(items)
+          and have_codes(tree, items, codes)
+          and lists_items(tree, contents, codes.headings) {
         is_right(tree, goods, outcome)
       }
     } by {

@@ -84,17 +84,6 @@ pub proof fn note_is_followed(
   }
 }
 
-// With no rival below them, the goods stay where they are.
-pub proof fn nothing_is_below(tree: Tariff, case: Case, at: HeadingId?, end: Ending) {
-  require obstacle(tree, case, at) is none, every id: HeadingId { not is_rival(tree, case, at, id) }
-  require if at is some(id) and tree.is_leaf(id) { end == :code(id) } else { end == :dead_end(at) }
-  claim must_end(tree, case, at, end)
-
-  prove every ending: Ending { can_end(tree, case, at, ending) == (ending == end) } by {
-    one_move(tree, case, at, ending)
-  }
-}
-
 proof fn stays_trapped(
   tree: Tariff,
   case: Case,
@@ -138,11 +127,6 @@ pub proof fn trap_has_no_end(
   } by {
     stays_trapped(tree, case, parent, group, at, ending, moves.count)
   }
-
-  prove is_rival(tree, case, parent, group.headings[0])
-  prove every ending: Ending { not can_end(tree, case, parent, ending) } by {
-    one_move(tree, case, parent, ending)
-  }
 }
 
 // Finds a rival that none of `ids` outranks, given any rival to start from.
@@ -156,16 +140,6 @@ spec fn best_of(
   last = ids.last() else return start
   best = best_of(tree, case, parent, ids[..ids.size - 1], start)
   if is_rival(tree, case, parent, last) and outranks(tree, case, last, best) { last } else { best }
-}
-
-proof fn outranking_is_transitive(
-  tree: Tariff,
-  case: Case,
-  a: HeadingId,
-  b: HeadingId,
-  c: HeadingId,
-) {
-  claim if outranks(tree, case, a, b) and outranks(tree, case, b, c) { outranks(tree, case, a, c) }
 }
 
 proof fn best_is_found(
@@ -191,8 +165,6 @@ proof fn best_is_found(
       if outranks(tree, case, id, last) and outranks(tree, case, last, before) {
         outranks(tree, case, id, before)
       }
-    } by {
-      outranking_is_transitive(tree, case, id, last, before)
     }
   }
 }
@@ -224,7 +196,6 @@ pub proof fn level_is_decided(
 
   spec level = tree.level(parent)
   best_is_found(tree, case, parent, level, rival)
-  prove is_best(tree, case, parent, best_of(tree, case, parent, level, rival))
   prove every ending: Ending {
     if every group: Group { not is_trap(tree, case, parent, group) } {
       can_end(tree, case, parent, ending) == can_end(tree, case, to, ending)
@@ -240,7 +211,6 @@ proof fn all_are_kept(of_items: [HeadingId?], codes: [HeadingId]) {
 
   if codes.size > 0 {
     all_are_kept(of_items[..codes.size - 1], codes[..codes.size - 1])
-    prove of_items == of_items[..codes.size - 1] + [of_items[codes.size - 1]]
   }
 }
 
@@ -254,14 +224,9 @@ pub proof fn case_is_complete(tree: Tariff, case: Case, ending: Ending) {
 
   spec of_items = case.items().map(item => code_of(tree, item))
   all_are_kept(of_items, case.codes)
-  prove identical(case, Case { goods: case.goods, codes: of_items.filter_map(code => code) })
   if ending is :code(leaf) and Int(leaf) < tree.headings.size {
     spec all = range_list(0, tree.headings.size).map(at => HeadingId.at(tree.headings, at))
     prove all[Int(leaf)] == leaf
-    prove can_end(tree, case, none, :code(leaf))
-    prove every id: HeadingId { must_end(tree, case, none, :code(id)) == (id == leaf) }
-    prove all.first_where(id => must_end(tree, case, none, :code(id))) == leaf
-    prove code_given(tree, case.goods, of_items) == leaf
   }
 }
 
@@ -301,5 +266,4 @@ pub proof fn circling_has_no_end(tree: Tariff, case: Case, among: Group) {
 
   spec of_items = case.items().map(item => code_of(tree, item))
   all_are_kept(of_items, case.codes)
-  prove identical(case, Case { goods: case.goods, codes: of_items.filter_map(code => code) })
 }

@@ -88,10 +88,6 @@ proof fn rivals_are_found(
 
   claim found.has_the_rivals(tree, case, parent)
 
-  prove every id: HeadingId {
-    if found.is_firm() and takes(tree, case, parent, id) { found.allows_for(tree, case, id) }
-  }
-
   // Only a detour can keep an "other" heading from taking the goods.
   prove every id: HeadingId {
     if are_others and takes(tree, case, parent, id) and matches(tree, case, id) {
@@ -244,13 +240,7 @@ proof fn endless_sender_decides(
   require every detour in found.detours { detour.destination == sender.destination }
   claim same_fate(tree, case, parent, sender.heading)
 
-  prove found.is_firm()
-
   if every each in found.senders { is_rival(tree, case, parent, each.heading) } {
-    prove any group: Group {
-      is_trap(tree, case, parent, group) and group.holds(tree, sender.heading)
-    }
-
     prove every group: Group {
       if is_trap(tree, case, parent, group) and group.holds(tree, sender.heading) {
         same_fate(tree, case, parent, sender.heading)
@@ -261,9 +251,6 @@ proof fn endless_sender_decides(
   } else {
     detour_is_followed(tree, case, parent, found, sender.destination)
     note_is_followed(tree, case, parent, sender.heading, sender.heading)
-    prove every id: HeadingId {
-      if is_rival(tree, case, parent, id) { found.has_detour(tree, case, id) }
-    }
 
     prove every group: Group {
       if is_trap(tree, case, parent, group) { group.holds(tree, sender.destination) }
@@ -309,11 +296,6 @@ proof fn best_rival_decides(
     if is_best(tree, case, parent, id) and not found.has_detour(tree, case, id) {
       same_fate(tree, case, id, to)
     }
-  } by {
-    prove is_rival(tree, case, parent, winner.heading)
-    prove any at, rival in rivals {
-      rival.heading == id and found.rivals()[at].heading == id and rival.destination == to
-    }
   }
 
   // A chain of sure notes leaves the senders, so any trap has a detour in it.
@@ -325,17 +307,8 @@ proof fn best_rival_decides(
     prove found.has_detour(tree, case, first) or any at, rival in found.rivals() {
       rival.heading == first and group.holds(tree, rivals[at].destination)
     }
-
-    prove every id in group.headings {
-      every rival in rivals {
-        if tree.is_within(rival.destination, id) { found.has_detour(tree, case, id) }
-      }
-    }
-
-    prove any id in group.headings { found.has_detour(tree, case, id) }
   }
 
-  prove any id: HeadingId { is_rival(tree, case, parent, id) }
   prove every id: HeadingId {
     if is_rival(tree, case, parent, id) { same_fate(tree, case, parent, to) }
   } by {
