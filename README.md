@@ -49,7 +49,8 @@ fn main() {
 }
 ```
 
-src/classification.stet has the types of the outcome and of its steps.
+src/classification.stet has the types of the outcome and of its steps. `report.answer(tariff, duck)`
+classifies and reports in one call.
 
 ## Products
 
@@ -107,24 +108,56 @@ NOTES.md has the finer rules.
 
 ## What's proved, and what's only tested
 
+The rules are written down a second time, for a product about which everything is known, and the
+code is proved against them. `meets` and `rests_on` in src/condition.stet say what a condition
+means, src/exclusion.stet which note counts, src/rules.stet who competes and who wins, and
+src/fate.stet where that leads. They share no logic with the code, apart from how names are compared.
+
 Proved, for every tariff and product:
 
-- A code that `classify` returns is a leaf of that tariff.
-- No note on that leaf or on a heading above it covers the goods, and none is still in doubt.
-  Whether a note's condition covers the goods is only tested.
-- Headings that go to the tie-breakers together always have the same parent.
-- Tie-breakers are tried in the tariff's order, from the first, and a ruling comes only after them
-  all. Each keeps just the headings with the most points, and a heading that's left at the end was
-  kept by every one that was tried. The points, and when to stop trying, are only tested.
+- **A code is the one that those rules give, and never a guess.** It's the same however the facts
+  that were left out turn out (src/actual.stet). So every heading that takes the goods had its
+  chance, only headings with the same parent competed, the tie-breakers counted in the tariff's
+  order, a ruling came only after them all, and notes were followed. That includes sets.
+- A `no_match` is a dead end by the same rules, for the goods or for one item of a set.
+- A code is a leaf of that tariff, and no note on it or above it covers the goods, or could.
+- Goods that the notes only lead round in circles never get a code. That includes a circle among
+  the headings that compete for them, whichever a tie-breaker would pick. Unless the goods are a
+  set, the answer is then a circle or a question.
+- In a circle that's reported, each note covers the goods, or one item of a set. Each sends them to
+  the heading of the next, or above or below it, and the last does that for the first.
+- A question is for something that the product really leaves out, unless it's for a ruling.
+- A report has a code only if `classify` found one. It's then that leaf's own code, and the summary
+  begins with it. The command calls `report.of` only through `report.answer`, which classifies.
+- In a tariff that `read_tariff` accepts, no two headings share a code, and a leaf's code is that of
+  an entry with no children in the decoded file.
 - Classifying always ends, whatever the notes say.
 
-Only tested:
+Where the proofs stop:
 
-- That the code is the right one, that notes lead where they say, and that circular notes are
-  reported with no code. These are compared with a separate, plain classifier on random tariffs.
-- That a code doesn't depend on facts that were left out, that a question is for something missing,
-  and that answering the questions leads to the code that the full facts give.
-- Reading the files, the wording of the reasoning, and the command.
+- They're about calls that return, from the values that were read to the report before it's printed.
+- They don't say that an answer is ever a code, and not a question or a circle.
+- In a tie that nothing settles, the rules let goods go either way, and a code has to be the only
+  ending that they can reach. That such a tie is asked about is only tested.
+- An unknown share turns out to be at least a millionth of a percent. So if the known shares leave
+  less than that for each, nothing is proved about how the facts turn out.
+
+Only tested, on random tariffs and products that have every kind of condition:
+
+- That a product with all its facts gets a code whenever it should, and a circle or a tie only when
+  there is one. This is compared with a separate, plain classifier, as are all the other outcomes.
+- That the goods really get into a circle that's reported, and would however the facts turned out.
+- That answering the questions leads to the code that the full facts give, also where a fact was of
+  the wrong kind, and that a ruling settles the tie that was asked about.
+- That a question's candidates are on one level, and include the heading that's then chosen there.
+- That the reasoning enters the headings that lead to the code, and that the text and JSON which
+  are printed have the report's code.
+
+Only tested, by examples:
+
+- That a question which can't matter isn't asked, and which trouble a set reports first.
+- Reading the files, the wording of the reasoning and the questions, and the command.
+- That damaged input doesn't cause a panic.
 - Size: 100,000 products in a tariff of 22,100 headings, which takes about half a second.
 
 The input's own rules, such as that shares add up to 100 and that a note names a real heading, are
