@@ -24,7 +24,7 @@ SPEC.md is a brief, so these were decided here. The owner may want them otherwis
    earlier one never comes back.
 5. Circular notes are reported and never produce a code, and they never hang the program.
 6. A code is never a guess: however the facts that are unknown turn out, it stays the same.
-7. A question asks for something that I haven't said, and answering it moves the product on.
+7. A question asks for something that the product leaves out, and answering it moves the product on.
 
 ## Other rules
 - Names of materials, functions, facts and words are compared without regard to case or outer
