@@ -46,6 +46,9 @@ SPEC.md is a brief, so these were decided here. The owner may want them otherwis
 - One question is asked at a time. A heading in doubt isn't asked about if the tie-breakers already
   put it behind a sure one, unless its note might send the goods elsewhere. But nothing looks
   further ahead, so two answers may turn out to give the same code.
+- A question's candidates are the headings of its level that may yet win the goods, or whose note
+  may send them on. Each condition is judged by itself, so a heading that only two conditions
+  together rule out, such as "knitted" and "not knitted", is still listed.
 - A set has no code until each of its items has one, even an item that couldn't decide it. A circle
   in any item is reported first, then an item that no heading takes, and then a question.
 - A bad line of products is reported on standard error and the rest are classified. A bad tariff

@@ -1,13 +1,14 @@
 // Decides where goods go from one level of a tariff. No heading on another level has a say.
 import ./actual { fills_in, is_left_out }
+import ./candidates
 import ./classification { Question, Step }
-import ./contender { Doubt }
+import ./contender { Contender, Doubt }
 import ./contest
 import ./exclusion { is_binding, is_clear, is_excluded, sends_to }
 import ./fate { note_is_followed, obstacle, same_fate }
 import ./product { Product }
 import ./rules { Case, is_rival }
-import ./survey { Contents, Survey, is_ahead, is_possible }
+import ./survey { Contents, Detour, Survey, is_ahead, is_possible }
 import ./tariff { HeadingId, NoteId, Tariff }
 
 pub type Move =
@@ -44,21 +45,14 @@ pub fn decide(
     }
   }
 
-  level = tree.level(parent)
   found = survey.of_level(tree, goods, contents, parent)
 
   contested = contest.hold(tree, goods, found.rivals())
   winner = if contested.missing is none { contested.left.first() } else { none }
 
-  for contender in contested.left {
-    if contender.doubt is some(doubt) { return ask_about(tree, level, found, doubt) }
-  }
-
-  // A note that's in doubt matters unless the goods are going to its destination anyway.
-  for detour in found.detours {
-    if winner?.destination != detour.destination {
-      return ask_about(tree, level, found, detour.doubt)
-    }
+  doubts = open_doubts(contested.left, found.detours, winner?.destination)
+  if not doubts.is_empty() {
+    return :ask(question_for(doubts, candidates.of_level(tree, goods, contents, parent)))
   }
 
   steps.extend(explain_notes(found, tree.lineage(winner?.destination)))
@@ -140,12 +134,39 @@ fn explain_notes(found: Survey, route: [HeadingId]) -> List<Step> {
   steps
 }
 
-fn ask_about(tree: Tariff, level: [HeadingId], found: Survey, doubt: Doubt) -> Move {
-  rivals = found.rivals()
-  in_play = Set.of(rivals.map(each => each.heading) + found.detours.map(each => each.heading))
+// Returns the doubts that keep the goods from moving on, each with its heading. A note that's in
+// doubt matters unless the goods are going to its destination anyway.
+fn open_doubts(
+  left: [Contender],
+  detours: [Detour],
+  destination: HeadingId?,
+) -> List<(HeadingId, Doubt)> {
+  claim if result.is_empty() {
+    (every each in left { each.doubt is none })
+      and every each in detours { destination == each.destination }
+  }
 
-  // If no rival is sure, the goods may yet fall to an "other" heading.
-  may_fall_through = rivals.all(each => each.doubt is not none)
-  candidates = level.filter(id => in_play.has(id) or (may_fall_through and tree.terms(id).is_other))
-  :ask(Question { missing: doubt.missing, note: doubt.note, candidates })
+  claim every found in result {
+    (any each in left { each.doubt == found.1 }) or any each in detours { each.doubt == found.1 }
+  }
+
+  var doubts = List<(HeadingId, Doubt)>()
+  for contender in left {
+    if contender.doubt is some(doubt) { doubts.push((contender.heading, doubt)) }
+  }
+
+  for detour in detours {
+    if destination != detour.destination { doubts.push((detour.heading, detour.doubt)) }
+  }
+
+  doubts
+}
+
+// A doubt about a heading that's still in the running comes first.
+fn question_for(doubts: [(HeadingId, Doubt)], take running: List<HeadingId>) -> Question {
+  claim any each in doubts { each.1.missing == result.missing }
+
+  is_running = Set.of(running)
+  (_, doubt) = doubts.first_where(((heading, _)) => is_running.has(heading)) else doubts[0]
+  Question { missing: doubt.missing, note: doubt.note, candidates: running }
 }

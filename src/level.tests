@@ -69,7 +69,7 @@ test "if notes disagree, the tie-breakers choose between their headings" {
 }
 
 test "a note that may apply is asked about, even if its heading would lose" {
-  expect sorted(plastic, "", "") == "flag(toy)? 39 99"
+  expect sorted(plastic, "", "") == "flag(toy)? 39"
   expect sorted(`"plastic": 10, "steel": 90`, "", "") == "flag(toy)? 39 73"
 }
 

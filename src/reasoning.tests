@@ -1,7 +1,7 @@
 // What the claims leave to tests: that the steps, the candidates and a circle's notes tell what
 // really happened, on random tariffs and products.
 import random { Rng }
-import ./classification { Classification, Question, Step }
+import ./classification { Classification, Step }
 import ./classify { classify }
 import ./product { read_product }
 import ./tariff { Tariff }
@@ -54,14 +54,31 @@ fn check_tie(tree: Tariff, thing: Thing, found: Classification) -> Bool {
 }
 
 // The heading that the full facts choose on a question's level was one of its candidates.
-fn check_candidates(tree: Tariff, found: Classification, question: Question) -> Bool {
-  // An item has steps of its own, and goods that were sent to a heading have no choice to make.
-  if question.candidates.size < 2 or found.steps.any(step => step is :item(..)) { return false }
+fn check_candidates(tree: Tariff, found: Classification, partial: Classification) -> Bool {
+  :question(question) = partial.outcome else return false
 
-  parent = tree.headings[question.candidates[0]].parent
+  // An item has steps of its own, and goods that were sent to a heading have no choice to make.
+  if partial.steps.any(step => step is :item(_, placed) and placed.outcome is not :code(_))
+      or (question.candidates.size < 2 and partial.steps.any(step => step is :sent(_))) {
+    return false
+  }
+
+  // A set whose items aren't known hasn't got to any level.
+  some(first) = question.candidates.first() else {
+    expect question.missing.need == :components and partial.steps.is_empty()
+    return false
+  }
+
+  var is_first_trip = true
   for step in found.steps {
-    if step is :entered(id, :described | :other) and tree.headings[id].parent == parent {
-      expect question.candidates.has(id)
+    chosen = match step {
+      :entered(id, :described | :holds(_) | :other) => id
+      :sent(note) if replace(edit is_first_trip, false) => note.heading
+      else => continue
+    }
+
+    if tree.headings[chosen].parent == tree.headings[first].parent {
+      expect question.candidates.has(chosen)
       return true
     }
   }
@@ -82,9 +99,8 @@ fn check_ten(edit rng: Rng, edit made: Map<Text, Int>) {
 
     var hidden = Set<Text>()
     thing.hide(edit rng, 0.3, edit hidden)
-    if classified(tree, thing, hidden).outcome is :question(question) {
-      if check_candidates(tree, found, question) { made.increment("candidates") }
-    }
+    partial = classified(tree, thing, hidden)
+    if check_candidates(tree, found, partial) { made.increment("candidates") }
   }
 }
 
