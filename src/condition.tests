@@ -68,6 +68,14 @@ test "an unknown that can't change the answer isn't asked for" {
     == :flag(Name("dyed"))
 }
 
+test "shares aren't asked for if those that are known settle the limit" {
+  blend = `{"name": "blend", "materials": {"cotton": 60, "wool": null, "silk": null}}`
+  expect judged(`{"share": {"of": ["wool"], "at_least": 85}}`, blend) == :no
+  expect judged(`{"share": {"of": ["wool"], "less_than": 40}}`, blend) == :yes
+  expect judged(`{"share": {"of": ["cotton", "silk"], "more_than": 60}}`, blend) == :yes
+  expect need(`{"share": {"of": ["wool"], "at_least": 39}}`, blend) == :shares
+}
+
 test "a gap inside a host or a component says where it is" {
   blade = `
     {"name": "blade", "part_of": {"name": "mower", "components": [
