@@ -1,3 +1,4 @@
+import random
 import ./product { read_product }
 
 const jumper = `
@@ -89,4 +90,53 @@ test "a gap inside a host or a component says where it is" {
 test "a condition that says nothing is refused" {
   source = each(`{"material": []}`, `{"share": {"of": ["wool"]}}`, `{"colour": "red"}`)
   expect json.decode_strict<Condition>(source) fails json.Error { .. }
+}
+
+// Returns every way to fill in the unknown shares, in steps of 5, so that they add up to `total`.
+fn fillings(shares: [Int?], total: Int = 100) -> List<List<Int?>> {
+  if shares.is_empty() {
+    return if total == 0 { [[]] } else { [] }
+  }
+
+  var found = List<List<Int?>>()
+  for share in 5..=total by 5 {
+    if (shares[0] else share) != share { continue }
+    for rest in fillings(shares[1..], total - share) { found.push([some(share)] + rest) }
+  }
+
+  found
+}
+
+fn blend(shares: [Int?]) -> Text {
+  materials = List.filled_by(shares.size, at => {
+    "\"m{at}\": " + if shares[at] is some(share) { "{share}" } else { "null" }
+  })
+
+  `{"name": "blend", "materials": {` + materials.join(", ") + "}}"
+}
+
+// Known shares and limits are multiples of 20, so steps of 5 reach both sides of every limit.
+test "a limit on a share is unknown just if the unknown shares could go either way" (seed: u64) {
+  var rng = random.new(seed), known: List<Int> = [20, 20, 20, 20]
+  known[rng.below(4)] += 20
+  var shares = List<Int?>(), names: List<Text> = [`"absent"`]
+  for at, share in known {
+    shares.push(if rng.chance(0.6) { none } else { share })
+    if rng.chance(0.4) { names.push("\"m{at}\"") }
+  }
+
+  low = rng.below(5)
+  limits = [
+    "\"{if rng.chance(0.5) { "at_least" } else { "more_than" }}\": {20 * low}",
+    "\"{if rng.chance(0.5) { "at_most" } else { "less_than" }}\": {20 * (low + 1 + rng.below(2))}",
+  ]
+
+  range = rng.sample(limits, 1 + rng.below(2)).join(", ")
+  rule = `{"share": {"of": [` + names.join(", ") + "], " + range + "}}"
+  outcomes = fillings(shares).map(all => judged(rule, blend(all)))
+  if outcomes.all(outcome => outcome == outcomes[0]) {
+    expect (judged(rule, blend(shares)), rule, shares) == (outcomes[0], rule, shares)
+  } else {
+    expect need(rule, blend(shares)) == :shares
+  }
 }
