@@ -31,7 +31,8 @@ SPEC.md is a brief, so these were decided here. The owner may want them otherwis
   spaces. There are no synonyms or families: a heading for textiles lists the fibres. Codes are
   compared exactly.
 - Numbers are exact, with up to six decimal places. A material's share is more than 0, and the
-  shares add up to exactly 100.
+  shares add up to exactly 100. A condition on a share needs no question if the shares that are
+  known put it on one side of the limit.
 - A fact of the wrong kind, such as a word where a number is needed, is asked for again.
 - A choice of heading is final. Goods that match nothing below it are reported as `no_match`, and
   don't go back to the headings that lost. So are goods that are sent to a heading which then

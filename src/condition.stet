@@ -5,7 +5,7 @@ import json { Json }
 import ./actual { fills_in, is_left_out }
 import ./missing { Hop, Missing, Need }
 import ./names { Name }
-import ./product { Number, Product, share_of, total_share }
+import ./product { Number, Product, Share, share_of, total_share }
 
 pub type Names = List<Name> where not it.is_empty(), "needs at least one name"
 
@@ -155,6 +155,26 @@ fn Range.has(self, value: Number) -> Bool {
   true
 }
 
+// Returns none if the share could be on either side of a limit.
+fn Range.has_share(self, share: Share) -> Bool? {
+  match share {
+    :exactly(value) => @has(value)
+    :between(low, high) => {
+      floors = [@at_least, @more_than].filter_map(limit => limit)
+      ceilings = [@at_most, @less_than].filter_map(limit => limit)
+      if floors.any(floor => high <= floor) or ceilings.any(ceiling => ceiling <= low) {
+        return false
+      }
+
+      if floors.all(floor => floor <= low) and ceilings.all(ceiling => high <= ceiling) {
+        return true
+      }
+
+      none
+    }
+  }
+}
+
 // A fact of the wrong kind, such as "yes" for a flag, is asked for again and never taken as false.
 pub fn Condition.judge(self, goods: Product) -> Truth {
   // A yes or a no stands however the unknown facts turn out.
@@ -172,8 +192,8 @@ pub fn Condition.judge(self, goods: Product) -> Truth {
     }
     :share(test) => {
       materials = goods.materials else return lacks(goods, :materials)
-      share = share_of(materials, test.of) else return lacks(goods, :shares)
-      Truth.of(test.range.value.has(share))
+      share = share_of(materials, test.of)
+      Truth.of(test.range.value.has_share(share) else return lacks(goods, :shares))
     }
     :function(wanted) => {
       functions = goods.functions else return lacks(goods, :functions)

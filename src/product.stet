@@ -4,6 +4,8 @@ import ./actual { fills_in_shares }
 import ./input
 import ./names { Name }
 
+part proofs/product
+
 pub type Number = Decimal(6)
 pub type Percent = Number where 0 < it <= 100
 pub type Amount = Number where it >= 0
@@ -109,46 +111,68 @@ pub spec fn total_share(materials: Materials, names: [Name]) -> Int {
   sum_where(materials.entry_list(), names, true)
 }
 
-// Returns the combined share of the named materials, or none if the shares given don't settle it.
-pub fn share_of(materials: Materials, names: [Name]) -> Number? {
-  claim if result is some(share) {
-    every all: Materials {
-      if fills_in_shares(all, materials) { total_share(all, names) == share.units }
-    }
+// What's known of the share of some materials. Each unknown share is more than 0, so one that's
+// between two numbers is never equal to either.
+pub type Share = exactly(Number) | between(low: Number, high: Number)
+
+pub spec fn Share.allows(self, total: Int) -> Bool {
+  match self {
+    :exactly(share) => total == share.units
+    :between(low, high) => low.units < total < high.units
+  }
+}
+
+// Returns the combined share of the named materials, as far as the shares that are given settle it.
+pub fn share_of(materials: Materials, names: [Name]) -> Share {
+  claim every all: Materials {
+    if fills_in_shares(all, materials) { result.allows(total_share(all, names)) }
   }
 
-  claim if result is none {
+  claim if result is :between(..) {
     any _, share in materials { share is none }
   }
 
-  if known_total(materials, names, is_named: true) is some(share) { return share }
+  named = known_total(materials, names, is_named: true)
+  if named.is_complete { return :exactly(named.total) }
   prove every all: Materials {
     total_share(all, names) + sum_where(all.entry_list(), names, false) == sum_of(all.entry_list())
   }
 
-  100 - try known_total(materials, names, is_named: false)
+  rest = known_total(materials, names, is_named: false)
+  if rest.is_complete {
+    :exactly(100 - rest.total)
+  } else {
+    :between(named.total, 100 - rest.total)
+  }
 }
 
-fn known_total(materials: Materials, names: [Name], is_named: Bool) -> Number? {
-  claim if result is none {
-    any _, share in materials { share is none }
-  }
+data Known { total: Number = 0, is_complete: Bool = true }
 
-  claim if result is some(total) {
-    every all: Materials {
-      if fills_in_shares(all, materials) {
-        sum_where(all.entry_list(), names, is_named) == total.units
-      }
+fn known_total(materials: Materials, names: [Name], is_named: Bool) -> Known {
+  claim result.is_complete or any _, share in materials { share is none }
+  claim every all: Materials {
+    if fills_in_shares(all, materials) {
+      actual = sum_where(all.entry_list(), names, is_named)
+      if result.is_complete { actual == result.total.units } else { actual > result.total.units }
     }
   }
 
-  var total: Number = 0
+  var known = Known {}
   for name, share in materials {
-    invariant total.units + sum_where(_rest.entry_list(), names, is_named)
+    invariant known.total.units + sum_where(_rest.entry_list(), names, is_named)
       == sum_where(materials.entry_list(), names, is_named)
 
-    if names.has(name) == is_named { total += try share }
+    if names.has(name) != is_named { continue }
+    if share is some(percent) { known.total += percent } else { known.is_complete = false }
   }
 
-  total
+  prove every all: Materials {
+    if fills_in_shares(all, materials) and not known.is_complete {
+      sum_where(all.entry_list(), names, is_named) > known.total.units
+    }
+  } by {
+    unknown_shares_count(all.entry_list(), materials.entry_list(), names, is_named)
+  }
+
+  known
 }

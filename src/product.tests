@@ -3,7 +3,7 @@ fn refusal(source: Str) -> Text {
   "accepted"
 }
 
-fn share(materials: Str, names: [Str]) -> Number? {
+fn share(materials: Str, names: [Str]) -> Share {
   product = read_product(`{"name": "shirt", "materials": ` + materials + "}")
   share_of(product.materials else panic("it has materials"), names.map(name => Name(name)))
 }
@@ -56,9 +56,10 @@ test "shares have to add up" {
 
 test "a share is known when its own materials' shares are, or when all the others' are" {
   blend = `{"wool": 60, "silk": null, "flax": null}`
-  expect share(blend, ["wool", "nylon"]) == 60
-  expect share(blend, ["silk", "flax"]) == 40
-  expect share(blend, ["nylon"]) == 0
-  expect share(blend, ["wool", "silk"]) is none
-  expect share(`{"wool": null}`, ["wool", "wool"]) == 100
+  expect share(blend, ["wool", "nylon"]) == :exactly(60)
+  expect share(blend, ["silk", "flax"]) == :exactly(40)
+  expect share(blend, ["nylon"]) == :exactly(0)
+  expect share(blend, ["wool", "silk"]) == :between(60, 100)
+  expect share(blend, ["silk"]) == :between(0, 40)
+  expect share(`{"wool": null}`, ["wool", "wool"]) == :exactly(100)
 }

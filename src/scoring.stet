@@ -141,7 +141,9 @@ fn material_points(tree: Tariff, goods: Product, rivals: [Contender]) -> List<Nu
 
   materials = goods.materials else panic("a heading rests only on materials that are known")
   grounds.map(names => {
-    share_of(materials, names.keys()) else fail Missing { need: :shares, subject: goods.name }
+    :exactly(share) = share_of(materials, names.keys())
+      else fail Missing { need: :shares, subject: goods.name }
+    share
   })
 }
 

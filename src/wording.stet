@@ -2,9 +2,16 @@
 import ./condition { Condition, Truth }
 import ./missing { Missing }
 import ./names { Name }
-import ./product { Fact, Number, Product, share_of }
+import ./product { Fact, Number, Product, Share, share_of }
 
 pub fn number(value: Number) -> Text { value.text().without_trailing_zeros() }
+
+fn percentage(share: Share) -> Text {
+  match share {
+    :exactly(value) => "{number(value)}%"
+    :between(low, high) => "between {number(low)}% and {number(high)}%"
+  }
+}
 
 // Joins words as in "a, b or c".
 pub fn listed(words: [Text], conjunction: Str) -> Text {
@@ -31,8 +38,8 @@ pub fn evidence(rule: Condition, goods: Product) -> List<Text> {
       ["it contains {names(wanted.filter(name => known(goods.materials).has(name)), "and")}"]
     }
     :share(test) => {
-      share = known(share_of(known(goods.materials), test.of))
-      ["it's {number(share)}% {names(test.of, "or")}"]
+      share = share_of(known(goods.materials), test.of)
+      ["it's {percentage(share)} {names(test.of, "or")}"]
     }
     :function(wanted) => {
       if not holds { return ["it isn't for {names(wanted, "or")}"] }

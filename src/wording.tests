@@ -28,6 +28,12 @@ test "each kind of condition cites the product" {
     == "it's a part of mower (it includes only handle (it isn't for light) and drive (it isn't for light))"
 }
 
+test "a share that's only partly known is cited by its bounds" {
+  rule = input.decode<Condition>(`{"share": {"of": ["wool"], "at_least": 85}}`)
+  blend = read_product(`{"name": "it", "materials": {"cotton": 60, "wool": null, "silk": null}}`)
+  expect evidence(rule, blend) == ["it's between 0% and 40% wool"]
+}
+
 test "only what settles a condition is cited" {
   expect why(`{"any": [{"is": "unknown"}, {"is": "forged"}, {"material": ["steel"]}]}`)
     == "it contains steel"
