@@ -63,3 +63,14 @@ test "a share is known when its own materials' shares are, or when all the other
   expect share(blend, ["silk"]) == :between(0, 40)
   expect share(`{"wool": null}`, ["wool", "wool"]) == :exactly(100)
 }
+
+test "the known shares leave enough for each unknown one to be given" {
+  goods = `{"name": "a", "materials": {"wool": null, "silk": null, "cotton": `
+  expect refusal(goods + "99.999998}}") == "accepted"
+  expect refusal(goods + "99.999999}}") == "materials: must have shares that add up to 100"
+}
+
+test "each item of a set has a name, so that it can be called essential" {
+  expect refusal(`{"name": "a", "set": true, "components": [{"name": "pen"}, {"name": " "}]}`)
+    == "a set's items can't have blank names"
+}
