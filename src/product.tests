@@ -74,3 +74,25 @@ test "each item of a set has a name, so that it can be called essential" {
   expect refusal(`{"name": "a", "set": true, "components": [{"name": "pen"}, {"name": " "}]}`)
     == "a set's items can't have blank names"
 }
+
+// Whether some way to share out the millionths among the unknown materials is accepted.
+fn can_be_filled_in(known: Str, unknown: Int, millionths: Int) -> Bool {
+  if unknown == 0 {
+    return refusal(`{"name": "a", "materials": {` + known + "}}") == "accepted"
+  }
+
+  for part in 0..=millionths {
+    more = "{known}, \"m{unknown}\": {Number.units(part).text()}"
+    if can_be_filled_in(more, unknown - 1, millionths - part) { return true }
+  }
+
+  false
+}
+
+test "unknown shares are accepted just if there's a way to fill them in" {
+  (unknown, millionths) = (each(0..5), each(0..6))
+  known = "\"wool\": {(100 - Number.units(millionths)).text()}"
+  nulls = List.filled_by(unknown, at => ", \"m{at}\": null").join("")
+  is_accepted = refusal(`{"name": "a", "materials": {` + known + nulls + "}}") == "accepted"
+  expect is_accepted == can_be_filled_in(known, unknown, millionths)
+}

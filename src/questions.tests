@@ -1,7 +1,10 @@
 // Hides parts of a product, and answers the library's questions one at a time.
+import json
 import random { Rng }
 import ./classification { Outcome, Question }
 import ./classify { classify }
+import ./helpers { tariff_of }
+import ./input { Invalid }
 import ./product { read_product }
 import ./tariff { Tariff }
 import ./tariff_file { read_tariff }
@@ -89,4 +92,32 @@ test "each question is for something left out, and the code is the one that the 
 test "the same holds for any seed" (seed: u64) {
   var rng = random.new(seed), asked = Map<Text, Int>()
   interview_ten(edit rng, edit asked)
+}
+
+test "any option that's offered for a set's essential item is accepted, and decides" (name: Text) {
+  tree = tariff_of(
+    `
+      {"code": "A", "title": "", "when": {"is": "a"}},
+      {"code": "B", "title": "", "other": true}
+      `,
+    [:essential_character],
+  )
+
+  set = `{"name": "it", "set": true, "components": [{"facts": {"a": true}, "name": `
+    + json.quote(name)
+    + `}, {"facts": {"a": false}, "name": `
+    + json.quote("not {name}")
+    + "}]"
+
+  goods = read_product(set + "}") catch Invalid(_) {
+    expect name.is_blank()
+    return
+  }
+
+  :question(question) = classify(tree, goods).outcome else panic("the items compete")
+  :essential(options) = question.missing.need else panic("that's the only tie-breaker")
+  for option in options {
+    answered = read_product(set + `, "essential": [` + json.quote("{option}") + "]}")
+    expect classify(tree, answered).outcome is :code(_)
+  }
 }
