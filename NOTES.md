@@ -31,8 +31,9 @@ SPEC.md is a brief, so these were decided here. The owner may want them otherwis
   spaces. There are no synonyms or families: a heading for textiles lists the fibres. Codes are
   compared exactly.
 - Numbers are exact, with up to six decimal places. A material's share is more than 0, and the
-  shares add up to exactly 100. A condition on a share needs no question if the shares that are
-  known put it on one side of the limit.
+  shares add up to exactly 100, so the known ones have to leave 0.000001 for each unknown one.
+- A condition on a share needs no question if the known shares put it on one side of the limit.
+- A set is refused if one of its items has a blank name.
 - A fact of the wrong kind, such as a word where a number is needed, is asked for again.
 - A choice of heading is final. Goods that match nothing below it are reported as `no_match`, and
   don't go back to the headings that lost. So are goods that are sent to a heading which then

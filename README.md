@@ -139,8 +139,8 @@ Where the proofs stop:
 - They don't say that an answer is ever a code, and not a question or a circle.
 - In a tie that nothing settles, the rules let goods go either way, and a code has to be the only
   ending that they can reach. That such a tie is asked about is only tested.
-- An unknown share turns out to be at least a millionth of a percent. So if the known shares leave
-  less than that for each, nothing is proved about how the facts turn out.
+- They'd say nothing about a product whose unknown shares couldn't be filled in. That such a
+  product is refused is only tested.
 
 Only tested, on random tariffs and products that have every kind of condition:
 

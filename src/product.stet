@@ -35,6 +35,7 @@ pub data Product {
     names_its_items(essential, components) or not is_set,
     `"essential" has to name items of the set`,
     not (is_set and components is some([])), "a set needs at least one item",
+    are_named(components) or not is_set, "a set's items can't have blank names",
     has_totals(components), "its components' weights or values are too large to add up"
 
 pub Product is Json { is_set as "set" }
@@ -61,6 +62,12 @@ fn names_its_items(essential: List<Name>?, components: List<Product>?) -> Bool {
   Set.of(items.map(item => Name(item.name))).has_all(Set.of(names))
 }
 
+// A question may ask which item is essential, and the answer can't be a blank name.
+fn are_named(components: List<Product>?) -> Bool {
+  items = components else return true
+  items.all(item => not item.name.is_blank())
+}
+
 fn has_totals(components: List<Product>?) -> Bool {
   items = components else return true
   can_add(items.filter_map(item => item.weight)) and can_add(items.filter_map(item => item.value))
@@ -72,13 +79,14 @@ fn can_add(amounts: [Amount]) -> Bool {
   true
 }
 
-// The shares that are given have to leave something for those that aren't, and otherwise nothing.
+// The shares that are given have to leave the least possible share, a millionth of a percent, for
+// each one that isn't. If they're all given, they leave nothing.
 fn shares_add_up(materials: Map<Name, Percent?>) -> Bool {
   claim if result and every _, share in materials { share is not none } {
     sum_of(materials.entry_list()) == Number(100).units
   }
 
-  var rest: Number = 100, has_unknown = false
+  var rest: Number = 100, unknown = 0
   for _, share in materials {
     invariant rest.units + sum_of(materials.entry_list())
       == Number(100).units + sum_of(_rest.entry_list())
@@ -86,11 +94,11 @@ fn shares_add_up(materials: Map<Name, Percent?>) -> Bool {
     match share {
       some(percent) if percent > rest => return false
       some(percent) => rest -= percent
-      none => has_unknown = true
+      none => unknown += 1
     }
   }
 
-  if has_unknown { rest > 0 } else { rest == 0 }
+  if unknown > 0 { rest.units >= unknown } else { rest == 0 }
 }
 
 // A claim adds up millionths, and counts an amount that isn't given as nothing.
