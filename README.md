@@ -32,25 +32,27 @@ is 0 if every product got every code, 1 if some didn't, and 2 if some input coul
 
 ## The library
 
+Add it to a Stet project with `stet add DIR market/customs`, where DIR is this folder.
+
 ```stet
 import io
-import ./classify { classify }
-import ./product { read_product }
-import ./report
-import ./tariff_file { read_tariff }
+import market/customs
 
 fn main() {
-  tariff = read_tariff(io.read("examples/northland.json"))
-  duck = read_product(`{"name": "duck", "materials": {"plastic": 100}, "functions": ["play"]}`)
+  tariff = customs.read_tariff(io.read("examples/northland.json"))
+  duck = customs.read_product(`{"name": "duck", "materials": {"plastic": 100}, "functions": ["play"]}`)
 
-  found = classify(tariff, duck)
+  // The code with its reasoning, or a question, as text or as JSON.
+  Console.print(customs.answer(tariff, duck).text())
+
+  // The same as data.
+  found = customs.classify(tariff, duck)
   if found.outcome is :code(leaf) { Console.print(tariff.terms(leaf).code) }
-  Console.print(report.of(tariff, duck, found).text())
 }
 ```
 
-src/classification.stet has the types of the outcome and of its steps. `report.answer(tariff, duck)`
-classifies and reports in one call.
+customs.stet has all that a caller can use, and src/classification.stet describes the outcome and
+its steps.
 
 ## Products
 
