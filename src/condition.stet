@@ -176,7 +176,7 @@ fn Range.has_share(self, share: Share) -> Bool? {
 }
 
 // A fact of the wrong kind, such as "yes" for a flag, is asked for again and never taken as false.
-pub fn Condition.judge(self, goods: Product) -> Truth {
+internal fn Condition.judge(self, goods: Product) -> Truth {
   // A yes or a no stands however the unknown facts turn out.
   claim if result is :yes { is_sure(goods, self, true) }
   claim if result is :no { is_sure(goods, self, false) }
@@ -257,7 +257,7 @@ pub spec fn are_grounds(
 // Returns those of the product's materials or functions that count toward meeting the condition.
 // One that's named only under a `not`, an upper limit or a false alternative doesn't count. Fails
 // with `Missing` if that isn't known.
-pub fn Condition.grounds(self, goods: Product, kind: Ground) -> Set<Name> {
+internal fn Condition.grounds(self, goods: Product, kind: Ground) -> Set<Name> {
   claim if fails gap { is_left_out(goods, gap) }
   claim if succeeds { are_grounds(goods, self, kind, result) }
 

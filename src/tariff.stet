@@ -31,7 +31,7 @@ pub spec fn Scope.includes(self, actual: Product) -> Bool {
   }
 }
 
-pub fn Scope.covers(self, goods: Product) -> Truth {
+internal fn Scope.covers(self, goods: Product) -> Truth {
   claim if result is :unknown(gap) { is_left_out(goods, gap) }
   claim every actual: Product {
     if fills_in(actual, goods) and result is not :unknown(_) {
