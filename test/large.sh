@@ -32,19 +32,19 @@ awk 'BEGIN {
 "$PROGRAM" products tariff > out
 awk '/^p/ { print $4 }' out | cmp - expected
 
-# 20,000 headings on one level all match, and each one's note points at the next. The last points
-# at $1.
+# 200,000 headings on one level all match, and each one's note points at the next. The last points
+# at $1. This takes about a second, or many minutes if the chain is followed afresh from each.
 chain() {
   awk -v last="$1" 'BEGIN {
     printf "{\"country\": \"XA\", \"tie_breakers\": [], \"headings\": ["
-    for (h = 0; h < 20000; h++) {
+    for (h = 0; h < 200000; h++) {
       printf "{\"code\": \"%d\", \"title\": \"\", \"when\": {\"all\": []}, ", h
-      printf "\"notes\": [{\"label\": \"n\", \"when\": {\"all\": []}, \"send_to\": \"%s\"}]},", h < 19999 ? h + 1 : last
+      printf "\"notes\": [{\"label\": \"n\", \"when\": {\"all\": []}, \"send_to\": \"%s\"}]},", h < 199999 ? h + 1 : last
     }
     print "{\"code\": \"end\", \"title\": \"\", \"other\": true}]}"
   }' > chain
   code=0
-  echo '{"name": "p"}' | "$PROGRAM" - chain --json > out || code=$?
+  echo '{"name": "p"}' | timeout 60 "$PROGRAM" - chain --json > out || code=$?
 }
 
 chain end
