@@ -32,12 +32,14 @@ awk 'BEGIN {
 "$PROGRAM" products tariff > out
 awk '/^p/ { print $4 }' out | cmp - expected
 
-# 200,000 headings on one level all match, and each one's note points at the next. The last points
-# at $1. This takes about a second, or many minutes if the chain is followed afresh from each.
+# 200,000 headings on one level all match, and each one's note points at the next code. The last
+# points at $1, and the file lists the codes in steps of $2. This takes about a second, or many
+# minutes if the chain is followed afresh from each heading.
 chain() {
-  awk -v last="$1" 'BEGIN {
+  awk -v last="$1" -v step="$2" 'BEGIN {
     printf "{\"country\": \"XA\", \"tie_breakers\": [], \"headings\": ["
-    for (h = 0; h < 200000; h++) {
+    for (at = 0; at < 200000; at++) {
+      h = at * step % 200000
       printf "{\"code\": \"%d\", \"title\": \"\", \"when\": {\"all\": []}, ", h
       printf "\"notes\": [{\"label\": \"n\", \"when\": {\"all\": []}, \"send_to\": \"%s\"}]},", h < 199999 ? h + 1 : last
     }
@@ -47,10 +49,13 @@ chain() {
   echo '{"name": "p"}' | timeout 60 "$PROGRAM" - chain --json > out || code=$?
 }
 
-chain end
-[ "$code" = 0 ]
-grep -qF '"code":"end"' out
+# The chain runs forward through the file, backward, or all over it.
+for step in 1 199999 7919; do
+  chain end $step
+  [ "$code" = 0 ]
+  grep -qF '"code":"end"' out
 
-chain 0
-[ "$code" = 1 ]
-grep -qF '"status":"circular"' out
+  chain 0 $step
+  [ "$code" = 1 ]
+  grep -qF '"status":"circular"' out
+done
