@@ -191,10 +191,12 @@ fn follow_notes(
 
   claim is_right_from(tree, goods, contents, none, result)
 
-  var destinations = List<HeadingId>(), notes = List<NoteId>()
+  var destinations = List<HeadingId>(), notes = List<NoteId>(), trips = Map<HeadingId, Size>()
   loop {
     // Each trip has a new destination, and there are only so many headings.
     invariant destinations.all_distinct(id => Int(id))
+    invariant (every id in destinations { trips.has(id) })
+      and every id, at in trips { destinations.get(at) == id }
     invariant leads_alike(tree, goods, contents, none, destinations.last())
     invariant notes.size == destinations.size and is_chain(tree, goods, notes)
     invariant every at, note in notes { tree.note(note).send_to == destinations[at] }
@@ -205,7 +207,8 @@ fn follow_notes(
       :sent(note, destination) => {
         steps.push(:sent(note))
         notes.push(note)
-        if destinations.find(destination) is some(first) { return :circular(notes[first + 1..]) }
+        if trips.get(destination) is some(first) { return :circular(notes[first + 1..]) }
+        trips[destination] = destinations.size
         destinations.push(destination)
         proof pigeonhole_in_range(destinations, id => Int(id), 0, tree.headings.size)
       }

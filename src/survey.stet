@@ -244,41 +244,42 @@ fn with_chains_resolved(tree: Tariff, senders: [Contender]) -> List<Contender> {
     }
   }
 
-  var resolved = List<Contender>()
+  var resolved = List<Contender>(), ends = Ends()
   for at, sender in senders {
+    invariant are_ends(tree, onward, ends)
     invariant resolved.size == at
       and every i, each in resolved { is_ended(tree, senders, senders[i], each) }
 
-    destination = chain_end(tree, onward, sender.heading) else return [sender]
+    destination = chain_end(tree, onward, edit ends, sender.heading) else return [sender]
     resolved.push(Contender { ..sender, destination })
   }
 
   resolved
 }
 
-// A chain that passes more senders than there are has passed one twice, and has no end.
-fn chain_end(tree: Tariff, onward: Map<HeadingId, HeadingId>, start: HeadingId) -> HeadingId? {
-  claim if result is some(end) {
-    (every id, _ in onward { not tree.is_within(end, id) }) and every case: Case {
-      every parent: HeadingId? {
-        if is_onward(tree, case, parent, onward) { passes_on(tree, case, parent, start, end) }
-      }
-    }
-  }
+// Where the chain ends from each place that one has passed, so that no link is followed again.
+type Ends = Map<HeadingId, HeadingId>
 
+// A chain that passes more senders than there are has passed one twice, and has no end.
+fn chain_end(
+  tree: Tariff,
+  onward: Map<HeadingId, HeadingId>,
+  edit ends: Ends,
+  start: HeadingId,
+) -> HeadingId? {
+  proved require are_ends(tree, onward, ends)
+
+  claim are_ends(tree, onward, ends)
+  claim if result is some(end) { is_end(tree, onward, start, end) }
   claim if result is none {
     any group: Group { group.holds(tree, start) and is_closed(tree, onward, group) }
   }
 
-  var at = start
+  var at = start, path = List<HeadingId>()
   spec var passed = Group { headings: [] }
   for count in 0..onward.size + 1 {
-    invariant every case: Case {
-      every parent: HeadingId? {
-        if is_onward(tree, case, parent, onward) { passes_on(tree, case, parent, start, at) }
-      }
-    }
-
+    invariant leads_on(tree, onward, start, at)
+      and every id in path { leads_on(tree, onward, id, at) }
     invariant passed.headings.size == count
       and if count == 0 { at == start } else { passed.holds(tree, start) }
     invariant every id in passed.headings {
@@ -289,7 +290,10 @@ fn chain_end(tree: Tariff, onward: Map<HeadingId, HeadingId>, start: HeadingId) 
     invariant passed.headings.all_distinct(id => id)
       or any group: Group { group.holds(tree, start) and is_closed(tree, onward, group) }
 
-    sender = tree.lineage(at).first_where(id => onward.has(id)) else return at
+    if ends.get(at) is some(end) { return remember(edit ends, path, end) }
+
+    sender =
+      tree.lineage(at).first_where(id => onward.has(id)) else return remember(edit ends, path, at)
     next = onward.get(sender) else panic("it was just found")
     prove every case: Case {
       every parent: HeadingId? {
@@ -301,6 +305,7 @@ fn chain_end(tree: Tariff, onward: Map<HeadingId, HeadingId>, start: HeadingId) 
 
     prove if passed.headings.has(sender) { is_closed(tree, onward, passed) }
     spec passed = Group { headings: passed.headings + [sender] }
+    path.push(at)
     at = next
   }
 
@@ -309,6 +314,14 @@ fn chain_end(tree: Tariff, onward: Map<HeadingId, HeadingId>, start: HeadingId) 
   }
 
   none
+}
+
+fn remember(edit ends: Ends, path: [HeadingId], end: HeadingId) -> HeadingId {
+  claim result == end
+  claim every id, to in ends { (path.has(id) and to == end) or (old ends).get(id) == to }
+
+  for id in path { ends[id] = end }
+  end
 }
 
 // Only a heading that may match is added. The goods would never get to another, so its notes have

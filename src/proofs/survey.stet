@@ -128,6 +128,34 @@ spec fn passes_on(
   }
 }
 
+// The same, wherever the senders are those of `onward`.
+spec fn leads_on(
+  tree: Tariff,
+  onward: Map<HeadingId, HeadingId>,
+  from: HeadingId,
+  to: HeadingId,
+) -> Bool {
+  every case: Case {
+    every parent: HeadingId? {
+      if is_onward(tree, case, parent, onward) { passes_on(tree, case, parent, from, to) }
+    }
+  }
+}
+
+// Goods at `from` are passed on to `end`, and no sender passes them any further.
+spec fn is_end(
+  tree: Tariff,
+  onward: Map<HeadingId, HeadingId>,
+  from: HeadingId,
+  end: HeadingId,
+) -> Bool {
+  leads_on(tree, onward, from, end) and every id, _ in onward { not tree.is_within(end, id) }
+}
+
+spec fn are_ends(tree: Tariff, onward: Map<HeadingId, HeadingId>, ends: Ends) -> Bool {
+  every from, end in ends { is_end(tree, onward, from, end) }
+}
+
 proof fn one_heading_a_level(
   tree: Tariff,
   parent: HeadingId?,
