@@ -234,9 +234,6 @@ fn with_chains_resolved(tree: Tariff, senders: [Contender]) -> List<Contender> {
   claim are_resolved(tree, senders, result)
 
   onward = Map.of(senders, each => (each.heading, each.destination))
-  prove every id, to in onward {
-    any each in senders { each.heading == id and each.destination == to }
-  }
 
   prove every case: Case {
     every parent: HeadingId? {
@@ -246,7 +243,6 @@ fn with_chains_resolved(tree: Tariff, senders: [Contender]) -> List<Contender> {
 
   var resolved = List<Contender>(), ends = Ends()
   for at, sender in senders {
-    invariant are_ends(tree, onward, ends)
     invariant resolved.size == at
       and every i, each in resolved { is_ended(tree, senders, senders[i], each) }
 

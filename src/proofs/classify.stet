@@ -192,8 +192,6 @@ proof fn items_come_first(tree: Tariff, goods: Product, contents: Contents, outc
           and lists_items(tree, contents, codes.headings) {
         is_right(tree, goods, outcome)
       }
-    } by {
-      is_right_with(tree, goods, contents, outcome, codes)
     }
   } else {
     is_right_with(tree, goods, contents, outcome, Group { headings: [] })

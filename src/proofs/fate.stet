@@ -7,7 +7,6 @@ proof fn one_move(tree: Tariff, case: Case, at: HeadingId?, ending: Ending) {
       may_move(tree, case, at, next) and can_end(tree, case, next, ending)
     })
 
-  if stops(tree, case, at, ending) { ends_after(tree, case, at, ending, Moves { count: 0 }) }
   prove every next: HeadingId {
     every moves: Moves {
       if may_move(tree, case, at, next) and ends_within(tree, case, next, ending, moves.count) {
@@ -16,16 +15,6 @@ proof fn one_move(tree: Tariff, case: Case, at: HeadingId?, ending: Ending) {
     }
   } by {
     ends_after(tree, case, at, ending, Moves { count: max(moves.count, 0) + 1 })
-  }
-
-  prove every next: HeadingId {
-    every moves: Moves {
-      if ends_within(tree, case, next, ending, moves.count - 1) {
-        can_end(tree, case, next, ending)
-      }
-    }
-  } by {
-    ends_after(tree, case, next, ending, Moves { count: moves.count - 1 })
   }
 }
 

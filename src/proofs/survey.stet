@@ -320,11 +320,6 @@ proof fn best_rival_decides(
   spec to = winner.destination
   prove found.is_firm() and same_fate(tree, case, winner.heading, to)
   detour_is_followed(tree, case, parent, found, to)
-  prove every id: HeadingId {
-    if is_best(tree, case, parent, id) and not found.has_detour(tree, case, id) {
-      same_fate(tree, case, id, to)
-    }
-  }
 
   // A chain of sure notes leaves the senders, so any trap has a detour in it.
   prove every group: Group {
