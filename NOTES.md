@@ -11,9 +11,27 @@ SPEC.md is a brief, so these were decided here. The owner may want them otherwis
 - **When are notes circular?** Here, when following them for the product at hand leads back to a
   heading that it was already sent to. Two chapters that point at each other for different goods are
   normal in a tariff, so such a tariff isn't refused. A circle among the matching headings of one
-  level is reported even if a tie-breaker would have picked a heading outside it.
+  level is reported even if a tie-breaker would have picked a heading outside it. A circle that
+  passes through any other heading is reported only if the goods are really sent into it.
 - **Does a note about an item move the whole box?** Here it moves only that item. A boxed set is
   moved only by a note that speaks of sets.
+- **Is an item a part because its box is?** Here it isn't. A set of steel spares with `part_of` a
+  pump on the box alone gets the code for steel articles, with no warning. The items could inherit
+  the box's `part_of` instead.
+- **Does each item need a code if a heading describes the whole set?** Here it does, so a kit with
+  one item that no heading takes is `no_match`. The heading could take the kit regardless.
+- **May two items of a set share a name?** Here they may, but `essential` can't then tell them
+  apart. A glass and a plastic "bottle" tie on it with no question, and the next tie-breaker
+  decides. Such a set could be refused, or asked for other names.
+- **Is `essential` trusted when it can't be checked?** Here it is. If `functions` or `materials` is
+  left out, a misspelled name or a component's name may be one of those. So it's accepted, matches
+  no heading, and the next tie-breaker decides. The missing list could be asked for instead.
+- **Should a question name the places that notes lead to?** Here its candidates are on one level,
+  so they're the headings that carry the notes. If two notes disagree and nothing settles it, the
+  ruling has to name the excluded heading whose note is to be followed, and not the final code.
+- **How hard should it try to avoid a question?** Here a tie-breaker asks for any share, weight or
+  value that it lacks. So `greatest_weight` asks for the other shares of a blend that's 60% cotton,
+  though cotton has to win. It could decide from bounds, and give those in the reasoning.
 
 ## Rules that must always hold
 1. A final code is always an actual leaf of that country's tree.
@@ -34,6 +52,7 @@ SPEC.md is a brief, so these were decided here. The owner may want them otherwis
   shares add up to exactly 100, so the known ones have to leave 0.000001 for each unknown one.
 - A condition on a share needs no question if the known shares put it on one side of the limit.
 - A set is refused if one of its items has a blank name.
+- A condition that nothing can meet, such as at least 90 and at most 10, is accepted in a tariff.
 - A fact of the wrong kind, such as a word where a number is needed, is asked for again.
 - A choice of heading is final. Goods that match nothing below it are reported as `no_match`, and
   don't go back to the headings that lost. So are goods that are sent to a heading which then

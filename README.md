@@ -122,7 +122,8 @@ Proved, for every tariff and product:
   chance, only headings with the same parent competed, the tie-breakers counted in the tariff's
   order, a ruling came only after them all, and notes were followed. That includes sets.
 - A `no_match` is a dead end by the same rules, for the goods or for one item of a set.
-- A code is a leaf of that tariff, and no note on it or above it covers the goods, or could.
+- A code is a leaf of that tariff, and no note on it or above it covers the goods, or could. For a
+  set, that's about the notes that speak of sets.
 - Goods that the notes only lead round in circles never get a code. That includes a circle among
   the headings that compete for them, whichever a tie-breaker would pick. Unless the goods are a
   set, the answer is then a circle or a question.
@@ -138,7 +139,12 @@ Proved, for every tariff and product:
 Where the proofs stop:
 
 - They're about calls that return, from the values that were read to the report before it's printed.
-- They don't say that an answer is ever a code, and not a question or a circle.
+- They don't say that an answer is ever a code, and not a question or a circle. Code that always
+  asked for a ruling would meet them. They say nothing of a question's candidates either.
+- To the proofs, a fact of the wrong kind stays as it is and meets no condition. That it's asked for
+  again, and not taken as false, is only tested.
+- The rules know a set's essential item by its name, as the code does. NOTES.md has that and the
+  other readings of the spec that they share.
 - In a tie that nothing settles, the rules let goods go either way, and a code has to be the only
   ending that they can reach. That such a tie is asked about is only tested.
 - They'd say nothing about a product whose unknown shares couldn't be filled in. That such a
@@ -152,15 +158,21 @@ Only tested, on random tariffs and products that have every kind of condition:
 - That answering the questions leads to the code that the full facts give, also where a fact was of
   the wrong kind, and that a ruling settles the tie that was asked about.
 - That a question's candidates are on one level, and include the heading that's then chosen there.
+  On a level whose conditions are unrelated flags, they're just those that some answers make
+  possible.
+- That a single limit on a share is left open only if the unknown shares could go either way.
 - That the reasoning enters the headings that lead to the code, and that the text and JSON which
   are printed have the report's code.
 
 Only tested, by examples:
 
-- That a question which can't matter isn't asked, and which trouble a set reports first.
-- Reading the files, the wording of the reasoning and the questions, and the command.
+- That the needless questions which NOTES.md rules out aren't asked. Others can be.
+- Which trouble a set reports first.
+- Reading the files, the wording of the reasoning and the questions, the command, and using the
+  library from another project.
 - That damaged input doesn't cause a panic.
-- Size: 100,000 products in a tariff of 22,100 headings, which takes about half a second.
+- Size: 100,000 products in a tariff of 22,100 headings, which takes about half a second, and a
+  chain of 200,000 notes.
 
 The input's own rules, such as that shares add up to 100 and that a note names a real heading, are
 checked as it's read.
