@@ -72,6 +72,58 @@ test "a bad or missing tariff stops the run before any answer" with scenarios {
   })
 }
 
+const hardware = `
+  {"country": "Northland",
+   "tie_breakers": ["most_specific", "essential_character", "last_in_order"],
+   "headings": [
+    {"code": "39", "title": "Plastics", "when": {"material": ["plastic"]}},
+    {"code": "73", "title": "Steel", "when": {"material": ["steel"]}, "children": [
+      {"code": "7318", "title": "Bolts", "when": {"function": ["fastening"]}},
+      {"code": "7326", "title": "Other steel", "other": true}]},
+    {"code": "84", "title": "Machinery", "specificity": 1,
+     "when": {"part_of": {"function": ["pumping"]}},
+     "notes": [{"label": "XVI.1", "when": {"function": ["fastening"]}, "send_to": "7318"}],
+     "children": [{"code": "8413.91", "title": "Parts of pumps", "other": true}]}]}
+  `
+
+// Gives the command each product on a line of its own.
+fn run_on(goods: [Str], tariff: Str = hardware, options: Str = "") -> CommandResult {
+  var result = CommandResult {}
+  with_tool(() => {
+    scenarios.write_file("tariff", tariff)
+    input = goods.map(each => each.replace("\n", " ")).join("\n")
+    result = run_command("- tariff {options}", input)
+  })
+
+  result
+}
+
+test "a misspelled essential is a bad line, even with no functions" with scenarios {
+  tray = `{"name": "tray", "materials": {"steel": 50, "plastic": 50}, "essential": ["NAME"]}`
+  result = run_on([tray.replace("NAME", "plastik"), tray.replace("NAME", "Plastic")])
+  expect result.exit_code == 2
+  expect result.stderr
+    == "customs: line 1: \"essential\" has to name its own materials or functions\n"
+  expect result.stdout.lines() == [
+    `tray in Northland: 39 "Plastics"`,
+    `  - Tie-breaker most_specific doesn't separate 39 and 73`,
+    `  - Tie-breaker essential_character prefers 39 to 73`,
+    `  - 39 "Plastics" describes it: it contains plastic`,
+  ]
+}
+
+test "an item's essential can't name a function that isn't given" with scenarios {
+  box = `
+    {"name": "box", "set": true, "components": [
+      {"name": "blade", "materials": {"steel": 100}, "essential": ["cutting"]}]}
+    `
+
+  expect run_on([box]) == CommandResult {
+    exit_code: 2,
+    stderr: "customs: line 1: components[0]: \"essential\" has to name its own materials or functions\n",
+  }
+}
+
 // Changes one byte of the tariff or of the products. Each is either refused or works.
 test "damaged input doesn't crash the library" (position: u16, new_byte: u8, is_tariff: Bool) {
   var tariff_source = copy northland, catalogue = copy products
