@@ -9,7 +9,7 @@ import ./fate {
 import ./level { sends }
 import ./missing { Missing }
 import ./product { Product }
-import ./rules { Case, is_rival, items_under }
+import ./rules { Case, is_rival, items_under, names_something }
 import ./survey { Contents, is_possible, lists_items }
 import ./tariff { HeadingId, NoteId, Tariff }
 
@@ -74,6 +74,11 @@ pub fn classify(tree: Tariff, goods: Product) -> Classification {
         }
       }
     }
+  }
+
+  // A slip in `essential` never hands the code to the next tie-breaker.
+  claim if result.outcome is :code(_) and goods.essential is some(names) {
+    every name in names { names_something(goods, name) }
   }
 
   claim if result.outcome is :circular(notes) { is_circle(tree, goods, notes) }

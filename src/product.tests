@@ -36,6 +36,33 @@ test "the essential character comes from something that the product has" {
   expect refusal(goods + `["wol"]}`) == `"essential" has to name its own materials or functions`
 }
 
+// Returns why the product is refused, by itself or in each place where one can be nested.
+fn refusal_anywhere(goods: Str) -> Text {
+  outer = each(
+    "IT",
+    `{"name": "z", "components": [IT]}`,
+    `{"name": "z", "set": true, "components": [IT]}`,
+    `{"name": "z", "part_of": IT}`,
+    `{"name": "z", "part_of": {"name": "y", "components": [IT]}}`,
+  )
+
+  _ = read_product(outer.replace("IT", goods)) catch e { return e.reason }
+  "accepted"
+}
+
+test "an article is accepted just if its essential names only what's given" {
+  materials = each("", `"materials": {"wool": 100}, `, `"materials": {"silk": null}, `)
+  functions = each("", `"functions": [], `, `"functions": ["wear"], `)
+  essential = ["wool", "wear", "lining"].filter(_ => each(false, true))
+  names = essential.map(name => json.quote(name.upper_ascii())).join(", ")
+  goods = `{"name": "a", "components": [{"name": "lining"}], `
+    + "{materials}{functions}\"essential\": [{names}]}"
+
+  is_given = essential.all(name => materials.contains(name) or functions.contains(name))
+  expect refusal_anywhere(goods)
+    == if is_given { "accepted" } else { `"essential" has to name its own materials or functions` }
+}
+
 test "a set has items, which give it its character and can be added up" {
   set = `{"name": "a", "set": true, `
   huge = `{"name": "b", "value": 9000000000000}`

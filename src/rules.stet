@@ -59,6 +59,13 @@ pub spec fn matches_by(tree: Tariff, case: Case, id: HeadingId, name: Name) -> B
   }
 }
 
+// The name is that of a material or a function that was given for an article.
+pub spec fn names_something(goods: Product, name: Name) -> Bool {
+  goods.is_set
+    or (goods.materials is some(made_of) and made_of.has(name))
+    or (goods.functions is some(does) and does.has(name))
+}
+
 pub spec fn material_weight(tree: Tariff, case: Case, id: HeadingId) -> Int {
   materials = case.goods.materials else return 0
   materials.entry_list().sum(entry => {
