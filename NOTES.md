@@ -23,9 +23,6 @@ SPEC.md is a brief, so these were decided here. The owner may want them otherwis
 - **May two items of a set share a name?** Here they may, but `essential` can't then tell them
   apart. A glass and a plastic "bottle" tie on it with no question, and the next tie-breaker
   decides. Such a set could be refused, or asked for other names.
-- **Is `essential` trusted when it can't be checked?** Here it is. If `functions` or `materials` is
-  left out, a misspelled name or a component's name may be one of those. So it's accepted, matches
-  no heading, and the next tie-breaker decides. The missing list could be asked for instead.
 - **Should a question name the places that notes lead to?** Here its candidates are on one level,
   so they're the headings that carry the notes. If two notes disagree and nothing settles it, the
   ruling has to name the excluded heading whose note is to be followed, and not the final code.
@@ -43,6 +40,8 @@ SPEC.md is a brief, so these were decided here. The owner may want them otherwis
 5. Circular notes are reported and never produce a code, and they never hang the program.
 6. A code is never a guess: however the facts that are unknown turn out, it stays the same.
 7. A question asks for something that the product leaves out, and answering it moves the product on.
+8. A name in `essential` never counts in a tie-breaker unless it names a material or function that
+   was given, or an item of the set.
 
 ## Other rules
 - Names of materials, functions, facts and words are compared without regard to case or outer

@@ -68,7 +68,7 @@ exceptions are `part_of` and `set`: without them, a product isn't a part or a se
 | `part_of` | The product that it's a part of |
 | `set` | `true` if its components are separate items that are boxed together |
 | `weight`, `value` | For an item of a set, in the same units as the other items |
-| `essential` | The materials or functions, or a set's items, that give it its essential character. `[]` means that none does. |
+| `essential` | The materials or functions, or a set's items, that give it its essential character. `[]` means that none does. A product is refused if this names a material or function that isn't given, even where that whole list is left out. |
 | `rulings` | The codes that win a tie which the tie-breakers leave: `{"Northland": ["6110.11"]}` |
 
 ## Tariffs

@@ -51,10 +51,12 @@ pub fn Product.has_ruling(self, country: Str, code: Str) -> Bool {
   @rulings.get(Name(country)) is some(codes) and codes.any(ruled => ruled == code)
 }
 
-// A misspelled name would match no heading, and hand the decision to the next tie-breaker.
+// A misspelled name would match no heading, and hand the decision to the next tie-breaker. So a
+// list that's left out vouches for nothing.
 fn names_its_own(essential: List<Name>?, materials: Materials?, functions: List<Name>?) -> Bool {
-  (some(names), some(made_of), some(does)) = (essential, materials, functions) else return true
-  names.all(name => made_of.has(name) or does.has(name))
+  names = essential else return true
+  does = Set.of(functions else [])
+  names.all(name => does.has(name) or (materials is some(made_of) and made_of.has(name)))
 }
 
 fn names_its_items(essential: List<Name>?, components: List<Product>?) -> Bool {

@@ -257,11 +257,16 @@ fn Thing.source(self, hidden: Set<Text>, path: Str) -> Text {
     @components[at].source(hidden, "{path}components[{at}].")
   })
 
+  // An article's `essential` can't name anything from a list that's left out.
+  essential = @essential.filter(name => {
+    @is_set or not hidden.has(path + if name.starts_with("m") { "materials" } else { "functions" })
+  })
+
   var fields: List<(Text, Text)> = [
     ("materials", "<{materials.join(", ")}>"),
     ("functions", quoted(functions)),
     ("facts", "<{facts.join(", ")}>"),
-    ("essential", quoted(@essential)),
+    ("essential", quoted(essential)),
     ("rulings", "<'XA': {named("", @rulings)}>"),
     ("weight", "{@weight}"),
     ("value", "{@value}"),
