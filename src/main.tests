@@ -124,6 +124,42 @@ test "an item's essential can't name a function that isn't given" with scenarios
   }
 }
 
+test "a set whose own items share a name is a bad line" with scenarios {
+  bottles = `
+    {"name": "bottles", "set": true, "essential": ["bottle"], "components": [
+      {"name": "bottle", "materials": {"steel": 100}, "functions": []},
+      {"name": " Bottle", "materials": {"plastic": 100}, "functions": []}]}
+    `
+
+  cup = `{"name": "cup", "materials": {"plastic": 100}, "functions": []}`
+  pair = `{"name": "pair", "set": true, "components": [CUP, CUP]}`
+  crate = `
+    {"name": "crate", "set": true, "components": [
+      {"name": "left", "set": true, "components": [CUP]},
+      {"name": "right", "set": true, "components": [CUP]}]}
+    `
+
+  result = run_on([bottles, pair.replace("CUP", cup), crate.replace("CUP", cup)])
+  expect result.exit_code == 2
+  expect result.stderr.lines() == [
+    "customs: line 1: a set's items need different names",
+    "customs: line 2: a set's items need different names",
+  ]
+
+  expect result.stdout.lines() == [
+    `crate in Northland: 39 "Plastics"`,
+    `  - Item left: Item cup: 39 "Plastics" describes it: it contains plastic`,
+    `  - Item left: Item cup by itself: 39 "Plastics"`,
+    `  - Item left: 39 "Plastics" holds cup`,
+    `  - Item left by itself: 39 "Plastics"`,
+    `  - Item right: Item cup: 39 "Plastics" describes it: it contains plastic`,
+    `  - Item right: Item cup by itself: 39 "Plastics"`,
+    `  - Item right: 39 "Plastics" holds cup`,
+    `  - Item right by itself: 39 "Plastics"`,
+    `  - 39 "Plastics" holds left and right`,
+  ]
+}
+
 // Changes one byte of the tariff or of the products. Each is either refused or works.
 test "damaged input doesn't crash the library" (position: u16, new_byte: u8, is_tariff: Bool) {
   var tariff_source = copy northland, catalogue = copy products
