@@ -74,6 +74,19 @@ test "a set has items, which give it its character and can be added up" {
     == "its components' weights or values are too large to add up"
 }
 
+test "components may share a name, however it's spelled, unless they're the items of a set" {
+  // Each row is one name. The last has its accent as one character, and as two.
+  spellings = [["cup", " CUP"], ["cups", "Cups\u{a0}"], ["caf\u{e9}", "cafe\u{301}"]]
+  rows = List.filled_by(3, _ => each(0..3))
+  items = List.filled_by(3, at => "\{\"name\": \"{spellings[rows[at]][at % 2]}\"}")
+  (is_set, essential) = (each(false, true), each("", `"essential": [], `))
+  goods = "\{\"name\": \"a\", \"set\": {is_set}, {essential}\"components\": [{items.join(", ")}]}"
+
+  is_ambiguous = is_set and Set.of(rows).size < rows.size
+  expect refusal_anywhere(goods)
+    == if is_ambiguous { "a set's items need different names" } else { "accepted" }
+}
+
 test "shares have to add up" {
   materials =
     each(`{}`, `{"wool": 99.9}`, `{"wool": 60, "silk": 60}`, `{"wool": 100, "silk": null}`)

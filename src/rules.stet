@@ -59,10 +59,17 @@ pub spec fn matches_by(tree: Tariff, case: Case, id: HeadingId, name: Name) -> B
   }
 }
 
-// The name is that of a material or a function that was given for an article.
+// The name is that of exactly one item of a set, or else of a material or function that was given.
 pub spec fn names_something(goods: Product, name: Name) -> Bool {
-  goods.is_set
-    or (goods.materials is some(made_of) and made_of.has(name))
+  if goods.is_set {
+    items = goods.components else return false
+    return any at, item in items {
+      Name(item.name) == name
+        and every other, each in items { other == at or Name(each.name) != name }
+    }
+  }
+
+  (goods.materials is some(made_of) and made_of.has(name))
     or (goods.functions is some(does) and does.has(name))
 }
 
