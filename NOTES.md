@@ -20,9 +20,6 @@ SPEC.md is a brief, so these were decided here. The owner may want them otherwis
   the box's `part_of` instead.
 - **Does each item need a code if a heading describes the whole set?** Here it does, so a kit with
   one item that no heading takes is `no_match`. The heading could take the kit regardless.
-- **May two items of a set share a name?** Here they may, but `essential` can't then tell them
-  apart. A glass and a plastic "bottle" tie on it with no question, and the next tie-breaker
-  decides. Such a set could be refused, or asked for other names.
 - **Should a question name the places that notes lead to?** Here its candidates are on one level,
   so they're the headings that carry the notes. If two notes disagree and nothing settles it, the
   ruling has to name the excluded heading whose note is to be followed, and not the final code.
@@ -41,7 +38,7 @@ SPEC.md is a brief, so these were decided here. The owner may want them otherwis
 6. A code is never a guess: however the facts that are unknown turn out, it stays the same.
 7. A question asks for something that the product leaves out, and answering it moves the product on.
 8. A name in `essential` never counts in a tie-breaker unless it names a material or function that
-   was given, or an item of the set.
+   was given, or exactly one item of the set.
 
 ## Other rules
 - Names of materials, functions, facts and words are compared without regard to case or outer

@@ -71,6 +71,10 @@ exceptions are `part_of` and `set`: without them, a product isn't a part or a se
 | `essential` | The materials or functions, or a set's items, that give it its essential character. `[]` means that none does. A product is refused if this names a material or function that isn't given, even where that whole list is left out. |
 | `rulings` | The codes that win a tie which the tie-breakers leave: `{"Northland": ["6110.11"]}` |
 
+A set's own items need different names, whatever their case or outer spaces, or the set is refused.
+So list like items once, with their total weight and value. Items of different boxes may share a
+name, and so may the components of a product that isn't a set.
+
 ## Tariffs
 
 A tariff has a `country`, its `tie_breakers` in order, and its top-level `headings`. A heading has a

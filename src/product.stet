@@ -36,7 +36,8 @@ pub data Product {
     `"essential" has to name items of the set`,
     not (is_set and components is some([])), "a set needs at least one item",
     are_named(components) or not is_set, "a set's items can't have blank names",
-    has_totals(components), "its components' weights or values are too large to add up"
+    has_totals(components), "its components' weights or values are too large to add up",
+    not is_set or have_different_names(components), "a set's items need different names"
 
 pub Product is Json { is_set as "set" }
 
@@ -68,6 +69,12 @@ fn names_its_items(essential: List<Name>?, components: List<Product>?) -> Bool {
 fn are_named(components: List<Product>?) -> Bool {
   items = components else return true
   items.all(item => not item.name.is_blank())
+}
+
+// A name that two items share would count for both, and leave it to the next tie-breaker to choose.
+fn have_different_names(components: List<Product>?) -> Bool {
+  items = components else return true
+  Set.of(items.map(item => Name(item.name))).size == items.size
 }
 
 fn has_totals(components: List<Product>?) -> Bool {

@@ -52,7 +52,8 @@ test "the item that gives the essential character decides, and is asked for" {
 }
 
 test "items with one code need no tie-breaker" {
-  expect answer(tariff_of(shop), set_of([item("cut", "steel"), item("cut", "iron")])) == "8211"
+  cleaver = `{"name": "cleaver", "functions": ["cut"], "materials": {"iron": 100}}`
+  expect answer(tariff_of(shop), set_of([item("cut", "steel"), cleaver])) == "8211"
 }
 
 test "a note about an item moves that item, and not the set" {
