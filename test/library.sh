@@ -14,3 +14,31 @@ stet run src/main.stet > out
 
 grep -qxF 'duck in Northland: 95 "Toys"' out
 grep -qxF '95' out
+
+# Checks a program that reads Northland's tariff as `tariff`, and then runs the line $1.
+check_caller() {
+  cat > src/main.stet <<END
+import io
+import market/customs
+
+fn main() {
+  var tariff = customs.read_tariff(io.read("examples/northland.json"))
+  toys = tariff.level(none)[6]
+  scope = customs.Scope { articles: none, sets: none }
+  terms = customs.Terms { code: "39", title: "Other toys", scope, is_other: true }
+  $1
+  Console.print("{tariff.terms(toys).code} {terms.code}")
+}
+END
+  stet check src/main.stet > out 2>&1
+}
+
+# The line $1 doesn't compile, for the reason $2.
+expect_refused() {
+  if check_caller "$1"; then echo "a caller can write: $1"; exit 1; fi
+  grep -q "^src/main.stet:9:.*$2" out || { echo "expected '$2' for $1, but got: $(cat out)"; exit 1; }
+}
+
+# A caller gets a tariff only by reading one, so it can't give two headings the same code.
+check_caller 'tariff = customs.read_tariff(io.read("examples/northland.json"))'
+expect_refused '_ = tariff.add(terms, toys)' internal
