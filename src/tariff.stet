@@ -83,6 +83,9 @@ pub type Tariff {
     }
   }
 
+  // A code names one heading, so a leaf's code is never a branch's as well.
+  claim @headings.all_distinct(heading => heading.terms.code)
+
   // A note never sends goods out of the tariff.
   claim every heading in @headings {
     every note in heading.notes {

@@ -42,3 +42,8 @@ expect_refused() {
 # A caller gets a tariff only by reading one, so it can't give two headings the same code.
 check_caller 'tariff = customs.read_tariff(io.read("examples/northland.json"))'
 expect_refused '_ = tariff.add(terms, toys)' internal
+expect_refused 'tariff = customs.Tariff.new("XA", [])' internal
+expect_refused 'tariff.add_note(toys, tariff.headings[0].notes[0])' internal
+expect_refused 'tariff = customs.Tariff { ..tariff, headings: [] }' private-field
+expect_refused 'tariff.headings[toys].terms = terms' private-field
+expect_refused 'tariff.terms(toys).code = "39"' immutable
