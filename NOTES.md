@@ -39,6 +39,7 @@ SPEC.md is a brief, so these were decided here. The owner may want them otherwis
 7. A question asks for something that the product leaves out, and answering it moves the product on.
 8. A name in `essential` never counts in a tie-breaker unless it names a material or function that
    was given, or exactly one item of the set.
+9. No tariff that a caller can get has two headings with the same code.
 
 ## Other rules
 - Names of materials, functions, facts and words are compared without regard to case or outer

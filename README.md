@@ -52,7 +52,7 @@ fn main() {
 ```
 
 customs.stet has all that a caller can use, and src/classification.stet describes the outcome and
-its steps.
+its steps. A tariff comes only from `read_tariff`, and can't be changed.
 
 ## Products
 
@@ -136,8 +136,8 @@ Proved, for every tariff and product:
 - A question is for something that the product really leaves out, unless it's for a ruling.
 - A report has a code only if `classify` found one. It's then that leaf's own code, and the summary
   begins with it. The command calls `report.of` only through `report.answer`, which classifies.
-- In a tariff that `read_tariff` accepts, no two headings share a code, and a leaf's code is that of
-  an entry with no children in the decoded file.
+- No two headings of a tariff share a code. In one that `read_tariff` accepts, a leaf's code is that
+  of an entry with no children in the decoded file.
 - Classifying always ends, whatever the notes say.
 
 Where the proofs stop:

@@ -94,7 +94,7 @@ test "a set has no code until each item has one, and a circle is never hidden" {
   expect answer(tree, set_of(items)) == "circular 39b"
 }
 
-// A tariff's file can't say this, but a caller who builds the tree can.
+// A tariff's file can't say this, but code in this package that builds a tree can.
 test "an other heading gets no credit from a description that's false" {
   wool_hats = json.decode<Condition>(`{"all": [{"material": ["wool"]}, {"is": "hat"}]}`)
   var tree = Tariff("XA", [:greatest_weight, :last_in_order])

@@ -102,10 +102,6 @@ pub spec fn Tariff.is_child(self, id: HeadingId, parent: HeadingId?) -> Bool {
   Int(id) < @headings.size and @headings[id].parent == parent
 }
 
-pub spec fn Tariff.has_unique_codes(self) -> Bool {
-  @headings.all_distinct(heading => heading.terms.code)
-}
-
 pub spec fn Tariff.has_note(self, id: NoteId) -> Bool {
   Int(id.heading) < @headings.size and id.position < @headings[id.heading].notes.size
 }
@@ -119,13 +115,16 @@ pub spec fn Tariff.is_within(self, id: HeadingId, above: HeadingId) -> Bool {
   id == above or (@headings[id].parent is some(parent) and @is_within(parent, above))
 }
 
-pub fn Tariff.new(take country: Text, take tie_breakers: List<TieBreaker>) -> Tariff {
+// Only this package builds or changes a tariff, so whatever a caller holds has passed the checks of
+// `read_tariff`.
+internal fn Tariff.new(take country: Text, take tie_breakers: List<TieBreaker>) -> Tariff {
   Tariff { country, tie_breakers }
 }
 
 // Adds a heading as the last of its level.
-pub fn Tariff.add(edit self, take terms: Terms, parent: HeadingId?) -> HeadingId {
+internal fn Tariff.add(edit self, take terms: Terms, parent: HeadingId?) -> HeadingId {
   require if parent is some(above) { Int(above) < @headings.size }
+  proved require every heading in @headings { heading.terms.code != terms.code }
 
   @headings.push(Heading { terms, parent })
   id = HeadingId.at(@headings, @headings.size - 1)
@@ -133,7 +132,7 @@ pub fn Tariff.add(edit self, take terms: Terms, parent: HeadingId?) -> HeadingId
   id
 }
 
-pub fn Tariff.add_note(edit self, heading: HeadingId, take note: Note) {
+internal fn Tariff.add_note(edit self, heading: HeadingId, take note: Note) {
   require if note.send_to is some(id) { Int(id) < @headings.size }
 
   @headings[heading].notes.push(note)

@@ -47,11 +47,9 @@ spec fn is_indexed(tree: Tariff, codes: Codes) -> Bool {
 pub fn read_tariff(source: [u8]) -> Tariff {
   // So a leaf's code is a leaf's in the file too, and never a branch's as well.
   claim if succeeds {
-    result.has_unique_codes()
-      and input.decode<Document>(source) returns document
-      and every id: HeadingId {
-        if result.is_leaf(id) { has_leaf(document.headings, result.headings[id].terms.code) }
-      }
+    input.decode<Document>(source) returns document and every id: HeadingId {
+      if result.is_leaf(id) { has_leaf(document.headings, result.headings[id].terms.code) }
+    }
   }
 
   document = input.decode<Document>(source)
@@ -72,7 +70,9 @@ spec fn is_grown_from(tree: Tariff, before: Tariff) -> Bool {
 }
 
 fn add_headings(edit tree: Tariff, edit codes: Codes, entries: [Entry], parent: HeadingId?) {
-  claim if succeeds and is_indexed(old tree, old codes) { is_indexed(tree, codes) }
+  proved require is_indexed(tree, codes)
+
+  claim if succeeds { is_indexed(tree, codes) }
   claim if succeeds {
     is_grown_from(tree, old tree) and has_leaves_of(tree, (old tree).headings.size, entries)
   }
@@ -82,7 +82,7 @@ fn add_headings(edit tree: Tariff, edit codes: Codes, entries: [Entry], parent: 
   }
 
   for at, entry in entries {
-    invariant if is_indexed(old tree, old codes) { is_indexed(tree, codes) }
+    invariant is_indexed(tree, codes)
     invariant is_grown_from(tree, old tree)
       and has_leaves_of(tree, (old tree).headings.size, entries)
     invariant if parent is some(above) and at > 0 {
