@@ -2,6 +2,27 @@
 import ./missing { Hop, Missing, Need }
 import ./product { Materials, Product }
 
+// An item of a set that has no `part_of` of its own is a part of whatever its box is a part of. The
+// components of anything else inherit nothing.
+pub spec fn inside(whole: Product, component: Product) -> Product {
+  if whole.is_set and component.part_of is none {
+    Product { ..component, part_of: whole.part_of }
+  } else {
+    component
+  }
+}
+
+// How many components there are, at any depth. A recursion into items ends, as this gets smaller.
+pub spec fn count_of(components: List<Product>?) -> Int {
+  claim result >= 0
+  claim if components is some(all) {
+    every each in all { count_of(each.components) < result }
+  }
+
+  all = components else return 0
+  all.sum(each => 1 + count_of(each.components))
+}
+
 // `actual` is one way that the facts which `goods` leaves out could turn out.
 pub spec fn fills_in(actual: Product, goods: Product) -> Bool {
   fills_in_own(actual, goods)

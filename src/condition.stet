@@ -2,7 +2,7 @@
 // is true, false or unknown, and an unknown one says what would help to settle it.
 import format
 import json { Json }
-import ./actual { fills_in, is_left_out }
+import ./actual { fills_in, inside, is_left_out }
 import ./missing { Hop, Missing, Need }
 import ./names { Name }
 import ./product { Number, Product, Share, share_of, total_share }
@@ -55,7 +55,8 @@ pub spec fn meets(actual: Product, condition: Condition) -> Bool {
         and is_in_range(value.units, test.range.value)
     }
     :choice(test) => actual.facts.get(test.of) is some(:choice(value)) and test.among.has(value)
-    :component(inner) => actual.components is some(all) and any each in all { meets(each, inner) }
+    :component(inner) => actual.components is some(all)
+      and any each in all { meets(inside(actual, each), inner) }
     :part_of(inner) => actual.part_of is some(host) and meets(host, inner)
   }
 }

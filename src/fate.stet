@@ -2,6 +2,7 @@
 //
 // Goods are always at a heading, or at none before they start. They get to one by winning its
 // level, or by a note that names it.
+import ./actual { count_of, inside }
 import ./exclusion { is_excluded, sends_to }
 import ./product { Product }
 import ./rules { Case, is_rival, keeps_up, outranks, rank }
@@ -101,13 +102,19 @@ spec fn goes_on(tree: Tariff, case: Case, among: Group, at: HeadingId?) -> Bool 
 
 pub spec fn has_own_codes(tree: Tariff, case: Case) -> Bool {
   case.codes.size == case.items().size
-    and every at, item in case.items() { code_of(tree, item) == case.codes[at] }
+    and every at, item in case.items() { code_of(tree, inside(case.goods, item)) == case.codes[at] }
 }
 
 // The code that the rules give the goods, if they give one. Each item of a set needs one first.
 pub spec fn code_of(tree: Tariff, actual: Product) -> HeadingId? {
-  if actual.is_set and actual.components is some(items) {
-    return code_given(tree, actual, items.map(item => code_of(tree, item)))
+  code_with(tree, actual, actual.components)
+}
+
+// The goods' components are passed beside them, which shows that the recursion ends.
+spec fn code_with(tree: Tariff, actual: Product, components: List<Product>?) -> HeadingId? {
+  if actual.is_set and components is some(items) {
+    of_items = items.map(item => code_with(tree, inside(actual, item), item.components))
+    return code_given(tree, actual, of_items)
   }
 
   code_given(tree, actual, [])
@@ -123,9 +130,11 @@ spec fn code_given(tree: Tariff, actual: Product, of_items: [HeadingId?]) -> Hea
 
 // The rules leave the goods, or one of a set's items, with no heading under this one to take them.
 pub spec fn is_dead_end(tree: Tariff, actual: Product, under: HeadingId?) -> Bool {
+  decreases count_of(actual.components)
+
   if actual.is_set and actual.components is some(items) {
-    of_items = items.map(item => code_of(tree, item))
-    return (any item in items { is_dead_end(tree, item, under) })
+    of_items = items.map(item => code_of(tree, inside(actual, item)))
+    return (any item in items { is_dead_end(tree, inside(actual, item), under) })
       or (not of_items.has(none)
         and must_end(
           tree,

@@ -19,6 +19,12 @@ fn is_within(value: Int, limits: [Limit]) -> Bool {
   })
 }
 
+// An item that doesn't say what it's a part of is a part of whatever its box is.
+fn components(thing: Thing) -> List<Thing> {
+  if not thing.is_set { return thing.components }
+  thing.components.map(item => Thing { ..item, host: item.host else thing.host })
+}
+
 fn holds(rule: Rule, thing: Thing) -> Bool {
   match rule {
     :all_of(parts) => parts.all(part => holds(part, thing))
@@ -30,7 +36,7 @@ fn holds(rule: Rule, thing: Thing) -> Bool {
     :flag(n) => thing.flags[n]
     :size(limits) => is_within(thing.size, limits)
     :colour(names) => names.has(thing.colour)
-    :includes(inner) => thing.components.any(component => holds(inner, component))
+    :includes(inner) => components(thing).any(component => holds(inner, component))
     :part_of(inner) => thing.host is some(host) and holds(inner, host)
   }
 }
@@ -50,7 +56,7 @@ fn rests_on(rule: Rule, thing: Thing, name: Str) -> Bool {
 }
 
 fn items(thing: Thing) -> List<Thing> {
-  if thing.is_set { thing.components } else { [] }
+  if thing.is_set { components(thing) } else { [] }
 }
 
 fn is_under(world: World, node: Int, above: Int) -> Bool {

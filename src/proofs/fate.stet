@@ -211,7 +211,7 @@ pub proof fn case_is_complete(tree: Tariff, case: Case, ending: Ending) {
     :dead_end(under) => is_dead_end(tree, case.goods, under)
   }
 
-  spec of_items = case.items().map(item => code_of(tree, item))
+  spec of_items = case.items().map(item => code_of(tree, inside(case.goods, item)))
   all_are_kept(of_items, case.codes)
   if ending is :code(leaf) and Int(leaf) < tree.headings.size {
     spec all = range_list(0, tree.headings.size).map(at => HeadingId.at(tree.headings, at))
@@ -253,6 +253,6 @@ pub proof fn circling_has_no_end(tree: Tariff, case: Case, among: Group) {
     not can_end(tree, case, none, ending) and not must_end(tree, case, none, ending)
   }
 
-  spec of_items = case.items().map(item => code_of(tree, item))
+  spec of_items = case.items().map(item => code_of(tree, inside(case.goods, item)))
   all_are_kept(of_items, case.codes)
 }
