@@ -6,6 +6,7 @@ pub module
 import ./src/classification
 import ./src/classify as classifier
 import ./src/condition
+import ./src/goods { Goods }
 import ./src/input
 import ./src/missing
 import ./src/names
@@ -24,7 +25,9 @@ pub fn read_product(source: [u8]) -> Product fails Invalid { product.read_produc
 pub fn answer(tree: Tariff, goods: Product) -> Report { report.answer(tree, goods) }
 
 // Returns the same as data, whose ids are those of `tree`.
-pub fn classify(tree: Tariff, goods: Product) -> Classification { classifier.classify(tree, goods) }
+pub fn classify(tree: Tariff, goods: Product) -> Classification {
+  classifier.classify(tree, Goods(goods))
+}
 
 pub type Invalid = input.Invalid
 

@@ -1,4 +1,5 @@
 // What goods may actually be, given what's been said of them. Only claims use this module.
+import ./goods { Goods }
 import ./missing { Hop, Missing, Need }
 import ./product { Materials, Product }
 
@@ -23,16 +24,21 @@ pub spec fn count_of(components: List<Product>?) -> Int {
   all.sum(each => 1 + count_of(each.components))
 }
 
+// The product that the goods stand for.
+pub spec fn as_product(goods: Goods) -> Product { goods.own }
+
 // `actual` is one way that the facts which `goods` leaves out could turn out.
-pub spec fn fills_in(actual: Product, goods: Product) -> Bool {
+pub spec fn fills_in(actual: Product, goods: Goods) -> Bool { completes(actual, as_product(goods)) }
+
+spec fn completes(actual: Product, goods: Product) -> Bool {
   fills_in_own(actual, goods)
     and (if goods.components is some(said) {
       actual.components is some(all)
         and all.size == said.size
-        and every at in 0..said.size { fills_in(all[at], said[at]) }
+        and every at in 0..said.size { completes(all[at], said[at]) }
     })
     and match goods.part_of {
-      some(said) => actual.part_of is some(host) and fills_in(host, said)
+      some(said) => actual.part_of is some(host) and completes(host, said)
       none => actual.part_of is none
     }
 }
@@ -73,12 +79,12 @@ spec fn has_every_share(goods: Product) -> Bool {
 
 // So a claim about every way that the facts could turn out is never a claim about nothing here.
 pub proof fn fills_in_itself(goods: Product) {
-  claim if has_every_share(goods) { fills_in(goods, goods) }
+  claim if has_every_share(goods) { completes(goods, goods) }
 
   if goods.part_of is some(host) { fills_in_itself(host) }
   if goods.components is some(all) {
     prove every each in all {
-      if has_every_share(each) { fills_in(each, each) }
+      if has_every_share(each) { completes(each, each) }
     } by {
       fills_in_itself(each)
     }
@@ -86,8 +92,8 @@ pub proof fn fills_in_itself(goods: Product) {
 }
 
 // The gap names a product inside `goods`, and something that really isn't said of that product.
-pub spec fn is_left_out(goods: Product, gap: Missing) -> Bool {
-  is_left_out_at(goods, gap.path, gap.need)
+pub spec fn is_left_out(goods: Goods, gap: Missing) -> Bool {
+  is_left_out_at(as_product(goods), gap.path, gap.need)
 }
 
 spec fn is_left_out_at(goods: Product, path: [Hop], need: Need) -> Bool {

@@ -3,6 +3,7 @@ import ./classification { Basis }
 import ./contender { Contender, Doubt }
 import ./contest
 import ./exclusion
+import ./goods { Goods }
 import ./product { Product }
 import ./survey { Contents }
 import ./tariff { HeadingId, Tariff }
@@ -22,7 +23,7 @@ spec fn are_siblings(tree: Tariff, a: HeadingId, b: HeadingId) -> Bool {
 // Returns the headings under `parent` that may yet win the goods or send them on, in their order.
 pub fn of_level(
   tree: Tariff,
-  goods: Product,
+  goods: Goods,
   contents: Contents,
   parent: HeadingId?,
 ) -> List<HeadingId> {
@@ -55,7 +56,7 @@ pub fn of_level(
 }
 
 // Returns the prospect of a heading that's known to match.
-fn prospect(tree: Tariff, goods: Product, heading: HeadingId, take basis: Basis) -> Prospect {
+fn prospect(tree: Tariff, goods: Goods, heading: HeadingId, take basis: Basis) -> Prospect {
   claim result.rival.heading == heading
 
   excluded = exclusion.find(tree, goods, heading)
@@ -72,7 +73,7 @@ fn prospect(tree: Tariff, goods: Product, heading: HeadingId, take basis: Basis)
 
 // Only a heading that can't miss puts others out of the running. Either it sends the goods on,
 // which beats every description, or it competes for them.
-fn survivors(tree: Tariff, goods: Product, prospects: [Prospect]) -> List<HeadingId> {
+fn survivors(tree: Tariff, goods: Goods, prospects: [Prospect]) -> List<HeadingId> {
   proved require every each in prospects {
     are_siblings(tree, prospects[0].rival.heading, each.rival.heading)
   }
@@ -93,7 +94,7 @@ fn survivors(tree: Tariff, goods: Product, prospects: [Prospect]) -> List<Headin
 }
 
 // The leaders are level with each other, so one of them will do.
-fn is_behind(tree: Tariff, goods: Product, rival: Contender, leaders: [Contender]) -> Bool {
+fn is_behind(tree: Tariff, goods: Goods, rival: Contender, leaders: [Contender]) -> Bool {
   proved require every leader in leaders { are_siblings(tree, leader.heading, rival.heading) }
 
   leaders.first() is some(leader) and not contest.hold(tree, goods, [leader, rival]).left.has(rival)

@@ -2,6 +2,7 @@
 import random { Rng }
 import ./classification { Classification }
 import ./classify { classify }
+import ./goods { Goods }
 import ./helpers { answer, tariff_of }
 import ./product { read_product }
 import ./tariff { HeadingId, Tariff }
@@ -75,7 +76,7 @@ fn with_flags(tree: Tariff, flags: [Bool?]) -> Classification {
     if flag is some(value) { facts.push("\"g{at}\": {value}") }
   }
 
-  classify(tree, read_product(`{"name": "it", "facts": {` + facts.join(", ") + "}}"))
+  classify(tree, Goods(read_product(`{"name": "it", "facts": {` + facts.join(", ") + "}}")))
 }
 
 // The headings that win, tie or have a note that sends the goods on, for some way that the unknown

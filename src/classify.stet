@@ -6,6 +6,7 @@ import ./fate {
   Ending, Group, case_is_complete, circling_has_no_end, code_of, has_own_codes, is_circling,
   is_dead_end, must_end, note_is_followed, obstacle, same_fate,
 }
+import ./goods { Goods }
 import ./level { sends }
 import ./missing { Missing }
 import ./product { Product }
@@ -19,7 +20,7 @@ part proofs/classify
 type Trip = ended(Outcome) | sent(note: NoteId, destination: HeadingId)
 
 // No note of the heading, or of any heading above it, covers the goods or might cover them.
-pub spec fn is_allowed(tree: Tariff, goods: Product, heading: HeadingId) -> Bool {
+pub spec fn is_allowed(tree: Tariff, goods: Goods, heading: HeadingId) -> Bool {
   every above: HeadingId {
     if tree.is_within(heading, above) { is_clear(tree, goods, above) }
   }
@@ -35,23 +36,23 @@ spec fn leads_to(tree: Tariff, note: NoteId, next: NoteId) -> Bool {
 }
 
 // Each note covers the goods and leads to the next.
-spec fn is_chain(tree: Tariff, goods: Product, notes: [NoteId]) -> Bool {
+spec fn is_chain(tree: Tariff, goods: Goods, notes: [NoteId]) -> Bool {
   (every note in notes { is_binding(tree, goods, note) })
     and every at in 1..notes.size { leads_to(tree, notes[at - 1], notes[at]) }
 }
 
 // The notes are a chain whose last leads to its first, for the goods or for one of a set's items.
-pub spec fn is_circle(tree: Tariff, goods: Product, notes: [NoteId]) -> Bool {
+pub spec fn is_circle(tree: Tariff, goods: Goods, notes: [NoteId]) -> Bool {
   (notes.size > 0
       and is_chain(tree, goods, notes)
       and leads_to(tree, notes[notes.size - 1], notes[0]))
-    or (goods.is_set
-      and goods.components is some(items)
-      and any item in items { is_circle(tree, item, notes) })
+    or (goods.own.is_set
+      and goods.own.components is some(items)
+      and any item in items { is_circle(tree, goods.component(item), notes) })
 }
 
 // A code or a dead end is the one that the rules give, however the unknown facts turn out.
-pub spec fn is_right(tree: Tariff, goods: Product, outcome: Outcome) -> Bool {
+pub spec fn is_right(tree: Tariff, goods: Goods, outcome: Outcome) -> Bool {
   every actual: Product {
     if fills_in(actual, goods) {
       (if outcome is :code(leaf) { code_of(tree, actual) == leaf })
@@ -60,7 +61,7 @@ pub spec fn is_right(tree: Tariff, goods: Product, outcome: Outcome) -> Bool {
   }
 }
 
-pub fn classify(tree: Tariff, goods: Product) -> Classification {
+pub fn classify(tree: Tariff, goods: Goods) -> Classification {
   claim terminates
   claim is_right(tree, goods, result.outcome)
   claim if result.outcome is :code(id) { tree.is_leaf(id) and is_allowed(tree, goods, id) }
@@ -77,15 +78,15 @@ pub fn classify(tree: Tariff, goods: Product) -> Classification {
   }
 
   // A slip in `essential` never hands the code to the next tie-breaker.
-  claim if result.outcome is :code(_) and goods.essential is some(names) {
-    every name in names { names_something(goods, name) }
+  claim if result.outcome is :code(_) and goods.own.essential is some(names) {
+    every name in names { names_something(goods.own, name) }
   }
 
   claim if result.outcome is :circular(notes) { is_circle(tree, goods, notes) }
   claim if result.outcome is :question(question) { is_left_out(goods, question.missing) }
 
   var steps = List<Step>(), contents = Contents()
-  if goods.is_set and place_items(tree, goods, edit contents, edit steps) is some(trouble) {
+  if goods.own.is_set and place_items(tree, goods, edit contents, edit steps) is some(trouble) {
     return Classification { outcome: trouble, steps }
   }
 
@@ -96,10 +97,11 @@ pub fn classify(tree: Tariff, goods: Product) -> Classification {
 
 // Circular notes never produce a code, nor do notes that would be circular if the unknown facts
 // turned out a certain way. The circle is reported, or else a question comes first.
-pub proof fn circles_give_no_code(tree: Tariff, goods: Product, case: Case, among: Group) {
+pub proof fn circles_give_no_code(tree: Tariff, goods: Goods, case: Case, among: Group) {
   require case.is_of(goods), has_own_codes(tree, case), is_circling(tree, case, among)
   claim if classify(tree, goods) returns found {
-    found.outcome is not :code(_) and (goods.is_set or found.outcome is :circular(_) | :question(_))
+    found.outcome is not :code(_)
+      and (goods.own.is_set or found.outcome is :circular(_) | :question(_))
   }
 
   circling_has_no_end(tree, case, among)
@@ -109,11 +111,11 @@ pub proof fn circles_give_no_code(tree: Tariff, goods: Product, case: Case, amon
 // returns why. A question comes last, since its answer wouldn't mend a circle or a dead end.
 fn place_items(
   tree: Tariff,
-  set: Product,
+  set: Goods,
   edit contents: Contents,
   edit steps: List<Step>,
 ) -> Outcome? {
-  proved require set.is_set and contents.is_empty()
+  proved require set.own.is_set and contents.is_empty()
 
   claim if result is some(outcome) {
     is_right(tree, set, outcome)
@@ -125,8 +127,8 @@ fn place_items(
   claim if result is some(:circular(notes)) { is_circle(tree, set, notes) }
   claim if result is some(:question(question)) { is_left_out(set, question.missing) }
 
-  items = set.components else {
-    missing = Missing { need: :components, subject: set.name }
+  items = set.own.components else {
+    missing = Missing { need: :components, subject: set.own.name }
     return :question(Question { missing, note: none, candidates: [] })
   }
 
@@ -134,14 +136,15 @@ fn place_items(
   spec var codes = Group { headings: [] }
   for position, item in items {
     invariant if dead_end is some(outcome) {
-      outcome is :no_match(_) and any each in items { is_right(tree, each, outcome) }
+      outcome is :no_match(_) and any each in items { is_right(tree, set.component(each), outcome) }
     }
 
     invariant if circle is none and dead_end is none and asked is none {
-      have_codes(tree, items[..position], codes) and lists_items(tree, contents, codes.headings)
+      have_codes(tree, set, items[..position], codes)
+        and lists_items(tree, contents, codes.headings)
     }
 
-    placed = classify(tree, item)
+    placed = classify(tree, set.component(item))
     match placed.outcome {
       :code(leaf) => {
         spec before = contents
@@ -184,12 +187,7 @@ fn add_item(tree: Tariff, edit contents: Contents, position: Int, leaf: HeadingI
 
 // A trip depends only on where the goods were sent, so a second trip to one place would repeat for
 // ever.
-fn follow_notes(
-  tree: Tariff,
-  goods: Product,
-  contents: Contents,
-  edit steps: List<Step>,
-) -> Outcome {
+fn follow_notes(tree: Tariff, goods: Goods, contents: Contents, edit steps: List<Step>) -> Outcome {
   claim if result is :code(id) { tree.is_leaf(id) and is_allowed(tree, goods, id) }
   claim if result is :circular(notes) { is_circle(tree, goods, notes) }
   claim if result is :question(question) { is_left_out(goods, question.missing) }
@@ -226,7 +224,7 @@ fn follow_notes(
 // to try its rivals.
 fn descend(
   tree: Tariff,
-  goods: Product,
+  goods: Goods,
   contents: Contents,
   sent_to: HeadingId?,
   edit steps: List<Step>,

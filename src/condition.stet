@@ -3,6 +3,7 @@
 import format
 import json { Json }
 import ./actual { fills_in, inside, is_left_out }
+import ./goods { Goods }
 import ./missing { Hop, Missing, Need }
 import ./names { Name }
 import ./product { Number, Product, Share, share_of, total_share }
@@ -62,7 +63,7 @@ pub spec fn meets(actual: Product, condition: Condition) -> Bool {
 }
 
 // Whether the goods meet the condition is `verdict`, however their unknown facts turn out.
-pub spec fn is_sure(goods: Product, condition: Condition, verdict: Bool) -> Bool {
+pub spec fn is_sure(goods: Goods, condition: Condition, verdict: Bool) -> Bool {
   opaque
 
   every actual: Product {
@@ -97,7 +98,7 @@ fn Truth.behind(take self, hop: Hop) -> Truth {
 
 // One part whose truth is `deciding` settles it, even after an unknown, so that nobody is asked
 // what doesn't matter.
-fn judge_parts(parts: [Condition], goods: Product, deciding: Bool) -> Truth {
+fn judge_parts(parts: [Condition], goods: Goods, deciding: Bool) -> Truth {
   claim if result == Truth.of(deciding) {
     any part in parts { is_sure(goods, part, deciding) }
   }
@@ -124,19 +125,19 @@ fn judge_parts(parts: [Condition], goods: Product, deciding: Bool) -> Truth {
 }
 
 // In the same way, one component that meets the condition settles it.
-fn judge_components(inner: Condition, goods: Product) -> Truth {
+fn judge_components(inner: Condition, goods: Goods) -> Truth {
   claim if result is :yes { is_sure(goods, :component(inner), true) }
   claim if result is :no { is_sure(goods, :component(inner), false) }
   claim if result is :unknown(gap) { is_left_out(goods, gap) }
 
-  components = goods.components else return lacks(goods, :components)
+  components = goods.own.components else return lacks(goods, :components)
   var verdict = Truth.no
   for at, component in components {
     invariant if verdict is :no {
-      every each in components[..at] { is_sure(each, inner, false) }
+      every each in components[..at] { is_sure(goods.component(each), inner, false) }
     }
 
-    truth = inner.judge(component).behind(:component(at))
+    truth = inner.judge(goods.component(component)).behind(:component(at))
     if truth is :yes { return :yes }
     if verdict is :no { verdict = truth }
   }
@@ -144,8 +145,8 @@ fn judge_components(inner: Condition, goods: Product) -> Truth {
   verdict
 }
 
-fn lacks(goods: Product, take need: Need) -> Truth {
-  :unknown(Missing { need, subject: goods.name })
+fn lacks(goods: Goods, take need: Need) -> Truth {
+  :unknown(Missing { need, subject: goods.own.name })
 }
 
 fn Range.has(self, value: Number) -> Bool {
@@ -177,7 +178,7 @@ fn Range.has_share(self, share: Share) -> Bool? {
 }
 
 // A fact of the wrong kind, such as "yes" for a flag, is asked for again and never taken as false.
-internal fn Condition.judge(self, goods: Product) -> Truth {
+internal fn Condition.judge(self, goods: Goods) -> Truth {
   // A yes or a no stands however the unknown facts turn out.
   claim if result is :yes { is_sure(goods, self, true) }
   claim if result is :no { is_sure(goods, self, false) }
@@ -188,34 +189,34 @@ internal fn Condition.judge(self, goods: Product) -> Truth {
     :any_of(parts) => judge_parts(parts, goods, deciding: true)
     :negated(inner) => inner.judge(goods).opposite()
     :material(wanted) => {
-      materials = goods.materials else return lacks(goods, :materials)
+      materials = goods.own.materials else return lacks(goods, :materials)
       Truth.of(wanted.any(name => materials.has(name)))
     }
     :share(test) => {
-      materials = goods.materials else return lacks(goods, :materials)
+      materials = goods.own.materials else return lacks(goods, :materials)
       share = share_of(materials, test.of)
       Truth.of(test.range.value.has_share(share) else return lacks(goods, :shares))
     }
     :function(wanted) => {
-      functions = goods.functions else return lacks(goods, :functions)
+      functions = goods.own.functions else return lacks(goods, :functions)
       Truth.of(wanted.any(name => functions.has(name)))
     }
     :flag(fact) => {
-      some(:flag(value)) = goods.facts.get(fact) else return lacks(goods, :flag(fact))
+      some(:flag(value)) = goods.own.facts.get(fact) else return lacks(goods, :flag(fact))
       Truth.of(value)
     }
     :number(test) => {
-      some(:number(value)) = goods.facts.get(test.of) else return lacks(goods, :number(test.of))
+      some(:number(value)) = goods.own.facts.get(test.of) else return lacks(goods, :number(test.of))
       Truth.of(test.range.value.has(value))
     }
     :choice(test) => {
       some(:choice(value)) =
-        goods.facts.get(test.of) else return lacks(goods, :choice(test.of, test.among))
+        goods.own.facts.get(test.of) else return lacks(goods, :choice(test.of, test.among))
       Truth.of(test.among.has(value))
     }
     :component(inner) => judge_components(inner, goods)
     :part_of(inner) => {
-      host = goods.part_of else return :no
+      host = goods.host() else return :no
       inner.judge(host).behind(:part_of)
     }
   }
@@ -243,7 +244,7 @@ pub spec fn rests_on(actual: Product, condition: Condition, kind: Ground, name: 
 
 // If the goods turn out to meet the condition, it rests on just these names.
 pub spec fn are_grounds(
-  goods: Product,
+  goods: Goods,
   condition: Condition,
   kind: Ground,
   names: Set<Name>,
@@ -258,7 +259,7 @@ pub spec fn are_grounds(
 // Returns those of the product's materials or functions that count toward meeting the condition.
 // One that's named only under a `not`, an upper limit or a false alternative doesn't count. Fails
 // with `Missing` if that isn't known.
-internal fn Condition.grounds(self, goods: Product, kind: Ground) -> Set<Name> {
+internal fn Condition.grounds(self, goods: Goods, kind: Ground) -> Set<Name> {
   claim if fails gap { is_left_out(goods, gap) }
   claim if succeeds { are_grounds(goods, self, kind, result) }
 
@@ -289,7 +290,8 @@ internal fn Condition.grounds(self, goods: Product, kind: Ground) -> Set<Name> {
       materials_among(goods, test.of)
     }
     :function(wanted) if kind == :functions => {
-      functions = goods.functions else fail Missing { need: :functions, subject: goods.name }
+      functions = goods.own.functions
+        else fail Missing { need: :functions, subject: goods.own.name }
       Set.of(wanted.filter(name => functions.has(name)))
     }
     else => Set()
@@ -298,7 +300,7 @@ internal fn Condition.grounds(self, goods: Product, kind: Ground) -> Set<Name> {
 
 fn Range.has_minimum(self) -> Bool { @at_least is not none or @more_than is not none }
 
-fn materials_among(goods: Product, wanted: [Name]) -> Set<Name> {
-  materials = goods.materials else fail Missing { need: :materials, subject: goods.name }
+fn materials_among(goods: Goods, wanted: [Name]) -> Set<Name> {
+  materials = goods.own.materials else fail Missing { need: :materials, subject: goods.own.name }
   Set.of(wanted.filter(name => materials.has(name)))
 }

@@ -2,6 +2,7 @@
 import ./actual { is_left_out }
 import ./classification { Round, Score, Step }
 import ./contender { Contender }
+import ./goods { Goods }
 import ./missing { Missing }
 import ./names { Name }
 import ./product { Number, Product }
@@ -34,7 +35,7 @@ spec fn keeps_the_best(round: Round) -> Bool {
 // Each sure rival that's left outranks all those that aren't, however the unknown facts turn out.
 pub spec fn beat_the_rest(
   tree: Tariff,
-  goods: Product,
+  goods: Goods,
   left: [Contender],
   contenders: [Contender],
 ) -> Bool {
@@ -51,7 +52,7 @@ pub spec fn beat_the_rest(
   }
 }
 
-pub fn hold(tree: Tariff, goods: Product, contenders: [Contender]) -> Contest {
+pub fn hold(tree: Tariff, goods: Goods, contenders: [Contender]) -> Contest {
   // Only headings at the same level compete with each other.
   proved require every rival in contenders {
     Int(contenders[0].heading) < tree.headings.size
@@ -101,9 +102,9 @@ pub fn hold(tree: Tariff, goods: Product, contenders: [Contender]) -> Contest {
 
   if is_decided(left) { return Contest { left, rounds } }
 
-  ruled = left.filter(each => goods.has_ruling(tree.country, tree.terms(each.heading).code))
+  ruled = left.filter(each => goods.own.has_ruling(tree.country, tree.terms(each.heading).code))
   if ruled.is_empty() or not is_decided(ruled) {
-    return Contest { left, rounds, missing: Missing { need: :ruling, subject: goods.name } }
+    return Contest { left, rounds, missing: Missing { need: :ruling, subject: goods.own.name } }
   }
 
   proof ruling_is_fair(tree, goods, contenders, left, ruled)

@@ -1,5 +1,6 @@
 // Finds which of a heading's notes excludes some goods. If several do, the first one counts.
 import ./actual { fills_in, is_left_out }
+import ./goods { Goods }
 import ./missing { Missing }
 import ./product { Product }
 import ./tariff { HeadingId, NoteId, Tariff }
@@ -11,7 +12,7 @@ pub data OpenNote { note: NoteId, missing: Missing }
 pub data Exclusion { applies: NoteId?, open: List<OpenNote> }
 
 // Every note of the heading is known not to cover the goods.
-pub spec fn is_clear(tree: Tariff, goods: Product, heading: HeadingId) -> Bool {
+pub spec fn is_clear(tree: Tariff, goods: Goods, heading: HeadingId) -> Bool {
   Int(heading) < tree.headings.size
     and every note in tree.headings[heading].notes { note.scope.covers(goods) is :no }
 }
@@ -33,7 +34,7 @@ pub spec fn sends_to(tree: Tariff, actual: Product, heading: HeadingId) -> Headi
 
 // The note covers the goods however their unknown facts turn out, and no earlier note of its
 // heading could send them anywhere else.
-pub spec fn is_binding(tree: Tariff, goods: Product, id: NoteId) -> Bool {
+pub spec fn is_binding(tree: Tariff, goods: Goods, id: NoteId) -> Bool {
   tree.has_note(id) and every actual: Product {
     if fills_in(actual, goods) {
       tree.note(id).scope.includes(actual)
@@ -42,7 +43,7 @@ pub spec fn is_binding(tree: Tariff, goods: Product, id: NoteId) -> Bool {
   }
 }
 
-pub fn find(tree: Tariff, goods: Product, heading: HeadingId) -> Exclusion {
+pub fn find(tree: Tariff, goods: Goods, heading: HeadingId) -> Exclusion {
   claim (result.applies is none and result.open.is_empty()) == is_clear(tree, goods, heading)
   claim every each in result.open {
     each.note.heading == heading and tree.has_note(each.note) and is_left_out(goods, each.missing)

@@ -12,7 +12,7 @@ fn found(facts: Str) -> Text {
     `)
 
   exclusion =
-    find(tree, read_product(`{"name": "it", "facts": ` + facts + "}"), tree.level(none)[0])
+    find(tree, Goods(read_product(`{"name": "it", "facts": ` + facts + "}")), tree.level(none)[0])
   var labels = exclusion.open.map(each => "{tree.note(each.note).label}?")
   if exclusion.applies is some(note) { labels.push(tree.note(note).label) }
   labels.join(" ")

@@ -1,6 +1,7 @@
 // Short ways to write a case and its answer, for the tests of classifying.
 import ./classification { Outcome }
 import ./classify { classify }
+import ./goods { Goods }
 import ./product { read_product }
 import ./tariff { Tariff, TieBreaker }
 import ./tariff_file { read_tariff }
@@ -13,7 +14,7 @@ pub fn tariff_of(headings: Str, order: [TieBreaker] = []) -> Tariff {
 // Classifies a product with these JSON fields.
 pub fn answer(tree: Tariff, fields: Str) -> Text {
   goods = read_product(`{"name": "it", ` + fields + "}")
-  in_short(tree, classify(tree, goods).outcome)
+  in_short(tree, classify(tree, Goods(goods)).outcome)
 }
 
 fn in_short(tree: Tariff, outcome: Outcome) -> Text {

@@ -6,6 +6,7 @@ import ./contender { Contender, Doubt }
 import ./contest
 import ./exclusion { is_binding, is_clear, is_excluded, sends_to }
 import ./fate { note_is_followed, obstacle, same_fate }
+import ./goods { Goods }
 import ./product { Product }
 import ./rules { Case, is_rival }
 import ./survey { Contents, Detour, Survey, is_ahead, is_possible }
@@ -17,13 +18,13 @@ pub type Move =
   | ask(Question)
   | stuck
 
-pub spec fn sends(tree: Tariff, goods: Product, note: NoteId, destination: HeadingId) -> Bool {
+pub spec fn sends(tree: Tariff, goods: Goods, note: NoteId, destination: HeadingId) -> Bool {
   is_binding(tree, goods, note) and tree.note(note).send_to == destination
 }
 
 pub fn decide(
   tree: Tariff,
-  goods: Product,
+  goods: Goods,
   contents: Contents,
   parent: HeadingId?,
   edit steps: List<Step>,
@@ -87,7 +88,7 @@ pub fn decide(
 
 // Takes goods into a heading because a note sent them to it, or to one below it. Its description
 // has no say, but its own notes do.
-pub fn direct(tree: Tariff, goods: Product, heading: HeadingId, edit steps: List<Step>) -> Move {
+pub fn direct(tree: Tariff, goods: Goods, heading: HeadingId, edit steps: List<Step>) -> Move {
   claim if result is :enter(id) { id == heading and is_clear(tree, goods, id) }
   claim if result is :ask(question) { is_left_out(goods, question.missing) }
   claim if result is :send(note, destination) {

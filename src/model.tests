@@ -3,6 +3,7 @@
 import random { Rng }
 import ./classification { Outcome }
 import ./classify { classify }
+import ./goods { Goods }
 import ./product { read_product }
 import ./tariff { Tariff }
 import ./tariff_file { read_tariff }
@@ -186,7 +187,7 @@ fn compare_ten(edit rng: Rng, edit seen: Map<Text, Int>) {
   for _ in 0..10 {
     thing = new_thing(edit rng, world)
     expected = verdict(world, thing)
-    found = as_verdict(tree, classify(tree, read_product(thing.json())).outcome)
+    found = as_verdict(tree, classify(tree, Goods(read_product(thing.json()))).outcome)
     expect (found, world.json(), thing.json()) == (expected, world.json(), thing.json())
     seen.increment(if expected is :code(_) { "code" } else { "{expected}" })
   }

@@ -3,6 +3,7 @@ import json
 import random { Rng }
 import ./classification { Outcome, Question }
 import ./classify { classify }
+import ./goods { Goods }
 import ./helpers { tariff_of }
 import ./input { Invalid }
 import ./product { read_product }
@@ -38,10 +39,10 @@ fn in_short(outcome: Outcome) -> Text {
 
 // Counts the questions that were answered in `asked`, by their kind.
 fn interview(tree: Tariff, thing: Thing, take hidden: Set<Text>, edit asked: Map<Text, Int>) {
-  truth = classify(tree, read_product(thing.json())).outcome
+  truth = classify(tree, Goods(read_product(thing.json()))).outcome
   loop {
     goods = thing.json(hidden)
-    outcome = classify(tree, read_product(goods)).outcome
+    outcome = classify(tree, Goods(read_product(goods))).outcome
     if outcome is :question(question) {
       parents = question.candidates.map(id => tree.headings[id].parent)
       expect parents.all(parent => parent == parents[0])
@@ -114,10 +115,10 @@ test "any option that's offered for a set's essential item is accepted, and deci
     return
   }
 
-  :question(question) = classify(tree, goods).outcome else panic("the items compete")
+  :question(question) = classify(tree, Goods(goods)).outcome else panic("the items compete")
   :essential(options) = question.missing.need else panic("that's the only tie-breaker")
   for option in options {
     answered = read_product(set + `, "essential": [` + json.quote("{option}") + "]}")
-    expect classify(tree, answered).outcome is :code(_)
+    expect classify(tree, Goods(answered)).outcome is :code(_)
   }
 }

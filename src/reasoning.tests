@@ -3,13 +3,14 @@
 import random { Rng }
 import ./classification { Classification, Step }
 import ./classify { classify }
+import ./goods { Goods }
 import ./product { read_product }
 import ./tariff { Tariff }
 import ./tariff_file { read_tariff }
 import ./worlds { Thing, new_thing, new_world }
 
 fn classified(tree: Tariff, thing: Thing, hidden: Set<Text> = Set()) -> Classification {
-  classify(tree, read_product(thing.json(hidden)))
+  classify(tree, Goods(read_product(thing.json(hidden))))
 }
 
 // The headings that were entered since the last note was followed are the code and those above it.

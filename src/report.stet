@@ -3,6 +3,7 @@ import json { Json }
 import printf
 import ./classification { Basis, Classification, Outcome, Question, Round, Score, Step }
 import ./classify { classify }
+import ./goods { Goods }
 import ./product { Product }
 import ./tariff { HeadingId, NoteId, Scope, Tariff }
 import ./wording { listed }
@@ -28,8 +29,8 @@ pub data Report {
 pub Report is Json
 
 // Classifies the goods, and reports what was found.
-pub fn answer(tree: Tariff, goods: Product) -> Report {
-  claim tells(tree, result, classify(tree, goods).outcome)
+pub fn answer(tree: Tariff, product: Product) -> Report {
+  claim tells(tree, result, classify(tree, Goods(product)).outcome)
 
   // A user is only ever given the code of a leaf.
   claim if result.code is some(code) {
@@ -38,6 +39,7 @@ pub fn answer(tree: Tariff, goods: Product) -> Report {
     }
   }
 
+  goods = Goods(product)
   of(tree, goods, classify(tree, goods))
 }
 
@@ -64,10 +66,16 @@ pub spec fn tells(tree: Tariff, report: Report, outcome: Outcome) -> Bool {
 }
 
 // `found` has to come from classifying these goods in this tariff.
-pub fn of(tree: Tariff, goods: Product, found: Classification) -> Report {
+pub fn of(tree: Tariff, goods: Goods, found: Classification) -> Report {
   claim tells(tree, result, found.outcome)
 
-  var report = Report { product: goods.name, country: tree.country, status: :no_match, summary: "" }
+  var report = Report {
+    product: goods.own.name,
+    country: tree.country,
+    status: :no_match,
+    summary: "",
+  }
+
   match found.outcome {
     :code(leaf) => {
       report.status = :classified
@@ -103,12 +111,14 @@ fn query(tree: Tariff, question: Question) -> Query {
   }
 }
 
-fn Report.add(edit self, tree: Tariff, goods: Product, step: Step) {
+fn Report.add(edit self, tree: Tariff, goods: Goods, step: Step) {
   claim self == Report { ..old self, reasoning: @reasoning, summary: @summary }
   claim if @status is :classified { @summary == old @summary }
 
   @reasoning.push(match step {
-    :item(position, placed) => return @add_item(of(tree, goods.items()[position], placed))
+    :item(position, placed) => {
+      return @add_item(of(tree, goods.component(goods.own.items()[position]), placed))
+    }
     :entered(heading, basis) => titled(tree, heading) + why_entered(tree, goods, heading, basis)
     :excluded(id) => {
       note = tree.note(id)
@@ -134,17 +144,17 @@ fn Report.add_item(edit self, item: Report) {
   }
 }
 
-fn why_entered(tree: Tariff, goods: Product, heading: HeadingId, basis: Basis) -> Text {
+fn why_entered(tree: Tariff, goods: Goods, heading: HeadingId, basis: Basis) -> Text {
   match basis {
     :described => " describes it{because(tree.terms(heading).scope, goods)}"
-    :holds(positions) => " holds {listed(positions.map(at => goods.items()[at].name), "and")}"
+    :holds(positions) => " holds {listed(positions.map(at => goods.own.items()[at].name), "and")}"
     :other => " takes it, as no heading beside it does"
     :sent => " takes it by that note"
   }
 }
 
-fn because(scope: Scope, goods: Product) -> Text {
-  facts = wording.evidence(scope.condition_for(goods) else panic("it covers the goods"), goods)
+fn because(scope: Scope, goods: Goods) -> Text {
+  facts = wording.evidence(scope.condition_for(goods.own) else panic("it covers the goods"), goods)
   if facts.is_empty() { "" } else { ": " + facts.join("; ") }
 }
 

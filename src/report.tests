@@ -132,7 +132,7 @@ test "every classification can be put into words" (seed: u64) {
   thing.hide(edit rng, 0.2, edit hidden)
 
   (tree, goods) = (read_tariff(world.json()), read_product(thing.json(hidden)))
-  found = classify(tree, goods)
+  found = classify(tree, Goods(goods))
   report = answer(tree, goods)
   expect report.code == if found.outcome is :code(leaf) { some("{Int(leaf)}") } else { none }
   expect report.text().starts_with("it in XA: ")

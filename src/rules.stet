@@ -3,6 +3,7 @@
 import ./actual { fills_in }
 import ./condition { Ground, rests_on }
 import ./exclusion { is_excluded, sends_to }
+import ./goods { Goods }
 import ./names { Name }
 import ./product { Product, units }
 import ./tariff { HeadingId, Tariff, TieBreaker }
@@ -15,7 +16,7 @@ pub spec fn Case.items(self) -> [Product] {
 }
 
 // It's one way that `goods` could turn out.
-pub spec fn Case.is_of(self, goods: Product) -> Bool {
+pub spec fn Case.is_of(self, goods: Goods) -> Bool {
   fills_in(@goods, goods) and @codes.size == @items().size
 }
 

@@ -2,6 +2,7 @@
 import ./actual { is_left_out }
 import ./condition { Ground }
 import ./contender { Contender }
+import ./goods { Goods }
 import ./missing { Missing, Need }
 import ./names { Name }
 import ./product { Number, Product, share_of, total_share, units }
@@ -13,7 +14,7 @@ part proofs/scoring
 // A sure rival that's level with another or ahead of it is really so, however the facts turn out.
 pub spec fn is_fair(
   tree: Tariff,
-  goods: Product,
+  goods: Goods,
   rule: TieBreaker,
   rivals: [Contender],
   points: [Number],
@@ -37,16 +38,16 @@ pub spec fn is_fair(
 }
 
 // Returns the points of each rival, in order. Fails with `Missing` if they aren't known.
-pub fn points(rule: TieBreaker, tree: Tariff, goods: Product, rivals: [Contender]) -> List<Number> {
+pub fn points(rule: TieBreaker, tree: Tariff, goods: Goods, rivals: [Contender]) -> List<Number> {
   claim if fails gap { is_left_out(goods, gap) }
   claim if succeeds { is_fair(tree, goods, rule, rivals, result) }
 
   match rule {
     :most_specific => rivals.map(rival => specificity(tree, rival))
     :essential_character => essential_points(tree, goods, rivals)
-    :greatest_weight if goods.is_set => item_points(tree, goods, rivals, rule)
+    :greatest_weight if goods.own.is_set => item_points(tree, goods, rivals, rule)
     :greatest_weight => material_points(tree, goods, rivals)
-    :greatest_value if goods.is_set => item_points(tree, goods, rivals, rule)
+    :greatest_value if goods.own.is_set => item_points(tree, goods, rivals, rule)
     :greatest_value => tie(rivals)
     :first_in_order => rivals.map(rival => Number(-Int(rival.heading)))
     :last_in_order => rivals.map(rival => Number(Int(rival.heading)))
@@ -59,7 +60,7 @@ fn specificity(tree: Tariff, rival: Contender) -> Number {
   if rival.basis is :holds(_) { -1 } else { tree.terms(rival.heading).specificity }
 }
 
-fn essential_points(tree: Tariff, goods: Product, rivals: [Contender]) -> List<Number> {
+fn essential_points(tree: Tariff, goods: Goods, rivals: [Contender]) -> List<Number> {
   claim if fails gap { is_left_out(goods, gap) }
   claim if succeeds { is_fair(tree, goods, :essential_character, rivals, result) }
 
@@ -79,16 +80,16 @@ fn essential_points(tree: Tariff, goods: Product, rivals: [Contender]) -> List<N
 
   if are_alike(grounds) { return tie(rivals) }
 
-  essential = goods.essential else {
+  essential = goods.own.essential else {
     options = Set.of(grounds.flat_map(names => names.keys())).keys()
-    fail Missing { need: :essential(options), subject: goods.name }
+    fail Missing { need: :essential(options), subject: goods.own.name }
   }
 
   grounds.map(names => Number(if essential.any(name => names.has(name)) { 1 } else { 0 }))
 }
 
 // Returns the items, or the materials and functions, by which a heading matches.
-fn character_of(tree: Tariff, goods: Product, rival: Contender) -> Set<Name> {
+fn character_of(tree: Tariff, goods: Goods, rival: Contender) -> Set<Name> {
   claim if fails gap { is_left_out(goods, gap) }
   claim if succeeds {
     every case: Case {
@@ -96,9 +97,9 @@ fn character_of(tree: Tariff, goods: Product, rival: Contender) -> Set<Name> {
     }
   }
 
-  if goods.is_set {
+  if goods.own.is_set {
     positions = held_by(rival, goods)
-    names = positions.map(at => Name(goods.items()[at].name))
+    names = positions.map(at => Name(goods.own.items()[at].name))
     prove every case: Case {
       if case.is_of(goods) and rival.fits(tree, case) {
         (every at in held(tree, case, rival.heading) { positions.has(at) })
@@ -115,14 +116,16 @@ fn character_of(tree: Tariff, goods: Product, rival: Contender) -> Set<Name> {
   grounds_of(tree, goods, rival, :materials).union(grounds_of(tree, goods, rival, :functions))
 }
 
-fn material_points(tree: Tariff, goods: Product, rivals: [Contender]) -> List<Number> {
+fn material_points(tree: Tariff, goods: Goods, rivals: [Contender]) -> List<Number> {
   claim if fails gap { is_left_out(goods, gap) }
-  claim if succeeds and not goods.is_set { is_fair(tree, goods, :greatest_weight, rivals, result) }
+  claim if succeeds and not goods.own.is_set {
+    is_fair(tree, goods, :greatest_weight, rivals, result)
+  }
 
   grounds = rivals.map(rival => grounds_of(tree, goods, rival, :materials))
   prove every case: Case {
     every at, rival in rivals {
-      if not goods.is_set and case.is_of(goods) and rival.fits(tree, case) {
+      if not goods.own.is_set and case.is_of(goods) and rival.fits(tree, case) {
         bounds(tree, case, :greatest_weight, rival, weight_of(case, grounds[at]))
           and (if case.goods.materials is some(all) {
             weight_of(case, grounds[at]) == total_share(all, grounds[at].keys())
@@ -139,24 +142,24 @@ fn material_points(tree: Tariff, goods: Product, rivals: [Contender]) -> List<Nu
 
   if are_alike(grounds) { return tie(rivals) }
 
-  materials = goods.materials else panic("a heading rests only on materials that are known")
+  materials = goods.own.materials else panic("a heading rests only on materials that are known")
   grounds.map(names => {
     :exactly(share) = share_of(materials, names.keys())
-      else fail Missing { need: :shares, subject: goods.name }
+      else fail Missing { need: :shares, subject: goods.own.name }
     share
   })
 }
 
-fn item_points(_tree: Tariff, set: Product, rivals: [Contender], rule: TieBreaker) -> List<Number> {
+fn item_points(_tree: Tariff, set: Goods, rivals: [Contender], rule: TieBreaker) -> List<Number> {
   claim if fails gap { is_left_out(set, gap) }
-  claim if succeeds and set.is_set and rule is :greatest_weight | :greatest_value {
+  claim if succeeds and set.own.is_set and rule is :greatest_weight | :greatest_value {
     is_fair(_tree, set, rule, rivals, result)
   }
 
   holdings = rivals.map(rival => held_by(rival, set))
   prove every case: Case {
     every at, rival in rivals {
-      if set.is_set
+      if set.own.is_set
           and rule is :greatest_weight | :greatest_value
           and case.is_of(set)
           and rival.fits(_tree, case) {
@@ -178,9 +181,9 @@ fn item_points(_tree: Tariff, set: Product, rivals: [Contender], rule: TieBreake
 }
 
 // Returns the weight or the value of some of a set's items.
-fn total_of(set: Product, positions: [Int], is_by_weight: Bool) -> Number {
+fn total_of(set: Goods, positions: [Int], is_by_weight: Bool) -> Number {
   claim if fails gap { is_left_out(set, gap) }
-  claim if succeeds and set.is_set {
+  claim if succeeds and set.own.is_set {
     every case: Case {
       if case.is_of(set) {
         result.units == item_total(case.items(), positions, is_by_weight)
@@ -191,12 +194,12 @@ fn total_of(set: Product, positions: [Int], is_by_weight: Bool) -> Number {
   var total: Number = 0
   for done, at in positions {
     invariant every case: Case {
-      if set.is_set and case.is_of(set) {
+      if set.own.is_set and case.is_of(set) {
         total.units == item_total(case.items(), positions[..done], is_by_weight)
       }
     }
 
-    item = set.items()[at]
+    item = set.own.items()[at]
     (amount, need) = if is_by_weight {
       (item.weight, Need.weight)
     } else {
@@ -210,9 +213,9 @@ fn total_of(set: Product, positions: [Int], is_by_weight: Bool) -> Number {
 }
 
 // Only a description gives grounds, so a heading that takes the goods as "other" has none.
-fn grounds_of(tree: Tariff, goods: Product, rival: Contender, kind: Ground) -> Set<Name> {
+fn grounds_of(tree: Tariff, goods: Goods, rival: Contender, kind: Ground) -> Set<Name> {
   claim if fails gap { is_left_out(goods, gap) }
-  claim if succeeds and not goods.is_set {
+  claim if succeeds and not goods.own.is_set {
     every case: Case {
       if case.is_of(goods) and rival.fits(tree, case) {
         has_grounds(tree, case, rival, kind, result)
@@ -226,15 +229,15 @@ fn grounds_of(tree: Tariff, goods: Product, rival: Contender, kind: Ground) -> S
 }
 
 // A heading that takes the set as a whole holds all of its items.
-fn held_by(rival: Contender, set: Product) -> List<Int> {
-  claim if set.is_set {
+fn held_by(rival: Contender, set: Goods) -> List<Int> {
+  claim if set.own.is_set {
     every case: Case {
       if case.is_of(set) { result == holding(rival, case.codes.size) }
     }
   }
 
   if rival.basis is :holds(positions) { return positions }
-  List.filled_by(set.items().size, at => at)
+  List.filled_by(set.own.items().size, at => at)
 }
 
 // Headings that rest on the same things tie whatever those weigh, so there's nothing to ask.

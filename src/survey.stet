@@ -8,6 +8,7 @@ import ./fate {
   Group, blocks, is_best, is_trap, level_is_decided, note_is_followed, obstacle, same_fate,
   trap_has_no_end,
 }
+import ./goods { Goods }
 import ./product { Product }
 import ./rules { Case, is_barred, is_rival, items_under, matches, outranks, takes }
 import ./tariff { HeadingId, NoteId, Tariff }
@@ -35,7 +36,7 @@ pub fn Survey.rivals(self) -> [Contender] {
 
 // A doubt is about something that's really left out. Without one, the heading either sends the
 // goods on by a note of its own that covers them, or has no note that covers them.
-pub spec fn is_sound(tree: Tariff, goods: Product, rival: Contender) -> Bool {
+pub spec fn is_sound(tree: Tariff, goods: Goods, rival: Contender) -> Bool {
   match (rival.doubt, rival.sent_by) {
     (some(doubt), note) => note is none and is_left_out(goods, doubt.missing)
     (none, some(note)) => {
@@ -60,7 +61,7 @@ pub spec fn lists_items(tree: Tariff, contents: Contents, codes: [HeadingId]) ->
 }
 
 // `case` is one way that the goods could turn out, and its items have the codes that were found.
-pub spec fn is_possible(tree: Tariff, goods: Product, contents: Contents, case: Case) -> Bool {
+pub spec fn is_possible(tree: Tariff, goods: Goods, contents: Contents, case: Case) -> Bool {
   case.is_of(goods) and lists_items(tree, contents, case.codes)
 }
 
@@ -127,7 +128,7 @@ pub spec fn Survey.is_right(self, tree: Tariff, case: Case, parent: HeadingId?) 
     }
 }
 
-pub fn of_level(tree: Tariff, goods: Product, contents: Contents, parent: HeadingId?) -> Survey {
+pub fn of_level(tree: Tariff, goods: Goods, contents: Contents, parent: HeadingId?) -> Survey {
   claim every rival in result.rivals() {
     tree.is_child(rival.heading, parent) and is_sound(tree, goods, rival)
   }
@@ -155,7 +156,7 @@ pub fn of_level(tree: Tariff, goods: Product, contents: Contents, parent: Headin
 }
 
 // Here a sender's destination is still the heading that its own note names.
-fn sort_out(tree: Tariff, goods: Product, contents: Contents, parent: HeadingId?) -> Survey {
+fn sort_out(tree: Tariff, goods: Goods, contents: Contents, parent: HeadingId?) -> Survey {
   claim result.is_sound(tree, goods, parent)
   claim every case: Case {
     if is_possible(tree, goods, contents, case) { result.has_the_rivals(tree, case, parent) }
@@ -325,7 +326,7 @@ fn remember(edit ends: Ends, path: [HeadingId], end: HeadingId) -> HeadingId {
 fn Survey.add(
   edit self,
   tree: Tariff,
-  goods: Product,
+  goods: Goods,
   heading: HeadingId,
   basis: Basis,
   described: Truth,

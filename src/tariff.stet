@@ -1,6 +1,7 @@
 // One country's tree of headings.
 import ./actual { fills_in, is_left_out }
 import ./condition { Condition, Truth, meets }
+import ./goods { Goods }
 import ./product { Amount, Product }
 
 pub type HeadingId = index of Tariff.headings
@@ -31,7 +32,7 @@ pub spec fn Scope.includes(self, actual: Product) -> Bool {
   }
 }
 
-internal fn Scope.covers(self, goods: Product) -> Truth {
+internal fn Scope.covers(self, goods: Goods) -> Truth {
   claim if result is :unknown(gap) { is_left_out(goods, gap) }
   claim every actual: Product {
     if fills_in(actual, goods) and result is not :unknown(_) {
@@ -39,7 +40,7 @@ internal fn Scope.covers(self, goods: Product) -> Truth {
     }
   }
 
-  (@condition_for(goods) else return :no).judge(goods)
+  (@condition_for(goods.own) else return :no).judge(goods)
 }
 
 // What a heading says, apart from its place in the tree.

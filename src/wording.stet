@@ -1,5 +1,6 @@
 // Puts into English why a condition holds, and what a product leaves out.
 import ./condition { Condition, Truth }
+import ./goods { Goods }
 import ./missing { Missing }
 import ./names { Name }
 import ./product { Fact, Number, Product, Share, share_of }
@@ -22,7 +23,7 @@ pub fn listed(words: [Text], conjunction: Str) -> Text {
 fn names(all: [Name], conjunction: Str) -> Text { listed(all.map(name => "{name}"), conjunction) }
 
 // Returns the facts about the goods that settle a condition, which mustn't be unknown.
-pub fn evidence(rule: Condition, goods: Product) -> List<Text> {
+pub fn evidence(rule: Condition, goods: Goods) -> List<Text> {
   holds = rule.judge(goods) is :yes
   match rule {
     :all_of(parts) | :any_of(parts) => {
@@ -35,21 +36,22 @@ pub fn evidence(rule: Condition, goods: Product) -> List<Text> {
     :negated(inner) => evidence(inner, goods)
     :material(wanted) => {
       if not holds { return ["it contains no {names(wanted, "or")}"] }
-      ["it contains {names(wanted.filter(name => known(goods.materials).has(name)), "and")}"]
+      ["it contains {names(wanted.filter(name => known(goods.own.materials).has(name)), "and")}"]
     }
     :share(test) => {
-      share = share_of(known(goods.materials), test.of)
+      share = share_of(known(goods.own.materials), test.of)
       ["it's {percentage(share)} {names(test.of, "or")}"]
     }
     :function(wanted) => {
       if not holds { return ["it isn't for {names(wanted, "or")}"] }
-      ["it's for {names(wanted.filter(name => known(goods.functions).has(name)), "and")}"]
+      ["it's for {names(wanted.filter(name => known(goods.own.functions).has(name)), "and")}"]
     }
     :flag(fact) => [stated(fact, goods)]
     :number(test) => [stated(test.of, goods)]
     :choice(test) => [stated(test.of, goods)]
     :component(inner) => {
-      components = known(goods.components)
+      all = known(goods.own.components)
+      components = all.map(each => goods.component(each))
       if components.is_empty() { return ["it has no components"] }
 
       found = components.first_where(each => inner.judge(each) is :yes)
@@ -57,7 +59,7 @@ pub fn evidence(rule: Condition, goods: Product) -> List<Text> {
       ["it includes only {listed(components.map(each => with_evidence(inner, each)), "and")}"]
     }
     :part_of(inner) => {
-      host = goods.part_of else return ["it isn't a part"]
+      host = goods.host() else return ["it isn't a part"]
       ["it's a part of {with_evidence(inner, host)}"]
     }
   }
@@ -65,13 +67,13 @@ pub fn evidence(rule: Condition, goods: Product) -> List<Text> {
 
 fn known<T: Copy>(value: T?) -> T { value else panic("a settled condition rests on known facts") }
 
-fn with_evidence(rule: Condition, goods: Product) -> Text {
+fn with_evidence(rule: Condition, goods: Goods) -> Text {
   facts = evidence(rule, goods)
-  if facts.is_empty() { goods.name } else { "{goods.name} ({facts.join("; ")})" }
+  if facts.is_empty() { goods.own.name } else { "{goods.own.name} ({facts.join("; ")})" }
 }
 
-fn stated(name: Name, goods: Product) -> Text {
-  fact: Fact = goods.facts.get(name) else panic("a settled condition rests on known facts")
+fn stated(name: Name, goods: Goods) -> Text {
+  fact: Fact = goods.own.facts.get(name) else panic("a settled condition rests on known facts")
   match fact {
     :flag(value) => "{name} is {value}"
     :number(value) => "{name} is {number(value)}"

@@ -12,7 +12,7 @@ spec fn ending_of(outcome: Outcome) -> Ending? {
 // The rules give the outcome to goods that start from `at`, once a set's items have their codes.
 spec fn is_right_from(
   tree: Tariff,
-  goods: Product,
+  goods: Goods,
   contents: Contents,
   at: HeadingId?,
   outcome: Outcome,
@@ -25,7 +25,7 @@ spec fn is_right_from(
 
 spec fn leads_alike(
   tree: Tariff,
-  goods: Product,
+  goods: Goods,
   contents: Contents,
   a: HeadingId?,
   b: HeadingId?,
@@ -36,18 +36,18 @@ spec fn leads_alike(
 }
 
 // No note at or above `at` covers the goods.
-spec fn is_passed(tree: Tariff, goods: Product, at: HeadingId?) -> Bool {
+spec fn is_passed(tree: Tariff, goods: Goods, at: HeadingId?) -> Bool {
   every case: Case {
     if case.is_of(goods) { obstacle(tree, case, at) is none }
   }
 }
 
-proof fn leaf_is_the_code(tree: Tariff, goods: Product, contents: Contents, leaf: HeadingId) {
+proof fn leaf_is_the_code(tree: Tariff, goods: Goods, contents: Contents, leaf: HeadingId) {
   require tree.is_leaf(leaf), is_passed(tree, goods, leaf)
   claim is_right_from(tree, goods, contents, leaf, :code(leaf))
 }
 
-proof fn no_rival_is_a_dead_end(tree: Tariff, goods: Product, at: HeadingId?) {
+proof fn no_rival_is_a_dead_end(tree: Tariff, goods: Goods, at: HeadingId?) {
   require is_passed(tree, goods, at), if at is some(id) { not tree.is_leaf(id) }
   claim every case: Case {
     if case.is_of(goods) and every id: HeadingId { not is_rival(tree, case, at, id) } {
@@ -58,7 +58,7 @@ proof fn no_rival_is_a_dead_end(tree: Tariff, goods: Product, at: HeadingId?) {
 
 proof fn notes_above_are_heard(
   tree: Tariff,
-  goods: Product,
+  goods: Goods,
   at: HeadingId?,
   next: HeadingId,
   sent_to: HeadingId?,
@@ -78,15 +78,16 @@ proof fn notes_above_are_heard(
   }
 }
 
-spec fn have_codes(tree: Tariff, items: [Product], codes: Group) -> Bool {
-  codes.headings.size == items.size
-    and every at, item in items { is_right(tree, item, :code(codes.headings[at])) }
+spec fn have_codes(tree: Tariff, set: Goods, items: [Product], codes: Group) -> Bool {
+  codes.headings.size == items.size and every at, item in items {
+    is_right(tree, set.component(item), :code(codes.headings[at]))
+  }
 }
 
 // Each item of the set has the right code, and is listed under it.
-spec fn are_placed(tree: Tariff, set: Product, contents: Contents) -> Bool {
-  set.components is some(items) and any codes: Group {
-    have_codes(tree, items, codes) and lists_items(tree, contents, codes.headings)
+spec fn are_placed(tree: Tariff, set: Goods, contents: Contents) -> Bool {
+  set.own.components is some(items) and any codes: Group {
+    have_codes(tree, set, items, codes) and lists_items(tree, contents, codes.headings)
   }
 }
 
@@ -149,13 +150,13 @@ proof fn one_more_item(
 
 proof fn is_right_with(
   tree: Tariff,
-  goods: Product,
+  goods: Goods,
   contents: Contents,
   outcome: Outcome,
   codes: Group,
 ) {
-  require if goods.is_set {
-    goods.components is some(items) and have_codes(tree, items, codes)
+  require if goods.own.is_set {
+    goods.own.components is some(items) and have_codes(tree, goods, items, codes)
   } else {
     codes.headings.is_empty()
   }
@@ -178,17 +179,17 @@ proof fn is_right_with(
   }
 }
 
-proof fn items_come_first(tree: Tariff, goods: Product, contents: Contents, outcome: Outcome) {
-  require if goods.is_set { are_placed(tree, goods, contents) } else { contents.is_empty() }
+proof fn items_come_first(tree: Tariff, goods: Goods, contents: Contents, outcome: Outcome) {
+  require if goods.own.is_set { are_placed(tree, goods, contents) } else { contents.is_empty() }
   require is_right_from(tree, goods, contents, none, outcome),
     if outcome is :code(leaf) { tree.is_leaf(leaf) }
   claim is_right(tree, goods, outcome)
 
-  if goods.is_set {
+  if goods.own.is_set {
     // The codes are those that `are_placed` says there are.
     prove every codes: Group {
-      if goods.components is some(items)
-          and have_codes(tree, items, codes)
+      if goods.own.components is some(items)
+          and have_codes(tree, goods, items, codes)
           and lists_items(tree, contents, codes.headings) {
         is_right(tree, goods, outcome)
       }

@@ -4,7 +4,7 @@ part of contest
 // The state of a contest after this many tie-breakers.
 spec fn is_standing(
   tree: Tariff,
-  goods: Product,
+  goods: Goods,
   left: [Contender],
   contenders: [Contender],
   played: Int,
@@ -24,7 +24,7 @@ spec fn is_standing(
 
 proof fn round_is_fair(
   tree: Tariff,
-  goods: Product,
+  goods: Goods,
   contenders: [Contender],
   played: Int,
   left: [Contender],
@@ -60,15 +60,15 @@ proof fn round_is_fair(
   }
 }
 
-spec fn is_ruled(tree: Tariff, goods: Product, rival: Contender) -> Bool {
+spec fn is_ruled(tree: Tariff, goods: Goods, rival: Contender) -> Bool {
   Int(rival.heading) < tree.headings.size
-    and goods.rulings.get(Name(tree.country)) is some(codes)
+    and goods.own.rulings.get(Name(tree.country)) is some(codes)
     and codes.has(tree.headings[rival.heading].terms.code)
 }
 
 proof fn ruling_is_fair(
   tree: Tariff,
-  goods: Product,
+  goods: Goods,
   contenders: [Contender],
   left: [Contender],
   ruled: [Contender],

@@ -21,7 +21,7 @@ spec fn is_true(tree: Tariff, case: Case, rival: Contender) -> Bool {
 
 spec fn is_made_from(
   tree: Tariff,
-  goods: Product,
+  goods: Goods,
   rival: Contender,
   heading: HeadingId,
   basis: Basis,
@@ -57,7 +57,7 @@ spec fn Survey.is_true(self, tree: Tariff, case: Case, are_others: Bool) -> Bool
     }
 }
 
-spec fn Survey.is_sound(self, tree: Tariff, goods: Product, parent: HeadingId?) -> Bool {
+spec fn Survey.is_sound(self, tree: Tariff, goods: Goods, parent: HeadingId?) -> Bool {
   (every rival in @takers {
     tree.is_child(rival.heading, parent) and rival.sent_by is none and is_sound(tree, goods, rival)
   })
@@ -71,7 +71,7 @@ spec fn Survey.is_sound(self, tree: Tariff, goods: Product, parent: HeadingId?) 
 
 proof fn rivals_are_found(
   tree: Tariff,
-  goods: Product,
+  goods: Goods,
   case: Case,
   parent: HeadingId?,
   found: Survey,
@@ -341,7 +341,7 @@ proof fn best_rival_decides(
 
 proof fn survey_is_right(
   tree: Tariff,
-  goods: Product,
+  goods: Goods,
   case: Case,
   parent: HeadingId?,
   found: Survey,
