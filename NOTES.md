@@ -15,9 +15,6 @@ SPEC.md is a brief, so these were decided here. The owner may want them otherwis
   passes through any other heading is reported only if the goods are really sent into it.
 - **Does a note about an item move the whole box?** Here it moves only that item. A boxed set is
   moved only by a note that speaks of sets.
-- **Is an item a part because its box is?** Here it isn't. A set of steel spares with `part_of` a
-  pump on the box alone gets the code for steel articles, with no warning. The items could inherit
-  the box's `part_of` instead.
 - **Does each item need a code if a heading describes the whole set?** Here it does, so a kit with
   one item that no heading takes is `no_match`. The heading could take the kit regardless.
 - **Should a question name the places that notes lead to?** Here its candidates are on one level,
@@ -40,6 +37,8 @@ SPEC.md is a brief, so these were decided here. The owner may want them otherwis
 8. A name in `essential` never counts in a tie-breaker unless it names a material or function that
    was given, or exactly one item of the set.
 9. No tariff that a caller can get has two headings with the same code.
+10. Saying on a box what it's a part of gives the same code as saying it on the box and on each item
+    that doesn't say otherwise.
 
 ## Other rules
 - Names of materials, functions, facts and words are compared without regard to case or outer

@@ -57,7 +57,8 @@ its steps. A tariff comes only from `read_tariff`, and can't be changed.
 ## Products
 
 Only `name` is required. A field that's left out is unknown, and is asked for if it's needed. The
-exceptions are `part_of` and `set`: without them, a product isn't a part or a set.
+exceptions are `part_of` and `set`: without them, a product isn't a set, and isn't a part unless its
+box is.
 
 | Field | Meaning |
 |-|-|
@@ -70,6 +71,11 @@ exceptions are `part_of` and `set`: without them, a product isn't a part or a se
 | `weight`, `value` | For an item of a set, in the same units as the other items |
 | `essential` | The materials or functions, or a set's items, that give it its essential character. `[]` means that none does. A product is refused if this names a material or function that isn't given, even where that whole list is left out. |
 | `rulings` | The codes that win a tie which the tie-breakers leave: `{"Northland": ["6110.11"]}` |
+
+An item of a set that has no `part_of` is a part of whatever its box is a part of, so the nearest box
+that says wins. The answer and the reasoning are as if it had been written on the item, but a
+question about the machine names the field where it was written. The components of a product that
+isn't a set inherit nothing.
 
 A set's own items need different names, whatever their case or outer spaces, or the set is refused.
 So list like items once, with their total weight and value. Items of different boxes may share a
@@ -124,7 +130,8 @@ Proved, for every tariff and product:
 - **A code is the one that those rules give, and never a guess.** It's the same however the facts
   that were left out turn out (src/actual.stet). So every heading that takes the goods had its
   chance, only headings with the same parent competed, the tie-breakers counted in the tariff's
-  order, a ruling came only after them all, and notes were followed. That includes sets.
+  order, a ruling came only after them all, and notes were followed. That includes sets, whose
+  items count as parts of what their box is a part of, unless they say otherwise.
 - A `no_match` is a dead end by the same rules, for the goods or for one item of a set.
 - A code is a leaf of that tariff, and no note on it or above it covers the goods, or could. For a
   set, that's about the notes that speak of sets.
@@ -133,7 +140,8 @@ Proved, for every tariff and product:
   set, the answer is then a circle or a question.
 - In a circle that's reported, each note covers the goods, or one item of a set. Each sends them to
   the heading of the next, or above or below it, and the last does that for the first.
-- A question is for something that the product really leaves out, unless it's for a ruling.
+- A question is for something that the product really leaves out, unless it's for a ruling. One
+  about a machine leads to the `part_of` that was written, and not to an item that inherits it.
 - A report has a code only if `classify` found one. It's then that leaf's own code, and the summary
   begins with it. The command calls `report.of` only through `report.answer`, which classifies.
 - No two headings of a tariff share a code. In one that `read_tariff` accepts, a leaf's code is that
@@ -164,6 +172,7 @@ Only tested, on random tariffs and products that have every kind of condition:
 - That a question's candidates are on one level, and include the heading that's then chosen there.
   On a level whose conditions are unrelated flags, they're just those that some answers make
   possible.
+- That `part_of` on a box gives the same answer and reasoning as on the box and its items.
 - That a single limit on a share is left open only if the unknown shares could go either way.
 - That the reasoning enters the headings that lead to the code, and that the text and JSON which
   are printed have the report's code.
@@ -175,8 +184,8 @@ Only tested, by examples:
 - Reading the files, the wording of the reasoning and the questions, the command, and using the
   library from another project.
 - That damaged input doesn't cause a panic.
-- Size: 100,000 products in a tariff of 22,100 headings, which takes about half a second, and a
-  chain of 200,000 notes.
+- Size: 100,000 products in a tariff of 22,100 headings, which takes about half a second, a chain of
+  200,000 notes, and a box of 50,000 spares for a machine of 50,000 components.
 
 The input's own rules, such as that shares add up to 100 and that a note names a real heading, are
 checked as it's read.

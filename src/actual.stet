@@ -24,12 +24,19 @@ pub spec fn count_of(components: List<Product>?) -> Int {
   all.sum(each => 1 + count_of(each.components))
 }
 
-// The product that the goods stand for.
-pub spec fn as_product(goods: Goods) -> Product { goods.own }
+// The goods, with what they inherit written on them.
+pub spec fn as_product(goods: Goods) -> Product {
+  if goods.own.part_of is none and goods.inherited is some(host) {
+    Product { ..goods.own, part_of: Box.of(host) }
+  } else {
+    goods.own
+  }
+}
 
 // `actual` is one way that the facts which `goods` leaves out could turn out.
 pub spec fn fills_in(actual: Product, goods: Goods) -> Bool { completes(actual, as_product(goods)) }
 
+// The same, for a product as it's written.
 spec fn completes(actual: Product, goods: Product) -> Bool {
   fills_in_own(actual, goods)
     and (if goods.components is some(said) {

@@ -1,5 +1,5 @@
 // The library's main call, which finds a product's code in one tariff.
-import ./actual { fills_in, is_left_out }
+import ./actual { count_of, fills_in, inside, is_left_out }
 import ./classification { Classification, Outcome, Question, Step }
 import ./exclusion { is_binding, is_clear, is_excluded, sends_to }
 import ./fate {
@@ -43,6 +43,8 @@ spec fn is_chain(tree: Tariff, goods: Goods, notes: [NoteId]) -> Bool {
 
 // The notes are a chain whose last leads to its first, for the goods or for one of a set's items.
 pub spec fn is_circle(tree: Tariff, goods: Goods, notes: [NoteId]) -> Bool {
+  decreases count_of(goods.own.components)
+
   (notes.size > 0
       and is_chain(tree, goods, notes)
       and leads_to(tree, notes[notes.size - 1], notes[0]))
@@ -62,6 +64,7 @@ pub spec fn is_right(tree: Tariff, goods: Goods, outcome: Outcome) -> Bool {
 }
 
 pub fn classify(tree: Tariff, goods: Goods) -> Classification {
+  decreases (count_of(goods.own.components), 1)
   claim terminates
   claim is_right(tree, goods, result.outcome)
   claim if result.outcome is :code(id) { tree.is_leaf(id) and is_allowed(tree, goods, id) }
@@ -116,6 +119,7 @@ fn place_items(
   edit steps: List<Step>,
 ) -> Outcome? {
   proved require set.own.is_set and contents.is_empty()
+  decreases (count_of(set.own.components), 0)
 
   claim if result is some(outcome) {
     is_right(tree, set, outcome)
@@ -136,7 +140,7 @@ fn place_items(
   spec var codes = Group { headings: [] }
   for position, item in items {
     invariant if dead_end is some(outcome) {
-      outcome is :no_match(_) and any each in items { is_right(tree, set.component(each), outcome) }
+      outcome is :no_match(_) and is_right(tree, set, outcome)
     }
 
     invariant if circle is none and dead_end is none and asked is none {
@@ -153,9 +157,12 @@ fn place_items(
         spec codes = Group { headings: codes.headings + [leaf] }
       }
       :circular(_) => if circle is none { circle = placed.outcome }
-      :no_match(_) => if dead_end is none { dead_end = placed.outcome }
+      :no_match(_) => if dead_end is none {
+        proof item_is_stuck(tree, set, position, item, placed.outcome)
+        dead_end = placed.outcome
+      }
       :question(question) => if asked is none {
-        missing = question.missing.behind(:component(position))
+        missing = question.missing.behind_component(position, item)
         asked = :question(Question { ..question, missing })
       }
     }

@@ -78,6 +78,17 @@ spec fn is_in_range(units: Int, range: Range) -> Bool {
     and (if range.less_than is some(limit) { units < limit.units })
 }
 
+// Judging a condition ends, since this is smaller for each of its parts.
+spec fn Condition.size(self) -> Int {
+  claim result >= 1
+
+  match self {
+    :all_of(parts) | :any_of(parts) => 1 + parts.sum(part => part.size())
+    :negated(inner) | :component(inner) | :part_of(inner) => 1 + inner.size()
+    else => 1
+  }
+}
+
 pub type Truth = yes | no | unknown(Missing)
 
 pub fn Truth.of(is_true: Bool) -> Truth {
@@ -99,6 +110,7 @@ fn Truth.behind(take self, hop: Hop) -> Truth {
 // One part whose truth is `deciding` settles it, even after an unknown, so that nobody is asked
 // what doesn't matter.
 fn judge_parts(parts: [Condition], goods: Goods, deciding: Bool) -> Truth {
+  decreases (parts.sum(part => part.size()), 1)
   claim if result == Truth.of(deciding) {
     any part in parts { is_sure(goods, part, deciding) }
   }
@@ -126,6 +138,7 @@ fn judge_parts(parts: [Condition], goods: Goods, deciding: Bool) -> Truth {
 
 // In the same way, one component that meets the condition settles it.
 fn judge_components(inner: Condition, goods: Goods) -> Truth {
+  decreases (inner.size(), 1)
   claim if result is :yes { is_sure(goods, :component(inner), true) }
   claim if result is :no { is_sure(goods, :component(inner), false) }
   claim if result is :unknown(gap) { is_left_out(goods, gap) }
@@ -137,9 +150,11 @@ fn judge_components(inner: Condition, goods: Goods) -> Truth {
       every each in components[..at] { is_sure(goods.component(each), inner, false) }
     }
 
-    truth = inner.judge(goods.component(component)).behind(:component(at))
-    if truth is :yes { return :yes }
-    if verdict is :no { verdict = truth }
+    match inner.judge(goods.component(component)) {
+      :yes => return :yes
+      :unknown(gap) if verdict is :no => verdict = :unknown(gap.behind_component(at, component))
+      else => {}
+    }
   }
 
   verdict
@@ -179,6 +194,8 @@ fn Range.has_share(self, share: Share) -> Bool? {
 
 // A fact of the wrong kind, such as "yes" for a flag, is asked for again and never taken as false.
 internal fn Condition.judge(self, goods: Goods) -> Truth {
+  decreases (@size(), 0)
+
   // A yes or a no stands however the unknown facts turn out.
   claim if result is :yes { is_sure(goods, self, true) }
   claim if result is :no { is_sure(goods, self, false) }

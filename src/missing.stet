@@ -1,5 +1,6 @@
 // Something that a product leaves out, and that its code depends on.
 import ./names { Name }
+import ./product { Product }
 
 pub type Need =
   | materials
@@ -18,11 +19,19 @@ pub type Need =
 pub type Hop = component(Int) | part_of
 
 // `path` leads from the product that's being classified to the one that lacks the information,
-// whose name is `subject`.
+// whose name is `subject`. For an item by itself, a first `:part_of` may be the one that it
+// inherits.
 pub data Missing { need: Need, subject: Text, path: List<Hop> = [] }
 
 // Returns the same gap, as it's seen from the product that holds this one.
 pub fn Missing.behind(take self, hop: Hop) -> Missing {
   @path.insert(0, hop)
   self
+}
+
+// The same, for a gap in the component at `position`. If that has no `part_of` of its own, a gap in
+// what it's a part of is in the box's `part_of`, and the answer goes there.
+internal fn Missing.behind_component(take self, position: Int, component: Product) -> Missing {
+  is_inherited = component.part_of is none and @path.first() is some(:part_of)
+  if is_inherited { self } else { @behind(:component(position)) }
 }

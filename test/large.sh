@@ -59,3 +59,17 @@ for step in 1 199999 7919; do
   [ "$code" = 1 ]
   grep -qF '"status":"circular"' out
 done
+
+# A box of 50,000 spares for a pump of 50,000 components. This takes about a second, or many minutes
+# if each item gets a copy of the pump.
+awk 'BEGIN {
+  printf "{\"name\": \"box\", \"set\": true, \"components\": ["
+  for (i = 0; i < 50000; i++)
+    printf "%s{\"name\": \"i%d\", \"materials\": {\"steel\": 100}, \"functions\": []}", i ? "," : "", i
+  printf "], \"part_of\": {\"name\": \"pump\", \"functions\": [\"pumping\"], \"components\": ["
+  for (i = 0; i < 50000; i++) printf "%s{\"name\": \"c%d\"}", i ? "," : "", i
+  print "]}}"
+}' > spares
+
+timeout 60 "$PROGRAM" spares "$(dirname "$0")/../examples/northland.json" > out
+grep -qxF 'box in Northland: 8413.91 "Parts of pumps"' out

@@ -78,6 +78,21 @@ proof fn notes_above_are_heard(
   }
 }
 
+proof fn item_is_stuck(tree: Tariff, set: Goods, position: Int, item: Product, outcome: Outcome) {
+  require set.own.is_set,
+    set.own.components is some(items) and identical(items.get(position), some(item))
+  require outcome is :no_match(_), is_right(tree, set.component(item), outcome)
+  claim is_right(tree, set, outcome)
+
+  prove every actual: Product {
+    if fills_in(actual, set) {
+      actual.components is some(all)
+        and 0 <= position < all.size
+        and fills_in(inside(actual, all[position]), set.component(item))
+    }
+  }
+}
+
 spec fn have_codes(tree: Tariff, set: Goods, items: [Product], codes: Group) -> Bool {
   codes.headings.size == items.size and every at, item in items {
     is_right(tree, set.component(item), :code(codes.headings[at]))
@@ -174,6 +189,12 @@ proof fn is_right_with(
       }
     } by {
       spec case = Case { goods: actual, codes: codes.headings }
+      prove every at, item in case.items() {
+        goods.own.components is some(said)
+          and at < said.size
+          and fills_in(inside(actual, item), goods.component(said[at]))
+      }
+
       case_is_complete(tree, case, ending)
     }
   }

@@ -203,6 +203,13 @@ proof fn all_are_kept(of_items: [HeadingId?], codes: [HeadingId]) {
   }
 }
 
+proof fn code_comes_from_items(tree: Tariff, actual: Product) {
+  claim if actual.is_set and actual.components is some(items) {
+    code_of(tree, actual)
+      == code_given(tree, actual, items.map(item => code_of(tree, inside(actual, item))))
+  }
+}
+
 // If a case has its items' own codes, its ending is the goods' ending.
 pub proof fn case_is_complete(tree: Tariff, case: Case, ending: Ending) {
   require has_own_codes(tree, case), must_end(tree, case, none, ending)
@@ -213,6 +220,7 @@ pub proof fn case_is_complete(tree: Tariff, case: Case, ending: Ending) {
 
   spec of_items = case.items().map(item => code_of(tree, inside(case.goods, item)))
   all_are_kept(of_items, case.codes)
+  code_comes_from_items(tree, case.goods)
   if ending is :code(leaf) and Int(leaf) < tree.headings.size {
     spec all = range_list(0, tree.headings.size).map(at => HeadingId.at(tree.headings, at))
     prove all[Int(leaf)] == leaf
@@ -255,4 +263,5 @@ pub proof fn circling_has_no_end(tree: Tariff, case: Case, among: Group) {
 
   spec of_items = case.items().map(item => code_of(tree, inside(case.goods, item)))
   all_are_kept(of_items, case.codes)
+  code_comes_from_items(tree, case.goods)
 }
