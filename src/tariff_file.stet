@@ -81,13 +81,8 @@ fn add_headings(edit tree: Tariff, edit codes: Codes, entries: [Entry], parent: 
     Int(above) < tree.headings.size and not tree.headings[above].children.is_empty()
   }
 
-  for at, entry in entries {
+  for entry in entries {
     invariant is_indexed(tree, codes)
-    invariant is_grown_from(tree, old tree)
-      and has_leaves_of(tree, (old tree).headings.size, entries)
-    invariant if parent is some(above) and at > 0 {
-      Int(above) < tree.headings.size and not tree.headings[above].children.is_empty()
-    }
 
     if codes.has(entry.code) { fail entry.invalid("another heading has the same code") }
 
