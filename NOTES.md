@@ -1,28 +1,7 @@
 # Notes
 
 ## Open questions
-SPEC.md is a brief, so these were decided here. The owner may want them otherwise.
-
-- **Does a note also beat the description of another heading?** Here it does. If a heading describes
-  the goods and its note sends them elsewhere, they go there, even if a heading beside it matches
-  too. If several such notes disagree, the tie-breakers choose between the headings that carry them.
-- **Does the heading that a note names have to describe the goods?** Here it doesn't: the note
-  decides. That heading's own notes, and those of every heading above it, still apply.
-- **When are notes circular?** Here, when following them for the product at hand leads back to a
-  heading that it was already sent to. Two chapters that point at each other for different goods are
-  normal in a tariff, so such a tariff isn't refused. A circle among the matching headings of one
-  level is reported even if a tie-breaker would have picked a heading outside it. A circle that
-  passes through any other heading is reported only if the goods are really sent into it.
-- **Does a note about an item move the whole box?** Here it moves only that item. A boxed set is
-  moved only by a note that speaks of sets.
-- **Does each item need a code if a heading describes the whole set?** Here it does, so a kit with
-  one item that no heading takes is `no_match`. The heading could take the kit regardless.
-- **Should a question name the places that notes lead to?** Here its candidates are on one level,
-  so they're the headings that carry the notes. If two notes disagree and nothing settles it, the
-  ruling has to name the excluded heading whose note is to be followed, and not the final code.
-- **How hard should it try to avoid a question?** Here a tie-breaker asks for any share, weight or
-  value that it lacks. So `greatest_weight` asks for the other shares of a blend that's 60% cotton,
-  though cotton has to win. It could decide from bounds, and give those in the reasoning.
+None.
 
 ## Rules that must always hold
 1. A final code is always an actual leaf of that country's tree.
@@ -55,18 +34,34 @@ SPEC.md is a brief, so these were decided here. The owner may want them otherwis
   excludes them with no destination.
 - A note has a say only if its heading matches the goods, or if they were sent to it or below it. Of
   a heading's notes, the first that covers the goods counts.
+- A note also beats the description of another heading. If a heading describes the goods and its
+  note sends them elsewhere, they go there, even if a heading beside it matches too. If several such
+  notes disagree, the tie-breakers choose between the headings that carry them.
+- The heading that a note names doesn't have to describe the goods. That heading's own notes, and
+  those of every heading above it, still apply.
+- Notes are circular when following them for the product at hand leads back to a heading that it was
+  already sent to. So a tariff isn't refused for two chapters that point at each other. A circle
+  among the matching headings of one level is reported even if a tie-breaker would have picked a
+  heading outside it. A circle that passes through any other heading is reported only if the goods
+  are really sent into it.
+- A note about an item moves only that item. A boxed set is moved only by a note that speaks of sets.
 - A heading gets credit in a tie-breaker only for the materials and functions by which it matches.
   It gets none for those under a `not`, a `part_of`, a `component`, an upper limit alone or a false
   alternative.
-- A tie-breaker that lacks a fact asks for it, and never passes to the next. `greatest_value`
-  doesn't separate headings for anything but a set.
+- A tie-breaker asks for any fact, share, weight or value that it lacks, and never passes to the
+  next. So `greatest_weight` asks for the other shares of a blend that's 60% cotton, though cotton
+  has to win. `greatest_value` doesn't separate headings for anything but a set.
 - One question is asked at a time. A heading in doubt isn't asked about if the tie-breakers already
   put it behind a sure one, unless its note might send the goods elsewhere. But nothing looks
   further ahead, so two answers may turn out to give the same code.
 - A question's candidates are the headings of its level that may yet win the goods, or whose note
   may send them on. Each condition is judged by itself, so a heading that only two conditions
   together rule out, such as "knitted" and "not knitted", is still listed.
-- A set has no code until each of its items has one, even an item that couldn't decide it. A circle
-  in any item is reported first, then an item that no heading takes, and then a question.
+- The candidates are the headings that carry the notes, and not the places that those lead to. If
+  two notes disagree and nothing settles it, the ruling has to name the excluded heading whose note
+  is to be followed, and not the final code.
+- A set has no code until each of its items has one, even an item that couldn't decide it. So a kit
+  with an item that no heading takes is `no_match`, even if a heading describes the whole kit. A
+  circle in any item is reported first, then an item that no heading takes, and then a question.
 - A bad line of products is reported on standard error and the rest are classified. A bad tariff
   stops the run before any answer. Unknown fields are refused in both.
