@@ -142,6 +142,9 @@ Proved, for every tariff and product:
   the heading of the next, or above or below it, and the last does that for the first.
 - A question is for something that the product really leaves out, unless it's for a ruling. One
   about a machine leads to the `part_of` that was written, and not to an item that inherits it.
+- Goods get a code only if each name in their `essential` is a material or function that was given,
+  or is the name of exactly one item of the set. That rests on a check that's made whenever a
+  `Product` is read, built or changed. A caller that builds a bad one by hand gets a panic.
 - A report has a code only if `classify` found one. It's then that leaf's own code, and the summary
   begins with it. The command calls `report.of` only through `report.answer`, which classifies.
 - No two headings of a tariff share a code. In one that `read_tariff` accepts, a leaf's code is that
@@ -181,6 +184,9 @@ Only tested, by examples:
 
 - That the needless questions which NOTES.md rules out aren't asked. Others can be.
 - Which trouble a set reports first.
+- That a bad `essential`, or a name that two items share, is refused wherever the product is nested,
+  and that good ones are accepted.
+- That another project can't build or change a tariff.
 - Reading the files, the wording of the reasoning and the questions, the command, and using the
   library from another project.
 - That damaged input doesn't cause a panic.
