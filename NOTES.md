@@ -11,21 +11,37 @@ None.
 4. Tie-breakers are applied in the order that the tariff gives, and a heading that lost to an
    earlier one never comes back.
 5. Circular notes are reported and never produce a code, and they never hang the program.
-6. A code is never a guess: however the facts that are unknown turn out, it stays the same.
-7. A question asks for something that the product leaves out, and answering it moves the product on.
+6. A code is never a guess: however the facts that are unknown turn out, it stays the same. That
+   includes whatever an unlisted material, a family or an unknown share turns out to be.
+7. A question asks for something that the product leaves out or says too vaguely, and answering it
+   moves the product on.
 8. A name in `essential` never counts in a tie-breaker unless it names a material or function that
    was given, or exactly one item of the set.
 9. No tariff that a caller can get has two headings with the same code.
 10. Saying on a box what it's a part of gives the same code as saying it on the box and on each item
     that doesn't say otherwise.
+11. No material's weight counts twice, even where a condition names both it and its family.
+12. A tariff with no list of materials never asks about a material's name. If it has no `heaviest`
+    either, families change none of its answers and don't slow it down.
 
 ## Other rules
 - Names of materials, functions, facts and words are compared without regard to case or outer
-  spaces. There are no synonyms or families: a heading for textiles lists the fibres. Codes are
-  compared exactly.
+  spaces, and are shown in lower case. There are no synonyms, but a tariff can list one as a kind.
+  Codes are compared exactly.
+- A list of materials that gives one family two entries is refused. An empty list is still a list,
+  so its tariff can't have a condition on materials.
+- Each `material`, `share` and `heaviest` is judged by itself. A product that says too little for
+  one leaves it unknown, even if its other materials would settle it. A family that another part of
+  the same `any` or `all` names doesn't count as named.
+- A family that's given beside one of its kinds is just the rest of it. So 60 of wool and 40 of
+  merino are 100% wool, and the reasoning says `wool (wool and merino)`.
+- A question about the essential character offers the product's own names for its materials.
 - Numbers are exact, with up to six decimal places. A material's share is more than 0, and the
   shares add up to exactly 100, so the known ones have to leave 0.000001 for each unknown one.
 - A condition on a share needs no question if the known shares put it on one side of the limit.
+- `heaviest` is false with no question if the product has none of the material. It asks for the
+  shares if some rival has to be heavier, but it isn't known which. It counts an unknown share as at
+  least 0.000001.
 - A set is refused if one of its items has a blank name.
 - A condition that nothing can meet, such as at least 90 and at most 10, is accepted in a tariff.
 - A fact of the wrong kind, such as a word where a number is needed, is asked for again.
