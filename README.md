@@ -96,6 +96,11 @@ that hold its items' codes. A heading or a note that speaks of a whole set has a
 beside `when` or in its place. A heading for whole sets needs one on the headings above it too,
 unless the set's items lead there.
 
+A tariff may have a list of `materials`, which gives each family its kinds:
+`{"textile": ["wool", "cotton"], "wool": ["merino"], "plastic": []}`. Every name in it is listed. The
+tariff is refused if a material is given as a kind twice, if it's inside itself, or if a condition
+names it and the list doesn't.
+
 | Condition | Holds if |
 |-|-|
 | `{"material": ["wool", "silk"]}` | it contains one of these |

@@ -6,6 +6,7 @@ pub module
 import ./src/classification
 import ./src/classify as classifier
 import ./src/condition
+import ./src/families
 import ./src/goods { Goods }
 import ./src/input
 import ./src/missing
@@ -41,6 +42,7 @@ pub type Percent = product.Percent
 pub type Product = product.Product
 
 // Tariffs.
+pub type Families = families.Families
 pub type Heading = tariff.Heading
 pub type HeadingId = tariff.HeadingId
 pub type Note = tariff.Note

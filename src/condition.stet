@@ -38,6 +38,17 @@ pub Condition is Json {
   flag as "is"
 }
 
+// Returns the materials that it names, at any depth.
+internal fn Condition.materials(self) -> List<Name> {
+  match self {
+    :all_of(parts) | :any_of(parts) => parts.flat_map(part => part.materials())
+    :negated(inner) | :component(inner) | :part_of(inner) => inner.materials()
+    :material(wanted) => wanted
+    :share(test) => test.of
+    :function(_) | :flag(_) | :number(_) | :choice(_) => []
+  }
+}
+
 // What a condition means for goods about which everything is known, as README.md's table gives it.
 // The claims judge the code by this, so it mustn't call any of that code.
 pub spec fn meets(actual: Product, condition: Condition) -> Bool {

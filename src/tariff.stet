@@ -1,6 +1,7 @@
 // One country's tree of headings.
 import ./actual { fills_in, is_left_out }
 import ./condition { Condition, Truth, meets }
+import ./families { Families }
 import ./goods { Goods }
 import ./product { Amount, Product }
 
@@ -66,6 +67,7 @@ pub data Heading {
 pub type Tariff {
   pub readonly country: Text,
   pub readonly tie_breakers: List<TieBreaker>,
+  pub readonly families: Families,
   pub readonly headings: List<Heading> = [],
   top: List<HeadingId> = [],
 }
@@ -118,8 +120,12 @@ pub spec fn Tariff.is_within(self, id: HeadingId, above: HeadingId) -> Bool {
 
 // Only this package builds or changes a tariff, so whatever a caller holds has passed the checks of
 // `read_tariff`.
-internal fn Tariff.new(take country: Text, take tie_breakers: List<TieBreaker>) -> Tariff {
-  Tariff { country, tie_breakers }
+internal fn Tariff.new(
+  take country: Text,
+  take tie_breakers: List<TieBreaker>,
+  take families: Families = Families(),
+) -> Tariff {
+  Tariff { country, tie_breakers, families }
 }
 
 // Adds a heading as the last of its level.

@@ -1,14 +1,21 @@
 // Reads a tariff from JSON, in which each heading holds those below it.
 import json { Json }
 import ./condition { Condition }
+import ./families { Families }
 import ./input { Invalid }
+import ./names { Name }
 import ./product { Amount }
 import ./tariff { HeadingId, Note, Scope, Tariff, Terms, TieBreaker }
 
 type Code = Text where not it.is_blank(), "can't be blank"
 type TopLevel = List<Entry> where not it.is_empty(), "needs at least one heading"
 
-data Document is Json { country: Code, tie_breakers: List<TieBreaker>, headings: TopLevel }
+data Document is Json {
+  country: Code,
+  tie_breakers: List<TieBreaker>,
+  materials: Map<Name, List<Name>>?,
+  headings: TopLevel,
+}
 
 data Entry {
   code: Code,
@@ -53,12 +60,36 @@ pub fn read_tariff(source: [u8]) -> Tariff {
   }
 
   document = input.decode<Document>(source)
-  var tree = Tariff(document.country, document.tie_breakers), codes = Codes()
+  families = Families.of(document.materials else Map())
+  if document.materials is not none { check_materials(families, document.headings) }
+
+  var tree = Tariff(document.country, document.tie_breakers, families), codes = Codes()
   add_headings(edit tree, edit codes, document.headings, none)
 
   // A note may name a later heading, so the notes wait until every heading is there.
   add_notes(edit tree, codes, document.headings)
   tree
+}
+
+// No product could match a name that isn't listed, so its goods would quietly get another code.
+fn check_materials(families: Families, entries: [Entry]) {
+  for entry in entries {
+    if (unlisted(families, entry.when) else unlisted(families, entry.sets)) is some(name) {
+      fail entry.invalid("it names \"{name}\", which isn't in \"materials\"")
+    }
+
+    for note in entry.notes {
+      if (unlisted(families, note.when) else unlisted(families, note.sets)) is some(name) {
+        fail entry.invalid("note {note.label} names \"{name}\", which isn't in \"materials\"")
+      }
+    }
+
+    check_materials(families, entry.children)
+  }
+}
+
+fn unlisted(families: Families, condition: Condition?) -> Name? {
+  (try condition).materials().first_where(name => not families.lists(name))
 }
 
 // The headings that were there keep their codes, and one that had children still has.

@@ -66,3 +66,35 @@ test "a note says which goods it excludes" {
   expect refusal(`{"code": "1", "title": "", "other": true, "notes": [{"label": "1a"}]}`)
     == `heading 1: note 1a needs "when" or "sets"`
 }
+
+// Reads a tariff with this list of materials, whose heading 2 has these fields.
+fn listing(materials: Str, fields: Str) -> Text {
+  source = `
+    {"country": "XA", "tie_breakers": [], "materials": LIST, "headings": [
+      {"code": "1", "title": "", "other": true, "children": [{"code": "2", "title": "", FIELDS}]}]}
+    `
+
+  _ = read_tariff(source.replace("LIST", materials).replace("FIELDS", fields)) catch e {
+    return "{e}"
+  }
+
+  "accepted"
+}
+
+test "with a list, every condition names only materials that are in it" {
+  named = each(`{"material": ["wool", "Silk"]}`, `{"share": {"of": ["silk"], "at_most": 5}}`)
+  around = each("IT", `{"not": {"component": IT}}`, `{"all": [{"any": [{"part_of": IT}]}]}`)
+  rule = each(`"when": `, `"sets": `) + around.replace("IT", named)
+  (fields, culprit) =
+    each((rule, "it"), (`"other": true, "notes": [{"label": "2a", ` + rule + "}]", "note 2a"))
+
+  expect listing(`{"textile": ["wool"]}`, fields)
+    == "heading 2: {culprit} names \"silk\", which isn't in \"materials\""
+  expect listing(`{"textile": ["wool", "silk"]}`, fields) == "accepted"
+}
+
+test "an empty list lists nothing, and needn't list functions or facts" {
+  expect listing("\{}", `"when": {"material": ["wool"]}`)
+    == `heading 2: it names "wool", which isn't in "materials"`
+  expect listing("\{}", `"when": {"all": [{"function": ["wear"]}, {"is": "hat"}]}`) == "accepted"
+}
