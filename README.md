@@ -101,6 +101,12 @@ A tariff may have a list of `materials`, which gives each family its kinds:
 tariff is refused if a material is given as a kind twice, if it's inside itself, or if a condition
 names it and the list doesn't.
 
+A material counts as itself and as every family above it, and a family's share is the total of what
+counts as it. In a tie-breaker, a heading gets credit for the product's own materials that count as
+a name by which it matches, and `essential` names them as the product writes them. The reasoning
+shows them in brackets: `it's 55% textile (nylon and cotton)`. In a tariff with no list, each
+material stands alone in no family.
+
 | Condition | Holds if |
 |-|-|
 | `{"material": ["wool", "silk"]}` | it contains one of these |

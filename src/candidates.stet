@@ -34,7 +34,7 @@ pub fn of_level(
     invariant every each in others { tree.is_child(each.rival.heading, parent) }
 
     terms = tree.terms(heading)
-    described = terms.scope.covers(goods)
+    described = terms.scope.covers(tree.families, goods)
     if described is not :no {
       var each = prospect(tree, goods, heading, :described)
       if described is :unknown(missing) {

@@ -3,10 +3,12 @@
 import format
 import json { Json }
 import ./actual { fills_in, inside, is_left_out }
+import ./blend { has_any, is_among, weight_as }
+import ./families { Families }
 import ./goods { Goods }
 import ./missing { Hop, Missing, Need }
 import ./names { Name }
-import ./product { Number, Product, Share, share_of, total_share }
+import ./product { Number, Product, Share }
 
 pub type Names = List<Name> where not it.is_empty(), "needs at least one name"
 
@@ -51,14 +53,15 @@ internal fn Condition.materials(self) -> List<Name> {
 
 // What a condition means for goods about which everything is known, as README.md's table gives it.
 // The claims judge the code by this, so it mustn't call any of that code.
-pub spec fn meets(actual: Product, condition: Condition) -> Bool {
+pub spec fn meets(families: Families, actual: Product, condition: Condition) -> Bool {
   match condition {
-    :all_of(parts) => every part in parts { meets(actual, part) }
-    :any_of(parts) => any part in parts { meets(actual, part) }
-    :negated(inner) => not meets(actual, inner)
-    :material(wanted) => actual.materials is some(all) and any name in wanted { all.has(name) }
+    :all_of(parts) => every part in parts { meets(families, actual, part) }
+    :any_of(parts) => any part in parts { meets(families, actual, part) }
+    :negated(inner) => not meets(families, actual, inner)
+    :material(wanted) => actual.materials is some(all) and has_any(families, all, wanted)
     :share(test) => {
-      actual.materials is some(all) and is_in_range(total_share(all, test.of), test.range.value)
+      actual.materials is some(all)
+        and is_in_range(weight_as(families, all, test.of), test.range.value)
     }
     :function(wanted) => actual.functions is some(all) and any name in wanted { all.has(name) }
     :flag(fact) => actual.facts.get(fact) is some(:flag(true))
@@ -68,17 +71,17 @@ pub spec fn meets(actual: Product, condition: Condition) -> Bool {
     }
     :choice(test) => actual.facts.get(test.of) is some(:choice(value)) and test.among.has(value)
     :component(inner) => actual.components is some(all)
-      and any each in all { meets(inside(actual, each), inner) }
-    :part_of(inner) => actual.part_of is some(host) and meets(host, inner)
+      and any each in all { meets(families, inside(actual, each), inner) }
+    :part_of(inner) => actual.part_of is some(host) and meets(families, host, inner)
   }
 }
 
 // Whether the goods meet the condition is `verdict`, however their unknown facts turn out.
-pub spec fn is_sure(goods: Goods, condition: Condition, verdict: Bool) -> Bool {
+pub spec fn is_sure(families: Families, goods: Goods, condition: Condition, verdict: Bool) -> Bool {
   opaque
 
   every actual: Product {
-    if fills_in(actual, goods) { meets(actual, condition) == verdict }
+    if fills_in(actual, goods) { meets(families, actual, condition) == verdict }
   }
 }
 
@@ -120,14 +123,14 @@ fn Truth.behind(take self, hop: Hop) -> Truth {
 
 // One part whose truth is `deciding` settles it, even after an unknown, so that nobody is asked
 // what doesn't matter.
-fn judge_parts(parts: [Condition], goods: Goods, deciding: Bool) -> Truth {
+fn judge_parts(families: Families, parts: [Condition], goods: Goods, deciding: Bool) -> Truth {
   decreases (parts.sum(part => part.size()), 1)
   claim if result == Truth.of(deciding) {
-    any part in parts { is_sure(goods, part, deciding) }
+    any part in parts { is_sure(families, goods, part, deciding) }
   }
 
   claim if result == Truth.of(not deciding) {
-    every part in parts { is_sure(goods, part, not deciding) }
+    every part in parts { is_sure(families, goods, part, not deciding) }
   }
 
   claim if result is :unknown(gap) { is_left_out(goods, gap) }
@@ -136,10 +139,10 @@ fn judge_parts(parts: [Condition], goods: Goods, deciding: Bool) -> Truth {
   for at, part in parts {
     invariant if verdict is not :unknown(_) {
       verdict == Truth.of(not deciding)
-        and every each in parts[..at] { is_sure(goods, each, not deciding) }
+        and every each in parts[..at] { is_sure(families, goods, each, not deciding) }
     }
 
-    truth = part.judge(goods)
+    truth = part.judge(families, goods)
     if truth == Truth.of(deciding) { return truth }
     if verdict is not :unknown(_) { verdict = truth }
   }
@@ -148,20 +151,20 @@ fn judge_parts(parts: [Condition], goods: Goods, deciding: Bool) -> Truth {
 }
 
 // In the same way, one component that meets the condition settles it.
-fn judge_components(inner: Condition, goods: Goods) -> Truth {
+fn judge_components(families: Families, inner: Condition, goods: Goods) -> Truth {
   decreases (inner.size(), 1)
-  claim if result is :yes { is_sure(goods, :component(inner), true) }
-  claim if result is :no { is_sure(goods, :component(inner), false) }
+  claim if result is :yes { is_sure(families, goods, :component(inner), true) }
+  claim if result is :no { is_sure(families, goods, :component(inner), false) }
   claim if result is :unknown(gap) { is_left_out(goods, gap) }
 
   components = goods.own.components else return lacks(goods, :components)
   var verdict = Truth.no
   for at, component in components {
     invariant if verdict is :no {
-      every each in components[..at] { is_sure(goods.component(each), inner, false) }
+      every each in components[..at] { is_sure(families, goods.component(each), inner, false) }
     }
 
-    match inner.judge(goods.component(component)) {
+    match inner.judge(families, goods.component(component)) {
       :yes => return :yes
       :unknown(gap) if verdict is :no => verdict = :unknown(gap.behind_component(at, component))
       else => {}
@@ -204,25 +207,25 @@ fn Range.has_share(self, share: Share) -> Bool? {
 }
 
 // A fact of the wrong kind, such as "yes" for a flag, is asked for again and never taken as false.
-internal fn Condition.judge(self, goods: Goods) -> Truth {
+internal fn Condition.judge(self, families: Families, goods: Goods) -> Truth {
   decreases (@size(), 0)
 
   // A yes or a no stands however the unknown facts turn out.
-  claim if result is :yes { is_sure(goods, self, true) }
-  claim if result is :no { is_sure(goods, self, false) }
+  claim if result is :yes { is_sure(families, goods, self, true) }
+  claim if result is :no { is_sure(families, goods, self, false) }
   claim if result is :unknown(gap) { is_left_out(goods, gap) }
 
   match self {
-    :all_of(parts) => judge_parts(parts, goods, deciding: false)
-    :any_of(parts) => judge_parts(parts, goods, deciding: true)
-    :negated(inner) => inner.judge(goods).opposite()
+    :all_of(parts) => judge_parts(families, parts, goods, deciding: false)
+    :any_of(parts) => judge_parts(families, parts, goods, deciding: true)
+    :negated(inner) => inner.judge(families, goods).opposite()
     :material(wanted) => {
       materials = goods.own.materials else return lacks(goods, :materials)
-      Truth.of(wanted.any(name => materials.has(name)))
+      Truth.of(blend.contains(families, materials, wanted))
     }
     :share(test) => {
       materials = goods.own.materials else return lacks(goods, :materials)
-      share = share_of(materials, test.of)
+      share = blend.share_as(families, materials, test.of)
       Truth.of(test.range.value.has_share(share) else return lacks(goods, :shares))
     }
     :function(wanted) => {
@@ -242,10 +245,10 @@ internal fn Condition.judge(self, goods: Goods) -> Truth {
         goods.own.facts.get(test.of) else return lacks(goods, :choice(test.of, test.among))
       Truth.of(test.among.has(value))
     }
-    :component(inner) => judge_components(inner, goods)
+    :component(inner) => judge_components(families, inner, goods)
     :part_of(inner) => {
       host = goods.host() else return :no
-      inner.judge(host).behind(:part_of)
+      inner.judge(families, host).behind(:part_of)
     }
   }
 }
@@ -253,17 +256,27 @@ internal fn Condition.judge(self, goods: Goods) -> Truth {
 pub type Ground = materials | functions
 
 // The goods meet the condition, and this material or function of theirs is a reason why.
-pub spec fn rests_on(actual: Product, condition: Condition, kind: Ground, name: Name) -> Bool {
-  claim if result { meets(actual, condition) }
+pub spec fn rests_on(
+  families: Families,
+  actual: Product,
+  condition: Condition,
+  kind: Ground,
+  name: Name,
+) -> Bool {
+  claim if result { meets(families, actual, condition) }
 
   is_material = kind == :materials and actual.materials is some(all) and all.has(name)
   is_function = kind == :functions and actual.functions is some(all) and all.has(name)
-  meets(actual, condition) and match condition {
-    :all_of(parts) | :any_of(parts) => any part in parts { rests_on(actual, part, kind, name) }
-    :material(wanted) => is_material and wanted.has(name)
+  meets(families, actual, condition) and match condition {
+    :all_of(parts) | :any_of(parts) => any part in parts {
+      rests_on(families, actual, part, kind, name)
+    }
+    :material(wanted) => is_material and is_among(families, name, wanted)
     :share(test) => {
       range = test.range.value
-      is_material and test.of.has(name) and (range.at_least else range.more_than) is not none
+      is_material
+        and is_among(families, name, test.of)
+        and (range.at_least else range.more_than) is not none
     }
     :function(wanted) => is_function and wanted.has(name)
     else => false
@@ -272,14 +285,17 @@ pub spec fn rests_on(actual: Product, condition: Condition, kind: Ground, name: 
 
 // If the goods turn out to meet the condition, it rests on just these names.
 pub spec fn are_grounds(
+  families: Families,
   goods: Goods,
   condition: Condition,
   kind: Ground,
   names: Set<Name>,
 ) -> Bool {
   every actual: Product {
-    if fills_in(actual, goods) and meets(actual, condition) {
-      every name: Name { names.has(name) == rests_on(actual, condition, kind, name) }
+    if fills_in(actual, goods) and meets(families, actual, condition) {
+      every name: Name {
+        names.has(name) == rests_on(families, actual, condition, kind, name)
+      }
     }
   }
 }
@@ -287,35 +303,36 @@ pub spec fn are_grounds(
 // Returns those of the product's materials or functions that count toward meeting the condition.
 // One that's named only under a `not`, an upper limit or a false alternative doesn't count. Fails
 // with `Missing` if that isn't known.
-internal fn Condition.grounds(self, goods: Goods, kind: Ground) -> Set<Name> {
+internal fn Condition.grounds(self, families: Families, goods: Goods, kind: Ground) -> Set<Name> {
   claim if fails gap { is_left_out(goods, gap) }
-  claim if succeeds { are_grounds(goods, self, kind, result) }
+  claim if succeeds { are_grounds(families, goods, self, kind, result) }
 
   match self {
     :all_of(parts) | :any_of(parts) => {
       var found = Set<Name>()
       for at, part in parts {
         invariant every actual: Product {
-          if fills_in(actual, goods) and meets(actual, self) {
+          if fills_in(actual, goods) and meets(families, actual, self) {
             every name: Name {
-              found.has(name) == any each in parts[..at] { rests_on(actual, each, kind, name) }
+              found.has(name)
+                == any each in parts[..at] { rests_on(families, actual, each, kind, name) }
             }
           }
         }
 
-        truth = if self is :any_of(_) { part.judge(goods) } else { Truth.yes }
+        truth = if self is :any_of(_) { part.judge(families, goods) } else { Truth.yes }
         if truth is :no { continue }
 
-        names = part.grounds(goods, kind)
+        names = part.grounds(families, goods, kind)
         if truth is :unknown(gap) and not names.is_empty() { fail gap }
         found.add_all(names)
       }
 
       found
     }
-    :material(wanted) if kind == :materials => materials_among(goods, wanted)
+    :material(wanted) if kind == :materials => materials_among(families, goods, wanted)
     :share(test) if kind == :materials and test.range.value.has_minimum() => {
-      materials_among(goods, test.of)
+      materials_among(families, goods, test.of)
     }
     :function(wanted) if kind == :functions => {
       functions = goods.own.functions
@@ -328,7 +345,7 @@ internal fn Condition.grounds(self, goods: Goods, kind: Ground) -> Set<Name> {
 
 fn Range.has_minimum(self) -> Bool { @at_least is not none or @more_than is not none }
 
-fn materials_among(goods: Goods, wanted: [Name]) -> Set<Name> {
+fn materials_among(families: Families, goods: Goods, wanted: [Name]) -> Set<Name> {
   materials = goods.own.materials else fail Missing { need: :materials, subject: goods.own.name }
-  Set.of(wanted.filter(name => materials.has(name)))
+  blend.counted_as(families, materials, wanted)
 }

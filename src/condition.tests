@@ -7,7 +7,7 @@ const jumper = `
   `
 
 fn judged(condition: Str, goods: Str = jumper) -> Truth {
-  json.decode_strict<Condition>(condition).judge(Goods(read_product(goods)))
+  json.decode_strict<Condition>(condition).judge(Families(), Goods(read_product(goods)))
 }
 
 fn need(condition: Str, goods: Str = `{"name": "bare"}`) -> Need? {

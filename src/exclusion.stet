@@ -13,13 +13,14 @@ pub data Exclusion { applies: NoteId?, open: List<OpenNote> }
 
 // Every note of the heading is known not to cover the goods.
 pub spec fn is_clear(tree: Tariff, goods: Goods, heading: HeadingId) -> Bool {
-  Int(heading) < tree.headings.size
-    and every note in tree.headings[heading].notes { note.scope.covers(goods) is :no }
+  Int(heading) < tree.headings.size and every note in tree.headings[heading].notes {
+    note.scope.covers(tree.families, goods) is :no
+  }
 }
 
 pub spec fn is_excluded(tree: Tariff, actual: Product, heading: HeadingId) -> Bool {
   Int(heading) < tree.headings.size
-    and any note in tree.headings[heading].notes { note.scope.includes(actual) }
+    and any note in tree.headings[heading].notes { note.scope.includes(tree.families, actual) }
 }
 
 // Where the first of the heading's notes that covers the goods sends them.
@@ -29,7 +30,9 @@ pub spec fn sends_to(tree: Tariff, actual: Product, heading: HeadingId) -> Headi
   }
 
   if Int(heading) >= tree.headings.size { return none }
-  tree.headings[heading].notes.first_where(note => note.scope.includes(actual))?.send_to
+  tree.headings[heading].notes.first_where(
+    note => note.scope.includes(tree.families, actual)
+  )?.send_to
 }
 
 // The note covers the goods however their unknown facts turn out, and no earlier note of its
@@ -37,7 +40,7 @@ pub spec fn sends_to(tree: Tariff, actual: Product, heading: HeadingId) -> Headi
 pub spec fn is_binding(tree: Tariff, goods: Goods, id: NoteId) -> Bool {
   tree.has_note(id) and every actual: Product {
     if fills_in(actual, goods) {
-      tree.note(id).scope.includes(actual)
+      tree.note(id).scope.includes(tree.families, actual)
         and sends_to(tree, actual, id.heading) == tree.note(id).send_to
     }
   }
@@ -72,7 +75,7 @@ pub fn find(tree: Tariff, goods: Goods, heading: HeadingId) -> Exclusion {
   var open = List<OpenNote>()
   for position, note in tree.headings[heading].notes {
     id = NoteId { heading, position }
-    match note.scope.covers(goods) {
+    match note.scope.covers(tree.families, goods) {
       :no => {}
       :unknown(missing) => open.push(OpenNote { note: id, missing })
       :yes => {

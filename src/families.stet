@@ -69,3 +69,44 @@ fn inside_itself(family_of: Map<Name, Name>, start: Name) -> Invalid {
 fn invalid(reason: Str) -> Invalid { Invalid { place: "materials", reason } }
 
 pub fn Families.lists(self, name: Name) -> Bool { @positions.has(name) }
+
+pub fn Families.is_empty(self) -> Bool { @members.is_empty() }
+
+// The family that has it as a kind. A name that isn't listed is in no family.
+pub spec fn Families.family_of(self, name: Name) -> Name? {
+  claim if result is some(family) { 0 <= @position(family) < @position(name) }
+
+  at = @positions.get(name) else return none
+  if @members[at].family is some(above) { @members[above].name } else { none }
+}
+
+spec fn Families.position(self, name: Name) -> Int {
+  if @positions.get(name) is some(at) { at } else { -1 }
+}
+
+// It's `above` itself, or somewhere below it.
+pub spec fn Families.is_within(self, name: Name, above: Name) -> Bool {
+  decreases @position(name) + 1
+  claim if result and name != above { 0 <= @position(above) < @position(name) }
+
+  name == above or (@family_of(name) is some(family) and @is_within(family, above))
+}
+
+// A material counts as itself, and as every family above it.
+pub fn Families.counts_as(self, material: Name, name: Name) -> Bool {
+  claim result == @is_within(material, name)
+
+  if material == name { return true }
+
+  var at = @positions.get(material) else return false
+  goal = @positions.get(name) else return false
+  while at > goal {
+    invariant at < @members.size
+      and @is_within(material, name) == @is_within(@members[at].name, name)
+    decreases at
+
+    at = @members[at].family else return false
+  }
+
+  at == goal
+}

@@ -283,6 +283,84 @@ test "the components of an article inherit nothing, and may share a name" with s
     == [`valve in Northland: B "Other"`, `  - B "Other" takes it, as no heading beside it does`]
 }
 
+const material_list = `
+  "materials": {
+    "textile": ["wool", "cotton", "silk", "synthetic"], "wool": ["merino", "lambswool"],
+    "synthetic": ["polyester", "nylon"], "steel": ["stainless steel", "carbon steel"], "plastic": []},
+  `
+
+const housewares = `{"country": "Northland",` + material_list + `
+  "tie_breakers": ["essential_character", "greatest_weight"],
+  "headings": [
+    {"code": "39", "title": "Plastics", "when": {"material": ["plastic"]}, "notes": [
+      {"label": "39.2", "when": {"share": {"of": ["textile"], "more_than": 50}}, "send_to": "63"}]},
+    {"code": "63", "title": "Textile articles",
+     "when": {"share": {"of": ["textile"], "at_least": 85}}},
+    {"code": "73", "title": "Steel", "when": {"material": ["steel"]}, "children": [
+      {"code": "7318", "title": "Bolts", "when": {"function": ["fastening"]}},
+      {"code": "7323", "title": "Kitchenware", "when": {"function": ["cooking"]}, "children": [
+        {"code": "7323.93", "title": "Stainless", "when": {"material": ["stainless steel"]}},
+        {"code": "7323.99", "title": "Other", "other": true}]}]}]}
+  `
+
+fn article(name: Str, materials: Str, function: Str, more: Str = "") -> Text {
+  "\{\"name\": \"{name}\", \"materials\": \{{materials}}, \"functions\": [\"{function}\"]{more}}"
+}
+
+test "a family counts its kinds in headings, notes and tie-breakers" with scenarios {
+  bag = article("bag", `"plastic": 45, "nylon": 30, "cotton": 25`, "carrying")
+  clip = article(
+    "clip",
+    `"plastic": 40, "stainless steel": 35, "carbon steel": 25`,
+    "fastening",
+    `, "essential": []`,
+  )
+  ladle = article(
+    "ladle",
+    `"plastic": 80, "stainless steel": 20`,
+    "cooking",
+    `, "essential": ["stainless steel"]`,
+  )
+
+  result = run_on([bag, clip, ladle], housewares)
+  expect result.exit_code == 0
+  expect result.stdout.lines() == [
+    `bag in Northland: 63 "Textile articles"`,
+    `  - Note 39.2 excludes it from 39 "Plastics": it's 55% textile (nylon and cotton)`,
+    `  - Note 39.2 sends it to 63 "Textile articles"`,
+    `  - 63 "Textile articles" takes it by that note`,
+    `clip in Northland: 7318 "Bolts"`,
+    `  - Tie-breaker essential_character doesn't separate 39 and 73`,
+    `  - Tie-breaker greatest_weight prefers 73 (60) to 39 (40)`,
+    `  - 73 "Steel" describes it: it contains steel (stainless steel and carbon steel)`,
+    `  - 7318 "Bolts" describes it: it's for fastening`,
+    `ladle in Northland: 7323.93 "Stainless"`,
+    `  - Tie-breaker essential_character prefers 73 to 39`,
+    `  - 73 "Steel" describes it: it contains steel (stainless steel)`,
+    `  - 7323 "Kitchenware" describes it: it's for cooking`,
+    `  - 7323.93 "Stainless" describes it: it contains stainless steel`,
+  ]
+}
+
+test "a tariff with a bad list stops the run, and names the material" with scenarios {
+  (tariff, complaint) = each(
+    (
+      housewares.replace(`"plastic": []`, `"plastic": [], "leather": ["suede", "Nylon"]`),
+      `materials: "nylon" is given as a kind twice`,
+    ),
+    (
+      housewares.replace(
+        `{"share": {"of": ["textile"], "more_than": 50}}`,
+        `{"not": {"component": {"material": ["rubber"]}}}`,
+      ),
+      `heading 39: note 39.2 names "rubber", which isn't in "materials"`,
+    ),
+  )
+
+  expect run_on([article("jumper", `"wool": 100`, "clothing")], tariff)
+    == CommandResult { exit_code: 2, stderr: "customs: tariff: {complaint}\n" }
+}
+
 // Changes one byte of the tariff or of the products. Each is either refused or works.
 test "damaged input doesn't crash the library" (position: u16, new_byte: u8, is_tariff: Bool) {
   var tariff_source = copy northland, catalogue = copy products

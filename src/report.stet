@@ -123,7 +123,7 @@ fn Report.add(edit self, tree: Tariff, goods: Goods, step: Step) {
     :excluded(id) => {
       note = tree.note(id)
       quoted = if note.text.is_empty() { "" } else { " (\"{note.text}\")" }
-      "Note {note.label}{quoted} excludes it from {titled(tree, id.heading)}{because(note.scope, goods)}"
+      "Note {note.label}{quoted} excludes it from {titled(tree, id.heading)}{because(tree, note.scope, goods)}"
     }
     :overruled(heading) => "{titled(tree, heading)} matches too, but a note beats a description"
     :sent(id) => "Note {tree.note(id).label} sends it to {titled(tree, destination(tree, id))}"
@@ -146,15 +146,16 @@ fn Report.add_item(edit self, item: Report) {
 
 fn why_entered(tree: Tariff, goods: Goods, heading: HeadingId, basis: Basis) -> Text {
   match basis {
-    :described => " describes it{because(tree.terms(heading).scope, goods)}"
+    :described => " describes it{because(tree, tree.terms(heading).scope, goods)}"
     :holds(positions) => " holds {listed(positions.map(at => goods.own.items()[at].name), "and")}"
     :other => " takes it, as no heading beside it does"
     :sent => " takes it by that note"
   }
 }
 
-fn because(scope: Scope, goods: Goods) -> Text {
-  facts = wording.evidence(scope.condition_for(goods.own) else panic("it covers the goods"), goods)
+fn because(tree: Tariff, scope: Scope, goods: Goods) -> Text {
+  rule = scope.condition_for(goods.own) else panic("it covers the goods")
+  facts = wording.evidence(tree.families, rule, goods)
   if facts.is_empty() { "" } else { ": " + facts.join("; ") }
 }
 

@@ -21,7 +21,7 @@ pub spec fn Case.is_of(self, goods: Goods) -> Bool {
 }
 
 pub spec fn is_described(tree: Tariff, case: Case, id: HeadingId) -> Bool {
-  Int(id) < tree.headings.size and tree.headings[id].terms.scope.includes(case.goods)
+  Int(id) < tree.headings.size and tree.headings[id].terms.scope.includes(tree.families, case.goods)
 }
 
 // The positions of the items whose own codes are at or under the heading.
@@ -47,7 +47,7 @@ pub spec fn held(tree: Tariff, case: Case, id: HeadingId) -> [Int] {
 pub spec fn is_ground(tree: Tariff, case: Case, id: HeadingId, kind: Ground, name: Name) -> Bool {
   Int(id) < tree.headings.size
     and tree.headings[id].terms.scope.articles is some(condition)
-    and rests_on(case.goods, condition, kind, name)
+    and rests_on(tree.families, case.goods, condition, kind, name)
 }
 
 pub spec fn matches_by(tree: Tariff, case: Case, id: HeadingId, name: Name) -> Bool {

@@ -225,7 +225,7 @@ fn grounds_of(tree: Tariff, goods: Goods, rival: Contender, kind: Ground) -> Set
 
   if rival.basis is not :described { return Set() }
   description = tree.terms(rival.heading).scope.articles else return Set()
-  description.grounds(goods, kind)
+  description.grounds(tree.families, goods, kind)
 }
 
 // A heading that takes the set as a whole holds all of its items.

@@ -183,7 +183,7 @@ fn sort_out(tree: Tariff, goods: Goods, contents: Contents, parent: HeadingId?) 
     }
 
     terms = tree.terms(heading)
-    described = terms.scope.covers(goods)
+    described = terms.scope.covers(tree.families, goods)
     if described is not :no {
       found.add(tree, goods, heading, :described, described)
     } else if contents.get(heading) is some(items) {

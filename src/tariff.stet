@@ -25,23 +25,23 @@ pub fn Scope.condition_for(self, goods: Product) -> read Condition? {
   if goods.is_set { @sets } else { @articles }
 }
 
-pub spec fn Scope.includes(self, actual: Product) -> Bool {
+pub spec fn Scope.includes(self, families: Families, actual: Product) -> Bool {
   if actual.is_set {
-    @sets is some(condition) and meets(actual, condition)
+    @sets is some(condition) and meets(families, actual, condition)
   } else {
-    @articles is some(condition) and meets(actual, condition)
+    @articles is some(condition) and meets(families, actual, condition)
   }
 }
 
-internal fn Scope.covers(self, goods: Goods) -> Truth {
+internal fn Scope.covers(self, families: Families, goods: Goods) -> Truth {
   claim if result is :unknown(gap) { is_left_out(goods, gap) }
   claim every actual: Product {
     if fills_in(actual, goods) and result is not :unknown(_) {
-      @includes(actual) == (result is :yes)
+      @includes(families, actual) == (result is :yes)
     }
   }
 
-  (@condition_for(goods.own) else return :no).judge(goods)
+  (@condition_for(goods.own) else return :no).judge(families, goods)
 }
 
 // What a heading says, apart from its place in the tree.

@@ -1,9 +1,11 @@
 // Puts into English why a condition holds, and what a product leaves out.
+import ./blend
 import ./condition { Condition, Truth }
+import ./families { Families }
 import ./goods { Goods }
 import ./missing { Missing }
 import ./names { Name }
-import ./product { Fact, Number, Product, Share, share_of }
+import ./product { Fact, Materials, Number, Product, Share }
 
 pub fn number(value: Number) -> Text { value.text().without_trailing_zeros() }
 
@@ -22,25 +24,43 @@ pub fn listed(words: [Text], conjunction: Str) -> Text {
 
 fn names(all: [Name], conjunction: Str) -> Text { listed(all.map(name => "{name}"), conjunction) }
 
+// Follows each family by the materials that count as it, as in "wool (merino) or silk".
+fn with_kinds(families: Families, materials: Materials, all: [Name], conjunction: Str) -> Text {
+  if families.is_empty() { return names(all, conjunction) }
+
+  words = all.map(name => {
+    kinds = blend.counted_as(families, materials, [name]).keys()
+    if kinds.all(kind => kind == name) { "{name}" } else { "{name} ({names(kinds, "and")})" }
+  })
+
+  listed(words, conjunction)
+}
+
 // Returns the facts about the goods that settle a condition, which mustn't be unknown.
-pub fn evidence(rule: Condition, goods: Goods) -> List<Text> {
-  holds = rule.judge(goods) is :yes
+pub fn evidence(families: Families, rule: Condition, goods: Goods) -> List<Text> {
+  holds = rule.judge(families, goods) is :yes
   match rule {
     :all_of(parts) | :any_of(parts) => {
-      if holds == (rule is :all_of(_)) { return parts.flat_map(part => evidence(part, goods)) }
+      if holds == (rule is :all_of(_)) {
+        return parts.flat_map(part => evidence(families, part, goods))
+      }
 
-      deciding = parts.first_where(part => part.judge(goods) == Truth.of(holds))
+      deciding = parts.first_where(part => part.judge(families, goods) == Truth.of(holds))
         else panic("one part settles it")
-      evidence(deciding, goods)
+      evidence(families, deciding, goods)
     }
-    :negated(inner) => evidence(inner, goods)
+    :negated(inner) => evidence(families, inner, goods)
     :material(wanted) => {
       if not holds { return ["it contains no {names(wanted, "or")}"] }
-      ["it contains {names(wanted.filter(name => known(goods.own.materials).has(name)), "and")}"]
+
+      materials = known(goods.own.materials)
+      present = wanted.filter(name => blend.contains(families, materials, [name]))
+      ["it contains {with_kinds(families, materials, present, "and")}"]
     }
     :share(test) => {
-      share = share_of(known(goods.own.materials), test.of)
-      ["it's {percentage(share)} {names(test.of, "or")}"]
+      materials = known(goods.own.materials)
+      share = blend.share_as(families, materials, test.of)
+      ["it's {percentage(share)} {with_kinds(families, materials, test.of, "or")}"]
     }
     :function(wanted) => {
       if not holds { return ["it isn't for {names(wanted, "or")}"] }
@@ -54,21 +74,23 @@ pub fn evidence(rule: Condition, goods: Goods) -> List<Text> {
       components = all.map(each => goods.component(each))
       if components.is_empty() { return ["it has no components"] }
 
-      found = components.first_where(each => inner.judge(each) is :yes)
-      if found is some(one) { return ["it includes {with_evidence(inner, one)}"] }
-      ["it includes only {listed(components.map(each => with_evidence(inner, each)), "and")}"]
+      found = components.first_where(each => inner.judge(families, each) is :yes)
+      if found is some(one) { return ["it includes {with_evidence(families, inner, one)}"] }
+      [
+        "it includes only {listed(components.map(each => with_evidence(families, inner, each)), "and")}",
+      ]
     }
     :part_of(inner) => {
       host = goods.host() else return ["it isn't a part"]
-      ["it's a part of {with_evidence(inner, host)}"]
+      ["it's a part of {with_evidence(families, inner, host)}"]
     }
   }
 }
 
 fn known<T: Copy>(value: T?) -> T { value else panic("a settled condition rests on known facts") }
 
-fn with_evidence(rule: Condition, goods: Goods) -> Text {
-  facts = evidence(rule, goods)
+fn with_evidence(families: Families, rule: Condition, goods: Goods) -> Text {
+  facts = evidence(families, rule, goods)
   if facts.is_empty() { goods.own.name } else { "{goods.own.name} ({facts.join("; ")})" }
 }
 

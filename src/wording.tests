@@ -10,7 +10,7 @@ const blade = `
   `
 
 fn why(rule: Str) -> Text {
-  evidence(input.decode<Condition>(rule), Goods(read_product(blade))).join("; ")
+  evidence(Families(), input.decode<Condition>(rule), Goods(read_product(blade))).join("; ")
 }
 
 test "each kind of condition cites the product" {
@@ -31,7 +31,7 @@ test "each kind of condition cites the product" {
 test "a share that's only partly known is cited by its bounds" {
   rule = input.decode<Condition>(`{"share": {"of": ["wool"], "at_least": 85}}`)
   blend = read_product(`{"name": "it", "materials": {"cotton": 60, "wool": null, "silk": null}}`)
-  expect evidence(rule, Goods(blend)) == ["it's between 0% and 40% wool"]
+  expect evidence(Families(), rule, Goods(blend)) == ["it's between 0% and 40% wool"]
 }
 
 test "only what settles a condition is cited" {

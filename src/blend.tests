@@ -1,0 +1,83 @@
+// Conditions on materials, in a tariff that has a list of them.
+import ./condition { Condition }
+import ./goods { Goods }
+import ./helpers { answer }
+import ./input
+import ./product { read_product }
+import ./tariff_file { read_tariff }
+import ./wording
+
+const list = `
+  {"textile": ["wool", "cotton", "silk", "synthetic"], "wool": ["merino", "lambswool"],
+   "synthetic": ["polyester", "nylon"], "steel": ["stainless", "carbon"], "plastic": []}
+  `
+
+// Returns whether the condition holds and why, or else the question.
+fn judged_of(rule: Str, product: Str) -> Text {
+  families = Families.of(input.decode<Map<Name, List<Name>>>(list))
+  (condition, read) = (input.decode<Condition>(rule), read_product(product))
+  match condition.judge(families, Goods(read)) {
+    :unknown(gap) => wording.question(gap)
+    truth => "{truth is :yes}: " + wording.evidence(families, condition, Goods(read)).join("; ")
+  }
+}
+
+fn judged(rule: Str, materials: Str) -> Text {
+  judged_of(rule, `{"name": "it", "materials": {` + materials + "}}")
+}
+
+test "a material counts as every family above it, and as nothing beside it" {
+  expect judged(`{"material": ["textile"]}`, `"Merino": 100`)
+    == "true: it contains textile (merino)"
+  expect judged(`{"material": ["steel", "wool", "merino"]}`, `"merino": 100`)
+    == "true: it contains wool (merino) and merino"
+  expect judged(`{"material": ["lambswool", "synthetic"]}`, `"merino": 100`)
+    == "false: it contains no lambswool or synthetic"
+}
+
+test "it does inside a component and a machine too" {
+  product = `
+    {"name": "it", "components": [{"name": "pad", "materials": {"nylon": 100}}],
+     "part_of": {"name": "pump", "materials": {"carbon": 100}}}
+    `
+
+  expect judged_of(`{"component": {"material": ["textile"]}}`, product)
+    == "true: it includes pad (it contains textile (nylon))"
+  expect judged_of(`{"part_of": {"material": ["steel"]}}`, product)
+    == "true: it's a part of pump (it contains steel (carbon))"
+}
+
+test "a share counts each material once, even if it's named with its family" {
+  rule = `{"share": {"of": ["wool", "merino", "silk", "textile"], "at_most": 45}}`
+  expect judged(rule, `"nylon": 5, "steel": 55, "merino": 30, "wool": 10`)
+    == "true: it's 45% wool (merino and wool), merino, silk or textile (nylon, merino and wool)"
+}
+
+test "a family's share needs no question if its kinds' shares can't matter" {
+  rule = `{"share": {"of": ["wool"], "at_least": 85}}`
+  expect judged(rule, `"merino": null, "lambswool": null, "silk": 15`)
+    == "true: it's 85% wool (merino and lambswool)"
+  expect judged(rule, `"merino": null, "lambswool": 15, "silk": null`)
+    .starts_with("What percentage")
+}
+
+// Classifies a product between headings A and B, which have these conditions.
+fn chosen(a: Str, b: Str, tie_breaker: Str, fields: Str) -> Text {
+  source = `
+    {"country": "XA", "tie_breakers": ["RULE"], "materials": LIST, "headings": [
+      {"code": "A", "title": "", "when": FIRST}, {"code": "B", "title": "", "when": SECOND}]}
+    `
+    .replace("RULE", tie_breaker)
+    .replace("LIST", list)
+
+  answer(read_tariff(source.replace("FIRST", a).replace("SECOND", b)), fields)
+}
+
+test "a tie-breaker credits the product's own materials, each of them once" {
+  (wool, plastic) = (`{"material": ["wool", "merino"]}`, `{"material": ["plastic"]}`)
+  blend = `"materials": {"merino": 30, "plastic": 55, "lambswool": 15}`
+  expect chosen(wool, plastic, "greatest_weight", blend) == "B"
+  expect chosen(wool, plastic, "essential_character", blend)
+    == "essential([merino, lambswool, plastic])? A B"
+  expect chosen(wool, plastic, "essential_character", blend + `, "essential": ["merino"]`) == "A"
+}
