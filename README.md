@@ -107,6 +107,16 @@ a name by which it matches, and `essential` names them as the product writes the
 shows them in brackets: `it's 55% textile (nylon and cotton)`. In a tariff with no list, each
 material stands alone in no family.
 
+With a list, a condition on materials is unknown in two cases, just as if they were left out:
+
+1. The product has a material that isn't listed:
+   `What is jumper made of? The tariff doesn't list "woool".`
+2. The product gives a family, and the condition names something below it, without also naming that
+   family or one above it: `Which kind of steel is pan made of: stainless steel or carbon steel?`
+
+Only the family's own kinds are offered. So **a family needs a kind for "all the rest"**, such as
+"other steel", if its kinds don't cover it.
+
 | Condition | Holds if |
 |-|-|
 | `{"material": ["wool", "silk"]}` | it contains one of these |

@@ -1,6 +1,8 @@
 // What goods may actually be, given what's been said of them. Only claims use this module.
+import ./families { Families }
 import ./goods { Goods }
 import ./missing { Hop, Missing, Need }
+import ./names { Name }
 import ./product { Materials, Product }
 
 // An item of a set that has no `part_of` of its own is a part of whatever its box is a part of. The
@@ -99,27 +101,29 @@ pub proof fn fills_in_itself(goods: Product) {
 }
 
 // The gap names a product inside `goods`, and something that really isn't said of that product.
-pub spec fn is_left_out(goods: Goods, gap: Missing) -> Bool {
-  is_left_out_at(as_product(goods), gap.path, gap.need)
+pub spec fn is_left_out(families: Families, goods: Goods, gap: Missing) -> Bool {
+  is_left_out_at(families, as_product(goods), gap.path, gap.need)
 }
 
-spec fn is_left_out_at(goods: Product, path: [Hop], need: Need) -> Bool {
+spec fn is_left_out_at(families: Families, goods: Product, path: [Hop], need: Need) -> Bool {
   decreases path.size
 
   match path.first() {
     some(:component(at)) => {
       goods.components is some(all)
         and 0 <= at < all.size
-        and is_left_out_at(all[at], path[1..], need)
+        and is_left_out_at(families, all[at], path[1..], need)
     }
-    some(:part_of) => goods.part_of is some(host) and is_left_out_at(host, path[1..], need)
-    none => lacks(goods, need)
+    some(:part_of) =>
+      goods.part_of is some(host) and is_left_out_at(families, host, path[1..], need)
+    none => lacks(families, goods, need)
   }
 }
 
-spec fn lacks(goods: Product, need: Need) -> Bool {
+spec fn lacks(families: Families, goods: Product, need: Need) -> Bool {
   match need {
     :materials => goods.materials is none
+    :unlisted(_) | :kind(..) => goods.materials is some(said) and is_vague(families, said, need)
     :shares => goods.materials is some(said) and any _, share in said { share is none }
     :functions => goods.functions is none
     :components => goods.components is none
@@ -130,5 +134,16 @@ spec fn lacks(goods: Product, need: Need) -> Bool {
     :value => goods.value is none
     :essential(_) => goods.essential is none
     :ruling => true  // Its rulings may be for other ties.
+  }
+}
+
+// The question is about a material that's given, and that isn't listed or has kinds.
+pub spec fn is_vague(families: Families, said: Materials, need: Need) -> Bool {
+  match need {
+    :unlisted(name) => said.has(name) and not families.is_empty() and not families.lists(name)
+    :kind(family, _) => {
+      said.has(family) and any below: Name { below != family and families.is_within(below, family) }
+    }
+    else => false
   }
 }

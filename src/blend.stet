@@ -1,7 +1,8 @@
 // What a product's materials count as, in a tariff's families. In a tariff with no list they count
 // only as themselves, and are looked up directly.
-import ./actual { fills_in_shares }
+import ./actual { fills_in_shares, is_vague }
 import ./families { Families }
+import ./missing { Need }
 import ./names { Name }
 import ./product { Materials, Share, share_of, units }
 
@@ -17,6 +18,35 @@ pub spec fn has_any(families: Families, all: Materials, names: [Name]) -> Bool {
 pub spec fn weight_as(families: Families, all: Materials, names: [Name]) -> Int {
   all.entry_list()
     .sum(entry => if is_among(families, entry.key, names) { units(entry.value) } else { 0 })
+}
+
+// Every material is listed. None has one of the names below it, unless it counts as one itself.
+pub spec fn says_enough(families: Families, said: Materials, names: [Name]) -> Bool {
+  families.is_empty() or every material, _ in said {
+    families.lists(material)
+      and (is_among(families, material, names)
+        or every name in names { not families.is_within(name, material) })
+  }
+}
+
+// Returns what has to be asked, if the materials say too little for a condition on these names.
+pub fn doubt(families: Families, materials: Materials, names: [Name]) -> Need? {
+  claim (result is none) == says_enough(families, materials, names)
+  claim if result is some(need) { is_vague(families, materials, need) }
+
+  if families.is_empty() { return none }
+  for material, _ in materials {
+    if not families.lists(material) { return :unlisted(material) }
+  }
+
+  for material, _ in materials {
+    if names.any(name => families.counts_as(name, material))
+        and not names.any(name => families.counts_as(material, name)) {
+      return :kind(material, families.kinds(material))
+    }
+  }
+
+  none
 }
 
 pub fn contains(families: Families, materials: Materials, names: [Name]) -> Bool {

@@ -61,6 +61,29 @@ test "a family's share needs no question if its kinds' shares can't matter" {
     .starts_with("What percentage")
 }
 
+test "an unlisted material is asked about first, even if the others would settle it" {
+  rule = each(`{"material": ["merino"]}`, `{"not": {"share": {"of": ["merino"], "at_least": 1}}}`)
+  expect judged(rule, `"merino": 40, "wool": 30, "Woool": 20, "tin": 10`)
+    == `What is it made of? The tariff doesn't list "woool".`
+}
+
+test "the first family that says too little is asked about, with its own kinds" {
+  rule = each(
+    `{"material": ["carbon", "nylon"]}`,
+    `{"share": {"of": ["carbon", "nylon"], "at_most": 90}}`,
+  )
+  expect judged(rule, `"wool": 10, "nylon": 40, "textile": 30, "steel": 20`)
+    == "Which kind of textile is it made of: wool, cotton, silk or synthetic?"
+}
+
+test "a family says enough if the condition names it, or one above it" {
+  expect judged(`{"material": ["merino", "wool"]}`, `"wool": 100`) == "true: it contains wool"
+  expect judged(`{"material": ["merino", "textile"]}`, `"wool": 100`)
+    == "true: it contains textile (wool)"
+  expect judged(`{"material": ["merino", "wool"]}`, `"textile": 100`)
+    .starts_with("Which kind of textile")
+}
+
 // Classifies a product between headings A and B, which have these conditions.
 fn chosen(a: Str, b: Str, tie_breaker: Str, fields: Str) -> Text {
   source = `
@@ -80,4 +103,16 @@ test "a tie-breaker credits the product's own materials, each of them once" {
   expect chosen(wool, plastic, "essential_character", blend)
     == "essential([merino, lambswool, plastic])? A B"
   expect chosen(wool, plastic, "essential_character", blend + `, "essential": ["merino"]`) == "A"
+}
+
+test "a tie-breaker asks about a material that might earn credit, and about no other" {
+  worn = `{"function": ["wear"]}`
+  (material, need) = each(("wool", "kind(wool, [merino, lambswool])"), ("woool", "unlisted(woool)"))
+  fields = `"materials": {"` + material + `": 100}, "functions": ["wear"]`
+  may_be_merino = `{"any": [` + worn + `, {"material": ["merino"]}]}`
+  expect chosen(worn, may_be_merino, "last_in_order", fields) == "B"
+  expect chosen(worn, may_be_merino, "greatest_weight", fields) == "{need}? A B"
+
+  may_not_be = `{"any": [` + worn + `, {"not": {"material": ["merino"]}}]}`
+  expect chosen(worn, may_not_be, "greatest_weight", fields) == "ruling? A B"
 }

@@ -86,7 +86,9 @@ pub fn classify(tree: Tariff, goods: Goods) -> Classification {
   }
 
   claim if result.outcome is :circular(notes) { is_circle(tree, goods, notes) }
-  claim if result.outcome is :question(question) { is_left_out(goods, question.missing) }
+  claim if result.outcome is :question(question) {
+    is_left_out(tree.families, goods, question.missing)
+  }
 
   var steps = List<Step>(), contents = Contents()
   if goods.own.is_set and place_items(tree, goods, edit contents, edit steps) is some(trouble) {
@@ -129,7 +131,7 @@ fn place_items(
 
   claim result is not some(:code(_))
   claim if result is some(:circular(notes)) { is_circle(tree, set, notes) }
-  claim if result is some(:question(question)) { is_left_out(set, question.missing) }
+  claim if result is some(:question(question)) { is_left_out(tree.families, set, question.missing) }
 
   items = set.own.components else {
     missing = Missing { need: :components, subject: set.own.name }
@@ -197,7 +199,7 @@ fn add_item(tree: Tariff, edit contents: Contents, position: Int, leaf: HeadingI
 fn follow_notes(tree: Tariff, goods: Goods, contents: Contents, edit steps: List<Step>) -> Outcome {
   claim if result is :code(id) { tree.is_leaf(id) and is_allowed(tree, goods, id) }
   claim if result is :circular(notes) { is_circle(tree, goods, notes) }
-  claim if result is :question(question) { is_left_out(goods, question.missing) }
+  claim if result is :question(question) { is_left_out(tree.families, goods, question.missing) }
 
   claim is_right_from(tree, goods, contents, none, result)
 
@@ -243,7 +245,10 @@ fn descend(
   }
 
   claim result is not :ended(:circular(_))
-  claim if result is :ended(:question(question)) { is_left_out(goods, question.missing) }
+  claim if result is :ended(:question(question)) {
+    is_left_out(tree.families, goods, question.missing)
+  }
+
   claim if result is :ended(:code(id)) { tree.is_leaf(id) and is_allowed(tree, goods, id) }
 
   claim match result {

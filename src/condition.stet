@@ -133,7 +133,7 @@ fn judge_parts(families: Families, parts: [Condition], goods: Goods, deciding: B
     every part in parts { is_sure(families, goods, part, not deciding) }
   }
 
-  claim if result is :unknown(gap) { is_left_out(goods, gap) }
+  claim if result is :unknown(gap) { is_left_out(families, goods, gap) }
 
   var verdict = Truth.of(not deciding)
   for at, part in parts {
@@ -155,7 +155,7 @@ fn judge_components(families: Families, inner: Condition, goods: Goods) -> Truth
   decreases (inner.size(), 1)
   claim if result is :yes { is_sure(families, goods, :component(inner), true) }
   claim if result is :no { is_sure(families, goods, :component(inner), false) }
-  claim if result is :unknown(gap) { is_left_out(goods, gap) }
+  claim if result is :unknown(gap) { is_left_out(families, goods, gap) }
 
   components = goods.own.components else return lacks(goods, :components)
   var verdict = Truth.no
@@ -213,7 +213,7 @@ internal fn Condition.judge(self, families: Families, goods: Goods) -> Truth {
   // A yes or a no stands however the unknown facts turn out.
   claim if result is :yes { is_sure(families, goods, self, true) }
   claim if result is :no { is_sure(families, goods, self, false) }
-  claim if result is :unknown(gap) { is_left_out(goods, gap) }
+  claim if result is :unknown(gap) { is_left_out(families, goods, gap) }
 
   match self {
     :all_of(parts) => judge_parts(families, parts, goods, deciding: false)
@@ -221,10 +221,12 @@ internal fn Condition.judge(self, families: Families, goods: Goods) -> Truth {
     :negated(inner) => inner.judge(families, goods).opposite()
     :material(wanted) => {
       materials = goods.own.materials else return lacks(goods, :materials)
+      if blend.doubt(families, materials, wanted) is some(need) { return lacks(goods, need) }
       Truth.of(blend.contains(families, materials, wanted))
     }
     :share(test) => {
       materials = goods.own.materials else return lacks(goods, :materials)
+      if blend.doubt(families, materials, test.of) is some(need) { return lacks(goods, need) }
       share = blend.share_as(families, materials, test.of)
       Truth.of(test.range.value.has_share(share) else return lacks(goods, :shares))
     }
@@ -304,7 +306,7 @@ pub spec fn are_grounds(
 // One that's named only under a `not`, an upper limit or a false alternative doesn't count. Fails
 // with `Missing` if that isn't known.
 internal fn Condition.grounds(self, families: Families, goods: Goods, kind: Ground) -> Set<Name> {
-  claim if fails gap { is_left_out(goods, gap) }
+  claim if fails gap { is_left_out(families, goods, gap) }
   claim if succeeds { are_grounds(families, goods, self, kind, result) }
 
   match self {
@@ -347,5 +349,9 @@ fn Range.has_minimum(self) -> Bool { @at_least is not none or @more_than is not 
 
 fn materials_among(families: Families, goods: Goods, wanted: [Name]) -> Set<Name> {
   materials = goods.own.materials else fail Missing { need: :materials, subject: goods.own.name }
+  if blend.doubt(families, materials, wanted) is some(need) {
+    fail Missing { need, subject: goods.own.name }
+  }
+
   blend.counted_as(families, materials, wanted)
 }

@@ -66,7 +66,7 @@ pub fn hold(tree: Tariff, goods: Goods, contenders: [Contender]) -> Contest {
     every rival in result.left { rival.destination == result.left[0].destination }
   }
 
-  claim if result.missing is some(gap) { is_left_out(goods, gap) }
+  claim if result.missing is some(gap) { is_left_out(tree.families, goods, gap) }
 
   // The tie-breakers are used in the tariff's order with none skipped, and whoever is left was
   // among the best under every one.

@@ -49,7 +49,9 @@ pub spec fn is_binding(tree: Tariff, goods: Goods, id: NoteId) -> Bool {
 pub fn find(tree: Tariff, goods: Goods, heading: HeadingId) -> Exclusion {
   claim (result.applies is none and result.open.is_empty()) == is_clear(tree, goods, heading)
   claim every each in result.open {
-    each.note.heading == heading and tree.has_note(each.note) and is_left_out(goods, each.missing)
+    each.note.heading == heading
+      and tree.has_note(each.note)
+      and is_left_out(tree.families, goods, each.missing)
   }
 
   claim if result.applies is some(id) {

@@ -72,6 +72,11 @@ pub fn Families.lists(self, name: Name) -> Bool { @positions.has(name) }
 
 pub fn Families.is_empty(self) -> Bool { @members.is_empty() }
 
+// Returns the family's own kinds, in the tariff's order.
+pub fn Families.kinds(self, family: Name) -> Frozen<List<Name>> {
+  if @positions.get(family) is some(at) { @members[at].kinds } else { Frozen.of([]) }
+}
+
 // The family that has it as a kind. A name that isn't listed is in no family.
 pub spec fn Families.family_of(self, name: Name) -> Name? {
   claim if result is some(family) { 0 <= @position(family) < @position(name) }

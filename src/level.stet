@@ -30,7 +30,7 @@ pub fn decide(
   edit steps: List<Step>,
 ) -> Move {
   claim if result is :enter(id) { tree.is_child(id, parent) and is_clear(tree, goods, id) }
-  claim if result is :ask(question) { is_left_out(goods, question.missing) }
+  claim if result is :ask(question) { is_left_out(tree.families, goods, question.missing) }
   claim if result is :send(note, destination) {
     tree.is_child(note.heading, parent) and sends(tree, goods, note, destination)
   }
@@ -90,7 +90,7 @@ pub fn decide(
 // has no say, but its own notes do.
 pub fn direct(tree: Tariff, goods: Goods, heading: HeadingId, edit steps: List<Step>) -> Move {
   claim if result is :enter(id) { id == heading and is_clear(tree, goods, id) }
-  claim if result is :ask(question) { is_left_out(goods, question.missing) }
+  claim if result is :ask(question) { is_left_out(tree.families, goods, question.missing) }
   claim if result is :send(note, destination) {
     note.heading == heading and sends(tree, goods, note, destination)
   }

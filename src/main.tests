@@ -342,6 +342,30 @@ test "a family counts its kinds in headings, notes and tie-breakers" with scenar
   ]
 }
 
+test "the kind of a family is asked for only where it matters" with scenarios {
+  bolt = article("bolt", `"steel": 100`, "fastening")
+  pan = article("pan", `"steel": 100`, "cooking")
+  wok = article("wok", `"carbon steel": 100`, "cooking")
+
+  result = run_on([bolt, pan, wok], housewares)
+  expect result.exit_code == 1
+  expect result.stdout.lines() == [
+    `bolt in Northland: 7318 "Bolts"`,
+    `  - 73 "Steel" describes it: it contains steel`,
+    `  - 7318 "Bolts" describes it: it's for fastening`,
+    `pan in Northland: Which kind of steel is pan made of: stainless steel or carbon steel?`,
+    `  Candidate: 7323.93 "Stainless"`,
+    `  Candidate: 7323.99 "Other"`,
+    `  Answer in: materials`,
+    `  - 73 "Steel" describes it: it contains steel`,
+    `  - 7323 "Kitchenware" describes it: it's for cooking`,
+    `wok in Northland: 7323.99 "Other"`,
+    `  - 73 "Steel" describes it: it contains steel (carbon steel)`,
+    `  - 7323 "Kitchenware" describes it: it's for cooking`,
+    `  - 7323.99 "Other" takes it, as no heading beside it does`,
+  ]
+}
+
 test "a tariff with a bad list stops the run, and names the material" with scenarios {
   (tariff, complaint) = each(
     (

@@ -4,6 +4,8 @@ import ./product { Product }
 
 pub type Need =
   | materials
+  | unlisted(Name)                                   // The tariff doesn't list this material.
+  | kind(family: Name, options: Frozen<List<Name>>)  // The product gives only the family.
   | shares
   | functions
   | components

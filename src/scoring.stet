@@ -2,6 +2,7 @@
 import ./actual { is_left_out }
 import ./condition { Ground }
 import ./contender { Contender }
+import ./families { Families }
 import ./goods { Goods }
 import ./missing { Missing, Need }
 import ./names { Name }
@@ -39,7 +40,7 @@ pub spec fn is_fair(
 
 // Returns the points of each rival, in order. Fails with `Missing` if they aren't known.
 pub fn points(rule: TieBreaker, tree: Tariff, goods: Goods, rivals: [Contender]) -> List<Number> {
-  claim if fails gap { is_left_out(goods, gap) }
+  claim if fails gap { is_left_out(tree.families, goods, gap) }
   claim if succeeds { is_fair(tree, goods, rule, rivals, result) }
 
   match rule {
@@ -61,7 +62,7 @@ fn specificity(tree: Tariff, rival: Contender) -> Number {
 }
 
 fn essential_points(tree: Tariff, goods: Goods, rivals: [Contender]) -> List<Number> {
-  claim if fails gap { is_left_out(goods, gap) }
+  claim if fails gap { is_left_out(tree.families, goods, gap) }
   claim if succeeds { is_fair(tree, goods, :essential_character, rivals, result) }
 
   grounds = rivals.map(rival => character_of(tree, goods, rival))
@@ -90,7 +91,7 @@ fn essential_points(tree: Tariff, goods: Goods, rivals: [Contender]) -> List<Num
 
 // Returns the items, or the materials and functions, by which a heading matches.
 fn character_of(tree: Tariff, goods: Goods, rival: Contender) -> Set<Name> {
-  claim if fails gap { is_left_out(goods, gap) }
+  claim if fails gap { is_left_out(tree.families, goods, gap) }
   claim if succeeds {
     every case: Case {
       if case.is_of(goods) and rival.fits(tree, case) { has_character(tree, case, rival, result) }
@@ -117,7 +118,7 @@ fn character_of(tree: Tariff, goods: Goods, rival: Contender) -> Set<Name> {
 }
 
 fn material_points(tree: Tariff, goods: Goods, rivals: [Contender]) -> List<Number> {
-  claim if fails gap { is_left_out(goods, gap) }
+  claim if fails gap { is_left_out(tree.families, goods, gap) }
   claim if succeeds and not goods.own.is_set {
     is_fair(tree, goods, :greatest_weight, rivals, result)
   }
@@ -151,7 +152,7 @@ fn material_points(tree: Tariff, goods: Goods, rivals: [Contender]) -> List<Numb
 }
 
 fn item_points(_tree: Tariff, set: Goods, rivals: [Contender], rule: TieBreaker) -> List<Number> {
-  claim if fails gap { is_left_out(set, gap) }
+  claim if fails gap { is_left_out(_tree.families, set, gap) }
   claim if succeeds and set.own.is_set and rule is :greatest_weight | :greatest_value {
     is_fair(_tree, set, rule, rivals, result)
   }
@@ -182,7 +183,10 @@ fn item_points(_tree: Tariff, set: Goods, rivals: [Contender], rule: TieBreaker)
 
 // Returns the weight or the value of some of a set's items.
 fn total_of(set: Goods, positions: [Int], is_by_weight: Bool) -> Number {
-  claim if fails gap { is_left_out(set, gap) }
+  claim if fails gap {
+    every families: Families { is_left_out(families, set, gap) }
+  }
+
   claim if succeeds and set.own.is_set {
     every case: Case {
       if case.is_of(set) {
@@ -214,7 +218,7 @@ fn total_of(set: Goods, positions: [Int], is_by_weight: Bool) -> Number {
 
 // Only a description gives grounds, so a heading that takes the goods as "other" has none.
 fn grounds_of(tree: Tariff, goods: Goods, rival: Contender, kind: Ground) -> Set<Name> {
-  claim if fails gap { is_left_out(goods, gap) }
+  claim if fails gap { is_left_out(tree.families, goods, gap) }
   claim if succeeds and not goods.own.is_set {
     every case: Case {
       if case.is_of(goods) and rival.fits(tree, case) {

@@ -38,7 +38,7 @@ pub fn Survey.rivals(self) -> [Contender] {
 // goods on by a note of its own that covers them, or has no note that covers them.
 pub spec fn is_sound(tree: Tariff, goods: Goods, rival: Contender) -> Bool {
   match (rival.doubt, rival.sent_by) {
-    (some(doubt), note) => note is none and is_left_out(goods, doubt.missing)
+    (some(doubt), note) => note is none and is_left_out(tree.families, goods, doubt.missing)
     (none, some(note)) => {
       note.heading == rival.heading
         and is_binding(tree, goods, note)
@@ -133,7 +133,7 @@ pub fn of_level(tree: Tariff, goods: Goods, contents: Contents, parent: HeadingI
     tree.is_child(rival.heading, parent) and is_sound(tree, goods, rival)
   }
 
-  claim every detour in result.detours { is_left_out(goods, detour.doubt.missing) }
+  claim every detour in result.detours { is_left_out(tree.families, goods, detour.doubt.missing) }
 
   claim every case: Case {
     if is_possible(tree, goods, contents, case) and obstacle(tree, case, parent) is none {
@@ -331,7 +331,7 @@ fn Survey.add(
   basis: Basis,
   described: Truth,
 ) {
-  proved require if described is :unknown(gap) { is_left_out(goods, gap) }
+  proved require if described is :unknown(gap) { is_left_out(tree.families, goods, gap) }
 
   claim every rival in @takers {
     (old @takers).has(rival)
@@ -344,7 +344,7 @@ fn Survey.add(
   }
 
   claim every detour in @detours {
-    (old @detours).has(detour) or is_left_out(goods, detour.doubt.missing)
+    (old @detours).has(detour) or is_left_out(tree.families, goods, detour.doubt.missing)
   }
 
   claim every case: Case {

@@ -34,7 +34,7 @@ pub spec fn Scope.includes(self, families: Families, actual: Product) -> Bool {
 }
 
 internal fn Scope.covers(self, families: Families, goods: Goods) -> Truth {
-  claim if result is :unknown(gap) { is_left_out(goods, gap) }
+  claim if result is :unknown(gap) { is_left_out(families, goods, gap) }
   claim every actual: Product {
     if fills_in(actual, goods) and result is not :unknown(_) {
       @includes(families, actual) == (result is :yes)

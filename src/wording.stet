@@ -107,6 +107,10 @@ pub fn question(gap: Missing) -> Text {
   subject = gap.subject
   match gap.need {
     :materials => "What is {subject} made of?"
+    :unlisted(material) => "What is {subject} made of? The tariff doesn't list \"{material}\"."
+    :kind(family, options) => {
+      "Which kind of {family} is {subject} made of: {names(options.value, "or")}?"
+    }
     :shares => "What percentage of the weight of {subject} is each of its materials?"
     :functions => "What is {subject} for?"
     :components => "What components does {subject} have?"
@@ -125,7 +129,7 @@ pub fn question(gap: Missing) -> Text {
 // Returns where the answer goes in the product's JSON, as in components[1].facts.knitted.
 pub fn field(gap: Missing, country: Str) -> Text {
   own: Text = match gap.need {
-    :materials | :shares => "materials"
+    :materials | :unlisted(_) | :kind(..) | :shares => "materials"
     :functions => "functions"
     :components => "components"
     :flag(fact) | :number(fact) | :choice(fact, _) => "facts.{fact}"

@@ -66,7 +66,7 @@ spec fn Survey.is_sound(self, tree: Tariff, goods: Goods, parent: HeadingId?) ->
         and rival.sent_by is not none
         and is_sound(tree, goods, rival)
     })
-    and every detour in @detours { is_left_out(goods, detour.doubt.missing) }
+    and every detour in @detours { is_left_out(tree.families, goods, detour.doubt.missing) }
 }
 
 proof fn rivals_are_found(
