@@ -121,6 +121,7 @@ Only the family's own kinds are offered. So **a family needs a kind for "all the
 |-|-|
 | `{"material": ["wool", "silk"]}` | it contains one of these |
 | `{"share": {"of": ["wool"], "at_least": 85}}` | these make up that percentage. There are also `more_than`, `at_most` and `less_than`. |
+| `{"heaviest": "wool"}` | there's some of it, and no rival has a greater share. Its rivals are the other kinds of its own family, each with all that's below it, so a steel zip is no rival to wool. For a name in no family, they're the other names in no family. |
 | `{"function": ["cutting"]}` | it's for one of these |
 | `{"is": "knitted"}` | the fact is true |
 | `{"number": {"of": "watts", "at_most": 1500}}` | the fact is in that range |

@@ -84,6 +84,14 @@ test "a family says enough if the condition names it, or one above it" {
     .starts_with("Which kind of textile")
 }
 
+test "the heaviest is cited with its kinds, whether it holds or not" {
+  rule = `{"heaviest": "wool"}`
+  expect judged(rule, `"merino": 30, "nylon": 70`) == "false: wool (merino) doesn't weigh the most"
+  expect judged(rule, `"synthetic": 100`) == "false: wool doesn't weigh the most"
+  expect judged(rule, `"wool": 50, "synthetic": 50`) == "true: wool weighs the most"
+  expect judged(rule, `"wool": 90, "textile": 10`).starts_with("Which kind of textile")
+}
+
 // Classifies a product between headings A and B, which have these conditions.
 fn chosen(a: Str, b: Str, tie_breaker: Str, fields: Str) -> Text {
   source = `
@@ -97,7 +105,8 @@ fn chosen(a: Str, b: Str, tie_breaker: Str, fields: Str) -> Text {
 }
 
 test "a tie-breaker credits the product's own materials, each of them once" {
-  (wool, plastic) = (`{"material": ["wool", "merino"]}`, `{"material": ["plastic"]}`)
+  wool = each(`{"material": ["wool", "merino"]}`, `{"heaviest": "wool"}`)
+  plastic = `{"material": ["plastic"]}`
   blend = `"materials": {"merino": 30, "plastic": 55, "lambswool": 15}`
   expect chosen(wool, plastic, "greatest_weight", blend) == "B"
   expect chosen(wool, plastic, "essential_character", blend)

@@ -6,6 +6,7 @@ import ./actual { fills_in, inside, is_left_out }
 import ./blend { has_any, is_among, weight_as }
 import ./families { Families }
 import ./goods { Goods }
+import ./heaviest { is_heaviest }
 import ./missing { Hop, Missing, Need }
 import ./names { Name }
 import ./product { Number, Product, Share }
@@ -26,6 +27,7 @@ pub type Condition =
   | negated(Condition)
   | material(Names)   // It contains one of these.
   | share(ShareTest)  // These materials together make up a share of its weight.
+  | heaviest(Name)    // It has some of this material, and no more of any rival.
   | function(Names)   // It does one of these.
   | flag(Name)        // This fact is true.
   | number(NumberTest)
@@ -47,6 +49,7 @@ internal fn Condition.materials(self) -> List<Name> {
     :negated(inner) | :component(inner) | :part_of(inner) => inner.materials()
     :material(wanted) => wanted
     :share(test) => test.of
+    :heaviest(name) => [name]
     :function(_) | :flag(_) | :number(_) | :choice(_) => []
   }
 }
@@ -63,6 +66,7 @@ pub spec fn meets(families: Families, actual: Product, condition: Condition) -> 
       actual.materials is some(all)
         and is_in_range(weight_as(families, all, test.of), test.range.value)
     }
+    :heaviest(name) => actual.materials is some(all) and is_heaviest(families, all, name)
     :function(wanted) => actual.functions is some(all) and any name in wanted { all.has(name) }
     :flag(fact) => actual.facts.get(fact) is some(:flag(true))
     :number(test) => {
@@ -230,6 +234,11 @@ internal fn Condition.judge(self, families: Families, goods: Goods) -> Truth {
       share = blend.share_as(families, materials, test.of)
       Truth.of(test.range.value.has_share(share) else return lacks(goods, :shares))
     }
+    :heaviest(name) => {
+      materials = goods.own.materials else return lacks(goods, :materials)
+      if blend.doubt(families, materials, [name]) is some(need) { return lacks(goods, need) }
+      Truth.of(heaviest.judge(families, materials, name) else return lacks(goods, :shares))
+    }
     :function(wanted) => {
       functions = goods.own.functions else return lacks(goods, :functions)
       Truth.of(wanted.any(name => functions.has(name)))
@@ -280,6 +289,7 @@ pub spec fn rests_on(
         and is_among(families, name, test.of)
         and (range.at_least else range.more_than) is not none
     }
+    :heaviest(wanted) => is_material and is_among(families, name, [wanted])
     :function(wanted) => is_function and wanted.has(name)
     else => false
   }
@@ -336,6 +346,7 @@ internal fn Condition.grounds(self, families: Families, goods: Goods, kind: Grou
     :share(test) if kind == :materials and test.range.value.has_minimum() => {
       materials_among(families, goods, test.of)
     }
+    :heaviest(name) if kind == :materials => materials_among(families, goods, [name])
     :function(wanted) if kind == :functions => {
       functions = goods.own.functions
         else fail Missing { need: :functions, subject: goods.own.name }

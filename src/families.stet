@@ -115,3 +115,20 @@ pub fn Families.counts_as(self, material: Name, name: Name) -> Bool {
 
   at == goal
 }
+
+// Returns which of `name` and its rivals the material counts as, if it counts as any.
+pub fn Families.peer_for(self, material: Name, name: Name) -> Name? {
+  claim every peer: Name {
+    (result == peer) == (@family_of(peer) == @family_of(name) and @is_within(material, peer))
+  }
+
+  family = if @positions.get(name) is some(own) { @members[own].family } else { none }
+  var at = @positions.get(material) else return if family is none { material } else { none }
+  while @members[at].family != family {
+    decreases at
+
+    at = try @members[at].family
+  }
+
+  @members[at].name
+}

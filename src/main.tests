@@ -366,6 +366,100 @@ test "the kind of a family is asked for only where it matters" with scenarios {
   ]
 }
 
+const knitwear = `{"country": "Northland",` + material_list + `
+  "tie_breakers": ["greatest_weight", "last_in_order"],
+  "headings": [
+    {"code": "61", "title": "Clothing", "when": {"function": ["clothing"]}, "children": [
+      {"code": "6110.11", "title": "Of wool", "when": {"heaviest": "wool"}},
+      {"code": "6110.20", "title": "Of cotton", "when": {"heaviest": "cotton"}},
+      {"code": "6110.30", "title": "Of synthetics", "when": {"heaviest": "synthetic"}},
+      {"code": "6110.90", "title": "Of other fibres", "other": true}]},
+    {"code": "95", "title": "Toys", "when": {"function": ["play"]}}]}
+  `
+
+fn garment(name: Str, materials: Str) -> Text { article(name, materials, "clothing") }
+
+test "a blend goes by its heaviest fibre" with scenarios {
+  jumper = garment("jumper", `"silk": 85, "wool": 10, "cotton": 5`)
+  cardigan = garment("cardigan", `"Merino": 25, "cotton": 40, "lambswool": 20, "silk": 15`)
+  zipped = garment("vest", `"steel": 60, "cotton": 30, "nylon": 10`)
+  fleece = garment("fleece", `"wool": 50, "nylon": 20, "polyester": 30`)
+
+  result = run_on([jumper, cardigan, zipped, fleece], knitwear)
+  expect result.exit_code == 0
+  expect result.stdout.lines() == [
+    `jumper in Northland: 6110.90 "Of other fibres"`,
+    `  - 61 "Clothing" describes it: it's for clothing`,
+    `  - 6110.90 "Of other fibres" takes it, as no heading beside it does`,
+    `cardigan in Northland: 6110.11 "Of wool"`,
+    `  - 61 "Clothing" describes it: it's for clothing`,
+    `  - 6110.11 "Of wool" describes it: wool (merino and lambswool) weighs the most`,
+    `vest in Northland: 6110.20 "Of cotton"`,
+    `  - 61 "Clothing" describes it: it's for clothing`,
+    `  - 6110.20 "Of cotton" describes it: cotton weighs the most`,
+    `fleece in Northland: 6110.30 "Of synthetics"`,
+    `  - 61 "Clothing" describes it: it's for clothing`,
+    `  - Tie-breaker greatest_weight doesn't separate 6110.11 and 6110.30`,
+    `  - Tie-breaker last_in_order prefers 6110.30 to 6110.11`,
+    `  - 6110.30 "Of synthetics" describes it: synthetic (nylon and polyester) weighs the most`,
+  ]
+}
+
+test "shares are asked for only if they could change the heaviest fibre" with scenarios {
+  jumper = garment("jumper", `"merino": 50, "cotton": null, "silk": null`)
+  cardigan = garment("cardigan", `"wool": 40, "cotton": null, "silk": null`)
+
+  result = run_on([jumper, cardigan], knitwear)
+  expect result.exit_code == 1
+  expect result.stdout.lines() == [
+    `jumper in Northland: 6110.11 "Of wool"`,
+    `  - 61 "Clothing" describes it: it's for clothing`,
+    `  - 6110.11 "Of wool" describes it: wool (merino) weighs the most`,
+    `cardigan in Northland: What percentage of the weight of cardigan is each of its materials?`,
+    `  Candidate: 6110.11 "Of wool"`,
+    `  Candidate: 6110.20 "Of cotton"`,
+    `  Candidate: 6110.90 "Of other fibres"`,
+    `  Answer in: materials`,
+    `  - 61 "Clothing" describes it: it's for clothing`,
+  ]
+}
+
+test "an unlisted material is a question, and only where materials matter" with scenarios {
+  bear = article("bear", `"plush": 100`, "play")
+  gift = `{"name": "gift", "set": true, "components": [` + garment("jumper", `"woool": 100`) + "]}"
+
+  result = run_on([bear, gift], knitwear)
+  expect result.exit_code == 1
+  expect result.stdout.lines() == [
+    `bear in Northland: 95 "Toys"`,
+    `  - 95 "Toys" describes it: it's for play`,
+    `gift in Northland: What is jumper made of? The tariff doesn't list "woool".`,
+    `  Candidate: 6110.11 "Of wool"`,
+    `  Candidate: 6110.20 "Of cotton"`,
+    `  Candidate: 6110.30 "Of synthetics"`,
+    `  Candidate: 6110.90 "Of other fibres"`,
+    `  Answer in: components[0].materials`,
+    `  - Item jumper: 61 "Clothing" describes it: it's for clothing`,
+    `  - Item jumper by itself: What is jumper made of? The tariff doesn't list "woool".`,
+  ]
+}
+
+test "with no list, each material stands alone" with scenarios {
+  cardigan = garment("cardigan", `"merino": 25, "cotton": 40, "lambswool": 20, "silk": 15`)
+  zipped = garment("vest", `"steel": 60, "cotton": 30, "nylon": 10`)
+
+  result = run_on([cardigan, zipped], knitwear.replace(material_list, ""))
+  expect result.exit_code == 0
+  expect result.stdout.lines() == [
+    `cardigan in Northland: 6110.20 "Of cotton"`,
+    `  - 61 "Clothing" describes it: it's for clothing`,
+    `  - 6110.20 "Of cotton" describes it: cotton weighs the most`,
+    `vest in Northland: 6110.90 "Of other fibres"`,
+    `  - 61 "Clothing" describes it: it's for clothing`,
+    `  - 6110.90 "Of other fibres" takes it, as no heading beside it does`,
+  ]
+}
+
 test "a tariff with a bad list stops the run, and names the material" with scenarios {
   (tariff, complaint) = each(
     (

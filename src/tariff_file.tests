@@ -82,7 +82,11 @@ fn listing(materials: Str, fields: Str) -> Text {
 }
 
 test "with a list, every condition names only materials that are in it" {
-  named = each(`{"material": ["wool", "Silk"]}`, `{"share": {"of": ["silk"], "at_most": 5}}`)
+  named = each(
+    `{"material": ["wool", "Silk"]}`,
+    `{"share": {"of": ["silk"], "at_most": 5}}`,
+    `{"heaviest": "silk"}`,
+  )
   around = each("IT", `{"not": {"component": IT}}`, `{"all": [{"any": [{"part_of": IT}]}]}`)
   rule = each(`"when": `, `"sets": `) + around.replace("IT", named)
   (fields, culprit) =

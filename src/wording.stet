@@ -62,6 +62,10 @@ pub fn evidence(families: Families, rule: Condition, goods: Goods) -> List<Text>
       share = blend.share_as(families, materials, test.of)
       ["it's {percentage(share)} {with_kinds(families, materials, test.of, "or")}"]
     }
+    :heaviest(name) => {
+      subject = with_kinds(families, known(goods.own.materials), [name], "and")
+      ["{subject} {if holds { "weighs" } else { "doesn't weigh" }} the most"]
+    }
     :function(wanted) => {
       if not holds { return ["it isn't for {names(wanted, "or")}"] }
       ["it's for {names(wanted.filter(name => known(goods.own.functions).has(name)), "and")}"]

@@ -1,0 +1,68 @@
+// Whether a material weighs the most among its rivals, as far as the known shares settle it.
+import ./actual { fills_in_shares }
+import ./blend { has_any, weight_as }
+import ./families { Families }
+import ./names { Name }
+import ./product { Materials, Number }
+
+// There's some of it, and no other kind of its own family has a greater share. The names that are
+// in no family are each other's rivals.
+pub spec fn is_heaviest(families: Families, all: Materials, name: Name) -> Bool {
+  has_any(families, all, [name]) and every rival: Name {
+    if families.family_of(rival) == families.family_of(name) {
+      weight_as(families, all, [rival]) <= weight_as(families, all, [name])
+    }
+  }
+}
+
+// What's known of some materials. `floor` is in millionths, and has one for each unknown share.
+data Tally { floor: Int = 0, unknown: Int = 0 }
+
+fn Tally.add(edit self, share: Number?) {
+  if share is some(known) {
+    @floor += known.units
+  } else {
+    @floor += 1
+    @unknown += 1
+  }
+}
+
+// What the whole product has over its floor is spread among the unknown shares, in any way.
+fn Tally.spare(self) -> Int { Number(100).units - @floor }
+
+fn Tally.least(self, whole: Tally) -> Int {
+  if @unknown == whole.unknown { @floor + whole.spare() } else { @floor }
+}
+
+fn Tally.most(self, whole: Tally) -> Int {
+  if @unknown > 0 { @floor + whole.spare() } else { @floor }
+}
+
+// Returns none unless it's sure to keep up with each rival, or some one rival is sure to beat it.
+pub fn judge(families: Families, materials: Materials, name: Name) -> Bool? {
+  claim every all: Materials {
+    if fills_in_shares(all, materials) and result is some(verdict) {
+      is_heaviest(families, all, name) == verdict
+    }
+  }
+
+  claim if result is none {
+    any _, share in materials { share is none }
+  }
+
+  var whole = Tally {}, peers = Map<Name, Tally>()
+  for material, share in materials {
+    whole.add(share)
+    if families.peer_for(material, name) is some(peer) {
+      peers.get_or_insert(peer, Tally {}).add(share)
+    }
+  }
+
+  own = peers.get(name) else return false
+  if peers.any((_, rival) => rival.least(whole) > own.most(whole)) { return false }
+  if peers.all((peer, rival) => peer == name or rival.most(whole) <= own.least(whole)) {
+    return true
+  }
+
+  none
+}
