@@ -26,30 +26,55 @@ fn components(thing: Thing) -> List<Thing> {
   thing.components.map(item => Thing { ..item, host: item.host else thing.host })
 }
 
-fn holds(rule: Rule, thing: Thing) -> Bool {
+fn counts_as(world: World, material: Int, name: Int) -> Bool {
+  material == name or (world.family_of(material) is some(family) and counts_as(world, family, name))
+}
+
+fn share(world: World, thing: Thing, names: [Int]) -> Int {
+  var total = 0
+  for material, own in thing.shares {
+    if names.any(name => counts_as(world, material, name)) { total += own }
+  }
+
+  total
+}
+
+fn holds(world: World, rule: Rule, thing: Thing) -> Bool {
   match rule {
-    :all_of(parts) => parts.all(part => holds(part, thing))
-    :any_of(parts) => parts.any(part => holds(part, thing))
-    :opposite(inner) => not holds(inner, thing)
-    :contains(names) => names.any(n => thing.shares[n] > 0)
-    :share(names, limits) => is_within(Set.of(names).keys().sum(n => thing.shares[n]), limits)
+    :all_of(parts) => parts.all(part => holds(world, part, thing))
+    :any_of(parts) => parts.any(part => holds(world, part, thing))
+    :opposite(inner) => not holds(world, inner, thing)
+    :contains(names) => share(world, thing, names) > 0
+    :share(names, limits) => is_within(share(world, thing, names), limits)
+    :heaviest(name) => {
+      rivals = List
+        .filled_by(world.name_count(), n => n)
+        .filter(n => world.family_of(n) == world.family_of(name))
+      own = share(world, thing, [name])
+      own > 0 and not rivals.any(rival => share(world, thing, [rival]) > own)
+    }
     :does(names) => names.any(n => thing.functions[n])
     :flag(n) => thing.flags[n]
     :size(limits) => is_within(thing.size, limits)
     :colour(names) => names.has(thing.colour)
-    :includes(inner) => components(thing).any(component => holds(inner, component))
-    :part_of(inner) => thing.host is some(host) and holds(inner, host)
+    :includes(inner) => components(thing).any(component => holds(world, inner, component))
+    :part_of(inner) => thing.host is some(host) and holds(world, inner, host)
   }
 }
 
 // Whether the material or function is a reason why the rule holds.
-fn rests_on(rule: Rule, thing: Thing, name: Str) -> Bool {
-  holds(rule, thing) and match rule {
-    :all_of(parts) | :any_of(parts) => parts.any(part => rests_on(part, thing, name))
-    :contains(names) => names.any(n => name == "m{n}" and thing.shares[n] > 0)
+fn rests_on(world: World, rule: Rule, thing: Thing, name: Str) -> Bool {
+  holds(world, rule, thing) and match rule {
+    :all_of(parts) | :any_of(parts) => parts.any(part => rests_on(world, part, thing, name))
+    :contains(names) => {
+      name.strip_prefix("m")?.to_int() is some(material)
+        and thing.shares[material] > 0
+        and names.any(n => counts_as(world, material, n))
+    }
+    :heaviest(n) => rests_on(world, :contains([n]), thing, name)
     :share(names, limits) => {
       limits.any(limit => limit.comparison is :at_least | :more_than)
-        and rests_on(:contains(names), thing, name)
+        and rests_on(world, :contains(names), thing, name)
     }
     :does(names) => names.any(n => name == "f{n}" and thing.functions[n])
     else => false
@@ -67,13 +92,13 @@ fn is_under(world: World, node: Int, above: Int) -> Bool {
 fn note_for(world: World, thing: Thing, node: Int) -> Clause? {
   world.nodes[node].notes.first_where(note => {
     rule = if thing.is_set { note.sets } else { note.when }
-    rule is some(it) and holds(it, thing)
+    rule is some(it) and holds(world, it, thing)
   })
 }
 
 fn is_described(world: World, thing: Thing, node: Int) -> Bool {
   rule = if thing.is_set { world.nodes[node].sets } else { world.nodes[node].when }
-  rule is some(it) and holds(it, thing)
+  rule is some(it) and holds(world, it, thing)
 }
 
 fn items_under(world: World, thing: Thing, node: Int) -> List<Thing> {
@@ -88,12 +113,12 @@ fn points(world: World, thing: Thing, node: Int, rule: Str) -> Int {
   var grounds = held.map(item => item.name), weight = held.sum(item => item.weight)
   if not thing.is_set and when is some(it) {
     for n in 0..material_count {
-      if rests_on(it, thing, "m{n}") {
+      if rests_on(world, it, thing, "m{n}") {
         grounds.push("m{n}")
         weight += thing.shares[n]
       }
 
-      if rests_on(it, thing, "f{n}") { grounds.push("f{n}") }
+      if rests_on(world, it, thing, "f{n}") { grounds.push("f{n}") }
     }
   }
 
@@ -197,7 +222,7 @@ test "the library agrees with the model, for every kind of outcome" {
   set_time_limit(120s)
 
   var rng = random.new(1), seen = Map<Text, Int>()
-  for _ in 0..500 { compare_ten(edit rng, edit seen) }
+  for _ in 0..1000 { compare_ten(edit rng, edit seen) }
   expect seen.size == 4 and seen.all((_, count) => count >= 100)
 }
 

@@ -6,6 +6,7 @@ import ./classify { classify }
 import ./goods { Goods }
 import ./helpers { tariff_of }
 import ./input { Invalid }
+import ./names { Name }
 import ./product { read_product }
 import ./tariff { Tariff }
 import ./tariff_file { read_tariff }
@@ -17,6 +18,11 @@ fn path_of(question: Question, hidden: Set<Text>) -> Text? {
   field = wording.field(question.missing, "XA")
   if question.missing.need is :shares {
     return hidden.keys().first_where(path => path.starts_with(field.replace("materials", "shares")))
+  }
+
+  if question.missing.need is :unlisted(name) | :kind(name, _) {
+    start = "{field.replace("materials", "vague")}.{name}."
+    return hidden.keys().first_where(path => path.starts_with(start))
   }
 
   path = field.trim_suffix(".XA")
@@ -83,16 +89,41 @@ test "each question is for something left out, and the code is the one that the 
   set_time_limit(120s)
 
   var rng = random.new(2), asked = Map<Text, Int>()
-  for _ in 0..1000 { interview_ten(edit rng, edit asked) }
+  for _ in 0..2000 { interview_ten(edit rng, edit asked) }
   expect asked.values().sum() > 10_000
 
   // Every kind of question came up.
-  expect asked.size == 11 and asked.all((_, count) => count >= 20)
+  expect asked.size == 13 and asked.all((_, count) => count >= 20)
 }
 
 test "the same holds for any seed" (seed: u64) {
   var rng = random.new(seed), asked = Map<Text, Int>()
   interview_ten(edit rng, edit asked)
+}
+
+test "an unlisted material is asked about just where materials that are left out are" (seed: u64) {
+  var rng = random.new(seed)
+  world = new_world(edit rng)
+  if world.families.is_empty() { return }
+
+  tree = read_tariff(world.json())
+  for _ in 0..10 {
+    thing = new_thing(edit rng, world)
+    var hidden = Set<Text>()
+    thing.hide(edit rng, 0.2, edit hidden)
+    hidden.add("materials")
+    left_out = thing.json(hidden)
+    unlisted = `{"materials": {"m0": 99, "typo": 1}, ` + left_out[1..]
+
+    var expected = classify(tree, Goods(read_product(left_out))).outcome
+    if edit expected is :question(asked)
+        and asked.missing.need is :materials
+        and asked.missing.path.is_empty() {
+      asked.missing.need = :unlisted(Name("typo"))
+    }
+
+    expect (classify(tree, Goods(read_product(unlisted))).outcome, unlisted) == (expected, unlisted)
+  }
 }
 
 test "any option that's offered for a set's essential item is accepted, and decides" (name: Text) {

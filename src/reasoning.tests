@@ -109,7 +109,7 @@ test "the steps, a circle's notes and a question's candidates tell what happened
   set_time_limit(120s)
 
   var rng = random.new(3), made = Map<Text, Int>()
-  for _ in 0..500 { check_ten(edit rng, edit made) }
+  for _ in 0..1000 { check_ten(edit rng, edit made) }
   expect made.size == 4 and made.all((_, count) => count >= 100)
 }
 

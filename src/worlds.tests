@@ -4,6 +4,9 @@ import random { Rng }
 
 pub const material_count = 4
 
+// A list has this many more names, after the materials, which may be families.
+const family_count = 3
+
 // Shares, numbers and limits are all multiples of this, so a value often falls right on a limit.
 const notch = 20
 
@@ -16,6 +19,7 @@ pub type Rule =
   | opposite(Rule)
   | contains(List<Int>)
   | share(List<Int>, List<Limit>)
+  | heaviest(Int)
   | does(List<Int>)
   | flag(Int)
   | size(List<Limit>)
@@ -34,12 +38,20 @@ pub data Node {
   notes: List<Clause>,
 }
 
-pub data World { nodes: List<Node>, order: List<Text> }
+// `families` has the family of each name in the list, and is empty if there's no list.
+pub data World { nodes: List<Node>, order: List<Text>, families: List<Int?> = [] }
+
+pub fn World.family_of(self, name: Int) -> Int? {
+  if @families.is_empty() { none } else { @families[name] }
+}
+
+pub fn World.name_count(self) -> Int { max(material_count, @families.size) }
 
 // A product about which everything is known.
 pub data Thing {
   name: Text,
   shares: List<Int>,
+  vague_names: List<Text>,  // A label may give each material as one of its families, or as a typo.
   functions: List<Bool>,
   flags: List<Bool>,
   size: Int,
@@ -69,50 +81,71 @@ fn new_limits(edit rng: Rng) -> List<Limit> {
   limits
 }
 
-fn new_rules(edit rng: Rng, depth: Int) -> List<Rule> {
+fn new_rules(edit rng: Rng, names: Int, depth: Int) -> List<Rule> {
   var rules = List<Rule>()
   for _ in 0..if rng.chance(0.7) { 2 } else { rng.below(4) } {
-    rules.push(new_rule(edit rng, depth))
+    rules.push(new_rule(edit rng, names, depth))
   }
 
   rules
 }
 
-pub fn new_rule(edit rng: Rng, depth: Int = 2) -> Rule {
-  match rng.below(if depth == 0 { 8 } else { 15 }) {
-    0 | 1 => :contains(new_names(edit rng, material_count))
-    2 | 3 => :share(new_names(edit rng, material_count), new_limits(edit rng))
+pub fn new_rule(edit rng: Rng, names: Int, depth: Int = 2) -> Rule {
+  match rng.below(if depth == 0 { 9 } else { 16 }) {
+    0 | 1 => :contains(new_names(edit rng, names))
+    2 | 3 => :share(new_names(edit rng, names), new_limits(edit rng))
     4 => :does(new_names(edit rng, 3))
     5 => :flag(rng.below(3))
     6 => :size(new_limits(edit rng))
     7 => :colour(new_names(edit rng, 3))
-    8 => :includes(new_rule(edit rng, depth - 1))
-    9 => :part_of(new_rule(edit rng, depth - 1))
-    10 => :opposite(new_rule(edit rng, depth - 1))
-    11 | 12 => :all_of(new_rules(edit rng, depth - 1))
-    else => :any_of(new_rules(edit rng, depth - 1))
+    8 => :heaviest(rng.below(names))
+    9 => :includes(new_rule(edit rng, names, depth - 1))
+    10 => :part_of(new_rule(edit rng, names, depth - 1))
+    11 => :opposite(new_rule(edit rng, names, depth - 1))
+    12 | 13 => :all_of(new_rules(edit rng, names, depth - 1))
+    else => :any_of(new_rules(edit rng, names, depth - 1))
   }
 }
 
-fn grow(edit rng: Rng, edit nodes: List<Node>, parent: Int?, depth: Int) {
+fn grow(edit rng: Rng, names: Int, edit nodes: List<Node>, parent: Int?, depth: Int) {
   count = rng.between(2, 4)
   for at in 0..count {
     var node = Node { parent, when: none, sets: none, specificity: rng.below(2), notes: [] }
-    if not rng.chance(if at == count - 1 { 0.8 } else { 0.05 }) { node.when = new_rule(edit rng) }
-    if rng.chance(0.15) { node.sets = new_rule(edit rng) }
+    if not rng.chance(if at == count - 1 { 0.8 } else { 0.05 }) {
+      node.when = new_rule(edit rng, names)
+    }
+
+    if rng.chance(0.15) { node.sets = new_rule(edit rng, names) }
     nodes.push(node)
-    if depth > 1 and rng.chance(0.5) { grow(edit rng, edit nodes, nodes.size - 1, depth - 1) }
+    if depth > 1 and rng.chance(0.5) {
+      grow(edit rng, names, edit nodes, nodes.size - 1, depth - 1)
+    }
   }
 }
 
+// A name's family is a later name, so none is inside itself.
+fn new_families(edit rng: Rng) -> List<Int?> {
+  count = material_count + family_count
+  var families = List<Int?>()
+  for name in 0..count {
+    first = max(material_count, name + 1)
+    is_kind = first < count and rng.chance(0.75)
+    families.push(if is_kind { first + rng.below(count - first) } else { none })
+  }
+
+  families
+}
+
 pub fn new_world(edit rng: Rng) -> World {
+  families: List<Int?> = if rng.chance(0.5) { new_families(edit rng) } else { [] }
+  names = max(material_count, families.size)
   var nodes = List<Node>()
-  grow(edit rng, edit nodes, none, 3)
+  grow(edit rng, names, edit nodes, none, 3)
   for _ in 0..rng.below(nodes.size + 1) {
     to: Int? = if rng.chance(0.75) { rng.below(nodes.size) } else { none }
     var note = Clause { when: none, sets: none, to }
-    if rng.chance(0.8) { note.when = new_rule(edit rng) }
-    if note.when is none or rng.chance(0.25) { note.sets = new_rule(edit rng) }
+    if rng.chance(0.8) { note.when = new_rule(edit rng, names) }
+    if note.when is none or rng.chance(0.25) { note.sets = new_rule(edit rng, names) }
     nodes[rng.below(nodes.size)].notes.push(note)
   }
 
@@ -122,7 +155,16 @@ pub fn new_world(edit rng: Rng) -> World {
   order.push(if rng.chance(0.5) { "first_in_order" } else { "last_in_order" })
   rng.shuffle(edit order)
   order.truncate(rng.below(6))
-  World { nodes, order }
+  World { nodes, order, families }
+}
+
+fn new_vague_name(edit rng: Rng, world: World, material: Int) -> Text {
+  if world.families.is_empty() { return "m{material}" }
+  if rng.chance(0.15) { return "typo{rng.below(2)}" }
+
+  var name = world.family_of(material) else material
+  while world.family_of(name) is some(above) and rng.chance(0.4) { name = above }
+  "m{name}"
 }
 
 pub fn new_thing(edit rng: Rng, world: World, name: Str = "it", nesting: F64 = 0.3) -> Thing {
@@ -153,9 +195,13 @@ pub fn new_thing(edit rng: Rng, world: World, name: Str = "it", nesting: F64 = 0
     host = Box.of(new_thing(edit rng, world, "host", nesting / 2))
   }
 
+  var vague_names = List<Text>()
+  for at in 0..material_count { vague_names.push(new_vague_name(edit rng, world, at)) }
+
   Thing {
     name,
     shares,
+    vague_names,
     functions,
     flags: [rng.chance(0.5), rng.chance(0.5), rng.chance(0.5)],
     size: notch * rng.below(5),
@@ -186,6 +232,7 @@ fn Rule.source(self) -> Text {
     :opposite(inner) => "<'not': {inner.source()}>"
     :contains(names) => "<'material': {named("m", names)}>"
     :share(names, limits) => "<'share': <'of': {named("m", names)}, {range(limits)}>>"
+    :heaviest(n) => "<'heaviest': 'm{n}'>"
     :does(names) => "<'function': {named("f", names)}>"
     :flag(n) => "<'is': 'g{n}'>"
     :size(limits) => "<'number': <'of': 'size', {range(limits)}>>"
@@ -219,14 +266,19 @@ fn World.level_source(self, parent: Int?) -> Text {
 }
 
 pub fn World.json(self) -> Text {
-  as_json("<'country': 'XA', 'tie_breakers': {quoted(@order)}, 'headings': {@level_source(none)}>")
+  all = List.filled_by(@families.size, name => name)
+  entries = all.map(name => "'m{name}': {named("m", all.filter(kind => @families[kind] == name))}")
+  list = if all.is_empty() { "" } else { "'materials': <{entries.join(", ")}>, " }
+  as_json(
+    "<'country': 'XA', {list}'tie_breakers': {quoted(@order)}, 'headings': {@level_source(none)}>"
+  )
 }
 
 fn quoted(names: [Text]) -> Text { "[{names.map(name => "'{name}'").join(", ")}]" }
 
 // Leaves out each field whose path is in `hidden`. A path such as "shares.m1" makes that share
 // null, and one such as "garbled.g0" gives a fact of the wrong kind in place of one that's left
-// out.
+// out. "vague.m4.m1" writes m1 as m4, or only half of it if there's "halved.m1" too.
 pub fn Thing.json(self, hidden: Set<Text> = Set()) -> Text { as_json(@source(hidden, "")) }
 
 fn Thing.facts(self) -> List<(Text, Text)> {
@@ -234,12 +286,30 @@ fn Thing.facts(self) -> List<(Text, Text)> {
   flags + [("size", "{@size}"), ("colour", "'c{@colour}'")]
 }
 
+// Returns the names under which a material is written.
+fn Thing.labels(self, at: Int, hidden: Set<Text>, path: Str) -> List<Text> {
+  (own, vague) = ("m{at}", @vague_names[at])
+  if not hidden.has("{path}vague.{vague}.{own}") { return [own] }
+  if hidden.has("{path}halved.{own}") { [vague, own] } else { [vague] }
+}
+
 fn Thing.source(self, hidden: Set<Text>, path: Str) -> Text {
-  var materials = List<Text>(), functions = List<Text>(), facts = List<Text>()
+  var written = Map<Text, Int?>(), functions = List<Text>(), facts = List<Text>()
   for at, share in @shares {
-    given = if hidden.has("{path}shares.m{at}") { "null" } else { "{share}" }
-    if share > 0 { materials.push("'m{at}': {given}") }
+    if share == 0 { continue }
+
+    labels = @labels(at, hidden, path)
+    for label in labels {
+      edit total = written.get_or_insert(label, 0)
+      total = if hidden.has("{path}shares.m{at}") {
+        none
+      } else {
+        total.map(sum => sum + share / labels.size)
+      }
+    }
   }
+
+  materials = written.map((label, total) => "'{label}': {total.map(sum => "{sum}") else "null"}")
 
   for at, does in @functions {
     if does { functions.push("f{at}") }
@@ -258,8 +328,12 @@ fn Thing.source(self, hidden: Set<Text>, path: Str) -> Text {
   })
 
   // An article's `essential` can't name anything from a list that's left out.
-  essential = @essential.filter(name => {
+  given = @essential.filter(name => {
     @is_set or not hidden.has(path + if name.starts_with("m") { "materials" } else { "functions" })
+  })
+
+  essential = given.flat_map(name => {
+    if name.strip_prefix("m")?.to_int() is some(at) { @labels(at, hidden, path) } else { [name] }
   })
 
   var fields: List<(Text, Text)> = [
@@ -290,6 +364,10 @@ pub fn Thing.hide(self, edit rng: Rng, chance: F64, edit hidden: Set<Text>, path
 
   for at, share in @shares {
     if share > 0 and rng.chance(chance.sqrt()) { hidden.add("{path}shares.m{at}") }
+    if share > 0 and @vague_names[at] != "m{at}" and rng.chance(0.5) {
+      hidden.add("{path}vague.{@vague_names[at]}.m{at}")
+      if rng.chance(0.3) { hidden.add("{path}halved.m{at}") }
+    }
   }
 
   for (key, _) in @facts() {
