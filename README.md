@@ -15,9 +15,7 @@ The two in examples/ are made up. The output begins:
 
     jumper in Northland: 6110.11 "Of wool"
       - 61 "Clothing, knitted" describes it: it's for clothing; knitted is true
-      - Tie-breaker most_specific doesn't separate 6110.11 and 6110.20
-      - Tie-breaker greatest_weight prefers 6110.11 (60) to 6110.20 (40)
-      - 6110.11 "Of wool" describes it: it contains wool
+      - 6110.11 "Of wool" describes it: wool weighs the most
     jumper in Southland: C90 "Other clothing"
       - C "Clothing" describes it: it's for clothing
       - C90 "Other clothing" takes it, as no heading beside it does

@@ -1,6 +1,20 @@
 {
   "country": "Northland",
   "tie_breakers": ["most_specific", "greatest_weight", "last_in_order"],
+  "materials": {
+    "textile": ["wool", "fine animal hair", "cotton", "silk", "linen", "hemp", "man-made fibre",
+                "other fibre"],
+    "wool": ["merino", "merino wool", "lambswool", "shetland wool", "virgin wool", "other wool"],
+    "fine animal hair": ["cashmere", "alpaca", "mohair", "angora", "other fine animal hair"],
+    "cotton": ["organic cotton", "pima cotton", "other cotton"],
+    "man-made fibre": ["synthetic", "artificial"],
+    "synthetic": ["acrylic", "polyester", "nylon", "polyamide", "elastane", "spandex",
+                  "other synthetic"],
+    "artificial": ["viscose", "rayon", "modal", "lyocell", "acetate", "other artificial"],
+    "steel": ["stainless steel", "carbon steel", "other steel"],
+    "plastic": [], "aluminium": [], "brass": [], "glass": [], "leather": [], "paper": [],
+    "rubber": [], "wood": []
+  },
   "headings": [
     {"code": "39", "title": "Plastics", "when": {"material": ["plastic"]},
      "notes": [
@@ -12,8 +26,8 @@
     {"code": "61", "title": "Clothing, knitted", "specificity": 1,
      "when": {"all": [{"function": ["clothing"]}, {"is": "knitted"}]},
      "children": [
-       {"code": "6110.11", "title": "Of wool", "when": {"material": ["wool"]}},
-       {"code": "6110.20", "title": "Of cotton", "when": {"material": ["cotton"]}},
+       {"code": "6110.11", "title": "Of wool", "when": {"heaviest": "wool"}},
+       {"code": "6110.20", "title": "Of cotton", "when": {"heaviest": "cotton"}},
        {"code": "6110.90", "title": "Of other fibres", "other": true}]},
     {"code": "62", "title": "Clothing, not knitted", "specificity": 1,
      "when": {"all": [{"function": ["clothing"]}, {"not": {"is": "knitted"}}]}},

@@ -460,6 +460,24 @@ test "with no list, each material stands alone" with scenarios {
   ]
 }
 
+test "Northland codes knitwear by its heaviest fibre" with scenarios {
+  labels = [
+    `"acrylic": 70, "wool": 30`,
+    `"merino": 100`,
+    `"wool": 40, "acrylic": 30, "viscose": 30`,
+    `"organic cotton": 55, "lambswool": 45`,
+  ]
+
+  knitted = `, "facts": {"knitted": true}`
+  jumpers = labels.map(label => article("jumper", label, "clothing", knitted))
+  expect headlines(run_on(jumpers.map(each => each[..]), northland.utf8_lossy()).stdout) == [
+    `jumper in Northland: 6110.90 "Of other fibres"`,
+    `jumper in Northland: 6110.11 "Of wool"`,
+    `jumper in Northland: 6110.90 "Of other fibres"`,
+    `jumper in Northland: 6110.20 "Of cotton"`,
+  ]
+}
+
 test "a tariff with a bad list stops the run, and names the material" with scenarios {
   (tariff, complaint) = each(
     (
