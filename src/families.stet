@@ -125,6 +125,12 @@ pub fn Families.peer_for(self, material: Name, name: Name) -> Name? {
   family = if @positions.get(name) is some(own) { @members[own].family } else { none }
   var at = @positions.get(material) else return if family is none { material } else { none }
   while @members[at].family != family {
+    invariant at < @members.size and every peer: Name {
+      if @family_of(peer) == @family_of(name) {
+        @is_within(material, peer) == @is_within(@members[at].name, peer)
+      }
+    }
+
     decreases at
 
     at = try @members[at].family

@@ -3,7 +3,9 @@ import ./actual { fills_in_shares }
 import ./blend { has_any, weight_as }
 import ./families { Families }
 import ./names { Name }
-import ./product { Materials, Number }
+import ./product { Materials, Number, Percent, sum_of, units }
+
+part proofs/heaviest
 
 // There's some of it, and no other kind of its own family has a greater share. The names that are
 // in no family are each other's rivals.
@@ -18,7 +20,7 @@ pub spec fn is_heaviest(families: Families, all: Materials, name: Name) -> Bool 
 // What's known of some materials. `floor` is in millionths, and has one for each unknown share.
 data Tally { floor: Int = 0, unknown: Int = 0 }
 
-fn Tally.add(edit self, share: Number?) {
+fn Tally.add(edit self, share: Percent?) {
   if share is some(known) {
     @floor += known.units
   } else {
@@ -50,12 +52,16 @@ pub fn judge(families: Families, materials: Materials, name: Name) -> Bool? {
     any _, share in materials { share is none }
   }
 
-  var whole = Tally {}, peers = Map<Name, Tally>()
-  for material, share in materials {
-    whole.add(share)
-    if families.peer_for(material, name) is some(peer) {
-      peers.get_or_insert(peer, Tally {}).add(share)
+  (whole, peers) = tally(families, materials, name)
+  prove every all: Materials {
+    every peer: Name {
+      if fills_in_shares(all, materials) and families.family_of(peer) == families.family_of(name) {
+        (peers.get(peer) else Tally {}).allows(whole, weight_as(families, all, [peer]))
+          and has_any(families, all, [peer]) == peers.has(peer)
+      }
     }
+  } by {
+    tally_bounds(families, all, materials, peer, peers.get(peer) else Tally {}, whole)
   }
 
   own = peers.get(name) else return false
@@ -65,4 +71,21 @@ pub fn judge(families: Families, materials: Materials, name: Name) -> Bool? {
   }
 
   none
+}
+
+// Returns the tally of the whole product, and of each of `name` and its rivals that it has any of.
+fn tally(families: Families, materials: Materials, name: Name) -> (Tally, Map<Name, Tally>) {
+  claim are_tallies(families, materials, [], name, result.0, result.1)
+
+  var whole = Tally {}, peers = Map<Name, Tally>()
+  for material, share in materials {
+    invariant are_tallies(families, materials, _rest.entry_list(), name, whole, peers)
+
+    whole.add(share)
+    if families.peer_for(material, name) is some(peer) {
+      peers.get_or_insert(peer, Tally {}).add(share)
+    }
+  }
+
+  (whole, peers)
 }

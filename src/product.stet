@@ -115,7 +115,7 @@ pub spec fn units(amount: Number?) -> Int {
   if amount is some(given) { given.units } else { 0 }
 }
 
-spec fn sum_of(shares: [MapEntry<Name, Percent?>]) -> Int {
+pub spec fn sum_of(shares: [MapEntry<Name, Percent?>]) -> Int {
   shares.sum(entry => units(entry.value))
 }
 
