@@ -3,11 +3,43 @@ import ./families { Families }
 import ./goods { Goods }
 import ./missing { Hop, Missing, Need }
 import ./names { Name }
-import ./product { Materials, Product }
+import ./product { Amount, Fact, Materials, Product }
+
+// Goods about which everything is known. They have the fields of a `Product`, and `really` besides.
+pub spec data Actual {
+  name: Name,
+  materials: Materials?,  // These keep the names that the product writes, as `essential` does.
+  really: SpecMap<Name, Name>,  // This is what each of those names stands for.
+  functions: List<Name>?,
+  facts: Map<Name, Fact>,
+  is_set: Bool,
+  components: List<Actual>?,
+  part_of: Box<Actual>?,
+  rulings: Map<Name, List<Text>>,
+  essential: List<Name>?,
+  weight: Amount?,
+  value: Amount?,
+}
+
+// A family may turn out to be anything below it, and a name that a list leaves out may be anything
+// at all. Nothing else limits `really`, so a claim about every `Actual` covers all of these.
+pub spec fn Actual.turns_out(self, families: Families, material: Name) -> Name {
+  real = @really.get(material) else return material
+  is_unlisted = not families.is_empty() and not families.lists(material)
+  if is_unlisted or families.is_within(real, material) { real } else { material }
+}
 
 // An item of a set that has no `part_of` of its own is a part of whatever its box is a part of. The
 // components of anything else inherit nothing.
-pub spec fn inside(whole: Product, component: Product) -> Product {
+pub spec fn inside(whole: Actual, component: Actual) -> Actual {
+  if whole.is_set and component.part_of is none {
+    Actual { ..component, part_of: whole.part_of }
+  } else {
+    component
+  }
+}
+
+pub spec fn written_inside(whole: Product, component: Product) -> Product {
   if whole.is_set and component.part_of is none {
     Product { ..component, part_of: whole.part_of }
   } else {
@@ -26,6 +58,16 @@ pub spec fn count_of(components: List<Product>?) -> Int {
   all.sum(each => 1 + count_of(each.components))
 }
 
+pub spec fn actual_count_of(components: List<Actual>?) -> Int {
+  claim result >= 0
+  claim if components is some(all) {
+    every each in all { actual_count_of(each.components) < result }
+  }
+
+  all = components else return 0
+  all.sum(each => 1 + actual_count_of(each.components))
+}
+
 // The goods, with what they inherit written on them.
 pub spec fn as_product(goods: Goods) -> Product {
   if goods.own.part_of is none and goods.inherited is some(host) {
@@ -36,10 +78,10 @@ pub spec fn as_product(goods: Goods) -> Product {
 }
 
 // `actual` is one way that the facts which `goods` leaves out could turn out.
-pub spec fn fills_in(actual: Product, goods: Goods) -> Bool { completes(actual, as_product(goods)) }
+pub spec fn fills_in(actual: Actual, goods: Goods) -> Bool { completes(actual, as_product(goods)) }
 
 // The same, for a product as it's written.
-spec fn completes(actual: Product, goods: Product) -> Bool {
+spec fn completes(actual: Actual, goods: Product) -> Bool {
   fills_in_own(actual, goods)
     and (if goods.components is some(said) {
       actual.components is some(all)
@@ -53,8 +95,8 @@ spec fn completes(actual: Product, goods: Product) -> Bool {
 }
 
 // The same, leaving aside the products that are described inside it.
-pub spec fn fills_in_own(actual: Product, goods: Product) -> Bool {
-  actual.name == goods.name
+pub spec fn fills_in_own(actual: Actual, goods: Product) -> Bool {
+  actual.name == Name(goods.name)
     and actual.is_set == goods.is_set
     and (if goods.materials is some(said) {
       actual.materials is some(all) and fills_in_shares(all, said)
@@ -86,14 +128,35 @@ spec fn has_every_share(goods: Product) -> Bool {
     and if goods.part_of is some(host) { has_every_share(host) }
 }
 
+spec fn as_written(goods: Product) -> Actual {
+  Actual {
+    name: Name(goods.name),
+    materials: goods.materials,
+    really: SpecMap(),
+    functions: goods.functions,
+    facts: goods.facts,
+    is_set: goods.is_set,
+    components: if goods.components is some(all) {
+      all.map(each => as_written(each))
+    } else {
+      none
+    },
+    part_of: if goods.part_of is some(host) { Box.of(as_written(host)) } else { none },
+    rulings: goods.rulings,
+    essential: goods.essential,
+    weight: goods.weight,
+    value: goods.value,
+  }
+}
+
 // So a claim about every way that the facts could turn out is never a claim about nothing here.
 pub proof fn fills_in_itself(goods: Product) {
-  claim if has_every_share(goods) { completes(goods, goods) }
+  claim if has_every_share(goods) { completes(as_written(goods), goods) }
 
   if goods.part_of is some(host) { fills_in_itself(host) }
   if goods.components is some(all) {
     prove every each in all {
-      if has_every_share(each) { completes(each, each) }
+      if has_every_share(each) { completes(as_written(each), each) }
     } by {
       fills_in_itself(each)
     }

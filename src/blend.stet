@@ -1,23 +1,44 @@
 // What a product's materials count as, in a tariff's families. In a tariff with no list they count
 // only as themselves, and are looked up directly.
-import ./actual { fills_in_shares, is_vague }
+import ./actual { Actual, fills_in_shares, is_vague }
 import ./families { Families }
 import ./missing { Need }
 import ./names { Name }
-import ./product { Materials, Share, share_of, units }
+import ./product { Materials, Share, share_of, total_share, units }
+
+part proofs/blend
 
 pub spec fn is_among(families: Families, material: Name, names: [Name]) -> Bool {
   any name in names { families.is_within(material, name) }
 }
 
-pub spec fn has_any(families: Families, all: Materials, names: [Name]) -> Bool {
-  any material, _ in all { is_among(families, material, names) }
+// The goods have this material, and what it turns out to be counts as one of the names.
+pub spec fn is_counted(families: Families, actual: Actual, material: Name, names: [Name]) -> Bool {
+  actual.materials is some(all)
+    and all.has(material)
+    and is_among(families, actual.turns_out(families, material), names)
+}
+
+pub spec fn has_any(families: Families, actual: Actual, names: [Name]) -> Bool {
+  actual.materials is some(all)
+    and any material, _ in all { is_counted(families, actual, material, names) }
 }
 
 // Each material counts once, however many of the names it's within.
-pub spec fn weight_as(families: Families, all: Materials, names: [Name]) -> Int {
-  all.entry_list()
-    .sum(entry => if is_among(families, entry.key, names) { units(entry.value) } else { 0 })
+pub spec fn weight_as(families: Families, actual: Actual, names: [Name]) -> Int {
+  all = actual.materials else return 0
+  all.entry_list().sum(entry => if is_counted(families, actual, entry.key, names) {
+    units(entry.value)
+  } else {
+    0
+  })
+}
+
+// These materials of the goods were given, and they say enough for a condition on the names.
+pub spec fn is_told(families: Families, actual: Actual, said: Materials, names: [Name]) -> Bool {
+  actual.materials is some(all)
+    and fills_in_shares(all, said)
+    and says_enough(families, said, names)
 }
 
 // Every material is listed. None has one of the names below it, unless it counts as one itself.
@@ -50,7 +71,11 @@ pub fn doubt(families: Families, materials: Materials, names: [Name]) -> Need? {
 }
 
 pub fn contains(families: Families, materials: Materials, names: [Name]) -> Bool {
-  claim result == has_any(families, materials, names)
+  claim every actual: Actual {
+    if is_told(families, actual, materials, names) { result == has_any(families, actual, names) }
+  } by {
+    names_are_enough(families, actual, materials, names)
+  }
 
   if families.is_empty() { return names.any(name => materials.has(name)) }
   materials.any((material, _) => names.any(name => families.counts_as(material, name)))
@@ -60,6 +85,16 @@ pub fn contains(families: Families, materials: Materials, names: [Name]) -> Bool
 pub fn counted_as(families: Families, materials: Materials, names: [Name]) -> Set<Name> {
   claim every name: Name {
     result.has(name) == (materials.has(name) and is_among(families, name, names))
+  }
+
+  claim every actual: Actual {
+    if is_told(families, actual, materials, names) {
+      every name: Name {
+        result.has(name) == is_counted(families, actual, name, names)
+      }
+    }
+  } by {
+    names_are_enough(families, actual, materials, names)
   }
 
   if families.is_empty() { return Set.of(names.filter(name => materials.has(name))) }
@@ -76,14 +111,22 @@ pub fn counted_as(families: Families, materials: Materials, names: [Name]) -> Se
 
 // Returns the combined share of the materials that count as any of the names.
 pub fn share_as(families: Families, materials: Materials, names: [Name]) -> Share {
-  claim every all: Materials {
-    if fills_in_shares(all, materials) { result.allows(weight_as(families, all, names)) }
+  claim every actual: Actual {
+    if is_told(families, actual, materials, names) {
+      result.allows(weight_as(families, actual, names))
+    }
   }
 
   claim if result is :between(..) {
     any _, share in materials { share is none }
   }
 
-  if families.is_empty() { return share_of(materials, names) }
-  share_of(materials, counted_as(families, materials, names).keys())
+  if families.is_empty() {
+    proof stand_for(families, materials, names, names)
+    return share_of(materials, names)
+  }
+
+  counted = counted_as(families, materials, names).keys()
+  proof stand_for(families, materials, counted, names)
+  share_of(materials, counted)
 }

@@ -1,5 +1,5 @@
 // The library's main call, which finds a product's code in one tariff.
-import ./actual { count_of, fills_in, inside, is_left_out }
+import ./actual { Actual, count_of, fills_in, inside, is_left_out }
 import ./classification { Classification, Outcome, Question, Step }
 import ./exclusion { is_binding, is_clear, is_excluded, sends_to }
 import ./fate {
@@ -55,7 +55,7 @@ pub spec fn is_circle(tree: Tariff, goods: Goods, notes: [NoteId]) -> Bool {
 
 // A code or a dead end is the one that the rules give, however the unknown facts turn out.
 pub spec fn is_right(tree: Tariff, goods: Goods, outcome: Outcome) -> Bool {
-  every actual: Product {
+  every actual: Actual {
     if fills_in(actual, goods) {
       (if outcome is :code(leaf) { code_of(tree, actual) == leaf })
         and if outcome is :no_match(under) { is_dead_end(tree, actual, under) }
@@ -71,7 +71,7 @@ pub fn classify(tree: Tariff, goods: Goods) -> Classification {
 
   // The same, by what the notes mean and not by how the code judges them.
   claim if result.outcome is :code(id) {
-    every actual: Product {
+    every actual: Actual {
       every above: HeadingId {
         if fills_in(actual, goods) and tree.is_within(id, above) {
           not is_excluded(tree, actual, above)

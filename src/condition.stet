@@ -2,8 +2,8 @@
 // is true, false or unknown, and an unknown one says what would help to settle it.
 import format
 import json { Json }
-import ./actual { fills_in, inside, is_left_out }
-import ./blend { has_any, is_among, weight_as }
+import ./actual { Actual, fills_in, inside, is_left_out }
+import ./blend { has_any, is_counted, weight_as }
 import ./families { Families }
 import ./goods { Goods }
 import ./heaviest { is_heaviest }
@@ -56,17 +56,17 @@ internal fn Condition.materials(self) -> List<Name> {
 
 // What a condition means for goods about which everything is known, as README.md's table gives it.
 // The claims judge the code by this, so it mustn't call any of that code.
-pub spec fn meets(families: Families, actual: Product, condition: Condition) -> Bool {
+pub spec fn meets(families: Families, actual: Actual, condition: Condition) -> Bool {
   match condition {
     :all_of(parts) => every part in parts { meets(families, actual, part) }
     :any_of(parts) => any part in parts { meets(families, actual, part) }
     :negated(inner) => not meets(families, actual, inner)
-    :material(wanted) => actual.materials is some(all) and has_any(families, all, wanted)
+    :material(wanted) => has_any(families, actual, wanted)
     :share(test) => {
-      actual.materials is some(all)
-        and is_in_range(weight_as(families, all, test.of), test.range.value)
+      actual.materials is not none
+        and is_in_range(weight_as(families, actual, test.of), test.range.value)
     }
-    :heaviest(name) => actual.materials is some(all) and is_heaviest(families, all, name)
+    :heaviest(name) => is_heaviest(families, actual, name)
     :function(wanted) => actual.functions is some(all) and any name in wanted { all.has(name) }
     :flag(fact) => actual.facts.get(fact) is some(:flag(true))
     :number(test) => {
@@ -84,7 +84,7 @@ pub spec fn meets(families: Families, actual: Product, condition: Condition) -> 
 pub spec fn is_sure(families: Families, goods: Goods, condition: Condition, verdict: Bool) -> Bool {
   opaque
 
-  every actual: Product {
+  every actual: Actual {
     if fills_in(actual, goods) { meets(families, actual, condition) == verdict }
   }
 }
@@ -269,27 +269,27 @@ pub type Ground = materials | functions
 // The goods meet the condition, and this material or function of theirs is a reason why.
 pub spec fn rests_on(
   families: Families,
-  actual: Product,
+  actual: Actual,
   condition: Condition,
   kind: Ground,
   name: Name,
 ) -> Bool {
   claim if result { meets(families, actual, condition) }
 
-  is_material = kind == :materials and actual.materials is some(all) and all.has(name)
+  is_material = kind == :materials
   is_function = kind == :functions and actual.functions is some(all) and all.has(name)
   meets(families, actual, condition) and match condition {
     :all_of(parts) | :any_of(parts) => any part in parts {
       rests_on(families, actual, part, kind, name)
     }
-    :material(wanted) => is_material and is_among(families, name, wanted)
+    :material(wanted) => is_material and is_counted(families, actual, name, wanted)
     :share(test) => {
       range = test.range.value
       is_material
-        and is_among(families, name, test.of)
+        and is_counted(families, actual, name, test.of)
         and (range.at_least else range.more_than) is not none
     }
-    :heaviest(wanted) => is_material and is_among(families, name, [wanted])
+    :heaviest(wanted) => is_material and is_counted(families, actual, name, [wanted])
     :function(wanted) => is_function and wanted.has(name)
     else => false
   }
@@ -303,7 +303,7 @@ pub spec fn are_grounds(
   kind: Ground,
   names: Set<Name>,
 ) -> Bool {
-  every actual: Product {
+  every actual: Actual {
     if fills_in(actual, goods) and meets(families, actual, condition) {
       every name: Name {
         names.has(name) == rests_on(families, actual, condition, kind, name)
@@ -323,7 +323,7 @@ internal fn Condition.grounds(self, families: Families, goods: Goods, kind: Grou
     :all_of(parts) | :any_of(parts) => {
       var found = Set<Name>()
       for at, part in parts {
-        invariant every actual: Product {
+        invariant every actual: Actual {
           if fills_in(actual, goods) and meets(families, actual, self) {
             every name: Name {
               found.has(name)

@@ -1,5 +1,5 @@
 // Finds which of a heading's notes excludes some goods. If several do, the first one counts.
-import ./actual { fills_in, is_left_out }
+import ./actual { Actual, fills_in, is_left_out }
 import ./goods { Goods }
 import ./missing { Missing }
 import ./product { Product }
@@ -18,13 +18,13 @@ pub spec fn is_clear(tree: Tariff, goods: Goods, heading: HeadingId) -> Bool {
   }
 }
 
-pub spec fn is_excluded(tree: Tariff, actual: Product, heading: HeadingId) -> Bool {
+pub spec fn is_excluded(tree: Tariff, actual: Actual, heading: HeadingId) -> Bool {
   Int(heading) < tree.headings.size
     and any note in tree.headings[heading].notes { note.scope.includes(tree.families, actual) }
 }
 
 // Where the first of the heading's notes that covers the goods sends them.
-pub spec fn sends_to(tree: Tariff, actual: Product, heading: HeadingId) -> HeadingId? {
+pub spec fn sends_to(tree: Tariff, actual: Actual, heading: HeadingId) -> HeadingId? {
   claim if result is some(id) {
     is_excluded(tree, actual, heading) and Int(id) < tree.headings.size
   }
@@ -38,7 +38,7 @@ pub spec fn sends_to(tree: Tariff, actual: Product, heading: HeadingId) -> Headi
 // The note covers the goods however their unknown facts turn out, and no earlier note of its
 // heading could send them anywhere else.
 pub spec fn is_binding(tree: Tariff, goods: Goods, id: NoteId) -> Bool {
-  tree.has_note(id) and every actual: Product {
+  tree.has_note(id) and every actual: Actual {
     if fills_in(actual, goods) {
       tree.note(id).scope.includes(tree.families, actual)
         and sends_to(tree, actual, id.heading) == tree.note(id).send_to
@@ -61,7 +61,7 @@ pub fn find(tree: Tariff, goods: Goods, heading: HeadingId) -> Exclusion {
   }
 
   // Whichever note turns out to count, one that does the same is in the result.
-  claim every actual: Product {
+  claim every actual: Actual {
     if fills_in(actual, goods) {
       if is_excluded(tree, actual, heading) {
         (result.applies is some(id) and tree.note(id).send_to == sends_to(tree, actual, heading))

@@ -85,7 +85,7 @@ pub spec fn Families.family_of(self, name: Name) -> Name? {
   if @members[at].family is some(above) { @members[above].name } else { none }
 }
 
-spec fn Families.position(self, name: Name) -> Int {
+internal spec fn Families.position(self, name: Name) -> Int {
   if @positions.get(name) is some(at) { at } else { -1 }
 }
 
@@ -117,7 +117,7 @@ pub fn Families.counts_as(self, material: Name, name: Name) -> Bool {
 }
 
 // Returns which of `name` and its rivals the material counts as, if it counts as any.
-pub fn Families.peer_for(self, material: Name, name: Name) -> Name? {
+internal fn Families.peer_for(self, material: Name, name: Name) -> Name? {
   claim every peer: Name {
     (result == peer) == (@family_of(peer) == @family_of(name) and @is_within(material, peer))
   }

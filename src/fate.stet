@@ -2,9 +2,8 @@
 //
 // Goods are always at a heading, or at none before they start. They get to one by winning its
 // level, or by a note that names it.
-import ./actual { count_of, inside }
+import ./actual { Actual, actual_count_of, inside }
 import ./exclusion { is_excluded, sends_to }
-import ./product { Product }
 import ./rules { Case, is_rival, keeps_up, outranks, rank }
 import ./tariff { HeadingId, Tariff }
 
@@ -106,12 +105,12 @@ pub spec fn has_own_codes(tree: Tariff, case: Case) -> Bool {
 }
 
 // The code that the rules give the goods, if they give one. Each item of a set needs one first.
-pub spec fn code_of(tree: Tariff, actual: Product) -> HeadingId? {
+pub spec fn code_of(tree: Tariff, actual: Actual) -> HeadingId? {
   code_with(tree, actual, actual.components)
 }
 
 // The goods' components are passed beside them, which shows that the recursion ends.
-spec fn code_with(tree: Tariff, actual: Product, components: List<Product>?) -> HeadingId? {
+spec fn code_with(tree: Tariff, actual: Actual, components: List<Actual>?) -> HeadingId? {
   if actual.is_set and components is some(items) {
     of_items = items.map(item => code_with(tree, inside(actual, item), item.components))
     return code_given(tree, actual, of_items)
@@ -120,7 +119,7 @@ spec fn code_with(tree: Tariff, actual: Product, components: List<Product>?) -> 
   code_given(tree, actual, [])
 }
 
-spec fn code_given(tree: Tariff, actual: Product, of_items: [HeadingId?]) -> HeadingId? {
+spec fn code_given(tree: Tariff, actual: Actual, of_items: [HeadingId?]) -> HeadingId? {
   if of_items.has(none) { return none }
 
   case = Case { goods: actual, codes: of_items.filter_map(code => code) }
@@ -129,8 +128,8 @@ spec fn code_given(tree: Tariff, actual: Product, of_items: [HeadingId?]) -> Hea
 }
 
 // The rules leave the goods, or one of a set's items, with no heading under this one to take them.
-pub spec fn is_dead_end(tree: Tariff, actual: Product, under: HeadingId?) -> Bool {
-  decreases count_of(actual.components)
+pub spec fn is_dead_end(tree: Tariff, actual: Actual, under: HeadingId?) -> Bool {
+  decreases actual_count_of(actual.components)
 
   if actual.is_set and actual.components is some(items) {
     of_items = items.map(item => code_of(tree, inside(actual, item)))

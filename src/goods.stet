@@ -1,5 +1,5 @@
 // A product as it's classified, which may be from inside a box.
-import ./actual { as_product, inside }
+import ./actual { as_product, written_inside }
 import ./product { Product }
 
 // `own` is what's written on the product itself, and `inherited` is what its box is a part of. They
@@ -15,7 +15,7 @@ pub fn Goods.new(product: Product) -> Goods {
 
 // Returns one of its own components. Only the items of a set inherit.
 pub fn Goods.component(self, component: Product) -> Goods {
-  claim identical(as_product(result), inside(as_product(self), component))
+  claim identical(as_product(result), written_inside(as_product(self), component))
 
   Goods { own: component, inherited: if @own.is_set { @host()?.own } else { none } }
 }

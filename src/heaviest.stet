@@ -1,6 +1,6 @@
 // Whether a material weighs the most among its rivals, as far as the known shares settle it.
-import ./actual { fills_in_shares }
-import ./blend { has_any, weight_as }
+import ./actual { Actual, fills_in_shares }
+import ./blend { has_any, is_told, names_are_enough, says_enough, weight_as, written_weight }
 import ./families { Families }
 import ./names { Name }
 import ./product { Materials, Number, Percent, sum_of, units }
@@ -9,10 +9,10 @@ part proofs/heaviest
 
 // There's some of it, and no other kind of its own family has a greater share. The names that are
 // in no family are each other's rivals.
-pub spec fn is_heaviest(families: Families, all: Materials, name: Name) -> Bool {
-  has_any(families, all, [name]) and every rival: Name {
+pub spec fn is_heaviest(families: Families, actual: Actual, name: Name) -> Bool {
+  has_any(families, actual, [name]) and every rival: Name {
     if families.family_of(rival) == families.family_of(name) {
-      weight_as(families, all, [rival]) <= weight_as(families, all, [name])
+      weight_as(families, actual, [rival]) <= weight_as(families, actual, [name])
     }
   }
 }
@@ -42,9 +42,9 @@ fn Tally.most(self, whole: Tally) -> Int {
 
 // Returns none unless it's sure to keep up with each rival, or some one rival is sure to beat it.
 pub fn judge(families: Families, materials: Materials, name: Name) -> Bool? {
-  claim every all: Materials {
-    if fills_in_shares(all, materials) and result is some(verdict) {
-      is_heaviest(families, all, name) == verdict
+  claim every actual: Actual {
+    if is_told(families, actual, materials, [name]) and result is some(verdict) {
+      is_heaviest(families, actual, name) == verdict
     }
   }
 
@@ -53,15 +53,17 @@ pub fn judge(families: Families, materials: Materials, name: Name) -> Bool? {
   }
 
   (whole, peers) = tally(families, materials, name)
-  prove every all: Materials {
+  prove every actual: Actual {
     every peer: Name {
-      if fills_in_shares(all, materials) and families.family_of(peer) == families.family_of(name) {
-        (peers.get(peer) else Tally {}).allows(whole, weight_as(families, all, [peer]))
-          and has_any(families, all, [peer]) == peers.has(peer)
+      if is_told(families, actual, materials, [name])
+          and families.family_of(peer) == families.family_of(name) {
+        (peers.get(peer) else Tally {}).allows(whole, weight_as(families, actual, [peer]))
+          and has_any(families, actual, [peer]) == peers.has(peer)
       }
     }
   } by {
-    tally_bounds(families, all, materials, peer, peers.get(peer) else Tally {}, whole)
+    rivals_are_told(families, materials, name, peer)
+    tally_bounds(families, actual, materials, peer, peers.get(peer) else Tally {}, whole)
   }
 
   own = peers.get(name) else return false

@@ -1,5 +1,5 @@
 // Decides where goods go from one level of a tariff. No heading on another level has a say.
-import ./actual { fills_in, is_left_out }
+import ./actual { Actual, fills_in, is_left_out }
 import ./candidates
 import ./classification { Question, Step }
 import ./contender { Contender, Doubt }
@@ -96,7 +96,7 @@ pub fn direct(tree: Tariff, goods: Goods, heading: HeadingId, edit steps: List<S
   }
 
   claim if result is :stuck {
-    every actual: Product {
+    every actual: Actual {
       if fills_in(actual, goods) {
         is_excluded(tree, actual, heading) and sends_to(tree, actual, heading) is none
       }

@@ -1,6 +1,6 @@
 // The rules of classifying, for goods about which everything is known. The claims judge the code by
 // these, so they follow README.md and NOTES.md, and mustn't call any of that code.
-import ./actual { fills_in }
+import ./actual { Actual, fills_in }
 import ./condition { Ground, rests_on }
 import ./exclusion { is_excluded, sends_to }
 import ./goods { Goods }
@@ -9,9 +9,9 @@ import ./product { Product, units }
 import ./tariff { HeadingId, Tariff, TieBreaker }
 
 // The actual goods. If they're a set, `codes` has the leaf that each item gets by itself.
-pub spec data Case { goods: Product, codes: List<HeadingId> }
+pub spec data Case { goods: Actual, codes: List<HeadingId> }
 
-pub spec fn Case.items(self) -> [Product] {
+pub spec fn Case.items(self) -> [Actual] {
   if @goods.is_set and @goods.components is some(items) { items } else { [] }
 }
 
@@ -52,9 +52,7 @@ pub spec fn is_ground(tree: Tariff, case: Case, id: HeadingId, kind: Ground, nam
 
 pub spec fn matches_by(tree: Tariff, case: Case, id: HeadingId, name: Name) -> Bool {
   if case.goods.is_set {
-    any at in held(tree, case, id) {
-      case.items().get(at) is some(item) and Name(item.name) == name
-    }
+    any at in held(tree, case, id) { case.items().get(at) is some(item) and item.name == name }
   } else {
     is_ground(tree, case, id, :materials, name) or is_ground(tree, case, id, :functions, name)
   }
@@ -81,7 +79,7 @@ pub spec fn material_weight(tree: Tariff, case: Case, id: HeadingId) -> Int {
   })
 }
 
-pub spec fn item_total(items: [Product], positions: [Int], is_by_weight: Bool) -> Int {
+pub spec fn item_total(items: [Actual], positions: [Int], is_by_weight: Bool) -> Int {
   positions.sum(at => {
     if items.get(at) is some(item) {
       units(if is_by_weight { item.weight } else { item.value })

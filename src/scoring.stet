@@ -106,7 +106,7 @@ fn character_of(tree: Tariff, goods: Goods, rival: Contender) -> Set<Name> {
         (every at in held(tree, case, rival.heading) { positions.has(at) })
           and (if rival.doubt is none { positions == held(tree, case, rival.heading) })
           and every i, at in positions {
-            case.items().get(at) is some(item) and Name(item.name) == names[i]
+            case.items().get(at) is some(item) and item.name == names[i]
           }
       }
     }

@@ -1,5 +1,5 @@
 // Sorts the headings of one level by what their descriptions and notes say about some goods.
-import ./actual { fills_in, is_left_out }
+import ./actual { Actual, fills_in, is_left_out }
 import ./classification { Basis }
 import ./condition { Truth }
 import ./contender { Contender, Doubt }

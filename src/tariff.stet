@@ -1,5 +1,5 @@
 // One country's tree of headings.
-import ./actual { fills_in, is_left_out }
+import ./actual { Actual, fills_in, is_left_out }
 import ./condition { Condition, Truth, meets }
 import ./families { Families }
 import ./goods { Goods }
@@ -25,7 +25,7 @@ pub fn Scope.condition_for(self, goods: Product) -> read Condition? {
   if goods.is_set { @sets } else { @articles }
 }
 
-pub spec fn Scope.includes(self, families: Families, actual: Product) -> Bool {
+internal spec fn Scope.includes(self, families: Families, actual: Actual) -> Bool {
   if actual.is_set {
     @sets is some(condition) and meets(families, actual, condition)
   } else {
@@ -35,7 +35,7 @@ pub spec fn Scope.includes(self, families: Families, actual: Product) -> Bool {
 
 internal fn Scope.covers(self, families: Families, goods: Goods) -> Truth {
   claim if result is :unknown(gap) { is_left_out(families, goods, gap) }
-  claim every actual: Product {
+  claim every actual: Actual {
     if fills_in(actual, goods) and result is not :unknown(_) {
       @includes(families, actual) == (result is :yes)
     }

@@ -84,7 +84,7 @@ proof fn item_is_stuck(tree: Tariff, set: Goods, position: Int, item: Product, o
   require outcome is :no_match(_), is_right(tree, set.component(item), outcome)
   claim is_right(tree, set, outcome)
 
-  prove every actual: Product {
+  prove every actual: Actual {
     if fills_in(actual, set) {
       actual.components is some(all)
         and 0 <= position < all.size
@@ -182,7 +182,7 @@ proof fn is_right_with(
   claim is_right(tree, goods, outcome)
 
   if ending_of(outcome) is some(ending) {
-    prove every actual: Product {
+    prove every actual: Actual {
       if fills_in(actual, goods) {
         (if outcome is :code(leaf) { code_of(tree, actual) == leaf })
           and if outcome is :no_match(under) { is_dead_end(tree, actual, under) }

@@ -203,7 +203,7 @@ proof fn all_are_kept(of_items: [HeadingId?], codes: [HeadingId]) {
   }
 }
 
-proof fn code_comes_from_items(tree: Tariff, actual: Product) {
+proof fn code_comes_from_items(tree: Tariff, actual: Actual) {
   claim if actual.is_set and actual.components is some(items) {
     code_of(tree, actual)
       == code_given(tree, actual, items.map(item => code_of(tree, inside(actual, item))))

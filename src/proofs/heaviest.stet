@@ -88,23 +88,32 @@ proof fn excess_is_unknown(
   if not said.is_empty() { excess_is_unknown(families, all[1..], said[1..], peer) }
 }
 
+// A family above a rival is above the name too, so it would have been asked about.
+proof fn rivals_are_told(families: Families, said: Materials, name: Name, rival: Name) {
+  require says_enough(families, said, [name]), families.family_of(rival) == families.family_of(name)
+  claim says_enough(families, said, [rival])
+}
+
 proof fn tally_bounds(
   families: Families,
-  all: Materials,
+  actual: Actual,
   said: Materials,
   peer: Name,
   tally: Tally,
   whole: Tally,
 ) {
-  require fills_in_shares(all, said)
+  require is_told(families, actual, said, [peer])
   require tally.is_of(families, said, [], peer), whole.is_of(families, said, [], none)
 
-  spec weight = weight_as(families, all, [peer])
+  spec weight = weight_as(families, actual, [peer])
 
   claim tally.allows(whole, weight)
-  claim has_any(families, all, [peer]) == (tally.floor > 0)
+  claim has_any(families, actual, [peer]) == (tally.floor > 0)
 
-  excess_is_unknown(families, all.entry_list(), said.entry_list(), peer)
-  prove floor_of(families, all.entry_list(), peer) == weight
-  prove floor_of(families, all.entry_list(), none) == sum_of(all.entry_list())
+  names_are_enough(families, actual, said, [peer])
+  if actual.materials is some(all) {
+    excess_is_unknown(families, all.entry_list(), said.entry_list(), peer)
+    prove floor_of(families, all.entry_list(), peer) == written_weight(families, all, [peer])
+    prove floor_of(families, all.entry_list(), none) == sum_of(all.entry_list())
+  }
 }

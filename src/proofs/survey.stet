@@ -2,7 +2,7 @@
 part of survey
 
 // Unless it's in doubt, the heading does with the goods what the contender says.
-spec fn is_routed(tree: Tariff, actual: Product, rival: Contender) -> Bool {
+spec fn is_routed(tree: Tariff, actual: Actual, rival: Contender) -> Bool {
   if rival.sent_by is none {
     rival.destination == rival.heading
       and (rival.doubt is not none or not is_excluded(tree, actual, rival.heading))
@@ -31,7 +31,7 @@ spec fn is_made_from(
     and rival.basis == basis
     and (if described is :unknown(_) { rival.doubt is not none })
     and is_sound(tree, goods, rival)
-    and every actual: Product {
+    and every actual: Actual {
       if fills_in(actual, goods) { is_routed(tree, actual, rival) }
     }
 }
