@@ -4,7 +4,7 @@ import ./actual { Actual, fills_in_shares, is_vague }
 import ./families { Families }
 import ./missing { Need }
 import ./names { Name }
-import ./product { Materials, Share, share_of, total_share, units }
+import ./product { Materials, Number, Share, share_of, total_share, units }
 
 part proofs/blend
 
@@ -129,4 +129,25 @@ pub fn share_as(families: Families, materials: Materials, names: [Name]) -> Shar
   counted = counted_as(families, materials, names).keys()
   proof stand_for(families, materials, counted, names)
   share_of(materials, counted)
+}
+
+// No weight counts twice. A share never passes the whole, and naming a kind beside its family adds
+// nothing to it.
+pub proof fn nothing_counts_twice(families: Families, actual: Actual, names: [Name], kind: Name) {
+  require actual.materials is some(all) and every _, share in all { share is not none }
+
+  claim weight_as(families, actual, names) <= Number(100).units
+  claim if is_among(families, kind, names) {
+    weight_as(families, actual, names + [kind]) == weight_as(families, actual, names)
+  }
+
+  prove every material: Name {
+    every name in names {
+      if families.is_within(material, kind) and families.is_within(kind, name) {
+        families.is_within(material, name)
+      }
+    }
+  } by {
+    is_in_line(families, material, kind, name)
+  }
 }
