@@ -1,5 +1,6 @@
 // What a product's materials count as, in a tariff's families. In a tariff with no list they count
-// only as themselves, and are looked up directly.
+// only as themselves, and are looked up directly. The calls that every condition makes are inline,
+// or such a tariff would be up to a fifth slower.
 import ./actual { Actual, fills_in_shares, is_vague }
 import ./families { Families }
 import ./missing { Need }
@@ -51,7 +52,7 @@ pub spec fn says_enough(families: Families, said: Materials, names: [Name]) -> B
 }
 
 // Returns what has to be asked, if the materials say too little for a condition on these names.
-pub fn doubt(families: Families, materials: Materials, names: [Name]) -> Need? {
+pub inline fn doubt(families: Families, materials: Materials, names: [Name]) -> Need? {
   claim (result is none) == says_enough(families, materials, names)
   claim if result is some(need) { is_vague(families, materials, need) }
 
@@ -70,7 +71,7 @@ pub fn doubt(families: Families, materials: Materials, names: [Name]) -> Need? {
   none
 }
 
-pub fn contains(families: Families, materials: Materials, names: [Name]) -> Bool {
+pub inline fn contains(families: Families, materials: Materials, names: [Name]) -> Bool {
   claim every actual: Actual {
     if is_told(families, actual, materials, names) { result == has_any(families, actual, names) }
   } by {
@@ -110,7 +111,7 @@ pub fn counted_as(families: Families, materials: Materials, names: [Name]) -> Se
 }
 
 // Returns the combined share of the materials that count as any of the names.
-pub fn share_as(families: Families, materials: Materials, names: [Name]) -> Share {
+pub inline fn share_as(families: Families, materials: Materials, names: [Name]) -> Share {
   claim every actual: Actual {
     if is_told(families, actual, materials, names) {
       result.allows(weight_as(families, actual, names))
