@@ -479,21 +479,20 @@ test "Northland codes knitwear by its heaviest fibre" with scenarios {
 }
 
 test "a tariff with a bad list stops the run, and names the material" with scenarios {
+  toys = `"when": {"function": ["play"]}`
+  note = `, "notes": [{"label": "95.1", "when": {"not": {"component": {"material": ["rubber"]}}}}]`
   (tariff, complaint) = each(
     (
-      housewares.replace(`"plastic": []`, `"plastic": [], "leather": ["suede", "Nylon"]`),
+      knitwear.replace(`"plastic": []`, `"plastic": [], "leather": ["suede", "Nylon"]`),
       `materials: "nylon" is given as a kind twice`,
     ),
     (
-      housewares.replace(
-        `{"share": {"of": ["textile"], "more_than": 50}}`,
-        `{"not": {"component": {"material": ["rubber"]}}}`,
-      ),
-      `heading 39: note 39.2 names "rubber", which isn't in "materials"`,
+      knitwear.replace(toys, toys + note),
+      `heading 95: note 95.1 names "rubber", which isn't in "materials"`,
     ),
   )
 
-  expect run_on([article("jumper", `"wool": 100`, "clothing")], tariff)
+  expect run_on([garment("jumper", `"wool": 100`)], tariff)
     == CommandResult { exit_code: 2, stderr: "customs: tariff: {complaint}\n" }
 }
 
