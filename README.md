@@ -112,8 +112,9 @@ With a list, a condition on materials is unknown in two cases, just as if they w
 2. The product gives a family, and the condition names something below it, without also naming that
    family or one above it: `Which kind of steel is pan made of: stainless steel or carbon steel?`
 
-Only the family's own kinds are offered. So **a family needs a kind for "all the rest"**, such as
-"other steel", if its kinds don't cover it.
+The first case comes first, and the answer to either goes in that product's `materials`. Only the
+family's own kinds are offered. So **a family needs a kind for "all the rest"**, such as "other
+steel", if its kinds don't cover it.
 
 | Condition | Holds if |
 |-|-|
@@ -142,8 +143,9 @@ NOTES.md has the finer rules.
 
 The rules are written down a second time, for a product about which everything is known, and the
 code is proved against them. `meets` and `rests_on` in src/condition.stet say what a condition
-means, src/exclusion.stet which note counts, src/rules.stet who competes and who wins, and
-src/fate.stet where that leads. They share no logic with the code, apart from how names are compared.
+means, with src/blend.stet and src/heaviest.stet for materials, src/exclusion.stet which note counts,
+src/rules.stet who competes and who wins, and src/fate.stet where that leads. They share no logic
+with the code, apart from how names are compared and looked up in the list of materials.
 
 Proved, for every tariff and product:
 
@@ -152,6 +154,11 @@ Proved, for every tariff and product:
   chance, only headings with the same parent competed, the tie-breakers counted in the tariff's
   order, a ruling came only after them all, and notes were followed. That includes sets, whose
   items count as parts of what their box is a part of, unless they say otherwise.
+- **Nor is it a guess at a material.** It's the same whatever the unknown shares are, whichever
+  material an unlisted name stands for, and whichever kind a family does, in each component and
+  machine separately. That one name may stand for a mix of several is only tested.
+- No weight counts twice: by the rules that the code follows, a share is never over 100%, and naming
+  a kind beside its family doesn't change it.
 - A `no_match` is a dead end by the same rules, for the goods or for one item of a set.
 - A code is a leaf of that tariff, and no note on it or above it covers the goods, or could. For a
   set, that's about the notes that speak of sets.
@@ -161,7 +168,9 @@ Proved, for every tariff and product:
 - In a circle that's reported, each note covers the goods, or one item of a set. Each sends them to
   the heading of the next, or above or below it, and the last does that for the first.
 - A question is for something that the product really leaves out, unless it's for a ruling. One
-  about a machine leads to the `part_of` that was written, and not to an item that inherits it.
+  about a machine leads to the `part_of` that was written, and not to an item that inherits it. One
+  about a material's name is asked only in a tariff with a list, and only of a material that the
+  product gives, which isn't listed or has kinds.
 - Goods get a code only if each name in their `essential` is a material or function that was given,
   or is the name of exactly one item of the set. That rests on a check that's made whenever a
   `Product` is read, built or changed. A caller that builds a bad one by hand gets a panic.
@@ -169,6 +178,7 @@ Proved, for every tariff and product:
   begins with it. The command calls `report.of` only through `report.answer`, which classifies.
 - No two headings of a tariff share a code. In one that `read_tariff` accepts, a leaf's code is that
   of an entry with no children in the decoded file.
+- In a tariff, no material is inside itself. That its families are those of the file is only tested.
 - Classifying always ends, whatever the notes say.
 
 Where the proofs stop:
@@ -191,12 +201,14 @@ Only tested, on random tariffs and products that have every kind of condition:
   there is one. This is compared with a separate, plain classifier, as are all the other outcomes.
 - That the goods really get into a circle that's reported, and would however the facts turned out.
 - That answering the questions leads to the code that the full facts give, also where a fact was of
-  the wrong kind, and that a ruling settles the tie that was asked about.
+  the wrong kind or a family stood for a mix, and that a ruling settles the tie that was asked about.
+- That an unlisted material is asked about just where materials that are left out would be.
 - That a question's candidates are on one level, and include the heading that's then chosen there.
   On a level whose conditions are unrelated flags, they're just those that some answers make
   possible.
 - That `part_of` on a box gives the same answer and reasoning as on the box and its items.
-- That a single limit on a share is left open only if the unknown shares could go either way.
+- That a single limit on a share is left open only if the unknown shares could go either way, and
+  `heaviest` only if it may lose and no one rival is sure to beat it.
 - That the reasoning enters the headings that lead to the code, and that the text and JSON which
   are printed have the report's code.
 
@@ -204,6 +216,8 @@ Only tested, by examples:
 
 - That the needless questions which NOTES.md rules out aren't asked. Others can be.
 - Which trouble a set reports first.
+- Which material is asked about first, and which kinds are offered.
+- That a bad list of materials is refused, and so is a condition that names something outside it.
 - That a bad `essential`, or a name that two items share, is refused wherever the product is nested,
   and that good ones are accepted.
 - That another project can't build or change a tariff.
@@ -211,7 +225,8 @@ Only tested, by examples:
   library from another project.
 - That damaged input doesn't cause a panic.
 - Size: 100,000 products in a tariff of 22,100 headings, which takes about half a second, a chain of
-  200,000 notes, and a box of 50,000 spares for a machine of 50,000 components.
+  200,000 notes, a box of 50,000 spares for a machine of 50,000 components, and a list of 220,000
+  materials.
 
 The input's own rules, such as that shares add up to 100 and that a note names a real heading, are
 checked as it's read.
