@@ -141,6 +141,7 @@ fn place_items(
   var circle: Outcome? = none, dead_end: Outcome? = none, asked: Outcome? = none
   spec var codes = Group { headings: [] }
   for position, item in items {
+    // An item that no heading takes is a dead end for the whole set.
     invariant if dead_end is some(outcome) {
       outcome is :no_match(_) and is_right(tree, set, outcome)
     }

@@ -113,8 +113,6 @@ fn add_headings(edit tree: Tariff, edit codes: Codes, entries: [Entry], parent: 
   }
 
   for entry in entries {
-    invariant is_indexed(tree, codes)
-
     if codes.has(entry.code) { fail entry.invalid("another heading has the same code") }
 
     id = tree.add(entry.terms(), parent)

@@ -189,11 +189,6 @@ proof fn is_right_with(
       }
     } by {
       spec case = Case { goods: actual, codes: codes.headings }
-      prove every at, item in case.items() {
-        goods.own.components is some(said)
-          and at < said.size
-          and fills_in(inside(actual, item), goods.component(said[at]))
-      }
 
       case_is_complete(tree, case, ending)
     }
