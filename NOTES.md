@@ -1,20 +1,24 @@
 # Notes
 
 ## Open questions
-None.
+- Has a product "gone down through" the headings above the one that a note sends it to? Say that a
+  note of 39 sends a plastic bat straight to 9503, though 9506 describes it. Starting it at 95 gives
+  9506, since 39 no longer has a say. We take it that the bat skipped 95, so rule 13 doesn't cover
+  it. To keep 9503 without guessing, we'd have to ask about 39 and its note, which are the questions
+  that `start_at` is there to spare.
 
 ## Rules that must always hold
 1. A final code is always an actual leaf of that country's tree.
 2. An exclusion note always beats a matching description: goods never get a code under a heading
-   whose note excludes them.
+   whose note excludes them, wherever they start.
 3. Only headings at the same level compete with each other.
 4. Tie-breakers are applied in the order that the tariff gives, and a heading that lost to an
    earlier one never comes back.
 5. Circular notes are reported and never produce a code, and they never hang the program.
 6. A code is never a guess: however the facts that are unknown turn out, it stays the same. That
    includes whatever an unlisted material, a family or an unknown share turns out to be.
-7. A question asks for something that the product leaves out or says too vaguely, and answering it
-   moves the product on.
+7. A question asks for something that the product leaves out or says too vaguely, or for a start
+   that the tariff doesn't have, and answering it moves the product on.
 8. A name in `essential` never counts in a tie-breaker unless it names a material or function that
    was given, or exactly one item of the set.
 9. No tariff that a caller can get has two headings with the same code.
@@ -23,6 +27,9 @@ None.
 11. No material's weight counts twice, even where a condition names both it and its family.
 12. A tariff with no list of materials never asks about a material's name. If it has no `heaviest`
     either, families change none of its answers and don't slow it down.
+13. Starting a product at a heading that it would have gone down through anyway never changes its
+    code. That's a heading which it enters by winning its level, or which a note sends it to.
+14. `start_at` has no effect in a country that it doesn't name.
 
 ## Other rules
 - Names of materials, functions, facts and words are compared without regard to case or outer
@@ -46,10 +53,10 @@ None.
 - A condition that nothing can meet, such as at least 90 and at most 10, is accepted in a tariff.
 - A fact of the wrong kind, such as a word where a number is needed, is asked for again.
 - A choice of heading is final. Goods that match nothing below it are reported as `no_match`, and
-  don't go back to the headings that lost. So are goods that are sent to a heading which then
-  excludes them with no destination.
-- A note has a say only if its heading matches the goods, or if they were sent to it or below it. Of
-  a heading's notes, the first that covers the goods counts.
+  don't go back to the headings that lost. So are goods that start at a heading, or are sent to one,
+  which then excludes them with no destination.
+- A note has a say only if its heading matches the goods, or if they start at it or below it, or
+  were sent there. Of a heading's notes, the first that covers the goods counts.
 - A note also beats the description of another heading. If a heading describes the goods and its
   note sends them elsewhere, they go there, even if a heading beside it matches too. If several such
   notes disagree, the tie-breakers choose between the headings that carry them.
@@ -79,5 +86,8 @@ None.
 - A set has no code until each of its items has one, even an item that couldn't decide it. So a kit
   with an item that no heading takes is `no_match`, even if a heading describes the whole kit. A
   circle in any item is reported first, then an item that no heading takes, and then a question.
+- A set's own `start_at` is looked up only once its items have codes, so their trouble comes first.
+- The line `Starts at` comes before any note is heard, so it's there even if a note then excludes the
+  goods from that heading. A start doesn't count as being sent there, when a circle is looked for.
 - A bad line of products is reported on standard error and the rest are classified. A bad tariff
   stops the run before any answer. Unknown fields are refused in both.
