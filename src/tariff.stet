@@ -70,6 +70,7 @@ pub type Tariff {
   pub readonly families: Families,
   pub readonly headings: List<Heading> = [],
   top: List<HeadingId> = [],
+  by_code: Map<Text, HeadingId> = Map(),
 }
   // The links up and down agree, and a heading comes after its parent, so there's no loop.
   claim every id in @top { Int(id) < @headings.size and @headings[id].parent is none }
@@ -88,6 +89,14 @@ pub type Tariff {
 
   // A code names one heading, so a leaf's code is never a branch's as well.
   claim @headings.all_distinct(heading => heading.terms.code)
+
+  // The index has the code of each heading, and no other.
+  claim every at, heading in @headings {
+    @by_code.get(heading.terms.code) is some(id) and Int(id) == at
+  }
+  claim every code, id in @by_code {
+    Int(id) < @headings.size and @headings[id].terms.code == code
+  }
 
   // A note never sends goods out of the tariff.
   claim every heading in @headings {
@@ -136,6 +145,7 @@ internal fn Tariff.add(edit self, take terms: Terms, parent: HeadingId?) -> Head
   @headings.push(Heading { terms, parent })
   id = HeadingId.at(@headings, @headings.size - 1)
   if parent is some(above) { @headings[above].children.push(id) } else { @top.push(id) }
+  @by_code[@headings[id].terms.code] = id
   id
 }
 
@@ -148,6 +158,16 @@ internal fn Tariff.add_note(edit self, heading: HeadingId, take note: Note) {
 pub fn Tariff.note(self, id: NoteId) -> read Note { @headings[id.heading].notes[id.position] }
 
 pub fn Tariff.terms(self, id: HeadingId) -> read Terms { @headings[id].terms }
+
+// Returns the heading that has exactly this code.
+internal fn Tariff.find(self, code: Str) -> HeadingId? {
+  claim match result {
+    some(id) => Int(id) < @headings.size and @headings[id].terms.code == code
+    none => every heading in @headings { heading.terms.code != code }
+  }
+
+  @by_code.get(code)
+}
 
 // Returns the headings directly under `parent`, or the top ones if it's none.
 pub fn Tariff.level(self, parent: HeadingId?) -> [HeadingId] {

@@ -30,8 +30,6 @@ data Entry {
 
 data NoteEntry { label: Text, text: Text = "", when: Condition?, sets: Condition?, send_to: Code? }
 
-type Codes = Map<Text, HeadingId>
-
 // Somewhere in the file, an entry with no children has this code.
 spec fn has_leaf(entries: [Entry], code: Text) -> Bool {
   any entry in entries {
@@ -44,10 +42,6 @@ spec fn has_leaves_of(tree: Tariff, first: Int, entries: [Entry]) -> Bool {
   every at, heading in tree.headings {
     if at >= first and heading.children.is_empty() { has_leaf(entries, heading.terms.code) }
   }
-}
-
-spec fn is_indexed(tree: Tariff, codes: Codes) -> Bool {
-  every at, heading in tree.headings { codes.get(heading.terms.code) is some(id) and Int(id) == at }
 }
 
 // Fails with `Invalid` unless the whole tariff makes sense.
@@ -63,11 +57,11 @@ pub fn read_tariff(source: [u8]) -> Tariff {
   families = Families.of(document.materials else Map())
   if document.materials is not none { check_materials(families, document.headings) }
 
-  var tree = Tariff(document.country, document.tie_breakers, families), codes = Codes()
-  add_headings(edit tree, edit codes, document.headings, none)
+  var tree = Tariff(document.country, document.tie_breakers, families)
+  add_headings(edit tree, document.headings, none)
 
   // A note may name a later heading, so the notes wait until every heading is there.
-  add_notes(edit tree, codes, document.headings)
+  add_notes(edit tree, document.headings)
   tree
 }
 
@@ -100,10 +94,7 @@ spec fn is_grown_from(tree: Tariff, before: Tariff) -> Bool {
   }
 }
 
-fn add_headings(edit tree: Tariff, edit codes: Codes, entries: [Entry], parent: HeadingId?) {
-  proved require is_indexed(tree, codes)
-
-  claim if succeeds { is_indexed(tree, codes) }
+fn add_headings(edit tree: Tariff, entries: [Entry], parent: HeadingId?) {
   claim if succeeds {
     is_grown_from(tree, old tree) and has_leaves_of(tree, (old tree).headings.size, entries)
   }
@@ -113,32 +104,31 @@ fn add_headings(edit tree: Tariff, edit codes: Codes, entries: [Entry], parent: 
   }
 
   for entry in entries {
-    if codes.has(entry.code) { fail entry.invalid("another heading has the same code") }
+    if tree.find(entry.code) is not none { fail entry.invalid("another heading has the same code") }
 
     id = tree.add(entry.terms(), parent)
-    codes[entry.code] = id
-    add_headings(edit tree, edit codes, entry.children, id)
+    add_headings(edit tree, entry.children, id)
   }
 }
 
-fn add_notes(edit tree: Tariff, codes: Codes, entries: [Entry]) {
+fn add_notes(edit tree: Tariff, entries: [Entry]) {
   claim is_grown_from(tree, old tree) and tree.headings.size == (old tree).headings.size
 
   for entry in entries {
-    id = codes.get(entry.code) else panic("every heading has been added")
-    for note in entry.notes { tree.add_note(id, entry.resolve(note, codes)) }
-    add_notes(edit tree, codes, entry.children)
+    id = tree.find(entry.code) else panic("every heading has been added")
+    for note in entry.notes { tree.add_note(id, entry.resolve(note, tree)) }
+    add_notes(edit tree, entry.children)
   }
 }
 
-fn Entry.resolve(self, note: NoteEntry, codes: Codes) -> Note {
+fn Entry.resolve(self, note: NoteEntry, tree: Tariff) -> Note {
   if note.when is none and note.sets is none {
     fail @invalid("note {note.label} needs \"when\" or \"sets\"")
   }
 
   var send_to: HeadingId? = none
   if note.send_to is some(code) {
-    send_to = codes.get(code)
+    send_to = tree.find(code)
       else fail @invalid("note {note.label} sends goods to {code}, which isn't in the tariff")
   }
 

@@ -30,6 +30,17 @@ test "headings keep their nesting and their order" {
   expect outline(tree, none) == "82(8211(8211.91) 8205) 39"
 }
 
+test "a heading on any level is found by its exact code" {
+  tree = with_headings(`
+    {"code": "A", "title": "Tools", "other": true, "children": [
+      {"code": "A1", "title": "Knives", "other": true}]}
+    `)
+
+  expect tree.find("A").map(id => tree.terms(id).title) == "Tools"
+  expect tree.find("A1").map(id => tree.terms(id).title) == "Knives"
+  expect tree.find(each("a", " A", "A10", "")) is none
+}
+
 test "a code names one heading" {
   expect refusal(`
     {"code": "1", "title": "", "other": true, "children": [
