@@ -196,7 +196,8 @@ spec fn lacks(families: Families, goods: Product, need: Need) -> Bool {
     :weight => goods.weight is none
     :value => goods.value is none
     :essential(_) => goods.essential is none
-    :ruling => true  // Its rulings may be for other ties.
+    :ruling => true     // Its rulings may be for other ties.
+    :start(_) => false  // It's given, though wrongly.
   }
 }
 

@@ -95,7 +95,19 @@ pub fn classify(tree: Tariff, goods: Goods) -> Classification {
     return Classification { outcome: trouble, steps }
   }
 
-  outcome = follow_notes(tree, goods, contents, edit steps)
+  var start: HeadingId? = none
+  if goods.own.start_in(tree.country) is some(code) {
+    heading = tree.find(code) else {
+      missing = Missing { need: :start(code), subject: goods.own.name }
+      question = Question { missing, note: none, candidates: [] }
+      return Classification { outcome: :question(question), steps }
+    }
+
+    steps.push(:started(heading))
+    start = heading
+  }
+
+  outcome = follow_notes(tree, goods, contents, start, edit steps)
   proof items_come_first(tree, goods, contents, outcome)
   Classification { outcome, steps }
 }
@@ -197,12 +209,18 @@ fn add_item(tree: Tariff, edit contents: Contents, position: Int, leaf: HeadingI
 
 // A trip depends only on where the goods were sent, so a second trip to one place would repeat for
 // ever.
-fn follow_notes(tree: Tariff, goods: Goods, contents: Contents, edit steps: List<Step>) -> Outcome {
+fn follow_notes(
+  tree: Tariff,
+  goods: Goods,
+  contents: Contents,
+  start: HeadingId?,
+  edit steps: List<Step>,
+) -> Outcome {
   claim if result is :code(id) { tree.is_leaf(id) and is_allowed(tree, goods, id) }
   claim if result is :circular(notes) { is_circle(tree, goods, notes) }
   claim if result is :question(question) { is_left_out(tree.families, goods, question.missing) }
 
-  claim is_right_from(tree, goods, contents, none, result)
+  claim is_right_from(tree, goods, contents, start, result)
 
   var destinations = List<HeadingId>(), notes = List<NoteId>(), trips = Map<HeadingId, Size>()
   loop {
@@ -210,12 +228,13 @@ fn follow_notes(tree: Tariff, goods: Goods, contents: Contents, edit steps: List
     invariant destinations.all_distinct(id => Int(id))
     invariant (every id in destinations { trips.has(id) })
       and every id, at in trips { destinations.get(at) == id }
-    invariant leads_alike(tree, goods, contents, none, destinations.last())
+    invariant leads_alike(tree, goods, contents, start, destinations.last() else start)
     invariant notes.size == destinations.size and is_chain(tree, goods, notes)
     invariant every at, note in notes { tree.note(note).send_to == destinations[at] }
     decreases tree.headings.size - destinations.size
 
-    match descend(tree, goods, contents, destinations.last(), edit steps) {
+    is_sent = not destinations.is_empty()
+    match descend(tree, goods, contents, destinations.last() else start, is_sent, edit steps) {
       :ended(outcome) => return outcome
       :sent(note, destination) => {
         steps.push(:sent(note))
@@ -229,20 +248,21 @@ fn follow_notes(tree: Tariff, goods: Goods, contents: Contents, edit steps: List
   }
 }
 
-// Goes down from the top, by way of `sent_to` if there is one, so that the notes of the headings
-// above it are heard too. A choice is final: goods that match nothing below a heading don't go back
-// to try its rivals.
+// Goes down from the top, by way of `via` if there is one, so that the notes of the headings above
+// it are heard too. That's where the goods were sent, or else where they start. A choice is final:
+// goods that match nothing below a heading don't go back to try its rivals.
 fn descend(
   tree: Tariff,
   goods: Goods,
   contents: Contents,
-  sent_to: HeadingId?,
+  via: HeadingId?,
+  is_sent: Bool,
   edit steps: List<Step>,
 ) -> Trip {
   claim if result is :sent(_, destination) { Int(destination) < tree.headings.size }
   claim if result is :sent(note, destination) {
     sends(tree, goods, note, destination)
-      and (sent_to is none or is_on_the_way(tree, sent_to, note.heading))
+      and (via is none or is_on_the_way(tree, via, note.heading))
   }
 
   claim result is not :ended(:circular(_))
@@ -253,15 +273,15 @@ fn descend(
   claim if result is :ended(:code(id)) { tree.is_leaf(id) and is_allowed(tree, goods, id) }
 
   claim match result {
-    :ended(outcome) => is_right_from(tree, goods, contents, sent_to, outcome)
-    :sent(_, destination) => leads_alike(tree, goods, contents, sent_to, destination)
+    :ended(outcome) => is_right_from(tree, goods, contents, via, outcome)
+    :sent(_, destination) => leads_alike(tree, goods, contents, via, destination)
   }
 
-  var at: HeadingId? = none, route = tree.lineage(sent_to)
+  var at: HeadingId? = none, route = tree.lineage(via)
   loop {
     invariant if at is some(id) { Int(id) < tree.headings.size and is_allowed(tree, goods, id) }
     invariant every i, id in route { tree.is_child(id, route.get(i + 1) else at) }
-    invariant if sent_to is some(goal) {
+    invariant if via is some(goal) {
       (every id in route { tree.is_within(goal, id) })
         and if route.is_empty() {
           at is some(id) and tree.is_within(id, goal)
@@ -271,7 +291,7 @@ fn descend(
     }
 
     invariant is_passed(tree, goods, at)
-    invariant if route.is_empty() { leads_alike(tree, goods, contents, sent_to, at) }
+    invariant if route.is_empty() { leads_alike(tree, goods, contents, via, at) }
     decreases tree.headings.size - if at is some(id) { Int(id) + 1 } else { 0 }
 
     if at is some(leaf) and tree.level(leaf).is_empty() {
@@ -280,8 +300,10 @@ fn descend(
     }
 
     move = if route.pop() is some(next) {
-      proof notes_above_are_heard(tree, goods, at, next, sent_to)
-      level.direct(tree, goods, next, edit steps)
+      proof notes_above_are_heard(tree, goods, at, next, via)
+      heard = level.direct(tree, goods, next, edit steps)
+      if is_sent and heard is :enter(_) { steps.push(:entered(next, :sent)) }
+      heard
     } else {
       proof no_rival_is_a_dead_end(tree, goods, at)
       level.decide(tree, goods, contents, at, edit steps)

@@ -86,8 +86,8 @@ pub fn decide(
   :enter(chosen.heading)
 }
 
-// Takes goods into a heading because a note sent them to it, or to one below it. Its description
-// has no say, but its own notes do.
+// Takes goods into a heading because they start at it or below it, or a note sent them there. Its
+// description has no say, but its own notes do.
 pub fn direct(tree: Tariff, goods: Goods, heading: HeadingId, edit steps: List<Step>) -> Move {
   claim if result is :enter(id) { id == heading and is_clear(tree, goods, id) }
   claim if result is :ask(question) { is_left_out(tree.families, goods, question.missing) }
@@ -113,7 +113,6 @@ pub fn direct(tree: Tariff, goods: Goods, heading: HeadingId, edit steps: List<S
     return follow(tree, note)
   }
 
-  steps.push(:entered(heading, :sent))
   :enter(heading)
 }
 

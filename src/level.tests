@@ -60,6 +60,18 @@ test "goods that are sent somewhere still meet the notes above that place" {
     == "functions? 39 95"
 }
 
+fn started(code: Str, fields: Str) -> Text {
+  answer(tariff_of(toys), "\"start_at\": \{\"XA\": \"{code}\"}, {fields}")
+}
+
+test "goods meet the notes of the heading that they start at, and of those above it" {
+  start = each("95", "9503")
+  expect started(start, `"functions": ["play"]`) == "9503"
+  expect started(start, `"functions": ["play", "light"]`) == "99"
+  expect started(start, `"functions": ["play", "explode"]`) == "no match"
+  expect started(start, `"facts": {}`) == "functions? 95"
+}
+
 test "if notes disagree, the tie-breakers choose between their headings" {
   expect sorted(`"plastic": 50, "wood": 50`, `"adorn"`) == "71"
   expect answer(

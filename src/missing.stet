@@ -15,7 +15,8 @@ pub type Need =
   | weight
   | value
   | essential(options: List<Name>)
-  | ruling  // The tariff leaves a tie, which a person has to settle.
+  | ruling             // The tariff leaves a tie, which a person has to settle.
+  | start(code: Text)  // The product starts at this code, and the tariff has no such heading.
 
 // A step from a product to another that's described inside it.
 pub type Hop = component(Int) | part_of

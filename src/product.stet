@@ -26,6 +26,7 @@ pub data Product {
   components: List<Product>?,
   part_of: Box<Product>?,  // This is what the product is a part of. It's none if it isn't a part.
   rulings: Map<Name, List<Text>> = Map(),  // For each country, the codes that win a tie.
+  start_at: Map<Name, Text> = Map(),  // For each country, the code of the heading to start at.
   essential: List<Name>?,  // These give it its essential character. It's empty if nothing does.
   weight: Amount?,  // The weight and the value compare the items of a set, in any one unit.
   value: Amount?,
@@ -50,6 +51,13 @@ pub fn Product.items(self) -> [Product] {
 
 pub fn Product.has_ruling(self, country: Str, code: Str) -> Bool {
   @rulings.get(Name(country)) is some(codes) and codes.any(ruled => ruled == code)
+}
+
+// Most products have no start, and they're spared working out the country's name.
+internal fn Product.start_in(self, country: Str) -> read Text? {
+  from self
+
+  if @start_at.is_empty() { none } else { @start_at.get(Name(country)) }
 }
 
 // A misspelled name would match no heading, and hand the decision to the next tie-breaker. So a

@@ -50,6 +50,28 @@ fn refusal_anywhere(goods: Str) -> Text {
   "accepted"
 }
 
+test "start_at has one code for each country, wherever the product is" {
+  goods = `{"name": "a", "start_at": START}`
+  expect refusal_anywhere(goods.replace("START", each(`{}`, `{"XA": "61", "XB": ""}`)))
+    == "accepted"
+}
+
+test "any other form of start_at is refused" {
+  start = each(
+    `"61"`,
+    `["61"]`,
+    "null",
+    `{"XA": ["61"]}`,
+    `{"XA": 61}`,
+    `{"XA": null}`,
+    `{" ": "61"}`,
+    `{"XA": "61", " xa": "61"}`,
+  )
+
+  goods = `{"name": "a", "start_at": ` + start + "}"
+  expect refusal(goods).starts_with("start_at") and refusal_anywhere(goods) != "accepted"
+}
+
 test "an article is accepted just if its essential names only what's given" {
   materials = each("", `"materials": {"wool": 100}, `, `"materials": {"silk": null}, `)
   functions = each("", `"functions": [], `, `"functions": ["wear"], `)

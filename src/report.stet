@@ -119,6 +119,7 @@ fn Report.add(edit self, tree: Tariff, goods: Goods, step: Step) {
     :item(position, placed) => {
       return @add_item(of(tree, goods.component(goods.own.items()[position]), placed))
     }
+    :started(heading) => "Starts at {titled(tree, heading)}, as the product says"
     :entered(heading, basis) => titled(tree, heading) + why_entered(tree, goods, heading, basis)
     :excluded(id) => {
       note = tree.note(id)

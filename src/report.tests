@@ -95,6 +95,40 @@ test "a circle is named, and has no code" {
     == "circular notes: 95.1 sends it from 95 to 39, and 39.2 sends it from 39 to 9503"
 }
 
+test "a note takes goods from where they start, and the reasoning says so" {
+  bone = `
+    {"name": "bone", "start_at": {"XA": "9503"}, "functions": ["pets"], "facts": {"toy": false}}
+    `
+
+  expect reported(bone).text().lines() == [
+    `bone in XA: 39 "Plastics"`,
+    `  - Starts at 9503 "Other", as the product says`,
+    `  - Note 95.1 excludes it from 95 "Toys": it's for pets`,
+    `  - Note 95.1 sends it to 39 "Plastics"`,
+    `  - 39 "Plastics" takes it by that note`,
+  ]
+
+  expect reported(bone.replace("false", "true")).circle == ["39.2", "95.1"]
+}
+
+test "a set's start is looked up after its items', and each is asked for in its own place" {
+  box = `
+    {"name": "box", "set": true, "start_at": {"XA": "B"},
+     "components": [{"name": "peg", "start_at": {"XA": "P"}}]}
+    `
+
+  of_item = reported(box)
+  expect of_item.summary == `Where does peg start? The tariff has no heading "P".`
+  expect of_item.question?.field == "components[0].start_at.XA"
+
+  expect reported(box.replace(`"P"`, `"44"`)).text().lines() == [
+    `box in XA: Where does box start? The tariff has no heading "B".`,
+    `  Answer in: start_at.XA`,
+    `  - Item peg: Starts at 44 "Wood", as the product says`,
+    `  - Item peg by itself: 44 "Wood"`,
+  ]
+}
+
 test "a set's items have their own reasoning" {
   box = `
     {"name": "box", "set": true, "components": [

@@ -127,6 +127,7 @@ pub fn question(gap: Missing) -> Text {
       "Does {names(options, "or")} give {subject} its essential character, or does nothing?"
     }
     :ruling => "The tie-breakers leave a tie. Which heading is right for {subject}?"
+    :start(code) => "Where does {subject} start? The tariff has no heading \"{code}\"."
   }
 }
 
@@ -141,6 +142,7 @@ pub fn field(gap: Missing, country: Str) -> Text {
     :value => "value"
     :essential(_) => "essential"
     :ruling => "rulings.{country}"
+    :start(_) => "start_at.{country}"
   }
 
   hops = gap.path.map(hop => match hop {

@@ -61,20 +61,20 @@ proof fn notes_above_are_heard(
   goods: Goods,
   at: HeadingId?,
   next: HeadingId,
-  sent_to: HeadingId?,
+  via: HeadingId?,
 ) {
   require is_passed(tree, goods, at),
     tree.is_child(next, at),
-    sent_to is some(goal) and tree.is_within(goal, next)
+    via is some(goal) and tree.is_within(goal, next)
   claim every case: Case {
     if case.is_of(goods) and is_excluded(tree, case.goods, next) {
       match sends_to(tree, case.goods, next) {
-        some(to) => same_fate(tree, case, sent_to, to)
-        none => must_end(tree, case, sent_to, :dead_end(at))
+        some(to) => same_fate(tree, case, via, to)
+        none => must_end(tree, case, via, :dead_end(at))
       }
     }
   } by {
-    note_is_followed(tree, case, at, next, sent_to else next)
+    note_is_followed(tree, case, at, next, via else next)
   }
 }
 
