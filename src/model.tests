@@ -190,7 +190,9 @@ fn verdict(world: World, thing: Thing) -> Verdict {
     if of_items.has(obstacle) { return obstacle }
   }
 
-  choose(world, thing, none, 4 * world.nodes.size)
+  fuel = 4 * world.nodes.size
+  if thing.start is some(node) { return arrive(world, thing, node, fuel) }
+  choose(world, thing, none, fuel)
 }
 
 fn as_verdict(tree: Tariff, outcome: Outcome) -> Verdict {
@@ -222,7 +224,7 @@ test "the library agrees with the model, for every kind of outcome" {
   set_time_limit(120s)
 
   var rng = random.new(1), seen = Map<Text, Int>()
-  for _ in 0..1000 { compare_ten(edit rng, edit seen) }
+  for _ in 0..1250 { compare_ten(edit rng, edit seen) }
   expect seen.size == 4 and seen.all((_, count) => count >= 100)
 }
 

@@ -51,7 +51,7 @@ test "part_of on a box gives the same answer and reasoning as on the box and its
   set_time_limit(120s)
 
   var rng = random.new(5), cited = 0
-  for _ in 0..600 { cited += compare_ten(edit rng) }
+  for _ in 0..750 { cited += compare_ten(edit rng) }
   expect cited >= 100
 }
 

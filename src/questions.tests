@@ -89,11 +89,11 @@ test "each question is for something left out, and the code is the one that the 
   set_time_limit(120s)
 
   var rng = random.new(2), asked = Map<Text, Int>()
-  for _ in 0..2000 { interview_ten(edit rng, edit asked) }
+  for _ in 0..2500 { interview_ten(edit rng, edit asked) }
   expect asked.values().sum() > 10_000
 
   // Every kind of question came up.
-  expect asked.size == 13 and asked.all((_, count) => count >= 20)
+  expect asked.size == 14 and asked.all((_, count) => count >= 20)
 }
 
 test "the same holds for any seed" (seed: u64) {

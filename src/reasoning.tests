@@ -5,7 +5,7 @@ import ./classification { Classification, Step }
 import ./classify { classify }
 import ./goods { Goods }
 import ./product { read_product }
-import ./tariff { Tariff }
+import ./tariff { HeadingId, Tariff }
 import ./tariff_file { read_tariff }
 import ./worlds { Thing, new_thing, new_world }
 
@@ -14,10 +14,16 @@ fn classified(tree: Tariff, thing: Thing, hidden: Set<Text> = Set()) -> Classifi
 }
 
 // The headings that were entered since the last note was followed are the code and those above it.
+// A start stands for its heading and those above that.
 fn check_code(tree: Tariff, found: Classification) -> Bool {
   :code(leaf) = found.outcome else return false
   last_trip = found.steps[found.steps.find_last_where(step => step is :sent(_)) else 0..]
-  entered = last_trip.filter_map(step => if step is :entered(id, _) { some(id) } else { none })
+  var entered = List<HeadingId>()
+  for step in last_trip {
+    if step is :started(id) { entered.extend(tree.lineage(id).reversed()) }
+    if step is :entered(id, _) { entered.push(id) }
+  }
+
   expect entered.reversed() == tree.lineage(leaf)
   true
 }
@@ -54,6 +60,10 @@ fn check_tie(tree: Tariff, thing: Thing, found: Classification) -> Bool {
   true
 }
 
+fn start_in(found: Classification) -> HeadingId? {
+  found.steps.filter_map(step => if step is :started(id) { some(id) } else { none }).first()
+}
+
 // The heading that the full facts choose on a question's level was one of its candidates.
 fn check_candidates(tree: Tariff, found: Classification, partial: Classification) -> Bool {
   :question(question) = partial.outcome else return false
@@ -64,9 +74,21 @@ fn check_candidates(tree: Tariff, found: Classification, partial: Classification
     return false
   }
 
-  // A set whose items aren't known hasn't got to any level.
+  // Goods haven't got to any level if their start is wrong, or if they're a set of unknown items.
+  if question.missing.need is :start(_) {
+    expect question.candidates.is_empty() and partial.steps.all(step => step is :item(..))
+    return false
+  }
+
   some(first) = question.candidates.first() else {
     expect question.missing.need == :components and partial.steps.is_empty()
+    return false
+  }
+
+  // On the way to their start there's no choice either, and only a note can raise a question.
+  route = tree.lineage(start_in(found))
+  if route.has(first) and not partial.steps.any(step => step is :sent(_)) {
+    expect question.candidates.size == 1 and question.note?.heading == first
     return false
   }
 
@@ -74,7 +96,8 @@ fn check_candidates(tree: Tariff, found: Classification, partial: Classification
   for step in found.steps {
     chosen = match step {
       :entered(id, :described | :holds(_) | :other) => id
-      :sent(note) if replace(edit is_first_trip, false) => note.heading
+      :sent(note) if replace(edit is_first_trip, false) and not route.has(note.heading) =>
+        note.heading
       else => continue
     }
 
@@ -109,7 +132,7 @@ test "the steps, a circle's notes and a question's candidates tell what happened
   set_time_limit(120s)
 
   var rng = random.new(3), made = Map<Text, Int>()
-  for _ in 0..1000 { check_ten(edit rng, edit made) }
+  for _ in 0..1250 { check_ten(edit rng, edit made) }
   expect made.size == 4 and made.all((_, count) => count >= 100)
 }
 

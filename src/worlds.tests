@@ -59,6 +59,7 @@ pub data Thing {
   host: Box<Thing>?,
   essential: List<Text>,
   rulings: List<Int>,
+  start: Int?,
   weight: Int,
   value: Int,
   is_set: Bool,
@@ -209,6 +210,7 @@ pub fn new_thing(edit rng: Rng, world: World, name: Str = "it", nesting: F64 = 0
     host,
     essential: rng.sample(names, min(rng.below(3), names.size)),
     rulings: new_names(edit rng, world.nodes.size),
+    start: if rng.chance(0.2) { rng.below(world.nodes.size) } else { none },
     weight: rng.below(3),
     value: rng.below(3),
     is_set,
@@ -278,7 +280,8 @@ fn quoted(names: [Text]) -> Text { "[{names.map(name => "'{name}'").join(", ")}]
 
 // Leaves out each field whose path is in `hidden`. A path such as "shares.m1" makes that share
 // null, and one such as "garbled.g0" gives a fact of the wrong kind in place of one that's left
-// out. "vague.m4.m1" writes m1 as m4, or only half of it if there's "halved.m1" too.
+// out. "vague.m4.m1" writes m1 as m4, or only half of it if there's "halved.m1" too. A
+// hidden "start_at" is written as a code that no tariff has.
 pub fn Thing.json(self, hidden: Set<Text> = Set()) -> Text { as_json(@source(hidden, "")) }
 
 fn Thing.facts(self) -> List<(Text, Text)> {
@@ -352,13 +355,19 @@ fn Thing.source(self, hidden: Set<Text>, path: Str) -> Text {
     fields.push(("part_of", host.source(hidden, "{path}part_of.")))
   }
 
-  shown = fields.filter(((key, _)) => not hidden.has("{path}{key}"))
+  var shown = fields.filter(((key, _)) => not hidden.has("{path}{key}"))
+  if @start is some(node) {
+    shown.push(
+      ("start_at", "<'XA': '{node}{if hidden.has("{path}start_at") { "X" } else { "" }}'>")
+    )
+  }
+
   "<'name': '{@name}'{shown.map(((key, text)) => ", '{key}': {text}").join("")}>"
 }
 
 // Chooses some of the paths that `json` can hide.
 pub fn Thing.hide(self, edit rng: Rng, chance: F64, edit hidden: Set<Text>, path: Str = "") {
-  for key in "materials functions essential rulings weight value components".words() {
+  for key in "materials functions essential rulings start_at weight value components".words() {
     if rng.chance(chance) { hidden.add("{path}{key}") }
   }
 
