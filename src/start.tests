@@ -1,0 +1,126 @@
+// What `start_at` mustn't change.
+import random { Rng }
+import ./classification { Classification }
+import ./classify { classify }
+import ./goods { Goods }
+import ./helpers { answer, tariff_of }
+import ./names { Name }
+import ./product { Product, read_product }
+import ./report
+import ./tariff { HeadingId, Tariff }
+import ./tariff_file { read_tariff }
+import ./worlds { World, new_thing, new_world }
+
+// Some of its facts may be left out.
+fn new_product(edit rng: Rng, world: World) -> Product {
+  thing = new_thing(edit rng, world)
+  var hidden = Set<Text>()
+  thing.hide(edit rng, if rng.chance(0.5) { 0.0 } else { 0.1 }, edit hidden)
+  read_product(thing.json(hidden))
+}
+
+fn started_at(tree: Tariff, take product: Product, id: HeadingId) -> Product {
+  product.start_at[Name(tree.country)] = tree.terms(id).code
+  product
+}
+
+// The headings that won their levels, and those that notes sent the goods to.
+fn gone_through(tree: Tariff, found: Classification) -> List<HeadingId> {
+  found.steps.filter_map(step => match step {
+    :entered(id, :described | :holds(_) | :other) => id
+    :sent(note) => tree.note(note).send_to
+    else => none
+  })
+}
+
+// Starts each product, and each item of a set, at every heading on its way. Returns how many of
+// those starts led to a code.
+fn restart_ten(edit rng: Rng) -> Int {
+  world = new_world(edit rng)
+  tree = read_tariff(world.json())
+  var coded = 0
+  for _ in 0..10 {
+    product = new_product(edit rng, world)
+    found = classify(tree, Goods(product))
+    var restarts = gone_through(tree, found).map(id => started_at(tree, product, id))
+    for step in found.steps {
+      :item(position, placed) = step else continue
+      for id in gone_through(tree, placed) {
+        var items = copy product.items()
+        items[position] = started_at(tree, items[position], id)
+        restarts.push(Product { ..product, components: items })
+      }
+    }
+
+    for restarted in restarts {
+      outcome = classify(tree, Goods(restarted)).outcome
+      if outcome is :code(_) { coded += 1 }
+
+      // A circle's notes are listed from where the goods came into it.
+      if found.outcome is :circular(notes) {
+        expect outcome is :circular(again) and Set.of(again) == Set.of(notes)
+      } else {
+        expect (outcome, restarted) == (found.outcome, restarted)
+      }
+    }
+  }
+
+  coded
+}
+
+test "starting at a heading that it would have gone down through changes no outcome" {
+  set_time_limit(120s)
+
+  var rng = random.new(6), coded = 0
+  for _ in 0..500 { coded += restart_ten(edit rng) }
+  expect coded >= 1000
+}
+
+test "it changes none for any seed" (seed: u64) {
+  var rng = random.new(seed)
+  _ = restart_ten(edit rng)
+}
+
+// This is the open question in NOTES.md.
+test "goods don't go down through the headings above the one that a note sends them to" {
+  tree = tariff_of(`
+    {"code": "39", "title": "", "when": {"material": ["plastic"]},
+     "notes": [{"label": "39a", "when": {"is": "toy"}, "send_to": "9503"}]},
+    {"code": "95", "title": "", "other": true, "children": [
+      {"code": "9503", "title": "", "other": true},
+      {"code": "9506", "title": "", "when": {"function": ["sport"]}}]}
+    `)
+
+  bat = `"materials": {"plastic": 100}, "functions": ["sport"], "facts": {"toy": true}`
+  expect answer(tree, bat) == "9503"
+  expect answer(tree, bat + `, "start_at": {"XA": "` + each("39", "9503") + `"}`) == "9503"
+  expect answer(tree, bat + `, "start_at": {"XA": "95"}`) == "9506"
+}
+
+// Writes `start_at` wherever it mustn't count: for another country on everything, and for XA on
+// what isn't classified by itself.
+fn with_idle_starts(take product: Product, code: Str, is_classified: Bool) -> Product {
+  product.start_at[Name("XB")] = code
+  if not is_classified { product.start_at[Name("XA")] = code }
+  if product.part_of is some(host) {
+    product.part_of = Box.of(with_idle_starts(host, code, false))
+  }
+
+  product.components = product.components.map(all => {
+    all.map(each => with_idle_starts(each, code, is_classified and product.is_set))
+  })
+
+  product
+}
+
+test "a start has no effect in another country, on a machine or on a mere component" (seed: u64) {
+  var rng = random.new(seed)
+  world = new_world(edit rng)
+  tree = read_tariff(world.json())
+  for _ in 0..10 {
+    product = new_product(edit rng, world)
+    code = "{rng.below(world.nodes.size + 3)}"
+    expect report.answer(tree, with_idle_starts(product, code, true))
+      == report.answer(tree, product)
+  }
+}
