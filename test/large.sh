@@ -32,6 +32,11 @@ awk 'BEGIN {
 "$PROGRAM" products tariff > out
 awk '/^p/ { print $4 }' out | cmp - expected
 
+# The same products start in their chapters, and no longer say what they're for.
+sed 's/"functions": \["f\([0-9]*\)"\]/"start_at": {"XA": "\1"}/' products > started
+"$PROGRAM" started tariff > out
+awk '/^p/ { print $4 }' out | cmp - expected
+
 # 200,000 headings on one level all match, and each one's note points at the next code. The last
 # points at $1, and the file lists the codes in steps of $2. This takes about a second, or many
 # minutes if the chain is followed afresh from each heading.
@@ -59,6 +64,12 @@ for step in 1 199999 7919; do
   [ "$code" = 1 ]
   grep -qF '"status":"circular"' out
 done
+
+# 100,000 products start at the last of those headings. This takes about a second, or many minutes
+# if the tariff is searched for each one's code.
+awk 'BEGIN { for (p = 0; p < 100000; p++) print "{\"name\": \"p\", \"start_at\": {\"XA\": \"end\"}}" }' > started
+timeout 60 "$PROGRAM" started chain > out
+[ "$(grep -c '^p in XA: end ' out)" = 100000 ]
 
 # A box of 50,000 spares for a pump of 50,000 components. This takes about a second, or many minutes
 # if each item gets a copy of the pump.
