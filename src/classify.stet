@@ -96,7 +96,7 @@ pub fn classify(tree: Tariff, goods: Goods) -> Classification {
   }
 
   var start: HeadingId? = none
-  if goods.own.start_in(tree.country) is some(code) {
+  if goods.own.start_at.get(tree.country_name) is some(code) {
     heading = tree.find(code) else {
       missing = Missing { need: :start(code), subject: goods.own.name }
       question = Question { missing, note: none, candidates: [] }

@@ -53,13 +53,6 @@ pub fn Product.has_ruling(self, country: Str, code: Str) -> Bool {
   @rulings.get(Name(country)) is some(codes) and codes.any(ruled => ruled == code)
 }
 
-// Most products have no start, and they're spared working out the country's name.
-internal fn Product.start_in(self, country: Str) -> read Text? {
-  from self
-
-  if @start_at.is_empty() { none } else { @start_at.get(Name(country)) }
-}
-
 // A misspelled name would match no heading, and hand the decision to the next tie-breaker. So a
 // list that's left out vouches for nothing.
 fn names_its_own(essential: List<Name>?, materials: Materials?, functions: List<Name>?) -> Bool {

@@ -3,6 +3,7 @@ import ./actual { Actual, fills_in, is_left_out }
 import ./condition { Condition, Truth, meets }
 import ./families { Families }
 import ./goods { Goods }
+import ./names { Name }
 import ./product { Amount, Product }
 
 pub type HeadingId = index of Tariff.headings
@@ -66,6 +67,7 @@ pub data Heading {
 
 pub type Tariff {
   pub readonly country: Text,
+  internal readonly country_name: Name,  // This is how a product's `start_at` knows the country.
   pub readonly tie_breakers: List<TieBreaker>,
   pub readonly families: Families,
   pub readonly headings: List<Heading> = [],
@@ -134,7 +136,7 @@ internal fn Tariff.new(
   take tie_breakers: List<TieBreaker>,
   take families: Families = Families(),
 ) -> Tariff {
-  Tariff { country, tie_breakers, families }
+  Tariff { country_name: Name(country), country, tie_breakers, families }
 }
 
 // Adds a heading as the last of its level.
