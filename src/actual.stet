@@ -16,6 +16,7 @@ pub spec data Actual {
   components: List<Actual>?,
   part_of: Box<Actual>?,
   rulings: Map<Name, List<Text>>,
+  start_at: Map<Name, Text>,
   essential: List<Name>?,
   weight: Amount?,
   value: Amount?,
@@ -98,6 +99,7 @@ spec fn completes(actual: Actual, goods: Product) -> Bool {
 pub spec fn fills_in_own(actual: Actual, goods: Product) -> Bool {
   actual.name == Name(goods.name)
     and actual.is_set == goods.is_set
+    and identical(actual.start_at, goods.start_at)
     and (if goods.materials is some(said) {
       actual.materials is some(all) and fills_in_shares(all, said)
     })
@@ -143,6 +145,7 @@ spec fn as_written(goods: Product) -> Actual {
     },
     part_of: if goods.part_of is some(host) { Box.of(as_written(host)) } else { none },
     rulings: goods.rulings,
+    start_at: goods.start_at,
     essential: goods.essential,
     weight: goods.weight,
     value: goods.value,

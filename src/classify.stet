@@ -4,11 +4,11 @@ import ./classification { Classification, Outcome, Question, Step }
 import ./exclusion { is_binding, is_clear, is_excluded, sends_to }
 import ./fate {
   Ending, Group, case_is_complete, circling_has_no_end, code_of, has_own_codes, is_circling,
-  is_dead_end, must_end, note_is_followed, obstacle, same_fate,
+  is_dead_end, must_end, note_is_followed, obstacle, same_fate, starts_at,
 }
 import ./goods { Goods }
 import ./level { sends }
-import ./missing { Missing }
+import ./missing { Hop, Missing, Need }
 import ./product { Product }
 import ./rules { Case, is_rival, items_under, names_something }
 import ./survey { Contents, is_possible, lists_items }
@@ -63,6 +63,30 @@ pub spec fn is_right(tree: Tariff, goods: Goods, outcome: Outcome) -> Bool {
   }
 }
 
+// The path leads to the goods or to an item of a set, which starts at a code that no heading has.
+spec fn is_wrong_start(tree: Tariff, goods: Product, path: [Hop], need: Need) -> Bool {
+  decreases path.size
+
+  match path.first() {
+    some(:component(at)) => {
+      goods.is_set
+        and goods.components is some(items)
+        and 0 <= at < items.size
+        and is_wrong_start(tree, items[at], path[1..], need)
+    }
+    some(:part_of) => false
+    none => {
+      need is :start(code)
+        and goods.start_at.get(tree.country_name) == code
+        and every heading in tree.headings { heading.terms.code != code }
+    }
+  }
+}
+
+pub spec fn is_worth_asking(tree: Tariff, goods: Goods, gap: Missing) -> Bool {
+  is_left_out(tree.families, goods, gap) or is_wrong_start(tree, goods.own, gap.path, gap.need)
+}
+
 pub fn classify(tree: Tariff, goods: Goods) -> Classification {
   decreases (count_of(goods.own.components), 1)
   claim terminates
@@ -86,9 +110,7 @@ pub fn classify(tree: Tariff, goods: Goods) -> Classification {
   }
 
   claim if result.outcome is :circular(notes) { is_circle(tree, goods, notes) }
-  claim if result.outcome is :question(question) {
-    is_left_out(tree.families, goods, question.missing)
-  }
+  claim if result.outcome is :question(question) { is_worth_asking(tree, goods, question.missing) }
 
   var steps = List<Step>(), contents = Contents()
   if goods.own.is_set and place_items(tree, goods, edit contents, edit steps) is some(trouble) {
@@ -108,7 +130,7 @@ pub fn classify(tree: Tariff, goods: Goods) -> Classification {
   }
 
   outcome = follow_notes(tree, goods, contents, start, edit steps)
-  proof items_come_first(tree, goods, contents, outcome)
+  proof items_come_first(tree, goods, contents, start, outcome)
   Classification { outcome, steps }
 }
 
@@ -143,7 +165,7 @@ fn place_items(
 
   claim result is not some(:code(_))
   claim if result is some(:circular(notes)) { is_circle(tree, set, notes) }
-  claim if result is some(:question(question)) { is_left_out(tree.families, set, question.missing) }
+  claim if result is some(:question(question)) { is_worth_asking(tree, set, question.missing) }
 
   items = set.own.components else {
     missing = Missing { need: :components, subject: set.own.name }

@@ -1,7 +1,7 @@
 // Where the rules lead goods about which everything is known. Only claims use this module.
 //
-// Goods are always at a heading, or at none before they start. They get to one by winning its
-// level, or by a note that names it.
+// Goods are always at a heading, or at none when they're at the top. They get to one by starting
+// there, by winning its level, or by a note that names it.
 import ./actual { Actual, actual_count_of, inside }
 import ./exclusion { is_excluded, sends_to }
 import ./rules { Case, is_rival, keeps_up, outranks, rank }
@@ -14,6 +14,13 @@ pub spec type Ending = code(HeadingId) | dead_end(under: HeadingId?)
 // These let a claim speak of any number of moves, and any group of headings.
 spec data Moves { count: Int }
 pub spec data Group { headings: List<HeadingId> }
+
+// Goods start at the top, unless they give a code for this country. If no heading has that code,
+// they start nowhere.
+pub spec fn starts_at(tree: Tariff, actual: Actual, at: HeadingId?) -> Bool {
+  code = actual.start_at.get(tree.country_name) else return at is none
+  at is some(id) and Int(id) < tree.headings.size and tree.headings[id].terms.code == code
+}
 
 // The highest heading, at or above where the goods are, that has a note which covers them.
 pub spec fn obstacle(tree: Tariff, case: Case, at: HeadingId?) -> HeadingId? {
@@ -82,6 +89,13 @@ pub spec fn must_end(tree: Tariff, case: Case, at: HeadingId?, ending: Ending) -
   every each: Ending { can_end(tree, case, at, each) == (each == ending) }
 }
 
+// It's the only ending that the goods can reach from where they start.
+spec fn is_fated(tree: Tariff, case: Case, ending: Ending) -> Bool {
+  any start: HeadingId? {
+    starts_at(tree, case.goods, start) and must_end(tree, case, start, ending)
+  }
+}
+
 pub spec fn same_fate(tree: Tariff, case: Case, a: HeadingId?, b: HeadingId?) -> Bool {
   every ending: Ending {
     can_end(tree, case, a, ending) == can_end(tree, case, b, ending)
@@ -90,7 +104,9 @@ pub spec fn same_fate(tree: Tariff, case: Case, a: HeadingId?, b: HeadingId?) ->
 
 // The goods never stop, and wherever they move they stay among the same headings.
 pub spec fn is_circling(tree: Tariff, case: Case, among: Group) -> Bool {
-  goes_on(tree, case, among, none) and every id in among.headings { goes_on(tree, case, among, id) }
+  (every start: HeadingId? {
+    if starts_at(tree, case.goods, start) { goes_on(tree, case, among, start) }
+  }) and every id in among.headings { goes_on(tree, case, among, id) }
 }
 
 spec fn goes_on(tree: Tariff, case: Case, among: Group, at: HeadingId?) -> Bool {
@@ -124,7 +140,7 @@ spec fn code_given(tree: Tariff, actual: Actual, of_items: [HeadingId?]) -> Head
 
   case = Case { goods: actual, codes: of_items.filter_map(code => code) }
   all = range_list(0, tree.headings.size).map(at => HeadingId.at(tree.headings, at))
-  all.first_where(id => must_end(tree, case, none, :code(id)))
+  all.first_where(id => is_fated(tree, case, :code(id)))
 }
 
 // The rules leave the goods, or one of a set's items, with no heading under this one to take them.
@@ -135,13 +151,12 @@ pub spec fn is_dead_end(tree: Tariff, actual: Actual, under: HeadingId?) -> Bool
     of_items = items.map(item => code_of(tree, inside(actual, item)))
     return (any item in items { is_dead_end(tree, inside(actual, item), under) })
       or (not of_items.has(none)
-        and must_end(
+        and is_fated(
           tree,
           Case { goods: actual, codes: of_items.filter_map(code => code) },
-          none,
           :dead_end(under),
         ))
   }
 
-  must_end(tree, Case { goods: actual, codes: [] }, none, :dead_end(under))
+  is_fated(tree, Case { goods: actual, codes: [] }, :dead_end(under))
 }

@@ -163,10 +163,17 @@ proof fn one_more_item(
   }
 }
 
+spec fn is_start(tree: Tariff, goods: Goods, start: HeadingId?) -> Bool {
+  every actual: Actual {
+    if fills_in(actual, goods) { starts_at(tree, actual, start) }
+  }
+}
+
 proof fn is_right_with(
   tree: Tariff,
   goods: Goods,
   contents: Contents,
+  start: HeadingId?,
   outcome: Outcome,
   codes: Group,
 ) {
@@ -177,7 +184,8 @@ proof fn is_right_with(
   }
 
   require lists_items(tree, contents, codes.headings),
-    is_right_from(tree, goods, contents, none, outcome)
+    is_start(tree, goods, start),
+    is_right_from(tree, goods, contents, start, outcome)
   require if outcome is :code(leaf) { tree.is_leaf(leaf) }
   claim is_right(tree, goods, outcome)
 
@@ -189,15 +197,33 @@ proof fn is_right_with(
       }
     } by {
       spec case = Case { goods: actual, codes: codes.headings }
+      prove starts_at(tree, actual, start)
+      prove case.is_of(goods)
+      prove every at, item in case.items() {
+        goods.own.components is some(items)
+          and at < items.size
+          and fills_in(inside(actual, item), goods.component(items[at]))
+      }
 
-      case_is_complete(tree, case, ending)
+      prove has_own_codes(tree, case)
+      prove is_possible(tree, goods, contents, case)
+      prove must_end(tree, case, start, ending)
+
+      case_is_complete(tree, case, start, ending)
     }
   }
 }
 
-proof fn items_come_first(tree: Tariff, goods: Goods, contents: Contents, outcome: Outcome) {
+proof fn items_come_first(
+  tree: Tariff,
+  goods: Goods,
+  contents: Contents,
+  start: HeadingId?,
+  outcome: Outcome,
+) {
   require if goods.own.is_set { are_placed(tree, goods, contents) } else { contents.is_empty() }
-  require is_right_from(tree, goods, contents, none, outcome),
+  require is_start(tree, goods, start),
+    is_right_from(tree, goods, contents, start, outcome),
     if outcome is :code(leaf) { tree.is_leaf(leaf) }
   claim is_right(tree, goods, outcome)
 
@@ -209,8 +235,10 @@ proof fn items_come_first(tree: Tariff, goods: Goods, contents: Contents, outcom
           and lists_items(tree, contents, codes.headings) {
         is_right(tree, goods, outcome)
       }
+    } by {
+      is_right_with(tree, goods, contents, start, outcome, codes)
     }
   } else {
-    is_right_with(tree, goods, contents, outcome, Group { headings: [] })
+    is_right_with(tree, goods, contents, start, outcome, Group { headings: [] })
   }
 }

@@ -211,8 +211,10 @@ proof fn code_comes_from_items(tree: Tariff, actual: Actual) {
 }
 
 // If a case has its items' own codes, its ending is the goods' ending.
-pub proof fn case_is_complete(tree: Tariff, case: Case, ending: Ending) {
-  require has_own_codes(tree, case), must_end(tree, case, none, ending)
+pub proof fn case_is_complete(tree: Tariff, case: Case, start: HeadingId?, ending: Ending) {
+  require has_own_codes(tree, case),
+    starts_at(tree, case.goods, start),
+    must_end(tree, case, start, ending)
   claim match ending {
     :code(leaf) => if Int(leaf) < tree.headings.size { code_of(tree, case.goods) == leaf }
     :dead_end(under) => is_dead_end(tree, case.goods, under)
@@ -235,7 +237,7 @@ proof fn keeps_circling(
   ending: Ending,
   moves: Int,
 ) {
-  require is_circling(tree, case, among), if at is some(id) { among.headings.has(id) }
+  require is_circling(tree, case, among), goes_on(tree, case, among, at)
   decreases max(moves, 0)
   claim not ends_within(tree, case, at, ending, moves)
 
@@ -251,15 +253,25 @@ pub proof fn circling_has_no_end(tree: Tariff, case: Case, among: Group) {
   claim code_of(tree, case.goods) is none
   claim case.goods.is_set or every under: HeadingId? { not is_dead_end(tree, case.goods, under) }
 
-  prove every ending: Ending {
-    every moves: Moves { not ends_within(tree, case, none, ending, moves.count) }
+  prove every start: HeadingId? {
+    every ending: Ending {
+      every moves: Moves {
+        if starts_at(tree, case.goods, start) {
+          not ends_within(tree, case, start, ending, moves.count)
+        }
+      }
+    }
   } by {
-    keeps_circling(tree, case, among, none, ending, moves.count)
+    keeps_circling(tree, case, among, start, ending, moves.count)
   }
 
-  prove every ending: Ending {
-    not can_end(tree, case, none, ending) and not must_end(tree, case, none, ending)
+  prove every start: HeadingId? {
+    every ending: Ending {
+      if starts_at(tree, case.goods, start) { not can_end(tree, case, start, ending) }
+    }
   }
+
+  prove every ending: Ending { not is_fated(tree, case, ending) }
 
   spec of_items = case.items().map(item => code_of(tree, inside(case.goods, item)))
   all_are_kept(of_items, case.codes)
