@@ -4,7 +4,8 @@ import ./classification { Classification, Outcome, Question, Step }
 import ./exclusion { is_binding, is_clear, is_excluded, sends_to }
 import ./fate {
   Ending, Group, case_is_complete, circling_has_no_end, code_of, has_own_codes, is_circling,
-  is_dead_end, must_end, note_is_followed, obstacle, same_fate, starts_at,
+  is_dead_end, must_end, note_is_followed, obstacle, same_fate, starts_at, goes_through,
+  shortcut_ends_alike,
 }
 import ./goods { Goods }
 import ./level { sends }
@@ -144,6 +145,25 @@ pub proof fn circles_give_no_code(tree: Tariff, goods: Goods, case: Case, among:
   }
 
   circling_has_no_end(tree, case, among)
+}
+
+// Goods that start at a heading which they would have gone down through anyway never get a code
+// other than the one that the rules give them from the top.
+pub proof fn shortcut_keeps_the_code(
+  tree: Tariff,
+  goods: Goods,
+  case: Case,
+  start: HeadingId,
+  code: HeadingId,
+) {
+  require case.is_of(goods), has_own_codes(tree, case), starts_at(tree, case.goods, start)
+  require goes_through(tree, case, start), must_end(tree, case, none, :code(code))
+  claim if classify(tree, goods) returns found {
+    (if found.outcome is :code(leaf) { leaf == code })
+      and (goods.own.is_set or found.outcome is not :no_match(_))
+  }
+
+  shortcut_ends_alike(tree, case, start, code)
 }
 
 // Classifies each item of a set by itself. If some item has no code, neither has the set, and this

@@ -102,6 +102,26 @@ pub spec fn same_fate(tree: Tariff, case: Case, a: HeadingId?, b: HeadingId?) ->
   }
 }
 
+spec fn gets_within(
+  tree: Tariff,
+  case: Case,
+  at: HeadingId?,
+  goal: HeadingId?,
+  moves: Int,
+) -> Bool {
+  decreases moves
+
+  at == goal
+    or (moves > 0 and any next: HeadingId {
+      may_move(tree, case, at, next) and gets_within(tree, case, next, goal, moves - 1)
+    })
+}
+
+// From the top, the goods would get there by winning levels and following notes.
+pub spec fn goes_through(tree: Tariff, case: Case, goal: HeadingId?) -> Bool {
+  any moves: Moves { gets_within(tree, case, none, goal, moves.count) }
+}
+
 // The goods never stop, and wherever they move they stay among the same headings.
 pub spec fn is_circling(tree: Tariff, case: Case, among: Group) -> Bool {
   (every start: HeadingId? {

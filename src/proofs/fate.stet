@@ -229,6 +229,60 @@ pub proof fn case_is_complete(tree: Tariff, case: Case, start: HeadingId?, endin
   }
 }
 
+proof fn ends_by_way_of(
+  tree: Tariff,
+  case: Case,
+  at: HeadingId?,
+  goal: HeadingId?,
+  ending: Ending,
+  moves: Int,
+) {
+  require can_end(tree, case, goal, ending)
+  decreases max(moves, 0)
+  claim if gets_within(tree, case, at, goal, moves) { can_end(tree, case, at, ending) }
+
+  one_move(tree, case, at, ending)
+  if moves > 0 {
+    prove every next: HeadingId {
+      if gets_within(tree, case, next, goal, moves - 1) { can_end(tree, case, next, ending) }
+    } by {
+      ends_by_way_of(tree, case, next, goal, ending, moves - 1)
+    }
+  }
+}
+
+// The top leads to every ending that a start on the way does, so that start can't add another.
+pub proof fn shortcut_ends_alike(tree: Tariff, case: Case, start: HeadingId?, code: HeadingId) {
+  require has_own_codes(tree, case),
+    starts_at(tree, case.goods, start),
+    goes_through(tree, case, start)
+  require must_end(tree, case, none, :code(code))
+  claim if code_of(tree, case.goods) is some(leaf) { leaf == code }
+  claim case.goods.is_set or every under: HeadingId? { not is_dead_end(tree, case.goods, under) }
+
+  prove every ending: Ending {
+    every moves: Moves {
+      if can_end(tree, case, start, ending) and gets_within(tree, case, none, start, moves.count) {
+        can_end(tree, case, none, ending)
+      }
+    }
+  } by {
+    ends_by_way_of(tree, case, none, start, ending, moves.count)
+  }
+
+  prove every other: HeadingId? {
+    if starts_at(tree, case.goods, other) { other == start }
+  }
+
+  prove every ending: Ending {
+    if is_fated(tree, case, ending) { ending == :code(code) }
+  }
+
+  spec of_items = case.items().map(item => code_of(tree, inside(case.goods, item)))
+  all_are_kept(of_items, case.codes)
+  code_comes_from_items(tree, case.goods)
+}
+
 proof fn keeps_circling(
   tree: Tariff,
   case: Case,
