@@ -197,17 +197,12 @@ proof fn is_right_with(
       }
     } by {
       spec case = Case { goods: actual, codes: codes.headings }
-      prove starts_at(tree, actual, start)
       prove case.is_of(goods)
       prove every at, item in case.items() {
         goods.own.components is some(items)
           and at < items.size
           and fills_in(inside(actual, item), goods.component(items[at]))
       }
-
-      prove has_own_codes(tree, case)
-      prove is_possible(tree, goods, contents, case)
-      prove must_end(tree, case, start, ending)
 
       case_is_complete(tree, case, start, ending)
     }

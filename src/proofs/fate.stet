@@ -270,10 +270,6 @@ pub proof fn shortcut_ends_alike(tree: Tariff, case: Case, start: HeadingId?, co
     ends_by_way_of(tree, case, none, start, ending, moves.count)
   }
 
-  prove every other: HeadingId? {
-    if starts_at(tree, case.goods, other) { other == start }
-  }
-
   prove every ending: Ending {
     if is_fated(tree, case, ending) { ending == :code(code) }
   }
@@ -317,12 +313,6 @@ pub proof fn circling_has_no_end(tree: Tariff, case: Case, among: Group) {
     }
   } by {
     keeps_circling(tree, case, among, start, ending, moves.count)
-  }
-
-  prove every start: HeadingId? {
-    every ending: Ending {
-      if starts_at(tree, case.goods, start) { not can_end(tree, case, start, ending) }
-    }
   }
 
   prove every ending: Ending { not is_fated(tree, case, ending) }

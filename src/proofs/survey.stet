@@ -318,7 +318,6 @@ proof fn best_rival_decides(
   claim same_fate(tree, case, parent, winner.heading)
 
   spec to = winner.destination
-  prove found.is_firm() and same_fate(tree, case, winner.heading, to)
   detour_is_followed(tree, case, parent, found, to)
 
   // A chain of sure notes leaves the senders, so any trap has a detour in it.
