@@ -54,7 +54,7 @@
 - A fact of the wrong kind, such as a word where a number is needed, is asked for again.
 - A choice of heading is final. Goods that match nothing below it are reported as `no_match`, and
   don't go back to the headings that lost. So are goods that start at a heading, or are sent to one,
-  which then excludes them with no destination.
+  if it or a heading above it then excludes them with no destination.
 - A note has a say only if its heading matches the goods, or if they start at it or below it, or
   were sent there. Of a heading's notes, the first that covers the goods counts.
 - A note also beats the description of another heading. If a heading describes the goods and its

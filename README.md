@@ -55,8 +55,8 @@ its steps. A tariff comes only from `read_tariff`, and can't be changed.
 ## Products
 
 Only `name` is required. A field that's left out is unknown, and is asked for if it's needed. The
-exceptions are `part_of` and `set`: without them, a product isn't a set, and isn't a part unless its
-box is.
+exceptions are `part_of`, `set` and `start_at`: without them, a product isn't a set, isn't a part
+unless its box is, and starts at the top.
 
 | Field | Meaning |
 |-|-|
@@ -69,6 +69,18 @@ box is.
 | `weight`, `value` | For an item of a set, in the same units as the other items |
 | `essential` | The materials or functions, or a set's items, that give it its essential character. `[]` means that none does. A product is refused if this names a material or function that isn't given, even where that whole list is left out. |
 | `rulings` | The codes that win a tie which the tie-breakers leave: `{"Northland": ["6110.11"]}` |
+| `start_at` | For each country, the code of one heading to start at instead of the top: `{"Northland": "61"}` |
+
+A product may start on any level, even the last. Neither that heading nor those above it have to
+describe it, and the headings beside those don't compete. **Their exclusion notes still apply,** so
+a note of the starting heading, or of one above it, may be asked about, send the product elsewhere,
+or leave it with no code. From there it goes down as usual. The reasoning has one line for the start:
+`Starts at 61 "Clothing, knitted", as the product says`. A code that the tariff doesn't have is a
+question: `Where does shirt start? The tariff has no heading "6X".`
+
+A set and each of its items may have a `start_at`, which isn't inherited. The items are coded first,
+and the set goes down from its own start by their codes. On any other component, or in `part_of`,
+the field has no effect.
 
 An item of a set that has no `part_of` is a part of whatever its box is a part of, so the nearest box
 that says wins. The answer and the reasoning are as if it had been written on the item, but a
@@ -150,27 +162,34 @@ with the code, apart from how names are compared and looked up in the list of ma
 Proved, for every tariff and product:
 
 - **A code is the one that those rules give, and never a guess.** It's the same however the facts
-  that were left out turn out (src/actual.stet). So every heading that takes the goods had its
-  chance, only headings with the same parent competed, the tie-breakers counted in the tariff's
-  order, a ruling came only after them all, and notes were followed. That includes sets, whose
-  items count as parts of what their box is a part of, unless they say otherwise.
+  that were left out turn out (src/actual.stet). So from where the goods start, every heading that
+  takes them had its chance, only headings with the same parent competed, the tie-breakers counted
+  in the tariff's order, a ruling came only after them all, and notes were followed. That includes
+  sets, whose items count as parts of what their box is a part of, unless they say otherwise.
+- Goods start at the heading that their `start_at` gives for the country, and at the top if it gives
+  none. If the tariff has no such code, they get no code.
+- Goods that start at a heading which they'd have gone down through anyway never get a code other
+  than the one that the rules give from the top. That they do get that code is only tested. A note
+  that sends goods to a heading skips those above it, and starting at one of those may give another
+  code (NOTES.md).
 - **Nor is it a guess at a material.** It's the same whatever the unknown shares are, whichever
   material an unlisted name stands for, and whichever kind a family does, in each component and
   machine separately. That one name may stand for a mix of several is only tested.
 - No weight counts twice: by the rules that the code follows, a share is never over 100%, and naming
   a kind beside its family doesn't change it.
 - A `no_match` is a dead end by the same rules, for the goods or for one item of a set.
-- A code is a leaf of that tariff, and no note on it or above it covers the goods, or could. For a
-  set, that's about the notes that speak of sets.
+- A code is a leaf of that tariff, and no note on it or above it covers the goods, or could,
+  wherever they start. For a set, that's about the notes that speak of sets.
 - Goods that the notes only lead round in circles never get a code. That includes a circle among
   the headings that compete for them, whichever a tie-breaker would pick. Unless the goods are a
   set, the answer is then a circle or a question.
 - In a circle that's reported, each note covers the goods, or one item of a set. Each sends them to
   the heading of the next, or above or below it, and the last does that for the first.
-- A question is for something that the product really leaves out, unless it's for a ruling. One
-  about a machine leads to the `part_of` that was written, and not to an item that inherits it. One
-  about a material's name is asked only in a tariff with a list, and only of a material that the
-  product gives, which isn't listed or has kinds.
+- A question is for something that the product really leaves out, unless it's for a ruling, or for a
+  start that it gives and the tariff doesn't have. One about a machine leads to the `part_of` that
+  was written, and not to an item that inherits it. One about a material's name is asked only in a
+  tariff with a list, and only of a material that the product gives, which isn't listed or has
+  kinds.
 - Goods get a code only if each name in their `essential` is a material or function that was given,
   or is the name of exactly one item of the set. That rests on a check that's made whenever a
   `Product` is read, built or changed. A caller that builds a bad one by hand gets a panic.
@@ -207,6 +226,10 @@ Only tested, on random tariffs and products that have every kind of condition:
   On a level whose conditions are unrelated flags, they're just those that some answers make
   possible.
 - That `part_of` on a box gives the same answer and reasoning as on the box and its items.
+- That starting a product, or an item of a set, at a heading on its way changes no outcome, whether
+  that's a code, a question, a circle or a dead end.
+- That `start_at` changes no word of the answer in another country, on a machine, or on a component
+  of something that isn't a set.
 - That a single limit on a share is left open only if the unknown shares could go either way, and
   `heaviest` only if it may lose and no one rival is sure to beat it.
 - That the reasoning enters the headings that lead to the code, and that the text and JSON which
@@ -216,6 +239,7 @@ Only tested, by examples:
 
 - That the needless questions which NOTES.md rules out aren't asked. Others can be.
 - Which trouble a set reports first.
+- That a country in `start_at` is found however it's spelled, and that any other form is refused.
 - Which material is asked about first, and which kinds are offered.
 - That a bad list of materials is refused, and so is a condition that names something outside it.
 - That a bad `essential`, or a name that two items share, is refused wherever the product is nested,
@@ -225,8 +249,8 @@ Only tested, by examples:
   library from another project.
 - That damaged input doesn't cause a panic.
 - Size: 100,000 products in a tariff of 22,100 headings, which takes about half a second, a chain of
-  200,000 notes, a box of 50,000 spares for a machine of 50,000 components, and a list of 220,000
-  materials.
+  200,000 notes, 100,000 starts in a tariff of 200,000 headings, a box of 50,000 spares for a machine
+  of 50,000 components, and a list of 220,000 materials.
 
 The input's own rules, such as that shares add up to 100 and that a note names a real heading, are
 checked as it's read.
