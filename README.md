@@ -154,65 +154,62 @@ NOTES.md has the finer rules.
 ## What's proved, and what's only tested
 
 The rules are written down a second time, for a product about which everything is known, and the
-code is proved against them. `meets` and `rests_on` in src/condition.stet say what a condition
-means, with src/blend.stet and src/heaviest.stet for materials, src/exclusion.stet which note counts,
-src/rules.stet who competes and who wins, and src/fate.stet where that leads. They share no logic
-with the code, apart from how names are compared and looked up in the list of materials.
+code is proved against them. They share no logic with the code, apart from how names are compared
+and looked up. src/condition.stet, src/blend.stet and src/heaviest.stet say what a condition means,
+src/exclusion.stet which note counts, src/rules.stet who competes and who wins, and src/fate.stet
+where that leads. NOTES.md has the readings of the spec that both the rules and the code follow.
 
 Proved, for every tariff and product:
 
-- **A code is the one that those rules give, and never a guess.** It's the same however the facts
-  that were left out turn out (src/actual.stet). So from where the goods start, every heading that
-  takes them had its chance, only headings with the same parent competed, the tie-breakers counted
-  in the tariff's order, a ruling came only after them all, and notes were followed. That includes
-  sets, whose items count as parts of what their box is a part of, unless they say otherwise.
-- Goods start at the heading that their `start_at` gives for the country, and at the top if it gives
-  none. If the tariff has no such code, they get no code.
-- Goods that start at a heading which they'd have gone down through anyway never get a code other
-  than the one that the rules give from the top. That they do get that code is only tested. A note
-  that sends goods to a heading skips those above it, and starting at one of those may give another
-  code (NOTES.md).
-- **Nor is it a guess at a material.** It's the same whatever the unknown shares are, whichever
-  material an unlisted name stands for, and whichever kind a family does, in each component and
-  machine separately. That one name may stand for a mix of several is only tested.
-- No weight counts twice: by the rules that the code follows, a share is never over 100%, and naming
-  a kind beside its family doesn't change it.
-- A `no_match` is a dead end by the same rules, for the goods or for one item of a set.
-- A code is a leaf of that tariff, and no note on it or above it covers the goods, or could,
-  wherever they start. For a set, that's about the notes that speak of sets.
-- Goods that the notes only lead round in circles never get a code. That includes a circle among
-  the headings that compete for them, whichever a tie-breaker would pick. Unless the goods are a
-  set, the answer is then a circle or a question.
-- In a circle that's reported, each note covers the goods, or one item of a set. Each sends them to
-  the heading of the next, or above or below it, and the last does that for the first.
-- A question is for something that the product really leaves out, unless it's for a ruling, or for a
-  start that it gives and the tariff doesn't have. One about a machine leads to the `part_of` that
-  was written, and not to an item that inherits it. One about a material's name is asked only in a
-  tariff with a list, and only of a material that the product gives, which isn't listed or has
-  kinds.
-- Goods get a code only if each name in their `essential` is a material or function that was given,
-  or is the name of exactly one item of the set. That rests on a check that's made whenever a
-  `Product` is read, built or changed. A caller that builds a bad one by hand gets a panic.
-- A report has a code only if `classify` found one. It's then that leaf's own code, and the summary
-  begins with it. The command calls `report.of` only through `report.answer`, which classifies.
-- No two headings of a tariff share a code. In one that `read_tariff` accepts, a leaf's code is that
-  of an entry with no children in the decoded file.
-- In a tariff, no material is inside itself. That its families are those of the file is only tested.
+- **A code is the one that the rules give.** From where the goods start, every heading that takes
+  them had its chance, only headings with the same parent competed, notes were followed, the
+  tie-breakers counted in the tariff's order, and a ruling came last. That includes sets, and what
+  their items inherit from the box's `part_of`.
+- **A code is never a guess.** It's the same however the facts and shares that were left out turn
+  out. In a tariff with a list of materials, it's also the same whichever one material an unlisted
+  name or a family stands for. Any other name is taken as it's written, so a misspelled function can
+  give a wrong code, and so can a misspelled material in a tariff with no list.
+- **A code is a leaf of that tariff, and no note on it or above it excludes the goods,** wherever
+  they start. For a set, only the notes that speak of sets count. So a set can get a code under a
+  heading that excludes each of its items.
+- **Circular notes never give a code,** even if a tie-breaker would have picked a heading outside the
+  circle on that level. Goods that aren't a set then get the circle or a question.
+- The notes of a reported circle all cover the goods, or one item of a set. Each leads to the next
+  one's heading, or above or below it, and the last leads to the first.
 - Classifying always ends, whatever the notes say.
+- A `no_match` means that the rules lead the goods, or one item of a set, to a dead end.
+- Goods start at the heading that their `start_at` gives for the country, or at the top if it gives
+  none. If the tariff has no such code, they get no code.
+- If the rules give goods a code from the top, starting at a heading on their way never gives
+  another. "On their way" leaves out the headings above one that a note sends them to. So starting
+  at the first digits of their own code can change it (NOTES.md).
+- A question asks for a ruling, for a start that the tariff doesn't have, or for something that the
+  product leaves out, gives as the wrong kind of fact, or names too vaguely. A name is too vague only
+  if the tariff has a list, and the material isn't in it or has kinds. A question about a machine
+  points to the `part_of` that was written, and not to an item that inherits it.
+- No weight counts twice. A share is never over 100%, and naming a kind beside its family doesn't
+  change it.
+- Goods get a code only if each name in their `essential` is a material or function that was given,
+  or exactly one item of the set. That's checked whenever a `Product` is read, built or changed, and
+  a caller that builds a bad one by hand gets a panic.
+- A report has the status and the code that `classify` found, and its summary begins with that code.
+- No two headings of a tariff share a code, and a leaf of the tariff is a leaf in its file too.
+- No material of a tariff is inside itself.
 
 Where the proofs stop:
 
-- They're about calls that return, from the values that were read to the report before it's printed.
-- They don't say that an answer is ever a code, and not a question or a circle. Code that always
-  asked for a ruling would meet them. They say nothing of a question's candidates either.
-- To the proofs, a fact of the wrong kind stays as it is and meets no condition. That it's asked for
-  again, and not taken as false, is only tested.
-- The rules know a set's essential item by its name, as the code does. NOTES.md has that and the
-  other readings of the spec that they share.
-- In a tie that nothing settles, the rules let goods go either way, and a code has to be the only
-  ending that they can reach. That such a tie is asked about is only tested.
-- They'd say nothing about a product whose unknown shares couldn't be filled in. That such a
-  product is refused is only tested.
+- **Reading and printing are only tested.** The proofs take the tariff and the product as they were
+  read. They don't say that a tariff has its file's country, conditions, notes, tie-breakers or
+  families. Nor do they cover the reasoning, or a question's words, candidates and `Answer in` line.
+- **They don't say that a product ever gets a code.** Code that always asked for a ruling would meet
+  them. So they don't say that a question is needed, that answering it helps, or that a tie is asked
+  about.
+- They don't rule out a panic.
+- To the proofs, a fact of the wrong kind meets no condition. That it's asked for again, and not
+  taken as false, is only tested.
+- They don't cover one name that stands for a mix of several materials.
+- They'd say nothing about a product whose known shares leave no room for its unknown ones. That
+  such a product is refused is only tested.
 
 Only tested, on random tariffs and products that have every kind of condition:
 
@@ -221,6 +218,8 @@ Only tested, on random tariffs and products that have every kind of condition:
 - That the goods really get into a circle that's reported, and would however the facts turned out.
 - That answering the questions leads to the code that the full facts give, also where a fact was of
   the wrong kind or a family stood for a mix, and that a ruling settles the tie that was asked about.
+  These tariffs use each fact as one kind. One that uses a fact as both a number and a word can ask
+  for it for ever (REVIEWS.md).
 - That an unlisted material is asked about just where materials that are left out would be.
 - That a question's candidates are on one level, and include the heading that's then chosen there.
   On a level whose conditions are unrelated flags, they're just those that some answers make
