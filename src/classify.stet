@@ -4,8 +4,8 @@ import ./classification { Classification, Outcome, Question, Step }
 import ./exclusion { is_binding, is_clear, is_excluded, sends_to }
 import ./fate {
   Ending, Group, case_is_complete, circling_has_no_end, code_of, has_own_codes, is_circling,
-  is_dead_end, must_end, note_is_followed, obstacle, same_fate, starts_at, goes_through,
-  shortcut_ends_alike,
+  is_dead_end, must_end, note_is_followed, obstacle, same_fate, names_start, starts_at,
+  goes_through, shortcut_ends_alike,
 }
 import ./goods { Goods }
 import ./level { sends }
@@ -156,7 +156,7 @@ pub proof fn shortcut_keeps_the_code(
   start: HeadingId,
   code: HeadingId,
 ) {
-  require case.is_of(goods), has_own_codes(tree, case), starts_at(tree, case.goods, start)
+  require case.is_of(goods), has_own_codes(tree, case), names_start(tree, case.goods, start)
   require goes_through(tree, case, start), must_end(tree, case, none, :code(code))
   claim if classify(tree, goods) returns found {
     (if found.outcome is :code(leaf) { leaf == code })

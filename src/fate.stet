@@ -4,7 +4,7 @@
 // there, by winning its level, or by a note that names it.
 import ./actual { Actual, actual_count_of, inside }
 import ./exclusion { is_excluded, sends_to }
-import ./rules { Case, is_rival, keeps_up, outranks, rank }
+import ./rules { Case, is_rival, items_under, keeps_up, outranks, rank }
 import ./tariff { HeadingId, Tariff }
 
 part proofs/fate
@@ -15,11 +15,29 @@ pub spec type Ending = code(HeadingId) | dead_end(under: HeadingId?)
 spec data Moves { count: Int }
 pub spec data Group { headings: List<HeadingId> }
 
-// Goods start at the top, unless they give a code for this country. If no heading has that code,
-// they start nowhere.
-pub spec fn starts_at(tree: Tariff, actual: Actual, at: HeadingId?) -> Bool {
-  code = actual.start_at.get(tree.country_name) else return at is none
-  at is some(id) and Int(id) < tree.headings.size and tree.headings[id].terms.code == code
+// The goods give this heading's code as their start in this country.
+pub spec fn names_start(tree: Tariff, actual: Actual, id: HeadingId) -> Bool {
+  Int(id) < tree.headings.size
+    and actual.start_at.get(tree.country_name) == tree.headings[id].terms.code
+}
+
+// A set's start has to hold one of its items, or have a condition on sets, met or not.
+pub spec fn start_counts(tree: Tariff, case: Case, id: HeadingId) -> Bool {
+  not case.goods.is_set
+    or not items_under(tree, case.codes, id).is_empty()
+    or (Int(id) < tree.headings.size and tree.headings[id].terms.scope.sets is not none)
+}
+
+// Goods start at the top, unless they name a start that counts. If no heading has the code that
+// they give, they start nowhere.
+pub spec fn starts_at(tree: Tariff, case: Case, at: HeadingId?) -> Bool {
+  if at is some(id) {
+    return names_start(tree, case.goods, id) and start_counts(tree, case, id)
+  }
+
+  not case.goods.start_at.has(tree.country_name) or any id: HeadingId {
+    names_start(tree, case.goods, id) and not start_counts(tree, case, id)
+  }
 }
 
 // The highest heading, at or above where the goods are, that has a note which covers them.
@@ -92,7 +110,7 @@ pub spec fn must_end(tree: Tariff, case: Case, at: HeadingId?, ending: Ending) -
 // It's the only ending that the goods can reach from where they start.
 spec fn is_fated(tree: Tariff, case: Case, ending: Ending) -> Bool {
   any start: HeadingId? {
-    starts_at(tree, case.goods, start) and must_end(tree, case, start, ending)
+    starts_at(tree, case, start) and must_end(tree, case, start, ending)
   }
 }
 
@@ -125,7 +143,7 @@ pub spec fn goes_through(tree: Tariff, case: Case, goal: HeadingId?) -> Bool {
 // The goods never stop, and wherever they move they stay among the same headings.
 pub spec fn is_circling(tree: Tariff, case: Case, among: Group) -> Bool {
   (every start: HeadingId? {
-    if starts_at(tree, case.goods, start) { goes_on(tree, case, among, start) }
+    if starts_at(tree, case, start) { goes_on(tree, case, among, start) }
   }) and every id in among.headings { goes_on(tree, case, among, id) }
 }
 

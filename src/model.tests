@@ -184,6 +184,12 @@ fn arrive(world: World, thing: Thing, node: Int, fuel: Int) -> Verdict {
   choose(world, thing, node, fuel - 1)
 }
 
+fn start_counts(world: World, thing: Thing, node: Int) -> Bool {
+  not thing.is_set
+    or not items_under(world, thing, node).is_empty()
+    or world.nodes[node].sets is not none
+}
+
 fn verdict(world: World, thing: Thing) -> Verdict {
   of_items = items(thing).map(item => verdict(world, item))
   for obstacle in [Verdict.circle, :dead_end, :tie] {
@@ -191,7 +197,10 @@ fn verdict(world: World, thing: Thing) -> Verdict {
   }
 
   fuel = 4 * world.nodes.size
-  if thing.start is some(node) { return arrive(world, thing, node, fuel) }
+  if thing.start is some(node) and start_counts(world, thing, node) {
+    return arrive(world, thing, node, fuel)
+  }
+
   choose(world, thing, none, fuel)
 }
 

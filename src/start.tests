@@ -81,6 +81,45 @@ test "it changes none for any seed" (seed: u64) {
   _ = restart_ten(edit rng)
 }
 
+// Starts the set at each heading that has nothing to do with it, and returns how many there are.
+fn start_astray(tree: Tariff, set: Product) -> Int {
+  unstarted = classify(tree, Goods(Product { ..set, start_at: Map() }))
+  var holders = Set<HeadingId>()
+  for step in unstarted.steps {
+    if step is :item(_, placed) and placed.outcome is :code(leaf) {
+      holders.extend(tree.lineage(leaf))
+    }
+  }
+
+  var count = 0
+  for at, heading in tree.headings {
+    id = HeadingId.at(tree.headings, at)
+    if holders.has(id) or heading.terms.scope.sets is not none { continue }
+
+    started = started_at(tree, set, id)
+    expect (classify(tree, Goods(started)).outcome, started) == (unstarted.outcome, started)
+    count += 1
+  }
+
+  count
+}
+
+test "a set whose start doesn't count gets the outcome that it gets with no start" {
+  set_time_limit(120s)
+
+  var rng = random.new(7), starts = 0
+  for _ in 0..300 {
+    world = new_world(edit rng)
+    tree = read_tariff(world.json())
+    for _ in 0..10 {
+      product = new_product(edit rng, world)
+      if product.is_set { starts += start_astray(tree, product) }
+    }
+  }
+
+  expect starts >= 1000
+}
+
 // This is the open question in NOTES.md.
 test "goods don't go down through the headings above the one that a note sends them to" {
   tree = tariff_of(`

@@ -163,9 +163,9 @@ proof fn one_more_item(
   }
 }
 
-spec fn is_start(tree: Tariff, goods: Goods, start: HeadingId?) -> Bool {
-  every actual: Actual {
-    if fills_in(actual, goods) { starts_at(tree, actual, start) }
+spec fn is_start(tree: Tariff, goods: Goods, contents: Contents, start: HeadingId?) -> Bool {
+  every case: Case {
+    if is_possible(tree, goods, contents, case) { starts_at(tree, case, start) }
   }
 }
 
@@ -184,7 +184,7 @@ proof fn is_right_with(
   }
 
   require lists_items(tree, contents, codes.headings),
-    is_start(tree, goods, start),
+    is_start(tree, goods, contents, start),
     is_right_from(tree, goods, contents, start, outcome)
   require if outcome is :code(leaf) { tree.is_leaf(leaf) }
   claim is_right(tree, goods, outcome)
@@ -217,7 +217,7 @@ proof fn items_come_first(
   outcome: Outcome,
 ) {
   require if goods.own.is_set { are_placed(tree, goods, contents) } else { contents.is_empty() }
-  require is_start(tree, goods, start),
+  require is_start(tree, goods, contents, start),
     is_right_from(tree, goods, contents, start, outcome),
     if outcome is :code(leaf) { tree.is_leaf(leaf) }
   claim is_right(tree, goods, outcome)

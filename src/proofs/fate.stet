@@ -213,7 +213,7 @@ proof fn code_comes_from_items(tree: Tariff, actual: Actual) {
 // If a case has its items' own codes, its ending is the goods' ending.
 pub proof fn case_is_complete(tree: Tariff, case: Case, start: HeadingId?, ending: Ending) {
   require has_own_codes(tree, case),
-    starts_at(tree, case.goods, start),
+    starts_at(tree, case, start),
     must_end(tree, case, start, ending)
   claim match ending {
     :code(leaf) => if Int(leaf) < tree.headings.size { code_of(tree, case.goods) == leaf }
@@ -252,9 +252,9 @@ proof fn ends_by_way_of(
 }
 
 // The top leads to every ending that a start on the way does, so that start can't add another.
-pub proof fn shortcut_ends_alike(tree: Tariff, case: Case, start: HeadingId?, code: HeadingId) {
+pub proof fn shortcut_ends_alike(tree: Tariff, case: Case, start: HeadingId, code: HeadingId) {
   require has_own_codes(tree, case),
-    starts_at(tree, case.goods, start),
+    names_start(tree, case.goods, start),
     goes_through(tree, case, start)
   require must_end(tree, case, none, :code(code))
   claim if code_of(tree, case.goods) is some(leaf) { leaf == code }
@@ -306,9 +306,7 @@ pub proof fn circling_has_no_end(tree: Tariff, case: Case, among: Group) {
   prove every start: HeadingId? {
     every ending: Ending {
       every moves: Moves {
-        if starts_at(tree, case.goods, start) {
-          not ends_within(tree, case, start, ending, moves.count)
-        }
+        if starts_at(tree, case, start) { not ends_within(tree, case, start, ending, moves.count) }
       }
     }
   } by {
