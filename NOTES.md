@@ -28,8 +28,10 @@
 12. A tariff with no list of materials never asks about a material's name. If it has no `heaviest`
     either, families change none of its answers and don't slow it down.
 13. Starting a product at a heading that it would have gone down through anyway never changes its
-    code. That's a heading which it enters by winning its level, or which a note sends it to.
+    code. That's a heading which, with no start, it enters by winning its level, or which a note
+    sends it to.
 14. `start_at` has no effect in a country that it doesn't name.
+15. A set whose start doesn't count gets the outcome that it gets with no start.
 
 ## Other rules
 - Names of materials, functions, facts and words are compared without regard to case or outer

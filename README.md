@@ -78,9 +78,16 @@ or leave it with no code. From there it goes down as usual. The reasoning has on
 `Starts at 61 "Clothing, knitted", as the product says`. A code that the tariff doesn't have is a
 question: `Where does shirt start? The tariff has no heading "6X".`
 
-A set and each of its items may have a `start_at`, which isn't inherited. The items are coded first,
-and the set goes down from its own start by their codes. On any other component, or in `part_of`,
-the field has no effect.
+A set and each of its items may have a `start_at`, which isn't inherited. On any other component, or
+in `part_of`, the field has no effect. The items are coded first, and the set goes down by their
+codes. **A set's start counts only if one of its items has a code at or under that heading, or the
+heading itself has a `sets` condition,** met or not. Otherwise the set goes down from the top:
+`Doesn't start at 39 "Plastics", which holds none of its items`. A code that the tariff doesn't have
+is still asked about.
+
+That rule doesn't catch every wrong start. One item is enough, however small, so a box of toys with
+one plastic tray stays in plastics. A heading with a `sets` condition takes any set that starts
+there. And a `sets` condition on a note, or on a heading above or below, doesn't make a start count.
 
 An item of a set that has no `part_of` is a part of whatever its box is a part of, so the nearest box
 that says wins. The answer and the reasoning are as if it had been written on the item, but a

@@ -28,6 +28,7 @@ pub data Round { rule: TieBreaker, kept: List<Score>, dropped: List<Score> }
 pub type Step =
   | item(position: Int, Classification)  // An item of a set was classified by itself.
   | started(HeadingId)                   // The product's `start_at` names this heading.
+  | start_ignored(HeadingId)             // A set names this one, which holds none of its items.
   | entered(HeadingId, Basis)
   | excluded(NoteId)
   | overruled(HeadingId)  // It matches, but the note of a heading beside it is followed.

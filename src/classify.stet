@@ -126,12 +126,18 @@ pub fn classify(tree: Tariff, goods: Goods) -> Classification {
       return Classification { outcome: :question(question), steps }
     }
 
-    steps.push(:started(heading))
-    start = heading
+    // A heading that has nothing to do with a set would put it under "other", whatever is in it.
+    if not goods.own.is_set or contents.has(heading) or tree.terms(heading).scope.sets is not none {
+      steps.push(:started(heading))
+      start = heading
+    } else {
+      steps.push(:start_ignored(heading))
+    }
   }
 
   outcome = follow_notes(tree, goods, contents, start, edit steps)
   proof items_come_first(tree, goods, contents, start, outcome)
+  proof essential_is_given(goods.own)
   Classification { outcome, steps }
 }
 

@@ -120,6 +120,9 @@ fn Report.add(edit self, tree: Tariff, goods: Goods, step: Step) {
       return @add_item(of(tree, goods.component(goods.own.items()[position]), placed))
     }
     :started(heading) => "Starts at {titled(tree, heading)}, as the product says"
+    :start_ignored(heading) => {
+      "Doesn't start at {titled(tree, heading)}, which holds none of its items"
+    }
     :entered(heading, basis) => titled(tree, heading) + why_entered(tree, goods, heading, basis)
     :excluded(id) => {
       note = tree.note(id)

@@ -24,13 +24,26 @@ fn started_at(tree: Tariff, take product: Product, id: HeadingId) -> Product {
   product
 }
 
-// The headings that won their levels, and those that notes sent the goods to.
-fn gone_through(tree: Tariff, found: Classification) -> List<HeadingId> {
-  found.steps.filter_map(step => match step {
-    :entered(id, :described | :holds(_) | :other) => id
+// The heading neither holds an item of the set that was classified, nor speaks of sets.
+fn is_astray(tree: Tariff, found: Classification, id: HeadingId) -> Bool {
+  holds_item = found.steps.any(step => {
+    step is :item(_, placed) and placed.outcome is :code(leaf) and tree.lineage(leaf).has(id)
+  })
+
+  not holds_item and tree.terms(id).scope.sets is none
+}
+
+// The headings that won their levels, and those that notes sent the goods to. A start that doesn't
+// count leads to the top, so it can't stand in for one that did.
+fn gone_through(tree: Tariff, product: Product, found: Classification) -> List<HeadingId> {
+  way = found.steps.filter_map(step => match step {
+    :entered(id, :described | :holds(_) | :other) => some(id)
     :sent(note) => tree.note(note).send_to
     else => none
   })
+
+  is_started_set = product.is_set and found.steps.any(step => step is :started(_))
+  way.filter(id => not (is_started_set and is_astray(tree, found, id)))
 }
 
 // Starts each product, and each item of a set, at every heading on its way. Returns how many of
@@ -42,10 +55,10 @@ fn restart_ten(edit rng: Rng) -> Int {
   for _ in 0..10 {
     product = new_product(edit rng, world)
     found = classify(tree, Goods(product))
-    var restarts = gone_through(tree, found).map(id => started_at(tree, product, id))
+    var restarts = gone_through(tree, product, found).map(id => started_at(tree, product, id))
     for step in found.steps {
       :item(position, placed) = step else continue
-      for id in gone_through(tree, placed) {
+      for id in gone_through(tree, product.items()[position], placed) {
         var items = copy product.items()
         items[position] = started_at(tree, items[position], id)
         restarts.push(Product { ..product, components: items })
@@ -84,17 +97,10 @@ test "it changes none for any seed" (seed: u64) {
 // Starts the set at each heading that has nothing to do with it, and returns how many there are.
 fn start_astray(tree: Tariff, set: Product) -> Int {
   unstarted = classify(tree, Goods(Product { ..set, start_at: Map() }))
-  var holders = Set<HeadingId>()
-  for step in unstarted.steps {
-    if step is :item(_, placed) and placed.outcome is :code(leaf) {
-      holders.extend(tree.lineage(leaf))
-    }
-  }
-
   var count = 0
-  for at, heading in tree.headings {
+  for at in 0..tree.headings.size {
     id = HeadingId.at(tree.headings, at)
-    if holders.has(id) or heading.terms.scope.sets is not none { continue }
+    if not is_astray(tree, unstarted, id) { continue }
 
     started = started_at(tree, set, id)
     expect (classify(tree, Goods(started)).outcome, started) == (unstarted.outcome, started)

@@ -237,3 +237,9 @@ proof fn items_come_first(
     is_right_with(tree, goods, contents, start, outcome, Group { headings: [] })
   }
 }
+
+proof fn essential_is_given(goods: Product) {
+  claim if goods.essential is some(names) and (goods.components is not none or not goods.is_set) {
+    every name in names { names_something(goods, name) }
+  }
+}
