@@ -824,6 +824,33 @@ test "a set may be asked about from the top, and so is a start that isn't there"
   ]
 }
 
+test "a Turkish capital is the same name as its small letter" with scenarios {
+  tariff = `
+    {"country": "Türkiye", "tie_breakers": ["first_in_order"], "headings": [
+      {"code": "50", "title": "Silk", "when": {"material": ["ipek"]}},
+      {"code": "62", "title": "Women's", "when": {"choice": {"of": "kim", "among": ["kadın"]}}},
+      {"code": "99", "title": "Other", "other": true}]}
+    `
+
+  scarf = `{"name": "scarf", "materials": {"İpek": 100}, "facts": {"kim": "erkek"}}`
+  coat = `{"name": "coat", "materials": {"yün": 100}, "facts": {"KİM": "KADIN"}}`
+  shawl = `
+    {"name": "shawl", "materials": {"yün": 100}, "facts": {"kim": "erkek"},
+     "start_at": {"TÜRKİYE": "50"}}
+    `
+
+  result = run_on([scarf, coat, shawl], tariff)
+  expect result.exit_code == 0
+  expect result.stdout.lines() == [
+    `scarf in Türkiye: 50 "Silk"`,
+    `  - 50 "Silk" describes it: it contains ipek`,
+    `coat in Türkiye: 62 "Women's"`,
+    `  - 62 "Women's" describes it: kim is kadin`,
+    `shawl in Türkiye: 50 "Silk"`,
+    `  - Starts at 50 "Silk", as the product says`,
+  ]
+}
+
 // Changes one byte of the tariff or of the products. Each is either refused or works.
 test "damaged input doesn't crash the library" (position: u16, new_byte: u8, is_tariff: Bool) {
   var tariff_source = copy northland, catalogue = copy products
