@@ -32,11 +32,11 @@
     sends it to.
 14. `start_at` has no effect in a country that it doesn't name.
 15. A set whose start doesn't count gets the outcome that it gets with no start.
+16. A name and its capitals, English or Turkish, give the same code.
 
 ## Other rules
-- Names of materials, functions, facts and words are compared without regard to case or outer
-  spaces, and are shown in lower case. There are no synonyms, but a tariff can list one as a kind.
-  Codes are compared exactly.
+- Materials, functions, facts and words are shown in lower case. There are no synonyms, but a tariff
+  can list one as a kind.
 - A list of materials that gives one family two entries is refused. An empty list is still a list,
   so its tariff can't have a condition on materials.
 - Each `material`, `share` and `heaviest` is judged by itself. A product that says too little for

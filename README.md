@@ -71,6 +71,12 @@ unless its box is, and starts at the top.
 | `rulings` | The codes that win a tie which the tie-breakers leave: `{"Northland": ["6110.11"]}` |
 | `start_at` | For each country, the code of one heading to start at instead of the top: `{"Northland": "61"}` |
 
+Materials, functions, facts, words, countries and a set's items are compared without regard to case
+or outer spaces, and **i, I, İ and ı count as one letter,** shown as i. So `KADIN` matches `kadın`,
+which the reasoning writes as `kadin`. Two Turkish words that differ only in that letter, such as
+`kır` and `kir`, can't be told apart, and giving both as facts, materials or items is refused as
+giving one twice. Other accents still count, so `ş` isn't `s`. Codes are compared exactly.
+
 A product may start on any level, even the last. Neither that heading nor those above it have to
 describe it, and the headings beside those don't compete. **Their exclusion notes still apply,** so
 a note of the starting heading, or of one above it, may be asked about, send the product elsewhere,
