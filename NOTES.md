@@ -82,6 +82,11 @@
 - A question's candidates are the headings of its level that may yet win the goods, or whose note
   may send them on. Each condition is judged by itself, so a heading that only two conditions
   together rule out, such as "knitted" and "not knitted", is still listed.
+- A question about a word offers those of the condition that raised it first. The candidates' other
+  words follow in the tariff's order, each once, with a heading's own before those of its notes. A
+  word counts even under a `not`, or in a part of the condition that's already settled. Headings
+  below a candidate add none. A set's questions draw on `sets`, and an article's on `when`. A
+  machine's or a component's fact isn't the product's own, even if it has the same name.
 - The candidates are the headings that carry the notes, and not the places that those lead to. If
   two notes disagree and nothing settles it, the ruling has to name the excluded heading whose note
   is to be followed, and not the final code.

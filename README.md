@@ -24,9 +24,12 @@ The two in examples/ are made up. The output begins:
       Candidate: 62 "Clothing, not knitted"
       Answer in: facts.knitted
 
-To answer a question, add that field to the product and run it again. `--json` prints each answer as
-a line of JSON, whose `status` is `classified`, `question`, `circular` or `no_match`. The exit code
-is 0 if every product got every code, 1 if some didn't, and 2 if some input couldn't be read.
+To answer a question, add that field to the product and run it again. A question about a word offers
+each word that its candidates or their notes name for that fact of that product.
+
+`--json` prints each answer as a line of JSON, whose `status` is `classified`, `question`,
+`circular` or `no_match`. The exit code is 0 if every product got every code, 1 if some didn't, and
+2 if some input couldn't be read.
 
 ## The library
 

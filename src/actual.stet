@@ -186,6 +186,19 @@ spec fn is_left_out_at(families: Families, goods: Product, path: [Hop], need: Ne
   }
 }
 
+// Whether a word is left out doesn't depend on which words are offered for it.
+pub proof fn any_words_will_do(families: Families, goods: Product, path: [Hop], a: Need, b: Need) {
+  require a is :choice(fact, _) and b is :choice(same, _) and fact == same
+  decreases path.size
+  claim is_left_out_at(families, goods, path, a) == is_left_out_at(families, goods, path, b)
+
+  if path.first() is some(:component(at)) and goods.components?.get(at) is some(component) {
+    any_words_will_do(families, component, path[1..], a, b)
+  } else if path.first() is some(:part_of) and goods.part_of is some(host) {
+    any_words_will_do(families, host, path[1..], a, b)
+  }
+}
+
 spec fn lacks(families: Families, goods: Product, need: Need) -> Bool {
   match need {
     :materials => goods.materials is none

@@ -10,6 +10,7 @@ import ./fate {
 import ./goods { Goods }
 import ./level { sends }
 import ./missing { Hop, Missing, Need }
+import ./offer
 import ./product { Product }
 import ./rules { Case, is_rival, items_under, names_something }
 import ./survey { Contents, is_possible, lists_items }
@@ -360,7 +361,7 @@ fn descend(
     match move {
       :enter(heading) => at = heading
       :send(note, destination) => return :sent(note, destination)
-      :ask(question) => return :ended(:question(question))
+      :ask(question) => return :ended(:question(offer.with_every_word(tree, goods, question)))
       :stuck => return :ended(:no_match(at))
     }
   }
