@@ -33,6 +33,7 @@
 14. `start_at` has no effect in a country that it doesn't name.
 15. A set whose start doesn't count gets the outcome that it gets with no start.
 16. A name and its capitals, English or Turkish, give the same code.
+17. Within one tariff, a fact that's given as the kind asked for is never asked for again.
 
 ## Other rules
 - Materials, functions, facts and words are shown in lower case. There are no synonyms, but a tariff

@@ -144,6 +144,13 @@ The first case comes first, and the answer to either goes in that product's `mat
 family's own kinds are offered. So **a family needs a kind for "all the rest"**, such as "other
 steel", if its kinds don't cover it.
 
+**A tariff uses each fact as one kind:** a flag (`is`), a number (`number`) or a word (`choice`). It's
+refused, with the fact's name, if it uses one as two kinds anywhere in its headings and notes. That
+holds even in unrelated chapters, or where one use is about a machine or a component. So sizes that
+come as numbers and as words need two facts. Different tariffs may still differ. A product has one
+value for each fact, so it's then asked for again in one country or the other, and needs a line for
+each.
+
 | Condition | Holds if |
 |-|-|
 | `{"material": ["wool", "silk"]}` | it contains one of these |
@@ -234,8 +241,8 @@ Only tested, on random tariffs and products that have every kind of condition:
 - That the goods really get into a circle that's reported, and would however the facts turned out.
 - That answering the questions leads to the code that the full facts give, also where a fact was of
   the wrong kind or a family stood for a mix, and that a ruling settles the tie that was asked about.
-  These tariffs use each fact as one kind. One that uses a fact as both a number and a word can ask
-  for it for ever (REVIEWS.md).
+- That a tariff is refused just if it uses a fact as two kinds, and that in any other, a fact that's
+  given as the kind asked for isn't asked for again.
 - That an unlisted material is asked about just where materials that are left out would be.
 - That a question's candidates are on one level, and include the heading that's then chosen there.
   On a level whose conditions are unrelated flags, they're just those that some answers make

@@ -54,6 +54,20 @@ internal fn Condition.materials(self) -> List<Name> {
   }
 }
 
+internal type FactKind = flag | number | word
+
+// Returns the facts that it names, at any depth, each with the kind that it needs.
+internal fn Condition.facts(self) -> List<(Name, FactKind)> {
+  match self {
+    :all_of(parts) | :any_of(parts) => parts.flat_map(part => part.facts())
+    :negated(inner) | :component(inner) | :part_of(inner) => inner.facts()
+    :flag(fact) => [(fact, :flag)]
+    :number(test) => [(test.of, :number)]
+    :choice(test) => [(test.of, :word)]
+    :material(_) | :share(_) | :heaviest(_) | :function(_) => []
+  }
+}
+
 // What a condition means for goods about which everything is known, as README.md's table gives it.
 // The claims judge the code by this, so it mustn't call any of that code.
 pub spec fn meets(families: Families, actual: Actual, condition: Condition) -> Bool {

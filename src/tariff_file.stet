@@ -1,6 +1,6 @@
 // Reads a tariff from JSON, in which each heading holds those below it.
 import json { Json }
-import ./condition { Condition }
+import ./condition { Condition, FactKind }
 import ./families { Families }
 import ./input { Invalid }
 import ./names { Name }
@@ -62,8 +62,37 @@ pub fn read_tariff(source: [u8]) -> Tariff {
 
   // A note may name a later heading, so the notes wait until every heading is there.
   add_notes(edit tree, document.headings)
+  check_facts(tree)
   tree
 }
+
+data FactUse { kind: FactKind, code: Text }
+
+// A fact holds one value, so if it were needed as two kinds, each answer would bring back the other
+// question.
+fn check_facts(tree: Tariff) {
+  var first_uses = Map<Name, FactUse>()
+  for heading in tree.headings {
+    code = heading.terms.code
+    check_scope(edit first_uses, code, "it", heading.terms.scope)
+    for note in heading.notes {
+      check_scope(edit first_uses, code, "note {note.label}", note.scope)
+    }
+  }
+}
+
+fn check_scope(edit first_uses: Map<Name, FactUse>, code: Str, owner: Str, scope: Scope) {
+  for (fact, kind) in facts_of(scope.articles) + facts_of(scope.sets) {
+    first = first_uses.get_or_insert(fact, FactUse { kind, code })
+    if first.kind != kind {
+      reason =
+        "{owner} uses \"{fact}\" as a {kind}, but heading {first.code} uses it as a {first.kind}"
+      fail Invalid { place: "heading {code}", reason }
+    }
+  }
+}
+
+fn facts_of(condition: Condition?) -> List<(Name, FactKind)> { (condition else return []).facts() }
 
 // No product could match a name that isn't listed, so its goods would quietly get another code.
 fn check_materials(families: Families, entries: [Entry]) {
