@@ -15,6 +15,47 @@ stet run src/main.stet > out
 grep -qxF 'duck in Northland: 95 "Toys"' out
 grep -qxF '95' out
 
+# A caller answers a question by changing the product, and finds what it put there.
+cat > src/main.stet <<'END'
+import io
+import market/customs { Name }
+
+fn main() {
+  tariff = customs.read_tariff(io.read("examples/northland.json"))
+  var shirt = customs.read_product(
+    `{"name": "shirt", "materials": {"cotton": 100}, "functions": ["clothing"]}`
+  )
+  Console.print(customs.answer(tariff, shirt).summary)
+
+  shirt.facts[Name("Knitted")] = :flag(true)
+  Console.print("{shirt.facts.get(Name("knitted")) == :flag(true)}")
+  Console.print(customs.answer(tariff, shirt).summary)
+
+  shirt.materials = Map.of_pairs([(Name("wool"), 100)])
+  Console.print("{shirt.materials is some(all) and all.has(Name("WOOL"))}")
+  Console.print(customs.answer(tariff, shirt).summary)
+
+  shirt.start_at[Name("Northland")] = "62"
+  Console.print(shirt.start_at.get(Name("northland")) else "no start")
+  Console.print(customs.answer(tariff, shirt).summary)
+
+  shirt.rulings.get_or_insert(Name("Northland"), []).push("6110.11")
+  Console.print("{shirt.rulings.get(Name("northland")) else []}")
+}
+END
+
+stet run src/main.stet > out
+diff - out <<'END'
+Is "knitted" true or false of shirt?
+true
+6110.20 "Of cotton"
+true
+6110.11 "Of wool"
+62
+62 "Clothing, not knitted"
+[6110.11]
+END
+
 # Checks a program that reads Northland's tariff as `tariff`, and then runs the line $1.
 check_caller() {
   cat > src/main.stet <<END
