@@ -56,6 +56,19 @@ true
 [6110.11]
 END
 
+# A caller can compare values of each type that it's offered, and so use them as keys and search for
+# them. Only a tariff and its families are closed.
+{
+  echo 'import market/customs'
+  echo 'fn main() {}'
+  awk '$1 == "pub" && $2 == "type" && $3 != "Tariff" && $3 != "Families" {
+    printf "pub fn same_%d(a: customs.%s, b: customs.%s) -> Bool { a == b }\n", NR, $3, $3
+  }' "$library/customs.stet"
+} > src/main.stet
+
+grep -qF 'customs.Product' src/main.stet
+stet check src/main.stet
+
 # Checks a program that reads Northland's tariff as `tariff`, and then runs the line $1.
 check_caller() {
   cat > src/main.stet <<END
