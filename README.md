@@ -49,6 +49,12 @@ fn main() {
   // The same as data.
   found = customs.classify(tariff, duck)
   if found.outcome is :code(leaf) { Console.print(tariff.terms(leaf).code) }
+
+  // To answer a question, change the product.
+  var coat = customs.read_product(`{"name": "coat", "functions": ["clothing"]}`)
+  coat.materials = Map.of_pairs([(customs.Name("wool"), 100)])
+  coat.facts[customs.Name("knitted")] = :flag(false)
+  Console.print(customs.answer(tariff, coat).summary)
 }
 ```
 

@@ -4,6 +4,7 @@ import unicode
 // The two are written by different people, so "Cotton" and " cotton" are the same name. Otherwise
 // a capital letter would quietly put a shirt under "Other".
 pub type Name { key: Text }
+pub Name is Equal
 
 pub fn Name.new(spelling: Str) -> Name { Name { key: with_one_i(unicode.name_key(spelling)) } }
 

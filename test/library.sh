@@ -14,6 +14,7 @@ stet run src/main.stet > out
 
 grep -qxF 'duck in Northland: 95 "Toys"' out
 grep -qxF '95' out
+grep -qxF '62 "Clothing, not knitted"' out
 
 # A caller answers a question by changing the product, and finds what it put there.
 cat > src/main.stet <<'END'
@@ -53,7 +54,7 @@ true
 6110.11 "Of wool"
 62
 62 "Clothing, not knitted"
-[6110.11]
+["6110.11"]
 END
 
 # A caller can compare values of each type that it's offered, and so use them as keys and search for
