@@ -57,6 +57,35 @@ true
 ["6110.11"]
 END
 
+# A change that would be refused in JSON stops the caller. Change 0 is none at all.
+cat > src/main.stet <<'END'
+import market/customs { Name }
+
+fn main() {
+  var hat = customs.read_product(`{"name": "hat", "materials": {"wool": 100}, "essential": ["wool"]}`)
+  var box = customs.read_product(`{"name": "box", "set": true, "components": [{"name": "a"}, {"name": "b"}]}`)
+  match Env.args()[0].to_int() else 0 {
+    1 => hat.materials = Map.of_pairs([(Name("wool"), 90)])
+    2 => if edit hat.materials is some(all) { all[Name("silk")] = 10 }
+    3 => hat.materials = Map.of_pairs([(Name("silk"), 100)])
+    4 => if edit box.components is some(items) { items[0].name = "B" }
+    5 => hat.facts[Name("style")] = :choice(Name(""))
+    6 => if edit box.components is some(items) { items[0].facts.put(Name(" "), :flag(true)) }
+    else => {}
+  }
+
+  Console.print("{hat.name} {box.name}")
+}
+END
+
+stet needs src/main.stet --fix > /dev/null
+stet build src/main.stet --dev -o change > /dev/null
+./change 0 > /dev/null
+for change in 1 2 3 4 5 6; do
+  if ./change $change > out 2>&1; then echo "a caller can make change $change"; exit 1; fi
+  grep -qF '`where` clause' out
+done
+
 # A caller can compare values of each type that it's offered, and so use them as keys and search for
 # them. Only a tariff and its families are closed.
 {
