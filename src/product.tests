@@ -1,3 +1,6 @@
+import sim
+import tasks
+
 fn refusal(source: Str) -> Text {
   _ = read_product(source) catch e { return "{e}" }
   "accepted"
@@ -157,4 +160,42 @@ test "unknown shares are accepted just if there's a way to fill them in" {
   nulls = List.filled_by(unknown, at => ", \"m{at}\": null").join("")
   is_accepted = refusal(`{"name": "a", "materials": {` + known + nulls + "}}") == "accepted"
   expect is_accepted == can_be_filled_in(known, unknown, millionths)
+}
+
+// Each is a place for a name. They're in the order that `with_name` has them.
+const named_fields: List<Text> = [
+  `"materials": {NAME: 100}`,
+  `"functions": [NAME]`,
+  `"facts": {NAME: true}`,
+  `"facts": {"style": NAME}`,
+  `"rulings": {NAME: ["61"]}`,
+  `"start_at": {NAME: "61"}`,
+  `"set": true, "essential": [NAME]`,
+]
+
+fn with_name(place: Int, name: Name) -> Product {
+  var product = read_product(`{"name": "a"}`)
+  match place {
+    0 => product.materials = Map.of_pairs([(name, 100)])
+    1 => product.functions = [name]
+    2 => product.facts[name] = :flag(true)
+    3 => product.facts[Name("style")] = :choice(name)
+    4 => product.rulings[name] = ["61"]
+    5 => product.start_at[name] = "61"
+    else => product = Product { ..product, is_set: true, essential: [name] }
+  }
+
+  product
+}
+
+test "a name that's put in a product gives the same product as reading it, or the same refusal" {
+  sim.allow_panics(1)
+
+  place = each(0..named_fields.size)
+  spelling = each("wool", " İPEK ", "\u{200b}", "", " ", "\t\u{a0}")
+  source = `{"name": "a", ` + named_fields[place].replace("NAME", json.quote(spelling)) + "}"
+
+  as_read: Product? = read_product(source) catch _ { none }
+  as_changed: Product? = tasks.isolated(() => with_name(place, Name(spelling))) catch _ { none }
+  expect as_changed == as_read
 }
