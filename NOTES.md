@@ -34,6 +34,7 @@
 15. A set whose start doesn't count gets the outcome that it gets with no start.
 16. A name and its capitals, English or Turkish, give the same code.
 17. Within one tariff, a fact that's given as the kind asked for is never asked for again.
+18. A product that a caller builds or changes keeps the same rules as one that's read.
 
 ## Other rules
 - Materials, functions, facts and words are shown in lower case. There are no synonyms, but a tariff

@@ -61,6 +61,11 @@ fn main() {
 customs.stet has all that a caller can use, and src/classification.stet describes the outcome and
 its steps. A tariff comes only from `read_tariff`, and can't be changed.
 
+A product's materials, facts, rulings and starts are maps, whose keys are made by `customs.Name`. A
+product that's built or changed keeps the same rules as one that's read, and **a change that breaks
+one is a panic.** That includes a blank name. The shares have to add up after each change, so replace
+`materials` as a whole. `read_product` reports the same mistakes as a failure that can be caught.
+
 ## Products
 
 Only `name` is required. A field that's left out is unknown, and is asked for if it's needed. The

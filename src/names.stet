@@ -24,6 +24,8 @@ fn with_one_i(take key: Text) -> Text {
   unicode.nfc(plain)
 }
 
+pub fn Name.is_blank(self) -> Bool { @key.is_empty() }
+
 pub Name is Shown {
   fn text(self) -> Text { @key }
 }
@@ -33,7 +35,7 @@ pub Name is FromText {
 
   fn read(text: Str) -> Name? {
     name = Name(text)
-    if name.key.is_empty() { none } else { name }
+    if name.is_blank() { none } else { name }
   }
 }
 

@@ -38,7 +38,11 @@ pub data Product {
     not (is_set and components is some([])), "a set needs at least one item",
     are_named(components) or not is_set, "a set's items can't have blank names",
     has_totals(components), "its components' weights or values are too large to add up",
-    not is_set or have_different_names(components), "a set's items need different names"
+    not is_set or have_different_names(components), "a set's items need different names",
+    not (materials is some(made_of) and has_blank_key(made_of)), "a material can't be blank",
+    not has_blank(functions) and not has_blank(essential), "a name can't be blank",
+    not has_blank_key(facts) and not has_blank_word(facts), "a fact can't be blank",
+    not has_blank_key(rulings) and not has_blank_key(start_at), "a country can't be blank"
 
 pub Product is Json { is_set as "set" }
 
@@ -76,6 +80,16 @@ fn are_named(components: List<Product>?) -> Bool {
 fn have_different_names(components: List<Product>?) -> Bool {
   items = components else return true
   Set.of(items.map(item => Name(item.name))).size == items.size
+}
+
+// The reader refuses a blank name by itself, but a caller can make one. It would count as an answer
+// that matches nothing.
+fn has_blank(names: List<Name>?) -> Bool { names is some(all) and all.any(name => name.is_blank()) }
+
+fn has_blank_key<T>(entries: Map<Name, T>) -> Bool { entries.any((name, _) => name.is_blank()) }
+
+fn has_blank_word(facts: Map<Name, Fact>) -> Bool {
+  facts.any((_, fact) => fact is :choice(word) and word.is_blank())
 }
 
 fn has_totals(components: List<Product>?) -> Bool {
