@@ -121,3 +121,30 @@ awk 'BEGIN {
 
 timeout 60 "$PROGRAM" rag fibres > out
 grep -qF 'k0 (d199999) weighs the most' out
+
+# 100,000 candidates each name a word of their own for the goods, and another for a box's machine.
+# This takes about a second, or many minutes if each word is compared with those before it.
+awk 'BEGIN {
+  printf "{\"country\": \"XA\", \"tie_breakers\": [], \"headings\": ["
+  for (h = 0; h < 100000; h++) {
+    printf "%s{\"code\": \"%d\", \"title\": \"\", ", h ? "," : "", h
+    printf "\"when\": {\"choice\": {\"of\": \"style\", \"among\": [\"w%d\", \"W0\"]}}, ", h
+    printf "\"sets\": {\"component\": {\"part_of\": {\"choice\": {\"of\": \"style\", \"among\": [\"m%d\"]}}}}}", h
+  }
+  print "]}"
+}' > styles
+
+cat > tops <<'END'
+{"name": "top"}
+{"name": "box", "set": true, "part_of": {"name": "loom"}, "components": [{"name": "top", "start_at": {"XA": "0"}}]}
+END
+
+code=0
+timeout 60 "$PROGRAM" tops styles > out || code=$?
+[ "$code" = 1 ]
+words() { awk -v prefix="$1" 'BEGIN { for (w = 0; w < 99999; w++) printf "%s%s%d", w ? ", " : "", prefix, w }'; }
+{
+  echo "top in XA: Is \"style\" $(words w) or w99999 for top, or what else?"
+  echo "box in XA: Is \"style\" $(words m) or m99999 for loom, or what else?"
+} > expected
+grep -v '^ ' out | cmp - expected
