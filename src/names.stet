@@ -13,7 +13,7 @@ const dot_above = '\u{307}'
 // The capital I is that of i in English and of ı in Turkish, where that of i is İ. So all four are
 // one letter. In a key, İ has become an i and a separate dot, which may follow another accent.
 fn with_one_i(take key: Text) -> Text {
-  if key.is_ascii() { return key }
+  if key.is_ascii() or not key.chars.any(c => c == 'ı' or c == dot_above) { return key }
 
   var plain = "", is_on_i = false
   for c in unicode.nfd(key.replace("ı", "i")).chars {
