@@ -1,11 +1,9 @@
 # Notes
 
 ## Open questions
-- Has a product "gone down through" the headings above the one that a note sends it to? Say that a
-  note of 39 sends a plastic bat straight to 9503, though 9506 describes it. Starting it at 95 gives
-  9506, since 39 no longer has a say. We take it that the bat skipped 95, so rule 13 doesn't cover
-  it. To keep 9503 without guessing, we'd have to ask about 39 and its note, which are the questions
-  that `start_at` is there to spare.
+- Does "anyway" in rule 13 mean with no start at all? We take it so. Say that a set starts at a
+  heading with a `sets` condition, and goes down to an "other" heading that holds none of its items.
+  A start at that lower heading doesn't count, so the set goes from the top and may get another code.
 
 ## Rules that must always hold
 1. A final code is always an actual leaf of that country's tree.
@@ -29,7 +27,7 @@
     either, families change none of its answers and don't slow it down.
 13. Starting a product at a heading that it would have gone down through anyway never changes its
     code. That's a heading which, with no start, it enters by winning its level, or which a note
-    sends it to.
+    sends it to. It hasn't gone down through the headings above the one that a note sends it to.
 14. `start_at` has no effect in a country that it doesn't name.
 15. A set whose start doesn't count gets the outcome that it gets with no start.
 16. A name and its capitals, English or Turkish, give the same code.

@@ -212,11 +212,12 @@ Proved, for every tariff and product:
   one's heading, or above or below it, and the last leads to the first.
 - Classifying always ends, whatever the notes say.
 - A `no_match` means that the rules lead the goods, or one item of a set, to a dead end.
-- Goods start at the heading that their `start_at` gives for the country, or at the top if it gives
-  none. If the tariff has no such code, they get no code.
+- Goods start at the heading that their `start_at` gives for the country. They start at the top if
+  it gives none, or if they're a set and that heading holds none of its items and has no `sets`
+  condition. If the tariff has no such code, they get no code.
 - If the rules give goods a code from the top, starting at a heading on their way never gives
   another. "On their way" leaves out the headings above one that a note sends them to. So starting
-  at the first digits of their own code can change it (NOTES.md).
+  at the first digits of their own code can change it.
 - A question asks for a ruling, for a start that the tariff doesn't have, or for something that the
   product leaves out, gives as the wrong kind of fact, or names too vaguely. A name is too vague only
   if the tariff has a list, and the material isn't in it or has kinds. A question about a machine
@@ -261,6 +262,10 @@ Only tested, on random tariffs and products that have every kind of condition:
 - That `part_of` on a box gives the same answer and reasoning as on the box and its items.
 - That starting a product, or an item of a set, at a heading on its way changes no outcome, whether
   that's a code, a question, a circle or a dead end.
+- That a set whose start doesn't count gets the outcome that it gets with no start, whether that's a
+  code, a question, a circle or a dead end.
+- That a name and its capitals, English or Turkish, give the same code.
+- That a question offers just the words that it should, once each and in order.
 - That `start_at` changes no word of the answer in another country, on a machine, or on a component
   of something that isn't a set.
 - That a single limit on a share is left open only if the unknown shares could go either way, and
@@ -277,13 +282,14 @@ Only tested, by examples:
 - That a bad list of materials is refused, and so is a condition that names something outside it.
 - That a bad `essential`, or a name that two items share, is refused wherever the product is nested,
   and that good ones are accepted.
-- That another project can't build or change a tariff.
+- That another project can't build or change a tariff, that it can change a product and look things
+  up in it, and that a change which would be refused in JSON is stopped.
 - Reading the files, the wording of the reasoning and the questions, the command, and using the
   library from another project.
 - That damaged input doesn't cause a panic.
 - Size: 100,000 products in a tariff of 22,100 headings, which takes about half a second, a chain of
   200,000 notes, 100,000 starts in a tariff of 200,000 headings, a box of 50,000 spares for a machine
-  of 50,000 components, and a list of 220,000 materials.
+  of 50,000 components, a list of 220,000 materials, and a question that offers 100,000 words.
 
 The input's own rules, such as that shares add up to 100 and that a note names a real heading, are
-checked as it's read.
+checked as it's read. A product's are checked again whenever it's changed.

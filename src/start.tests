@@ -126,7 +126,6 @@ test "a set whose start doesn't count gets the outcome that it gets with no star
   expect starts >= 1000
 }
 
-// This is the open question in NOTES.md.
 test "goods don't go down through the headings above the one that a note sends them to" {
   tree = tariff_of(`
     {"code": "39", "title": "", "when": {"material": ["plastic"]},
