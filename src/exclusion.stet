@@ -76,6 +76,15 @@ pub fn find(tree: Tariff, goods: Goods, heading: HeadingId) -> Exclusion {
 
   var open = List<OpenNote>()
   for position, note in tree.headings[heading].notes {
+    // Each earlier note that turns out to cover the goods is still open.
+    invariant every actual: Actual {
+      every at, earlier in tree.headings[heading].notes[..position] {
+        if fills_in(actual, goods) and earlier.scope.includes(tree.families, actual) {
+          any each in open { each.note == NoteId { heading, position: at } }
+        }
+      }
+    }
+
     id = NoteId { heading, position }
     match note.scope.covers(tree.families, goods) {
       :no => {}
