@@ -7,8 +7,9 @@ import ./tariff { HeadingId, NoteId, Tariff }
 // What isn't known about a heading's description, or about one of its notes.
 pub data Doubt { missing: Missing, note: NoteId? }
 
-// One that's in doubt competes like the rest, so that nobody is asked about a heading that would
-// lose anyway.
+// One that's in doubt competes like the rest, so that nobody is asked about a heading that the
+// tie-breakers drop. A tie-breaker that lacks something, such as a share or `essential`, drops
+// none, so then a question can still be about a heading that has already lost.
 pub data Contender {
   heading: HeadingId,
   basis: Basis,
