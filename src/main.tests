@@ -1,5 +1,6 @@
 // These tests run the real main on a simulated machine.
 import server/scenarios { CommandResult, run_command }
+import ./command { headlines, run_in_both, run_on, with_files }
 
 const northland: [u8] = embed "../examples/northland.json"
 const southland: [u8] = embed "../examples/southland.json"
@@ -7,18 +8,12 @@ const products: [u8] = embed "../examples/products.jsonl"
 
 const vest = `{"name": "vest", "materials": {"wool": 90, "silk": 10}, "functions": ["clothing"]}`
 
-fn with_tool(scene: fn()) {
-  files = [("north", northland), ("south", southland), ("products", products)]
-  scenarios.run(main, autostart: false, () => {
-    for (name, contents) in files { scenarios.write_file(name, contents) }
-    scene()
-  })
+fn with_examples(scene: fn()) {
+  with_files([("north", northland), ("south", southland), ("products", products)], scene)
 }
 
-fn headlines(output: Str) -> List<Str> { output.lines().filter(line => not line.starts_with(" ")) }
-
 test "each product is classified in each tariff" with scenarios {
-  with_tool(() => {
+  with_examples(() => {
     result = run_command("products north south")
     expect result.exit_code == 1 and result.stderr == ""
     expect headlines(result.stdout) == [
@@ -37,7 +32,7 @@ test "each product is classified in each tariff" with scenarios {
 }
 
 test "standard input is read, and JSON is written" with scenarios {
-  with_tool(() => {
+  with_examples(() => {
     stdout = `{"product":"vest","country":"Southland","status":"classified",`
       + `"summary":"C10 \"At least 85% wool\"","code":"C10","reasoning":[`
       + `"C \"Clothing\" describes it: it's for clothing",`
@@ -50,7 +45,7 @@ test "standard input is read, and JSON is written" with scenarios {
 }
 
 test "a bad product is reported by its line, and the rest are still classified" with scenarios {
-  with_tool(() => {
+  with_examples(() => {
     result = run_command("- north", input: "\n" + `{"name": "x", "colour": 1}` + "\n" + vest)
     expect result.exit_code == 2
     expect result.stderr.starts_with("customs: line 2: colour: ")
@@ -59,7 +54,7 @@ test "a bad product is reported by its line, and the rest are still classified" 
 }
 
 test "a bad or missing tariff stops the run before any answer" with scenarios {
-  with_tool(() => {
+  with_examples(() => {
     scenarios.write_file("bad", `{"country": "XA", "headings": []}`)
     expect run_command("products north bad") == CommandResult {
       exit_code: 2,
@@ -86,21 +81,9 @@ const hardware = `
      "children": [{"code": "8413.91", "title": "Parts of pumps", "other": true}]}]}
   `
 
-// Gives the command each product on a line of its own.
-fn run_on(goods: [Str], tariff: Str = hardware, options: Str = "") -> CommandResult {
-  var result = CommandResult {}
-  with_tool(() => {
-    scenarios.write_file("tariff", tariff)
-    input = goods.map(each => each.replace("\n", " ")).join("\n")
-    result = run_command("- tariff {options}", input)
-  })
-
-  result
-}
-
 test "a misspelled essential is a bad line, even with no functions" with scenarios {
   tray = `{"name": "tray", "materials": {"steel": 50, "plastic": 50}, "essential": ["NAME"]}`
-  result = run_on([tray.replace("NAME", "plastik"), tray.replace("NAME", "Plastic")])
+  result = run_on([tray.replace("NAME", "plastik"), tray.replace("NAME", "Plastic")], hardware)
   expect result.exit_code == 2
   expect result.stderr
     == "customs: line 1: \"essential\" has to name its own materials or functions\n"
@@ -118,7 +101,7 @@ test "an item's essential can't name a function that isn't given" with scenarios
       {"name": "blade", "materials": {"steel": 100}, "essential": ["cutting"]}]}
     `
 
-  expect run_on([box]) == CommandResult {
+  expect run_on([box], hardware) == CommandResult {
     exit_code: 2,
     stderr: "customs: line 1: components[0]: \"essential\" has to name its own materials or functions\n",
   }
@@ -139,7 +122,7 @@ test "a set whose own items share a name is a bad line" with scenarios {
       {"name": "right", "set": true, "components": [CUP]}]}
     `
 
-  result = run_on([bottles, pair.replace("CUP", cup), crate.replace("CUP", cup)])
+  result = run_on([bottles, pair.replace("CUP", cup), crate.replace("CUP", cup)], hardware)
   expect result.exit_code == 2
   expect result.stderr.lines() == [
     "customs: line 1: a set's items need different names",
@@ -174,7 +157,7 @@ test "the items of a box of spares are parts" with scenarios {
       {"name": "impeller", STEEL}, {"name": "shaft", STEEL}]}
     `)
 
-  result = run_on([box])
+  result = run_on([box], hardware)
   expect result.exit_code == 0
   expect result.stdout.lines() == [
     `spares in Northland: 8413.91 "Parts of pumps"`,
@@ -201,7 +184,7 @@ test "an item's own part_of wins, and a note still excludes a part" with scenari
       {"name": "bolt", "materials": {"steel": 100}, "functions": ["fastening"]}]}
     `)
 
-  result = run_on([box])
+  result = run_on([box], hardware)
   expect result.exit_code == 0
   expect result.stdout.lines() == [
     `spares in Northland: 7318 "Bolts"`,
@@ -227,7 +210,7 @@ test "part_of reaches through boxes within boxes, and the nearest box's wins" wi
       {"name": "tin", "set": true, CART, "components": [{"name": "axle", STEEL}]}]}
     `)
 
-  result = run_on([crate])
+  result = run_on([crate], hardware)
   expect result.exit_code == 0
   expect result.stdout.lines() == [
     `crate in Northland: 8413.91 "Parts of pumps"`,
@@ -263,10 +246,12 @@ test "a question about the machine names the field where it was written" with sc
     + `"reasoning":["Item impeller by itself: What is machine for?"]}`
     + "\n"
 
-  expect run_on([box], options: "--json") == CommandResult { exit_code: 1, stdout }
+  expect run_on([box], hardware, "--json") == CommandResult { exit_code: 1, stdout }
 
   crate = spares(`{"name": "crate", "set": true, PUMP, "components": [`) + box + "]}"
-  expect run_on([crate]).stdout.lines().has("  Answer in: components[0].part_of.functions")
+  expect run_on([crate], hardware).stdout
+    .lines()
+    .has("  Answer in: components[0].part_of.functions")
 }
 
 test "the components of an article inherit nothing, and may share a name" with scenarios {
@@ -583,30 +568,17 @@ test "below its start, a product may meet a question or a dead end" with scenari
   ]
 }
 
-// Classifies the product in `chapters`, and in a country where 61 is something else.
-fn run_in_both(goods: Str) -> CommandResult {
-  var result = CommandResult {}
-  with_tool(() => {
-    scenarios.write_file("north", chapters)
-    scenarios.write_file(
-      "south",
-      `
-        {"country": "Southland", "tie_breakers": [], "headings": [
-          {"code": "61", "title": "Toys", "when": {"function": ["play"]}},
-          {"code": "C", "title": "Clothing", "when": {"function": ["clothing"]}}]}
-        `,
-    )
-
-    result = run_command("- north south", input: goods)
-  })
-
-  result
-}
+// Here 61 is something else.
+const toyland = `
+  {"country": "Southland", "tie_breakers": [], "headings": [
+    {"code": "61", "title": "Toys", "when": {"function": ["play"]}},
+    {"code": "C", "title": "Clothing", "when": {"function": ["clothing"]}}]}
+  `
 
 test "a start counts only in its own country, however that's spelled" with scenarios {
   more = `, "facts": {"style": "t-shirt"}, "start_at": {" NORTHLAND": "61", "Eastland": "9"}`
 
-  result = run_in_both(article("shirt", `"linen": 100`, "clothing", more))
+  result = run_in_both(article("shirt", `"linen": 100`, "clothing", more), chapters, toyland)
   expect result.exit_code == 0
   expect result.stdout.lines() == [
     `shirt in Northland: 6109.90 "Of other fibres"`,
@@ -620,7 +592,9 @@ test "a start counts only in its own country, however that's spelled" with scena
 
 test "a start that the tariff doesn't have is a question" with scenarios {
   result = run_in_both(
-    `{"name": "shirt", "functions": ["clothing"], "start_at": {"northland": "6X", "Southland": "C"}}`
+    `{"name": "shirt", "functions": ["clothing"], "start_at": {"northland": "6X", "Southland": "C"}}`,
+    chapters,
+    toyland,
   )
 
   expect result.exit_code == 1
@@ -952,16 +926,16 @@ test "two tariffs may differ on a fact's kind, and the wrong kind is asked for a
     {"country": "LAND", "tie_breakers": [], "headings": [{"code": "1", "title": "Small", "when": IT}]}
     `
 
-  with_tool(() => {
-    by_number = tariff.replace("IT", `{"number": {"of": "size", "at_most": 34}}`)
-    by_word = tariff.replace("IT", `{"choice": {"of": "size", "among": ["S"]}}`)
-    scenarios.write_file("north", by_number.replace("LAND", "Northland"))
-    scenarios.write_file("south", by_word.replace("LAND", "Southland"))
+  by_number = tariff.replace("IT", `{"number": {"of": "size", "at_most": 34}}`)
+  by_word = tariff.replace("IT", `{"choice": {"of": "size", "among": ["S"]}}`)
 
-    result = run_command("- north south", input: `{"name": "coat", "facts": {"size": 30}}`)
-    expect headlines(result.stdout)
-      == [`coat in Northland: 1 "Small"`, `coat in Southland: Is "size" s for coat, or what else?`]
-  })
+  result = run_in_both(
+    `{"name": "coat", "facts": {"size": 30}}`,
+    by_number.replace("LAND", "Northland"),
+    by_word.replace("LAND", "Southland"),
+  )
+  expect headlines(result.stdout)
+    == [`coat in Northland: 1 "Small"`, `coat in Southland: Is "size" s for coat, or what else?`]
 }
 
 // Changes one byte of the tariff or of the products. Each is either refused or works.
