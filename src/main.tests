@@ -1,10 +1,9 @@
 // These tests run the real main on a simulated machine.
 import server/scenarios { CommandResult, run_command }
 import ./command { headlines, run_in_both, run_on, with_files }
+import ./samples { article, northland, products, spares }
 
-const northland: [u8] = embed "../examples/northland.json"
 const southland: [u8] = embed "../examples/southland.json"
-const products: [u8] = embed "../examples/products.jsonl"
 
 const vest = `{"name": "vest", "materials": {"wool": 90, "silk": 10}, "functions": ["clothing"]}`
 
@@ -67,207 +66,6 @@ test "a bad or missing tariff stops the run before any answer" with scenarios {
   })
 }
 
-const hardware = `
-  {"country": "Northland",
-   "tie_breakers": ["most_specific", "essential_character", "last_in_order"],
-   "headings": [
-    {"code": "39", "title": "Plastics", "when": {"material": ["plastic"]}},
-    {"code": "73", "title": "Steel", "when": {"material": ["steel"]}, "children": [
-      {"code": "7318", "title": "Bolts", "when": {"function": ["fastening"]}},
-      {"code": "7326", "title": "Other steel", "other": true}]},
-    {"code": "84", "title": "Machinery", "specificity": 1,
-     "when": {"part_of": {"function": ["pumping"]}},
-     "notes": [{"label": "XVI.1", "when": {"function": ["fastening"]}, "send_to": "7318"}],
-     "children": [{"code": "8413.91", "title": "Parts of pumps", "other": true}]}]}
-  `
-
-test "a misspelled essential is a bad line, even with no functions" with scenarios {
-  tray = `{"name": "tray", "materials": {"steel": 50, "plastic": 50}, "essential": ["NAME"]}`
-  result = run_on([tray.replace("NAME", "plastik"), tray.replace("NAME", "Plastic")], hardware)
-  expect result.exit_code == 2
-  expect result.stderr
-    == "customs: line 1: \"essential\" has to name its own materials or functions\n"
-  expect result.stdout.lines() == [
-    `tray in Northland: 39 "Plastics"`,
-    `  - Tie-breaker most_specific doesn't separate 39 and 73`,
-    `  - Tie-breaker essential_character prefers 39 to 73`,
-    `  - 39 "Plastics" describes it: it contains plastic`,
-  ]
-}
-
-test "an item's essential can't name a function that isn't given" with scenarios {
-  box = `
-    {"name": "box", "set": true, "components": [
-      {"name": "blade", "materials": {"steel": 100}, "essential": ["cutting"]}]}
-    `
-
-  expect run_on([box], hardware) == CommandResult {
-    exit_code: 2,
-    stderr: "customs: line 1: components[0]: \"essential\" has to name its own materials or functions\n",
-  }
-}
-
-test "a set whose own items share a name is a bad line" with scenarios {
-  bottles = `
-    {"name": "bottles", "set": true, "essential": ["bottle"], "components": [
-      {"name": "bottle", "materials": {"steel": 100}, "functions": []},
-      {"name": " Bottle", "materials": {"plastic": 100}, "functions": []}]}
-    `
-
-  cup = `{"name": "cup", "materials": {"plastic": 100}, "functions": []}`
-  pair = `{"name": "pair", "set": true, "components": [CUP, CUP]}`
-  crate = `
-    {"name": "crate", "set": true, "components": [
-      {"name": "left", "set": true, "components": [CUP]},
-      {"name": "right", "set": true, "components": [CUP]}]}
-    `
-
-  result = run_on([bottles, pair.replace("CUP", cup), crate.replace("CUP", cup)], hardware)
-  expect result.exit_code == 2
-  expect result.stderr.lines() == [
-    "customs: line 1: a set's items need different names",
-    "customs: line 2: a set's items need different names",
-  ]
-
-  expect result.stdout.lines() == [
-    `crate in Northland: 39 "Plastics"`,
-    `  - Item left: Item cup: 39 "Plastics" describes it: it contains plastic`,
-    `  - Item left: Item cup by itself: 39 "Plastics"`,
-    `  - Item left: 39 "Plastics" holds cup`,
-    `  - Item left by itself: 39 "Plastics"`,
-    `  - Item right: Item cup: 39 "Plastics" describes it: it contains plastic`,
-    `  - Item right: Item cup by itself: 39 "Plastics"`,
-    `  - Item right: 39 "Plastics" holds cup`,
-    `  - Item right by itself: 39 "Plastics"`,
-    `  - 39 "Plastics" holds left and right`,
-  ]
-}
-
-// Writes out the words in capitals, which many of these products share.
-fn spares(goods: Str) -> Text {
-  goods
-    .replace("STEEL", `"materials": {"steel": 100}, "functions": []`)
-    .replace("PUMP", `"part_of": {"name": "pump", "functions": ["pumping"]}`)
-    .replace("CART", `"part_of": {"name": "cart", "functions": ["carrying"]}`)
-}
-
-test "the items of a box of spares are parts" with scenarios {
-  box = spares(`
-    {"name": "spares", "set": true, PUMP, "components": [
-      {"name": "impeller", STEEL}, {"name": "shaft", STEEL}]}
-    `)
-
-  result = run_on([box], hardware)
-  expect result.exit_code == 0
-  expect result.stdout.lines() == [
-    `spares in Northland: 8413.91 "Parts of pumps"`,
-    `  - Item impeller: Tie-breaker most_specific prefers 84 to 73`,
-    `  - Item impeller: 84 "Machinery" describes it: it's a part of pump (it's for pumping)`,
-    `  - Item impeller: 8413.91 "Parts of pumps" takes it, as no heading beside it does`,
-    `  - Item impeller by itself: 8413.91 "Parts of pumps"`,
-    `  - Item shaft: Tie-breaker most_specific prefers 84 to 73`,
-    `  - Item shaft: 84 "Machinery" describes it: it's a part of pump (it's for pumping)`,
-    `  - Item shaft: 8413.91 "Parts of pumps" takes it, as no heading beside it does`,
-    `  - Item shaft by itself: 8413.91 "Parts of pumps"`,
-    `  - 84 "Machinery" holds impeller and shaft`,
-    `  - 8413.91 "Parts of pumps" holds impeller and shaft`,
-  ]
-
-  expect headlines(run_on([box], northland.utf8_lossy()).stdout)
-    == [`spares in Northland: 8413.91 "Parts of pumps"`]
-}
-
-test "an item's own part_of wins, and a note still excludes a part" with scenarios {
-  box = spares(`
-    {"name": "spares", "set": true, PUMP, "essential": ["bolt"], "components": [
-      {"name": "axle", STEEL, CART},
-      {"name": "bolt", "materials": {"steel": 100}, "functions": ["fastening"]}]}
-    `)
-
-  result = run_on([box], hardware)
-  expect result.exit_code == 0
-  expect result.stdout.lines() == [
-    `spares in Northland: 7318 "Bolts"`,
-    `  - Item axle: 73 "Steel" describes it: it contains steel`,
-    `  - Item axle: 7326 "Other steel" takes it, as no heading beside it does`,
-    `  - Item axle by itself: 7326 "Other steel"`,
-    `  - Item bolt: Note XVI.1 excludes it from 84 "Machinery": it's for fastening`,
-    `  - Item bolt: Note XVI.1 sends it to 7318 "Bolts"`,
-    `  - Item bolt: 73 "Steel" takes it by that note`,
-    `  - Item bolt: 7318 "Bolts" takes it by that note`,
-    `  - Item bolt by itself: 7318 "Bolts"`,
-    `  - 73 "Steel" holds axle and bolt`,
-    `  - Tie-breaker most_specific doesn't separate 7318 and 7326`,
-    `  - Tie-breaker essential_character prefers 7318 to 7326`,
-    `  - 7318 "Bolts" holds bolt`,
-  ]
-}
-
-test "part_of reaches through boxes within boxes, and the nearest box's wins" with scenarios {
-  crate = spares(`
-    {"name": "crate", "set": true, PUMP, "essential": ["bag"], "components": [
-      {"name": "bag", "set": true, "components": [{"name": "impeller", STEEL}]},
-      {"name": "tin", "set": true, CART, "components": [{"name": "axle", STEEL}]}]}
-    `)
-
-  result = run_on([crate], hardware)
-  expect result.exit_code == 0
-  expect result.stdout.lines() == [
-    `crate in Northland: 8413.91 "Parts of pumps"`,
-    `  - Item bag: Item impeller: Tie-breaker most_specific prefers 84 to 73`,
-    `  - Item bag: Item impeller: 84 "Machinery" describes it: it's a part of pump (it's for pumping)`,
-    `  - Item bag: Item impeller: 8413.91 "Parts of pumps" takes it, as no heading beside it does`,
-    `  - Item bag: Item impeller by itself: 8413.91 "Parts of pumps"`,
-    `  - Item bag: 84 "Machinery" holds impeller`,
-    `  - Item bag: 8413.91 "Parts of pumps" holds impeller`,
-    `  - Item bag by itself: 8413.91 "Parts of pumps"`,
-    `  - Item tin: Item axle: 73 "Steel" describes it: it contains steel`,
-    `  - Item tin: Item axle: 7326 "Other steel" takes it, as no heading beside it does`,
-    `  - Item tin: Item axle by itself: 7326 "Other steel"`,
-    `  - Item tin: 73 "Steel" holds axle`,
-    `  - Item tin: 7326 "Other steel" holds axle`,
-    `  - Item tin by itself: 7326 "Other steel"`,
-    `  - Tie-breaker most_specific doesn't separate 73 and 84`,
-    `  - Tie-breaker essential_character prefers 84 to 73`,
-    `  - 84 "Machinery" holds bag`,
-    `  - 8413.91 "Parts of pumps" holds bag`,
-  ]
-}
-
-test "a question about the machine names the field where it was written" with scenarios {
-  box = spares(`
-    {"name": "spares", "set": true, "part_of": {"name": "machine"},
-     "components": [{"name": "impeller", STEEL}]}
-    `)
-
-  stdout = `{"product":"spares","country":"Northland","status":"question",`
-    + `"summary":"What is machine for?","question":{"field":"part_of.functions","candidates":`
-    + `[{"code":"73","title":"Steel"},{"code":"84","title":"Machinery"}]},`
-    + `"reasoning":["Item impeller by itself: What is machine for?"]}`
-    + "\n"
-
-  expect run_on([box], hardware, "--json") == CommandResult { exit_code: 1, stdout }
-
-  crate = spares(`{"name": "crate", "set": true, PUMP, "components": [`) + box + "]}"
-  expect run_on([crate], hardware).stdout
-    .lines()
-    .has("  Answer in: components[0].part_of.functions")
-}
-
-test "the components of an article inherit nothing, and may share a name" with scenarios {
-  tariff = `
-    {"country": "Northland", "tie_breakers": [], "headings": [
-      {"code": "A", "title": "With a part inside", "when": {"component": {"part_of": {"all": []}}}},
-      {"code": "B", "title": "Other", "other": true}]}
-    `
-
-  valve = spares(`{"name": "valve", PUMP, "components": [{"name": "seal"}, {"name": "seal"}]}`)
-  result = run_on([valve], tariff)
-  expect result.exit_code == 0
-  expect result.stdout.lines()
-    == [`valve in Northland: B "Other"`, `  - B "Other" takes it, as no heading beside it does`]
-}
-
 const material_list = `
   "materials": {
     "textile": ["wool", "cotton", "silk", "synthetic"], "wool": ["merino", "lambswool"],
@@ -287,10 +85,6 @@ const housewares = `{"country": "Northland",` + material_list + `
         {"code": "7323.93", "title": "Stainless", "when": {"material": ["stainless steel"]}},
         {"code": "7323.99", "title": "Other", "other": true}]}]}]}
   `
-
-fn article(name: Str, materials: Str, function: Str, more: Str = "") -> Text {
-  "\{\"name\": \"{name}\", \"materials\": \{{materials}}, \"functions\": [\"{function}\"]{more}}"
-}
 
 test "a family counts its kinds in headings, notes and tie-breakers" with scenarios {
   bag = article("bag", `"plastic": 45, "nylon": 30, "cotton": 25`, "carrying")

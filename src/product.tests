@@ -1,5 +1,8 @@
 import sim
 import tasks
+import server/scenarios { CommandResult }
+import ./command { run_on }
+import ./samples { hardware }
 
 fn refusal(source: Str) -> Text {
   _ = read_product(source) catch e { return "{e}" }
@@ -198,4 +201,66 @@ test "a name that's put in a product gives the same product as reading it, or th
   as_read: Product? = read_product(source) catch _ { none }
   as_changed: Product? = tasks.isolated(() => with_name(place, Name(spelling))) catch _ { none }
   expect as_changed == as_read
+}
+
+test "a misspelled essential is a bad line, even with no functions" with scenarios {
+  tray = `{"name": "tray", "materials": {"steel": 50, "plastic": 50}, "essential": ["NAME"]}`
+  result = run_on([tray.replace("NAME", "plastik"), tray.replace("NAME", "Plastic")], hardware)
+  expect result.exit_code == 2
+  expect result.stderr
+    == "customs: line 1: \"essential\" has to name its own materials or functions\n"
+  expect result.stdout.lines() == [
+    `tray in Northland: 39 "Plastics"`,
+    `  - Tie-breaker most_specific doesn't separate 39 and 73`,
+    `  - Tie-breaker essential_character prefers 39 to 73`,
+    `  - 39 "Plastics" describes it: it contains plastic`,
+  ]
+}
+
+test "an item's essential can't name a function that isn't given" with scenarios {
+  box = `
+    {"name": "box", "set": true, "components": [
+      {"name": "blade", "materials": {"steel": 100}, "essential": ["cutting"]}]}
+    `
+
+  expect run_on([box], hardware) == CommandResult {
+    exit_code: 2,
+    stderr: "customs: line 1: components[0]: \"essential\" has to name its own materials or functions\n",
+  }
+}
+
+test "a set whose own items share a name is a bad line" with scenarios {
+  bottles = `
+    {"name": "bottles", "set": true, "essential": ["bottle"], "components": [
+      {"name": "bottle", "materials": {"steel": 100}, "functions": []},
+      {"name": " Bottle", "materials": {"plastic": 100}, "functions": []}]}
+    `
+
+  cup = `{"name": "cup", "materials": {"plastic": 100}, "functions": []}`
+  pair = `{"name": "pair", "set": true, "components": [CUP, CUP]}`
+  crate = `
+    {"name": "crate", "set": true, "components": [
+      {"name": "left", "set": true, "components": [CUP]},
+      {"name": "right", "set": true, "components": [CUP]}]}
+    `
+
+  result = run_on([bottles, pair.replace("CUP", cup), crate.replace("CUP", cup)], hardware)
+  expect result.exit_code == 2
+  expect result.stderr.lines() == [
+    "customs: line 1: a set's items need different names",
+    "customs: line 2: a set's items need different names",
+  ]
+
+  expect result.stdout.lines() == [
+    `crate in Northland: 39 "Plastics"`,
+    `  - Item left: Item cup: 39 "Plastics" describes it: it contains plastic`,
+    `  - Item left: Item cup by itself: 39 "Plastics"`,
+    `  - Item left: 39 "Plastics" holds cup`,
+    `  - Item left by itself: 39 "Plastics"`,
+    `  - Item right: Item cup: 39 "Plastics" describes it: it contains plastic`,
+    `  - Item right: Item cup by itself: 39 "Plastics"`,
+    `  - Item right: 39 "Plastics" holds cup`,
+    `  - Item right by itself: 39 "Plastics"`,
+    `  - 39 "Plastics" holds left and right`,
+  ]
 }

@@ -1,0 +1,31 @@
+// The tariffs and the ways to write a product that the tests of several rules share.
+
+pub const northland: [u8] = embed "../examples/northland.json"
+pub const products: [u8] = embed "../examples/products.jsonl"
+
+pub const hardware = `
+  {"country": "Northland",
+   "tie_breakers": ["most_specific", "essential_character", "last_in_order"],
+   "headings": [
+    {"code": "39", "title": "Plastics", "when": {"material": ["plastic"]}},
+    {"code": "73", "title": "Steel", "when": {"material": ["steel"]}, "children": [
+      {"code": "7318", "title": "Bolts", "when": {"function": ["fastening"]}},
+      {"code": "7326", "title": "Other steel", "other": true}]},
+    {"code": "84", "title": "Machinery", "specificity": 1,
+     "when": {"part_of": {"function": ["pumping"]}},
+     "notes": [{"label": "XVI.1", "when": {"function": ["fastening"]}, "send_to": "7318"}],
+     "children": [{"code": "8413.91", "title": "Parts of pumps", "other": true}]}]}
+  `
+
+// `more` has any other JSON fields, each after a comma.
+pub fn article(name: Str, materials: Str, function: Str, more: Str = "") -> Text {
+  "\{\"name\": \"{name}\", \"materials\": \{{materials}}, \"functions\": [\"{function}\"]{more}}"
+}
+
+// Writes out the words in capitals, which many spare parts share.
+pub fn spares(goods: Str) -> Text {
+  goods
+    .replace("STEEL", `"materials": {"steel": 100}, "functions": []`)
+    .replace("PUMP", `"part_of": {"name": "pump", "functions": ["pumping"]}`)
+    .replace("CART", `"part_of": {"name": "cart", "functions": ["carrying"]}`)
+}
