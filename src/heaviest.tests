@@ -1,5 +1,8 @@
 import random
+import server/scenarios
+import ./command { headlines, run_on }
 import ./input
+import ./samples { article, garment, knitwear, material_list, northland }
 
 const list = `
   {"textile": ["wool", "cotton", "silk"], "wool": ["merino", "lambswool"], "steel": [], "tin": []}
@@ -71,4 +74,83 @@ test "it's unknown just if it may lose, and no one rival always beats it" (seed:
   is_beaten = [2, 3].any(rival => ways.all(way => way[rival] > way[0] + way[1]))
   expected: Bool? = if keeps_up { true } else if is_beaten { false } else { none }
   expect (judged("wool", blend), blend) == (expected, blend)
+}
+
+test "a blend goes by its heaviest fibre" with scenarios {
+  jumper = garment("jumper", `"silk": 85, "wool": 10, "cotton": 5`)
+  cardigan = garment("cardigan", `"Merino": 25, "cotton": 40, "lambswool": 20, "silk": 15`)
+  zipped = garment("vest", `"steel": 60, "cotton": 30, "nylon": 10`)
+  fleece = garment("fleece", `"wool": 50, "nylon": 20, "polyester": 30`)
+
+  result = run_on([jumper, cardigan, zipped, fleece], knitwear)
+  expect result.exit_code == 0
+  expect result.stdout.lines() == [
+    `jumper in Northland: 6110.90 "Of other fibres"`,
+    `  - 61 "Clothing" describes it: it's for clothing`,
+    `  - 6110.90 "Of other fibres" takes it, as no heading beside it does`,
+    `cardigan in Northland: 6110.11 "Of wool"`,
+    `  - 61 "Clothing" describes it: it's for clothing`,
+    `  - 6110.11 "Of wool" describes it: wool (merino and lambswool) weighs the most`,
+    `vest in Northland: 6110.20 "Of cotton"`,
+    `  - 61 "Clothing" describes it: it's for clothing`,
+    `  - 6110.20 "Of cotton" describes it: cotton weighs the most`,
+    `fleece in Northland: 6110.30 "Of synthetics"`,
+    `  - 61 "Clothing" describes it: it's for clothing`,
+    `  - Tie-breaker greatest_weight doesn't separate 6110.11 and 6110.30`,
+    `  - Tie-breaker last_in_order prefers 6110.30 to 6110.11`,
+    `  - 6110.30 "Of synthetics" describes it: synthetic (nylon and polyester) weighs the most`,
+  ]
+}
+
+test "shares are asked for only if they could change the heaviest fibre" with scenarios {
+  jumper = garment("jumper", `"merino": 50, "cotton": null, "silk": null`)
+  cardigan = garment("cardigan", `"wool": 40, "cotton": null, "silk": null`)
+
+  result = run_on([jumper, cardigan], knitwear)
+  expect result.exit_code == 1
+  expect result.stdout.lines() == [
+    `jumper in Northland: 6110.11 "Of wool"`,
+    `  - 61 "Clothing" describes it: it's for clothing`,
+    `  - 6110.11 "Of wool" describes it: wool (merino) weighs the most`,
+    `cardigan in Northland: What percentage of the weight of cardigan is each of its materials?`,
+    `  Candidate: 6110.11 "Of wool"`,
+    `  Candidate: 6110.20 "Of cotton"`,
+    `  Candidate: 6110.90 "Of other fibres"`,
+    `  Answer in: materials`,
+    `  - 61 "Clothing" describes it: it's for clothing`,
+  ]
+}
+
+test "with no list, each material stands alone" with scenarios {
+  cardigan = garment("cardigan", `"merino": 25, "cotton": 40, "lambswool": 20, "silk": 15`)
+  zipped = garment("vest", `"steel": 60, "cotton": 30, "nylon": 10`)
+
+  result = run_on([cardigan, zipped], knitwear.replace(material_list, ""))
+  expect result.exit_code == 0
+  expect result.stdout.lines() == [
+    `cardigan in Northland: 6110.20 "Of cotton"`,
+    `  - 61 "Clothing" describes it: it's for clothing`,
+    `  - 6110.20 "Of cotton" describes it: cotton weighs the most`,
+    `vest in Northland: 6110.90 "Of other fibres"`,
+    `  - 61 "Clothing" describes it: it's for clothing`,
+    `  - 6110.90 "Of other fibres" takes it, as no heading beside it does`,
+  ]
+}
+
+test "Northland codes knitwear by its heaviest fibre" with scenarios {
+  labels = [
+    `"acrylic": 70, "wool": 30`,
+    `"merino": 100`,
+    `"wool": 40, "acrylic": 30, "viscose": 30`,
+    `"organic cotton": 55, "lambswool": 45`,
+  ]
+
+  knitted = `, "facts": {"knitted": true}`
+  jumpers = labels.map(label => article("jumper", label, "clothing", knitted))
+  expect headlines(run_on(jumpers.map(each => each[..]), northland.utf8_lossy()).stdout) == [
+    `jumper in Northland: 6110.90 "Of other fibres"`,
+    `jumper in Northland: 6110.11 "Of wool"`,
+    `jumper in Northland: 6110.90 "Of other fibres"`,
+    `jumper in Northland: 6110.20 "Of cotton"`,
+  ]
 }

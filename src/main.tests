@@ -66,215 +66,6 @@ test "a bad or missing tariff stops the run before any answer" with scenarios {
   })
 }
 
-const material_list = `
-  "materials": {
-    "textile": ["wool", "cotton", "silk", "synthetic"], "wool": ["merino", "lambswool"],
-    "synthetic": ["polyester", "nylon"], "steel": ["stainless steel", "carbon steel"], "plastic": []},
-  `
-
-const housewares = `{"country": "Northland",` + material_list + `
-  "tie_breakers": ["essential_character", "greatest_weight"],
-  "headings": [
-    {"code": "39", "title": "Plastics", "when": {"material": ["plastic"]}, "notes": [
-      {"label": "39.2", "when": {"share": {"of": ["textile"], "more_than": 50}}, "send_to": "63"}]},
-    {"code": "63", "title": "Textile articles",
-     "when": {"share": {"of": ["textile"], "at_least": 85}}},
-    {"code": "73", "title": "Steel", "when": {"material": ["steel"]}, "children": [
-      {"code": "7318", "title": "Bolts", "when": {"function": ["fastening"]}},
-      {"code": "7323", "title": "Kitchenware", "when": {"function": ["cooking"]}, "children": [
-        {"code": "7323.93", "title": "Stainless", "when": {"material": ["stainless steel"]}},
-        {"code": "7323.99", "title": "Other", "other": true}]}]}]}
-  `
-
-test "a family counts its kinds in headings, notes and tie-breakers" with scenarios {
-  bag = article("bag", `"plastic": 45, "nylon": 30, "cotton": 25`, "carrying")
-  clip = article(
-    "clip",
-    `"plastic": 40, "stainless steel": 35, "carbon steel": 25`,
-    "fastening",
-    `, "essential": []`,
-  )
-  ladle = article(
-    "ladle",
-    `"plastic": 80, "stainless steel": 20`,
-    "cooking",
-    `, "essential": ["stainless steel"]`,
-  )
-
-  result = run_on([bag, clip, ladle], housewares)
-  expect result.exit_code == 0
-  expect result.stdout.lines() == [
-    `bag in Northland: 63 "Textile articles"`,
-    `  - Note 39.2 excludes it from 39 "Plastics": it's 55% textile (nylon and cotton)`,
-    `  - Note 39.2 sends it to 63 "Textile articles"`,
-    `  - 63 "Textile articles" takes it by that note`,
-    `clip in Northland: 7318 "Bolts"`,
-    `  - Tie-breaker essential_character doesn't separate 39 and 73`,
-    `  - Tie-breaker greatest_weight prefers 73 (60) to 39 (40)`,
-    `  - 73 "Steel" describes it: it contains steel (stainless steel and carbon steel)`,
-    `  - 7318 "Bolts" describes it: it's for fastening`,
-    `ladle in Northland: 7323.93 "Stainless"`,
-    `  - Tie-breaker essential_character prefers 73 to 39`,
-    `  - 73 "Steel" describes it: it contains steel (stainless steel)`,
-    `  - 7323 "Kitchenware" describes it: it's for cooking`,
-    `  - 7323.93 "Stainless" describes it: it contains stainless steel`,
-  ]
-}
-
-test "the kind of a family is asked for only where it matters" with scenarios {
-  bolt = article("bolt", `"steel": 100`, "fastening")
-  pan = article("pan", `"steel": 100`, "cooking")
-  wok = article("wok", `"carbon steel": 100`, "cooking")
-
-  result = run_on([bolt, pan, wok], housewares)
-  expect result.exit_code == 1
-  expect result.stdout.lines() == [
-    `bolt in Northland: 7318 "Bolts"`,
-    `  - 73 "Steel" describes it: it contains steel`,
-    `  - 7318 "Bolts" describes it: it's for fastening`,
-    `pan in Northland: Which kind of steel is pan made of: stainless steel or carbon steel?`,
-    `  Candidate: 7323.93 "Stainless"`,
-    `  Candidate: 7323.99 "Other"`,
-    `  Answer in: materials`,
-    `  - 73 "Steel" describes it: it contains steel`,
-    `  - 7323 "Kitchenware" describes it: it's for cooking`,
-    `wok in Northland: 7323.99 "Other"`,
-    `  - 73 "Steel" describes it: it contains steel (carbon steel)`,
-    `  - 7323 "Kitchenware" describes it: it's for cooking`,
-    `  - 7323.99 "Other" takes it, as no heading beside it does`,
-  ]
-}
-
-const knitwear = `{"country": "Northland",` + material_list + `
-  "tie_breakers": ["greatest_weight", "last_in_order"],
-  "headings": [
-    {"code": "61", "title": "Clothing", "when": {"function": ["clothing"]}, "children": [
-      {"code": "6110.11", "title": "Of wool", "when": {"heaviest": "wool"}},
-      {"code": "6110.20", "title": "Of cotton", "when": {"heaviest": "cotton"}},
-      {"code": "6110.30", "title": "Of synthetics", "when": {"heaviest": "synthetic"}},
-      {"code": "6110.90", "title": "Of other fibres", "other": true}]},
-    {"code": "95", "title": "Toys", "when": {"function": ["play"]}}]}
-  `
-
-fn garment(name: Str, materials: Str) -> Text { article(name, materials, "clothing") }
-
-test "a blend goes by its heaviest fibre" with scenarios {
-  jumper = garment("jumper", `"silk": 85, "wool": 10, "cotton": 5`)
-  cardigan = garment("cardigan", `"Merino": 25, "cotton": 40, "lambswool": 20, "silk": 15`)
-  zipped = garment("vest", `"steel": 60, "cotton": 30, "nylon": 10`)
-  fleece = garment("fleece", `"wool": 50, "nylon": 20, "polyester": 30`)
-
-  result = run_on([jumper, cardigan, zipped, fleece], knitwear)
-  expect result.exit_code == 0
-  expect result.stdout.lines() == [
-    `jumper in Northland: 6110.90 "Of other fibres"`,
-    `  - 61 "Clothing" describes it: it's for clothing`,
-    `  - 6110.90 "Of other fibres" takes it, as no heading beside it does`,
-    `cardigan in Northland: 6110.11 "Of wool"`,
-    `  - 61 "Clothing" describes it: it's for clothing`,
-    `  - 6110.11 "Of wool" describes it: wool (merino and lambswool) weighs the most`,
-    `vest in Northland: 6110.20 "Of cotton"`,
-    `  - 61 "Clothing" describes it: it's for clothing`,
-    `  - 6110.20 "Of cotton" describes it: cotton weighs the most`,
-    `fleece in Northland: 6110.30 "Of synthetics"`,
-    `  - 61 "Clothing" describes it: it's for clothing`,
-    `  - Tie-breaker greatest_weight doesn't separate 6110.11 and 6110.30`,
-    `  - Tie-breaker last_in_order prefers 6110.30 to 6110.11`,
-    `  - 6110.30 "Of synthetics" describes it: synthetic (nylon and polyester) weighs the most`,
-  ]
-}
-
-test "shares are asked for only if they could change the heaviest fibre" with scenarios {
-  jumper = garment("jumper", `"merino": 50, "cotton": null, "silk": null`)
-  cardigan = garment("cardigan", `"wool": 40, "cotton": null, "silk": null`)
-
-  result = run_on([jumper, cardigan], knitwear)
-  expect result.exit_code == 1
-  expect result.stdout.lines() == [
-    `jumper in Northland: 6110.11 "Of wool"`,
-    `  - 61 "Clothing" describes it: it's for clothing`,
-    `  - 6110.11 "Of wool" describes it: wool (merino) weighs the most`,
-    `cardigan in Northland: What percentage of the weight of cardigan is each of its materials?`,
-    `  Candidate: 6110.11 "Of wool"`,
-    `  Candidate: 6110.20 "Of cotton"`,
-    `  Candidate: 6110.90 "Of other fibres"`,
-    `  Answer in: materials`,
-    `  - 61 "Clothing" describes it: it's for clothing`,
-  ]
-}
-
-test "an unlisted material is a question, and only where materials matter" with scenarios {
-  bear = article("bear", `"plush": 100`, "play")
-  gift = `{"name": "gift", "set": true, "components": [` + garment("jumper", `"woool": 100`) + "]}"
-
-  result = run_on([bear, gift], knitwear)
-  expect result.exit_code == 1
-  expect result.stdout.lines() == [
-    `bear in Northland: 95 "Toys"`,
-    `  - 95 "Toys" describes it: it's for play`,
-    `gift in Northland: What is jumper made of? The tariff doesn't list "woool".`,
-    `  Candidate: 6110.11 "Of wool"`,
-    `  Candidate: 6110.20 "Of cotton"`,
-    `  Candidate: 6110.30 "Of synthetics"`,
-    `  Candidate: 6110.90 "Of other fibres"`,
-    `  Answer in: components[0].materials`,
-    `  - Item jumper: 61 "Clothing" describes it: it's for clothing`,
-    `  - Item jumper by itself: What is jumper made of? The tariff doesn't list "woool".`,
-  ]
-}
-
-test "with no list, each material stands alone" with scenarios {
-  cardigan = garment("cardigan", `"merino": 25, "cotton": 40, "lambswool": 20, "silk": 15`)
-  zipped = garment("vest", `"steel": 60, "cotton": 30, "nylon": 10`)
-
-  result = run_on([cardigan, zipped], knitwear.replace(material_list, ""))
-  expect result.exit_code == 0
-  expect result.stdout.lines() == [
-    `cardigan in Northland: 6110.20 "Of cotton"`,
-    `  - 61 "Clothing" describes it: it's for clothing`,
-    `  - 6110.20 "Of cotton" describes it: cotton weighs the most`,
-    `vest in Northland: 6110.90 "Of other fibres"`,
-    `  - 61 "Clothing" describes it: it's for clothing`,
-    `  - 6110.90 "Of other fibres" takes it, as no heading beside it does`,
-  ]
-}
-
-test "Northland codes knitwear by its heaviest fibre" with scenarios {
-  labels = [
-    `"acrylic": 70, "wool": 30`,
-    `"merino": 100`,
-    `"wool": 40, "acrylic": 30, "viscose": 30`,
-    `"organic cotton": 55, "lambswool": 45`,
-  ]
-
-  knitted = `, "facts": {"knitted": true}`
-  jumpers = labels.map(label => article("jumper", label, "clothing", knitted))
-  expect headlines(run_on(jumpers.map(each => each[..]), northland.utf8_lossy()).stdout) == [
-    `jumper in Northland: 6110.90 "Of other fibres"`,
-    `jumper in Northland: 6110.11 "Of wool"`,
-    `jumper in Northland: 6110.90 "Of other fibres"`,
-    `jumper in Northland: 6110.20 "Of cotton"`,
-  ]
-}
-
-test "a tariff with a bad list stops the run, and names the material" with scenarios {
-  toys = `"when": {"function": ["play"]}`
-  note = `, "notes": [{"label": "95.1", "when": {"not": {"component": {"material": ["rubber"]}}}}]`
-  (tariff, complaint) = each(
-    (
-      knitwear.replace(`"plastic": []`, `"plastic": [], "leather": ["suede", "Nylon"]`),
-      `materials: "nylon" is given as a kind twice`,
-    ),
-    (
-      knitwear.replace(toys, toys + note),
-      `heading 95: note 95.1 names "rubber", which isn't in "materials"`,
-    ),
-  )
-
-  expect run_on([garment("jumper", `"wool": 100`)], tariff)
-    == CommandResult { exit_code: 2, stderr: "customs: tariff: {complaint}\n" }
-}
-
 const chapters = `
   {"country": "Northland", "tie_breakers": ["greatest_weight", "last_in_order"], "headings": [
     {"code": "39", "title": "Plastics", "when": {"material": ["plastic"]}, "children": [

@@ -17,10 +17,29 @@ pub const hardware = `
      "children": [{"code": "8413.91", "title": "Parts of pumps", "other": true}]}]}
   `
 
+pub const material_list = `
+  "materials": {
+    "textile": ["wool", "cotton", "silk", "synthetic"], "wool": ["merino", "lambswool"],
+    "synthetic": ["polyester", "nylon"], "steel": ["stainless steel", "carbon steel"], "plastic": []},
+  `
+
+pub const knitwear = `{"country": "Northland",` + material_list + `
+  "tie_breakers": ["greatest_weight", "last_in_order"],
+  "headings": [
+    {"code": "61", "title": "Clothing", "when": {"function": ["clothing"]}, "children": [
+      {"code": "6110.11", "title": "Of wool", "when": {"heaviest": "wool"}},
+      {"code": "6110.20", "title": "Of cotton", "when": {"heaviest": "cotton"}},
+      {"code": "6110.30", "title": "Of synthetics", "when": {"heaviest": "synthetic"}},
+      {"code": "6110.90", "title": "Of other fibres", "other": true}]},
+    {"code": "95", "title": "Toys", "when": {"function": ["play"]}}]}
+  `
+
 // `more` has any other JSON fields, each after a comma.
 pub fn article(name: Str, materials: Str, function: Str, more: Str = "") -> Text {
   "\{\"name\": \"{name}\", \"materials\": \{{materials}}, \"functions\": [\"{function}\"]{more}}"
 }
+
+pub fn garment(name: Str, materials: Str) -> Text { article(name, materials, "clothing") }
 
 // Writes out the words in capitals, which many spare parts share.
 pub fn spares(goods: Str) -> Text {
