@@ -1,7 +1,7 @@
 // These tests run the real main on a simulated machine.
 import server/scenarios { CommandResult, run_command }
 import ./command { headlines, run_in_both, run_on, with_files }
-import ./samples { article, northland, products, spares }
+import ./samples { article, northland, products, spares, starting }
 
 const southland: [u8] = embed "../examples/southland.json"
 
@@ -64,185 +64,6 @@ test "a bad or missing tariff stops the run before any answer" with scenarios {
       == CommandResult { exit_code: 2, stderr: "customs: \"gone\": no such file or folder\n" }
     expect run_command("products").exit_code == 2
   })
-}
-
-const chapters = `
-  {"country": "Northland", "tie_breakers": ["greatest_weight", "last_in_order"], "headings": [
-    {"code": "39", "title": "Plastics", "when": {"material": ["plastic"]}, "children": [
-      {"code": "3924", "title": "Tableware", "when": {"function": ["serving"]}},
-      {"code": "3926", "title": "Other plastics", "other": true}]},
-    {"code": "49", "title": "Printed matter", "when": {"function": ["reading"]}},
-    {"code": "61", "title": "Clothing, knitted",
-     "when": {"all": [{"function": ["clothing"]}, {"is": "knitted"}]}, "children": [
-      {"code": "6109", "title": "T-shirts",
-       "when": {"choice": {"of": "style", "among": ["t-shirt"]}}, "children": [
-        {"code": "6109.10", "title": "Of cotton", "when": {"heaviest": "cotton"}},
-        {"code": "6109.90", "title": "Of other fibres", "other": true}]},
-      {"code": "6110", "title": "Jumpers",
-       "when": {"choice": {"of": "style", "among": ["jumper"]}}, "children": [
-        {"code": "6110.11", "title": "Of wool", "when": {"heaviest": "wool"}},
-        {"code": "6110.20", "title": "Of cotton", "when": {"heaviest": "cotton"}}]}]},
-    {"code": "62", "title": "Clothing, not knitted",
-     "when": {"all": [{"function": ["clothing"]}, {"not": {"is": "knitted"}}]}},
-    {"code": "82", "title": "Cutlery", "when": {"material": ["steel"]}, "children": [
-      {"code": "8211", "title": "Knives", "when": {"function": ["cutting"]}},
-      {"code": "8215", "title": "Spoons and forks", "when": {"function": ["eating"]}}]}]}
-  `
-
-// Returns a product with these JSON fields, which starts at `code` in Northland.
-fn starting(name: Str, code: Str, fields: Str = "") -> Text {
-  "\{\"name\": \"{name}\", \"start_at\": \{\"Northland\": \"{code}\"}{fields}}"
-}
-
-test "a product starts at the heading that it names, on any level" with scenarios {
-  shirt = starting("shirt", "61", `, "materials": {"cotton": 100}, "facts": {"style": "t-shirt"}`)
-  jumper = starting("jumper", "6110", `, "materials": {"wool": 50, "cotton": 50}`)
-
-  result = run_on([shirt, jumper, starting("vest", "6109.90")], chapters)
-  expect result.exit_code == 0
-  expect result.stdout.lines() == [
-    `shirt in Northland: 6109.10 "Of cotton"`,
-    `  - Starts at 61 "Clothing, knitted", as the product says`,
-    `  - 6109 "T-shirts" describes it: style is t-shirt`,
-    `  - 6109.10 "Of cotton" describes it: cotton weighs the most`,
-    `jumper in Northland: 6110.20 "Of cotton"`,
-    `  - Starts at 6110 "Jumpers", as the product says`,
-    `  - Tie-breaker greatest_weight doesn't separate 6110.11 and 6110.20`,
-    `  - Tie-breaker last_in_order prefers 6110.20 to 6110.11`,
-    `  - 6110.20 "Of cotton" describes it: cotton weighs the most`,
-    `vest in Northland: 6109.90 "Of other fibres"`,
-    `  - Starts at 6109.90 "Of other fibres", as the product says`,
-  ]
-}
-
-test "a starting heading has no rivals, and needn't describe the product" with scenarios {
-  start = `, "start_at": {"Northland": "82"}`
-  knife = article("knife", `"plastic": 70, "steel": 30`, "cutting")
-  started = article("knife", `"plastic": 70, "steel": 30`, "cutting", start)
-  spoon = article("spoon", `"wood": 100`, "eating", start)
-
-  result = run_on([knife, started, spoon], chapters)
-  expect result.exit_code == 0
-  expect result.stdout.lines() == [
-    `knife in Northland: 3926 "Other plastics"`,
-    `  - Tie-breaker greatest_weight prefers 39 (70) to 82 (30)`,
-    `  - 39 "Plastics" describes it: it contains plastic`,
-    `  - 3926 "Other plastics" takes it, as no heading beside it does`,
-    `knife in Northland: 8211 "Knives"`,
-    `  - Starts at 82 "Cutlery", as the product says`,
-    `  - 8211 "Knives" describes it: it's for cutting`,
-    `spoon in Northland: 8215 "Spoons and forks"`,
-    `  - Starts at 82 "Cutlery", as the product says`,
-    `  - 8215 "Spoons and forks" describes it: it's for eating`,
-  ]
-}
-
-test "below its start, a product may meet a question or a dead end" with scenarios {
-  tray = article("tray", `"plastic": 100`, "serving", `, "start_at": {"Northland": "82"}`)
-
-  result = run_on([starting("jumper", "6110"), tray], chapters)
-  expect result.exit_code == 1
-  expect result.stdout.lines() == [
-    `jumper in Northland: What is jumper made of?`,
-    `  Candidate: 6110.11 "Of wool"`,
-    `  Candidate: 6110.20 "Of cotton"`,
-    `  Answer in: materials`,
-    `  - Starts at 6110 "Jumpers", as the product says`,
-    `tray in Northland: no heading under 82 "Cutlery" takes it`,
-    `  - Starts at 82 "Cutlery", as the product says`,
-  ]
-}
-
-// Here 61 is something else.
-const toyland = `
-  {"country": "Southland", "tie_breakers": [], "headings": [
-    {"code": "61", "title": "Toys", "when": {"function": ["play"]}},
-    {"code": "C", "title": "Clothing", "when": {"function": ["clothing"]}}]}
-  `
-
-test "a start counts only in its own country, however that's spelled" with scenarios {
-  more = `, "facts": {"style": "t-shirt"}, "start_at": {" NORTHLAND": "61", "Eastland": "9"}`
-
-  result = run_in_both(article("shirt", `"linen": 100`, "clothing", more), chapters, toyland)
-  expect result.exit_code == 0
-  expect result.stdout.lines() == [
-    `shirt in Northland: 6109.90 "Of other fibres"`,
-    `  - Starts at 61 "Clothing, knitted", as the product says`,
-    `  - 6109 "T-shirts" describes it: style is t-shirt`,
-    `  - 6109.90 "Of other fibres" takes it, as no heading beside it does`,
-    `shirt in Southland: C "Clothing"`,
-    `  - C "Clothing" describes it: it's for clothing`,
-  ]
-}
-
-test "a start that the tariff doesn't have is a question" with scenarios {
-  result = run_in_both(
-    `{"name": "shirt", "functions": ["clothing"], "start_at": {"northland": "6X", "Southland": "C"}}`,
-    chapters,
-    toyland,
-  )
-
-  expect result.exit_code == 1
-  expect result.stdout.lines() == [
-    `shirt in Northland: Where does shirt start? The tariff has no heading "6X".`,
-    `  Answer in: start_at.Northland`,
-    `shirt in Southland: C "Clothing"`,
-    `  - Starts at C "Clothing", as the product says`,
-  ]
-}
-
-test "a set and each of its items have their own starts" with scenarios {
-  items = [
-    article("knife", `"steel": 100`, "cutting", `, "weight": 60`),
-    article("fork", `"steel": 100`, "eating", `, "weight": 45`),
-    article("tray", `"plastic": 100`, "serving", `, "weight": 300`),
-    starting("leaflet", "49", `, "weight": 5`),
-  ]
-
-  set = starting("picnic set", "82", `, "set": true, "components": [` + items.join(", ") + "]")
-  result = run_on([set], chapters)
-  expect result.exit_code == 0
-  expect result.stdout.lines() == [
-    `picnic set in Northland: 8211 "Knives"`,
-    `  - Item knife: 82 "Cutlery" describes it: it contains steel`,
-    `  - Item knife: 8211 "Knives" describes it: it's for cutting`,
-    `  - Item knife by itself: 8211 "Knives"`,
-    `  - Item fork: 82 "Cutlery" describes it: it contains steel`,
-    `  - Item fork: 8215 "Spoons and forks" describes it: it's for eating`,
-    `  - Item fork by itself: 8215 "Spoons and forks"`,
-    `  - Item tray: 39 "Plastics" describes it: it contains plastic`,
-    `  - Item tray: 3924 "Tableware" describes it: it's for serving`,
-    `  - Item tray by itself: 3924 "Tableware"`,
-    `  - Item leaflet: Starts at 49 "Printed matter", as the product says`,
-    `  - Item leaflet by itself: 49 "Printed matter"`,
-    `  - Starts at 82 "Cutlery", as the product says`,
-    `  - Tie-breaker greatest_weight prefers 8211 (60) to 8215 (45)`,
-    `  - 8211 "Knives" holds knife`,
-  ]
-}
-
-test "a start and its question are written as JSON" with scenarios {
-  result = run_on([starting("vest", "6109.90"), starting("shirt", "6109.1")], chapters, "--json")
-  expect result.exit_code == 1
-  expect result.stdout.lines() == [
-    `{"product":"vest","country":"Northland","status":"classified",`
-      + `"summary":"6109.90 \"Of other fibres\"","code":"6109.90",`
-      + `"reasoning":["Starts at 6109.90 \"Of other fibres\", as the product says"]}`,
-    `{"product":"shirt","country":"Northland","status":"question",`
-      + `"summary":"Where does shirt start? The tariff has no heading \"6109.1\".",`
-      + `"question":{"field":"start_at.Northland","candidates":[]},"reasoning":[]}`,
-  ]
-}
-
-test "two starts in one country make a bad line" with scenarios {
-  shirt = `{"name": "shirt", "start_at": {"Northland": ["61", "62"]}}`
-
-  result = run_on([shirt, starting("coat", "62")], chapters)
-  expect result.exit_code == 2 and result.stderr.starts_with("customs: line 1: start_at")
-  expect result.stdout.lines() == [
-    `coat in Northland: 62 "Clothing, not knitted"`,
-    `  - Starts at 62 "Clothing, not knitted", as the product says`,
-  ]
 }
 
 const gifts = `

@@ -41,6 +41,11 @@ pub fn article(name: Str, materials: Str, function: Str, more: Str = "") -> Text
 
 pub fn garment(name: Str, materials: Str) -> Text { article(name, materials, "clothing") }
 
+// Returns a product with these JSON fields, which starts at `code` in Northland.
+pub fn starting(name: Str, code: Str, fields: Str = "") -> Text {
+  "\{\"name\": \"{name}\", \"start_at\": \{\"Northland\": \"{code}\"}{fields}}"
+}
+
 // Writes out the words in capitals, which many spare parts share.
 pub fn spares(goods: Str) -> Text {
   goods
