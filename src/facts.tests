@@ -1,6 +1,8 @@
 // A fact holds one value, so a tariff that wants it as two kinds could ask for it for ever.
 import random { Rng }
+import server/scenarios { CommandResult }
 import ./classify { classify }
+import ./command { headlines, run_in_both, run_on }
 import ./goods { Goods }
 import ./input { Invalid }
 import ./missing { Hop }
@@ -100,4 +102,52 @@ test "in any tariff that's accepted, a fact that's given as asked is never asked
   }
 
   expect answers >= 1000
+}
+
+test "a tariff that uses a fact as a number and as a word stops the run" with scenarios {
+  tariff = `
+    {"country": "Northland", "tie_breakers": ["first_in_order"], "headings": [
+      {"code": "1", "title": "Small", "when": {"any": [
+        {"number": {"of": "size", "at_most": 34}},
+        {"choice": {"of": "size", "among": ["XS", "S"]}}]}},
+      {"code": "2", "title": "Other", "other": true}]}
+    `
+
+  expect run_on([`{"name": "coat", "facts": {"size": 44}}`], tariff) == CommandResult {
+    exit_code: 2,
+    stderr: "customs: tariff: heading 1: it uses \"size\" as a word, but heading 1 uses it as a number\n",
+  }
+}
+
+test "so does one whose second use is deep in a note about sets" with scenarios {
+  tariff = `
+    {"country": "Northland", "tie_breakers": [], "headings": [
+      {"code": "62", "title": "Coats", "when": {"is": "Lining"}},
+      {"code": "63", "title": "Other", "other": true, "children": [
+        {"code": "6307", "title": "Other articles", "other": true, "notes": [{"label": "63.1",
+         "sets": {"component": {"not": {"choice": {"of": "lining", "among": ["fur"]}}}}}]}]}]}
+    `
+
+  expect run_on([`{"name": "coat", "facts": {"lining": true}}`], tariff) == CommandResult {
+    exit_code: 2,
+    stderr: "customs: tariff: heading 6307: note 63.1 uses \"lining\" as a word, but heading 62 uses it as a flag\n",
+  }
+}
+
+test "two tariffs may differ on a fact's kind, and the wrong kind is asked for again"
+    with scenarios {
+  tariff = `
+    {"country": "LAND", "tie_breakers": [], "headings": [{"code": "1", "title": "Small", "when": IT}]}
+    `
+
+  by_number = tariff.replace("IT", `{"number": {"of": "size", "at_most": 34}}`)
+  by_word = tariff.replace("IT", `{"choice": {"of": "size", "among": ["S"]}}`)
+
+  result = run_in_both(
+    `{"name": "coat", "facts": {"size": 30}}`,
+    by_number.replace("LAND", "Northland"),
+    by_word.replace("LAND", "Southland"),
+  )
+  expect headlines(result.stdout)
+    == [`coat in Northland: 1 "Small"`, `coat in Southland: Is "size" s for coat, or what else?`]
 }

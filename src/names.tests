@@ -1,5 +1,7 @@
 // A name is the same however its letters are cased, in English or in Turkish.
 import random { Rng }
+import server/scenarios
+import ./command { run_on }
 import ./product { read_product }
 import ./report
 import ./tariff_file { read_tariff }
@@ -64,4 +66,31 @@ test "a name and its capitals give the same code, wherever the name is" (seed: u
     found = report.answer(respelled_tree, read_product(renamed(edit rng, goods, word)))
     expect (found.status, found.code) == (expected.status, expected.code)
   }
+}
+
+test "a Turkish capital is the same name as its small letter" with scenarios {
+  tariff = `
+    {"country": "Türkiye", "tie_breakers": ["first_in_order"], "headings": [
+      {"code": "50", "title": "Silk", "when": {"material": ["ipek"]}},
+      {"code": "62", "title": "Women's", "when": {"choice": {"of": "kim", "among": ["kadın"]}}},
+      {"code": "99", "title": "Other", "other": true}]}
+    `
+
+  scarf = `{"name": "scarf", "materials": {"İpek": 100}, "facts": {"kim": "erkek"}}`
+  coat = `{"name": "coat", "materials": {"yün": 100}, "facts": {"KİM": "KADIN"}}`
+  shawl = `
+    {"name": "shawl", "materials": {"yün": 100}, "facts": {"kim": "erkek"},
+     "start_at": {"TÜRKİYE": "50"}}
+    `
+
+  result = run_on([scarf, coat, shawl], tariff)
+  expect result.exit_code == 0
+  expect result.stdout.lines() == [
+    `scarf in Türkiye: 50 "Silk"`,
+    `  - 50 "Silk" describes it: it contains ipek`,
+    `coat in Türkiye: 62 "Women's"`,
+    `  - 62 "Women's" describes it: kim is kadin`,
+    `shawl in Türkiye: 50 "Silk"`,
+    `  - Starts at 50 "Silk", as the product says`,
+  ]
 }

@@ -1,7 +1,9 @@
 // Which words a question offers.
 import random { Rng }
+import server/scenarios
 import ./classification { Classification }
 import ./classify { classify }
+import ./command { run_on }
 import ./goods { Goods }
 import ./helpers { answer, tariff_of }
 import ./product { read_product }
@@ -160,4 +162,69 @@ test "a heading that goods start at offers its own words after those of the note
     `))
 
   expect answer(tree, `"start_at": {"XA": "A"}`) == "choice(style, [bib, coat, cape])? A"
+}
+
+test "a question offers the words of each candidate and its notes, and no others" with scenarios {
+  tariff = `
+    {"country": "Northland", "tie_breakers": [], "headings": [
+      {"code": "6109", "title": "T-shirts",
+       "when": {"choice": {"of": "style", "among": ["t-shirt", "vest"]}}},
+      {"code": "6110", "title": "Pullovers",
+       "when": {"choice": {"of": "style", "among": ["Pullover", "VEST", "cardigan"]}}, "children": [
+        {"code": "6110.1", "title": "Polo necks",
+         "when": {"choice": {"of": "style", "among": ["polo neck"]}}},
+        {"code": "6110.9", "title": "Other pullovers", "other": true}]},
+      {"code": "6111", "title": "Babies' clothes",
+       "when": {"all": [{"is": "for babies"}, {"choice": {"of": "style", "among": ["romper"]}}]}},
+      {"code": "6114", "title": "Other", "other": true, "notes": [
+        {"label": "61.1", "when": {"choice": {"of": "style", "among": ["bib"]}},
+         "send_to": "6111"}]}]}
+    `
+
+  top = `{"name": "top", "facts": {"for babies": false}}`
+  pullover = `{"name": "top", "facts": {"for babies": false, "style": "pullover"}}`
+
+  result = run_on([top, pullover], tariff)
+  expect result.exit_code == 1
+  expect result.stdout.lines() == [
+    `top in Northland: Is "style" t-shirt, vest, pullover, cardigan or bib for top, or what else?`,
+    `  Candidate: 6109 "T-shirts"`,
+    `  Candidate: 6110 "Pullovers"`,
+    `  Candidate: 6114 "Other"`,
+    `  Answer in: facts.style`,
+    `top in Northland: 6110.9 "Other pullovers"`,
+    `  - 6110 "Pullovers" describes it: style is pullover`,
+    `  - 6110.9 "Other pullovers" takes it, as no heading beside it does`,
+  ]
+}
+
+test "a part and its machine are each offered the words for their own fact" with scenarios {
+  tariff = `
+    {"country": "Northland", "tie_breakers": [], "headings": [
+      {"code": "8413", "title": "Pumps and parts", "when": {"any": [
+        {"choice": {"of": "type", "among": ["pump"]}},
+        {"part_of": {"choice": {"of": "type", "among": ["pump", "hydrant"]}}}]}},
+      {"code": "8414", "title": "Fans and parts", "when": {"any": [
+        {"choice": {"of": "type", "among": ["fan"]}},
+        {"part_of": {"choice": {"of": "type", "among": ["fan", "blower"]}}}]}},
+      {"code": "8487", "title": "Other", "other": true}]}
+    `
+
+  rotor = `{"name": "rotor", "part_of": {"name": "machine"}}`
+  spare = `{"name": "rotor", "facts": {"type": "spare"}, "part_of": {"name": "machine"}}`
+
+  result = run_on([rotor, spare], tariff)
+  expect result.exit_code == 1
+  expect result.stdout.lines() == [
+    `rotor in Northland: Is "type" pump or fan for rotor, or what else?`,
+    `  Candidate: 8413 "Pumps and parts"`,
+    `  Candidate: 8414 "Fans and parts"`,
+    `  Candidate: 8487 "Other"`,
+    `  Answer in: facts.type`,
+    `rotor in Northland: Is "type" pump, hydrant, fan or blower for machine, or what else?`,
+    `  Candidate: 8413 "Pumps and parts"`,
+    `  Candidate: 8414 "Fans and parts"`,
+    `  Candidate: 8487 "Other"`,
+    `  Answer in: part_of.facts.type`,
+  ]
 }
