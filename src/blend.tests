@@ -1,4 +1,6 @@
 // Conditions on materials, in a tariff that has a list of them.
+import server/scenarios
+import ./command { run_on }
 import ./condition { Condition }
 import ./goods { Goods }
 import ./helpers { answer }
@@ -124,4 +126,35 @@ test "a tie-breaker asks about a material that might earn credit, and about no o
 
   may_not_be = `{"any": [` + worn + `, {"not": {"material": ["merino"]}}]}`
   expect chosen(worn, may_not_be, "greatest_weight", fields) == "ruling? A B"
+}
+
+test "a family's share may be a range, which is asked about only if it matters" with scenarios {
+  tariff = `
+    {"country": "Northland", "tie_breakers": [], "materials": {"wool": ["merino"], "silk": []},
+     "headings": [
+      {"code": "5701", "title": "Heavy wool", "when": {"all": [
+        {"share": {"of": ["wool"], "at_least": 50}}, {"number": {"of": "grams", "more_than": 200}}]}},
+      {"code": "5705", "title": "Other", "other": true}]}
+    `
+
+  goods = [
+    `{"name": "rug", "materials": {"wool": 60, "merino": null, "silk": null}, "facts": {"grams": "heavy"}}`,
+    `{"name": "rug", "materials": {"wool": 60, "merino": null, "silk": null}, "facts": {"grams": 200.5}}`,
+    `{"name": "rug", "materials": {"wool": null, "silk": null}, "facts": {"grams": 300}}`,
+  ]
+
+  result = run_on(goods, tariff)
+  expect result.exit_code == 1
+  expect result.stdout.lines() == [
+    `rug in Northland: What number is "grams" for rug?`,
+    `  Candidate: 5701 "Heavy wool"`,
+    `  Candidate: 5705 "Other"`,
+    `  Answer in: facts.grams`,
+    `rug in Northland: 5701 "Heavy wool"`,
+    `  - 5701 "Heavy wool" describes it: it's between 60% and 100% wool (wool and merino); grams is 200.5`,
+    `rug in Northland: What percentage of the weight of rug is each of its materials?`,
+    `  Candidate: 5701 "Heavy wool"`,
+    `  Candidate: 5705 "Other"`,
+    `  Answer in: materials`,
+  ]
 }

@@ -1,7 +1,9 @@
 // Which headings a question names as still in the running.
 import random { Rng }
+import server/scenarios
 import ./classification { Classification }
 import ./classify { classify }
+import ./command { run_on }
 import ./goods { Goods }
 import ./helpers { answer, tariff_of }
 import ./product { read_product }
@@ -131,4 +133,42 @@ test "the candidates are just those that some answers make possible, and one of 
 test "they are for any seed" (seed: u64) {
   var rng = random.new(seed)
   _ = check_one(edit rng)
+}
+
+test "the command lists no heading that has lost, or that its own note excludes" with scenarios {
+  tariff = `
+    {"country": "Northland", "tie_breakers": ["greatest_weight"], "headings": [
+      {"code": "44", "title": "Wood", "when": {"material": ["wood"]}},
+      {"code": "71", "title": "Jewellery", "when": {"material": ["gold"]}},
+      {"code": "73", "title": "Forged steel",
+       "when": {"all": [{"material": ["steel"]}, {"is": "forged"}]}},
+      {"code": "99", "title": "Other", "other": true,
+       "notes": [{"label": "99.1", "when": {"function": ["shooting"]}}]}]}
+    `
+
+  goods = [
+    `{"name": "casket", "materials": {"steel": 50, "wood": 30, "gold": 20}, "functions": []}`,
+    `{"name": "box", "materials": {"steel": 20, "wood": 80}, "functions": []}`,
+    `{"name": "bar", "materials": {"steel": 100}, "functions": []}`,
+    `{"name": "barrel", "materials": {"steel": 100}, "functions": ["shooting"]}`,
+  ]
+
+  result = run_on(goods, tariff)
+  expect result.exit_code == 1
+  expect result.stdout.lines() == [
+    `casket in Northland: Is "forged" true or false of casket?`,
+    `  Candidate: 44 "Wood"`,
+    `  Candidate: 73 "Forged steel"`,
+    `  Answer in: facts.forged`,
+    `box in Northland: 44 "Wood"`,
+    `  - Tie-breaker greatest_weight prefers 44 (80) to 73 (20)`,
+    `  - 44 "Wood" describes it: it contains wood`,
+    `bar in Northland: Is "forged" true or false of bar?`,
+    `  Candidate: 73 "Forged steel"`,
+    `  Candidate: 99 "Other"`,
+    `  Answer in: facts.forged`,
+    `barrel in Northland: Is "forged" true or false of barrel?`,
+    `  Candidate: 73 "Forged steel"`,
+    `  Answer in: facts.forged`,
+  ]
 }

@@ -1,3 +1,5 @@
+import server/scenarios
+import ./command { run_on }
 import ./helpers { answer, tariff_of }
 
 const fibres = `
@@ -77,4 +79,31 @@ test "a heading gets no weight from a material that isn't why it matches" {
   expect answer(tree, materials + `, "facts": {"knitted": false}`) == "B"
   expect answer(tree, materials)
     == if unrelated.contains("knitted") { "flag(knitted)? A B" } else { "B" }
+}
+
+test "a ruling settles a tie only if it names one of the tied headings" with scenarios {
+  tariff = `
+    {"country": "Northland", "tie_breakers": ["greatest_weight"], "headings": [
+      {"code": "51", "title": "Wool", "when": {"material": ["wool"]}},
+      {"code": "52", "title": "Cotton", "when": {"material": ["cotton"]}},
+      {"code": "55", "title": "Nylon", "when": {"material": ["nylon"]}}]}
+    `
+
+  cloth = `{"name": "cloth", "materials": {"wool": 40, "cotton": 40, "nylon": 20}, "rulings": IT}`
+  for_loser = cloth.replace("IT", `{"Northland": ["55"]}`)
+  for_cotton = cloth.replace("IT", `{"northland": ["52"]}`)
+
+  result = run_on([for_loser, for_cotton], tariff)
+  expect result.exit_code == 1
+  expect result.stdout.lines() == [
+    `cloth in Northland: The tie-breakers leave a tie. Which heading is right for cloth?`,
+    `  Candidate: 51 "Wool"`,
+    `  Candidate: 52 "Cotton"`,
+    `  Answer in: rulings.Northland`,
+    `  - Tie-breaker greatest_weight prefers 51 (40) and 52 (40) to 55 (20)`,
+    `cloth in Northland: 52 "Cotton"`,
+    `  - Tie-breaker greatest_weight prefers 51 (40) and 52 (40) to 55 (20)`,
+    `  - A ruling settles the tie for 52`,
+    `  - 52 "Cotton" describes it: it contains cotton`,
+  ]
 }

@@ -1,3 +1,5 @@
+import server/scenarios
+import ./command { run_on }
 import ./helpers { answer, tariff_of }
 import ./tariff { TieBreaker }
 
@@ -137,4 +139,46 @@ test "notes that lead to one place by way of each other need no tie-breaker" {
 test "a circle between matching headings is reported, whichever heading would win" {
   expect all_sending("B", "A", "X") == "circular B A"
   expect all_sending("B", "A", "X", [:last_in_order]) == "circular B A"
+}
+
+test "a note is asked about, and then sends the goods on or leaves them to others" with scenarios {
+  tariff = `
+    {"country": "Northland", "tie_breakers": ["greatest_weight"], "headings": [
+      {"code": "39", "title": "Plastics", "when": {"material": ["plastic"]}, "notes": [
+        {"label": "39.1", "text": "No toys.", "when": {"is": "toy"}, "send_to": "95"},
+        {"label": "39.2", "when": {"function": ["packing"]}}]},
+      {"code": "44", "title": "Wood", "when": {"material": ["wood"]}},
+      {"code": "95", "title": "Toys", "when": {"function": ["play"]}},
+      {"code": "99", "title": "Other", "other": true}]}
+    `
+
+  goods = [
+    `{"name": "top", "materials": {"plastic": 10, "wood": 90}, "functions": []}`,
+    `{"name": "top", "materials": {"plastic": 10, "wood": 90}, "functions": [], "facts": {"toy": true}}`,
+    `{"name": "crate", "materials": {"plastic": 100}, "functions": ["packing"], "facts": {"toy": false}}`,
+    `{"name": "crate", "materials": {"plastic": 100}, "functions": ["packing"]}`,
+  ]
+
+  result = run_on(goods, tariff)
+  expect result.exit_code == 1
+  expect result.stdout.lines() == [
+    `top in Northland: Is "toy" true or false of top?`,
+    `  Needed for note 39.1`,
+    `  Candidate: 39 "Plastics"`,
+    `  Candidate: 44 "Wood"`,
+    `  Answer in: facts.toy`,
+    `top in Northland: 95 "Toys"`,
+    `  - Note 39.1 ("No toys.") excludes it from 39 "Plastics": toy is true`,
+    `  - 44 "Wood" matches too, but a note beats a description`,
+    `  - Note 39.1 sends it to 95 "Toys"`,
+    `  - 95 "Toys" takes it by that note`,
+    `crate in Northland: 99 "Other"`,
+    `  - Note 39.2 excludes it from 39 "Plastics": it's for packing`,
+    `  - 99 "Other" takes it, as no heading beside it does`,
+    `crate in Northland: Is "toy" true or false of crate?`,
+    `  Needed for note 39.1`,
+    `  Candidate: 39 "Plastics"`,
+    `  Candidate: 99 "Other"`,
+    `  Answer in: facts.toy`,
+  ]
 }

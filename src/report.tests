@@ -1,4 +1,6 @@
 import random
+import server/scenarios
+import ./command { run_on }
 import ./helpers { tariff_of }
 import ./product { read_product }
 import ./tariff_file { read_tariff }
@@ -179,4 +181,38 @@ test "every classification can be put into words" (seed: u64) {
     expect report.text().lines()[0] == "it in XA: {code} \"\""
     expect world.nodes.all(node => node.parent != code.to_int())
   }
+}
+
+test "a circle and an item's dead end are written as JSON" with scenarios {
+  tariff = `
+    {"country": "Northland", "tie_breakers": [], "headings": [
+      {"code": "39", "title": "Plastics", "when": {"material": ["plastic"]},
+       "notes": [{"label": "39.2", "when": {"function": ["play"]}, "send_to": "95"}]},
+      {"code": "95", "title": "Toys", "when": {"function": ["games"]},
+       "notes": [{"label": "95.1", "when": {"function": ["bathing"]}, "send_to": "39"}]}]}
+    `
+
+  toy = `{"name": "duck", "materials": {"plastic": 100}, "functions": ["play", "bathing"]}`
+  box = `
+    {"name": "box", "set": true, "components": [
+      {"name": "lid"}, {"name": "can", "materials": {"tin": 100}, "functions": []}]}
+    `
+
+  result = run_on([toy, box], tariff, "--json")
+  expect result.exit_code == 1
+  expect result.stdout.lines() == [
+    `{"product":"duck","country":"Northland","status":"circular",`
+      + `"summary":"circular notes: 95.1 sends it from 95 to 39, and 39.2 sends it from 39 to 95",`
+      + `"circle":["95.1","39.2"],`
+      + `"reasoning":["Note 39.2 excludes it from 39 \"Plastics\": it's for play",`
+      + `"Note 39.2 sends it to 95 \"Toys\"",`
+      + `"Note 95.1 excludes it from 95 \"Toys\": it's for bathing",`
+      + `"Note 95.1 sends it to 39 \"Plastics\"",`
+      + `"Note 39.2 excludes it from 39 \"Plastics\": it's for play",`
+      + `"Note 39.2 sends it to 95 \"Toys\""]}`,
+    `{"product":"box","country":"Northland","status":"no_match",`
+      + `"summary":"item can: no heading takes it",`
+      + `"reasoning":["Item lid by itself: What is lid made of?",`
+      + `"Item can by itself: no heading takes it"]}`,
+  ]
 }

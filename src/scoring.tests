@@ -1,5 +1,7 @@
 // Boxed sets, which compete by the items that each heading holds.
 import json
+import server/scenarios
+import ./command { run_on }
 import ./condition { Condition }
 import ./helpers { answer, tariff_of }
 import ./tariff { Scope, Terms }
@@ -106,4 +108,53 @@ test "an other heading gets no credit from a description that's false" {
   }
 
   expect answer(tree, `"materials": {"wool": 100}, "facts": {"hat": false}`) == "B"
+}
+
+test "a set is asked for its items, then its essential item, then their values" with scenarios {
+  tariff = `
+    {"country": "Northland", "tie_breakers": ["essential_character", "greatest_value"], "headings": [
+      {"code": "39", "title": "Plastics", "when": {"material": ["plastic"]}},
+      {"code": "82", "title": "Cutlery", "when": {"material": ["steel"]}}]}
+    `
+
+  with_items = `
+    {"name": "kit", "set": true, "components": [
+      {"name": "knife", "materials": {"steel": 100}, "value": 7.5},
+      {"name": "tray", "materials": {"plastic": 100}}]}
+    `
+
+  with_essential = with_items.replace(`"set": true`, `"set": true, "essential": []`)
+  with_values = with_essential.replace(`"name": "tray"`, `"name": "tray", "value": 3`)
+
+  result = run_on([`{"name": "kit", "set": true}`, with_items, with_essential, with_values], tariff)
+  expect result.exit_code == 1
+  expect result.stdout.lines() == [
+    `kit in Northland: What components does kit have?`,
+    `  Answer in: components`,
+    `kit in Northland: Does tray or knife give kit its essential character, or does nothing?`,
+    `  Candidate: 39 "Plastics"`,
+    `  Candidate: 82 "Cutlery"`,
+    `  Answer in: essential`,
+    `  - Item knife: 82 "Cutlery" describes it: it contains steel`,
+    `  - Item knife by itself: 82 "Cutlery"`,
+    `  - Item tray: 39 "Plastics" describes it: it contains plastic`,
+    `  - Item tray by itself: 39 "Plastics"`,
+    `kit in Northland: What is tray worth?`,
+    `  Candidate: 39 "Plastics"`,
+    `  Candidate: 82 "Cutlery"`,
+    `  Answer in: components[1].value`,
+    `  - Item knife: 82 "Cutlery" describes it: it contains steel`,
+    `  - Item knife by itself: 82 "Cutlery"`,
+    `  - Item tray: 39 "Plastics" describes it: it contains plastic`,
+    `  - Item tray by itself: 39 "Plastics"`,
+    `  - Tie-breaker essential_character doesn't separate 39 and 82`,
+    `kit in Northland: 82 "Cutlery"`,
+    `  - Item knife: 82 "Cutlery" describes it: it contains steel`,
+    `  - Item knife by itself: 82 "Cutlery"`,
+    `  - Item tray: 39 "Plastics" describes it: it contains plastic`,
+    `  - Item tray by itself: 39 "Plastics"`,
+    `  - Tie-breaker essential_character doesn't separate 39 and 82`,
+    `  - Tie-breaker greatest_value prefers 82 (7.5) to 39 (3)`,
+    `  - 82 "Cutlery" holds knife`,
+  ]
 }

@@ -103,6 +103,35 @@ test "below its start, a product may meet a question or a dead end" with scenari
   ]
 }
 
+test "a note above the start is asked about, and then followed" with scenarios {
+  tariff = `
+    {"country": "Northland", "tie_breakers": [], "headings": [
+      {"code": "39", "title": "Plastics", "when": {"material": ["plastic"]},
+       "notes": [{"label": "39.2", "when": {"is": "toy"}, "send_to": "9503"}],
+       "children": [{"code": "3926", "title": "Other plastics", "other": true}]},
+      {"code": "95", "title": "Toys and games", "when": {"function": ["play"]},
+       "children": [{"code": "9503", "title": "Toys", "other": true}]}]}
+    `
+
+  toy = starting("duck", "3926", `, "facts": {"toy": true}`)
+
+  result = run_on([starting("duck", "3926"), toy], tariff)
+  expect result.exit_code == 1
+  expect result.stdout.lines() == [
+    `duck in Northland: Is "toy" true or false of duck?`,
+    `  Needed for note 39.2`,
+    `  Candidate: 39 "Plastics"`,
+    `  Answer in: facts.toy`,
+    `  - Starts at 3926 "Other plastics", as the product says`,
+    `duck in Northland: 9503 "Toys"`,
+    `  - Starts at 3926 "Other plastics", as the product says`,
+    `  - Note 39.2 excludes it from 39 "Plastics": toy is true`,
+    `  - Note 39.2 sends it to 9503 "Toys"`,
+    `  - 95 "Toys and games" takes it by that note`,
+    `  - 9503 "Toys" takes it by that note`,
+  ]
+}
+
 test "a start counts only in its own country, however that's spelled" with scenarios {
   more = `, "facts": {"style": "t-shirt"}, "start_at": {" NORTHLAND": "61", "Eastland": "9"}`
 

@@ -1,3 +1,6 @@
+import server/scenarios { CommandResult }
+import ./command { run_on }
+
 fn with_headings(headings: Str) -> Tariff {
   read_tariff(`{"country": "XA", "tie_breakers": [], "headings": [` + headings + "]}")
 }
@@ -112,4 +115,19 @@ test "an empty list lists nothing, and needn't list functions or facts" {
   expect listing("\{}", `"when": {"material": ["wool"]}`)
     == `heading 2: it names "wool", which isn't in "materials"`
   expect listing("\{}", `"when": {"all": [{"function": ["wear"]}, {"is": "hat"}]}`) == "accepted"
+}
+
+test "an unlisted material is reported before any mistake in an earlier heading" with scenarios {
+  tariff = `
+    {"country": "Northland", "tie_breakers": [], "materials": {"wool": []}, "headings": [
+      {"code": "1", "title": "Lined",
+       "when": {"any": [{"is": "lining"}, {"choice": {"of": "lining", "among": ["fur"]}}]}},
+      {"code": "1", "title": "Wool", "when": {"material": ["wool"]}},
+      {"code": "3", "title": "Silk", "when": {"material": ["silk"]}}]}
+    `
+
+  expect run_on([`{"name": "coat"}`], tariff) == CommandResult {
+    exit_code: 2,
+    stderr: "customs: tariff: heading 3: it names \"silk\", which isn't in \"materials\"\n",
+  }
 }
