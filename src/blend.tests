@@ -3,7 +3,7 @@ import server/scenarios
 import ./command { run_on }
 import ./condition { Condition }
 import ./goods { Goods }
-import ./helpers { answer }
+import ./helpers { answer, families_of }
 import ./input
 import ./product { read_product }
 import ./tariff_file { read_tariff }
@@ -16,7 +16,7 @@ const list = `
 
 // Returns whether the condition holds and why, or else the question.
 fn judged_of(rule: Str, product: Str) -> Text {
-  families = Families.of(input.decode<Map<Name, List<Name>>>(list))
+  families = families_of(list)
   (condition, read) = (input.decode<Condition>(rule), read_product(product))
   match condition.judge(families, Goods(read)) {
     :unknown(gap) => wording.question(gap)

@@ -1,6 +1,7 @@
 import random
 import server/scenarios
 import ./command { headlines, run_on }
+import ./helpers { families_of }
 import ./input
 import ./samples { article, garment, knitwear, material_list, northland }
 
@@ -8,9 +9,7 @@ const list = `
   {"textile": ["wool", "cotton", "silk"], "wool": ["merino", "lambswool"], "steel": [], "tin": []}
   `
 
-fn families() -> Families { Families.of(input.decode<Map<Name, List<Name>>>(list)) }
-
-fn judged(name: Str, materials: Str, among: Families = families()) -> Bool? {
+fn judged(name: Str, materials: Str, among: Families = families_of(list)) -> Bool? {
   judge(among, input.decode<Materials>("\{{materials}}"), Name(name))
 }
 

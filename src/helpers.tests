@@ -1,7 +1,10 @@
-// Short ways to write a case and its answer, for the tests of classifying.
+// Short ways to write a case and its answer.
 import ./classification { Outcome }
 import ./classify { classify }
+import ./families { Families }
 import ./goods { Goods }
+import ./input { Invalid }
+import ./names { Name }
 import ./product { read_product }
 import ./tariff { Tariff, TieBreaker }
 import ./tariff_file { read_tariff }
@@ -9,6 +12,14 @@ import ./tariff_file { read_tariff }
 pub fn tariff_of(headings: Str, order: [TieBreaker] = []) -> Tariff {
   names = order.map(rule => "\"{rule.name}\"").join(", ")
   read_tariff(`{"country": "XA", "tie_breakers": [` + names + `], "headings": [` + headings + "]}")
+}
+
+pub fn families_of(list: Str) -> Families { Families.of(input.decode<Map<Name, List<Name>>>(list)) }
+
+// Returns why the input is refused, or "accepted".
+pub fn refusal<T>(read: fn() -> T fails Invalid) -> Text {
+  _ = read() catch e { return "{e}" }
+  "accepted"
 }
 
 // Classifies a product with these JSON fields.

@@ -2,12 +2,8 @@ import sim
 import tasks
 import server/scenarios { CommandResult }
 import ./command { run_on }
+import ./helpers { refusal }
 import ./samples { hardware }
-
-fn refusal(source: Str) -> Text {
-  _ = read_product(source) catch e { return "{e}" }
-  "accepted"
-}
 
 fn share(materials: Str, names: [Str]) -> Share {
   product = read_product(`{"name": "shirt", "materials": ` + materials + "}")
@@ -27,19 +23,21 @@ test "a product is read with its facts, and with what it's a part of" {
 }
 
 test "a mistake in a product is refused, with its place" {
-  expect refusal(`{"name": "a", "material": {}}`)
+  expect refusal(() => read_product(`{"name": "a", "material": {}}`))
     == "material: material isn't allowed here. Did you mean materials?"
-  expect refusal(`{"name": "a", "functions": [" "]}`) == "functions[0]: can't be blank"
-  expect refusal(`{"name": "a", "materials": {"wool": 0}}`)
+  expect refusal(() => read_product(`{"name": "a", "functions": [" "]}`))
+    == "functions[0]: can't be blank"
+  expect refusal(() => read_product(`{"name": "a", "materials": {"wool": 0}}`))
     == "materials.wool: must be more than 0 and at most 100"
-  expect refusal(`{"name": "a", "facts": {"Knitted": true, "knitted": false}}`)
+  expect refusal(() => read_product(`{"name": "a", "facts": {"Knitted": true, "knitted": false}}`))
     == "facts.knitted: appears twice"
 }
 
 test "the essential character comes from something that the product has" {
   goods = `{"name": "a", "materials": {"wool": 100}, "functions": ["wear"], "essential": `
-  expect refusal(goods + `["wool", "wear"]}`) == "accepted"
-  expect refusal(goods + `["wol"]}`) == `"essential" has to name its own materials or functions`
+  expect refusal(() => read_product(goods + `["wool", "wear"]}`)) == "accepted"
+  expect refusal(() => read_product(goods + `["wol"]}`))
+    == `"essential" has to name its own materials or functions`
 }
 
 // Returns why the product is refused, by itself or in each place where one can be nested.
@@ -75,7 +73,8 @@ test "any other form of start_at is refused" {
   )
 
   goods = `{"name": "a", "start_at": ` + start + "}"
-  expect refusal(goods).starts_with("start_at") and refusal_anywhere(goods) != "accepted"
+  expect refusal(() => read_product(goods)).starts_with("start_at")
+    and refusal_anywhere(goods) != "accepted"
 }
 
 test "an article is accepted just if its essential names only what's given" {
@@ -94,11 +93,12 @@ test "an article is accepted just if its essential names only what's given" {
 test "a set has items, which give it its character and can be added up" {
   set = `{"name": "a", "set": true, `
   huge = `{"name": "b", "value": 9000000000000}`
-  expect refusal(set + `"components": [{"name": "Pen"}], "essential": ["pen"]}`) == "accepted"
-  expect refusal(set + `"components": [{"name": "Pen"}], "essential": ["ink"]}`)
+  expect refusal(() => read_product(set + `"components": [{"name": "Pen"}], "essential": ["pen"]}`))
+    == "accepted"
+  expect refusal(() => read_product(set + `"components": [{"name": "Pen"}], "essential": ["ink"]}`))
     == `"essential" has to name items of the set`
-  expect refusal(set + `"components": []}`) == "a set needs at least one item"
-  expect refusal(set + `"components": [` + huge + ", " + huge + "]}")
+  expect refusal(() => read_product(set + `"components": []}`)) == "a set needs at least one item"
+  expect refusal(() => read_product(set + `"components": [` + huge + ", " + huge + "]}"))
     == "its components' weights or values are too large to add up"
 }
 
@@ -118,7 +118,7 @@ test "components may share a name, however it's spelled, unless they're the item
 test "shares have to add up" {
   materials =
     each(`{}`, `{"wool": 99.9}`, `{"wool": 60, "silk": 60}`, `{"wool": 100, "silk": null}`)
-  expect refusal(`{"name": "a", "materials": ` + materials + "}")
+  expect refusal(() => read_product(`{"name": "a", "materials": ` + materials + "}"))
     == "materials: must have shares that add up to 100"
 }
 
@@ -134,19 +134,21 @@ test "a share is known when its own materials' shares are, or when all the other
 
 test "the known shares leave enough for each unknown one to be given" {
   goods = `{"name": "a", "materials": {"wool": null, "silk": null, "cotton": `
-  expect refusal(goods + "99.999998}}") == "accepted"
-  expect refusal(goods + "99.999999}}") == "materials: must have shares that add up to 100"
+  expect refusal(() => read_product(goods + "99.999998}}")) == "accepted"
+  expect refusal(() => read_product(goods + "99.999999}}"))
+    == "materials: must have shares that add up to 100"
 }
 
 test "each item of a set has a name, so that it can be called essential" {
-  expect refusal(`{"name": "a", "set": true, "components": [{"name": "pen"}, {"name": " "}]}`)
-    == "a set's items can't have blank names"
+  expect refusal(
+    () => read_product(`{"name": "a", "set": true, "components": [{"name": "pen"}, {"name": " "}]}`)
+  ) == "a set's items can't have blank names"
 }
 
 // Whether some way to share out the millionths among the unknown materials is accepted.
 fn can_be_filled_in(known: Str, unknown: Int, millionths: Int) -> Bool {
   if unknown == 0 {
-    return refusal(`{"name": "a", "materials": {` + known + "}}") == "accepted"
+    return refusal(() => read_product(`{"name": "a", "materials": {` + known + "}}")) == "accepted"
   }
 
   for part in 0..=millionths {
@@ -161,7 +163,8 @@ test "unknown shares are accepted just if there's a way to fill them in" {
   (unknown, millionths) = (each(0..5), each(0..6))
   known = "\"wool\": {(100 - Number.units(millionths)).text()}"
   nulls = List.filled_by(unknown, at => ", \"m{at}\": null").join("")
-  is_accepted = refusal(`{"name": "a", "materials": {` + known + nulls + "}}") == "accepted"
+  is_accepted =
+    refusal(() => read_product(`{"name": "a", "materials": {` + known + nulls + "}}")) == "accepted"
   expect is_accepted == can_be_filled_in(known, unknown, millionths)
 }
 

@@ -1,14 +1,6 @@
 import server/scenarios { CommandResult }
 import ./command { run_on }
-
-fn with_headings(headings: Str) -> Tariff {
-  read_tariff(`{"country": "XA", "tie_breakers": [], "headings": [` + headings + "]}")
-}
-
-fn refusal(headings: Str) -> Text {
-  _ = with_headings(headings) catch e { return "{e}" }
-  "accepted"
-}
+import ./helpers { refusal, tariff_of }
 
 // Writes a level as in "a(b c) d", and checks each heading's parent on the way.
 fn outline(tree: Tariff, parent: HeadingId?) -> Text {
@@ -22,7 +14,7 @@ fn outline(tree: Tariff, parent: HeadingId?) -> Text {
 }
 
 test "headings keep their nesting and their order" {
-  tree = with_headings(`
+  tree = tariff_of(`
     {"code": "82", "title": "Tools", "when": {"function": ["cutting"]}, "children": [
       {"code": "8211", "title": "Knives", "when": {"is": "blade"}, "children": [
         {"code": "8211.91", "title": "Table knives", "other": true}]},
@@ -34,7 +26,7 @@ test "headings keep their nesting and their order" {
 }
 
 test "a heading on any level is found by its exact code" {
-  tree = with_headings(`
+  tree = tariff_of(`
     {"code": "A", "title": "Tools", "other": true, "children": [
       {"code": "A1", "title": "Knives", "other": true}]}
     `)
@@ -45,23 +37,25 @@ test "a heading on any level is found by its exact code" {
 }
 
 test "a code names one heading" {
-  expect refusal(`
+  expect refusal(() => tariff_of(`
     {"code": "1", "title": "", "other": true, "children": [
       {"code": "1", "title": "", "other": true}]}
-    `)
+    `))
     == "heading 1: another heading has the same code"
 }
 
 test "a heading says which goods it takes, in one way" {
-  expect refusal(`{"code": "1", "title": ""}`) == `heading 1: it needs "when", "sets" or "other"`
-  expect refusal(`{"code": "1", "title": "", "other": true, "when": {"is": "x"}}`)
+  expect refusal(() => tariff_of(`{"code": "1", "title": ""}`))
+    == `heading 1: it needs "when", "sets" or "other"`
+  expect refusal(() => tariff_of(`{"code": "1", "title": "", "other": true, "when": {"is": "x"}}`))
     == `heading 1: it can't have both "when" and "other"`
 }
 
 test "an empty tariff, a blank code and a misspelled field are refused" {
-  expect refusal("") == "headings: needs at least one heading"
-  expect refusal(`{"code": " ", "title": "", "other": true}`) == "headings[0].code: can't be blank"
-  expect refusal(`{"code": "1", "title": "", "other": true, "childs": []}`)
+  expect refusal(() => tariff_of("")) == "headings: needs at least one heading"
+  expect refusal(() => tariff_of(`{"code": " ", "title": "", "other": true}`))
+    == "headings[0].code: can't be blank"
+  expect refusal(() => tariff_of(`{"code": "1", "title": "", "other": true, "childs": []}`))
     .starts_with("headings[0].childs: ")
 }
 
@@ -71,14 +65,16 @@ test "a note can name a later heading, but not one that isn't there" {
      "notes": [{"label": "1a", "when": {"is": "toy"}, "send_to": "2"}]}
     `
 
-  tree = with_headings(first + `, {"code": "2", "title": "", "other": true}`)
+  tree = tariff_of(first + `, {"code": "2", "title": "", "other": true}`)
   expect tree.headings[0].notes[0].send_to == tree.level(none)[1]
-  expect refusal(first) == "heading 1: note 1a sends goods to 2, which isn't in the tariff"
+  expect refusal(() => tariff_of(first))
+    == "heading 1: note 1a sends goods to 2, which isn't in the tariff"
 }
 
 test "a note says which goods it excludes" {
-  expect refusal(`{"code": "1", "title": "", "other": true, "notes": [{"label": "1a"}]}`)
-    == `heading 1: note 1a needs "when" or "sets"`
+  expect refusal(
+    () => tariff_of(`{"code": "1", "title": "", "other": true, "notes": [{"label": "1a"}]}`)
+  ) == `heading 1: note 1a needs "when" or "sets"`
 }
 
 // Reads a tariff with this list of materials, whose heading 2 has these fields.
@@ -88,11 +84,7 @@ fn listing(materials: Str, fields: Str) -> Text {
       {"code": "1", "title": "", "other": true, "children": [{"code": "2", "title": "", FIELDS}]}]}
     `
 
-  _ = read_tariff(source.replace("LIST", materials).replace("FIELDS", fields)) catch e {
-    return "{e}"
-  }
-
-  "accepted"
+  refusal(() => read_tariff(source.replace("LIST", materials).replace("FIELDS", fields)))
 }
 
 test "with a list, every condition names only materials that are in it" {
