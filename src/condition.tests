@@ -1,4 +1,5 @@
 import random
+import ./helpers { fillings }
 import ./product { read_product }
 
 const jumper = `
@@ -92,21 +93,6 @@ test "a condition that says nothing is refused" {
   expect json.decode_strict<Condition>(source) fails json.Error { .. }
 }
 
-// Returns every way to fill in the unknown shares, in steps of 5, so that they add up to `total`.
-fn fillings(shares: [Int?], total: Int = 100) -> List<List<Int?>> {
-  if shares.is_empty() {
-    return if total == 0 { [[]] } else { [] }
-  }
-
-  var found = List<List<Int?>>()
-  for share in 5..=total by 5 {
-    if (shares[0] else share) != share { continue }
-    for rest in fillings(shares[1..], total - share) { found.push([some(share)] + rest) }
-  }
-
-  found
-}
-
 fn blend(shares: [Int?]) -> Text {
   materials = List.filled_by(shares.size, at => {
     "\"m{at}\": " + if shares[at] is some(share) { "{share}" } else { "null" }
@@ -133,7 +119,8 @@ test "a limit on a share is unknown just if the unknown shares could go either w
 
   range = rng.sample(limits, 1 + rng.below(2)).join(", ")
   rule = `{"share": {"of": [` + names.join(", ") + "], " + range + "}}"
-  outcomes = fillings(shares).map(all => judged(rule, blend(all)))
+  outcomes =
+    fillings(shares, 100, step: 5).map(all => judged(rule, blend(all.map(share => some(share)))))
   if outcomes.all(outcome => outcome == outcomes[0]) {
     expect (judged(rule, blend(shares)), rule, shares) == (outcomes[0], rule, shares)
   } else {

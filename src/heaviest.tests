@@ -1,7 +1,7 @@
 import random
 import server/scenarios
 import ./command { headlines, run_on }
-import ./helpers { families_of }
+import ./helpers { families_of, fillings }
 import ./input
 import ./samples { article, garment, knitwear, material_list, northland }
 
@@ -37,21 +37,6 @@ test "an unknown share is at least a millionth" {
 
 test "shares are asked for if it must lose, but to no one rival" {
   expect judged("wool", `"wool": 10, "cotton": null, "silk": null`) is none
-}
-
-// Returns every way to share out `total` millionths. A share that's none is unknown.
-fn fillings(shares: [Int?], total: Int) -> List<List<Int>> {
-  if shares.is_empty() {
-    return if total == 0 { [[]] } else { [] }
-  }
-
-  var found = List<List<Int>>()
-  for share in 1..=total {
-    if (shares[0] else share) != share { continue }
-    for rest in fillings(shares[1..], total - share) { found.push([share] + rest) }
-  }
-
-  found
 }
 
 // Tin takes all but a few millionths, so that every way to fill in the others can be tried.

@@ -4,7 +4,7 @@ import random { Rng }
 import ./classification { Outcome, Question }
 import ./classify { classify }
 import ./goods { Goods }
-import ./helpers { tariff_of }
+import ./helpers { in_short, tariff_of }
 import ./input { Invalid }
 import ./names { Name }
 import ./product { read_product }
@@ -33,16 +33,6 @@ fn code_of(outcome: Outcome) -> Int? {
   if outcome is :code(leaf) { Int(leaf) } else { none }
 }
 
-// The notes of a circle are left out, since goods may be caught in more than one.
-fn in_short(outcome: Outcome) -> Text {
-  match outcome {
-    :code(leaf) => "code {Int(leaf)}"
-    :question(question) => "{question.missing.need}?"
-    :circular(_) => "circular"
-    :no_match(under) => "no match under {under.map(id => Int(id)) else -1}"
-  }
-}
-
 // Counts the questions that were answered in `asked`, by their kind.
 fn interview(tree: Tariff, thing: Thing, take hidden: Set<Text>, edit asked: Map<Text, Int>) {
   truth = classify(tree, Goods(read_product(thing.json()))).outcome
@@ -65,9 +55,10 @@ fn interview(tree: Tariff, thing: Thing, take hidden: Set<Text>, edit asked: Map
 
     expect (code_of(outcome), goods) == (code_of(truth), goods)
 
-    // A set reports one item's trouble, and the full facts may show worse trouble in another.
+    // A set reports one item's trouble, and the full facts may show worse trouble in another. A
+    // circle's notes aren't compared, since goods may be caught in more than one.
     if not thing.is_set or outcome is :circular(_) {
-      expect (in_short(outcome), goods) == (in_short(truth), goods)
+      expect (in_short(tree, outcome), goods) == (in_short(tree, truth), goods)
     }
 
     return
