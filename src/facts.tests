@@ -94,10 +94,9 @@ test "in any tariff that's accepted, a fact that's given as asked is never asked
     tree = read_tariff(muddled(edit rng, world).0) catch Invalid(_) { continue }
     for _ in 0..10 {
       thing = new_thing(edit rng, world)
-      var hidden = Set<Text>()
-      thing.hide(edit rng, 0.7, edit hidden)
-      hidden.retain(path => path.contains("facts.") or path.contains("garbled."))
-      answers += answer_facts(edit rng, tree, read_product(thing.json(hidden)))
+      var gaps = thing.new_gaps(edit rng, 0.7)
+      gaps.retain(gap => gap.flaw is :no_fact(..))
+      answers += answer_facts(edit rng, tree, read_product(thing.json(gaps)))
     }
   }
 

@@ -123,11 +123,10 @@ test "a question offers each word that its candidates and their notes name for t
     tree = read_tariff(world.json())
     for _ in 0..10 {
       thing = new_thing(edit rng, world, nesting: 0.7)
-      var hidden = Set<Text>()
-      thing.hide(edit rng, 0.4, edit hidden)
-      hidden.retain(path => path.ends_with(".colour"))
+      var gaps = thing.new_gaps(edit rng, 0.4)
+      gaps.retain(gap => gap.flaw is :no_fact(name, _) and name == "colour")
 
-      found = classify(tree, Goods(read_product(thing.json(hidden))))
+      found = classify(tree, Goods(read_product(thing.json(gaps))))
       if found.outcome is :question(question) and question.missing.need is :choice(..) {
         field = wording.field(question.missing, "XA")
         check_options(world, place_of(thing, ""), found, field)

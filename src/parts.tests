@@ -34,9 +34,8 @@ fn compare_ten(edit rng: Rng) -> Int {
   var cited = 0
   for round in 0..10 {
     thing = new_thing(edit rng, world, nesting: 0.8)
-    var hidden = Set<Text>()
-    thing.hide(edit rng, F64(round) / 30, edit hidden)
-    source = thing.json(hidden)
+    gaps = thing.new_gaps(edit rng, F64(round) / 30)
+    source = thing.json(gaps)
 
     product = read_product(source)
     found = reported(tree, product)

@@ -11,22 +11,16 @@ import ./product { read_product }
 import ./tariff { Tariff }
 import ./tariff_file { read_tariff }
 import ./wording
-import ./worlds { Thing, new_thing, new_world }
+import ./worlds { Gap, Thing, new_thing, new_world }
 
-// Returns a path in `hidden` that hides the answer, or a part of it.
-fn path_of(question: Question, hidden: Set<Text>) -> Text? {
-  field = wording.field(question.missing, "XA")
-  if question.missing.need is :shares {
-    return hidden.keys().first_where(path => path.starts_with(field.replace("materials", "shares")))
+// Whether the gap hides the question's answer, or a part of it.
+fn hides_answer(gap: Gap, question: Question) -> Bool {
+  gap.field() == wording.field(question.missing, "XA") and match question.missing.need {
+    :materials => gap.flaw is :no_field(_)
+    :shares => gap.flaw is :no_share(_)
+    :unlisted(name) | :kind(name, _) => gap.flaw is :vague(_, label, _) and label == "{name}"
+    else => true
   }
-
-  if question.missing.need is :unlisted(name) | :kind(name, _) {
-    start = "{field.replace("materials", "vague")}.{name}."
-    return hidden.keys().first_where(path => path.starts_with(start))
-  }
-
-  path = field.trim_suffix(".XA")
-  if hidden.has(path) { path } else { none }
 }
 
 fn code_of(outcome: Outcome) -> Int? {
@@ -34,17 +28,17 @@ fn code_of(outcome: Outcome) -> Int? {
 }
 
 // Counts the questions that were answered in `asked`, by their kind.
-fn interview(tree: Tariff, thing: Thing, take hidden: Set<Text>, edit asked: Map<Text, Int>) {
+fn interview(tree: Tariff, thing: Thing, take gaps: List<Gap>, edit asked: Map<Text, Int>) {
   truth = classify(tree, Goods(read_product(thing.json()))).outcome
   loop {
-    goods = thing.json(hidden)
+    goods = thing.json(gaps)
     outcome = classify(tree, Goods(read_product(goods))).outcome
     if outcome is :question(question) {
       parents = question.candidates.map(id => tree.headings[id].parent)
       expect parents.all(parent => parent == parents[0])
 
-      if path_of(question, hidden) is some(path) {
-        _ = hidden.swap_remove(path)
+      if gaps.find_where(gap => hides_answer(gap, question)) is some(at) {
+        _ = gaps.remove(at)
         asked.increment("{question.missing.need}".cut('(').0)
         continue
       }
@@ -70,9 +64,8 @@ fn interview_ten(edit rng: Rng, edit asked: Map<Text, Int>) {
   tree = read_tariff(world.json())
   for round in 0..10 {
     thing = new_thing(edit rng, world)
-    var hidden = Set<Text>()
-    thing.hide(edit rng, F64(round + 1) / 10, edit hidden)
-    interview(tree, thing, hidden, edit asked)
+    gaps = thing.new_gaps(edit rng, F64(round + 1) / 10)
+    interview(tree, thing, gaps, edit asked)
   }
 }
 
@@ -100,10 +93,9 @@ test "an unlisted material is asked about just where materials that are left out
   tree = read_tariff(world.json())
   for _ in 0..10 {
     thing = new_thing(edit rng, world)
-    var hidden = Set<Text>()
-    thing.hide(edit rng, 0.2, edit hidden)
-    hidden.add("materials")
-    left_out = thing.json(hidden)
+    var gaps = thing.new_gaps(edit rng, 0.2)
+    gaps.push(Gap { flaw: :no_field(:materials) })
+    left_out = thing.json(gaps)
     unlisted = `{"materials": {"m0": 99, "typo": 1}, ` + left_out[1..]
 
     var expected = classify(tree, Goods(read_product(left_out))).outcome

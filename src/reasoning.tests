@@ -7,10 +7,10 @@ import ./goods { Goods }
 import ./product { read_product }
 import ./tariff { HeadingId, Tariff }
 import ./tariff_file { read_tariff }
-import ./worlds { Thing, new_thing, new_world }
+import ./worlds { Gap, Thing, new_thing, new_world }
 
-fn classified(tree: Tariff, thing: Thing, hidden: Set<Text> = Set()) -> Classification {
-  classify(tree, Goods(read_product(thing.json(hidden))))
+fn classified(tree: Tariff, thing: Thing, gaps: [Gap] = []) -> Classification {
+  classify(tree, Goods(read_product(thing.json(gaps))))
 }
 
 // The headings that were entered since the last note was followed are the code and those above it.
@@ -121,9 +121,8 @@ fn check_ten(edit rng: Rng, edit made: Map<Text, Int>) {
     if check_circle(tree, found) { made.increment("circle") }
     if check_tie(tree, thing, found) { made.increment("tie") }
 
-    var hidden = Set<Text>()
-    thing.hide(edit rng, 0.3, edit hidden)
-    partial = classified(tree, thing, hidden)
+    gaps = thing.new_gaps(edit rng, 0.3)
+    partial = classified(tree, thing, gaps)
     if check_candidates(tree, found, partial) { made.increment("candidates") }
   }
 }

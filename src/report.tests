@@ -162,12 +162,12 @@ test "a product's name can't forge a line of the report" {
 data Printed is Json { status: Text, code: Text? }
 
 test "every classification can be put into words" (seed: u64) {
-  var rng = random.new(seed), hidden = Set<Text>()
+  var rng = random.new(seed)
   world = worlds.new_world(edit rng)
   thing = worlds.new_thing(edit rng, world)
-  thing.hide(edit rng, 0.2, edit hidden)
+  gaps = thing.new_gaps(edit rng, 0.2)
 
-  (tree, goods) = (read_tariff(world.json()), read_product(thing.json(hidden)))
+  (tree, goods) = (read_tariff(world.json()), read_product(thing.json(gaps)))
   found = classify(tree, Goods(goods))
   report = answer(tree, goods)
   expect report.code == if found.outcome is :code(leaf) { some("{Int(leaf)}") } else { none }

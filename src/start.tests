@@ -220,9 +220,8 @@ test "two starts in one country make a bad line" with scenarios {
 // Some of its facts may be left out.
 fn new_product(edit rng: Rng, world: World) -> Product {
   thing = new_thing(edit rng, world)
-  var hidden = Set<Text>()
-  thing.hide(edit rng, if rng.chance(0.5) { 0.0 } else { 0.1 }, edit hidden)
-  read_product(thing.json(hidden))
+  gaps = thing.new_gaps(edit rng, if rng.chance(0.5) { 0.0 } else { 0.1 })
+  read_product(thing.json(gaps))
 }
 
 fn started_at(tree: Tariff, take product: Product, id: HeadingId) -> Product {

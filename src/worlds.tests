@@ -278,11 +278,31 @@ pub fn World.json(self) -> Text {
 
 fn quoted(names: [Text]) -> Text { "[{names.map(name => "'{name}'").join(", ")}]" }
 
-// Leaves out each field whose path is in `hidden`. A path such as "shares.m1" makes that share
-// null, and one such as "garbled.g0" gives a fact of the wrong kind in place of one that's left
-// out. "vague.m4.m1" writes m1 as m4, or only half of it if there's "halved.m1" too. A
-// hidden "start_at" is written as a code that no tariff has.
-pub fn Thing.json(self, hidden: Set<Text> = Set()) -> Text { as_json(@source(hidden, "")) }
+pub type Field = materials | functions | essential | rulings | weight | value | components
+
+// A way in which a product's JSON says less than is known of it.
+pub type Flaw =
+  | no_field(Field)
+  | no_fact(name: Text, is_garbled: Bool)  // If it's garbled, a fact of the wrong kind is given.
+  | no_share(material: Int)
+  | vague(material: Int, label: Text, is_half: Bool)  // All or half of it is written as `label`.
+  | wrong_start  // If it has a start, that's written as a code that no tariff has.
+
+// `owner` is where the product with the flaw is written, as in "components[1].part_of.".
+pub data Gap { owner: Text = "", flaw: Flaw }
+
+// Returns where the JSON has to change to fill the gap.
+pub fn Gap.field(self) -> Text {
+  match @flaw {
+    :no_field(:rulings) => "{@owner}rulings.XA"
+    :no_field(field) => "{@owner}{field.name}"
+    :no_fact(name, _) => "{@owner}facts.{name}"
+    :no_share(_) | :vague(..) => "{@owner}materials"
+    :wrong_start => "{@owner}start_at.XA"
+  }
+}
+
+pub fn Thing.json(self, gaps: [Gap] = []) -> Text { as_json(@source(gaps, "")) }
 
 fn Thing.facts(self) -> List<(Text, Text)> {
   flags = List.filled_by(3, at => ("g{at}", "{@flags[at]}"))
@@ -290,21 +310,27 @@ fn Thing.facts(self) -> List<(Text, Text)> {
 }
 
 // Returns the names under which a material is written.
-fn Thing.labels(self, at: Int, hidden: Set<Text>, path: Str) -> List<Text> {
-  (own, vague) = ("m{at}", @vague_names[at])
-  if not hidden.has("{path}vague.{vague}.{own}") { return [own] }
-  if hidden.has("{path}halved.{own}") { [vague, own] } else { [vague] }
+fn labels_of(material: Int, flaws: [Flaw]) -> List<Text> {
+  own = "m{material}"
+  for flaw in flaws {
+    if flaw is :vague(at, label, is_half) and at == material {
+      return if is_half { [label, own] } else { [label] }
+    }
+  }
+
+  [own]
 }
 
-fn Thing.source(self, hidden: Set<Text>, path: Str) -> Text {
+fn Thing.source(self, gaps: [Gap], owner: Str) -> Text {
+  flaws = gaps.filter(gap => gap.owner == owner).map(gap => gap.flaw)
   var written = Map<Text, Int?>(), functions = List<Text>(), facts = List<Text>()
   for at, share in @shares {
     if share == 0 { continue }
 
-    labels = @labels(at, hidden, path)
+    labels = labels_of(at, flaws)
     for label in labels {
       edit total = written.get_or_insert(label, 0)
-      total = if hidden.has("{path}shares.m{at}") {
+      total = if flaws.has(:no_share(at)) {
         none
       } else {
         total.map(sum => sum + share / labels.size)
@@ -319,24 +345,24 @@ fn Thing.source(self, hidden: Set<Text>, path: Str) -> Text {
   }
 
   for (key, text) in @facts() {
-    if not hidden.has("{path}facts.{key}") {
-      facts.push("'{key}': {text}")
-    } else if hidden.has("{path}garbled.{key}") {
+    if flaws.has(:no_fact(key, true)) {
       facts.push("'{key}': {if key == "colour" { "1" } else { "'yes'" }}")
+    } else if not flaws.has(:no_fact(key, false)) {
+      facts.push("'{key}': {text}")
     }
   }
 
   components = List.filled_by(@components.size, at => {
-    @components[at].source(hidden, "{path}components[{at}].")
+    @components[at].source(gaps, "{owner}components[{at}].")
   })
 
   // An article's `essential` can't name anything from a list that's left out.
   given = @essential.filter(name => {
-    @is_set or not hidden.has(path + if name.starts_with("m") { "materials" } else { "functions" })
+    @is_set or not flaws.has(:no_field(if name.starts_with("m") { :materials } else { :functions }))
   })
 
   essential = given.flat_map(name => {
-    if name.strip_prefix("m")?.to_int() is some(at) { @labels(at, hidden, path) } else { [name] }
+    if name.strip_prefix("m")?.to_int() is some(at) { labels_of(at, flaws) } else { [name] }
   })
 
   var fields: List<(Text, Text)> = [
@@ -351,41 +377,48 @@ fn Thing.source(self, hidden: Set<Text>, path: Str) -> Text {
     ("components", "[{components.join(", ")}]"),
   ]
 
+  fields.retain(((key, _)) => not flaws.any(flaw => flaw is :no_field(field) and field.name == key))
   if @host is some(host) {
-    fields.push(("part_of", host.source(hidden, "{path}part_of.")))
+    fields.push(("part_of", host.source(gaps, "{owner}part_of.")))
   }
 
-  var shown = fields.filter(((key, _)) => not hidden.has("{path}{key}"))
   if @start is some(node) {
-    shown.push(
-      ("start_at", "<'XA': '{node}{if hidden.has("{path}start_at") { "X" } else { "" }}'>")
-    )
+    fields.push(("start_at", "<'XA': '{node}{if flaws.has(:wrong_start) { "X" } else { "" }}'>"))
   }
 
-  "<'name': '{@name}'{shown.map(((key, text)) => ", '{key}': {text}").join("")}>"
+  "<'name': '{@name}'{fields.map(((key, text)) => ", '{key}': {text}").join("")}>"
 }
 
-// Chooses some of the paths that `json` can hide.
-pub fn Thing.hide(self, edit rng: Rng, chance: F64, edit hidden: Set<Text>, path: Str = "") {
-  for key in "materials functions essential rulings start_at weight value components".words() {
-    if rng.chance(chance) { hidden.add("{path}{key}") }
+// Chooses gaps for the product and those inside it. `chance` is that of each field and fact.
+pub fn Thing.new_gaps(self, edit rng: Rng, chance: F64, owner: Str = "") -> List<Gap> {
+  var flaws = List<Flaw>()
+  for field in Field.all {
+    if rng.chance(chance) { flaws.push(:no_field(field)) }
   }
 
+  if rng.chance(chance) { flaws.push(:wrong_start) }
+
   for at, share in @shares {
-    if share > 0 and rng.chance(chance.sqrt()) { hidden.add("{path}shares.m{at}") }
-    if share > 0 and @vague_names[at] != "m{at}" and rng.chance(0.5) {
-      hidden.add("{path}vague.{@vague_names[at]}.m{at}")
-      if rng.chance(0.3) { hidden.add("{path}halved.m{at}") }
+    if share == 0 { continue }
+    if rng.chance(chance.sqrt()) { flaws.push(:no_share(at)) }
+    if @vague_names[at] != "m{at}" and rng.chance(0.5) {
+      flaws.push(:vague(at, @vague_names[at], rng.chance(0.3)))
     }
   }
 
   for (key, _) in @facts() {
-    if rng.chance(chance) { hidden.add("{path}facts.{key}") }
-    if rng.chance(0.2) { hidden.add("{path}garbled.{key}") }
+    (is_hidden, is_garbled) = (rng.chance(chance), rng.chance(0.2))
+    if is_hidden { flaws.push(:no_fact(key, is_garbled)) }
   }
 
-  if @host is some(host) { host.hide(edit rng, chance, edit hidden, "{path}part_of.") }
-  for at, item in @components {
-    item.hide(edit rng, chance, edit hidden, "{path}components[{at}].")
+  var gaps = flaws.map(flaw => Gap { owner, flaw })
+  if @host is some(host) {
+    gaps.append(host.new_gaps(edit rng, chance, "{owner}part_of."))
   }
+
+  for at, item in @components {
+    gaps.append(item.new_gaps(edit rng, chance, "{owner}components[{at}]."))
+  }
+
+  gaps
 }
