@@ -10,8 +10,9 @@ import ./names { Name }
 import ./product { Fact, Product, read_product }
 import ./tariff { Tariff }
 import ./tariff_file { read_tariff }
+import ./trials { Sample, new_samples }
 import ./wording
-import ./worlds { World, new_thing, new_world }
+import ./worlds { World, new_world }
 
 // Gives a few uses of facts, wherever they are, the name of a fact of any kind. Returns the tariff,
 // and the facts that it then uses as more than one kind.
@@ -92,11 +93,9 @@ test "in any tariff that's accepted, a fact that's given as asked is never asked
   for _ in 0..1000 {
     world = new_world(edit rng)
     tree = read_tariff(muddled(edit rng, world).0) catch Invalid(_) { continue }
-    for _ in 0..10 {
-      thing = new_thing(edit rng, world)
-      var gaps = thing.new_gaps(edit rng, 0.7)
-      gaps.retain(gap => gap.flaw is :no_fact(..))
-      answers += answer_facts(edit rng, tree, read_product(thing.json(gaps)))
+    for Sample { thing, gaps } in new_samples(edit rng, world, hiding: [0.7]) {
+      source = thing.json(gaps.filter(gap => gap.flaw is :no_fact(..)))
+      answers += answer_facts(edit rng, tree, read_product(source))
     }
   }
 

@@ -2,12 +2,9 @@
 // NOTES.md, and shares no code with the library.
 import random { Rng }
 import ./classification { Outcome }
-import ./classify { classify }
-import ./goods { Goods }
-import ./product { read_product }
 import ./tariff { Tariff }
-import ./tariff_file { read_tariff }
-import ./worlds { Clause, Limit, Rule, Thing, World, material_count, new_thing, new_world }
+import ./trials { Trial, classified, new_trial }
+import ./worlds { Clause, Limit, Rule, Thing, World, material_count }
 
 type Verdict = code(Int) | circle | dead_end | tie
 
@@ -218,12 +215,11 @@ fn as_verdict(tree: Tariff, outcome: Outcome) -> Verdict {
 
 // Counts the outcomes in `seen`, by their kind.
 fn compare_ten(edit rng: Rng, edit seen: Map<Text, Int>) {
-  world = new_world(edit rng)
-  tree = read_tariff(world.json())
-  for _ in 0..10 {
-    thing = new_thing(edit rng, world)
+  Trial { world, tree, samples } = new_trial(edit rng)
+  for sample in samples {
+    thing = sample.thing
     expected = verdict(world, thing)
-    found = as_verdict(tree, classify(tree, Goods(read_product(thing.json()))).outcome)
+    found = as_verdict(tree, classified(tree, thing).outcome)
     expect (found, world.json(), thing.json()) == (expected, world.json(), thing.json())
     seen.increment(if expected is :code(_) { "code" } else { "{expected}" })
   }

@@ -5,7 +5,7 @@ import ./command { run_on }
 import ./product { read_product }
 import ./report
 import ./tariff_file { read_tariff }
-import ./worlds { new_thing, new_world }
+import ./trials { Trial, new_trial }
 
 // Each is a different letter. Those with an accent on an i are there because a Turkish capital puts
 // a dot under that accent.
@@ -56,12 +56,11 @@ fn renamed(edit rng: Rng, source: Str, word: Str) -> Text {
 
 test "a name and its capitals give the same code, wherever the name is" (seed: u64) {
   var rng = random.new(seed)
-  world = new_world(edit rng)
+  Trial { world, tree, samples } = new_trial(edit rng)
   word = new_word(edit rng)
-  tree = read_tariff(world.json())
   respelled_tree = read_tariff(renamed(edit rng, world.json(), word))
-  for _ in 0..10 {
-    goods = new_thing(edit rng, world).json()
+  for sample in samples {
+    goods = sample.json()
     expected = report.answer(tree, read_product(goods))
     found = report.answer(respelled_tree, read_product(renamed(edit rng, goods, word)))
     expect (found.status, found.code) == (expected.status, expected.code)

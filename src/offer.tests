@@ -2,14 +2,12 @@
 import random { Rng }
 import server/scenarios
 import ./classification { Classification }
-import ./classify { classify }
 import ./command { run_on }
-import ./goods { Goods }
 import ./helpers { answer, tariff_of }
-import ./product { read_product }
 import ./tariff_file { read_tariff }
+import ./trials { Sample, classified, new_samples }
 import ./wording
-import ./worlds { Rule, Thing, World, new_thing, new_world }
+import ./worlds { Rule, Thing, World, new_world }
 
 // It's mostly about colours, of the goods and of what's in and around them. There are many, so a
 // word that's offered by mistake is seldom right by chance.
@@ -121,12 +119,9 @@ test "a question offers each word that its candidates and their notes name for t
   for _ in 0..500 {
     world = new_colour_world(edit rng)
     tree = read_tariff(world.json())
-    for _ in 0..10 {
-      thing = new_thing(edit rng, world, nesting: 0.7)
-      var gaps = thing.new_gaps(edit rng, 0.4)
-      gaps.retain(gap => gap.flaw is :no_fact(name, _) and name == "colour")
-
-      found = classify(tree, Goods(read_product(thing.json(gaps))))
+    for Sample { thing, gaps } in new_samples(edit rng, world, hiding: [0.4], nesting: 0.7) {
+      colours = gaps.filter(gap => gap.flaw is :no_fact(name, _) and name == "colour")
+      found = classified(tree, thing, colours)
       if found.outcome is :question(question) and question.missing.need is :choice(..) {
         field = wording.field(question.missing, "XA")
         check_options(world, place_of(thing, ""), found, field)

@@ -6,8 +6,7 @@ import ./product { Product, read_product }
 import ./report { Report }
 import ./samples { hardware, northland, spares }
 import ./tariff { Tariff }
-import ./tariff_file { read_tariff }
-import ./worlds { new_thing, new_world }
+import ./trials { Trial, new_trial }
 
 // Copies each box's `part_of` onto its items that have none, wherever the box is.
 fn written_on_items(take product: Product) -> Product {
@@ -29,19 +28,17 @@ fn reported(tree: Tariff, product: Product) -> Report {
 
 // Returns how many of the products have an item whose reasoning cites its box's `part_of`.
 fn compare_ten(edit rng: Rng) -> Int {
-  world = new_world(edit rng)
-  tree = read_tariff(world.json())
+  hiding = List.filled_by(10, at => F64(at) / 30)
+  Trial { tree, samples, .. } = new_trial(edit rng, hiding, nesting: 0.8)
   var cited = 0
-  for round in 0..10 {
-    thing = new_thing(edit rng, world, nesting: 0.8)
-    gaps = thing.new_gaps(edit rng, F64(round) / 30)
-    source = thing.json(gaps)
-
+  for sample in samples {
+    source = sample.json()
     product = read_product(source)
     found = reported(tree, product)
     expect (found, source) == (reported(tree, written_on_items(product)), source)
 
-    heirs = thing.components.filter(item => item.host is none).map(item => "Item {item.name}: ")
+    heirs =
+      sample.thing.components.filter(item => item.host is none).map(item => "Item {item.name}: ")
     lines = found.reasoning.filter(line => line.contains("a part of"))
     if heirs.any(heir => lines.any(line => line.starts_with(heir))) { cited += 1 }
   }

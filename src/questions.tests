@@ -9,9 +9,9 @@ import ./input { Invalid }
 import ./names { Name }
 import ./product { read_product }
 import ./tariff { Tariff }
-import ./tariff_file { read_tariff }
+import ./trials { Trial, classified, new_trial }
 import ./wording
-import ./worlds { Gap, Thing, new_thing, new_world }
+import ./worlds { Gap, Thing }
 
 // Whether the gap hides the question's answer, or a part of it.
 fn hides_answer(gap: Gap, question: Question) -> Bool {
@@ -29,7 +29,7 @@ fn code_of(outcome: Outcome) -> Int? {
 
 // Counts the questions that were answered in `asked`, by their kind.
 fn interview(tree: Tariff, thing: Thing, take gaps: List<Gap>, edit asked: Map<Text, Int>) {
-  truth = classify(tree, Goods(read_product(thing.json()))).outcome
+  truth = classified(tree, thing).outcome
   loop {
     goods = thing.json(gaps)
     outcome = classify(tree, Goods(read_product(goods))).outcome
@@ -60,13 +60,8 @@ fn interview(tree: Tariff, thing: Thing, take gaps: List<Gap>, edit asked: Map<T
 }
 
 fn interview_ten(edit rng: Rng, edit asked: Map<Text, Int>) {
-  world = new_world(edit rng)
-  tree = read_tariff(world.json())
-  for round in 0..10 {
-    thing = new_thing(edit rng, world)
-    gaps = thing.new_gaps(edit rng, F64(round + 1) / 10)
-    interview(tree, thing, gaps, edit asked)
-  }
+  trial = new_trial(edit rng, hiding: List.filled_by(10, at => F64(at + 1) / 10))
+  for sample in trial.samples { interview(trial.tree, sample.thing, sample.gaps, edit asked) }
 }
 
 test "each question is for something left out, and the code is the one that the full facts give" {
@@ -87,15 +82,11 @@ test "the same holds for any seed" (seed: u64) {
 
 test "an unlisted material is asked about just where materials that are left out are" (seed: u64) {
   var rng = random.new(seed)
-  world = new_world(edit rng)
+  Trial { world, tree, samples } = new_trial(edit rng, hiding: [0.2])
   if world.families.is_empty() { return }
 
-  tree = read_tariff(world.json())
-  for _ in 0..10 {
-    thing = new_thing(edit rng, world)
-    var gaps = thing.new_gaps(edit rng, 0.2)
-    gaps.push(Gap { flaw: :no_field(:materials) })
-    left_out = thing.json(gaps)
+  for sample in samples {
+    left_out = sample.thing.json(sample.gaps + [Gap { flaw: :no_field(:materials) }])
     unlisted = `{"materials": {"m0": 99, "typo": 1}, ` + left_out[1..]
 
     var expected = classify(tree, Goods(read_product(left_out))).outcome

@@ -2,16 +2,9 @@
 // really happened, on random tariffs and products.
 import random { Rng }
 import ./classification { Classification, Step }
-import ./classify { classify }
-import ./goods { Goods }
-import ./product { read_product }
 import ./tariff { HeadingId, Tariff }
-import ./tariff_file { read_tariff }
-import ./worlds { Gap, Thing, new_thing, new_world }
-
-fn classified(tree: Tariff, thing: Thing, gaps: [Gap] = []) -> Classification {
-  classify(tree, Goods(read_product(thing.json(gaps))))
-}
+import ./trials { Sample, Trial, classified, new_trial }
+import ./worlds { Thing }
 
 // The headings that were entered since the last note was followed are the code and those above it.
 // A start stands for its heading and those above that.
@@ -112,16 +105,13 @@ fn check_candidates(tree: Tariff, found: Classification, partial: Classification
 
 // Counts the checks that applied in `made`.
 fn check_ten(edit rng: Rng, edit made: Map<Text, Int>) {
-  world = new_world(edit rng)
-  tree = read_tariff(world.json())
-  for _ in 0..10 {
-    thing = new_thing(edit rng, world)
+  Trial { tree, samples, .. } = new_trial(edit rng, hiding: [0.3])
+  for Sample { thing, gaps } in samples {
     found = classified(tree, thing)
     if check_code(tree, found) { made.increment("code") }
     if check_circle(tree, found) { made.increment("circle") }
     if check_tie(tree, thing, found) { made.increment("tie") }
 
-    gaps = thing.new_gaps(edit rng, 0.3)
     partial = classified(tree, thing, gaps)
     if check_candidates(tree, found, partial) { made.increment("candidates") }
   }

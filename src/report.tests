@@ -3,8 +3,8 @@ import server/scenarios
 import ./command { run_on }
 import ./helpers { tariff_of }
 import ./product { read_product }
-import ./tariff_file { read_tariff }
-import ./worlds
+import ./trials { Trial, new_trial }
+import ./worlds { World }
 
 const headings = `
   {"code": "39", "title": "Plastics", "when": {"material": ["plastic"]}, "notes": [
@@ -161,13 +161,7 @@ test "a product's name can't forge a line of the report" {
 
 data Printed is Json { status: Text, code: Text? }
 
-test "every classification can be put into words" (seed: u64) {
-  var rng = random.new(seed)
-  world = worlds.new_world(edit rng)
-  thing = worlds.new_thing(edit rng, world)
-  gaps = thing.new_gaps(edit rng, 0.2)
-
-  (tree, goods) = (read_tariff(world.json()), read_product(thing.json(gaps)))
+fn check_words(world: World, tree: Tariff, goods: Product) {
   found = classify(tree, Goods(goods))
   report = answer(tree, goods)
   expect report.code == if found.outcome is :code(leaf) { some("{Int(leaf)}") } else { none }
@@ -181,6 +175,12 @@ test "every classification can be put into words" (seed: u64) {
     expect report.text().lines()[0] == "it in XA: {code} \"\""
     expect world.nodes.all(node => node.parent != code.to_int())
   }
+}
+
+test "every classification can be put into words" (seed: u64) {
+  var rng = random.new(seed)
+  Trial { world, tree, samples } = new_trial(edit rng, hiding: [0.2])
+  for sample in samples { check_words(world, tree, sample.product()) }
 }
 
 test "a circle and an item's dead end are written as JSON" with scenarios {

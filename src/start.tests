@@ -7,12 +7,11 @@ import ./command { run_in_both, run_on }
 import ./goods { Goods }
 import ./helpers { answer, tariff_of }
 import ./names { Name }
-import ./product { Product, read_product }
+import ./product { Product }
 import ./report
 import ./samples { article, starting }
 import ./tariff { HeadingId, Tariff }
-import ./tariff_file { read_tariff }
-import ./worlds { World, new_thing, new_world }
+import ./trials { Trial, new_trial }
 
 const chapters = `
   {"country": "Northland", "tie_breakers": ["greatest_weight", "last_in_order"], "headings": [
@@ -217,12 +216,8 @@ test "two starts in one country make a bad line" with scenarios {
   ]
 }
 
-// Some of its facts may be left out.
-fn new_product(edit rng: Rng, world: World) -> Product {
-  thing = new_thing(edit rng, world)
-  gaps = thing.new_gaps(edit rng, if rng.chance(0.5) { 0.0 } else { 0.1 })
-  read_product(thing.json(gaps))
-}
+// Every other random product has some of its facts left out.
+const hiding: List<F64> = [0.0, 0.1]
 
 fn started_at(tree: Tariff, take product: Product, id: HeadingId) -> Product {
   product.start_at[Name(tree.country)] = tree.terms(id).code
@@ -254,11 +249,10 @@ fn gone_through(tree: Tariff, product: Product, found: Classification) -> List<H
 // Starts each product, and each item of a set, at every heading on its way. Returns how many of
 // those starts led to a code.
 fn restart_ten(edit rng: Rng) -> Int {
-  world = new_world(edit rng)
-  tree = read_tariff(world.json())
+  Trial { tree, samples, .. } = new_trial(edit rng, hiding)
   var coded = 0
-  for _ in 0..10 {
-    product = new_product(edit rng, world)
+  for sample in samples {
+    product = sample.product()
     found = classify(tree, Goods(product))
     var restarts = gone_through(tree, product, found).map(id => started_at(tree, product, id))
     for step in found.steps {
@@ -320,11 +314,9 @@ test "a set whose start doesn't count gets the outcome that it gets with no star
 
   var rng = random.new(7), starts = 0
   for _ in 0..300 {
-    world = new_world(edit rng)
-    tree = read_tariff(world.json())
-    for _ in 0..10 {
-      product = new_product(edit rng, world)
-      if product.is_set { starts += start_astray(tree, product) }
+    Trial { tree, samples, .. } = new_trial(edit rng, hiding)
+    for sample in samples {
+      if sample.thing.is_set { starts += start_astray(tree, sample.product()) }
     }
   }
 
@@ -364,10 +356,9 @@ fn with_idle_starts(take product: Product, code: Str, is_classified: Bool) -> Pr
 
 test "a start has no effect in another country, on a machine or on a mere component" (seed: u64) {
   var rng = random.new(seed)
-  world = new_world(edit rng)
-  tree = read_tariff(world.json())
-  for _ in 0..10 {
-    product = new_product(edit rng, world)
+  Trial { world, tree, samples } = new_trial(edit rng, hiding)
+  for sample in samples {
+    product = sample.product()
     code = "{rng.below(world.nodes.size + 3)}"
     expect report.answer(tree, with_idle_starts(product, code, true))
       == report.answer(tree, product)
