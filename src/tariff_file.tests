@@ -123,3 +123,53 @@ test "an unlisted material is reported before any mistake in an earlier heading"
     stderr: "customs: tariff: heading 3: it names \"silk\", which isn't in \"materials\"\n",
   }
 }
+
+// Each SPOT is a place for a mistake, and they're numbered in the order that they're looked at.
+const spots = `
+  {"code": "1", "title": "", "sets": SPOT1, "when": SPOT0,
+   "children": [{"code": "2", "title": "", "when": SPOT5}],
+   "notes": [{"label": "1a", "sets": {"any": [SPOT3, {"not": SPOT4}]}, "when": SPOT2}]},
+  {"code": "3", "title": "", "when": SPOT6}
+  `
+
+const culprits: List<Text> = [
+  "1: it", "1: it", "1: note 1a", "1: note 1a", "1: note 1a", "2: it", "3: it",
+]
+
+// Returns why the tariff is refused, if it has `before` in the spots before `first`, `at` there,
+// and `after` in the rest. It lists no materials, and its first heading uses "size" as a flag.
+fn with_mistakes(first: Int, before: Str, at: Str, after: Str) -> Text {
+  var source = `{"country": "XA", "tie_breakers": [], "materials": {}, "headings": [`
+    + `{"code": "0", "title": "", "when": {"is": "size"}}, `
+    + spots
+    + "]}"
+  for spot in 0..culprits.size {
+    rule = if spot < first { before } else if spot == first { at } else { after }
+    source = source.replace("SPOT{spot}", rule)
+  }
+
+  refusal(() => read_tariff(source))
+}
+
+test "of several mistakes, the first unlisted material is reported, or else the first misused fact" {
+  first = each(0..culprits.size)
+  as_number = `{"number": {"of": "size", "at_most": 1}}`
+  as_word = `{"choice": {"of": "size", "among": ["s"]}}`
+
+  expect with_mistakes(first, as_number, `{"material": ["silk", "tin"]}`, `{"heaviest": "wool"}`)
+    == "heading {culprits[first]} names \"silk\", which isn't in \"materials\""
+  expect with_mistakes(first, `{"is": "size"}`, as_number, as_word)
+    == "heading {culprits[first]} uses \"size\" as a number, but heading 0 uses it as a flag"
+}
+
+test "a mistake in a heading or a note is reported before an earlier misused fact" {
+  misused =
+    `{"code": "1", "title": "", "when": {"is": "a"}, "sets": {"number": {"of": "a", "at_most": 1}}}`
+  expect refusal(() => tariff_of(misused + `, {"code": "2", "title": ""}`))
+    == `heading 2: it needs "when", "sets" or "other"`
+  expect refusal(
+    () => tariff_of(
+      misused + `, {"code": "2", "title": "", "other": true, "notes": [{"label": "2a"}]}`
+    )
+  ) == `heading 2: note 2a needs "when" or "sets"`
+}
