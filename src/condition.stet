@@ -42,29 +42,23 @@ pub Condition is Json {
   flag as "is"
 }
 
-// Returns the materials that it names, at any depth.
-internal fn Condition.materials(self) -> List<Name> {
-  match self {
-    :all_of(parts) | :any_of(parts) => parts.flat_map(part => part.materials())
-    :negated(inner) | :component(inner) | :part_of(inner) => inner.materials()
-    :material(wanted) => wanted
-    :share(test) => test.of
-    :heaviest(name) => [name]
-    :function(_) | :flag(_) | :number(_) | :choice(_) => []
-  }
-}
-
 internal type FactKind = flag | number | word
 
-// Returns the facts that it names, at any depth, each with the kind that it needs.
-internal fn Condition.facts(self) -> List<(Name, FactKind)> {
+// A material that a condition names, or a fact with the kind that it needs.
+internal type Mention = material(read Name) | fact(read Name, FactKind)
+
+// Visits each material and fact that it names, at any depth, in the order that they're written.
+internal fn Condition.each_mention<E>(self, visit: fn(Mention) fails E) {
   match self {
-    :all_of(parts) | :any_of(parts) => parts.flat_map(part => part.facts())
-    :negated(inner) | :component(inner) | :part_of(inner) => inner.facts()
-    :flag(fact) => [(fact, :flag)]
-    :number(test) => [(test.of, :number)]
-    :choice(test) => [(test.of, :word)]
-    :material(_) | :share(_) | :heaviest(_) | :function(_) => []
+    :all_of(parts) | :any_of(parts) => for part in parts { part.each_mention(visit) }
+    :negated(inner) | :component(inner) | :part_of(inner) => inner.each_mention(visit)
+    :material(wanted) => for name in wanted { visit(:material(name)) }
+    :share(test) => for name in test.of { visit(:material(name)) }
+    :heaviest(name) => visit(:material(name))
+    :function(_) => {}
+    :flag(fact) => visit(:fact(fact, :flag))
+    :number(test) => visit(:fact(test.of, :number))
+    :choice(test) => visit(:fact(test.of, :word))
   }
 }
 

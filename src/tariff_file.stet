@@ -1,6 +1,6 @@
 // Reads a tariff from JSON, in which each heading holds those below it.
 import json { Json }
-import ./condition { Condition, FactKind }
+import ./condition { Condition, FactKind, Mention }
 import ./families { Families }
 import ./input { Invalid }
 import ./names { Name }
@@ -62,57 +62,55 @@ pub fn read_tariff(source: [u8]) -> Tariff {
 
   // A note may name a later heading, so the notes wait until every heading is there.
   add_notes(edit tree, document.headings)
-  check_facts(tree)
+  check_facts(document.headings)
   tree
+}
+
+// No product could match a name that isn't listed, so its goods would quietly get another code.
+fn check_materials(families: Families, entries: [Entry]) {
+  check_mentions(entries, (_, mention) => {
+    :material(name) = mention else return none
+    if families.lists(name) { return none }
+    "names \"{name}\", which isn't in \"materials\""
+  })
 }
 
 data FactUse { kind: FactKind, code: Text }
 
 // A fact holds one value, so if it were needed as two kinds, each answer would bring back the other
 // question.
-fn check_facts(tree: Tariff) {
+fn check_facts(entries: [Entry]) {
   var first_uses = Map<Name, FactUse>()
-  for heading in tree.headings {
-    code = heading.terms.code
-    check_scope(edit first_uses, code, "it", heading.terms.scope)
-    for note in heading.notes {
-      check_scope(edit first_uses, code, "note {note.label}", note.scope)
-    }
-  }
+  check_mentions(entries, (entry, mention) => {
+    :fact(fact, kind) = mention else return none
+    first = first_uses.get_or_insert_by(fact, () => FactUse { kind, code: entry.code })
+    if first.kind == kind { return none }
+    "uses \"{fact}\" as a {kind}, but heading {first.code} uses it as a {first.kind}"
+  })
 }
 
-fn check_scope(edit first_uses: Map<Name, FactUse>, code: Str, owner: Str, scope: Scope) {
-  for (fact, kind) in facts_of(scope.articles) + facts_of(scope.sets) {
-    first = first_uses.get_or_insert(fact, FactUse { kind, code })
-    if first.kind != kind {
-      reason =
-        "{owner} uses \"{fact}\" as a {kind}, but heading {first.code} uses it as a {first.kind}"
-      fail Invalid { place: "heading {code}", reason }
-    }
-  }
-}
-
-fn facts_of(condition: Condition?) -> List<(Name, FactKind)> { (condition else return []).facts() }
-
-// No product could match a name that isn't listed, so its goods would quietly get another code.
-fn check_materials(families: Families, entries: [Entry]) {
+// Fails at the first mention that has a fault, which completes a sentence about its heading or
+// note. A heading's own conditions come first, then those of its notes, and then the headings below
+// it.
+fn check_mentions(entries: [Entry], fault_of: fn(Entry, Mention) -> Text?) {
   for entry in entries {
-    if (unlisted(families, entry.when) else unlisted(families, entry.sets)) is some(name) {
-      fail entry.invalid("it names \"{name}\", which isn't in \"materials\"")
-    }
-
+    entry.check(entry.when, none, fault_of)
+    entry.check(entry.sets, none, fault_of)
     for note in entry.notes {
-      if (unlisted(families, note.when) else unlisted(families, note.sets)) is some(name) {
-        fail entry.invalid("note {note.label} names \"{name}\", which isn't in \"materials\"")
-      }
+      entry.check(note.when, note.label, fault_of)
+      entry.check(note.sets, note.label, fault_of)
     }
 
-    check_materials(families, entry.children)
+    check_mentions(entry.children, fault_of)
   }
 }
 
-fn unlisted(families: Families, condition: Condition?) -> Name? {
-  (try condition).materials().first_where(name => not families.lists(name))
+// `note` is the label of the note that has the condition, unless that's the heading's own.
+fn Entry.check(self, condition: Condition?, note: Str?, fault_of: fn(Entry, Mention) -> Text?) {
+  (condition else return).each_mention(mention => {
+    fault = fault_of(self, mention) else return
+    fail @invalid(if note is some(label) { "note {label} {fault}" } else { "it {fault}" })
+  })
 }
 
 // The headings that were there keep their codes, and one that had children still has.
