@@ -182,7 +182,7 @@ spec fn is_left_out_at(families: Families, goods: Product, path: [Hop], need: Ne
     }
     some(:part_of) =>
       goods.part_of is some(host) and is_left_out_at(families, host, path[1..], need)
-    none => lacks(families, goods, need)
+    none => leaves_out(families, goods, need)
   }
 }
 
@@ -199,7 +199,7 @@ pub proof fn any_words_will_do(families: Families, goods: Product, path: [Hop], 
   }
 }
 
-spec fn lacks(families: Families, goods: Product, need: Need) -> Bool {
+spec fn leaves_out(families: Families, goods: Product, need: Need) -> Bool {
   match need {
     :materials => goods.materials is none
     :unlisted(_) | :kind(..) => goods.materials is some(said) and is_vague(families, said, need)

@@ -9,7 +9,7 @@ import ./fate {
 }
 import ./goods { Goods }
 import ./level { sends }
-import ./missing { Hop, Missing, Need }
+import ./missing { Hop, Missing, Need, lacks }
 import ./offer
 import ./product { Product }
 import ./rules { Case, is_rival, items_under, names_something }
@@ -122,7 +122,7 @@ pub fn classify(tree: Tariff, goods: Goods) -> Classification {
   var start: HeadingId? = none
   if goods.own.start_at.get(tree.country_name) is some(code) {
     heading = tree.find(code) else {
-      missing = Missing { need: :start(code), subject: goods.own.name }
+      missing = lacks(goods, :start(code))
       question = Question { missing, note: none, candidates: [] }
       return Classification { outcome: :question(question), steps }
     }
@@ -195,7 +195,7 @@ fn place_items(
   claim if result is some(:question(question)) { is_worth_asking(tree, set, question.missing) }
 
   items = set.own.components else {
-    missing = Missing { need: :components, subject: set.own.name }
+    missing = lacks(set, :components)
     return :question(Question { missing, note: none, candidates: [] })
   }
 

@@ -7,9 +7,9 @@ import ./blend { has_any, is_counted, weight_as }
 import ./families { Families }
 import ./goods { Goods }
 import ./heaviest { is_heaviest }
-import ./missing { Hop, Missing, Need }
+import ./missing { Hop, Missing, lacks }
 import ./names { Name }
-import ./product { Number, Product, Share }
+import ./product { Materials, Number, Share }
 
 pub type Names = List<Name> where not it.is_empty(), "needs at least one name"
 
@@ -169,7 +169,7 @@ fn judge_components(families: Families, inner: Condition, goods: Goods) -> Truth
   claim if result is :no { is_sure(families, goods, :component(inner), false) }
   claim if result is :unknown(gap) { is_left_out(families, goods, gap) }
 
-  components = goods.own.components else return lacks(goods, :components)
+  components = goods.own.components else return :unknown(lacks(goods, :components))
   var verdict = Truth.no
   for at, component in components {
     invariant if verdict is :no {
@@ -184,10 +184,6 @@ fn judge_components(families: Families, inner: Condition, goods: Goods) -> Truth
   }
 
   verdict
-}
-
-fn lacks(goods: Goods, take need: Need) -> Truth {
-  :unknown(Missing { need, subject: goods.own.name })
 }
 
 fn Range.has(self, value: Number) -> Bool {
@@ -232,36 +228,31 @@ internal fn Condition.judge(self, families: Families, goods: Goods) -> Truth {
     :any_of(parts) => judge_parts(families, parts, goods, deciding: true)
     :negated(inner) => inner.judge(families, goods).opposite()
     :material(wanted) => {
-      materials = goods.own.materials else return lacks(goods, :materials)
-      if blend.doubt(families, materials, wanted) is some(need) { return lacks(goods, need) }
-      Truth.of(blend.contains(families, materials, wanted))
+      Truth.of(blend.contains(families, materials_for(families, goods, wanted), wanted))
     }
     :share(test) => {
-      materials = goods.own.materials else return lacks(goods, :materials)
-      if blend.doubt(families, materials, test.of) is some(need) { return lacks(goods, need) }
-      share = blend.share_as(families, materials, test.of)
-      Truth.of(test.range.value.has_share(share) else return lacks(goods, :shares))
+      share = blend.share_as(families, materials_for(families, goods, test.of), test.of)
+      Truth.of(test.range.value.has_share(share) else fail lacks(goods, :shares))
     }
     :heaviest(name) => {
-      materials = goods.own.materials else return lacks(goods, :materials)
-      if blend.doubt(families, materials, [name]) is some(need) { return lacks(goods, need) }
-      Truth.of(heaviest.judge(families, materials, name) else return lacks(goods, :shares))
+      materials = materials_for(families, goods, [name])
+      Truth.of(heaviest.judge(families, materials, name) else fail lacks(goods, :shares))
     }
     :function(wanted) => {
-      functions = goods.own.functions else return lacks(goods, :functions)
+      functions = goods.own.functions else fail lacks(goods, :functions)
       Truth.of(wanted.any(name => functions.has(name)))
     }
     :flag(fact) => {
-      some(:flag(value)) = goods.own.facts.get(fact) else return lacks(goods, :flag(fact))
+      some(:flag(value)) = goods.own.facts.get(fact) else fail lacks(goods, :flag(fact))
       Truth.of(value)
     }
     :number(test) => {
-      some(:number(value)) = goods.own.facts.get(test.of) else return lacks(goods, :number(test.of))
+      some(:number(value)) = goods.own.facts.get(test.of) else fail lacks(goods, :number(test.of))
       Truth.of(test.range.value.has(value))
     }
     :choice(test) => {
       some(:choice(value)) =
-        goods.own.facts.get(test.of) else return lacks(goods, :choice(test.of, test.among))
+        goods.own.facts.get(test.of) else fail lacks(goods, :choice(test.of, test.among))
       Truth.of(test.among.has(value))
     }
     :component(inner) => judge_components(families, inner, goods)
@@ -269,7 +260,19 @@ internal fn Condition.judge(self, families: Families, goods: Goods) -> Truth {
       host = goods.host() else return :no
       inner.judge(families, host).behind(:part_of)
     }
+  } catch gap {
+    :unknown(gap)
   }
+}
+
+// Returns the goods' materials. Fails with `Missing` if they say too little for a condition on the
+// names.
+inline fn materials_for(families: Families, goods: Goods, names: [Name]) -> read Materials {
+  from goods
+
+  materials = goods.own.materials else fail lacks(goods, :materials)
+  if blend.doubt(families, materials, names) is some(need) { fail lacks(goods, need) }
+  materials
 }
 
 pub type Ground = materials | functions
@@ -356,8 +359,7 @@ internal fn Condition.grounds(self, families: Families, goods: Goods, kind: Grou
     }
     :heaviest(name) if kind == :materials => materials_among(families, goods, [name])
     :function(wanted) if kind == :functions => {
-      functions = goods.own.functions
-        else fail Missing { need: :functions, subject: goods.own.name }
+      functions = goods.own.functions else fail lacks(goods, :functions)
       Set.of(wanted.filter(name => functions.has(name)))
     }
     else => Set()
@@ -367,10 +369,5 @@ internal fn Condition.grounds(self, families: Families, goods: Goods, kind: Grou
 fn Range.has_minimum(self) -> Bool { @at_least is not none or @more_than is not none }
 
 fn materials_among(families: Families, goods: Goods, wanted: [Name]) -> Set<Name> {
-  materials = goods.own.materials else fail Missing { need: :materials, subject: goods.own.name }
-  if blend.doubt(families, materials, wanted) is some(need) {
-    fail Missing { need, subject: goods.own.name }
-  }
-
-  blend.counted_as(families, materials, wanted)
+  blend.counted_as(families, materials_for(families, goods, wanted), wanted)
 }

@@ -1,5 +1,6 @@
 import random
 import ./helpers { fillings }
+import ./missing { Need }
 import ./product { read_product }
 
 const jumper = `

@@ -3,7 +3,7 @@ import ./actual { is_left_out }
 import ./classification { Round, Score, Step }
 import ./contender { Contender }
 import ./goods { Goods }
-import ./missing { Missing }
+import ./missing { Missing, lacks }
 import ./names { Name }
 import ./product { Number, Product }
 import ./rules { Case, keeps_up, outranks, rank }
@@ -104,7 +104,7 @@ pub fn hold(tree: Tariff, goods: Goods, contenders: [Contender]) -> Contest {
 
   ruled = left.filter(each => goods.own.has_ruling(tree.country, tree.terms(each.heading).code))
   if ruled.is_empty() or not is_decided(ruled) {
-    return Contest { left, rounds, missing: Missing { need: :ruling, subject: goods.own.name } }
+    return Contest { left, rounds, missing: lacks(goods, :ruling) }
   }
 
   proof ruling_is_fair(tree, goods, contenders, left, ruled)

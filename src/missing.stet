@@ -1,4 +1,5 @@
 // Something that a product leaves out, and that its code depends on.
+import ./goods { Goods }
 import ./names { Name }
 import ./product { Product }
 
@@ -25,6 +26,9 @@ pub type Hop = component(Int) | part_of
 // whose name is `subject`. For an item by itself, a first `:part_of` may be the one that it
 // inherits.
 pub data Missing { need: Need, subject: Text, path: List<Hop> = [] }
+
+// Returns a gap in the goods themselves.
+pub fn lacks(goods: Goods, take need: Need) -> Missing { Missing { need, subject: goods.own.name } }
 
 // Returns the same gap, as it's seen from the product that holds this one.
 pub fn Missing.behind(take self, hop: Hop) -> Missing {

@@ -4,7 +4,7 @@ import ./condition { Ground }
 import ./contender { Contender }
 import ./families { Families }
 import ./goods { Goods }
-import ./missing { Missing, Need }
+import ./missing { Need, lacks }
 import ./names { Name }
 import ./product { Number, Product, share_of, total_share, units }
 import ./rules { Case, held, is_ground, item_total, matches_by, merit }
@@ -83,7 +83,7 @@ fn essential_points(tree: Tariff, goods: Goods, rivals: [Contender]) -> List<Num
 
   essential = goods.own.essential else {
     options = Set.of(grounds.flat_map(names => names.keys())).keys()
-    fail Missing { need: :essential(options), subject: goods.own.name }
+    fail lacks(goods, :essential(options))
   }
 
   grounds.map(names => Number(if essential.any(name => names.has(name)) { 1 } else { 0 }))
@@ -145,8 +145,7 @@ fn material_points(tree: Tariff, goods: Goods, rivals: [Contender]) -> List<Numb
 
   materials = goods.own.materials else panic("a heading rests only on materials that are known")
   grounds.map(names => {
-    :exactly(share) = share_of(materials, names.keys())
-      else fail Missing { need: :shares, subject: goods.own.name }
+    :exactly(share) = share_of(materials, names.keys()) else fail lacks(goods, :shares)
     share
   })
 }
@@ -210,7 +209,7 @@ fn total_of(set: Goods, positions: [Int], is_by_weight: Bool) -> Number {
       (item.value, Need.value)
     }
 
-    total += amount else fail Missing { need, subject: item.name, path: [:component(at)] }
+    total += amount else fail lacks(set.component(item), need).behind(:component(at))
   }
 
   total
