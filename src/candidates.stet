@@ -4,7 +4,6 @@ import ./contender { Contender, Doubt }
 import ./contest
 import ./exclusion
 import ./goods { Goods }
-import ./product { Product }
 import ./survey { Contents }
 import ./tariff { HeadingId, Tariff }
 

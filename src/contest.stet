@@ -5,7 +5,7 @@ import ./contender { Contender }
 import ./goods { Goods }
 import ./missing { Missing, lacks }
 import ./names { Name }
-import ./product { Number, Product }
+import ./product { Number }
 import ./rules { Case, keeps_up, outranks, rank }
 import ./scoring { is_fair }
 import ./tariff { HeadingId, Tariff, TieBreaker }

@@ -2,7 +2,6 @@
 import ./actual { Actual, fills_in, is_left_out }
 import ./goods { Goods }
 import ./missing { Missing }
-import ./product { Product }
 import ./tariff { HeadingId, NoteId, Tariff }
 
 pub data OpenNote { note: NoteId, missing: Missing }

@@ -7,7 +7,6 @@ import ./contest
 import ./exclusion { is_binding, is_clear, is_excluded, sends_to }
 import ./fate { note_is_followed, obstacle, same_fate }
 import ./goods { Goods }
-import ./product { Product }
 import ./rules { Case, is_rival }
 import ./survey { Contents, Detour, Survey, is_ahead, is_possible }
 import ./tariff { HeadingId, NoteId, Tariff }

@@ -6,7 +6,7 @@ import ./families { Families }
 import ./goods { Goods }
 import ./missing { Need, lacks }
 import ./names { Name }
-import ./product { Number, Product, share_of, total_share, units }
+import ./product { Number, share_of, total_share, units }
 import ./rules { Case, held, is_ground, item_total, matches_by, merit }
 import ./tariff { Tariff, TieBreaker }
 

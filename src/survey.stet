@@ -9,7 +9,6 @@ import ./fate {
   trap_has_no_end,
 }
 import ./goods { Goods }
-import ./product { Product }
 import ./rules { Case, is_barred, is_rival, items_under, matches, outranks, takes }
 import ./tariff { HeadingId, NoteId, Tariff }
 

@@ -5,7 +5,7 @@ import ./families { Families }
 import ./goods { Goods }
 import ./missing { Missing }
 import ./names { Name }
-import ./product { Fact, Materials, Number, Product, Share }
+import ./product { Fact, Materials, Number, Share }
 
 pub fn number(value: Number) -> Text { value.text().without_trailing_zeros() }
 
