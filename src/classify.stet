@@ -9,10 +9,11 @@ import ./fate {
 }
 import ./goods { Goods }
 import ./level { sends }
-import ./missing { Hop, Missing, Need, lacks }
+import ./missing { Missing, lacks }
 import ./offer
 import ./product { Product }
 import ./rules { Case, is_rival, items_under, names_something }
+import ./start { find_start, is_start, is_wrong_start }
 import ./survey { Contents, is_possible, lists_items }
 import ./tariff { HeadingId, NoteId, Tariff }
 
@@ -65,26 +66,6 @@ pub spec fn is_right(tree: Tariff, goods: Goods, outcome: Outcome) -> Bool {
   }
 }
 
-// The path leads to the goods or to an item of a set, which starts at a code that no heading has.
-spec fn is_wrong_start(tree: Tariff, goods: Product, path: [Hop], need: Need) -> Bool {
-  decreases path.size
-
-  match path.first() {
-    some(:component(at)) => {
-      goods.is_set
-        and goods.components is some(items)
-        and 0 <= at < items.size
-        and is_wrong_start(tree, items[at], path[1..], need)
-    }
-    some(:part_of) => false
-    none => {
-      need is :start(code)
-        and goods.start_at.get(tree.country_name) == code
-        and every heading in tree.headings { heading.terms.code != code }
-    }
-  }
-}
-
 pub spec fn is_worth_asking(tree: Tariff, goods: Goods, gap: Missing) -> Bool {
   is_left_out(tree.families, goods, gap) or is_wrong_start(tree, goods.own, gap.path, gap.need)
 }
@@ -119,27 +100,19 @@ pub fn classify(tree: Tariff, goods: Goods) -> Classification {
     return Classification { outcome: trouble, steps }
   }
 
-  var start: HeadingId? = none
-  if goods.own.start_at.get(tree.country_name) is some(code) {
-    heading = tree.find(code) else {
-      missing = lacks(goods, :start(code))
-      question = Question { missing, note: none, candidates: [] }
-      return Classification { outcome: :question(question), steps }
-    }
-
-    // A heading that has nothing to do with a set would put it under "other", whatever is in it.
-    if not goods.own.is_set or contents.has(heading) or tree.terms(heading).scope.sets is not none {
-      steps.push(:started(heading))
-      start = heading
-    } else {
-      steps.push(:start_ignored(heading))
-    }
+  start = find_start(tree, goods, contents, edit steps) catch missing {
+    return Classification { outcome: asking(missing), steps }
   }
 
   outcome = follow_notes(tree, goods, contents, start, edit steps)
   proof items_come_first(tree, goods, contents, start, outcome)
   proof essential_is_given(goods.own)
   Classification { outcome, steps }
+}
+
+// Goods that haven't got to any level have no candidates.
+fn asking(take missing: Missing) -> Outcome {
+  :question(Question { missing, note: none, candidates: [] })
 }
 
 // Circular notes never produce a code, nor do notes that would be circular if the unknown facts
@@ -194,11 +167,7 @@ fn place_items(
   claim if result is some(:circular(notes)) { is_circle(tree, set, notes) }
   claim if result is some(:question(question)) { is_worth_asking(tree, set, question.missing) }
 
-  items = set.own.components else {
-    missing = lacks(set, :components)
-    return :question(Question { missing, note: none, candidates: [] })
-  }
-
+  items = set.own.components else return asking(lacks(set, :components))
   var circle: Outcome? = none, dead_end: Outcome? = none, asked: Outcome? = none
   spec var codes = Group { headings: [] }
   for position, item in items {

@@ -163,12 +163,6 @@ proof fn one_more_item(
   }
 }
 
-spec fn is_start(tree: Tariff, goods: Goods, contents: Contents, start: HeadingId?) -> Bool {
-  every case: Case {
-    if is_possible(tree, goods, contents, case) { starts_at(tree, case, start) }
-  }
-}
-
 proof fn is_right_with(
   tree: Tariff,
   goods: Goods,
