@@ -19,6 +19,17 @@ import ./tariff { HeadingId, NoteId, Tariff }
 
 part proofs/classify
 
+// Where a trip down the tree sets out from: where the goods start, which is none for the top, or
+// where a note has sent them.
+type Origin = start(HeadingId?) | sent_to(HeadingId)
+
+fn Origin.heading(self) -> HeadingId? {
+  match self {
+    :start(heading) => heading
+    :sent_to(heading) => heading
+  }
+}
+
 // One trip down the tree either settles the matter, or meets a note that sends the goods elsewhere.
 type Trip = ended(Outcome) | sent(note: NoteId, destination: HeadingId)
 
@@ -251,8 +262,8 @@ fn follow_notes(
     invariant every at, note in notes { tree.note(note).send_to == destinations[at] }
     decreases tree.headings.size - destinations.size
 
-    is_sent = not destinations.is_empty()
-    match descend(tree, goods, contents, destinations.last() else start, is_sent, edit steps) {
+    origin: Origin = if destinations.last() is some(id) { :sent_to(id) } else { :start(start) }
+    match descend(tree, goods, contents, origin, edit steps) {
       :ended(outcome) => return outcome
       :sent(note, destination) => {
         steps.push(:sent(note))
@@ -266,17 +277,17 @@ fn follow_notes(
   }
 }
 
-// Goes down from the top, by way of `via` if there is one, so that the notes of the headings above
-// it are heard too. That's where the goods were sent, or else where they start. A choice is final:
-// goods that match nothing below a heading don't go back to try its rivals.
+// Goes down from the top by way of the origin, so that the notes of the headings above it are heard
+// too. A choice is final: goods that match nothing below a heading don't go back to try its rivals.
 fn descend(
   tree: Tariff,
   goods: Goods,
   contents: Contents,
-  via: HeadingId?,
-  is_sent: Bool,
+  origin: Origin,
   edit steps: List<Step>,
 ) -> Trip {
+  spec via = origin.heading()
+
   claim if result is :sent(_, destination) { Int(destination) < tree.headings.size }
   claim if result is :sent(note, destination) {
     sends(tree, goods, note, destination)
@@ -295,7 +306,7 @@ fn descend(
     :sent(_, destination) => leads_alike(tree, goods, contents, via, destination)
   }
 
-  var at: HeadingId? = none, route = tree.lineage(via)
+  var at: HeadingId? = none, route = tree.lineage(origin.heading())
   loop {
     invariant if at is some(id) { Int(id) < tree.headings.size and is_allowed(tree, goods, id) }
     invariant every i, id in route { tree.is_child(id, route.get(i + 1) else at) }
@@ -320,7 +331,9 @@ fn descend(
     move = if route.pop() is some(next) {
       proof notes_above_are_heard(tree, goods, at, next, via)
       heard = level.direct(tree, goods, next, edit steps)
-      if is_sent and heard is :enter(_) { steps.push(:entered(next, :sent)) }
+
+      // The one step that a start has stands for its whole route.
+      if origin is :sent_to(_) and heard is :enter(_) { steps.push(:entered(next, :sent)) }
       heard
     } else {
       proof no_rival_is_a_dead_end(tree, goods, at)
