@@ -1,92 +1,75 @@
 // Finds the headings of one level that are still in the running when a question is asked.
-import ./classification { Basis }
-import ./contender { Contender, Doubt }
+//
+// They come from the same prospects as the survey, but differ from it on purpose. A survey only has
+// to find whether some doubt matters, so it lets a heading in doubt compete as if it matched, and
+// looks at the "other" headings only if none may. The candidates have to allow for every answer. So
+// here a heading that may miss the goods beats nobody, and doesn't keep the "other" headings out.
+import ./contender { Contender }
 import ./contest
-import ./exclusion
 import ./goods { Goods }
+import ./prospect { Prospect, Prospects }
 import ./survey { Contents }
 import ./tariff { HeadingId, Tariff }
-
-// What a heading might do with the goods, depending on the facts that aren't known.
-data Prospect {
-  rival: Contender,
-  may_miss: Bool,  // It may not match, or a note may exclude the goods and name no other place.
-  may_keep: Bool,
-  may_send: Bool,
-}
 
 spec fn are_siblings(tree: Tariff, a: HeadingId, b: HeadingId) -> Bool {
   Int(a) < tree.headings.size and tree.is_child(b, tree.headings[a].parent)
 }
 
-// Returns the headings under `parent` that may yet win the goods or send them on, in their order.
+// Returns the headings under `parent` that may yet win the goods or send them on, in their order. A
+// tie-breaker that lacks something may leave in one that has already lost.
 pub fn of_level(
   tree: Tariff,
   goods: Goods,
   contents: Contents,
   parent: HeadingId?,
+  prospects: Prospects,
 ) -> List<HeadingId> {
-  level = tree.level(parent)
-  var matching = List<Prospect>(), others = List<Prospect>()
-  for heading in level {
-    invariant every each in matching { tree.is_child(each.rival.heading, parent) }
-    invariant every each in others { tree.is_child(each.rival.heading, parent) }
+  proved require prospects.cover(tree, goods, contents, parent, tree.level(parent))
 
-    terms = tree.terms(heading)
-    described = terms.scope.covers(tree.families, goods)
-    if described is not :no {
-      var each = prospect(tree, goods, heading, :described)
-      if described is :unknown(missing) {
-        each.rival.doubt = Doubt { missing, note: none }
-        if not contents.has(heading) { each.may_miss = true }
-      }
-
-      matching.push(each)
-    } else if contents.get(heading) is some(items) {
-      matching.push(prospect(tree, goods, heading, :holds(items)))
-    } else if terms.is_other {
-      others.push(prospect(tree, goods, heading, :other))
-    }
+  var found = Set.of(survivors(tree, goods, contents, prospects.matching))
+  if prospects.matching.all(each => may_miss(tree, contents, each)) {
+    others = prospects.others.map(heading => prospect.of_other(tree, goods, heading))
+    found.extend(survivors(tree, goods, contents, others))
   }
 
-  var found = Set.of(survivors(tree, goods, matching))
-  if matching.all(each => each.may_miss) { found.extend(survivors(tree, goods, others)) }
-  level.filter(id => found.has(id))
+  tree.level(parent).filter(id => found.has(id))
 }
 
-// Returns the prospect of a heading that's known to match.
-fn prospect(tree: Tariff, goods: Goods, heading: HeadingId, take basis: Basis) -> Prospect {
-  claim result.rival.heading == heading
+// It may not match, or a note may exclude the goods and name no other place. A heading that holds
+// some of a set's items matches however its description turns out.
+fn may_miss(tree: Tariff, contents: Contents, each: Prospect) -> Bool {
+  (each.rival.doubt is not none and not contents.has(each.rival.heading))
+    or each.excluded.any_note(id => tree.note(id).send_to is none)
+}
 
-  excluded = exclusion.find(tree, goods, heading)
-  var notes = excluded.open.map(each => each.note)
-  if excluded.applies is some(note) { notes.push(note) }
+fn may_keep(each: Prospect) -> Bool { each.excluded.applies is none }
 
-  Prospect {
-    rival: Contender { heading, basis, doubt: none, destination: heading, sent_by: none },
-    may_miss: notes.any(id => tree.note(id).send_to is none),
-    may_keep: excluded.applies is none,
-    may_send: notes.any(id => tree.note(id).send_to is not none),
-  }
+fn may_send(tree: Tariff, each: Prospect) -> Bool {
+  each.excluded.any_note(id => tree.note(id).send_to is not none)
 }
 
 // Only a heading that can't miss puts others out of the running. Either it sends the goods on,
 // which beats every description, or it competes for them.
-fn survivors(tree: Tariff, goods: Goods, prospects: [Prospect]) -> List<HeadingId> {
+fn survivors(
+  tree: Tariff,
+  goods: Goods,
+  contents: Contents,
+  prospects: [Prospect],
+) -> List<HeadingId> {
   proved require every each in prospects {
     are_siblings(tree, prospects[0].rival.heading, each.rival.heading)
   }
 
-  firm = prospects.filter(each => not each.may_miss)
-  is_sent_on = firm.any(each => not each.may_keep)
+  firm = prospects.filter(each => not may_miss(tree, contents, each))
+  is_sent_on = firm.any(each => not may_keep(each))
 
   // A description in doubt is scored as if it held, which may be too high for a leader.
   sure = firm.filter(each => each.rival.doubt is none).map(each => each.rival)
   leaders = contest.hold(tree, goods, sure).left
 
   left = prospects.filter(each => {
-    each.may_send
-      or (each.may_keep and not is_sent_on and not is_behind(tree, goods, each.rival, leaders))
+    may_send(tree, each)
+      or (may_keep(each) and not is_sent_on and not is_behind(tree, goods, each.rival, leaders))
   })
 
   left.map(each => each.rival.heading)

@@ -10,6 +10,11 @@ pub data OpenNote { note: NoteId, missing: Missing }
 // may.
 pub data Exclusion { applies: NoteId?, open: List<OpenNote> }
 
+// Whether the test holds for some note that may turn out to be the one that counts.
+pub fn Exclusion.any_note(self, test: fn(NoteId) -> Bool) -> Bool {
+  @open.any(each => test(each.note)) or (@applies is some(note) and test(note))
+}
+
 // Every note of the heading is known not to cover the goods.
 pub spec fn is_clear(tree: Tariff, goods: Goods, heading: HeadingId) -> Bool {
   Int(heading) < tree.headings.size and every note in tree.headings[heading].notes {
@@ -45,33 +50,36 @@ pub spec fn is_binding(tree: Tariff, goods: Goods, id: NoteId) -> Bool {
   }
 }
 
-pub fn find(tree: Tariff, goods: Goods, heading: HeadingId) -> Exclusion {
-  claim (result.applies is none and result.open.is_empty()) == is_clear(tree, goods, heading)
-  claim every each in result.open {
-    each.note.heading == heading
-      and tree.has_note(each.note)
-      and is_left_out(tree.families, goods, each.missing)
-  }
-
-  claim if result.applies is some(id) {
-    id.heading == heading
-      and tree.has_note(id)
-      and if result.open.is_empty() { is_binding(tree, goods, id) }
-  }
-
-  // Whichever note turns out to count, one that does the same is in the result.
-  claim every actual: Actual {
-    if fills_in(actual, goods) {
-      if is_excluded(tree, actual, heading) {
-        (result.applies is some(id) and tree.note(id).send_to == sends_to(tree, actual, heading))
-          or any each in result.open {
-            tree.note(each.note).send_to == sends_to(tree, actual, heading)
-          }
-      } else {
-        result.applies is none
+// It's what the heading's notes say about the goods. Whichever note turns out to count, one that
+// does the same is in it.
+pub spec fn Exclusion.is_of(self, tree: Tariff, goods: Goods, heading: HeadingId) -> Bool {
+  (@applies is none and @open.is_empty()) == is_clear(tree, goods, heading)
+    and (every each in @open {
+      each.note.heading == heading
+        and tree.has_note(each.note)
+        and is_left_out(tree.families, goods, each.missing)
+    })
+    and (if @applies is some(id) {
+      id.heading == heading
+        and tree.has_note(id)
+        and if @open.is_empty() { is_binding(tree, goods, id) }
+    })
+    and every actual: Actual {
+      if fills_in(actual, goods) {
+        if is_excluded(tree, actual, heading) {
+          (@applies is some(id) and tree.note(id).send_to == sends_to(tree, actual, heading))
+            or any each in @open {
+              tree.note(each.note).send_to == sends_to(tree, actual, heading)
+            }
+        } else {
+          @applies is none
+        }
       }
     }
-  }
+}
+
+pub fn find(tree: Tariff, goods: Goods, heading: HeadingId) -> Exclusion {
+  claim result.is_of(tree, goods, heading)
 
   var open = List<OpenNote>()
   for position, note in tree.headings[heading].notes {

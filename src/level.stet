@@ -7,6 +7,7 @@ import ./contest
 import ./exclusion { is_binding, is_clear, is_excluded, sends_to }
 import ./fate { note_is_followed, obstacle, same_fate }
 import ./goods { Goods }
+import ./prospect
 import ./rules { Case, is_rival }
 import ./survey { Contents, Detour, Survey, is_ahead, is_possible }
 import ./tariff { HeadingId, NoteId, Tariff }
@@ -45,17 +46,19 @@ pub fn decide(
     }
   }
 
-  found = survey.of_level(tree, goods, contents, parent)
+  prospects = prospect.of_level(tree, goods, contents, parent)
+  found = survey.of_level(tree, goods, contents, parent, prospects)
 
   contested = contest.hold(tree, goods, found.rivals())
   winner = if contested.missing is none { contested.left.first() } else { none }
 
   doubts = open_doubts(contested.left, found.detours, winner?.destination)
   if not doubts.is_empty() {
-    return :ask(question_for(doubts, candidates.of_level(tree, goods, contents, parent)))
+    running = candidates.of_level(tree, goods, contents, parent, prospects)
+    return :ask(question_for(doubts, running))
   }
 
-  steps.extend(explain_notes(found, tree.lineage(winner?.destination)))
+  steps.extend(explain_notes(tree, found, winner?.destination))
   steps.append(contested.steps())
   if contested.missing is some(missing) {
     return :ask(Question {
@@ -119,10 +122,11 @@ fn follow(tree: Tariff, note: NoteId) -> Move {
   if tree.note(note).send_to is some(destination) { :send(note, destination) } else { :stuck }
 }
 
-// A heading on the goods' `route` isn't overruled, since they go there after all.
-fn explain_notes(found: Survey, route: [HeadingId]) -> List<Step> {
+// A heading on the way to `destination` isn't overruled, since the goods go there after all.
+fn explain_notes(tree: Tariff, found: Survey, destination: HeadingId?) -> List<Step> {
   var steps = found.exclusions.map(note => Step.excluded(note))
   if not found.senders.is_empty() {
+    route = tree.lineage(destination)
     for taker in found.takers {
       if taker.doubt is none and not route.has(taker.heading) {
         steps.push(:overruled(taker.heading))

@@ -1,7 +1,5 @@
-// Sorts the headings of one level by what their descriptions and notes say about some goods.
+// Sorts the prospects of one level by what they do with the goods, to find who competes for them.
 import ./actual { Actual, fills_in, is_left_out }
-import ./classification { Basis }
-import ./condition { Truth }
 import ./contender { Contender, Doubt }
 import ./exclusion { is_binding, is_clear, is_excluded, sends_to }
 import ./fate {
@@ -9,6 +7,7 @@ import ./fate {
   trap_has_no_end,
 }
 import ./goods { Goods }
+import ./prospect { Prospect, Prospects }
 import ./rules { Case, is_barred, is_rival, items_under, matches, outranks, takes }
 import ./tariff { HeadingId, NoteId, Tariff }
 
@@ -127,7 +126,15 @@ pub spec fn Survey.is_right(self, tree: Tariff, case: Case, parent: HeadingId?) 
     }
 }
 
-pub fn of_level(tree: Tariff, goods: Goods, contents: Contents, parent: HeadingId?) -> Survey {
+pub fn of_level(
+  tree: Tariff,
+  goods: Goods,
+  contents: Contents,
+  parent: HeadingId?,
+  prospects: Prospects,
+) -> Survey {
+  proved require prospects.cover(tree, goods, contents, parent, tree.level(parent))
+
   claim every rival in result.rivals() {
     tree.is_child(rival.heading, parent) and is_sound(tree, goods, rival)
   }
@@ -140,7 +147,7 @@ pub fn of_level(tree: Tariff, goods: Goods, contents: Contents, parent: HeadingI
     }
   }
 
-  var found = sort_out(tree, goods, contents, parent)
+  var found = sort_out(tree, goods, contents, parent, prospects)
   spec sorted = found
   found.senders = with_chains_resolved(tree, found.senders)
   prove every case: Case {
@@ -155,58 +162,49 @@ pub fn of_level(tree: Tariff, goods: Goods, contents: Contents, parent: HeadingI
 }
 
 // Here a sender's destination is still the heading that its own note names.
-fn sort_out(tree: Tariff, goods: Goods, contents: Contents, parent: HeadingId?) -> Survey {
+fn sort_out(
+  tree: Tariff,
+  goods: Goods,
+  contents: Contents,
+  parent: HeadingId?,
+  prospects: Prospects,
+) -> Survey {
+  proved require prospects.cover(tree, goods, contents, parent, tree.level(parent))
+
   claim result.is_sound(tree, goods, parent)
   claim every case: Case {
     if is_possible(tree, goods, contents, case) { result.has_the_rivals(tree, case, parent) }
   }
 
-  level = tree.level(parent)
-  var found = Survey {}, others = List<HeadingId>()
-  for at, heading in level {
+  var found = Survey {}
+  for at, each in prospects.matching {
     invariant found.is_sound(tree, goods, parent)
-    invariant every id in others {
-      tree.is_child(id, parent) and tree.headings[id].terms.is_other
-    }
-
     invariant every case: Case {
       if is_possible(tree, goods, contents, case) {
-        found.is_true(tree, case, false)
-          and (every id in others { not matches(tree, case, id) })
-          and every id in level[..at] {
-            found.allows_for(tree, case, id)
-              or others.has(id)
-              or not (matches(tree, case, id) or tree.headings[id].terms.is_other)
-          }
+        found.is_true(tree, case, false) and every done in prospects.matching[..at] {
+          found.allows_for(tree, case, done.rival.heading)
+        }
       }
     }
 
-    terms = tree.terms(heading)
-    described = terms.scope.covers(tree.families, goods)
-    if described is not :no {
-      found.add(tree, goods, heading, :described, described)
-    } else if contents.get(heading) is some(items) {
-      found.add(tree, goods, heading, :holds(items), :yes)
-    } else if terms.is_other {
-      others.push(heading)
-    }
+    found.add(tree, goods, each)
   }
 
   is_left_over = found.takers.is_empty() and found.senders.is_empty()
   if is_left_over {
-    for at, heading in others {
+    for at, heading in prospects.others {
       invariant found.is_sound(tree, goods, parent)
       invariant every case: Case {
         if is_possible(tree, goods, contents, case) {
-          found.is_true(tree, case, true) and every id in level {
+          found.is_true(tree, case, true) and every id in tree.level(parent) {
             found.allows_for(tree, case, id)
-              or others[at..].has(id)
+              or prospects.others[at..].has(id)
               or not (matches(tree, case, id) or tree.headings[id].terms.is_other)
           }
         }
       }
 
-      found.add(tree, goods, heading, :other, :yes)
+      found.add(tree, goods, prospect.of_other(tree, goods, heading))
     }
   }
 
@@ -320,26 +318,16 @@ fn remember(edit ends: Ends, path: [HeadingId], end: HeadingId) -> HeadingId {
   end
 }
 
-// Only a heading that may match is added. The goods would never get to another, so its notes have
-// no say.
-fn Survey.add(
-  edit self,
-  tree: Tariff,
-  goods: Goods,
-  heading: HeadingId,
-  basis: Basis,
-  described: Truth,
-) {
-  proved require if described is :unknown(gap) { is_left_out(tree.families, goods, gap) }
+fn Survey.add(edit self, tree: Tariff, goods: Goods, each: Prospect) {
+  proved require each.is_sound(tree, goods)
 
   claim every rival in @takers {
-    (old @takers).has(rival)
-      or (rival.sent_by is none and is_made_from(tree, goods, rival, heading, basis, described))
+    (old @takers).has(rival) or (rival.sent_by is none and is_made_from(tree, goods, rival, each))
   }
 
   claim every rival in @senders {
     (old @senders).has(rival)
-      or (rival.sent_by is not none and is_made_from(tree, goods, rival, heading, basis, described))
+      or (rival.sent_by is not none and is_made_from(tree, goods, rival, each))
   }
 
   claim every detour in @detours {
@@ -348,25 +336,23 @@ fn Survey.add(
 
   claim every case: Case {
     every id: HeadingId {
-      if case.is_of(goods) and (id == heading or (old self).allows_for(tree, case, id)) {
+      if case.is_of(goods) and (id == each.rival.heading or (old self).allows_for(tree, case, id)) {
         @allows_for(tree, case, id)
       }
     }
   }
 
-  excluded = exclusion.find(tree, goods, heading)
-  var doubt: Doubt? = none
-  if described is :unknown(missing) {
-    doubt = Doubt { missing, note: none }
-  } else if excluded.open.first() is some(open) {
+  excluded = each.excluded
+  var doubt = each.rival.doubt
+  if doubt is none and excluded.open.first() is some(open) {
     doubt = Doubt { missing: open.missing, note: open.note }
   }
 
   if doubt is some(unsettled) {
     for at, open in excluded.open {
       invariant every detour in old @detours { @detours.has(detour) }
-      invariant every each in excluded.open[..at] {
-        if tree.note(each.note).send_to is some(to) {
+      invariant every earlier in excluded.open[..at] {
+        if tree.note(earlier.note).send_to is some(to) {
           any detour in @detours { detour.destination == to }
         }
       }
@@ -378,14 +364,14 @@ fn Survey.add(
   }
 
   note = excluded.applies else {
-    @takers.push(Contender { heading, basis, doubt, destination: heading, sent_by: none })
+    @takers.push(Contender { ..each.rival, doubt })
     return
   }
 
   if doubt is none {
     @exclusions.push(note)
     if tree.note(note).send_to is some(destination) {
-      @senders.push(Contender { heading, basis, doubt, destination, sent_by: note })
+      @senders.push(Contender { ..each.rival, destination, sent_by: note })
     }
   }
 }

@@ -19,17 +19,10 @@ spec fn is_true(tree: Tariff, case: Case, rival: Contender) -> Bool {
     }
 }
 
-spec fn is_made_from(
-  tree: Tariff,
-  goods: Goods,
-  rival: Contender,
-  heading: HeadingId,
-  basis: Basis,
-  described: Truth,
-) -> Bool {
-  rival.heading == heading
-    and rival.basis == basis
-    and (if described is :unknown(_) { rival.doubt is not none })
+spec fn is_made_from(tree: Tariff, goods: Goods, rival: Contender, source: Prospect) -> Bool {
+  rival.heading == source.rival.heading
+    and rival.basis == source.rival.basis
+    and (if source.rival.doubt is not none { rival.doubt is not none })
     and is_sound(tree, goods, rival)
     and every actual: Actual {
       if fills_in(actual, goods) { is_routed(tree, actual, rival) }
