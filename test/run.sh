@@ -1,36 +1,22 @@
 #!/bin/sh
-# Tests the output and exit codes of the built program, $PROGRAM. It runs in an empty folder.
-set -eu
+# Tests the output and exit codes of the built program, $PROGRAM.
+. "$(dirname "$0")/checks.sh"
 
-examples=$(dirname "$0")/../examples
-
-# Runs a command, saves what it prints in the files out and err, and checks its exit code.
-expect_exit() {
-  expected_code=$1
-  shift
-  code=0
-  "$@" > out 2> err || code=$?
-  if [ "$code" != "$expected_code" ]; then
-    echo "$*: expected exit code $expected_code, but got $code: $(cat err)"
-    exit 1
-  fi
-}
-
-expect_text() {
-  grep -qF -- "$2" "$1" || { echo "expected '$2' in $1, but got: $(cat "$1")"; exit 1; }
-}
-
-expect_exit 1 "$PROGRAM" "$examples/products.jsonl" "$examples/northland.json" "$examples/southland.json"
+trial "the examples"
+expect_run 1 "$examples/products.jsonl" "$examples/northland.json" "$examples/southland.json"
 expect_text out 'jumper in Northland: 6110.11 "Of wool"'
 expect_text out 'Answer in: facts.knitted'
 expect_text out 'bath duck in Southland: circular notes'
 
+trial "standard input and JSON"
 head -n 1 "$examples/products.jsonl" > jumper
-expect_exit 0 "$PROGRAM" - "$examples/northland.json" --json < jumper
+expect_run 0 - "$examples/northland.json" --json < jumper
 expect_text out '"code":"6110.11"'
 
-expect_exit 2 "$PROGRAM" missing "$examples/northland.json"
+trial "a missing file"
+expect_run 2 missing "$examples/northland.json"
 expect_text err 'no such file or folder'
 
-expect_exit 0 "$PROGRAM" --help
+trial "help"
+expect_run 0 --help
 expect_text out usage
