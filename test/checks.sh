@@ -45,3 +45,17 @@ expect_line() { grep -qxF -- "$2" "$1" || fail "expected the line '$2' in $1, bu
 
 # The answers in out, for products whose names begin with p, have the codes in the file $1.
 expect_codes() { awk '/^p/ { print $4 }' out | cmp - "$1" || fail "the codes aren't those in $1"; }
+
+# Adds the library to a new project, as a user would, and goes there. It has a copy of the examples.
+new_shop() {
+  expect_exit 0 stet new shop tool empty
+  cd shop
+  expect_exit 0 stet add "$project" market/customs
+  cp -R "$examples" .
+}
+
+# Grants src/main.stet what it needs, and runs it.
+run_shop() {
+  expect_exit 0 stet needs src/main.stet --fix
+  expect_exit 0 stet run src/main.stet
+}
