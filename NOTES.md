@@ -64,8 +64,7 @@
   also a question's candidates, and what a ruling has to name, and not the places that they lead to.
 - Notes are circular when following them for the product at hand leads back to a heading that it was
   already sent to, and a start doesn't count as being sent there. So a tariff isn't refused for two
-  chapters that point at each other. A circle that passes through a heading which doesn't match the
-  goods is reported only if they're really sent into it.
+  chapters that point at each other.
 - The line `Starts at` comes before any note is heard, so it's there even if a note then excludes the
   goods from that heading.
 
@@ -82,8 +81,8 @@
   again.
 - A question's candidates are the headings of its level that may yet win the goods, or whose note
   may send them on. A heading that the tie-breakers have put behind a sure one is neither listed nor
-  asked about, unless its note might send the goods elsewhere. But while a tie-breaker lacks
-  something, such as a share or `essential`, a heading that has already lost can be both.
+  asked about, unless its note might send the goods elsewhere. That holds only while the
+  tie-breakers have all that they need, as README.md's known limits say.
 - Each condition is judged by itself, so a heading that only two conditions together rule out, such
   as "knitted" and "not knitted", is still a candidate.
 - A question about a word offers those of the condition that raised it first. The candidates' other

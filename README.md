@@ -210,6 +210,23 @@ steel", if its kinds don't cover it.
 
 NOTES.md has the finer rules.
 
+## Known limits
+
+- A misspelled function, word or country just fails to match, so it can give a wrong code with no
+  warning. So can a misspelled material, in a tariff with no list.
+- Wool "weighs the most" in 2% wool and 98% plastic, if only textiles are its rivals.
+- A tie-breaker can hide a circle that passes through a heading which doesn't describe the goods.
+  Such a circle is reported only if the goods are really sent into it.
+- `no heading takes it` can mean only that the start excludes the goods. Try again with no start.
+- While a tie-breaker lacks something, such as a share or `essential`, a question can be about a
+  heading that has already lost, and can list it as a candidate.
+- Two countries' lists can ask for opposite things, such as "steel" and "stainless steel", so that
+  no one line gets both codes.
+- A bad line leaves no trace in `--json`, and a report doesn't give its line. So don't pair answers
+  with lines by counting.
+- It's slow where many headings on a level each name long lists of materials or words, and where a
+  condition searches a large machine for each of many spares.
+
 ## What's proved, and what's only tested
 
 The rules are written down a second time, for a product about which everything is known, and the
@@ -309,7 +326,7 @@ These have every kind of condition.
 - The files are read, and the reasoning and the questions are worded, as this page says. Its
   examples run as they're shown.
 - Damaged input doesn't cause a panic.
-- Large inputs work, and take about a second each. The tests run 100,000 products in a tariff of
-  22,100 headings, a chain of 200,000 notes, 100,000 starts in a tariff of 200,000 headings, a box of
-  50,000 spares for a machine of 50,000 components, a list of 220,000 materials, and a question that
-  offers 100,000 words.
+- Large inputs finish within a minute, and usually take a second or less. The tests run 100,000
+  products in a tariff of 22,100 headings, a chain of 200,000 notes, 100,000 starts in a tariff of
+  200,000 headings, a box of 50,000 spares for a machine of 50,000 components, a list of 220,000
+  materials, and a question that offers 100,000 words.
