@@ -146,6 +146,12 @@ fn play(rule: TieBreaker, rivals: [Contender], points: [Number]) -> (Round, List
   (round, kept)
 }
 
+// Returns the first of those that are left, if the contest was decided.
+pub fn Contest.winner(self) -> read Contender? {
+  if @missing is not none { return none }
+  @left.first()
+}
+
 pub fn Contest.steps(self) -> List<Step> {
   var steps = @rounds.map(round => Step.tie_break(round))
   if @is_ruled { steps.push(:ruled(@left[0].heading)) }

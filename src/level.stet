@@ -50,7 +50,7 @@ pub fn decide(
   found = survey.of_level(tree, goods, contents, parent, prospects)
 
   contested = contest.hold(tree, goods, found.rivals())
-  winner = if contested.missing is none { contested.left.first() } else { none }
+  winner = contested.winner()
 
   doubts = open_doubts(contested.left, found.detours, winner?.destination)
   if not doubts.is_empty() {

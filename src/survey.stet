@@ -231,6 +231,8 @@ fn with_chains_resolved(tree: Tariff, senders: [Contender]) -> List<Contender> {
 
   claim are_resolved(tree, senders, result)
 
+  if senders.is_empty() { return [] }
+
   onward = Map.of(senders, each => (each.heading, each.destination))
 
   prove every case: Case {
